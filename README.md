@@ -1,0 +1,3 @@
+# stockmatch
+Keeps customer requests matched with branch stock, and reports only the matches that each batch of
+changes gains or loses.

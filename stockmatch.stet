@@ -1,0 +1,4 @@
+// Keeps customer requests matched with branch stock, and reports only the matches that each batch
+// of changes gains or loses.
+
+pub module
