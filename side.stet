@@ -1,0 +1,150 @@
+// One side of a symmetric hash join: a flat table of rows by id, with an index by join key that the
+// other side probes.
+//
+// A batch is first staged in a Draft, which nets its changes to each row without touching the
+// table. `settle` then writes the rows whose changes can't affect a match, and returns the rest as
+// Moves. The join takes each through `leave` and then `enter`, and probes in between.
+import ./flat_table { Hash, Table }
+
+pub trait Hashed: Key + Plain { hash(self, seed: u64) -> Hash uses nothing }
+
+pub trait Row: Equal + Plain {
+  type Id: Hashed
+  type JoinKey: Hashed
+
+  // What a probe needs to know of a row, beyond its join key.
+  type Member: Equal + Plain
+
+  // Returns none for a row that takes no part in the join.
+  listing(self, id: Self.Id) -> Listing<Self.JoinKey, Self.Member>? uses nothing
+  id_of(key: Self.JoinKey, member: Self.Member) -> Self.Id uses nothing
+}
+
+// How a row appears in the index.
+pub data Listing<K, M> { key: K, member: M }
+
+// The position is the row's place among its key's members, and means nothing if it isn't listed.
+type Stored<R: Row> { row: R, position: u32 }
+
+pub type Side<R: Row> {
+  rows: Table<R.Id, Stored<R>>,
+  // A key's members are side by side, so a probe reads memory in order. No list is empty.
+  index: Table<R.JoinKey, List<R.Member>>,
+  seed: u64,
+}
+
+// A row before a batch and after it. None means that there's no such row.
+type Edit<R: Row> { before: R?, after: R? }
+
+pub type Draft<R: Row> { edits: Map<R.Id, Edit<R>> }
+
+// The net change to a row whose listing differs after the batch.
+pub type Move<R: Row> {
+  id: R.Id,
+  row: R?,
+  pub readonly from: Listing<R.JoinKey, R.Member>?,
+  pub readonly to: Listing<R.JoinKey, R.Member>?,
+}
+
+pub fn Side.new(seed: u64) -> Side<R> { Side { rows: Table.new(), index: Table.new(), seed } }
+
+pub fn Side.size(self) -> Size { @rows.size }
+
+pub fn Side.get(self, id: R.Id) -> R? { @rows.get(id.hash(@seed), id)?.row }
+
+// Returns the rows that are listed under a key.
+pub fn Side.probe(self, key: R.JoinKey) -> [R.Member] {
+  members = @index.get(key.hash(@seed), key) else return []
+  members
+}
+
+pub fn Draft.new() -> Draft<R> { Draft { edits: Map() } }
+
+// Stages a new value for a row, or none to remove it. Returns whether the row existed, counting the
+// changes that are already staged.
+pub fn Draft.stage(edit self, side: Side<R>, id: R.Id, row: R?) -> Bool {
+  edit staged = @edits.get_or_insert_by(id, () => {
+    before = side.get(id)
+    Edit { before, after: before }
+  })
+
+  replace(edit staged.after, row) is not none
+}
+
+// Writes the rows whose listing stays as it was, and returns the others.
+pub fn Side.settle(edit self, draft: Draft<R>) -> List<Move<R>> {
+  var moves = List<Move<R>>()
+  for id, staged in draft.edits {
+    from = listing_of(id, staged.before)
+    to = listing_of(id, staged.after)
+    if from == to {
+      @write(id, staged.after, none)
+    } else {
+      moves.push(Move { id, row: staged.after, from, to })
+    }
+  }
+
+  moves
+}
+
+// Takes the rows out of the index, so that probes see only those that the batch didn't move.
+pub fn Side.leave(edit self, moves: [Move<R>]) {
+  for move in moves {
+    if move.from is some(listing) { @unlist(move.id, listing.key) }
+  }
+}
+
+// Writes the rows that have left, and lists them again.
+pub fn Side.enter(edit self, moves: [Move<R>]) {
+  for move in moves {
+    position = if move.to is some(listing) { some(@list(listing)) } else { none }
+    @write(move.id, move.row, position)
+  }
+}
+
+fn listing_of<R: Row>(id: R.Id, row: R?) -> Listing<R.JoinKey, R.Member>? { (try row).listing(id) }
+
+// Stores or removes a row. Without a new position, it keeps the one that it had.
+fn Side.write(edit self, id: R.Id, row: R?, position: u32?) {
+  hash = id.hash(@seed)
+  new_row = row else {
+    _ = @rows.remove(hash, id)
+    return
+  }
+
+  if edit @rows.get(hash, id) is some(stored) {
+    stored = Stored { row: new_row, position: position else stored.position }
+  } else {
+    @rows.insert(hash, id, Stored { row: new_row, position: position else 0 })
+  }
+}
+
+// Adds a member to its key's list, and returns its position there.
+fn Side.list(edit self, listing: Listing<R.JoinKey, R.Member>) -> u32 {
+  hash = listing.key.hash(@seed)
+  if edit @index.get(hash, listing.key) is some(members) {
+    members.push(listing.member)
+    return u32(members.size - 1)
+  }
+
+  @index.insert(hash, listing.key, [listing.member])
+  0
+}
+
+// The key's last member fills the gap, so this takes the same time however many the key has.
+fn Side.unlist(edit self, id: R.Id, key: R.JoinKey) {
+  position = @listed_row(id).position
+  hash = key.hash(@seed)
+  edit members = @index.get(hash, key) else panic("a listed row's key is in the index")
+  members.swap_remove(position)
+  if members.get(position) is some(filler) {
+    filler_id = R.id_of(key, filler)
+    @listed_row(filler_id).position = position
+  } else if members.is_empty() {
+    _ = @index.remove(hash, key)
+  }
+}
+
+fn Side.listed_row(self, id: R.Id) -> edit Stored<R> {
+  @rows.get(id.hash(@seed), id) else panic("a listed row is in the table")
+}

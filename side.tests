@@ -1,0 +1,74 @@
+// A sample row. A person is listed under their team, if they have one.
+data Number { value: u8 }
+data Person { team: Number?, age: u8 }
+
+Number is Hashed {
+  fn hash(self, _seed: u64) -> Hash { u32(@value % 4) + 1 }
+}
+
+Person is Row {
+  Id = Number
+  JoinKey = Number
+  Member = Number
+
+  fn listing(self, id: Number) -> Listing<Number, Number>? {
+    Listing { key: try @team, member: id }
+  }
+
+  fn id_of(_key: Number, member: Number) -> Number { member }
+}
+
+fn number(value: u8) -> Number { Number { value } }
+
+fn Side.commit(edit self, draft: Draft<R>) {
+  moves = @settle(draft)
+  @leave(moves)
+  @enter(moves)
+}
+
+type Few = u8 where it < 6
+type Step = put(Few, Few?, u8) | remove(Few) | commit
+
+test "its rows and its index agree with a Map" (steps: List<Step>) {
+  var side = Side<Person>.new(0), draft = Draft<Person>.new(), model = Map<u8, Person>()
+  for step in steps + [:commit] {
+    match step {
+      :put(id, team, age) => {
+        person = Person { team: team.map(value => number(value % 2)), age }
+        expect draft.stage(side, number(id), person) == model.has(id)
+        model[id] = person
+      }
+      :remove(id) => {
+        expect draft.stage(side, number(id), none) == model.has(id)
+        model.swap_remove(id)
+      }
+      :commit => {
+        side.commit(replace(edit draft, Draft.new()))
+        expect side.size() == model.size
+        for value in 0..u8(6) {
+          expect side.get(number(value)) == model.get(value)
+          team = model.filter((_, person) => person.team == number(value)).keys()
+          expect side.probe(number(value)).map(id => id.value).sorted() == team.sorted()
+        }
+
+        teams = Set.of(model.filter_map((_, person) => person.team))
+        expect side.index.size == teams.size
+      }
+    }
+  }
+}
+
+test "only a net change to a row's listing is a move" {
+  var side = Side<Person>.new(0), first = Draft<Person>.new(), second = Draft<Person>.new()
+  for id in 0..u8(3) {
+    _ = first.stage(side, number(id), Person { team: number(1), age: 30 })
+  }
+
+  side.commit(first)
+
+  _ = second.stage(side, number(0), Person { team: number(1), age: 31 })
+  _ = second.stage(side, number(1), none)
+  _ = second.stage(side, number(1), Person { team: number(1), age: 30 })
+  _ = second.stage(side, number(2), Person { team: number(2), age: 30 })
+  expect side.settle(second).map(move => move.id.value) == [2]
+}
