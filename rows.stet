@@ -1,0 +1,93 @@
+// The rows that are joined: customer requests on one side, and stock lines on the other.
+import splitmix
+import ./flat_table { Hash }
+import ./side { Hashed, Listing, Row }
+
+pub type RequestId = distinct u64
+pub type Branch = distinct u32
+pub type Region = distinct u32
+
+// A garment in one size. A style is one design in one color.
+pub data Item { style: u32, size: u32 }
+
+// A customer's request for an item. `asked_at` is the branch that couldn't supply it, which is
+// never offered. It's none if the customer didn't ask at a branch.
+pub data Request { item: Item, region: Region, asked_at: Branch? }
+
+// Names a stock line. A branch has at most one for each item.
+pub data Line { branch: Branch, item: Item }
+
+// What a line holds. `on_hand` can be negative, as when a sale is recorded before its delivery.
+pub data Stock { region: Region, on_hand: i32, for_display: u32 }
+
+pub fn Stock.is_offered(self) -> Bool {
+  claim result == (@on_hand > @for_display)
+
+  // A customer can take one, and the display is still full.
+  claim if result { @on_hand >= 1 and @on_hand - 1 >= @for_display }
+
+  Int(@on_hand) > Int(@for_display)
+}
+
+// The join key, which a request and a line have to share.
+pub data RegionalItem { region: Region, item: Item }
+
+// A request as the index lists it. A line is listed as just its branch.
+pub data Asker { id: RequestId, asked_at: Branch? }
+
+pub fn Asker.accepts(self, branch: Branch) -> Bool {
+  claim result == not (@asked_at is some(own) and own == branch)
+
+  @asked_at != branch
+}
+
+pub Request is Row {
+  Id = RequestId
+  JoinKey = RegionalItem
+  Member = Asker
+
+  fn listing(self, id: RequestId) -> Listing<RegionalItem, Asker>? {
+    key = RegionalItem { region: @region, item: @item }
+    Listing { key, member: Asker { id, asked_at: @asked_at } }
+  }
+
+  fn id_of(_key: RegionalItem, asker: Asker) -> RequestId { asker.id }
+}
+
+pub Stock is Row {
+  Id = Line
+  JoinKey = RegionalItem
+  Member = Branch
+
+  // Only an offered line is listed, so a probe never has to pass over the others.
+  fn listing(self, line: Line) -> Listing<RegionalItem, Branch>? {
+    claim (result is not none) == (@on_hand > @for_display)
+    claim if result is some(listed) {
+      listed.member == line.branch and listed.key.item == line.item and listed.key.region == @region
+    }
+
+    if not @is_offered() { return none }
+    Listing { key: RegionalItem { region: @region, item: line.item }, member: line.branch }
+  }
+
+  fn id_of(key: RegionalItem, branch: Branch) -> Line { Line { branch, item: key.item } }
+}
+
+pub RequestId is Hashed {
+  fn hash(self, seed: u64) -> Hash { hash_word(u64(self) ^ seed) }
+}
+
+pub Line is Hashed {
+  fn hash(self, seed: u64) -> Hash { hash_item_at(@item, u32(@branch), seed) }
+}
+
+pub RegionalItem is Hashed {
+  fn hash(self, seed: u64) -> Hash { hash_item_at(@item, u32(@region), seed) }
+}
+
+fn hash_item_at(item: Item, place: u32, seed: u64) -> Hash {
+  word = (u64(item.style) << 32) | u64(item.size)
+  hash_word(splitmix.mix(word ^ seed) ^ u64(place))
+}
+
+fn hash_word(word: u64) -> Hash { max(u32(splitmix.mix(word) >> 32), 1) }
