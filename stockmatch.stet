@@ -1,4 +1,164 @@
 // Keeps customer requests matched with branch stock, and reports only the matches that each batch
 // of changes gains or loses.
+//
+// A request matches a stock line for the same item in the same region, if that line is at another
+// branch than the one where the customer asked, and has more than it keeps for display.
 
 pub module
+
+import ./rows { Asker, RegionalItem }
+import ./side { Draft, Listing, Move, Side }
+
+pub type RequestId = rows.RequestId
+pub type Branch = rows.Branch
+pub type Region = rows.Region
+pub type Item = rows.Item
+pub type Request = rows.Request
+pub type Line = rows.Line
+pub type Stock = rows.Stock
+
+// An addition needs an id or a line that isn't in use, and the others need one that is. A
+// correction replaces the whole row.
+pub type Change =
+  | add_request(RequestId, Request)
+  | correct_request(RequestId, Request)
+  | withdraw_request(RequestId)
+  | add_stock(Line, Stock)
+  | correct_stock(Line, Stock)
+  | withdraw_stock(Line)
+
+// A branch that can supply the item for a request.
+pub data Match { request: RequestId, branch: Branch, item: Item }
+
+// The net effect of a batch. No match is in it twice, so the lists can be applied in either order.
+pub data Delta { gained: List<Match> = [], lost: List<Match> = [] }
+
+pub type Reason = already_exists | not_found
+
+// Says why a batch was refused. `index` is the position of its first bad change.
+pub data Refused { index: Int, reason: Reason }
+
+Refused is Shown {
+  fn text(self) -> Text {
+    match @reason {
+      :already_exists => "change {@index} adds a request or a stock line that already exists"
+      :not_found => "change {@index} names a request or a stock line that doesn't exist"
+    }
+  }
+}
+
+pub type Join { requests: Side<Request>, lines: Side<Stock> }
+
+// The seed varies the hashing, and never affects a result. If outsiders can choose ids or items,
+// pass a random one, so that they can't pick some that collide and slow the join down.
+pub fn Join.new(seed: u64 = 0) -> Join { Join { requests: Side.new(seed), lines: Side.new(seed) } }
+
+// Applies the changes in order, as one step, and returns the matches that appeared or vanished.
+pub fn Join.apply(edit self, batch: [Change]) -> Delta fails Refused {
+  claim if fails { identical(self, old self) }
+
+  (request_draft, line_draft) = @stage(batch)
+  request_moves = @requests.settle(request_draft)
+  line_moves = @lines.settle(line_draft)
+  @join_moves(request_moves, line_moves)
+}
+
+pub fn Join.request(self, id: RequestId) -> Request? { @requests.get(id) }
+
+pub fn Join.stock(self, line: Line) -> Stock? { @lines.get(line) }
+
+pub fn Join.request_count(self) -> Size { @requests.size() }
+
+pub fn Join.line_count(self) -> Size { @lines.size() }
+
+// Returns a request's current matches, or none if there's no such request.
+pub fn Join.matches_of(self, id: RequestId) -> List<Match>? {
+  request = try @request(id)
+  var matches = List<Match>()
+  @find_branches(request.listing(id), edit matches)
+  matches
+}
+
+// Checks a batch, and nets its changes to each row.
+fn Join.stage(self, batch: [Change]) -> (Draft<Request>, Draft<Stock>) fails Refused {
+  var requests = Draft<Request>.new(), lines = Draft<Stock>.new()
+  for index, change in batch {
+    existed = match change {
+      :add_request(id, request) | :correct_request(id, request) => {
+        requests.stage(@requests, id, request)
+      }
+      :withdraw_request(id) => requests.stage(@requests, id, none)
+      :add_stock(line, stock) | :correct_stock(line, stock) => lines.stage(@lines, line, stock)
+      :withdraw_stock(line) => lines.stage(@lines, line, none)
+    }
+
+    is_addition = change is :add_request(_, _) | :add_stock(_, _)
+    if is_addition and existed { fail Refused { index, reason: :already_exists } }
+    if not is_addition and not existed { fail Refused { index, reason: :not_found } }
+  }
+
+  (requests, lines)
+}
+
+// Carries out the moves, each of which probes the other side. A request that moves loses its
+// matches with the old stock and gains those with the new. Lines move while those requests are out
+// of the index, so that no pair is counted from both sides.
+fn Join.join_moves(edit self, requests: [Move<Request>], lines: [Move<Stock>]) -> Delta {
+  var delta = Delta {}, before = List<Match>(), after = List<Match>()
+  for move in requests {
+    edit found = if keeps_item(move) { before } else { delta.lost }
+    @find_branches(move.from, edit found)
+  }
+
+  @requests.leave(requests)
+  for move in lines {
+    @find_askers(move.from, edit delta.lost)
+    @find_askers(move.to, edit delta.gained)
+  }
+
+  @lines.leave(lines)
+  @lines.enter(lines)
+  @requests.enter(requests)
+  for move in requests {
+    edit found = if keeps_item(move) { after } else { delta.gained }
+    @find_branches(move.to, edit found)
+  }
+
+  delta.add_difference(before, after)
+  delta
+}
+
+// Only such a move can leave a match standing: if it changes just the branch where the customer
+// asked, or if the request and a line go to a new region together.
+fn keeps_item(move: Move<Request>) -> Bool {
+  move.from is some(from) and move.to is some(to) and from.key.item == to.key.item
+}
+
+fn Delta.add_difference(edit self, before: [Match], after: [Match]) {
+  var vanished = Set.of(before)
+  for found in after {
+    if not vanished.swap_remove(found) { @gained.push(found) }
+  }
+
+  for found in vanished { @lost.push(found) }
+}
+
+// Probes the stock for a request's matches.
+fn Join.find_branches(self, request: Listing<RegionalItem, Asker>?, edit found: List<Match>) {
+  Listing { key, member: asker } = request else return
+  for branch in @lines.probe(key) {
+    if asker.accepts(branch) {
+      found.push(Match { request: asker.id, branch, item: key.item })
+    }
+  }
+}
+
+// Probes the requests for a line's matches.
+fn Join.find_askers(self, line: Listing<RegionalItem, Branch>?, edit found: List<Match>) {
+  Listing { key, member: branch } = line else return
+  for asker in @requests.probe(key) {
+    if asker.accepts(branch) {
+      found.push(Match { request: asker.id, branch, item: key.item })
+    }
+  }
+}
