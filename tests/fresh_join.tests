@@ -1,0 +1,195 @@
+// Compares the package with a plain version, written from the spec, that joins everything afresh.
+import random { Rng }
+import stockmatch { Branch, Change, Item, Join, Line, Match, Region, Request, RequestId, Stock }
+
+data Model { requests: Map<RequestId, Request> = Map(), lines: Map<Line, Stock> = Map() }
+
+// Returns false if the change isn't allowed.
+fn Model.apply(edit self, change: Change) -> Bool {
+  match change {
+    :add_request(id, request) => @requests.put(id, request) is none
+    :correct_request(id, request) => @requests.put(id, request) is not none
+    :withdraw_request(id) => @requests.swap_remove(id) is not none
+    :add_stock(line, stock) => @lines.put(line, stock) is none
+    :correct_stock(line, stock) => @lines.put(line, stock) is not none
+    :withdraw_stock(line) => @lines.swap_remove(line) is not none
+  }
+}
+
+fn Model.fresh_join(self) -> Set<Match> {
+  var matches = Set<Match>()
+  for id, request in @requests {
+    for line, stock in @lines {
+      is_wanted = line.item == request.item and stock.region == request.region
+      is_elsewhere = request.asked_at != line.branch
+      has_spare = Int(stock.on_hand) - Int(stock.for_display) > 0
+      if is_wanted and is_elsewhere and has_spare {
+        matches.add(Match { request: id, branch: line.branch, item: line.item })
+      }
+    }
+  }
+
+  matches
+}
+
+// A join beside the model, and the matches of a caller who applies all that the join reports.
+type Trial { join: Join, model: Model = Model {}, reported: Set<Match> = Set() }
+
+fn Trial.apply(edit self, batch: [Change]) {
+  var next = copy @model
+  for index, change in batch {
+    if not next.apply(change) {
+      is_addition = change is :add_request(_, _) | :add_stock(_, _)
+      expect @refusal(batch) == stockmatch.Refused {
+        index,
+        reason: if is_addition { :already_exists } else { :not_found },
+      }
+
+      return
+    }
+  }
+
+  @model = next
+  delta = @join.apply(batch)
+
+  // Gains are applied first, so a match that's in both lists is caught along with any repeat.
+  for gained in delta.gained {
+    expect not @reported.has(gained) and not delta.lost.has(gained)
+    @reported.add(gained)
+  }
+
+  for lost in delta.lost { expect @reported.swap_remove(lost) }
+}
+
+fn Trial.refusal(edit self, batch: [Change]) -> stockmatch.Refused? {
+  _ = @join.apply(batch) catch refused { return refused }
+  none
+}
+
+fn Trial.check(self) {
+  expect @reported == @model.fresh_join()
+  expect @join.request_count() == @model.requests.size and @join.line_count() == @model.lines.size
+  for line, stock in @model.lines { expect @join.stock(line) == stock }
+
+  var listed = List<Match>()
+  for id, request in @model.requests {
+    expect @join.request(id) == request
+    listed.append(@join.matches_of(id) else panic("request {id} is missing"))
+  }
+
+  expect listed.size == @reported.size and Set.of(listed) == @reported
+}
+
+// How many values there are of each thing. With few, changes keep running into each other.
+data World { requests: Int, branches: Int, regions: Int, styles: Int, sizes: Int }
+
+fn World.item(self, edit rng: Rng) -> Item {
+  Item { style: u32(rng.below(@styles)), size: u32(rng.below(@sizes)) }
+}
+
+// Returns a change that the model allows, or one that it doesn't.
+fn World.change(self, edit rng: Rng, model: Model, is_allowed: Bool) -> Change {
+  branch = Branch(rng.below(@branches))
+  region = Region(rng.below(@regions))
+  item = @item(edit rng)
+  withdraws = rng.chance(0.3)
+  if rng.chance(0.5) {
+    id = RequestId(rng.below(@requests))
+    request = Request { item, region, asked_at: if rng.chance(0.7) { branch } else { none } }
+    if model.requests.has(id) != is_allowed { return :add_request(id, request) }
+    if withdraws { :withdraw_request(id) } else { :correct_request(id, request) }
+  } else {
+    line = Line { branch, item }
+    stock = Stock { region, on_hand: i32(rng.below(6) - 1), for_display: u32(rng.below(3)) }
+    if model.lines.has(line) != is_allowed { return :add_stock(line, stock) }
+    if withdraws { :withdraw_stock(line) } else { :correct_stock(line, stock) }
+  }
+}
+
+// About one batch in ten has a change that isn't allowed.
+fn World.batch(self, edit rng: Rng, model: Model, size: Int) -> List<Change> {
+  var batch = List<Change>(), next = copy model
+  for _ in 0..size {
+    change = @change(edit rng, next, not rng.chance(0.1 / F64(size)))
+    _ = next.apply(change)
+    batch.push(change)
+  }
+
+  batch
+}
+
+fn small_world(edit rng: Rng) -> World {
+  World {
+    requests: 1 + rng.below(12),
+    branches: 1 + rng.below(6),
+    regions: 1 + rng.below(2),
+    styles: 1 + rng.below(2),
+    sizes: 1 + rng.below(2),
+  }
+}
+
+test "the reported changes add up to a fresh join" (seed: u64) {
+  var rng = random.new(seed), trial = Trial { join: Join.new(seed) }
+  world = small_world(edit rng)
+  size_limit = each(3, 24)
+  for _ in 0..40 {
+    size = rng.below(size_limit)
+    trial.apply(world.batch(edit rng, trial.model, size))
+    trial.check()
+  }
+}
+
+test "they still do once the tables have grown" {
+  var rng = random.new(1), trial = Trial { join: Join.new() }
+  world = World { requests: 3000, branches: 6, regions: 2, styles: 250, sizes: 4 }
+  for size in [9000, 1, 3000, 100] { trial.apply(world.batch(edit rng, trial.model, size)) }
+  expect trial.join.request_count() > 1600 and trial.join.line_count() > 1600
+  trial.check()
+}
+
+test "any batch at all is applied or refused as the model says" (batches: List<List<Change>>) {
+  var trial = Trial { join: Join.new() }
+  for batch in batches {
+    trial.apply(batch)
+    trial.check()
+  }
+}
+
+// Returns the changes that lead from one state to another.
+fn changes_between(from: Model, to: Model) -> List<Change> {
+  from.requests.map((id, _) => Change.withdraw_request(id))
+    + from.lines.map((line, _) => Change.withdraw_stock(line))
+    + to.requests.map((id, request) => Change.add_request(id, request))
+    + to.lines.map((line, stock) => Change.add_stock(line, stock))
+}
+
+test "a batch that ends where it began reports nothing" (seed: u64) {
+  var rng = random.new(seed), trial = Trial { join: Join.new() }
+  world = small_world(edit rng)
+  trial.apply(world.batch(edit rng, trial.model, 30))
+
+  var batch = List<Change>(), midway = copy trial.model
+  for _ in 0..20 {
+    change = world.change(edit rng, midway, true)
+    expect midway.apply(change)
+    batch.push(change)
+  }
+
+  expect trial.join.apply(batch + changes_between(midway, trial.model)) == stockmatch.Delta {}
+  trial.check()
+}
+
+test "the seed doesn't even affect the order of the results" (seed: u64) {
+  var rng = random.new(seed), model = Model {}, plain = Join.new(), seeded = Join.new(seed)
+  world = small_world(edit rng)
+  for _ in 0..10 {
+    var batch = List<Change>()
+    for _ in 0..10 {
+      change = world.change(edit rng, model, true)
+      expect model.apply(change)
+      batch.push(change)
+    }
+
+    expect plain.apply(batch) == seeded.apply(batch)
+  }
+}
