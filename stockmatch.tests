@@ -121,3 +121,10 @@ test "a bad change refuses the whole batch" {
 
   expect join.matches_of(1) == some([coat_from(20)].list()) and join.line_count() == 1
 }
+
+test "a refusal says which change was at fault" {
+  duplicate = Refused { index: 3, reason: :already_exists }
+  missing = Refused { index: 0, reason: :not_found }
+  expect "{duplicate}" == "change 3 adds a request or a stock line that already exists"
+  expect "{missing}" == "change 0 names a request or a stock line that doesn't exist"
+}
