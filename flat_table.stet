@@ -37,6 +37,13 @@ pub fn Table.get(self, hash: Hash, key: K) -> edit V? {
   entry.value
 }
 
+// Starts loading the slots that a lookup is likely to read.
+pub fn Table.prefetch(self, hash: Hash) {
+  segment = @segments[@segment_index(hash)]
+  segment.slots.prefetch(segment.wrap(hash))
+  segment.slots.prefetch(segment.wrap(hash) + 2)
+}
+
 // Adds an entry, whose key mustn't be in the table.
 pub fn Table.insert(edit self, hash: Hash, key: K, take value: V) {
   while @segments[@segment_index(hash)].is_full() { @make_room(hash) }

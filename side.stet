@@ -6,6 +6,10 @@
 // Moves. The join takes each through `leave` and then `enter`, and probes in between.
 import ./flat_table { Hash, Table }
 
+// In a large table nearly every lookup misses the cache. So work is done in groups of this size,
+// and a group's memory is all asked for first, which lets those misses overlap.
+pub const group_size = 32
+
 pub trait Hashed: Key + Plain { hash(self, seed: u64) -> Hash uses nothing }
 
 pub trait Row: Equal + Plain {
@@ -58,6 +62,24 @@ pub fn Side.probe(self, key: R.JoinKey) -> [R.Member] {
   members
 }
 
+pub fn Side.prefetch_row(self, id: R.Id) { @rows.prefetch(id.hash(@seed)) }
+
+// Starts loading the members of each item's key. That takes two passes, since only a key's slot
+// says where they are.
+pub fn Side.prefetch_members<R: Row, T>(self, items: [T], key_of: fn(T) -> R.JoinKey?) {
+  if items.size < 2 { return }
+  for item in items {
+    if key_of(item) is some(key) { @index.prefetch(key.hash(@seed)) }
+  }
+
+  for item in items {
+    members = @probe(key_of(item) else continue)
+    members.prefetch(0)
+    members.prefetch(members.size / 2)
+    members.prefetch(members.size - 1)
+  }
+}
+
 pub fn Draft.new() -> Draft<R> { Draft { edits: Map() } }
 
 // Stages a new value for a row, or none to remove it. Returns whether the row existed, counting the
@@ -89,16 +111,27 @@ pub fn Side.settle(edit self, draft: Draft<R>) -> List<Move<R>> {
 
 // Takes the rows out of the index, so that probes see only those that the batch didn't move.
 pub fn Side.leave(edit self, moves: [Move<R>]) {
-  for move in moves {
-    if move.from is some(listing) { @unlist(move.id, listing.key) }
+  for group in moves.chunks(group_size) {
+    @prefetch_members(group, move => move.from?.key)
+    for move in group {
+      key = move.from?.key else continue
+      if @probe(key).last() is some(filler) { @prefetch_row(R.id_of(key, filler)) }
+    }
+
+    for move in group {
+      if move.from is some(listing) { @unlist(move.id, listing.key) }
+    }
   }
 }
 
 // Writes the rows that have left, and lists them again.
 pub fn Side.enter(edit self, moves: [Move<R>]) {
-  for move in moves {
-    position = if move.to is some(listing) { some(@list(listing)) } else { none }
-    @write(move.id, move.row, position)
+  for group in moves.chunks(group_size) {
+    @prefetch_members(group, move => move.to?.key)
+    for move in group {
+      position = if move.to is some(listing) { some(@list(listing)) } else { none }
+      @write(move.id, move.row, position)
+    }
   }
 }
 

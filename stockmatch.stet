@@ -7,7 +7,7 @@
 pub module
 
 import ./rows { Asker, RegionalItem }
-import ./side { Draft, Listing, Move, Side }
+import ./side { Draft, Listing, Move, Side, group_size }
 
 pub type RequestId = rows.RequestId
 pub type Branch = rows.Branch
@@ -83,6 +83,7 @@ pub fn Join.matches_of(self, id: RequestId) -> List<Match>? {
 fn Join.stage(self, batch: [Change]) -> (Draft<Request>, Draft<Stock>) fails Refused {
   var requests = Draft<Request>.new(), lines = Draft<Stock>.new()
   for index, change in batch {
+    if index % group_size == 0 { @prefetch_rows(batch[index..].first_items(group_size)) }
     existed = match change {
       :add_request(id, request) | :correct_request(id, request) => {
         requests.stage(@requests, id, request)
@@ -100,28 +101,50 @@ fn Join.stage(self, batch: [Change]) -> (Draft<Request>, Draft<Stock>) fails Ref
   (requests, lines)
 }
 
+fn Join.prefetch_rows(self, changes: [Change]) {
+  for change in changes {
+    match change {
+      :add_request(id, _) | :correct_request(id, _) | :withdraw_request(id) => {
+        @requests.prefetch_row(id)
+      }
+      :add_stock(line, _) | :correct_stock(line, _) | :withdraw_stock(line) => {
+        @lines.prefetch_row(line)
+      }
+    }
+  }
+}
+
 // Carries out the moves, each of which probes the other side. A request that moves loses its
 // matches with the old stock and gains those with the new. Lines move while those requests are out
 // of the index, so that no pair is counted from both sides.
 fn Join.join_moves(edit self, requests: [Move<Request>], lines: [Move<Stock>]) -> Delta {
   var delta = Delta {}, before = List<Match>(), after = List<Match>()
-  for move in requests {
-    edit found = if keeps_item(move) { before } else { delta.lost }
-    @find_branches(move.from, edit found)
+  for group in requests.chunks(group_size) {
+    @lines.prefetch_members(group, move => move.from?.key)
+    for move in group {
+      edit found = if keeps_item(move) { before } else { delta.lost }
+      @find_branches(move.from, edit found)
+    }
   }
 
   @requests.leave(requests)
-  for move in lines {
-    @find_askers(move.from, edit delta.lost)
-    @find_askers(move.to, edit delta.gained)
+  for group in lines.chunks(group_size) {
+    @requests.prefetch_members(group, move => move.to?.key else move.from?.key)
+    for move in group {
+      @find_askers(move.from, edit delta.lost)
+      @find_askers(move.to, edit delta.gained)
+    }
   }
 
   @lines.leave(lines)
   @lines.enter(lines)
   @requests.enter(requests)
-  for move in requests {
-    edit found = if keeps_item(move) { after } else { delta.gained }
-    @find_branches(move.to, edit found)
+  for group in requests.chunks(group_size) {
+    @lines.prefetch_members(group, move => move.to?.key)
+    for move in group {
+      edit found = if keeps_item(move) { after } else { delta.gained }
+      @find_branches(move.to, edit found)
+    }
   }
 
   delta.add_difference(before, after)
