@@ -6,8 +6,7 @@
 //
 // The caller supplies each key's hash, so that it can prefetch and then look up with one hashing.
 
-// Zero is left out so that an empty slot needs no room for a tag.
-pub type Hash = u32 where it > 0
+pub type Hash = u32
 
 pub type SegmentSize = Int where 4 <= it <= 1 << 20 and it.is_power_of_two()
 

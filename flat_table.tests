@@ -7,9 +7,9 @@ type Hashing = even | same_slot | same_prefix | constant
 fn Hashing.of(self, key: u16) -> Hash {
   even = u32(key) *% 0x9e37_79b9
   match self {
-    :even => max(even, 1)
+    :even => even
     :same_slot => even | 0xffff
-    :same_prefix => u32(key) + 1
+    :same_prefix => u32(key)
     :constant => 0xffff_ffff
   }
 }

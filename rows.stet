@@ -90,4 +90,4 @@ fn hash_item_at(item: Item, place: u32, seed: u64) -> Hash {
   hash_word(splitmix.mix(word ^ seed) ^ u64(place))
 }
 
-fn hash_word(word: u64) -> Hash { max(u32(splitmix.mix(word) >> 32), 1) }
+fn hash_word(word: u64) -> Hash { u32(splitmix.mix(word) >> 32) }

@@ -3,7 +3,7 @@ data Number { value: u8 }
 data Person { team: Number?, age: u8 }
 
 Number is Hashed {
-  fn hash(self, _seed: u64) -> Hash { u32(@value % 4) + 1 }
+  fn hash(self, _seed: u64) -> Hash { @value % 4 }
 }
 
 Person is Row {
