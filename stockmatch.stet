@@ -60,6 +60,7 @@ pub fn Join.apply(edit self, batch: [Change]) -> Delta fails Refused {
   (request_draft, line_draft) = @stage(batch)
   request_moves = @requests.settle(request_draft)
   line_moves = @lines.settle(line_draft)
+  if request_moves.is_empty() and line_moves.is_empty() { return Delta {} }
   @join_moves(request_moves, line_moves)
 }
 
