@@ -1,0 +1,91 @@
+// Checks that a batch's work depends on the keys that it touches, and not on the size of the chain.
+// Each trial is timed on a small join and on one that's 1,000 times as large.
+import stockmatch { Branch, Change, Delta, Item, Join, Line, Request, RequestId, Stock }
+
+const small = 1000
+const large = 1_000_000
+
+// Work that grew with the join would take about 1,000 times as long, so this leaves ample room for
+// cache misses and a busy machine.
+const max_slowdown = 10
+
+const coat = Item { style: 0, size: 0 }
+const wanted = Request { item: coat, region: 1, asked_at: none }
+const spare = Stock { region: 1, on_hand: 5, for_display: 1 }
+const display_only = Stock { ..spare, on_hand: 1 }
+
+type Trial = other_keys | many_requests | many_display_only_lines | many_offered_lines
+
+fn coats_at(branch: Int) -> Line { Line { branch: Branch(branch), item: coat } }
+
+// Returns the changes that add the nth part of a trial's join.
+fn Trial.filler(self, n: Int) -> List<Change> {
+  match self {
+    :other_keys => {
+      item = Item { style: u32(n + 1), size: 0 }
+      request = Request { ..wanted, item }
+      [:add_stock(Line { branch: 1, item }, spare), :add_request(RequestId(n + 1), request)]
+    }
+    :many_requests => [:add_request(RequestId(n + 1), wanted)]
+    :many_display_only_lines => [:add_stock(coats_at(n + 1), display_only)]
+    :many_offered_lines => [:add_stock(coats_at(n + 1), spare)]
+  }
+}
+
+// Makes a few changes to the coat's key, which leave the join holding what it did.
+fn Trial.run(self, edit join: Join, round: Int) {
+  match self {
+    :other_keys | :many_display_only_lines => {
+      gained = join.apply([:add_request(0, wanted), :add_stock(coats_at(0), spare)]).gained
+      lost = join.apply([:withdraw_request(0), :withdraw_stock(coats_at(0))]).lost
+      if gained.size != 1 or lost != gained { panic("expected one match to come and go") }
+    }
+    :many_requests => {
+      id = RequestId(round + 1)
+      apply_quietly(edit join, [:withdraw_request(id), :add_stock(coats_at(0), display_only)])
+      apply_quietly(edit join, [:add_request(id, wanted)])
+      apply_quietly(edit join, [:correct_stock(coats_at(0), spare), :withdraw_stock(coats_at(0))])
+    }
+    :many_offered_lines => {
+      line = coats_at(round + 1)
+      apply_quietly(edit join, [:correct_stock(line, display_only)])
+      apply_quietly(edit join, [:add_request(0, wanted), :withdraw_request(0)])
+      apply_quietly(edit join, [:correct_stock(line, spare)])
+    }
+  }
+}
+
+fn apply_quietly(edit join: Join, batch: [Change]) {
+  if join.apply(batch) != Delta {} { panic("expected no change to the matches") }
+}
+
+// Returns the best of many timings, since a busy machine can only make one longer.
+fn Trial.time(self, size: Int) -> Duration {
+  var join = Join.new(), batch = List<Change>(), gained = 0
+  for n in 0..size { batch.append(@filler(n)) }
+  for part in batch.chunks(10_000) { gained += join.apply(part).gained.size }
+  if gained != (if self is :other_keys { size } else { 0 }) { panic("wrong matches on loading") }
+
+  var best = 1h
+  for first in 0..small by 50 {
+    start = Clock.monotonic()
+    for round in first..first + 50 {
+      for _ in 0..10 { @run(edit join, round) }
+    }
+
+    best = min(best, Clock.monotonic() - start)
+  }
+
+  best
+}
+
+fn main() -> u8 {
+  for trial in Trial.all {
+    on_small = trial.time(small)
+    on_large = trial.time(large)
+    Console.print("{trial.name}: {on_small} on the small join, and {on_large} on the large")
+    if on_large > on_small * max_slowdown { return 1 }
+  }
+
+  0
+}
