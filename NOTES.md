@@ -15,3 +15,12 @@
 4. A customer is only sent to another branch of their region, for the style and size that they asked for.
 5. A batch that's refused changes nothing.
 6. The work for a batch depends on the keys that it touches, however large the chain's stock is.
+
+## Other rules
+- A stock line is named by its branch and item, and carries its own region. To move a branch to
+  another region, correct each of its lines.
+- A match doesn't name a region, so it stands if its request and its line change region in one batch.
+- Correcting a request's item loses its old matches and gains new ones, even at the same branch.
+- A change in quantity reports nothing while the line stays offered.
+- Stock on hand may be negative, and such a line isn't offered.
+- The order within `gained` and `lost` means nothing, but the same batches always give the same order.
