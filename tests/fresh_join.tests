@@ -81,7 +81,18 @@ fn Trial.check(self) {
 }
 
 // How many values there are of each thing. With few, changes keep running into each other.
-data World { requests: Int, branches: Int, regions: Int, styles: Int, sizes: Int }
+data World {
+  requests: Int,
+  branches: Int,
+  regions: Int,
+  styles: Int,
+  sizes: Int,
+  counts: Int = 6,
+  // The gap between one branch's number and the next, and likewise for regions.
+  spacing: Int = 1,
+  // The chance that a row is in its branch's own region, and otherwise it's in any.
+  loyalty: F64 = 0.0,
+}
 
 fn World.item(self, edit rng: Rng) -> Item {
   Item { style: u32(rng.below(@styles)), size: u32(rng.below(@sizes)) }
@@ -89,8 +100,10 @@ fn World.item(self, edit rng: Rng) -> Item {
 
 // Returns a change that the model allows, or one that it doesn't.
 fn World.change(self, edit rng: Rng, model: Model, is_allowed: Bool) -> Change {
-  branch = Branch(rng.below(@branches))
-  region = Region(rng.below(@regions))
+  number = rng.below(@branches)
+  branch = Branch(number * @spacing)
+  region =
+    Region(@spacing * (if rng.chance(@loyalty) { number % @regions } else { rng.below(@regions) }))
   item = @item(edit rng)
   withdraws = rng.chance(0.3)
   if rng.chance(0.5) {
@@ -100,7 +113,7 @@ fn World.change(self, edit rng: Rng, model: Model, is_allowed: Bool) -> Change {
     if withdraws { :withdraw_request(id) } else { :correct_request(id, request) }
   } else {
     line = Line { branch, item }
-    stock = Stock { region, on_hand: i32(rng.below(6) - 1), for_display: u32(rng.below(3)) }
+    stock = Stock { region, on_hand: i32(rng.below(@counts) - 1), for_display: u32(rng.below(3)) }
     if model.lines.has(line) != is_allowed { return :add_stock(line, stock) }
     if withdraws { :withdraw_stock(line) } else { :correct_stock(line, stock) }
   }
@@ -112,6 +125,17 @@ fn World.batch(self, edit rng: Rng, model: Model, size: Int) -> List<Change> {
   for _ in 0..size {
     change = @change(edit rng, next, not rng.chance(0.1 / F64(size)))
     _ = next.apply(change)
+    batch.push(change)
+  }
+
+  batch
+}
+
+fn World.allowed_batch(self, edit rng: Rng, model: Model, size: Int) -> List<Change> {
+  var batch = List<Change>(), next = copy model
+  for _ in 0..size {
+    change = @change(edit rng, next, true)
+    expect next.apply(change)
     batch.push(change)
   }
 
@@ -137,6 +161,38 @@ test "the reported changes add up to a fresh join" (seed: u64) {
     trial.apply(world.batch(edit rng, trial.model, size))
     trial.check()
   }
+}
+
+// A chain in which most branches keep to a region, with numbers and counts both small and large.
+fn varied_world(edit rng: Rng) -> World {
+  World {
+    ..small_world(edit rng),
+    requests: 1 + rng.below(40),
+    regions: 1 + rng.below(3),
+    counts: [4, 6, 100][rng.below(3)],
+    spacing: [1, 7, 100_000_000][rng.below(3)],
+    loyalty: [1.0, 0.9][rng.below(2)],
+  }
+}
+
+test "they do whatever the branches' numbers and the counts are" (seed: u64) {
+  var rng = random.new(seed), trial = Trial { join: Join.new(seed) }
+  world = varied_world(edit rng)
+  for _ in 0..40 {
+    size = [1, 1, 2, 30][rng.below(4)]
+    trial.apply(world.batch(edit rng, trial.model, size))
+    trial.check()
+  }
+}
+
+test "they do with thousands of branches, in one region or in many" {
+  var rng = random.new(1), trial = Trial { join: Join.new() }
+  regions = each(1, 40)
+  world = World { requests: 20, branches: 4000, regions, styles: 1, sizes: 2, loyalty: 0.95 }
+  for _ in 0..12 { trial.apply(world.batch(edit rng, trial.model, 500)) }
+  for _ in 0..50 { trial.apply(world.batch(edit rng, trial.model, 1)) }
+  expect trial.join.line_count() > 1500
+  trial.check()
 }
 
 test "they still do once the tables have grown" {
@@ -191,5 +247,17 @@ test "the seed doesn't even affect the order of the results" (seed: u64) {
     }
 
     expect plain.apply(batch) == seeded.apply(batch)
+  }
+}
+
+test "a refused batch doesn't even affect the order of later results" (seed: u64) {
+  var rng = random.new(seed), model = Model {}, plain = Join.new(), disturbed = Join.new()
+  world = varied_world(edit rng)
+  for _ in 0..10 {
+    doomed = world.allowed_batch(edit rng, model, rng.below(10)) + [:withdraw_request(1000)]
+    expect disturbed.apply(doomed) fails stockmatch.Refused { .. }
+    batch = world.allowed_batch(edit rng, model, rng.below(10))
+    for change in batch { expect model.apply(change) }
+    expect plain.apply(batch) == disturbed.apply(batch)
   }
 }
