@@ -5,6 +5,7 @@
 // table. `settle` then writes the rows whose changes can't affect a match, and returns the rest as
 // Moves. The join takes each through `leave` and then `enter`, and probes in between.
 import ./flat_table { Hash, Table }
+import ./runs { Run, Runs, max_short }
 
 // In a large table nearly every lookup misses the cache. So work is done in groups of this size,
 // and a group's memory is all asked for first, which lets those misses overlap.
@@ -28,12 +29,15 @@ pub trait Row: Equal + Plain {
 pub data Listing<K, M> { key: K, member: M }
 
 // The position is the row's place among its key's members, and means nothing if it isn't listed.
+// One below `max_short` only says that it's among that many, so a short run's rows needn't be told
+// when they move.
 type Stored<R: Row> { row: R, position: u32 }
 
 pub type Side<R: Row> {
   rows: Table<R.Id, Stored<R>>,
-  // A key's members are side by side, so a probe reads memory in order. No list is empty.
-  index: Table<R.JoinKey, List<R.Member>>,
+  // No run is empty.
+  index: Table<R.JoinKey, Run>,
+  runs: Runs<R.Member>,
   seed: u64,
 }
 
@@ -50,17 +54,18 @@ pub type Move<R: Row> {
   pub readonly to: Listing<R.JoinKey, R.Member>?,
 }
 
-pub fn Side.new(seed: u64) -> Side<R> { Side { rows: Table.new(), index: Table.new(), seed } }
+pub fn Side.new(seed: u64) -> Side<R> {
+  Side { rows: Table.new(), index: Table.new(), runs: Runs.new(), seed }
+}
 
 pub fn Side.size(self) -> Size { @rows.size }
 
 pub fn Side.get(self, id: R.Id) -> R? { @rows.get(id.hash(@seed), id)?.row }
 
 // Returns the rows that are listed under a key.
-pub fn Side.probe(self, key: R.JoinKey) -> [R.Member] {
-  members = @index.get(key.hash(@seed), key) else return []
-  members
-}
+pub fn Side.probe(self, key: R.JoinKey) -> [R.Member] { @runs.members(@run_of(key)) }
+
+fn Side.run_of(self, key: R.JoinKey) -> Run { @index.get(key.hash(@seed), key) else Run {} }
 
 pub fn Side.prefetch_row(self, id: R.Id) { @rows.prefetch(id.hash(@seed)) }
 
@@ -72,12 +77,7 @@ pub fn Side.prefetch_members<R: Row, T>(self, items: [T], key_of: fn(T) -> R.Joi
     if key_of(item) is some(key) { @index.prefetch(key.hash(@seed)) }
   }
 
-  for item in items {
-    members = @probe(key_of(item) else continue)
-    members.prefetch(0)
-    members.prefetch(members.size / 2)
-    members.prefetch(members.size - 1)
-  }
+  for item in items { @runs.prefetch(@run_of(key_of(item) else continue)) }
 }
 
 pub fn Draft.new() -> Draft<R> { Draft { edits: Map() } }
@@ -115,11 +115,12 @@ pub fn Side.leave(edit self, moves: [Move<R>]) {
     @prefetch_members(group, move => move.from?.key)
     for move in group {
       key = move.from?.key else continue
-      if @probe(key).last() is some(filler) { @prefetch_row(R.id_of(key, filler)) }
+      members = @probe(key)
+      if members.size > max_short { @prefetch_row(R.id_of(key, members[members.size - 1])) }
     }
 
     for move in group {
-      if move.from is some(listing) { @unlist(move.id, listing.key) }
+      if move.from is some(listing) { @unlist(move.id, listing) }
     }
   }
 }
@@ -155,27 +156,27 @@ fn Side.write(edit self, id: R.Id, row: R?, position: u32?) {
 // Adds a member to its key's list, and returns its position there.
 fn Side.list(edit self, listing: Listing<R.JoinKey, R.Member>) -> u32 {
   hash = listing.key.hash(@seed)
-  if edit @index.get(hash, listing.key) is some(members) {
-    members.push(listing.member)
-    return u32(members.size - 1)
-  }
-
-  @index.insert(hash, listing.key, [listing.member])
-  0
+  if @index.get(hash, listing.key) is none { @index.insert(hash, listing.key, Run {}) }
+  edit run = @index.get(hash, listing.key) else panic("the key was just added")
+  @runs.push(edit run, listing.member)
+  run.size - 1
 }
 
-// The key's last member fills the gap, so this takes the same time however many the key has.
-fn Side.unlist(edit self, id: R.Id, key: R.JoinKey) {
-  position = @listed_row(id).position
+fn Side.unlist(edit self, id: R.Id, listing: Listing<R.JoinKey, R.Member>) {
+  Listing { key, member } = listing
   hash = key.hash(@seed)
-  edit members = @index.get(hash, key) else panic("a listed row's key is in the index")
-  members.swap_remove(position)
-  if members.get(position) is some(filler) {
-    filler_id = R.id_of(key, filler)
-    @listed_row(filler_id).position = position
-  } else if members.is_empty() {
-    _ = @index.remove(hash, key)
+  var position = @listed_row(id).position
+  edit run = @index.get(hash, key) else panic("a listed row's key is in the index")
+  members = @runs.members(run)
+  if position < max_short {
+    position = u32(members.find(member) else panic("it's listed"))
   }
+
+  filler = members[members.size - 1]
+  @runs.swap_remove(edit run, position)
+  size = run.size
+  if size >= max_short { @listed_row(R.id_of(key, filler)).position = position }
+  if size == 0 { _ = @index.remove(hash, key) }
 }
 
 fn Side.listed_row(self, id: R.Id) -> edit Stored<R> {
