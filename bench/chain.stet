@@ -15,7 +15,6 @@ pub table Shape | branches: Int | regions: Int | styles: Int | most: Int {
 }
 
 const size_count = 8
-const lines_per_request = 50
 
 pub type Work = stock | requests | trade
 
@@ -38,11 +37,12 @@ pub fn Chain.new(shape: Shape, styles: Int) -> Chain {
   Chain { shape, styles, rng: random.new(1), counts }
 }
 
-// It trades in three sizes of batch, with `trades` changes in each.
-pub fn Chain.phases(self, trades: Int) -> List<Phase> {
+// It opens its lines and some requests, and then trades in three sizes of batch, with `trades`
+// changes in each.
+pub fn Chain.phases(self, requests: Int, trades: Int) -> List<Phase> {
   opening: List<Phase> = [
     Phase { work: :stock, changes: @counts.size, batch_size: 10_000 },
-    Phase { work: :requests, changes: @counts.size / lines_per_request, batch_size: 10_000 },
+    Phase { work: :requests, changes: requests, batch_size: 10_000 },
   ]
 
   opening + [1, 30, 1000].map(batch_size => Phase { work: :trade, changes: trades, batch_size })

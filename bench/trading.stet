@@ -22,7 +22,8 @@ fn main() -> u8 {
   }
 
   var shops = Chain.new(shape, shape.styles), join = Join.new(), checksum: u64 = 0, total = 0s
-  for phase in shops.phases(3_000_000) {
+  requests = if shape is :tiny { 4 } else { 200_000 }
+  for phase in shops.phases(requests, 3_000_000) {
     var elapsed = 0s, reported = 0
     shops.run(phase, changes => {
       start = Clock.monotonic()

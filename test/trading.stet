@@ -3,9 +3,9 @@
 import stockmatch { Join, Match }
 import /bench/chain { Chain, Shape }
 
-fn check(shape: Shape, styles: Int, trades: Int) {
+fn check(shape: Shape, styles: Int, requests: Int, trades: Int) {
   var shops = Chain.new(shape, styles), join = Join.new(), reported = Set<Match>()
-  for phase in shops.phases(trades) {
+  for phase in shops.phases(requests, trades) {
     shops.run(phase, changes => {
       for batch in changes.chunks(phase.batch_size) {
         delta = join.apply(batch)
@@ -26,8 +26,6 @@ fn check(shape: Shape, styles: Int, trades: Int) {
 }
 
 fn main() {
-  check(:usual, Shape.usual.styles, 100_000)
-  for shape in Shape.all {
-    check(shape, min(shape.styles, 20_000 / shape.branches + 5), 10_000)
-  }
+  check(:usual, Shape.usual.styles, 200_000, 100_000)
+  for shape in Shape.all { check(shape, 5, 200, 5000) }
 }
