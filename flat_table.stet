@@ -1,153 +1,197 @@
-// A flat hash table, which keeps its entries inline and finds them by linear probing.
+// A flat hash table, which keeps its entries inline.
 //
-// A table that doubled all at once would make one unlucky insertion move every entry. So the slots
+// Slots come in groups of eight, and a group has a byte of each slot's hash, so a search usually
+// reads just the one entry that it's after. An entry whose group is full goes to a later one.
+//
+// A table that doubled all at once would make one unlucky insertion move every entry. So the groups
 // are kept in segments of a fixed size, and only a segment that fills is split (extendible
-// hashing). The high bits of a hash choose a segment, and the low bits choose a slot in it.
-//
-// The caller supplies each key's hash, so that it can prefetch and then look up with one hashing.
+// hashing). The high bits of a hash choose a segment, and the low bits choose a group in it.
 
-pub type Hash = u32
+pub type Hash = u64
 
-pub type SegmentSize = Int where 4 <= it <= 1 << 20 and it.is_power_of_two()
+pub trait Hashed: Key + Plain { hash(self, seed: u64) -> Hash uses nothing }
 
-type Entry<K: Owned, V: Owned> { hash: Hash, key: K, value: V }
+pub type GroupCount = Int where 1 <= it <= 1 << 16 and it.is_power_of_two()
 
-// A segment's hashes all begin with the same `depth` bits.
-type Segment<K: Owned, V: Owned> { slots: List<Entry<K, V>?>, used: Int, depth: Int }
+const group_size = 8
+const low_bits: u64 = 0x0101_0101_0101_0101
+const high_bits: u64 = 0x8080_8080_8080_8080
 
-pub type Table<K: Equal + Plain, V: Owned> {
+// `tags` has a byte for each slot, which is 0 if it's empty. `passed` counts the entries that found
+// this group full, so a search knows when to stop, and a removal leaves no tombstone.
+type Group { tags: u64 = 0, passed: u32 = 0 }
+
+type Entry<K: Plain, V: Plain> { key: K, value: V }
+
+// A segment's hashes all begin with the same `depth` bits. An empty slot holds any entry at all.
+type Segment<K: Plain, V: Plain> {
+  groups: List<Group>,
+  slots: List<Entry<K, V>>,
+  used: Int,
+  depth: Int,
+}
+
+pub type Table<K: Hashed, V: Plain> {
   segments: List<Segment<K, V>>,
   // The segment for each value of a hash's first `depth` bits.
   directory: List<u32>,
   depth: Int,
+  groups_per_segment: GroupCount,
+  seed: u64,
   pub readonly size: Size,
 }
 
 // Hashes that share a long prefix would otherwise double the directory again and again.
 const max_directory_entries_per_segment = 16
 
-pub fn Table.new(segment_size: SegmentSize = 2048) -> Table<K, V> {
-  Table { segments: [Segment.new(segment_size, 0)], directory: [0], depth: 0, size: 0 }
+pub fn Table.new(seed: u64, groups_per_segment: GroupCount = 256) -> Table<K, V> {
+  first = Segment<K, V> { groups: [Group {}], slots: [], used: 0, depth: 0 }
+  Table { segments: [first], directory: [0], depth: 0, groups_per_segment, seed, size: 0 }
 }
 
-pub fn Table.get(self, hash: Hash, key: K) -> edit V? {
+pub inline fn Table.get(self, key: K) -> edit V? {
+  hash = key.hash(@seed)
   edit segment = @segments[@segment_index(hash)]
-  edit entry = try segment.slots[segment.probe(hash, key)]
-  entry.value
+  segment.slots[try segment.find(hash, key)].value
 }
 
-// Starts loading the slots that a lookup is likely to read.
-pub fn Table.prefetch(self, hash: Hash) {
+// Starts loading the entry that a lookup is likely to read.
+pub inline fn Table.prefetch(self, key: K) {
+  hash = key.hash(@seed)
   segment = @segments[@segment_index(hash)]
-  segment.slots.prefetch(segment.wrap(hash))
-  segment.slots.prefetch(segment.wrap(hash) + 2)
+  group = segment.wrap(Int(u32.wrap(hash)))
+  candidates = segment.groups[group].candidates(hash)
+  if candidates != 0 { segment.slots.prefetch(slot_of(group, candidates)) }
 }
 
 // Adds an entry, whose key mustn't be in the table.
-pub fn Table.insert(edit self, hash: Hash, key: K, take value: V) {
-  while @segments[@segment_index(hash)].is_full() { @make_room(hash) }
+pub fn Table.insert(edit self, key: K, value: V) {
+  hash = key.hash(@seed)
+  while @segments[@segment_index(hash)].is_full() { @make_room(hash, Entry { key, value }) }
   index = @segment_index(hash)
-  @segments[index].insert(Entry { hash, key, value })
+  @segments[index].insert(hash, Entry { key, value })
   @size += 1
 }
 
-pub fn Table.remove(edit self, hash: Hash, key: K) -> V? {
+pub fn Table.remove(edit self, key: K) -> V? {
+  hash = key.hash(@seed)
   index = @segment_index(hash)
   edit segment = @segments[index]
-  at = segment.probe(hash, key)
-  entry = try segment.slots[at].take()
-  segment.close_gap(at)
+  slot = try segment.find(hash, key)
+  segment.vacate(hash, slot)
   @size -= 1
-  entry.value
+  segment.slots[slot].value
 }
 
-fn Table.segment_index(self, hash: Hash) -> Int { @directory[prefix(hash, @depth)] }
+inline fn Table.segment_index(self, hash: Hash) -> Int { @directory[prefix(hash, @depth)] }
 
-fn prefix(hash: Hash, bits: Int) -> Int { Int(hash) >> (32 - bits) }
+inline fn prefix(hash: Hash, bits: Int) -> Int { Int(hash >> 32) >> (32 - bits) }
 
-// Splits the segment for a hash in two, or if its hashes are too alike for that, doubles its size.
-fn Table.make_room(edit self, hash: Hash) {
+// Splits the segment for a hash in two. It doubles instead if it's still small, or if its hashes
+// are too alike to be split.
+fn Table.make_room(edit self, hash: Hash, padding: Entry<K, V>) {
   index = @segment_index(hash)
-  if @segments[index].depth == @depth {
-    if @depth == 32 or @directory.size >= max_directory_entries_per_segment * @segments.size {
-      @segments[index].double()
-      return
+  groups = @segments[index].groups.size
+  depth = @segments[index].depth
+  can_deepen = @depth < 32 and @directory.size < max_directory_entries_per_segment * @segments.size
+  if @segments[index].slots.is_empty() {
+    @segments[index] = Segment.new(1, depth, padding)
+  } else if groups < @groups_per_segment or (depth == @depth and not can_deepen) {
+    full = replace(edit @segments[index], Segment.new(2 * groups, depth, padding))
+    @refill(full)
+  } else {
+    if depth == @depth {
+      @directory = List.filled_by(2 * @directory.size, at => @directory[at / 2])
+      @depth += 1
     }
 
-    @directory = List.filled_by(2 * @directory.size, at => @directory[at / 2])
-    @depth += 1
+    run = 1 << (@depth - depth - 1)
+    start = (prefix(hash, depth + 1) | 1) * run
+    @directory[start..start + run].fill(u32(@segments.size))
+    @segments.push(Segment.new(groups, depth + 1, padding))
+    full = replace(edit @segments[index], Segment.new(groups, depth + 1, padding))
+    @refill(full)
+  }
+}
+
+// Puts back the entries of a segment that was replaced.
+fn Table.refill(edit self, full: Segment<K, V>) {
+  for number, group in full.groups {
+    var taken = group.tags & high_bits
+    while taken != 0 {
+      entry = full.slots[slot_of(number, taken)]
+      hash = entry.key.hash(@seed)
+      index = @segment_index(hash)
+      @segments[index].insert(hash, entry)
+      taken &= taken - 1
+    }
+  }
+}
+
+// Seven bits that choose neither the segment nor the group, and one that's always set.
+inline fn tag_of(hash: Hash) -> u64 { ((hash >> 24) & 0x7f) | 0x80 }
+
+// Returns the high bit of each byte that has a hash's tag. It may add some of the other slots that
+// are taken, but never an empty one.
+inline fn Group.candidates(self, hash: Hash) -> u64 {
+  differences = @tags ^ (tag_of(hash) *% low_bits)
+  (differences -% low_bits) & ~differences & high_bits
+}
+
+// Returns the slot of the first byte whose high bit is set.
+inline fn slot_of(group: Int, bytes: u64) -> Int { group * group_size + bytes.trailing_zeros() / 8 }
+
+fn Segment.new(groups: Int, depth: Int, padding: Entry<K, V>) -> Segment<K, V> {
+  slots = List.filled(groups * group_size, padding)
+  Segment { groups: List.filled(groups, Group {}), slots, used: 0, depth }
+}
+
+// An eighth of the slots stay empty, which keeps searches short.
+fn Segment.is_full(self) -> Bool { 8 * @used >= 7 * @slots.size }
+
+// Wraps a position around the end of the groups.
+inline fn Segment.wrap(self, position: Int) -> Int { position & (@groups.size - 1) }
+
+// Each step is one longer than the last, which reaches every group and keeps full ones from
+// forming long stretches.
+inline fn Segment.find<K: Hashed, V: Plain>(self, hash: Hash, key: K) -> Int? {
+  var at = @wrap(Int(u32.wrap(hash))), steps = 0
+  loop {
+    var candidates = @groups[at].candidates(hash)
+    while candidates != 0 {
+      slot = slot_of(at, candidates)
+      if @slots[slot].key == key { return slot }
+      candidates &= candidates - 1
+    }
+
+    steps += 1
+    if @groups[at].passed == 0 or steps == @groups.size { return none }
+    at = @wrap(at + steps)
+  }
+}
+
+inline fn Segment.insert(edit self, hash: Hash, entry: Entry<K, V>) {
+  var at = @wrap(Int(u32.wrap(hash))), steps = 0
+  while (~@groups[at].tags & high_bits) == 0 {
+    @groups[at].passed += 1
+    steps += 1
+    at = @wrap(at + steps)
   }
 
-  upper = @segments[index].split()
-  run = 1 << (@depth - upper.depth)
-  start = (prefix(hash, upper.depth) | 1) * run
-  @directory[start..start + run].fill(u32(@segments.size))
-  @segments.push(upper)
-}
-
-fn Segment.new(size: Int, depth: Int) -> Segment<K, V> {
-  Segment { slots: List.filled_by(size, _ => none), used: 0, depth }
-}
-
-// A quarter of the slots stay empty, which keeps probes short and makes each of them end.
-fn Segment.is_full(self) -> Bool { 4 * @used >= 3 * @slots.size }
-
-// Wraps a position around the end of the slots.
-fn Segment.wrap(self, position: Int) -> Int { position & (@slots.size - 1) }
-
-// Returns the slot that holds a key, or else the empty one where the search for it ends.
-fn Segment.probe<K: Equal + Plain, V: Owned>(self, hash: Hash, key: K) -> Int {
-  var at = @wrap(hash)
-  while @slots[at] is some(entry) and not (entry.hash == hash and entry.key == key) {
-    at = @wrap(at + 1)
-  }
-
-  at
-}
-
-fn Segment.insert(edit self, take entry: Entry<K, V>) {
-  var at = @wrap(entry.hash)
-  while @slots[at] is not none { at = @wrap(at + 1) }
-  @slots[at] = entry
+  slot = slot_of(at, ~@groups[at].tags & high_bits)
+  @groups[at].tags |= tag_of(hash) << (8 * (slot % group_size))
+  @slots[slot] = entry
   @used += 1
 }
 
-// Moves later entries back into a slot that was just emptied. That leaves no tombstones, so probes
-// stay short however many entries have come and gone.
-fn Segment.close_gap(edit self, emptied: Int) {
-  var gap = emptied, at = @wrap(emptied + 1)
-  while @slots[at] is some(entry) {
-    if @wrap(at - entry.hash) >= @wrap(at - gap) {
-      @slots.swap(gap, at)
-      gap = at
-    }
-
-    at = @wrap(at + 1)
+fn Segment.vacate(edit self, hash: Hash, slot: Int) {
+  var at = @wrap(Int(u32.wrap(hash))), steps = 0
+  while at != slot / group_size {
+    @groups[at].passed -= 1
+    steps += 1
+    at = @wrap(at + steps)
   }
 
+  @groups[at].tags &= ~(u64(0xff) << (8 * (slot % group_size)))
   @used -= 1
-}
-
-// Keeps the entries whose next hash bit is 0, and returns a segment of the others.
-fn Segment.split(edit self) -> Segment<K, V> {
-  size = @slots.size
-  depth = @depth + 1
-  full = replace(edit self, Segment.new(size, depth))
-  var upper = Segment<K, V>.new(size, depth)
-  for slot in take full.slots {
-    entry = take slot else continue
-    edit half = if (prefix(entry.hash, depth) & 1) == 0 { self } else { upper }
-    half.insert(entry)
-  }
-
-  upper
-}
-
-fn Segment.double(edit self) {
-  larger = Segment<K, V>.new(2 * @slots.size, @depth)
-  full = replace(edit self, larger)
-  for slot in take full.slots {
-    entry = take slot else continue
-    @insert(entry)
-  }
 }

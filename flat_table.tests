@@ -1,60 +1,48 @@
 import random
 
-// Ways to hash a key. The bad ones bring about collisions, probes that wrap around, and segments
+// Ways to hash a key. The bad ones bring about collisions, searches that wrap around, and segments
 // that a split can't divide.
 type Hashing = even | same_slot | same_prefix | constant
 
-fn Hashing.of(self, key: u16) -> Hash {
-  even = u32(key) *% 0x9e37_79b9
-  match self {
-    :even => even
-    :same_slot => even | 0xffff
-    :same_prefix => u32(key)
-    :constant => 0xffff_ffff
-  }
-}
+data Sample { number: u16, hashing: Hashing = :even }
 
-// The most slots that any lookup of a stored key has to pass over.
-fn Table.longest_probe(self) -> Int {
-  var longest = 0
-  for segment in @segments {
-    for at, slot in segment.slots {
-      if slot is some(entry) { longest = max(longest, segment.wrap(at - entry.hash)) }
+Sample is Hashed {
+  fn hash(self, _seed: u64) -> Hash {
+    even = u64(@number) *% 0x9e37_79b9_7f4a_7c15
+    match @hashing {
+      :even => even
+      :same_slot => even | 0xffff
+      :same_prefix => u64(@number)
+      :constant => u64.max_value()
     }
   }
-
-  longest
 }
 
 test "it agrees with a Map, however bad the hashes are" (seed: u32, hashing: Hashing) {
-  var rng = random.new(seed), table = Table<u16, Text>.new(4), model = Map<u16, Text>()
+  var rng = random.new(seed), table = Table<Sample, Int>.new(0, each(1, 4)), model = Map<u16, Int>()
   key_count = 1 + rng.below(100)
   for step in 0..400 {
-    key = u16(rng.below(key_count))
-    hash = hashing.of(key)
+    key = Sample { number: u16(rng.below(key_count)), hashing }
     if rng.chance(0.3) {
-      expect table.remove(hash, key) == model.swap_remove(key)
+      expect table.remove(key) == model.swap_remove(key.number)
     } else {
-      if edit table.get(hash, key) is some(value) {
-        value = "{step}"
-      } else {
-        table.insert(hash, key, "{step}")
-      }
-
-      model[key] = "{step}"
+      if edit table.get(key) is some(value) { value = step } else { table.insert(key, step) }
+      model[key.number] = step
     }
 
     expect table.size == model.size
   }
 
-  for key in 0..u16(key_count) { expect table.get(hashing.of(key), key) == model.get(key) }
+  for number in 0..u16(key_count) {
+    expect table.get(Sample { number, hashing }) == model.get(number)
+  }
 }
 
 test "growing only ever splits one small segment" {
-  var table = Table<u16, Int>.new(64)
-  for key in 0..u16(20_000) {
+  var table = Table<Sample, Int>.new(0, 8)
+  for number in 0..u16(20_000) {
     segments_before = table.segments.size
-    table.insert(Hashing.even.of(key), key, 0)
+    table.insert(Sample { number }, 0)
     expect table.segments.size <= segments_before + 1
   }
 
@@ -62,17 +50,18 @@ test "growing only ever splits one small segment" {
 }
 
 test "hashes with a long common prefix don't blow up the directory" {
-  var table = Table<u16, Int>.new(4)
-  for key in 0..u16(1000) { table.insert(Hashing.same_prefix.of(key), key, 0) }
+  var table = Table<Sample, Int>.new(0, 1)
+  for number in 0..u16(1000) { table.insert(Sample { number, hashing: :same_prefix }, 0) }
   expect table.directory.size <= 256
 }
 
-test "a steady turnover of entries needs no more memory, and no longer probes" {
-  var table = Table<u16, Int>.new(64)
-  for key in 0..u16(20_000) {
-    table.insert(Hashing.even.of(key), key, 0)
-    if key >= 8 { expect table.remove(Hashing.even.of(key - 8), key - 8) == 0 }
+test "a steady turnover of entries needs no more memory, and no longer searches" {
+  var table = Table<Sample, Int>.new(0, 8)
+  for number in 0..u16(20_000) {
+    table.insert(Sample { number }, 0)
+    if number >= 8 { expect table.remove(Sample { number: number - 8 }) == 0 }
   }
 
-  expect table.segments.size == 1 and table.longest_probe() < 8
+  expect table.segments.size == 1
+  expect table.segments[0].groups.sum(group => Int(group.passed)) < 8
 }

@@ -1,7 +1,6 @@
 // The rows that are joined: customer requests on one side, and stock lines on the other.
-import splitmix
-import ./flat_table { Hash }
-import ./side { Hashed, Listing, Row }
+import ./flat_table { Hash, Hashed }
+import ./side { Listing, Row }
 
 pub type RequestId = distinct u64
 pub type Branch = distinct u32
@@ -87,7 +86,13 @@ pub RegionalItem is Hashed {
 
 fn hash_item_at(item: Item, place: u32, seed: u64) -> Hash {
   word = (u64(item.style) << 32) | u64(item.size)
-  hash_word(splitmix.mix(word ^ seed) ^ u64(place))
+  scramble(scramble(word ^ seed) ^ u64(place))
 }
 
-fn hash_word(word: u64) -> Hash { u32(splitmix.mix(word) >> 32) }
+fn hash_word(word: u64) -> Hash { scramble(scramble(word)) }
+
+// Folds a wide product in half, so that every bit of the word reaches every bit of the result.
+inline fn scramble(word: u64) -> u64 {
+  multiplier: u64 = 0x9e37_79b9_7f4a_7c15
+  word.mul_high(multiplier) ^ (word *% multiplier)
+}

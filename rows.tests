@@ -22,8 +22,8 @@ test "a listing leads back to its row" (id: RequestId, request: Request, line: L
 fn is_spread_evenly(hashes: [Hash]) -> Bool {
   var high = [0; 64], low = [0; 64]
   for hash in hashes {
-    high[hash >> 26] += 1
-    low[hash & 63] += 1
+    high[Int(hash >> 58)] += 1
+    low[Int(hash & 63)] += 1
   }
 
   high.all(n => n < 2 * hashes.size / 64) and low.all(n => n < 2 * hashes.size / 64)

@@ -4,14 +4,12 @@
 // A batch is first staged in a Draft, which nets its changes to each row without touching the
 // table. `settle` then writes the rows whose changes can't affect a match, and returns the rest as
 // Moves. The join takes each through `leave` and then `enter`, and probes in between.
-import ./flat_table { Hash, Table }
+import ./flat_table { Hashed, Table }
 import ./runs { Run, Runs, max_short }
 
 // In a large table nearly every lookup misses the cache. So work is done in groups of this size,
 // and a group's memory is all asked for first, which lets those misses overlap.
 pub const group_size = 32
-
-pub trait Hashed: Key + Plain { hash(self, seed: u64) -> Hash uses nothing }
 
 pub trait Row: Equal + Plain {
   type Id: Hashed
@@ -38,7 +36,6 @@ pub type Side<R: Row> {
   // No run is empty.
   index: Table<R.JoinKey, Run>,
   runs: Runs<R.Member>,
-  seed: u64,
 }
 
 // A row before a batch and after it. None means that there's no such row.
@@ -55,26 +52,26 @@ pub type Move<R: Row> {
 }
 
 pub fn Side.new(seed: u64) -> Side<R> {
-  Side { rows: Table.new(), index: Table.new(), runs: Runs.new(), seed }
+  Side { rows: Table.new(seed), index: Table.new(seed), runs: Runs.new() }
 }
 
 pub fn Side.size(self) -> Size { @rows.size }
 
-pub fn Side.get(self, id: R.Id) -> R? { @rows.get(id.hash(@seed), id)?.row }
+pub fn Side.get(self, id: R.Id) -> R? { @rows.get(id)?.row }
 
 // Returns the rows that are listed under a key.
 pub fn Side.probe(self, key: R.JoinKey) -> [R.Member] { @runs.members(@run_of(key)) }
 
-fn Side.run_of(self, key: R.JoinKey) -> Run { @index.get(key.hash(@seed), key) else Run {} }
+fn Side.run_of(self, key: R.JoinKey) -> Run { @index.get(key) else Run {} }
 
-pub fn Side.prefetch_row(self, id: R.Id) { @rows.prefetch(id.hash(@seed)) }
+pub fn Side.prefetch_row(self, id: R.Id) { @rows.prefetch(id) }
 
 // Starts loading the members of each item's key. That takes two passes, since only a key's slot
 // says where they are.
 pub fn Side.prefetch_members<R: Row, T>(self, items: [T], key_of: fn(T) -> R.JoinKey?) {
   if items.size < 2 { return }
   for item in items {
-    if key_of(item) is some(key) { @index.prefetch(key.hash(@seed)) }
+    if key_of(item) is some(key) { @index.prefetch(key) }
   }
 
   for item in items { @runs.prefetch(@run_of(key_of(item) else continue)) }
@@ -140,33 +137,30 @@ fn listing_of<R: Row>(id: R.Id, row: R?) -> Listing<R.JoinKey, R.Member>? { (try
 
 // Stores or removes a row. Without a new position, it keeps the one that it had.
 fn Side.write(edit self, id: R.Id, row: R?, position: u32?) {
-  hash = id.hash(@seed)
   new_row = row else {
-    _ = @rows.remove(hash, id)
+    _ = @rows.remove(id)
     return
   }
 
-  if edit @rows.get(hash, id) is some(stored) {
+  if edit @rows.get(id) is some(stored) {
     stored = Stored { row: new_row, position: position else stored.position }
   } else {
-    @rows.insert(hash, id, Stored { row: new_row, position: position else 0 })
+    @rows.insert(id, Stored { row: new_row, position: position else 0 })
   }
 }
 
 // Adds a member to its key's list, and returns its position there.
 fn Side.list(edit self, listing: Listing<R.JoinKey, R.Member>) -> u32 {
-  hash = listing.key.hash(@seed)
-  if @index.get(hash, listing.key) is none { @index.insert(hash, listing.key, Run {}) }
-  edit run = @index.get(hash, listing.key) else panic("the key was just added")
+  if @index.get(listing.key) is none { @index.insert(listing.key, Run {}) }
+  edit run = @index.get(listing.key) else panic("the key was just added")
   @runs.push(edit run, listing.member)
   run.size - 1
 }
 
 fn Side.unlist(edit self, id: R.Id, listing: Listing<R.JoinKey, R.Member>) {
   Listing { key, member } = listing
-  hash = key.hash(@seed)
   var position = @listed_row(id).position
-  edit run = @index.get(hash, key) else panic("a listed row's key is in the index")
+  edit run = @index.get(key) else panic("a listed row's key is in the index")
   members = @runs.members(run)
   if position < max_short {
     position = u32(members.find(member) else panic("it's listed"))
@@ -176,9 +170,9 @@ fn Side.unlist(edit self, id: R.Id, listing: Listing<R.JoinKey, R.Member>) {
   @runs.swap_remove(edit run, position)
   size = run.size
   if size >= max_short { @listed_row(R.id_of(key, filler)).position = position }
-  if size == 0 { _ = @index.remove(hash, key) }
+  if size == 0 { _ = @index.remove(key) }
 }
 
 fn Side.listed_row(self, id: R.Id) -> edit Stored<R> {
-  @rows.get(id.hash(@seed), id) else panic("a listed row is in the table")
+  @rows.get(id) else panic("a listed row is in the table")
 }

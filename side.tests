@@ -1,3 +1,5 @@
+import ./flat_table { Hash }
+
 // A sample row. A person is listed under their team, if they have one.
 data Number { value: u8 }
 data Person { team: Number?, age: u8 }
