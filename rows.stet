@@ -1,6 +1,5 @@
 // The rows that are joined: customer requests on one side, and stock lines on the other.
 import ./flat_table { Hash, Hashed }
-import ./side { Listing, Row }
 
 pub type RequestId = distinct u64
 pub type Branch = distinct u32
@@ -40,12 +39,25 @@ pub fn Asker.accepts(self, branch: Branch) -> Bool {
   @asked_at != branch
 }
 
+// How a row appears in the index.
+pub data Listing<M> { key: RegionalItem, member: M }
+
+pub trait Row: Equal + Plain {
+  type Id: Hashed
+
+  // What a probe needs to know of a row, beyond its join key.
+  type Member: Equal + Plain
+
+  // Returns none for a row that takes no part in the join.
+  listing(self, id: Self.Id) -> Listing<Self.Member>? uses nothing
+  id_of(key: RegionalItem, member: Self.Member) -> Self.Id uses nothing
+}
+
 pub Request is Row {
   Id = RequestId
-  JoinKey = RegionalItem
   Member = Asker
 
-  fn listing(self, id: RequestId) -> Listing<RegionalItem, Asker>? {
+  fn listing(self, id: RequestId) -> Listing<Asker>? {
     key = RegionalItem { region: @region, item: @item }
     Listing { key, member: Asker { id, asked_at: @asked_at } }
   }
@@ -55,11 +67,10 @@ pub Request is Row {
 
 pub Stock is Row {
   Id = Line
-  JoinKey = RegionalItem
   Member = Branch
 
   // Only an offered line is listed, so a probe never has to pass over the others.
-  fn listing(self, line: Line) -> Listing<RegionalItem, Branch>? {
+  fn listing(self, line: Line) -> Listing<Branch>? {
     claim (result is not none) == (@on_hand > @for_display)
     claim if result is some(listed) {
       listed.member == line.branch and listed.key.item == line.item and listed.key.region == @region
@@ -80,11 +91,7 @@ pub Line is Hashed {
   fn hash(self, seed: u64) -> Hash { hash_item_at(@item, u32(@branch), seed) }
 }
 
-pub RegionalItem is Hashed {
-  fn hash(self, seed: u64) -> Hash { hash_item_at(@item, u32(@region), seed) }
-}
-
-fn hash_item_at(item: Item, place: u32, seed: u64) -> Hash {
+pub inline fn hash_item_at(item: Item, place: u32, seed: u64) -> Hash {
   word = (u64(item.style) << 32) | u64(item.size)
   scramble(scramble(word ^ seed) ^ u64(place))
 }

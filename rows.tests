@@ -40,6 +40,6 @@ test "ids that count up in any one field are spread evenly" {
   )
 
   expect is_spread_evenly(lines.map(line => line.hash(0)))
-  expect is_spread_evenly(numbers.map(n => RegionalItem { region: Region(n), item }.hash(0)))
+  expect is_spread_evenly(numbers.map(n => hash_item_at(item, n, 0)))
   expect is_spread_evenly(numbers.map(n => RequestId(n).hash(0)))
 }

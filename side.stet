@@ -4,39 +4,21 @@
 // A batch is first staged in a Draft, which nets its changes to each row without touching the
 // table. `settle` then writes the rows whose changes can't affect a match, and returns the rest as
 // Moves. The join takes each through `leave` and then `enter`, and probes in between.
-import ./flat_table { Hashed, Table }
+import ./flat_table { Table }
+import ./grid { Grid }
+import ./rows { Listing, RegionalItem, Row }
 import ./runs { Run, Runs, max_short }
 
 // In a large table nearly every lookup misses the cache. So work is done in groups of this size,
 // and a group's memory is all asked for first, which lets those misses overlap.
 pub const group_size = 32
 
-pub trait Row: Equal + Plain {
-  type Id: Hashed
-  type JoinKey: Hashed
-
-  // What a probe needs to know of a row, beyond its join key.
-  type Member: Equal + Plain
-
-  // Returns none for a row that takes no part in the join.
-  listing(self, id: Self.Id) -> Listing<Self.JoinKey, Self.Member>? uses nothing
-  id_of(key: Self.JoinKey, member: Self.Member) -> Self.Id uses nothing
-}
-
-// How a row appears in the index.
-pub data Listing<K, M> { key: K, member: M }
-
 // The position is the row's place among its key's members, and means nothing if it isn't listed.
 // One below `max_short` only says that it's among that many, so a short run's rows needn't be told
 // when they move.
 type Stored<R: Row> { row: R, position: u32 }
 
-pub type Side<R: Row> {
-  rows: Table<R.Id, Stored<R>>,
-  // No run is empty.
-  index: Table<R.JoinKey, Run>,
-  runs: Runs<R.Member>,
-}
+pub type Side<R: Row> { rows: Table<R.Id, Stored<R>>, index: Grid<Run>, runs: Runs<R.Member> }
 
 // A row before a batch and after it. None means that there's no such row.
 type Edit<R: Row> { before: R?, after: R? }
@@ -47,12 +29,12 @@ pub type Draft<R: Row> { edits: Map<R.Id, Edit<R>> }
 pub type Move<R: Row> {
   id: R.Id,
   row: R?,
-  pub readonly from: Listing<R.JoinKey, R.Member>?,
-  pub readonly to: Listing<R.JoinKey, R.Member>?,
+  pub readonly from: Listing<R.Member>?,
+  pub readonly to: Listing<R.Member>?,
 }
 
 pub fn Side.new(seed: u64) -> Side<R> {
-  Side { rows: Table.new(seed), index: Table.new(seed), runs: Runs.new() }
+  Side { rows: Table.new(seed), index: Grid.new(seed, Run {}), runs: Runs.new() }
 }
 
 pub fn Side.size(self) -> Size { @rows.size }
@@ -60,18 +42,18 @@ pub fn Side.size(self) -> Size { @rows.size }
 pub fn Side.get(self, id: R.Id) -> R? { @rows.get(id)?.row }
 
 // Returns the rows that are listed under a key.
-pub fn Side.probe(self, key: R.JoinKey) -> [R.Member] { @runs.members(@run_of(key)) }
+pub fn Side.probe(self, key: RegionalItem) -> [R.Member] { @runs.members(@run_of(key)) }
 
-fn Side.run_of(self, key: R.JoinKey) -> Run { @index.get(key) else Run {} }
+fn Side.run_of(self, key: RegionalItem) -> Run { @index.get(key.item, u32(key.region)) }
 
 pub fn Side.prefetch_row(self, id: R.Id) { @rows.prefetch(id) }
 
 // Starts loading the members of each item's key. That takes two passes, since only a key's slot
 // says where they are.
-pub fn Side.prefetch_members<R: Row, T>(self, items: [T], key_of: fn(T) -> R.JoinKey?) {
+pub fn Side.prefetch_members<R: Row, T>(self, items: [T], key_of: fn(T) -> RegionalItem?) {
   if items.size < 2 { return }
   for item in items {
-    if key_of(item) is some(key) { @index.prefetch(key) }
+    if key_of(item) is some(key) { @index.prefetch(key.item, u32(key.region)) }
   }
 
   for item in items { @runs.prefetch(@run_of(key_of(item) else continue)) }
@@ -133,7 +115,7 @@ pub fn Side.enter(edit self, moves: [Move<R>]) {
   }
 }
 
-fn listing_of<R: Row>(id: R.Id, row: R?) -> Listing<R.JoinKey, R.Member>? { (try row).listing(id) }
+fn listing_of<R: Row>(id: R.Id, row: R?) -> Listing<R.Member>? { (try row).listing(id) }
 
 // Stores or removes a row. Without a new position, it keeps the one that it had.
 fn Side.write(edit self, id: R.Id, row: R?, position: u32?) {
@@ -150,27 +132,36 @@ fn Side.write(edit self, id: R.Id, row: R?, position: u32?) {
 }
 
 // Adds a member to its key's list, and returns its position there.
-fn Side.list(edit self, listing: Listing<R.JoinKey, R.Member>) -> u32 {
-  if @index.get(listing.key) is none { @index.insert(listing.key, Run {}) }
-  edit run = @index.get(listing.key) else panic("the key was just added")
-  @runs.push(edit run, listing.member)
-  run.size - 1
+fn Side.list(edit self, listing: Listing<R.Member>) -> u32 {
+  Listing { key, member } = listing
+  var position: u32 = 0
+  @index.update(key.item, u32(key.region), (edit run) => {
+    position = run.size
+    @runs.push(edit run, member)
+  })
+
+  position
 }
 
-fn Side.unlist(edit self, id: R.Id, listing: Listing<R.JoinKey, R.Member>) {
+fn Side.unlist(edit self, id: R.Id, listing: Listing<R.Member>) {
   Listing { key, member } = listing
-  var position = @listed_row(id).position
-  edit run = @index.get(key) else panic("a listed row's key is in the index")
-  members = @runs.members(run)
-  if position < max_short {
-    position = u32(members.find(member) else panic("it's listed"))
-  }
+  recorded = @listed_row(id).position
+  @index.update(key.item, u32(key.region), (edit run) => {
+    members = @runs.members(run)
+    position = if recorded >= max_short {
+      recorded
+    } else {
+      u32(members.find(member) else panic("a listed row is in the index"))
+    }
 
-  filler = members[members.size - 1]
-  @runs.swap_remove(edit run, position)
-  size = run.size
-  if size >= max_short { @listed_row(R.id_of(key, filler)).position = position }
-  if size == 0 { _ = @index.remove(key) }
+    if members.size > max_short {
+      filler = R.id_of(key, members[members.size - 1])
+      edit stored = @rows.get(filler) else panic("a listed row is in the table")
+      stored.position = position
+    }
+
+    @runs.swap_remove(edit run, position)
+  })
 }
 
 fn Side.listed_row(self, id: R.Id) -> edit Stored<R> {

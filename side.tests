@@ -1,4 +1,6 @@
-import ./flat_table { Hash }
+import random
+import ./flat_table { Hash, Hashed }
+import ./rows { Item, Region }
 
 // A sample row. A person is listed under their team, if they have one.
 data Number { value: u8 }
@@ -10,17 +12,20 @@ Number is Hashed {
 
 Person is Row {
   Id = Number
-  JoinKey = Number
   Member = Number
 
-  fn listing(self, id: Number) -> Listing<Number, Number>? {
-    Listing { key: try @team, member: id }
+  fn listing(self, id: Number) -> Listing<Number>? {
+    Listing { key: key_of(try @team), member: id }
   }
 
-  fn id_of(_key: Number, member: Number) -> Number { member }
+  fn id_of(_key: RegionalItem, member: Number) -> Number { member }
 }
 
 fn number(value: u8) -> Number { Number { value } }
+
+fn key_of(team: Number) -> RegionalItem {
+  RegionalItem { region: Region(team.value), item: Item { style: 1, size: 1 } }
+}
 
 fn Side.commit(edit self, draft: Draft<R>) {
   moves = @settle(draft)
@@ -50,11 +55,10 @@ test "its rows and its index agree with a Map" (steps: List<Step>) {
         for value in 0..u8(6) {
           expect side.get(number(value)) == model.get(value)
           team = model.filter((_, person) => person.team == number(value)).keys()
-          expect side.probe(number(value)).map(id => id.value).sorted() == team.sorted()
+          expect side.probe(key_of(number(value))).map(id => id.value).sorted() == team.sorted()
         }
 
-        teams = Set.of(model.filter_map((_, person) => person.team))
-        expect side.index.size == teams.size
+        expect side.index.is_empty() == model.all((_, person) => person.team is none)
       }
     }
   }
@@ -73,4 +77,23 @@ test "only a net change to a row's listing is a move" {
   _ = second.stage(side, number(1), Person { team: number(1), age: 30 })
   _ = second.stage(side, number(2), Person { team: number(2), age: 30 })
   expect side.settle(second).map(move => move.id.value) == [2]
+}
+
+test "rows leave a long run in any order" (seed: u32) {
+  var rng = random.new(seed), side = Side<Person>.new(0), team = Set<u8>()
+  for _ in 0..150 {
+    var draft = Draft<Person>.new()
+    for _ in 0..3 {
+      id = u8(rng.below(20))
+      if team.swap_remove(id) {
+        _ = draft.stage(side, number(id), none)
+      } else {
+        team.add(id)
+        _ = draft.stage(side, number(id), Person { team: number(1), age: 30 })
+      }
+    }
+
+    side.commit(draft)
+    expect side.probe(key_of(number(1))).map(id => id.value).sorted() == team.keys().sorted()
+  }
 }

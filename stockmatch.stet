@@ -6,8 +6,8 @@
 
 pub module
 
-import ./rows { Asker, RegionalItem }
-import ./side { Draft, Listing, Move, Side, group_size }
+import ./rows { Asker, Listing }
+import ./side { Draft, Move, Side, group_size }
 
 pub type RequestId = rows.RequestId
 pub type Branch = rows.Branch
@@ -168,7 +168,7 @@ fn Delta.add_difference(edit self, before: [Match], after: [Match]) {
 }
 
 // Probes the stock for a request's matches.
-fn Join.find_branches(self, request: Listing<RegionalItem, Asker>?, edit found: List<Match>) {
+fn Join.find_branches(self, request: Listing<Asker>?, edit found: List<Match>) {
   Listing { key, member: asker } = request else return
   for branch in @lines.probe(key) {
     if asker.accepts(branch) {
@@ -178,7 +178,7 @@ fn Join.find_branches(self, request: Listing<RegionalItem, Asker>?, edit found: 
 }
 
 // Probes the requests for a line's matches.
-fn Join.find_askers(self, line: Listing<RegionalItem, Branch>?, edit found: List<Match>) {
+fn Join.find_askers(self, line: Listing<Branch>?, edit found: List<Match>) {
   Listing { key, member: branch } = line else return
   for asker in @requests.probe(key) {
     if asker.accepts(branch) {
