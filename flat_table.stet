@@ -55,7 +55,14 @@ pub inline fn Table.get(self, key: K) -> edit V? {
   segment.slots[try segment.find(hash, key)].value
 }
 
-// Starts loading the entry that a lookup is likely to read.
+// Starts loading the tags that a lookup reads first.
+pub inline fn Table.prefetch_tags(self, key: K) {
+  hash = key.hash(@seed)
+  segment = @segments[@segment_index(hash)]
+  segment.groups.prefetch(segment.wrap(Int(u32.wrap(hash))))
+}
+
+// Reads those tags, and starts loading the entry that they point to.
 pub inline fn Table.prefetch(self, key: K) {
   hash = key.hash(@seed)
   segment = @segments[@segment_index(hash)]

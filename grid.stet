@@ -27,8 +27,6 @@ pub inline fn Grid.get(self, item: Item, place: u32) -> V {
   cells[place % band_width]
 }
 
-pub inline fn Grid.prefetch(self, item: Item, place: u32) { @bands.prefetch(band_of(item, place)) }
-
 // Lets `change` edit a cell.
 pub inline fn Grid.update(edit self, item: Item, place: u32, change: fn(edit V)) {
   band = band_of(item, place)

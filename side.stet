@@ -1,13 +1,14 @@
 // One side of a symmetric hash join: a flat table of rows by id, with an index by join key that the
 // other side probes.
 //
-// A batch is first staged in a Draft, which nets its changes to each row without touching the
-// table. `settle` then writes the rows whose changes can't affect a match, and returns the rest as
-// Moves. The join takes each through `leave` and then `enter`, and probes in between.
+// A batch's changes are queued, and `stage` checks them and nets them for each row, without
+// touching the table. `settle` then writes the rows whose changes can't affect a match, and keeps
+// the rest as moves. The join takes those through `leave` and `enter`, and probes in between.
 import ./flat_table { Table }
 import ./grid { Grid }
 import ./rows { Listing, RegionalItem, Row }
 import ./runs { Run, Runs, max_short }
+import ./scratch { recycle }
 
 // In a large table nearly every lookup misses the cache. So work is done in groups of this size,
 // and a group's memory is all asked for first, which lets those misses overlap.
@@ -18,120 +19,148 @@ pub const group_size = 32
 // when they move.
 type Stored<R: Row> { row: R, position: u32 }
 
-pub type Side<R: Row> { rows: Table<R.Id, Stored<R>>, index: Grid<Run>, runs: Runs<R.Member> }
+// What a change needs of the row that it names.
+pub type Need = absent | present | nothing
+
+// `index` is the change's position in its batch, and a `row` of none removes it.
+type Queued<R: Row> { index: Int, id: R.Id, row: R?, need: Need }
 
 // A row before a batch and after it. None means that there's no such row.
-type Edit<R: Row> { before: R?, after: R? }
+pub data Move<R: Row> { id: R.Id, before: R?, after: R? }
 
-pub type Draft<R: Row> { edits: Map<R.Id, Edit<R>> }
+pub inline fn Move.from(self) -> Listing<R.Member>? { (try @before).listing(@id) }
 
-// The net change to a row whose listing differs after the batch.
-pub type Move<R: Row> {
-  id: R.Id,
-  row: R?,
-  pub readonly from: Listing<R.Member>?,
-  pub readonly to: Listing<R.Member>?,
+pub inline fn Move.to(self) -> Listing<R.Member>? { (try @after).listing(@id) }
+
+pub type Side<R: Row> {
+  rows: Table<R.Id, Stored<R>>,
+  index: Grid<Run>,
+  runs: Runs<R.Member>,
+  seed: u64,
+  // These three are empty between batches.
+  queued: List<Queued<R>> = [],
+  pub readonly moves: List<Move<R>> = [],
+  // A hash table of positions in `moves`, which finds a row that the batch has changed already.
+  seen: List<Int> = [],
 }
 
 pub fn Side.new(seed: u64) -> Side<R> {
-  Side { rows: Table.new(seed), index: Grid.new(seed, Run {}), runs: Runs.new() }
+  Side { rows: Table.new(seed), index: Grid.new(seed, Run {}), runs: Runs.new(), seed }
 }
 
 pub fn Side.size(self) -> Size { @rows.size }
 
-pub fn Side.get(self, id: R.Id) -> R? { @rows.get(id)?.row }
+pub fn Side.lists_nothing(self) -> Bool { @index.is_empty() }
+
+pub inline fn Side.get(self, id: R.Id) -> R? { @rows.get(id)?.row }
 
 // Returns the rows that are listed under a key.
-pub fn Side.probe(self, key: RegionalItem) -> [R.Member] { @runs.members(@run_of(key)) }
+pub inline fn Side.probe(self, key: RegionalItem) -> [R.Member] { @members(@run_of(key)) }
 
-fn Side.run_of(self, key: RegionalItem) -> Run { @index.get(key.item, u32(key.region)) }
+// Like `probe`, but only starts loading the rows. The run is good until this side next changes.
+pub inline fn Side.start_probe(self, key: RegionalItem) -> Run {
+  run = @run_of(key)
+  @runs.prefetch(run)
+  run
+}
 
-pub fn Side.prefetch_row(self, id: R.Id) { @rows.prefetch(id) }
+pub inline fn Side.members(self, run: Run) -> [R.Member] { @runs.members(run) }
 
-// Starts loading the members of each item's key. That takes two passes, since only a key's slot
-// says where they are.
-pub fn Side.prefetch_members<R: Row, T>(self, items: [T], key_of: fn(T) -> RegionalItem?) {
-  if items.size < 2 { return }
-  for item in items {
-    if key_of(item) is some(key) { @index.prefetch(key.item, u32(key.region)) }
+inline fn Side.run_of(self, key: RegionalItem) -> Run { @index.get(key.item, u32(key.region)) }
+
+pub inline fn Side.queue(edit self, index: Int, id: R.Id, row: R?, need: Need) {
+  @rows.prefetch_tags(id)
+  @queued.push(Queued { index, id, row, need })
+}
+
+// Nets the queued changes, and returns the index of the first whose need isn't met.
+pub fn Side.stage(edit self) -> Int? {
+  if @queued.is_empty() { return none }
+  @seen.grow_to(2 << @queued.size.bit_width(), -1)
+  for group in @queued.chunks(group_size) {
+    for change in group { @rows.prefetch(change.id) }
+    for change in group {
+      var at = Int(change.id.hash(@seed) >> 8) & (@seen.size - 1)
+      while @seen[at] >= 0 and @moves[@seen[at]].id != change.id {
+        at = (at + 1) & (@seen.size - 1)
+      }
+
+      var existed = false
+      if @seen[at] >= 0 {
+        existed = replace(edit @moves[@seen[at]].after, change.row) is not none
+      } else {
+        before = @get(change.id)
+        existed = before is not none
+        @seen[at] = @moves.size
+        @moves.push(Move { id: change.id, before, after: change.row })
+      }
+
+      if change.need == (if existed { :absent } else { :present }) { return change.index }
+    }
   }
 
-  for item in items { @runs.prefetch(@run_of(key_of(item) else continue)) }
+  none
 }
 
-pub fn Draft.new() -> Draft<R> { Draft { edits: Map() } }
-
-// Stages a new value for a row, or none to remove it. Returns whether the row existed, counting the
-// changes that are already staged.
-pub fn Draft.stage(edit self, side: Side<R>, id: R.Id, row: R?) -> Bool {
-  edit staged = @edits.get_or_insert_by(id, () => {
-    before = side.get(id)
-    Edit { before, after: before }
-  })
-
-  replace(edit staged.after, row) is not none
-}
-
-// Writes the rows whose listing stays as it was, and returns the others.
-pub fn Side.settle(edit self, draft: Draft<R>) -> List<Move<R>> {
-  var moves = List<Move<R>>()
-  for id, staged in draft.edits {
-    from = listing_of(id, staged.before)
-    to = listing_of(id, staged.after)
+// Writes the rows whose listing stays as it was, which leaves the others in `moves`.
+pub fn Side.settle(edit self) {
+  var kept = 0
+  for at in 0..@moves.size {
+    move = @moves[at]
+    from = move.from()
+    to = move.to()
     if from == to {
-      @write(id, staged.after, none)
+      @write(move, none)
     } else {
-      moves.push(Move { id, row: staged.after, from, to })
+      if from is some(listing) { _ = @start_probe(listing.key) }
+      if to is some(listing) { _ = @start_probe(listing.key) }
+      @moves[kept] = move
+      kept += 1
     }
   }
 
-  moves
+  @moves.truncate(kept)
 }
 
-// Takes the rows out of the index, so that probes see only those that the batch didn't move.
-pub fn Side.leave(edit self, moves: [Move<R>]) {
-  for group in moves.chunks(group_size) {
-    @prefetch_members(group, move => move.from?.key)
-    for move in group {
-      key = move.from?.key else continue
-      members = @probe(key)
-      if members.size > max_short { @prefetch_row(R.id_of(key, members[members.size - 1])) }
-    }
-
-    for move in group {
-      if move.from is some(listing) { @unlist(move.id, listing) }
-    }
+// Takes the moved rows out of the index, so that probes see only those that stay put.
+pub fn Side.leave(edit self) {
+  for at in 0..@moves.size {
+    if @moves[at].from() is some(listing) { @unlist(@moves[at].id, listing) }
   }
 }
 
-// Writes the rows that have left, and lists them again.
-pub fn Side.enter(edit self, moves: [Move<R>]) {
-  for group in moves.chunks(group_size) {
-    @prefetch_members(group, move => move.to?.key)
-    for move in group {
-      position = if move.to is some(listing) { some(@list(listing)) } else { none }
-      @write(move.id, move.row, position)
-    }
+// Writes the moved rows, and lists them again.
+pub fn Side.enter(edit self) {
+  for at in 0..@moves.size {
+    move = @moves[at]
+    @write(move, if move.to() is some(listing) { some(@list(listing)) } else { none })
   }
 }
 
-fn listing_of<R: Row>(id: R.Id, row: R?) -> Listing<R.Member>? { (try row).listing(id) }
+// Ends a batch, whether it was carried out or refused.
+pub fn Side.finish(edit self) {
+  if @queued.is_empty() { return }
+  recycle(edit @queued)
+  recycle(edit @moves)
+  recycle(edit @seen)
+}
 
 // Stores or removes a row. Without a new position, it keeps the one that it had.
-fn Side.write(edit self, id: R.Id, row: R?, position: u32?) {
-  new_row = row else {
-    _ = @rows.remove(id)
+inline fn Side.write(edit self, move: Move<R>, position: u32?) {
+  row = move.after else {
+    _ = @rows.remove(move.id)
     return
   }
 
-  if edit @rows.get(id) is some(stored) {
-    stored = Stored { row: new_row, position: position else stored.position }
+  if move.before is none {
+    @rows.insert(move.id, Stored { row, position: position else 0 })
   } else {
-    @rows.insert(id, Stored { row: new_row, position: position else 0 })
+    edit stored = @rows.get(move.id) else panic("a row that was found is in the table")
+    stored = Stored { row, position: position else stored.position }
   }
 }
 
-// Adds a member to its key's list, and returns its position there.
+// Adds a member to its key's run, and returns its position there.
 fn Side.list(edit self, listing: Listing<R.Member>) -> u32 {
   Listing { key, member } = listing
   var position: u32 = 0
@@ -145,16 +174,15 @@ fn Side.list(edit self, listing: Listing<R.Member>) -> u32 {
 
 fn Side.unlist(edit self, id: R.Id, listing: Listing<R.Member>) {
   Listing { key, member } = listing
-  recorded = @listed_row(id).position
   @index.update(key.item, u32(key.region), (edit run) => {
     members = @runs.members(run)
-    position = if recorded >= max_short {
-      recorded
-    } else {
-      u32(members.find(member) else panic("a listed row is in the index"))
+    is_long = members.size > max_short
+    var position = if is_long { @rows.get(id)?.position else panic("it's stored") } else { 0 }
+    if position < max_short {
+      position = u32(members.find(member) else panic("it's listed"))
     }
 
-    if members.size > max_short {
+    if is_long {
       filler = R.id_of(key, members[members.size - 1])
       edit stored = @rows.get(filler) else panic("a listed row is in the table")
       stored.position = position
@@ -162,8 +190,4 @@ fn Side.unlist(edit self, id: R.Id, listing: Listing<R.Member>) {
 
     @runs.swap_remove(edit run, position)
   })
-}
-
-fn Side.listed_row(self, id: R.Id) -> edit Stored<R> {
-  @rows.get(id) else panic("a listed row is in the table")
 }

@@ -27,30 +27,32 @@ fn key_of(team: Number) -> RegionalItem {
   RegionalItem { region: Region(team.value), item: Item { style: 1, size: 1 } }
 }
 
-fn Side.commit(edit self, draft: Draft<R>) {
-  moves = @settle(draft)
-  @leave(moves)
-  @enter(moves)
+fn Side.commit(edit self) {
+  expect @stage() is none
+  @settle()
+  @leave()
+  @enter()
+  @finish()
 }
 
 type Few = u8 where it < 6
 type Step = put(Few, Few?, u8) | remove(Few) | commit
 
 test "its rows and its index agree with a Map" (steps: List<Step>) {
-  var side = Side<Person>.new(0), draft = Draft<Person>.new(), model = Map<u8, Person>()
-  for step in steps + [:commit] {
+  var side = Side<Person>.new(0), model = Map<u8, Person>()
+  for index, step in steps + [:commit] {
     match step {
       :put(id, team, age) => {
         person = Person { team: team.map(value => number(value % 2)), age }
-        expect draft.stage(side, number(id), person) == model.has(id)
+        side.queue(index, number(id), person, if model.has(id) { :present } else { :absent })
         model[id] = person
       }
       :remove(id) => {
-        expect draft.stage(side, number(id), none) == model.has(id)
+        side.queue(index, number(id), none, if model.has(id) { :present } else { :absent })
         model.swap_remove(id)
       }
       :commit => {
-        side.commit(replace(edit draft, Draft.new()))
+        side.commit()
         expect side.size() == model.size
         for value in 0..u8(6) {
           expect side.get(number(value)) == model.get(value)
@@ -58,42 +60,54 @@ test "its rows and its index agree with a Map" (steps: List<Step>) {
           expect side.probe(key_of(number(value))).map(id => id.value).sorted() == team.sorted()
         }
 
-        expect side.index.is_empty() == model.all((_, person) => person.team is none)
+        expect side.lists_nothing() == model.all((_, person) => person.team is none)
       }
     }
   }
 }
 
+test "the first change whose need isn't met is found, counting the changes before it" {
+  var side = Side<Person>.new(0)
+  person = Person { team: none, age: 30 }
+  side.queue(3, number(0), person, :absent)
+  side.queue(4, number(0), person, :nothing)
+  side.queue(5, number(0), none, :present)
+  side.queue(7, number(0), person, :present)
+  side.queue(8, number(1), person, :present)
+  expect side.stage() == 7
+}
+
 test "only a net change to a row's listing is a move" {
-  var side = Side<Person>.new(0), first = Draft<Person>.new(), second = Draft<Person>.new()
+  var side = Side<Person>.new(0)
   for id in 0..u8(3) {
-    _ = first.stage(side, number(id), Person { team: number(1), age: 30 })
+    side.queue(id, number(id), Person { team: number(1), age: 30 }, :absent)
   }
 
-  side.commit(first)
+  side.commit()
 
-  _ = second.stage(side, number(0), Person { team: number(1), age: 31 })
-  _ = second.stage(side, number(1), none)
-  _ = second.stage(side, number(1), Person { team: number(1), age: 30 })
-  _ = second.stage(side, number(2), Person { team: number(2), age: 30 })
-  expect side.settle(second).map(move => move.id.value) == [2]
+  side.queue(0, number(0), Person { team: number(1), age: 31 }, :present)
+  side.queue(1, number(1), none, :present)
+  side.queue(2, number(1), Person { team: number(1), age: 30 }, :absent)
+  side.queue(3, number(2), Person { team: number(2), age: 30 }, :present)
+  expect side.stage() is none
+  side.settle()
+  expect side.moves.map(move => move.id.value) == [2]
 }
 
 test "rows leave a long run in any order" (seed: u32) {
   var rng = random.new(seed), side = Side<Person>.new(0), team = Set<u8>()
   for _ in 0..150 {
-    var draft = Draft<Person>.new()
-    for _ in 0..3 {
+    for index in 0..3 {
       id = u8(rng.below(20))
       if team.swap_remove(id) {
-        _ = draft.stage(side, number(id), none)
+        side.queue(index, number(id), none, :present)
       } else {
         team.add(id)
-        _ = draft.stage(side, number(id), Person { team: number(1), age: 30 })
+        side.queue(index, number(id), Person { team: number(1), age: 30 }, :absent)
       }
     }
 
-    side.commit(draft)
+    side.commit()
     expect side.probe(key_of(number(1))).map(id => id.value).sorted() == team.keys().sorted()
   }
 }

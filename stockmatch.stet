@@ -7,7 +7,7 @@
 pub module
 
 import ./rows { Asker, Listing }
-import ./side { Draft, Move, Side, group_size }
+import ./side { Move, Side }
 
 pub type RequestId = rows.RequestId
 pub type Branch = rows.Branch
@@ -55,13 +55,34 @@ pub fn Join.new(seed: u64 = 0) -> Join { Join { requests: Side.new(seed), lines:
 
 // Applies the changes in order, as one step, and returns the matches that appeared or vanished.
 pub fn Join.apply(edit self, batch: [Change]) -> Delta fails Refused {
-  claim if fails { identical(self, old self) }
+  // A refused batch leaves every row that it names as it was, and adds or removes no other.
+  tested claim if fails {
+    batch.all(change => @has_same_row(old self, change))
+      and @request_count() == old @request_count()
+      and @line_count() == old @line_count()
+  }
 
-  (request_draft, line_draft) = @stage(batch)
-  request_moves = @requests.settle(request_draft)
-  line_moves = @lines.settle(line_draft)
-  if request_moves.is_empty() and line_moves.is_empty() { return Delta {} }
-  @join_moves(request_moves, line_moves)
+  if @stage(batch) is some(index) {
+    @requests.finish()
+    @lines.finish()
+    fail refusal(index, batch[index])
+  }
+
+  delta = @join_moves()
+  @requests.finish()
+  @lines.finish()
+  delta
+}
+
+spec fn Join.has_same_row(self, other: Join, change: Change) -> Bool {
+  match change {
+    :add_request(id, _) | :correct_request(id, _) | :withdraw_request(id) => {
+      @request(id) == other.request(id)
+    }
+    :add_stock(line, _) | :correct_stock(line, _) | :withdraw_stock(line) => {
+      @stock(line) == other.stock(line)
+    }
+  }
 }
 
 pub fn Join.request(self, id: RequestId) -> Request? { @requests.get(id) }
@@ -80,82 +101,62 @@ pub fn Join.matches_of(self, id: RequestId) -> List<Match>? {
   matches
 }
 
-// Checks a batch, and nets its changes to each row.
-fn Join.stage(self, batch: [Change]) -> (Draft<Request>, Draft<Stock>) fails Refused {
-  var requests = Draft<Request>.new(), lines = Draft<Stock>.new()
-  for index, change in batch {
-    if index % group_size == 0 { @prefetch_rows(batch[index..].first_items(group_size)) }
-    existed = match change {
-      :add_request(id, request) | :correct_request(id, request) => {
-        requests.stage(@requests, id, request)
-      }
-      :withdraw_request(id) => requests.stage(@requests, id, none)
-      :add_stock(line, stock) | :correct_stock(line, stock) => lines.stage(@lines, line, stock)
-      :withdraw_stock(line) => lines.stage(@lines, line, none)
-    }
-
-    is_addition = change is :add_request(_, _) | :add_stock(_, _)
-    if is_addition and existed { fail Refused { index, reason: :already_exists } }
-    if not is_addition and not existed { fail Refused { index, reason: :not_found } }
-  }
-
-  (requests, lines)
+fn refusal(index: Int, change: Change) -> Refused {
+  is_addition = change is :add_request(_, _) | :add_stock(_, _)
+  Refused { index, reason: if is_addition { :already_exists } else { :not_found } }
 }
 
-fn Join.prefetch_rows(self, changes: [Change]) {
-  for change in changes {
+// Hands each change to its side, and returns the index of the first that isn't allowed.
+fn Join.stage(edit self, batch: [Change]) -> Int? {
+  for index, change in batch {
     match change {
-      :add_request(id, _) | :correct_request(id, _) | :withdraw_request(id) => {
-        @requests.prefetch_row(id)
-      }
-      :add_stock(line, _) | :correct_stock(line, _) | :withdraw_stock(line) => {
-        @lines.prefetch_row(line)
-      }
+      :add_request(id, request) => @requests.queue(index, id, request, :absent)
+      :correct_request(id, request) => @requests.queue(index, id, request, :present)
+      :withdraw_request(id) => @requests.queue(index, id, none, :present)
+      :add_stock(line, stock) => @lines.queue(index, line, stock, :absent)
+      :correct_stock(line, stock) => @lines.queue(index, line, stock, :present)
+      :withdraw_stock(line) => @lines.queue(index, line, none, :present)
     }
   }
+
+  first_bad = min(@requests.stage() else batch.size, @lines.stage() else batch.size)
+  if first_bad < batch.size { first_bad } else { none }
 }
 
 // Carries out the moves, each of which probes the other side. A request that moves loses its
 // matches with the old stock and gains those with the new. Lines move while those requests are out
 // of the index, so that no pair is counted from both sides.
-fn Join.join_moves(edit self, requests: [Move<Request>], lines: [Move<Stock>]) -> Delta {
+fn Join.join_moves(edit self) -> Delta {
+  @requests.settle()
+  @lines.settle()
   var delta = Delta {}, before = List<Match>(), after = List<Match>()
-  for group in requests.chunks(group_size) {
-    @lines.prefetch_members(group, move => move.from?.key)
-    for move in group {
-      edit found = if keeps_item(move) { before } else { delta.lost }
-      @find_branches(move.from, edit found)
-    }
+  for move in @requests.moves {
+    edit found = if keeps_item(move) { before } else { delta.lost }
+    @find_branches(move.from(), edit found)
   }
 
-  @requests.leave(requests)
-  for group in lines.chunks(group_size) {
-    @requests.prefetch_members(group, move => move.to?.key else move.from?.key)
-    for move in group {
-      @find_askers(move.from, edit delta.lost)
-      @find_askers(move.to, edit delta.gained)
-    }
+  @requests.leave()
+  for move in @lines.moves {
+    @find_askers(move.from(), edit delta.lost)
+    @find_askers(move.to(), edit delta.gained)
   }
 
-  @lines.leave(lines)
-  @lines.enter(lines)
-  @requests.enter(requests)
-  for group in requests.chunks(group_size) {
-    @lines.prefetch_members(group, move => move.to?.key)
-    for move in group {
-      edit found = if keeps_item(move) { after } else { delta.gained }
-      @find_branches(move.to, edit found)
-    }
+  @lines.leave()
+  @lines.enter()
+  @requests.enter()
+  for move in @requests.moves {
+    edit found = if keeps_item(move) { after } else { delta.gained }
+    @find_branches(move.to(), edit found)
   }
 
-  delta.add_difference(before, after)
+  if not (before.is_empty() and after.is_empty()) { delta.add_difference(before, after) }
   delta
 }
 
 // Only such a move can leave a match standing: if it changes just the branch where the customer
 // asked, or if the request and a line go to a new region together.
 fn keeps_item(move: Move<Request>) -> Bool {
-  move.from is some(from) and move.to is some(to) and from.key.item == to.key.item
+  move.before is some(before) and move.after is some(after) and before.item == after.item
 }
 
 fn Delta.add_difference(edit self, before: [Match], after: [Match]) {
