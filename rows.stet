@@ -87,6 +87,14 @@ pub RequestId is Hashed {
   fn hash(self, seed: u64) -> Hash { hash_word(u64(self) ^ seed) }
 }
 
+pub Branch is Hashed {
+  fn hash(self, seed: u64) -> Hash { hash_word(u64(self) ^ seed) }
+}
+
+pub Region is Hashed {
+  fn hash(self, seed: u64) -> Hash { hash_word(u64(self) ^ seed) }
+}
+
 pub Line is Hashed {
   fn hash(self, seed: u64) -> Hash { hash_item_at(@item, u32(@branch), seed) }
 }

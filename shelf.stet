@@ -1,0 +1,84 @@
+// Packs an item's lines at a page of branches into 32 bytes, with four bits for each line's counts.
+import ./rows { Region, Stock }
+import ./seating { SeatNumber, seats_per_page }
+
+// What a shelf holds for a seat: one of these three, or else a pair of counts in the Palette.
+pub type Code = u8 where it < 16
+
+pub const no_line: Code = 0
+
+// A loose line's row is kept in another table. The second code is for one that the shelf offers.
+pub const loose: Code = 1
+pub const loose_offered: Code = 2
+
+pub inline fn is_loose(code: Code) -> Bool { code == loose or code == loose_offered }
+
+// `offered` has a bit for each seat whose line is offered in the page's region.
+pub data Shelf { offered: u64 = 0, codes: [u8; seats_per_page / 2] = [0; seats_per_page / 2] }
+
+pub inline fn Shelf.code(self, seat: SeatNumber) -> Code {
+  (@codes[seat / 2] >> (4 * (seat % 2))) & 15
+}
+
+// Returns the code that was there.
+pub inline fn Shelf.replace(edit self, seat: SeatNumber, code: Code) -> Code {
+  was = @code(seat)
+  @codes[seat / 2] ^= (was ^ code) << (4 * (seat % 2))
+  was
+}
+
+pub inline fn Shelf.offers(self, seat: SeatNumber) -> Bool { ((@offered >> seat) & 1) == 1 }
+
+pub inline fn Shelf.set_offered(edit self, seat: SeatNumber, is_offered: Bool) {
+  @offered = (@offered & ~(u64(1) << seat)) | (u64(is_offered) << seat)
+}
+
+pub fn Shelf.is_empty(self) -> Bool { @codes.all(pair => pair == 0) }
+
+// Only counts in these ranges can get a code, which lets a small array find it.
+const least_on_hand = -4
+const on_hand_span = 32
+const display_span = 8
+
+// A branch holds only a few of a garment in one size, so a few pairs of counts cover most lines.
+// The first such pairs that are seen get the codes, and keep them.
+pub type Palette {
+  // The code for each pair, or `no_line` if it has none.
+  codes: [Code; on_hand_span * display_span] = [no_line; on_hand_span * display_span],
+  counts: [(i32, u32); 16] = [(0, 0); 16],
+  // A bit for each code that's offered.
+  offered: u32 = 1 << loose_offered,
+  used: u8 = loose_offered + 1,
+}
+
+pub fn Palette.new() -> Palette { Palette {} }
+
+// Returns the code for a line on a page of the given region.
+pub inline fn Palette.encode(edit self, stock: Stock, region: Region) -> Code {
+  if stock.region != region { return loose }
+  row = Int(stock.on_hand) - least_on_hand
+  if 0 <= row < on_hand_span and stock.for_display < display_span {
+    at = row * display_span + stock.for_display
+    if @codes[at] == no_line and @used < 16 { @codes[at] = @assign(stock) }
+    if @codes[at] != no_line { return @codes[at] }
+  }
+
+  if stock.is_offered() { loose_offered } else { loose }
+}
+
+pub fn Palette.decode(self, code: Code, region: Region) -> Stock {
+  require code > loose_offered
+
+  (on_hand, for_display) = @counts[code]
+  Stock { region, on_hand, for_display }
+}
+
+pub inline fn Palette.is_offered(self, code: Code) -> Bool { ((@offered >> code) & 1) == 1 }
+
+fn Palette.assign(edit self, stock: Stock) -> Code {
+  code: Code = @used
+  @counts[code] = (stock.on_hand, stock.for_display)
+  @offered |= u32(stock.is_offered()) << code
+  @used += 1
+  code
+}
