@@ -6,6 +6,7 @@
 
 pub module
 
+import ./lines { Lines }
 import ./rows { Asker, Listing }
 import ./side { Move, Side }
 
@@ -47,11 +48,11 @@ Refused is Shown {
   }
 }
 
-pub type Join { requests: Side<Request>, lines: Side<Stock> }
+pub type Join { requests: Side<Request>, lines: Lines }
 
 // The seed varies the hashing, and never affects a result. If outsiders can choose ids or items,
 // pass a random one, so that they can't pick some that collide and slow the join down.
-pub fn Join.new(seed: u64 = 0) -> Join { Join { requests: Side.new(seed), lines: Side.new(seed) } }
+pub fn Join.new(seed: u64 = 0) -> Join { Join { requests: Side.new(seed), lines: Lines.new(seed) } }
 
 // Applies the changes in order, as one step, and returns the matches that appeared or vanished.
 pub fn Join.apply(edit self, batch: [Change]) -> Delta fails Refused {
@@ -63,6 +64,7 @@ pub fn Join.apply(edit self, batch: [Change]) -> Delta fails Refused {
   }
 
   if @stage(batch) is some(index) {
+    @lines.undo()
     @requests.finish()
     @lines.finish()
     fail refusal(index, batch[index])
@@ -113,13 +115,14 @@ fn Join.stage(edit self, batch: [Change]) -> Int? {
       :add_request(id, request) => @requests.queue(index, id, request, :absent)
       :correct_request(id, request) => @requests.queue(index, id, request, :present)
       :withdraw_request(id) => @requests.queue(index, id, none, :present)
-      :add_stock(line, stock) => @lines.queue(index, line, stock, :absent)
-      :correct_stock(line, stock) => @lines.queue(index, line, stock, :present)
-      :withdraw_stock(line) => @lines.queue(index, line, none, :present)
+      :add_stock(line, stock) => @lines.queue(index, line, stock, true)
+      :correct_stock(line, stock) => @lines.queue(index, line, stock, false)
+      :withdraw_stock(line) => @lines.queue(index, line, none, false)
     }
   }
 
-  first_bad = min(@requests.stage() else batch.size, @lines.stage() else batch.size)
+  first_bad =
+    min(@requests.stage() else batch.size, @lines.stage(@requests.size() > 0) else batch.size)
   if first_bad < batch.size { first_bad } else { none }
 }
 
@@ -128,7 +131,11 @@ fn Join.stage(edit self, batch: [Change]) -> Int? {
 // of the index, so that no pair is counted from both sides.
 fn Join.join_moves(edit self) -> Delta {
   @requests.settle()
-  @lines.settle()
+  for move in @requests.moves {
+    if move.from() is some(listing) { @lines.start_probe(listing.key) }
+    if move.to() is some(listing) { @lines.start_probe(listing.key) }
+  }
+
   var delta = Delta {}, before = List<Match>(), after = List<Match>()
   for move in @requests.moves {
     edit found = if keeps_item(move) { before } else { delta.lost }
@@ -136,13 +143,15 @@ fn Join.join_moves(edit self) -> Delta {
   }
 
   @requests.leave()
-  for move in @lines.moves {
-    @find_askers(move.from(), edit delta.lost)
-    @find_askers(move.to(), edit delta.gained)
-  }
+  @lines.commit((line, is_offered) => {
+    edit found = if is_offered { delta.gained } else { delta.lost }
+    for asker in @requests.probe(line.key) {
+      if asker.accepts(line.member) {
+        found.push(Match { request: asker.id, branch: line.member, item: line.key.item })
+      }
+    }
+  })
 
-  @lines.leave()
-  @lines.enter()
   @requests.enter()
   for move in @requests.moves {
     edit found = if keeps_item(move) { after } else { delta.gained }
@@ -171,19 +180,9 @@ fn Delta.add_difference(edit self, before: [Match], after: [Match]) {
 // Probes the stock for a request's matches.
 fn Join.find_branches(self, request: Listing<Asker>?, edit found: List<Match>) {
   Listing { key, member: asker } = request else return
-  for branch in @lines.probe(key) {
+  @lines.probe(key, branch => {
     if asker.accepts(branch) {
       found.push(Match { request: asker.id, branch, item: key.item })
     }
-  }
-}
-
-// Probes the requests for a line's matches.
-fn Join.find_askers(self, line: Listing<Branch>?, edit found: List<Match>) {
-  Listing { key, member: branch } = line else return
-  for asker in @requests.probe(key) {
-    if asker.accepts(branch) {
-      found.push(Match { request: asker.id, branch, item: key.item })
-    }
-  }
+  })
 }

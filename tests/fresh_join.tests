@@ -195,6 +195,21 @@ test "they do with thousands of branches, in one region or in many" {
   trial.check()
 }
 
+test "they do in a region with more branches than it has seats" {
+  var rng = random.new(1), trial = Trial { join: Join.new() }
+  world = World { requests: 6, branches: 40, regions: 2, styles: 1, sizes: 2, loyalty: 0.8 }
+
+  // This leaves 12 seats in region 0.
+  spare = Stock { region: 0, on_hand: 2, for_display: 1 }
+  item = Item { style: 9, size: 9 }
+  trial.apply(List.filled_by(3060, n => :add_stock(Line { branch: Branch(100 + n), item }, spare)))
+  for _ in 0..30 {
+    size = [1, 1, 5, 30][rng.below(4)]
+    trial.apply(world.batch(edit rng, trial.model, size))
+    trial.check()
+  }
+}
+
 test "they still do once the tables have grown" {
   var rng = random.new(1), trial = Trial { join: Join.new() }
   world = World { requests: 3000, branches: 6, regions: 2, styles: 250, sizes: 4 }

@@ -1,0 +1,264 @@
+// The stock side of the join: a flat hash table from an item and a page of branches to their shelf.
+// One lookup serves both to change a line and to find the branches that offer an item.
+//
+// A line that doesn't fit a shelf is loose, and has a row in an ordinary Side. That's so if its
+// counts have no code, if it isn't in its branch's region, or if its branch has no seat.
+//
+// A batch's changes are queued, and `stage` writes their codes. The shelves' `offered` bits stay as
+// they were last reported, so comparing the two afterward nets the changes to each line.
+import ./grid { Grid }
+import ./pool { Pool }
+import ./rows { Branch, Item, Line, Listing, RegionalItem, Row, Stock }
+import ./scratch { recycle }
+import ./seating { Seat, SeatNumber, Seating }
+import ./shelf { Code, Palette, Shelf, is_loose, no_line }
+import ./side { Side }
+
+// A loose line in its branch's region is still offered by its shelf, and so isn't listed here.
+pub data Loose { stock: Stock, is_shelved: Bool }
+
+pub Loose is Row {
+  Id = Line
+  Member = Branch
+
+  fn listing(self, line: Line) -> Listing<Branch>? {
+    if @is_shelved { none } else { @stock.listing(line) }
+  }
+
+  fn id_of(key: RegionalItem, branch: Branch) -> Line { Stock.id_of(key, branch) }
+}
+
+// A change to a shelf. `index` is its position in the batch. Once it's written, `code` is the one
+// that it replaced.
+type Write {
+  index: Int,
+  item: Item,
+  page: u32,
+  shelf: u32,
+  seat: SeatNumber,
+  code: Code,
+  is_addition: Bool,
+}
+
+const no_shelf = u32.max_value()
+
+pub type Lines {
+  seating: Seating,
+  palette: Palette,
+  grid: Grid<u32>,
+  shelves: Pool<Shelf>,
+  pub loose: Side<Loose>,
+  // How many lines have a code on a shelf, and how many are at branches with no seat.
+  shelved: Int = 0,
+  unseated: Int = 0,
+  // The rest are empty between batches.
+  writes: List<Write> = [],
+  written: Int = 0,
+  // Positions in `writes`, of those that may have started or ended an offer.
+  flips: List<Int> = [],
+  // The item and page of each shelf that the batch made, or took a line from.
+  maybe_empty: List<(Item, u32)> = [],
+}
+
+pub fn Lines.new(seed: u64) -> Lines {
+  Lines {
+    seating: Seating.new(seed),
+    palette: Palette.new(),
+    grid: Grid.new(seed, no_shelf),
+    shelves: Pool.new(),
+    loose: Side.new(seed),
+  }
+}
+
+pub fn Lines.size(self) -> Size { @shelved + @unseated }
+
+pub fn Lines.get(self, line: Line) -> Stock? {
+  if @seating.seat(line.branch) is some(seat) {
+    shelf = @grid.get(line.item, seat.page)
+    code = if shelf == no_shelf { no_line } else { @shelves.at(shelf).code(seat.number) }
+    if code == no_line { return none }
+    if not is_loose(code) { return @palette.decode(code, seat.region) }
+  }
+
+  @loose.get(line)?.stock
+}
+
+// Starts loading the shelves that a probe will read.
+pub fn Lines.start_probe(self, key: RegionalItem) {
+  @each_shelf(key, (_, shelf) => @shelves.prefetch(shelf))
+}
+
+// Visits each branch that offers an item in a region.
+pub inline fn Lines.probe(self, key: RegionalItem, visit: fn(Branch)) {
+  @each_shelf(key, (page, shelf) => {
+    var seats = @shelves.at(shelf).offered
+    while seats != 0 {
+      visit(@seating.pages[page].branches[seats.trailing_zeros()])
+      seats &= seats - 1
+    }
+  })
+
+  if @loose.lists_nothing() { return }
+  for branch in @loose.probe(key) { visit(branch) }
+}
+
+inline fn Lines.each_shelf(self, key: RegionalItem, visit: fn(u32, u32)) {
+  var next = @seating.last_page(key.region)
+  while next is some(page) {
+    shelf = @grid.get(key.item, page)
+    if shelf != no_shelf { visit(page, shelf) }
+    next = @seating.pages[page].previous
+  }
+}
+
+// Finds a change's shelf, and starts loading it. A `stock` of none withdraws the line.
+pub inline fn Lines.queue(edit self, index: Int, line: Line, stock: Stock?, is_addition: Bool) {
+  seat = @seating.seat(line.branch) else @admit(line.branch, stock) else {
+    row = stock.map(held => Loose { stock: held, is_shelved: false })
+    @loose.queue(index, line, row, if is_addition { :absent } else { :present })
+    return
+  }
+
+  var code = no_line
+  if stock is some(row) {
+    code = @palette.encode(row, seat.region)
+    if is_loose(code) {
+      @loose.queue(
+        index,
+        line,
+        Loose { stock: row, is_shelved: row.region == seat.region },
+        :nothing,
+      )
+    }
+  }
+
+  var shelf = @grid.get(line.item, seat.page)
+  if shelf == no_shelf { shelf = @add_shelf(line.item, seat.page) }
+  @shelves.prefetch(shelf)
+  @writes.push(Write {
+    index,
+    item: line.item,
+    page: seat.page,
+    shelf,
+    seat: seat.number,
+    code,
+    is_addition,
+  })
+}
+
+fn Lines.admit(edit self, branch: Branch, stock: Stock?) -> Seat? {
+  @seating.admit(branch, (try stock).region)
+}
+
+fn Lines.add_shelf(edit self, item: Item, page: u32) -> u32 {
+  shelf = @shelves.add(Shelf {})
+  @grid.update(item, page, (edit cell) => { cell = shelf })
+  @maybe_empty.push((item, page))
+  shelf
+}
+
+// Writes the queued codes, and returns the index of the first change that isn't allowed. If nobody
+// is told of flips, as while a chain opens, the `offered` bits are written at once.
+pub fn Lines.stage(edit self, reports_flips: Bool) -> Int? {
+  var first_bad: Int? = none, were_loose = List<Int>(), written = 0, flipped = 0
+  if reports_flips { @flips.grow_to(@writes.size, 0) }
+  for edit write in @writes {
+    edit shelf = @shelves.at(write.shelf)
+    code = write.code
+    if (shelf.code(write.seat) == no_line) != write.is_addition {
+      first_bad = write.index
+      break
+    }
+
+    write.code = shelf.replace(write.seat, code)
+    @shelved += Int(write.is_addition) - Int(code == no_line)
+    if code == no_line { @maybe_empty.push((write.item, write.page)) }
+    if is_loose(write.code) and not is_loose(code) { were_loose.push(written) }
+    if reports_flips {
+      // Whether a line flips is hard to predict, so this has no branch.
+      @flips[flipped] = written
+      flipped += Int(@palette.is_offered(code) != shelf.offers(write.seat))
+    } else {
+      shelf.set_offered(write.seat, @palette.is_offered(code))
+    }
+
+    written += 1
+  }
+
+  @written = written
+  @flips.truncate(flipped)
+  for at in were_loose {
+    write = @writes[at]
+    if not is_loose(@shelves.at(write.shelf).code(write.seat)) {
+      @loose.queue(write.index, @line_of(write), none, :nothing)
+    }
+  }
+
+  loose_bad = @loose.stage() else return first_bad
+  min(loose_bad, first_bad else loose_bad)
+}
+
+inline fn Lines.line_of(self, write: Write) -> Line {
+  Line { branch: @seating.pages[write.page].branches[write.seat], item: write.item }
+}
+
+// Puts back all that a refused batch wrote.
+pub fn Lines.undo(edit self) {
+  for write in reverse @writes[..@written] {
+    edit shelf = @shelves.at(write.shelf)
+    code = shelf.replace(write.seat, write.code)
+    shelf.set_offered(write.seat, @palette.is_offered(write.code))
+    @shelved -= Int(write.is_addition) - Int(code == no_line)
+  }
+
+  @seating.dismiss_newcomers()
+}
+
+// Brings the offers up to date, and reports each that starts or ends.
+pub inline fn Lines.commit(edit self, report: fn(Listing<Branch>, Bool)) {
+  for at in @flips {
+    write = @writes[at]
+    edit shelf = @shelves.at(write.shelf)
+    is_offered = @palette.is_offered(shelf.code(write.seat))
+    if is_offered != shelf.offers(write.seat) {
+      shelf.set_offered(write.seat, is_offered)
+      page = @seating.pages[write.page]
+      key = RegionalItem { region: page.region, item: write.item }
+      report(Listing { key, member: page.branches[write.seat] }, is_offered)
+    }
+  }
+
+  @seating.keep_newcomers()
+  if @loose.moves.is_empty() { return }
+  for move in @loose.moves {
+    if @seating.seat(move.id.branch) is none {
+      @unseated += Int(move.after is not none) - Int(move.before is not none)
+    }
+  }
+
+  @loose.settle()
+  for move in @loose.moves {
+    if move.from() is some(listing) { report(listing, false) }
+    if move.to() is some(listing) { report(listing, true) }
+  }
+
+  @loose.leave()
+  @loose.enter()
+}
+
+// Ends a batch, after `undo` or `commit`.
+pub fn Lines.finish(edit self) {
+  for (item, page) in @maybe_empty {
+    shelf = @grid.get(item, page)
+    if shelf != no_shelf and @shelves.at(shelf).is_empty() {
+      @grid.update(item, page, (edit cell) => { cell = no_shelf })
+      @shelves.release(shelf)
+    }
+  }
+
+  if @writes.size > scratch.max_kept { @flips = [] } else { @flips.clear() }
+  recycle(edit @writes)
+  recycle(edit @maybe_empty)
+  @written = 0
+  @loose.finish()
+}

@@ -1,0 +1,54 @@
+import ./rows { Region }
+
+fn coats_at(branch: Int, style: Int = 0) -> Line {
+  Line { branch: Branch(branch), item: Item { style: u32(style), size: 12 } }
+}
+
+fn holding(on_hand: i32, region: Region = 1) -> Stock { Stock { region, on_hand, for_display: 1 } }
+
+// Sets each line in turn, and returns the region and the direction of each flip.
+fn Lines.set(edit self, changes: [(Line, Stock?)]) -> List<(Region, Bool)> {
+  var exists = Map<Line, Bool>(), flips = List<(Region, Bool)>()
+  for index, (line, stock) in changes {
+    existed = exists.put(line, stock is not none) else (@get(line) is not none)
+    @queue(index, line, stock, not existed)
+  }
+
+  expect @stage(true) is none
+  @commit((listing, is_offered) => flips.push((listing.key.region, is_offered)))
+  @finish()
+  flips
+}
+
+test "a line that goes loose and comes back flips only if its offer changes" {
+  var lines = Lines.new(0)
+  line = coats_at(1)
+  expect lines.set([(line, holding(2))]) == [(1, true)] and lines.loose.size() == 0
+  expect lines.set([(line, holding(1000))]).is_empty() and lines.loose.size() == 1
+  expect lines.get(line) == holding(1000)
+  expect lines.set([(line, holding(2, 2))]) == [(1, false), (2, true)]
+  expect lines.set([(line, holding(2)), (line, holding(3, 2))]).is_empty()
+  expect lines.set([(line, holding(2))]) == [(1, true), (2, false)] and lines.loose.size() == 0
+  expect lines.set([(line, holding(-1000)), (line, holding(3))]).is_empty()
+  expect lines.loose.size() == 0 and lines.size() == 1
+}
+
+test "a turnover of styles needs no more shelves" {
+  var lines = Lines.new(0)
+  for style in 0..100 {
+    _ = lines.set([(coats_at(1, style), holding(2)), (coats_at(2, style), holding(1000))])
+    _ = lines.set([(coats_at(1, style), none), (coats_at(2, style), none)])
+  }
+
+  expect lines.shelves.size() == 1 and lines.grid.is_empty() and lines.size() == 0
+}
+
+test "a refused batch gives back its shelves and seats" {
+  var lines = Lines.new(0)
+  lines.queue(0, coats_at(1), holding(2), true)
+  lines.queue(1, coats_at(2, 1), holding(2), false)
+  expect lines.stage(each(false, true)) == 1
+  lines.undo()
+  lines.finish()
+  expect lines.grid.is_empty() and lines.seating.pages.is_empty() and lines.size() == 0
+}
