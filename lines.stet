@@ -8,7 +8,7 @@
 // they were last reported, so comparing the two afterward nets the changes to each line.
 import ./grid { Grid }
 import ./pool { Pool }
-import ./rows { Branch, Item, Line, Listing, RegionalItem, Row, Stock }
+import ./rows { Asker, Branch, Item, Line, Listing, Match, RegionalItem, RequestId, Row, Stock }
 import ./scratch { recycle }
 import ./seating { Seat, SeatNumber, Seating }
 import ./shelf { Code, Palette, Shelf, is_loose, no_line }
@@ -47,7 +47,7 @@ pub type Lines {
   palette: Palette,
   grid: Grid<u32>,
   shelves: Pool<Shelf>,
-  pub loose: Side<Loose>,
+  loose: Side<Loose>,
   // How many lines have a code on a shelf, and how many are at branches with no seat.
   shelved: Int = 0,
   unseated: Int = 0,
@@ -83,26 +83,63 @@ pub fn Lines.get(self, line: Line) -> Stock? {
   @loose.get(line)?.stock
 }
 
-// Starts loading the shelves that a probe will read.
-pub fn Lines.start_probe(self, key: RegionalItem) {
-  @each_shelf(key, (_, shelf) => @shelves.prefetch(shelf))
-}
-
-// Visits each branch that offers an item in a region.
-pub inline fn Lines.probe(self, key: RegionalItem, visit: fn(Branch)) {
+// Adds a request's matches to a list.
+pub fn Lines.probe(self, request: Listing<Asker>, edit found: List<Match>) {
+  Listing { key, member: asker } = request
   @each_shelf(key, (page, shelf) => {
-    var seats = @shelves.at(shelf).offered
-    while seats != 0 {
-      visit(@seating.pages[page].branches[seats.trailing_zeros()])
-      seats &= seats - 1
-    }
+    seats = @offered(shelf) & @seats_for(asker, page)
+    found.reserve(seats.count_ones())
+    @add_matches(edit found, asker.id, key.item, page, seats)
   })
 
-  if @loose.lists_nothing() { return }
-  for branch in @loose.probe(key) { visit(branch) }
+  if @has_loose_offers() { @probe_loose(request, edit found) }
 }
 
-inline fn Lines.each_shelf(self, key: RegionalItem, visit: fn(u32, u32)) {
+// Adds just the matches that no shelf offers.
+pub fn Lines.probe_loose(self, request: Listing<Asker>, edit found: List<Match>) {
+  Listing { key, member: asker } = request
+  branches = @loose.probe(key)
+  found.reserve(branches.size)
+  for branch in branches {
+    if asker.accepts(branch) {
+      found.push(Match { request: asker.id, branch, item: key.item })
+    }
+  }
+}
+
+// Whether any line is offered other than by a shelf, or may be after this batch.
+pub inline fn Lines.has_loose_offers(self) -> Bool {
+  not @loose.lists_nothing() or not @loose.moves.is_empty()
+}
+
+pub inline fn Lines.prefetch(self, shelf: u32) { @shelves.prefetch(shelf) }
+
+pub inline fn Lines.offered(self, shelf: u32) -> u64 { @shelves.at(shelf).offered }
+
+// Returns a mask of the seats on a page that a request accepts.
+pub inline fn Lines.seats_for(self, asker: Asker, page: u32) -> u64 {
+  own = @seating.seat(asker.asked_at else return u64.max_value()) else return u64.max_value()
+  ~(u64(own.page == page) << own.number)
+}
+
+pub inline fn Lines.add_matches(
+  self,
+  edit found: List<Match>,
+  request: RequestId,
+  item: Item,
+  page: u32,
+  seats: u64,
+) {
+  branches = @seating.pages[page].branches[..]
+  var left = seats
+  while left != 0 {
+    found.push(Match { request, branch: branches[left.trailing_zeros()], item })
+    left &= left - 1
+  }
+}
+
+// Visits the page and the position of each shelf that a key has.
+pub inline fn Lines.each_shelf(self, key: RegionalItem, visit: fn(u32, u32)) {
   var next = @seating.last_page(key.region)
   while next is some(page) {
     shelf = @grid.get(key.item, page)
@@ -212,6 +249,7 @@ pub fn Lines.undo(edit self) {
   }
 
   @seating.dismiss_newcomers()
+  @palette.drop_new_codes()
 }
 
 // Brings the offers up to date, and reports each that starts or ends.
@@ -229,6 +267,7 @@ pub inline fn Lines.commit(edit self, report: fn(Listing<Branch>, Bool)) {
   }
 
   @seating.keep_newcomers()
+  @palette.keep_new_codes()
   if @loose.moves.is_empty() { return }
   for move in @loose.moves {
     if @seating.seat(move.id.branch) is none {

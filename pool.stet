@@ -25,7 +25,8 @@ pub inline fn Pool.slice(self, position: u32, size: Int) -> edit [T] {
 }
 
 pub inline fn Pool.prefetch(self, position: u32) {
-  @chunks[position >> chunk_bits].prefetch(position & (chunk_size - 1))
+  chunk = @chunks.get(position >> chunk_bits) else return
+  chunk.prefetch(position & (chunk_size - 1))
 }
 
 // Stores a value, in a released position if there is one, and returns where it is.

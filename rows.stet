@@ -27,6 +27,9 @@ pub fn Stock.is_offered(self) -> Bool {
   Int(@on_hand) > Int(@for_display)
 }
 
+// A branch that can supply the item for a request.
+pub data Match { request: RequestId, branch: Branch, item: Item }
+
 // The join key, which a request and a line have to share.
 pub data RegionalItem { region: Region, item: Item }
 

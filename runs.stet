@@ -24,12 +24,14 @@ pub inline fn Runs.members(self, run: Run) -> [M] {
   if run.size <= max_short { @short.slice(run.at, run.size) } else { @long.at(run.at)[..] }
 }
 
+// A branch on whether the run is empty would wait for its handle, so an empty one loads what's
+// at 0.
 pub inline fn Runs.prefetch(self, run: Run) {
   if run.size > max_short {
     @long.prefetch(run.at)
-  } else if run.size > 0 {
+  } else {
     @short.prefetch(run.at)
-    @short.prefetch(run.at + run.size - 1)
+    @short.prefetch(run.at + (run.size - u32(run.size > 0)))
   }
 }
 

@@ -49,6 +49,8 @@ pub type Palette {
   // A bit for each code that's offered.
   offered: u32 = 1 << loose_offered,
   used: u8 = loose_offered + 1,
+  // How many were used before this batch.
+  kept: u8 = loose_offered + 1,
 }
 
 pub fn Palette.new() -> Palette { Palette {} }
@@ -74,6 +76,18 @@ pub fn Palette.decode(self, code: Code, region: Region) -> Stock {
 }
 
 pub inline fn Palette.is_offered(self, code: Code) -> Bool { ((@offered >> code) & 1) == 1 }
+
+pub inline fn Palette.keep_new_codes(edit self) { @kept = @used }
+
+// Which lines are loose affects the order of results, so a refused batch gives its codes back.
+pub fn Palette.drop_new_codes(edit self) {
+  for edit code in @codes {
+    if code >= @kept { code = no_line }
+  }
+
+  @offered &= (1 << @kept) - 1
+  @used = @kept
+}
 
 fn Palette.assign(edit self, stock: Stock) -> Code {
   code: Code = @used

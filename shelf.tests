@@ -33,3 +33,16 @@ test "a shelf never offers a line of another region" (stock: Stock, region: Regi
   if stock.region != region { expect palette.encode(stock, region) == loose }
   expect not palette.is_offered(loose) and not palette.is_offered(no_line)
 }
+
+test "a code that's dropped can go to other counts" {
+  var palette = Palette.new()
+  spare = Stock { region: 1, on_hand: 2, for_display: 1 }
+  kept = palette.encode(spare, 1)
+  palette.keep_new_codes()
+  dropped = palette.encode(Stock { ..spare, on_hand: 3 }, 1)
+  palette.drop_new_codes()
+  expect palette.encode(Stock { ..spare, on_hand: 0 }, 1) == dropped
+  expect not palette.is_offered(dropped) and palette.is_offered(kept)
+  expect palette.encode(Stock { ..spare, on_hand: 3 }, 1) == dropped + 1
+  expect palette.encode(spare, 1) == kept
+}

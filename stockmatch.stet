@@ -7,6 +7,7 @@
 pub module
 
 import ./lines { Lines }
+import ./report { Report }
 import ./rows { Asker, Listing }
 import ./side { Move, Side }
 
@@ -29,7 +30,7 @@ pub type Change =
   | withdraw_stock(Line)
 
 // A branch that can supply the item for a request.
-pub data Match { request: RequestId, branch: Branch, item: Item }
+pub type Match = rows.Match
 
 // The net effect of a batch. No match is in it twice, so the lists can be applied in either order.
 pub data Delta { gained: List<Match> = [], lost: List<Match> = [] }
@@ -48,11 +49,13 @@ Refused is Shown {
   }
 }
 
-pub type Join { requests: Side<Request>, lines: Lines }
+pub type Join { requests: Side<Request>, lines: Lines, report: Report }
 
 // The seed varies the hashing, and never affects a result. If outsiders can choose ids or items,
 // pass a random one, so that they can't pick some that collide and slow the join down.
-pub fn Join.new(seed: u64 = 0) -> Join { Join { requests: Side.new(seed), lines: Lines.new(seed) } }
+pub fn Join.new(seed: u64 = 0) -> Join {
+  Join { requests: Side.new(seed), lines: Lines.new(seed), report: Report.new() }
+}
 
 // Applies the changes in order, as one step, and returns the matches that appeared or vanished.
 pub fn Join.apply(edit self, batch: [Change]) -> Delta fails Refused {
@@ -99,7 +102,7 @@ pub fn Join.line_count(self) -> Size { @lines.size() }
 pub fn Join.matches_of(self, id: RequestId) -> List<Match>? {
   request = try @request(id)
   var matches = List<Match>()
-  @find_branches(request.listing(id), edit matches)
+  if request.listing(id) is some(listing) { @lines.probe(listing, edit matches) }
   matches
 }
 
@@ -132,34 +135,62 @@ fn Join.stage(edit self, batch: [Change]) -> Int? {
 fn Join.join_moves(edit self) -> Delta {
   @requests.settle()
   for move in @requests.moves {
-    if move.from() is some(listing) { @lines.start_probe(listing.key) }
-    if move.to() is some(listing) { @lines.start_probe(listing.key) }
+    if not (@lines.has_loose_offers() and keeps_item(move)) { note(edit @report, @lines, move) }
   }
 
   var delta = Delta {}, before = List<Match>(), after = List<Match>()
-  for move in @requests.moves {
-    edit found = if keeps_item(move) { before } else { delta.lost }
-    @find_branches(move.from(), edit found)
-  }
-
-  @requests.leave()
-  @lines.commit((line, is_offered) => {
-    edit found = if is_offered { delta.gained } else { delta.lost }
-    for asker in @requests.probe(line.key) {
-      if asker.accepts(line.member) {
-        found.push(Match { request: asker.id, branch: line.member, item: line.key.item })
-      }
+  has_loose_offers = @lines.has_loose_offers()
+  if has_loose_offers {
+    for move in @requests.moves {
+      @probe_loose(move, move.from(), edit delta.lost, edit before)
     }
-  })
-
-  @requests.enter()
-  for move in @requests.moves {
-    edit found = if keeps_item(move) { after } else { delta.gained }
-    @find_branches(move.to(), edit found)
   }
 
-  if not (before.is_empty() and after.is_empty()) { delta.add_difference(before, after) }
+  @report.read_old_offers(@lines)
+  @requests.leave()
+  @lines.commit((line, is_offered) => @report.add_line(line, is_offered))
+  @report.write(@lines, @requests, edit delta.gained, edit delta.lost)
+  @requests.enter()
+  if has_loose_offers {
+    for move in @requests.moves { @probe_loose(move, move.to(), edit delta.gained, edit after) }
+    if not (before.is_empty() and after.is_empty()) { delta.add_difference(before, after) }
+  }
+
   delta
+}
+
+inline fn note(edit report: Report, lines: Lines, move: Move<Request>) {
+  from = move.from()
+  to = move.to()
+  if from is some(left) and to is some(entered) and left.key == entered.key {
+    report.add_request(lines, left.key, move.id, left.member, entered.member)
+    return
+  }
+
+  if from is some(left) {
+    report.add_request(lines, left.key, move.id, left.member, none)
+  }
+
+  if to is some(entered) {
+    report.add_request(lines, entered.key, move.id, none, entered.member)
+  }
+}
+
+// Finds the matches that the report can't. A match may pass between a shelf and a loose line and
+// still stand, so if that's possible, all of the request's matches are found, to be compared.
+fn Join.probe_loose(
+  self,
+  move: Move<Request>,
+  listing: Listing<Asker>?,
+  edit changed: List<Match>,
+  edit compared: List<Match>,
+) {
+  request = listing else return
+  if keeps_item(move) {
+    @lines.probe(request, edit compared)
+  } else {
+    @lines.probe_loose(request, edit changed)
+  }
 }
 
 // Only such a move can leave a match standing: if it changes just the branch where the customer
@@ -175,14 +206,4 @@ fn Delta.add_difference(edit self, before: [Match], after: [Match]) {
   }
 
   for found in vanished { @lost.push(found) }
-}
-
-// Probes the stock for a request's matches.
-fn Join.find_branches(self, request: Listing<Asker>?, edit found: List<Match>) {
-  Listing { key, member: asker } = request else return
-  @lines.probe(key, branch => {
-    if asker.accepts(branch) {
-      found.push(Match { request: asker.id, branch, item: key.item })
-    }
-  })
 }

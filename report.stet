@@ -1,0 +1,93 @@
+// Works out a batch's matches in two steps. The probes only note where their matches are, and start
+// loading them. The lists are then written in one go, when their sizes are known.
+import ./lines { Lines }
+import ./rows { Asker, Branch, Item, Listing, Match, RegionalItem, Request, RequestId }
+import ./runs { Run }
+import ./scratch { recycle }
+import ./side { Side }
+
+// The seats of one shelf at which a request loses and gains a match.
+type Fan { request: RequestId, item: Item, page: u32, shelf: u32, lost: u64, gained: u64 }
+
+// An offer that started or ended, and the requests to tell.
+type Notice { line: Listing<Branch>, is_gain: Bool, askers: Run = Run {} }
+
+pub type Report { fans: List<Fan> = [], notices: List<Notice> = [] }
+
+pub fn Report.new() -> Report { Report {} }
+
+// Notes the shelves of a key, for a request that leaves it, enters it or does both.
+pub inline fn Report.add_request(
+  edit self,
+  lines: Lines,
+  key: RegionalItem,
+  id: RequestId,
+  leaving: Asker?,
+  entering: Asker?,
+) {
+  lines.each_shelf(key, (page, shelf) => {
+    lines.prefetch(shelf)
+    lost = if leaving is some(asker) { lines.seats_for(asker, page) } else { 0 }
+    gained = if entering is some(asker) { lines.seats_for(asker, page) } else { 0 }
+    @fans.push(Fan { request: id, item: key.item, page, shelf, lost, gained })
+  })
+}
+
+pub inline fn Report.add_line(edit self, line: Listing<Branch>, is_gain: Bool) {
+  @notices.push(Notice { line, is_gain })
+}
+
+// A request can only lose what was offered before the batch.
+pub fn Report.read_old_offers(edit self, lines: Lines) {
+  for edit fan in @fans { fan.lost &= lines.offered(fan.shelf) }
+}
+
+// Adds the matches to the lists. By now the lines have moved, and the requests that move are out of
+// their index.
+pub fn Report.write(
+  edit self,
+  lines: Lines,
+  requests: Side<Request>,
+  edit gained: List<Match>,
+  edit lost: List<Match>,
+) {
+  var gains = 0, losses = 0
+  for edit notice in @notices {
+    notice.askers = requests.start_probe(notice.line.key)
+    gains += notice.askers.size * Int(notice.is_gain)
+    losses += notice.askers.size * Int(not notice.is_gain)
+  }
+
+  for edit fan in @fans {
+    fan.gained &= lines.offered(fan.shelf)
+    standing = fan.gained & fan.lost
+    fan.gained ^= standing
+    fan.lost ^= standing
+    gains += fan.gained.count_ones()
+    losses += fan.lost.count_ones()
+  }
+
+  gained.reserve_exact(gains)
+  lost.reserve_exact(losses)
+  for fan in @fans {
+    lines.add_matches(edit gained, fan.request, fan.item, fan.page, fan.gained)
+    lines.add_matches(edit lost, fan.request, fan.item, fan.page, fan.lost)
+  }
+
+  for notice in @notices {
+    edit found = if notice.is_gain { gained } else { lost }
+    add_askers(edit found, requests.members(notice.askers), notice.line)
+  }
+
+  recycle(edit @fans)
+  recycle(edit @notices)
+}
+
+// Adds a line's matches, given the requests for its key.
+pub inline fn add_askers(edit found: List<Match>, askers: [Asker], line: Listing<Branch>) {
+  for asker in askers {
+    if asker.accepts(line.member) {
+      found.push(Match { request: asker.id, branch: line.member, item: line.key.item })
+    }
+  }
+}
