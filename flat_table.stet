@@ -7,11 +7,15 @@
 // are kept in segments of a fixed size, and only a segment that fills is split (extendible
 // hashing). The high bits of a hash choose a segment, and the low bits choose a group in it.
 
+import hint
+
 pub type Hash = u64
 
 pub trait Hashed: Key + Plain { hash(self, seed: u64) -> Hash uses nothing }
 
 pub type GroupCount = Int where 1 <= it <= 1 << 16 and it.is_power_of_two()
+
+type Depth = Int where 0 <= it <= 32
 
 const group_size = 8
 const low_bits: u64 = 0x0101_0101_0101_0101
@@ -28,14 +32,14 @@ type Segment<K: Plain, V: Plain> {
   groups: List<Group>,
   slots: List<Entry<K, V>>,
   used: Int,
-  depth: Int,
+  depth: Depth,
 }
 
 pub type Table<K: Hashed, V: Plain> {
   segments: List<Segment<K, V>>,
   // The segment for each value of a hash's first `depth` bits.
   directory: List<u32>,
-  depth: Int,
+  depth: Depth,
   groups_per_segment: GroupCount,
   seed: u64,
   pub readonly size: Size,
@@ -92,7 +96,7 @@ pub fn Table.remove(edit self, key: K) -> V? {
 
 inline fn Table.segment_index(self, hash: Hash) -> Int { @directory[prefix(hash, @depth)] }
 
-inline fn prefix(hash: Hash, bits: Int) -> Int { Int(hash >> 32) >> (32 - bits) }
+inline fn prefix(hash: Hash, bits: Depth) -> Int { Int(hash >> 32) >> (32 - bits) }
 
 // Splits the segment for a hash in two. It doubles instead if it's still small, or if its hashes
 // are too alike to be split.
@@ -148,7 +152,7 @@ inline fn Group.candidates(self, hash: Hash) -> u64 {
 // Returns the slot of the first byte whose high bit is set.
 inline fn slot_of(group: Int, bytes: u64) -> Int { group * group_size + bytes.trailing_zeros() / 8 }
 
-fn Segment.new(groups: Int, depth: Int, padding: Entry<K, V>) -> Segment<K, V> {
+fn Segment.new(groups: Int, depth: Depth, padding: Entry<K, V>) -> Segment<K, V> {
   slots = List.filled(groups * group_size, padding)
   Segment { groups: List.filled(groups, Group {}), slots, used: 0, depth }
 }
@@ -159,9 +163,24 @@ fn Segment.is_full(self) -> Bool { 8 * @used >= 7 * @slots.size }
 // Wraps a position around the end of the groups.
 inline fn Segment.wrap(self, position: Int) -> Int { position & (@groups.size - 1) }
 
+// The first candidate nearly always settles it, so only that much is inlined.
+inline fn Segment.find<K: Hashed, V: Plain>(self, hash: Hash, key: K) -> Int? {
+  at = @wrap(Int(u32.wrap(hash)))
+  candidates = @groups[at].candidates(hash)
+  if candidates == 0 {
+    if @groups[at].passed == 0 { return none }
+  } else if @slots[slot_of(at, candidates)].key == key {
+    return slot_of(at, candidates)
+  }
+
+  hint.cold_path()
+  @search(hash, key)
+}
+
 // Each step is one longer than the last, which reaches every group and keeps full ones from
 // forming long stretches.
-inline fn Segment.find<K: Hashed, V: Plain>(self, hash: Hash, key: K) -> Int? {
+fn Segment.search<K: Hashed, V: Plain>(self, hash: Hash, key: K) -> Int? {
+  hint.no_inline()
   var at = @wrap(Int(u32.wrap(hash))), steps = 0
   loop {
     var candidates = @groups[at].candidates(hash)

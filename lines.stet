@@ -6,12 +6,13 @@
 //
 // A batch's changes are queued, and `stage` writes their codes. The shelves' `offered` bits stay as
 // they were last reported, so comparing the two afterward nets the changes to each line.
+import hint
 import ./grid { Grid }
 import ./pool { Pool }
 import ./rows { Asker, Branch, Item, Line, Listing, Match, RegionalItem, RequestId, Row, Stock }
 import ./scratch { recycle }
 import ./seating { Seat, SeatNumber, Seating }
-import ./shelf { Code, Palette, Shelf, is_loose, no_line }
+import ./shelf { Code, Palette, Shelf, is_loose, loose_offered, no_line }
 import ./side { Side }
 
 // A loose line in its branch's region is still offered by its shelf, and so isn't listed here.
@@ -148,8 +149,25 @@ pub inline fn Lines.each_shelf(self, key: RegionalItem, visit: fn(u32, u32)) {
   }
 }
 
-// Finds a change's shelf, and starts loading it. A `stock` of none withdraws the line.
+// A `stock` of none withdraws the line.
 pub inline fn Lines.queue(edit self, index: Int, line: Line, stock: Stock?, is_addition: Bool) {
+  if stock is some(row) and @seating.seat(line.branch) is some(seat) and row.region == seat.region {
+    code = @palette.known_code(row)
+    if code != no_line {
+      @writes.push(Write.new(index, line.item, seat, code, is_addition))
+      return
+    }
+  }
+
+  @queue_any(index, line, stock, is_addition)
+}
+
+inline fn Write.new(index: Int, item: Item, seat: Seat, code: Code, is_addition: Bool) -> Write {
+  Write { index, item, page: seat.page, shelf: no_shelf, seat: seat.number, code, is_addition }
+}
+
+fn Lines.queue_any(edit self, index: Int, line: Line, stock: Stock?, is_addition: Bool) {
+  hint.no_inline()
   seat = @seating.seat(line.branch) else @admit(line.branch, stock) else {
     row = stock.map(held => Loose { stock: held, is_shelved: false })
     @loose.queue(index, line, row, if is_addition { :absent } else { :present })
@@ -159,35 +177,45 @@ pub inline fn Lines.queue(edit self, index: Int, line: Line, stock: Stock?, is_a
   var code = no_line
   if stock is some(row) {
     code = @palette.encode(row, seat.region)
+    is_shelved = row.region == seat.region
     if is_loose(code) {
-      @loose.queue(
-        index,
-        line,
-        Loose { stock: row, is_shelved: row.region == seat.region },
-        :nothing,
-      )
+      @loose.queue(index, line, Loose { stock: row, is_shelved }, :nothing)
     }
   }
 
-  var shelf = @grid.get(line.item, seat.page)
-  if shelf == no_shelf { shelf = @add_shelf(line.item, seat.page) }
-  @shelves.prefetch(shelf)
-  @writes.push(Write {
-    index,
-    item: line.item,
-    page: seat.page,
-    shelf,
-    seat: seat.number,
-    code,
-    is_addition,
-  })
+  @writes.push(Write.new(index, line.item, seat, code, is_addition))
+}
+
+// Finds the shelf of each queued change, and starts loading it.
+pub fn Lines.locate(edit self) {
+  if find_shelves(edit @writes, @grid, @shelves) { return }
+  for at in 0..@writes.size {
+    write = @writes[at]
+    if write.shelf == no_shelf { @writes[at].shelf = @shelf_for(write.item, write.page) }
+  }
+}
+
+// Returns whether they were all there. The loop is short and its branches are predictable, so the
+// processor has many lookups under way at once.
+fn find_shelves(edit writes: [Write], grid: Grid<u32>, shelves: Pool<Shelf>) -> Bool {
+  hint.no_inline()
+  var found_all = true
+  for edit write in writes {
+    write.shelf = grid.get(write.item, write.page)
+    if write.shelf == no_shelf { found_all = false } else { shelves.prefetch(write.shelf) }
+  }
+
+  found_all
 }
 
 fn Lines.admit(edit self, branch: Branch, stock: Stock?) -> Seat? {
   @seating.admit(branch, (try stock).region)
 }
 
-fn Lines.add_shelf(edit self, item: Item, page: u32) -> u32 {
+// Adds the shelf if it's missing.
+fn Lines.shelf_for(edit self, item: Item, page: u32) -> u32 {
+  found = @grid.get(item, page)
+  if found != no_shelf { return found }
   shelf = @shelves.add(Shelf {})
   @grid.update(item, page, (edit cell) => { cell = shelf })
   @maybe_empty.push((item, page))
@@ -197,32 +225,33 @@ fn Lines.add_shelf(edit self, item: Item, page: u32) -> u32 {
 // Writes the queued codes, and returns the index of the first change that isn't allowed. If nobody
 // is told of flips, as while a chain opens, the `offered` bits are written at once.
 pub fn Lines.stage(edit self, reports_flips: Bool) -> Int? {
-  var first_bad: Int? = none, were_loose = List<Int>(), written = 0, flipped = 0
+  var were_loose = List<Int>(), first_bad: Int? = none
   if reports_flips { @flips.grow_to(@writes.size, 0) }
-  for edit write in @writes {
+  var flipped = 0
+  while @written < @writes.size {
+    @write_usual(edit flipped, reports_flips)
+    write = @writes.get(@written) else break
     edit shelf = @shelves.at(write.shelf)
-    code = write.code
     if (shelf.code(write.seat) == no_line) != write.is_addition {
       first_bad = write.index
       break
     }
 
-    write.code = shelf.replace(write.seat, code)
-    @shelved += Int(write.is_addition) - Int(code == no_line)
-    if code == no_line { @maybe_empty.push((write.item, write.page)) }
-    if is_loose(write.code) and not is_loose(code) { were_loose.push(written) }
+    was = shelf.replace(write.seat, write.code)
+    @shelved += Int(write.is_addition) - Int(write.code == no_line)
+    if write.code == no_line { @maybe_empty.push((write.item, write.page)) }
+    if is_loose(was) and not is_loose(write.code) { were_loose.push(@written) }
     if reports_flips {
-      // Whether a line flips is hard to predict, so this has no branch.
-      @flips[flipped] = written
-      flipped += Int(@palette.is_offered(code) != shelf.offers(write.seat))
+      @flips[flipped] = @written
+      flipped += 1
     } else {
-      shelf.set_offered(write.seat, @palette.is_offered(code))
+      shelf.set_offered(write.seat, @palette.is_offered(write.code))
     }
 
-    written += 1
+    @writes[@written].code = was
+    @written += 1
   }
 
-  @written = written
   @flips.truncate(flipped)
   for at in were_loose {
     write = @writes[at]
@@ -233,6 +262,39 @@ pub fn Lines.stage(edit self, reports_flips: Bool) -> Int? {
 
   loose_bad = @loose.stage() else return first_bad
   min(loose_bad, first_bad else loose_bad)
+}
+
+// Writes changes until it meets one that's refused, withdraws a line or replaces a loose one.
+fn Lines.write_usual(edit self, edit flipped: Int, reports_flips: Bool) {
+  hint.no_inline()
+  var at = @written, added = 0, count = flipped
+  edit writes = @writes[..]
+  edit flips = @flips[..]
+  while at < writes.size {
+    edit write = writes[at]
+    edit shelf = @shelves.at(write.shelf)
+    code = write.code
+    was = shelf.code(write.seat)
+    if code == no_line or (if write.is_addition { was != no_line } else { was <= loose_offered }) {
+      break
+    }
+
+    write.code = shelf.replace(write.seat, code)
+    added += Int(write.is_addition)
+    if reports_flips {
+      // Whether a line flips is hard to predict, so this has no branch.
+      flips[count] = at
+      count += Int(@palette.is_offered(code) != shelf.offers(write.seat))
+    } else {
+      shelf.set_offered(write.seat, @palette.is_offered(code))
+    }
+
+    at += 1
+  }
+
+  @written = at
+  @shelved += added
+  flipped = count
 }
 
 inline fn Lines.line_of(self, write: Write) -> Line {

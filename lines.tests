@@ -14,6 +14,7 @@ fn Lines.set(edit self, changes: [(Line, Stock?)]) -> List<(Region, Bool)> {
     @queue(index, line, stock, not existed)
   }
 
+  @locate()
   expect @stage(true) is none
   @commit((listing, is_offered) => flips.push((listing.key.region, is_offered)))
   @finish()
@@ -47,6 +48,7 @@ test "a refused batch gives back its shelves and seats" {
   var lines = Lines.new(0)
   lines.queue(0, coats_at(1), holding(2), true)
   lines.queue(1, coats_at(2, 1), holding(2), false)
+  lines.locate()
   expect lines.stage(each(false, true)) == 1
   lines.undo()
   lines.finish()

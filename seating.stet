@@ -2,6 +2,7 @@
 //
 // A branch is seated in the region of its first line, and keeps that seat. One that comes too late
 // for a seat still works, since lines.stet keeps its lines in a slower table.
+import hint
 import ./flat_table { Table }
 import ./rows { Branch, Region }
 
@@ -12,6 +13,9 @@ const max_pages_per_region = 64
 
 // Seats aren't given back, so this bounds what a turnover of branches can leave behind.
 const max_branches = 1 << 16
+
+// Branches usually have small numbers, and those below this are found without hashing.
+const max_direct = 1 << 14
 
 pub type SeatNumber = u8 where it < seats_per_page
 
@@ -29,6 +33,8 @@ pub type Page {
 pub type Seating {
   // None is for a branch that found its region full, and so must never be seated in another.
   seats: Table<Branch, Seat?>,
+  // A copy of the seats of the branches below `max_direct`.
+  direct: List<Seat?> = [],
   last_pages: Table<Region, u32>,
   pub readonly pages: List<Page> = [],
   // The branches that came in this batch.
@@ -39,7 +45,14 @@ pub fn Seating.new(seed: u64) -> Seating {
   Seating { seats: Table.new(seed), last_pages: Table.new(seed) }
 }
 
-pub inline fn Seating.seat(self, branch: Branch) -> Seat? { try @seats.get(branch) }
+pub inline fn Seating.seat(self, branch: Branch) -> Seat? {
+  if Int(branch) < @direct.size { @direct[Int(branch)] } else { @hashed_seat(branch) }
+}
+
+fn Seating.hashed_seat(self, branch: Branch) -> Seat? {
+  hint.no_inline()
+  try @seats.get(branch)
+}
 
 pub inline fn Seating.last_page(self, region: Region) -> u32? { @last_pages.get(region) }
 
@@ -48,6 +61,11 @@ pub fn Seating.admit(edit self, branch: Branch, region: Region) -> Seat? {
   if @seats.size >= max_branches or @seats.get(branch) is not none { return none }
   seat = @take_seat(branch, region)
   @seats.insert(branch, seat)
+  if Int(branch) < max_direct {
+    @direct.grow_to(Int(branch) + 1, none)
+    @direct[Int(branch)] = seat
+  }
+
   @newcomers.push(branch)
   seat
 }
@@ -58,6 +76,7 @@ pub fn Seating.keep_newcomers(edit self) { @newcomers.clear() }
 pub fn Seating.dismiss_newcomers(edit self) {
   while @newcomers.pop() is some(branch) {
     entry = @seats.remove(branch) else panic("a newcomer is in the table")
+    if Int(branch) < max_direct { @direct[Int(branch)] = none }
     seat = entry else continue
     @pages[seat.page].size -= 1
     if seat.number == 0 {

@@ -55,17 +55,26 @@ pub type Palette {
 
 pub fn Palette.new() -> Palette { Palette {} }
 
+// Returns the code that some counts have already, or `no_line` if they have none.
+pub inline fn Palette.known_code(self, stock: Stock) -> Code {
+  @codes[place_of(stock) else return no_line]
+}
+
 // Returns the code for a line on a page of the given region.
-pub inline fn Palette.encode(edit self, stock: Stock, region: Region) -> Code {
+pub fn Palette.encode(edit self, stock: Stock, region: Region) -> Code {
   if stock.region != region { return loose }
-  row = Int(stock.on_hand) - least_on_hand
-  if 0 <= row < on_hand_span and stock.for_display < display_span {
-    at = row * display_span + stock.for_display
+  if place_of(stock) is some(at) {
     if @codes[at] == no_line and @used < 16 { @codes[at] = @assign(stock) }
     if @codes[at] != no_line { return @codes[at] }
   }
 
   if stock.is_offered() { loose_offered } else { loose }
+}
+
+inline fn place_of(stock: Stock) -> Int? {
+  row = Int(stock.on_hand) - least_on_hand
+  if not (0 <= row < on_hand_span and stock.for_display < display_span) { return none }
+  row * display_span + stock.for_display
 }
 
 pub fn Palette.decode(self, code: Code, region: Region) -> Stock {

@@ -124,6 +124,7 @@ fn Join.stage(edit self, batch: [Change]) -> Int? {
     }
   }
 
+  @lines.locate()
   first_bad =
     min(@requests.stage() else batch.size, @lines.stage(@requests.size() > 0) else batch.size)
   if first_bad < batch.size { first_bad } else { none }
