@@ -1,46 +1,120 @@
-// A hash table from an item and a place, such as a region, to a small value.
+// A hash table from an item and a place, such as a region, to a cell.
 //
-// An item's values at neighboring places share an entry. So a popular item takes a line or two of
-// the cache for the whole chain, and not one for each place.
+// A lookup that waited for memory once for its entry, and again for its cell, would take twice as
+// long. So one entry serves a style in neighboring sizes and places, which keeps the entries few
+// enough to stay in the cache. It says where each size has its cells, side by side in order of
+// place.
 import ./flat_table { Hash, Hashed, Table }
+import ./pool { Pool }
 import ./rows { Item, hash_item_at }
 
-// With values of four bytes, an entry then fills one cache line.
-const band_width = 13
+// With this many, an entry fills one cache line.
+const sizes_per_entry = 10
 
-// An item at `band_width` places in a row.
-data Band { item: Item, number: u32 }
+const places_per_room = 12
 
-Band is Hashed {
-  inline fn hash(self, seed: u64) -> Hash { hash_item_at(@item, @number, seed) }
+// The position of a cell that has no room.
+pub const nowhere = u32.max_value()
+
+// `sizes` holds the style, and the number of a range of sizes. `places` numbers a range too.
+data Range { sizes: Item, places: u32 }
+
+Range is Hashed {
+  inline fn hash(self, seed: u64) -> Hash { hash_item_at(@sizes, @places, seed) }
 }
 
-// A cell that was never set is blank, and a band of blank cells isn't stored.
-pub type Grid<V: Equal + Plain> { bands: Table<Band, [V; band_width]>, blank: V }
-
-pub fn Grid.new(seed: u64, blank: V) -> Grid<V> { Grid { bands: Table.new(seed), blank } }
-
-pub fn Grid.is_empty(self) -> Bool { @bands.size == 0 }
-
-pub inline fn Grid.get(self, item: Item, place: u32) -> V {
-  cells = @bands.get(band_of(item, place)) else return @blank
-  cells[place % band_width]
+// The room of each size starts at a position. It's a single cell until a second place needs one, so
+// that a rare item costs little, and `only` says which place that's for.
+data Rooms {
+  starts: [u32; sizes_per_entry] = [nowhere; sizes_per_entry],
+  only: [u8; sizes_per_entry] = [no_place; sizes_per_entry],
 }
 
-// Lets `change` edit a cell.
-pub inline fn Grid.update(edit self, item: Item, place: u32, change: fn(edit V)) {
-  band = band_of(item, place)
-  edit cells = @bands.get(band) else {
-    var fresh = [@blank; band_width]
-    change(edit fresh[place % band_width])
-    if fresh[place % band_width] != @blank { @bands.insert(band, fresh) }
-    return
+const every_place: u8 = 254
+const no_place: u8 = 255
+
+// Every cell of a vacant room is blank.
+pub type Grid<V: Equal + Plain> {
+  entries: Table<Range, Rooms>,
+  cells: Pool<V>,
+  blank: V,
+  vacant_singles: List<u32> = [],
+  vacant_rooms: List<u32> = [],
+  // How many times a cell has moved, because its room was widened.
+  pub readonly widenings: Int = 0,
+}
+
+pub fn Grid.new(seed: u64, blank: V) -> Grid<V> {
+  Grid { entries: Table.new(seed), cells: Pool.new(), blank }
+}
+
+pub inline fn Grid.is_empty(self) -> Bool { @entries.size == 0 }
+
+// Returns the position of a cell, which may be blank, or else `nowhere`.
+pub inline fn Grid.find(self, item: Item, place: u32) -> u32 {
+  rooms = @entries.get(range_of(item, place)) else return nowhere
+  size = item.size % sizes_per_entry
+  offset = place % places_per_room
+  if rooms.only[size] == every_place { return rooms.starts[size] + offset }
+  if rooms.only[size] == offset { rooms.starts[size] } else { nowhere }
+}
+
+pub inline fn Grid.at(self, position: u32) -> edit V { @cells.at(position) }
+
+// These two also take `nowhere`.
+pub inline fn Grid.value(self, position: u32) -> V {
+  if position == nowhere { @blank } else { @cells.at(position) }
+}
+
+pub inline fn Grid.prefetch(self, position: u32) { @cells.prefetch(position) }
+
+// Returns the position of a cell, and adds a blank one if it has none.
+pub inline fn Grid.find_or_add(edit self, item: Item, place: u32) -> u32 {
+  position = @find(item, place)
+  if position == nowhere { @add(item, place) } else { position }
+}
+
+fn Grid.add(edit self, item: Item, place: u32) -> u32 {
+  range = range_of(item, place)
+  size = item.size % sizes_per_entry
+  offset = place % places_per_room
+  if @entries.get(range) is none { @entries.insert(range, Rooms {}) }
+  edit rooms = @entries.get(range) else panic("it was just added")
+  if rooms.only[size] == no_place {
+    rooms.starts[size] = @vacant_singles.pop() else @cells.extend(1, @blank)
+    rooms.only[size] = u8(offset)
+    return rooms.starts[size]
   }
 
-  change(edit cells[place % band_width])
-  if cells[place % band_width] == @blank and cells.all(cell => cell == @blank) {
-    _ = @bands.remove(band)
-  }
+  single = rooms.starts[size]
+  start = @vacant_rooms.pop() else @cells.extend(places_per_room, @blank)
+  value = replace(edit @cells.at(single), @blank)
+  @cells.at(start + rooms.only[size]) = value
+  @vacant_singles.push(single)
+  @widenings += 1
+  rooms.starts[size] = start
+  rooms.only[size] = every_place
+  start + offset
 }
 
-inline fn band_of(item: Item, place: u32) -> Band { Band { item, number: place / band_width } }
+// Gives up a cell's room if all of that is blank.
+pub fn Grid.tidy(edit self, item: Item, place: u32) {
+  range = range_of(item, place)
+  size = item.size % sizes_per_entry
+  edit rooms = @entries.get(range) else return
+  if rooms.only[size] == no_place { return }
+  start = rooms.starts[size]
+  is_wide = rooms.only[size] == every_place
+  for position in start..start + (if is_wide { places_per_room } else { 1 }) {
+    if @cells.at(position) != @blank { return }
+  }
+
+  if is_wide { @vacant_rooms.push(start) } else { @vacant_singles.push(start) }
+  rooms.only[size] = no_place
+  if rooms.only.all(only => only == no_place) { _ = @entries.remove(range) }
+}
+
+inline fn range_of(item: Item, place: u32) -> Range {
+  sizes = Item { style: item.style, size: item.size / sizes_per_entry }
+  Range { sizes, places: place / places_per_room }
+}

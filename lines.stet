@@ -7,8 +7,7 @@
 // A batch's changes are queued, and `stage` writes their codes. The shelves' `offered` bits stay as
 // they were last reported, so comparing the two afterward nets the changes to each line.
 import hint
-import ./grid { Grid }
-import ./pool { Pool }
+import ./grid { Grid, nowhere }
 import ./rows { Asker, Branch, Item, Line, Listing, Match, RegionalItem, RequestId, Row, Stock }
 import ./scratch { recycle }
 import ./seating { Seat, SeatNumber, Seating }
@@ -41,13 +40,10 @@ type Write {
   is_addition: Bool,
 }
 
-const no_shelf = u32.max_value()
-
 pub type Lines {
   seating: Seating,
   palette: Palette,
-  grid: Grid<u32>,
-  shelves: Pool<Shelf>,
+  shelves: Grid<Shelf>,
   loose: Side<Loose>,
   // How many lines have a code on a shelf, and how many are at branches with no seat.
   shelved: Int = 0,
@@ -57,7 +53,7 @@ pub type Lines {
   written: Int = 0,
   // Positions in `writes`, of those that may have started or ended an offer.
   flips: List<Int> = [],
-  // The item and page of each shelf that the batch made, or took a line from.
+  // The item and page of each shelf that the batch took a line from.
   maybe_empty: List<(Item, u32)> = [],
 }
 
@@ -65,8 +61,7 @@ pub fn Lines.new(seed: u64) -> Lines {
   Lines {
     seating: Seating.new(seed),
     palette: Palette.new(),
-    grid: Grid.new(seed, no_shelf),
-    shelves: Pool.new(),
+    shelves: Grid.new(seed, Shelf {}),
     loose: Side.new(seed),
   }
 }
@@ -75,8 +70,8 @@ pub fn Lines.size(self) -> Size { @shelved + @unseated }
 
 pub fn Lines.get(self, line: Line) -> Stock? {
   if @seating.seat(line.branch) is some(seat) {
-    shelf = @grid.get(line.item, seat.page)
-    code = if shelf == no_shelf { no_line } else { @shelves.at(shelf).code(seat.number) }
+    shelf = @shelves.find(line.item, seat.page)
+    code = if shelf == nowhere { no_line } else { @shelves.at(shelf).code(seat.number) }
     if code == no_line { return none }
     if not is_loose(code) { return @palette.decode(code, seat.region) }
   }
@@ -143,8 +138,8 @@ pub inline fn Lines.add_matches(
 pub inline fn Lines.each_shelf(self, key: RegionalItem, visit: fn(u32, u32)) {
   var next = @seating.last_page(key.region)
   while next is some(page) {
-    shelf = @grid.get(key.item, page)
-    if shelf != no_shelf { visit(page, shelf) }
+    shelf = @shelves.find(key.item, page)
+    if shelf != nowhere { visit(page, shelf) }
     next = @seating.pages[page].previous
   }
 }
@@ -163,7 +158,7 @@ pub inline fn Lines.queue(edit self, index: Int, line: Line, stock: Stock?, is_a
 }
 
 inline fn Write.new(index: Int, item: Item, seat: Seat, code: Code, is_addition: Bool) -> Write {
-  Write { index, item, page: seat.page, shelf: no_shelf, seat: seat.number, code, is_addition }
+  Write { index, item, page: seat.page, shelf: nowhere, seat: seat.number, code, is_addition }
 }
 
 fn Lines.queue_any(edit self, index: Int, line: Line, stock: Stock?, is_addition: Bool) {
@@ -188,38 +183,31 @@ fn Lines.queue_any(edit self, index: Int, line: Line, stock: Stock?, is_addition
 
 // Finds the shelf of each queued change, and starts loading it.
 pub fn Lines.locate(edit self) {
-  if find_shelves(edit @writes, @grid, @shelves) { return }
-  for at in 0..@writes.size {
+  widenings = @shelves.widenings
+  var at = find_shelves(edit @writes, @shelves)
+  while at < @writes.size {
     write = @writes[at]
-    if write.shelf == no_shelf { @writes[at].shelf = @shelf_for(write.item, write.page) }
+    _ = @shelves.find_or_add(write.item, write.page)
+    at += find_shelves(edit @writes[at..], @shelves)
   }
+
+  if @shelves.widenings != widenings { _ = find_shelves(edit @writes, @shelves) }
 }
 
-// Returns whether they were all there. The loop is short and its branches are predictable, so the
-// processor has many lookups under way at once.
-fn find_shelves(edit writes: [Write], grid: Grid<u32>, shelves: Pool<Shelf>) -> Bool {
+// Stops at the first shelf that's missing, and returns how many it found.
+fn find_shelves(edit writes: [Write], shelves: Grid<Shelf>) -> Int {
   hint.no_inline()
-  var found_all = true
-  for edit write in writes {
-    write.shelf = grid.get(write.item, write.page)
-    if write.shelf == no_shelf { found_all = false } else { shelves.prefetch(write.shelf) }
+  for at, edit write in writes {
+    write.shelf = shelves.find(write.item, write.page)
+    if write.shelf == nowhere { return at }
+    shelves.prefetch(write.shelf)
   }
 
-  found_all
+  writes.size
 }
 
 fn Lines.admit(edit self, branch: Branch, stock: Stock?) -> Seat? {
   @seating.admit(branch, (try stock).region)
-}
-
-// Adds the shelf if it's missing.
-fn Lines.shelf_for(edit self, item: Item, page: u32) -> u32 {
-  found = @grid.get(item, page)
-  if found != no_shelf { return found }
-  shelf = @shelves.add(Shelf {})
-  @grid.update(item, page, (edit cell) => { cell = shelf })
-  @maybe_empty.push((item, page))
-  shelf
 }
 
 // Writes the queued codes, and returns the index of the first change that isn't allowed. If nobody
@@ -310,6 +298,7 @@ pub fn Lines.undo(edit self) {
     @shelved -= Int(write.is_addition) - Int(code == no_line)
   }
 
+  for write in @writes { @shelves.tidy(write.item, write.page) }
   @seating.dismiss_newcomers()
   @palette.drop_new_codes()
 }
@@ -343,20 +332,14 @@ pub inline fn Lines.commit(edit self, report: fn(Listing<Branch>, Bool)) {
     if move.to() is some(listing) { report(listing, true) }
   }
 
+  @loose.prefetch_runs()
   @loose.leave()
   @loose.enter()
 }
 
 // Ends a batch, after `undo` or `commit`.
 pub fn Lines.finish(edit self) {
-  for (item, page) in @maybe_empty {
-    shelf = @grid.get(item, page)
-    if shelf != no_shelf and @shelves.at(shelf).is_empty() {
-      @grid.update(item, page, (edit cell) => { cell = no_shelf })
-      @shelves.release(shelf)
-    }
-  }
-
+  for (item, page) in @maybe_empty { @shelves.tidy(item, page) }
   if @writes.size > scratch.max_kept { @flips = [] } else { @flips.clear() }
   recycle(edit @writes)
   recycle(edit @maybe_empty)

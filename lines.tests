@@ -34,14 +34,14 @@ test "a line that goes loose and comes back flips only if its offer changes" {
   expect lines.loose.size() == 0 and lines.size() == 1
 }
 
-test "a turnover of styles needs no more shelves" {
+test "a turnover of styles leaves no shelves behind" {
   var lines = Lines.new(0)
   for style in 0..100 {
     _ = lines.set([(coats_at(1, style), holding(2)), (coats_at(2, style), holding(1000))])
     _ = lines.set([(coats_at(1, style), none), (coats_at(2, style), none)])
   }
 
-  expect lines.shelves.size() == 1 and lines.grid.is_empty() and lines.size() == 0
+  expect lines.shelves.is_empty() and lines.size() == 0
 }
 
 test "a refused batch gives back its shelves and seats" {
@@ -52,5 +52,5 @@ test "a refused batch gives back its shelves and seats" {
   expect lines.stage(each(false, true)) == 1
   lines.undo()
   lines.finish()
-  expect lines.grid.is_empty() and lines.seating.pages.is_empty() and lines.size() == 0
+  expect lines.shelves.is_empty() and lines.seating.pages.is_empty() and lines.size() == 0
 }

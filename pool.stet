@@ -31,11 +31,12 @@ pub inline fn Pool.prefetch(self, position: u32) {
 
 // Stores a value, in a released position if there is one, and returns where it is.
 pub fn Pool.add(edit self, take value: T) -> u32 {
-  if @released.pop() is some(position) {
-    @at(position) = value
-    return position
-  }
+  position = @released.pop() else return @push(value)
+  @at(position) = value
+  position
+}
 
+fn Pool.push(edit self, take value: T) -> u32 {
   position = u32(@size())
   if position % chunk_size == 0 {
     var chunk = List<T>()
@@ -47,6 +48,13 @@ pub fn Pool.add(edit self, take value: T) -> u32 {
 
   @chunks[position >> chunk_bits].push(value)
   position
+}
+
+// Stores copies of a value in new positions, one after another, and returns the first.
+pub fn Pool.extend<T: Owned + Copy>(edit self, count: Int, value: T) -> u32 {
+  first = u32(@size())
+  for _ in 0..count { _ = @push(value) }
+  first
 }
 
 // Lets a later value have this position.

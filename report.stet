@@ -10,7 +10,7 @@ import ./side { Side }
 type Fan { request: RequestId, item: Item, page: u32, shelf: u32, lost: u64, gained: u64 }
 
 // An offer that started or ended, and the requests to tell.
-type Notice { line: Listing<Branch>, is_gain: Bool, askers: Run = Run {} }
+type Notice { line: Listing<Branch>, is_gain: Bool, cell: u32, askers: Run = Run {} }
 
 pub type Report { fans: List<Fan> = [], notices: List<Notice> = [] }
 
@@ -33,8 +33,13 @@ pub inline fn Report.add_request(
   })
 }
 
-pub inline fn Report.add_line(edit self, line: Listing<Branch>, is_gain: Bool) {
-  @notices.push(Notice { line, is_gain })
+pub inline fn Report.add_line(
+  edit self,
+  requests: Side<Request>,
+  line: Listing<Branch>,
+  is_gain: Bool,
+) {
+  @notices.push(Notice { line, is_gain, cell: requests.cell_of(line.key) })
 }
 
 // A request can only lose what was offered before the batch.
@@ -53,7 +58,7 @@ pub fn Report.write(
 ) {
   var gains = 0, losses = 0
   for edit notice in @notices {
-    notice.askers = requests.start_probe(notice.line.key)
+    notice.askers = requests.run_in(notice.cell)
     gains += notice.askers.size * Int(notice.is_gain)
     losses += notice.askers.size * Int(not notice.is_gain)
   }

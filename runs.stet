@@ -98,8 +98,7 @@ fn room_class(size: u32) -> Int { (size - 1).bit_width() }
 fn Runs.occupy(edit self, size: u32, padding: M) -> u32 {
   class = room_class(size)
   if @vacant[class].pop() is some(at) { return at }
-  start = u32(@short.size())
-  for _ in 0..max_short { _ = @short.add(padding) }
+  start = @short.extend(max_short, padding)
   for room in reverse 1..max_short >> class { @vacant[class].push(start + u32(room << class)) }
   start
 }

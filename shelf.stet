@@ -33,8 +33,6 @@ pub inline fn Shelf.set_offered(edit self, seat: SeatNumber, is_offered: Bool) {
   @offered = (@offered & ~(u64(1) << seat)) | (u64(is_offered) << seat)
 }
 
-pub fn Shelf.is_empty(self) -> Bool { @codes.all(pair => pair == 0) }
-
 // Only counts in these ranges can get a code, which lets a small array find it.
 const least_on_hand = -4
 const on_hand_span = 32

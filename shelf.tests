@@ -7,7 +7,7 @@ test "a shelf keeps each seat's code and bit apart" (writes: List<(SeatNumber, C
   }
 
   for seat in 0..u8(seats_per_page) { expect (shelf.code(seat), shelf.offers(seat)) == model[seat] }
-  expect shelf.is_empty() == model.all(entry => entry.0 == no_line)
+  expect (shelf == Shelf {}) == model.all(entry => entry == (no_line, false))
 }
 
 test "a code says whether its line is offered, and leads back to its counts unless it's loose" {

@@ -37,11 +37,13 @@ pub type Side<R: Row> {
   index: Grid<Run>,
   runs: Runs<R.Member>,
   seed: u64,
-  // These three are empty between batches.
+  // The rest are empty between batches.
   queued: List<Queued<R>> = [],
   pub readonly moves: List<Move<R>> = [],
   // A hash table of positions in `moves`, which finds a row that the batch has changed already.
   seen: List<Int> = [],
+  // The cells of the index that the moves will change.
+  cells: List<u32> = [],
 }
 
 pub fn Side.new(seed: u64) -> Side<R> {
@@ -55,18 +57,25 @@ pub fn Side.lists_nothing(self) -> Bool { @index.is_empty() }
 pub inline fn Side.get(self, id: R.Id) -> R? { @rows.get(id)?.row }
 
 // Returns the rows that are listed under a key.
-pub inline fn Side.probe(self, key: RegionalItem) -> [R.Member] { @members(@run_of(key)) }
+pub inline fn Side.probe(self, key: RegionalItem) -> [R.Member] {
+  @members(@index.value(@index.find(key.item, u32(key.region))))
+}
 
-// Like `probe`, but only starts loading the rows. The run is good until this side next changes.
-pub inline fn Side.start_probe(self, key: RegionalItem) -> Run {
-  run = @run_of(key)
+// These three are a probe in steps, each of which starts loading what the next one reads. A cell is
+// good until a row next enters, and a run until one enters or leaves.
+pub inline fn Side.cell_of(self, key: RegionalItem) -> u32 {
+  cell = @index.find(key.item, u32(key.region))
+  @index.prefetch(cell)
+  cell
+}
+
+pub inline fn Side.run_in(self, cell: u32) -> Run {
+  run = @index.value(cell)
   @runs.prefetch(run)
   run
 }
 
 pub inline fn Side.members(self, run: Run) -> [R.Member] { @runs.members(run) }
-
-inline fn Side.run_of(self, key: RegionalItem) -> Run { @index.get(key.item, u32(key.region)) }
 
 pub inline fn Side.queue(edit self, index: Int, id: R.Id, row: R?, need: Need) {
   @rows.prefetch_tags(id)
@@ -112,14 +121,19 @@ pub fn Side.settle(edit self) {
     if from == to {
       @write(move, none)
     } else {
-      if from is some(listing) { _ = @start_probe(listing.key) }
-      if to is some(listing) { _ = @start_probe(listing.key) }
+      if from is some(listing) { @cells.push(@cell_of(listing.key)) }
+      if to is some(listing) { @cells.push(@cell_of(listing.key)) }
       @moves[kept] = move
       kept += 1
     }
   }
 
   @moves.truncate(kept)
+}
+
+// Starts loading the runs that the moves will change.
+pub fn Side.prefetch_runs(self) {
+  for cell in @cells { _ = @run_in(cell) }
 }
 
 // Takes the moved rows out of the index, so that probes see only those that stay put.
@@ -143,6 +157,7 @@ pub fn Side.finish(edit self) {
   recycle(edit @queued)
   recycle(edit @moves)
   recycle(edit @seen)
+  recycle(edit @cells)
 }
 
 // Stores or removes a row. Without a new position, it keeps the one that it had.
@@ -163,31 +178,29 @@ inline fn Side.write(edit self, move: Move<R>, position: u32?) {
 // Adds a member to its key's run, and returns its position there.
 fn Side.list(edit self, listing: Listing<R.Member>) -> u32 {
   Listing { key, member } = listing
-  var position: u32 = 0
-  @index.update(key.item, u32(key.region), (edit run) => {
-    position = run.size
-    @runs.push(edit run, member)
-  })
-
-  position
+  cell = @index.find_or_add(key.item, u32(key.region))
+  edit run = @index.at(cell)
+  @runs.push(edit run, member)
+  run.size - 1
 }
 
 fn Side.unlist(edit self, id: R.Id, listing: Listing<R.Member>) {
   Listing { key, member } = listing
-  @index.update(key.item, u32(key.region), (edit run) => {
-    members = @runs.members(run)
-    is_long = members.size > max_short
-    var position = if is_long { @rows.get(id)?.position else panic("it's stored") } else { 0 }
-    if position < max_short {
-      position = u32(members.find(member) else panic("it's listed"))
-    }
+  cell = @index.find(key.item, u32(key.region))
+  edit run = @index.at(cell)
+  members = @runs.members(run)
+  is_long = members.size > max_short
+  var position = if is_long { @rows.get(id)?.position else panic("it's stored") } else { 0 }
+  if position < max_short {
+    position = u32(members.find(member) else panic("it's listed"))
+  }
 
-    if is_long {
-      filler = R.id_of(key, members[members.size - 1])
-      edit stored = @rows.get(filler) else panic("a listed row is in the table")
-      stored.position = position
-    }
+  if is_long {
+    filler = R.id_of(key, members[members.size - 1])
+    edit stored = @rows.get(filler) else panic("a listed row is in the table")
+    stored.position = position
+  }
 
-    @runs.swap_remove(edit run, position)
-  })
+  @runs.swap_remove(edit run, position)
+  if run.size == 0 { @index.tidy(key.item, u32(key.region)) }
 }

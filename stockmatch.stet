@@ -147,9 +147,10 @@ fn Join.join_moves(edit self) -> Delta {
     }
   }
 
+  @requests.prefetch_runs()
   @report.read_old_offers(@lines)
+  @lines.commit((line, is_offered) => @report.add_line(@requests, line, is_offered))
   @requests.leave()
-  @lines.commit((line, is_offered) => @report.add_line(line, is_offered))
   @report.write(@lines, @requests, edit delta.gained, edit delta.lost)
   @requests.enter()
   if has_loose_offers {
