@@ -66,7 +66,16 @@ pub inline fn Table.prefetch_tags(self, key: K) {
   segment.groups.prefetch(segment.wrap(Int(u32.wrap(hash))))
 }
 
-// Reads those tags, and starts loading the entry that they point to.
+// Starts loading the entries that a lookup may read. That's more memory than `prefetch` asks for,
+// but it doesn't wait for the tags.
+pub inline fn Table.prefetch_group(self, key: K) {
+  hash = key.hash(@seed)
+  segment = @segments[@segment_index(hash)]
+  group = segment.wrap(Int(u32.wrap(hash)))
+  for slot in 0..group_size by 2 { segment.slots.prefetch(group * group_size + slot) }
+}
+
+// Reads the tags, and starts loading the entry that they point to.
 pub inline fn Table.prefetch(self, key: K) {
   hash = key.hash(@seed)
   segment = @segments[@segment_index(hash)]

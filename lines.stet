@@ -110,6 +110,10 @@ pub inline fn Lines.has_loose_offers(self) -> Bool {
 
 pub inline fn Lines.prefetch(self, shelf: u32) { @shelves.prefetch(shelf) }
 
+pub inline fn Lines.prefetch_key(self, key: RegionalItem) {
+  @each_shelf(key, (_, shelf) => @prefetch(shelf))
+}
+
 pub inline fn Lines.offered(self, shelf: u32) -> u64 { @shelves.at(shelf).offered }
 
 // Returns a mask of the seats on a page that a request accepts.
@@ -142,6 +146,28 @@ pub inline fn Lines.each_shelf(self, key: RegionalItem, visit: fn(u32, u32)) {
     if shelf != nowhere { visit(page, shelf) }
     next = @seating.pages[page].previous
   }
+}
+
+// Carries out a batch of one, and returns whether it started or ended an offer. Returns none, and
+// does nothing, unless it's allowed and the line is on a shelf that's there, and never loose.
+pub inline fn Lines.write_now(edit self, line: Line, stock: Stock, is_addition: Bool) -> Bool? {
+  seat = try @seating.seat(line.branch)
+  code = @palette.known_code(stock)
+  if stock.region != seat.region or code == no_line { return none }
+  position = @shelves.find(line.item, seat.page)
+  if position == nowhere { return none }
+  edit shelf = @shelves.at(position)
+  if not is_usual(shelf.code(seat.number), is_addition) { return none }
+  was_offered = shelf.offers(seat.number)
+  _ = shelf.replace(seat.number, code)
+  shelf.set_offered(seat.number, stock.is_offered())
+  if is_addition { @shelved += 1 }
+  was_offered != stock.is_offered()
+}
+
+// Whether a change to a line with this code is allowed, and leaves no loose row behind.
+inline fn is_usual(was: Code, is_addition: Bool) -> Bool {
+  if is_addition { was == no_line } else { was > loose_offered }
 }
 
 // A `stock` of none withdraws the line.
@@ -262,11 +288,7 @@ fn Lines.write_usual(edit self, edit flipped: Int, reports_flips: Bool) {
     edit write = writes[at]
     edit shelf = @shelves.at(write.shelf)
     code = write.code
-    was = shelf.code(write.seat)
-    if code == no_line or (if write.is_addition { was != no_line } else { was <= loose_offered }) {
-      break
-    }
-
+    if code == no_line or not is_usual(shelf.code(write.seat), write.is_addition) { break }
     write.code = shelf.replace(write.seat, code)
     added += Int(write.is_addition)
     if reports_flips {

@@ -56,9 +56,11 @@ pub fn Side.lists_nothing(self) -> Bool { @index.is_empty() }
 
 pub inline fn Side.get(self, id: R.Id) -> R? { @rows.get(id)?.row }
 
+pub inline fn Side.prefetch_row(self, id: R.Id) { @rows.prefetch_group(id) }
+
 // Returns the rows that are listed under a key.
 pub inline fn Side.probe(self, key: RegionalItem) -> [R.Member] {
-  @members(@index.value(@index.find(key.item, u32(key.region))))
+  @members_in(@index.find(key.item, u32(key.region)))
 }
 
 // These three are a probe in steps, each of which starts loading what the next one reads. A cell is
@@ -74,6 +76,9 @@ pub inline fn Side.run_in(self, cell: u32) -> Run {
   @runs.prefetch(run)
   run
 }
+
+// Reads a cell and its run at once.
+pub inline fn Side.members_in(self, cell: u32) -> [R.Member] { @members(@index.value(cell)) }
 
 pub inline fn Side.members(self, run: Run) -> [R.Member] { @runs.members(run) }
 
@@ -149,6 +154,12 @@ pub fn Side.enter(edit self) {
     move = @moves[at]
     @write(move, if move.to() is some(listing) { some(@list(listing)) } else { none })
   }
+}
+
+// Carries out a batch of one, whose `before` is the row that's stored.
+pub inline fn Side.move_now(edit self, move: Move<R>) {
+  if move.from() is some(listing) { @unlist(move.id, listing) }
+  @write(move, if move.to() is some(listing) { some(@list(listing)) } else { none })
 }
 
 // Ends a batch, whether it was carried out or refused.
