@@ -52,11 +52,48 @@ pub inline fn Grid.is_empty(self) -> Bool { @entries.size == 0 }
 
 // Returns the position of a cell, which may be blank, or else `nowhere`.
 pub inline fn Grid.find(self, item: Item, place: u32) -> u32 {
-  rooms = @entries.get(range_of(item, place)) else return nowhere
+  (@entries.get(range_of(item, place)) else return nowhere).position(item, place)
+}
+
+// Finds the cells of some things in turn, and starts loading them. It stops at the first that has
+// none, and returns how many it found. Neighbors often share an entry, as when stock is loaded.
+pub inline fn Grid.find_each<V: Equal + Plain, T>(
+  self,
+  edit things: [T],
+  key_of: fn(T) -> (Item, u32),
+  found: fn(edit T, u32),
+) -> Int {
+  var at = 0
+  while at < things.size {
+    (first_item, first_place) = key_of(things[at])
+    range = range_of(first_item, first_place)
+    rooms = @entries.get(range) else return at
+    loop {
+      (item, place) = key_of(things[at])
+      position = rooms.position(item, place)
+      if position == nowhere { return at }
+      @prefetch(position)
+      found(edit things[at], position)
+      at += 1
+      if at == things.size { return at }
+      (next_item, next_place) = key_of(things[at])
+      if range_of(next_item, next_place) != range { break }
+    }
+  }
+
+  at
+}
+
+inline fn Rooms.position(self, item: Item, place: u32) -> u32 {
   size = item.size % sizes_per_entry
   offset = place % places_per_room
-  if rooms.only[size] == every_place { return rooms.starts[size] + offset }
-  if rooms.only[size] == offset { rooms.starts[size] } else { nowhere }
+  if @only[size] == every_place { return @starts[size] + offset }
+  if @only[size] == offset { @starts[size] } else { nowhere }
+}
+
+// Starts loading the entry that `find` will read.
+pub inline fn Grid.prefetch_entry(self, item: Item, place: u32) {
+  @entries.prefetch(range_of(item, place))
 }
 
 pub inline fn Grid.at(self, position: u32) -> edit V { @cells.at(position) }

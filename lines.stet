@@ -175,6 +175,7 @@ pub inline fn Lines.queue(edit self, index: Int, line: Line, stock: Stock?, is_a
   if stock is some(row) and @seating.seat(line.branch) is some(seat) and row.region == seat.region {
     code = @palette.known_code(row)
     if code != no_line {
+      if not is_addition { @shelves.prefetch_entry(line.item, seat.page) }
       @writes.push(Write.new(index, line.item, seat, code, is_addition))
       return
     }
@@ -223,13 +224,11 @@ pub fn Lines.locate(edit self) {
 // Stops at the first shelf that's missing, and returns how many it found.
 fn find_shelves(edit writes: [Write], shelves: Grid<Shelf>) -> Int {
   hint.no_inline()
-  for at, edit write in writes {
-    write.shelf = shelves.find(write.item, write.page)
-    if write.shelf == nowhere { return at }
-    shelves.prefetch(write.shelf)
-  }
-
-  writes.size
+  shelves.find_each(
+    edit writes,
+    write => (write.item, write.page),
+    (edit write, shelf) => { write.shelf = shelf },
+  )
 }
 
 fn Lines.admit(edit self, branch: Branch, stock: Stock?) -> Seat? {

@@ -10,7 +10,7 @@ import ./side { Side }
 type Fan { request: RequestId, item: Item, page: u32, shelf: u32, lost: u64, gained: u64 }
 
 // An offer that started or ended, and the requests to tell.
-type Notice { line: Listing<Branch>, is_gain: Bool, cell: u32, askers: Run = Run {} }
+type Notice { line: Listing<Branch>, is_gain: Bool, cell: u32 = 0, askers: Run = Run {} }
 
 pub type Report { fans: List<Fan> = [], notices: List<Notice> = [] }
 
@@ -39,7 +39,12 @@ pub inline fn Report.add_line(
   line: Listing<Branch>,
   is_gain: Bool,
 ) {
-  @notices.push(Notice { line, is_gain, cell: requests.cell_of(line.key) })
+  requests.prefetch_key(line.key)
+  @notices.push(Notice { line, is_gain })
+}
+
+pub fn Report.find_askers(edit self, requests: Side<Request>) {
+  for edit notice in @notices { notice.cell = requests.cell_of(notice.line.key) }
 }
 
 // A request can only lose what was offered before the batch.

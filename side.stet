@@ -63,8 +63,12 @@ pub inline fn Side.probe(self, key: RegionalItem) -> [R.Member] {
   @members_in(@index.find(key.item, u32(key.region)))
 }
 
-// These three are a probe in steps, each of which starts loading what the next one reads. A cell is
+// These four are a probe in steps, each of which starts loading what the next one reads. A cell is
 // good until a row next enters, and a run until one enters or leaves.
+pub inline fn Side.prefetch_key(self, key: RegionalItem) {
+  @index.prefetch_entry(key.item, u32(key.region))
+}
+
 pub inline fn Side.cell_of(self, key: RegionalItem) -> u32 {
   cell = @index.find(key.item, u32(key.region))
   @index.prefetch(cell)

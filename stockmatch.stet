@@ -206,6 +206,7 @@ fn Join.join_moves(edit self) -> Delta {
   @requests.prefetch_runs()
   @report.read_old_offers(@lines)
   @lines.commit((line, is_offered) => @report.add_line(@requests, line, is_offered))
+  @report.find_askers(@requests)
   @requests.leave()
   @report.write(@lines, @requests, edit delta.gained, edit delta.lost)
   @requests.enter()
