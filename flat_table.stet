@@ -22,8 +22,12 @@ const low_bits: u64 = 0x0101_0101_0101_0101
 const high_bits: u64 = 0x8080_8080_8080_8080
 
 // `tags` has a byte for each slot, which is 0 if it's empty. `passed` counts the entries that found
-// this group full, so a search knows when to stop, and a removal leaves no tombstone.
-type Group { tags: u64 = 0, passed: u32 = 0 }
+// this group full, so a search knows when to stop, and a removal leaves no tombstone. They're
+// counted in eight classes of hash, so that most searches can ignore them.
+type Group { tags: u64 = 0, passed: [u8; 8] = [0; 8] }
+
+// A count that gets this high stays there, which can only make a search go further.
+const countless = u8.max_value()
 
 type Entry<K: Plain, V: Plain> { key: K, value: V }
 
@@ -75,13 +79,15 @@ pub inline fn Table.prefetch_group(self, key: K) {
   for slot in 0..group_size by 2 { segment.slots.prefetch(group * group_size + slot) }
 }
 
-// Reads the tags, and starts loading the entry that they point to.
+// Reads the tags, and starts loading the entry that they point to, or else the slot that a new one
+// would take.
 pub inline fn Table.prefetch(self, key: K) {
   hash = key.hash(@seed)
   segment = @segments[@segment_index(hash)]
   group = segment.wrap(Int(u32.wrap(hash)))
   candidates = segment.groups[group].candidates(hash)
-  if candidates != 0 { segment.slots.prefetch(slot_of(group, candidates)) }
+  likely = if candidates != 0 { candidates } else { segment.groups[group].vacancies() }
+  segment.slots.prefetch(slot_of(group, likely))
 }
 
 // Adds an entry, whose key mustn't be in the table.
@@ -151,12 +157,16 @@ fn Table.refill(edit self, full: Segment<K, V>) {
 // Seven bits that choose neither the segment nor the group, and one that's always set.
 inline fn tag_of(hash: Hash) -> u64 { ((hash >> 24) & 0x7f) | 0x80 }
 
+inline fn class_of(hash: Hash) -> Int { Int((hash >> 21) & 7) }
+
 // Returns the high bit of each byte that has a hash's tag. It may add some of the other slots that
 // are taken, but never an empty one.
 inline fn Group.candidates(self, hash: Hash) -> u64 {
   differences = @tags ^ (tag_of(hash) *% low_bits)
   (differences -% low_bits) & ~differences & high_bits
 }
+
+inline fn Group.vacancies(self) -> u64 { ~@tags & high_bits }
 
 // Returns the slot of the first byte whose high bit is set.
 inline fn slot_of(group: Int, bytes: u64) -> Int { group * group_size + bytes.trailing_zeros() / 8 }
@@ -177,7 +187,7 @@ inline fn Segment.find<K: Hashed, V: Plain>(self, hash: Hash, key: K) -> Int? {
   at = @wrap(Int(u32.wrap(hash)))
   candidates = @groups[at].candidates(hash)
   if candidates == 0 {
-    if @groups[at].passed == 0 { return none }
+    if @groups[at].passed[class_of(hash)] == 0 { return none }
   } else if @slots[slot_of(at, candidates)].key == key {
     return slot_of(at, candidates)
   }
@@ -200,20 +210,21 @@ fn Segment.search<K: Hashed, V: Plain>(self, hash: Hash, key: K) -> Int? {
     }
 
     steps += 1
-    if @groups[at].passed == 0 or steps == @groups.size { return none }
+    if @groups[at].passed[class_of(hash)] == 0 or steps == @groups.size { return none }
     at = @wrap(at + steps)
   }
 }
 
 inline fn Segment.insert(edit self, hash: Hash, entry: Entry<K, V>) {
   var at = @wrap(Int(u32.wrap(hash))), steps = 0
-  while (~@groups[at].tags & high_bits) == 0 {
-    @groups[at].passed += 1
+  while @groups[at].vacancies() == 0 {
+    edit passed = @groups[at].passed[class_of(hash)]
+    if passed != countless { passed += 1 }
     steps += 1
     at = @wrap(at + steps)
   }
 
-  slot = slot_of(at, ~@groups[at].tags & high_bits)
+  slot = slot_of(at, @groups[at].vacancies())
   @groups[at].tags |= tag_of(hash) << (8 * (slot % group_size))
   @slots[slot] = entry
   @used += 1
@@ -222,7 +233,8 @@ inline fn Segment.insert(edit self, hash: Hash, entry: Entry<K, V>) {
 fn Segment.vacate(edit self, hash: Hash, slot: Int) {
   var at = @wrap(Int(u32.wrap(hash))), steps = 0
   while at != slot / group_size {
-    @groups[at].passed -= 1
+    edit passed = @groups[at].passed[class_of(hash)]
+    if passed != countless { passed -= 1 }
     steps += 1
     at = @wrap(at + steps)
   }

@@ -63,5 +63,14 @@ test "a steady turnover of entries needs no more memory, and no longer searches"
   }
 
   expect table.segments.size == 1
-  expect table.segments[0].groups.sum(group => Int(group.passed)) < 8
+  expect table.segments[0].groups.sum(group => group.passed.sum(count => Int(count))) < 8
+}
+
+test "it still finds its keys when more have passed a group than it can count" {
+  var table = Table<Sample, Int>.new(0)
+  for number in 0..u16(400) { table.insert(Sample { number, hashing: :constant }, number) }
+  for number in 0..u16(400) {
+    expect table.remove(Sample { number, hashing: :constant }) == Int(number)
+    expect table.get(Sample { number, hashing: :constant }) is none
+  }
 }

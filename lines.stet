@@ -110,7 +110,12 @@ pub inline fn Lines.has_loose_offers(self) -> Bool {
 
 pub inline fn Lines.prefetch(self, shelf: u32) { @shelves.prefetch(shelf) }
 
+// Starts loading the entry that leads to a key's shelves, or to the first of them.
 pub inline fn Lines.prefetch_key(self, key: RegionalItem) {
+  if @seating.last_page(key.region) is some(page) { @shelves.prefetch_entry(key.item, page) }
+}
+
+pub inline fn Lines.prefetch_shelves(self, key: RegionalItem) {
   @each_shelf(key, (_, shelf) => @prefetch(shelf))
 }
 

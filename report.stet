@@ -52,9 +52,9 @@ pub fn Report.read_old_offers(edit self, lines: Lines) {
   for edit fan in @fans { fan.lost &= lines.offered(fan.shelf) }
 }
 
-// Adds the matches to the lists. By now the lines have moved, and the requests that move are out of
-// their index.
-pub fn Report.write(
+// Makes room for all of the matches, and adds those of the lines. By now the lines have moved, and
+// the requests that move are out of their index.
+pub fn Report.write_lines(
   edit self,
   lines: Lines,
   requests: Side<Request>,
@@ -79,18 +79,27 @@ pub fn Report.write(
 
   gained.reserve_exact(gains)
   lost.reserve_exact(losses)
-  for fan in @fans {
-    lines.add_matches(edit gained, fan.request, fan.item, fan.page, fan.gained)
-    lines.add_matches(edit lost, fan.request, fan.item, fan.page, fan.lost)
-  }
-
   for notice in @notices {
     edit found = if notice.is_gain { gained } else { lost }
     add_askers(edit found, requests.members(notice.askers), notice.line)
   }
 
-  recycle(edit @fans)
   recycle(edit @notices)
+}
+
+// Most matches are the requests'. They come last, since writing them can empty the cache.
+pub fn Report.write_requests(
+  edit self,
+  lines: Lines,
+  edit gained: List<Match>,
+  edit lost: List<Match>,
+) {
+  for fan in @fans {
+    lines.add_matches(edit gained, fan.request, fan.item, fan.page, fan.gained)
+    lines.add_matches(edit lost, fan.request, fan.item, fan.page, fan.lost)
+  }
+
+  recycle(edit @fans)
 }
 
 // Adds a line's matches, given the requests for its key.

@@ -116,7 +116,7 @@ fn Join.write_request(edit self, id: RequestId, after: Request?, is_addition: Bo
 // Starts loading a request's key on both sides, and returns its cell among the requests.
 inline fn Join.start_probes(self, request: Request) -> u32 {
   key = RegionalItem { region: request.region, item: request.item }
-  @lines.prefetch_key(key)
+  @lines.prefetch_shelves(key)
   @requests.cell_of(key)
 }
 
@@ -181,9 +181,20 @@ fn Join.stage(edit self, batch: [Change]) -> Int? {
   }
 
   @lines.locate()
-  first_bad =
-    min(@requests.stage() else batch.size, @lines.stage(@requests.size() > 0) else batch.size)
+  bad_request = @requests.stage()
+  for move in @requests.moves {
+    if move.from() is some(listing) { @prefetch_key(listing.key) }
+    if move.to() is some(listing) { @prefetch_key(listing.key) }
+  }
+
+  bad_line = @lines.stage(@requests.size() > 0)
+  first_bad = min(bad_request else batch.size, bad_line else batch.size)
   if first_bad < batch.size { first_bad } else { none }
+}
+
+inline fn Join.prefetch_key(self, key: RegionalItem) {
+  @requests.prefetch_key(key)
+  @lines.prefetch_key(key)
 }
 
 // Carries out the moves, each of which probes the other side. A request that moves loses its
@@ -208,8 +219,9 @@ fn Join.join_moves(edit self) -> Delta {
   @lines.commit((line, is_offered) => @report.add_line(@requests, line, is_offered))
   @report.find_askers(@requests)
   @requests.leave()
-  @report.write(@lines, @requests, edit delta.gained, edit delta.lost)
+  @report.write_lines(@lines, @requests, edit delta.gained, edit delta.lost)
   @requests.enter()
+  @report.write_requests(@lines, edit delta.gained, edit delta.lost)
   if has_loose_offers {
     for move in @requests.moves { @probe_loose(move, move.to(), edit delta.gained, edit after) }
     if not (before.is_empty() and after.is_empty()) { delta.add_difference(before, after) }
