@@ -8,7 +8,7 @@ import ./flat_table { Table }
 import ./grid { Grid }
 import ./rows { Listing, RegionalItem, Row }
 import ./runs { Run, Runs, max_short }
-import ./scratch { recycle }
+import ./scratch { max_kept, recycle }
 
 // In a large table nearly every lookup misses the cache. So work is done in groups of this size,
 // and a group's memory is all asked for first, which lets those misses overlap.
@@ -94,6 +94,13 @@ pub inline fn Side.queue(edit self, index: Int, id: R.Id, row: R?, need: Need) {
 // Nets the queued changes, and returns the index of the first whose need isn't met.
 pub fn Side.stage(edit self) -> Int? {
   if @queued.is_empty() { return none }
+  first_bad = @net()
+  recycle(edit @queued)
+  recycle(edit @seen)
+  first_bad
+}
+
+fn Side.net(edit self) -> Int? {
   @seen.grow_to(2 << @queued.size.bit_width(), -1)
   for group in @queued.chunks(group_size) {
     for change in group { @rows.prefetch(change.id) }
@@ -137,7 +144,9 @@ pub fn Side.settle(edit self) {
     }
   }
 
+  was_large = @moves.size > max_kept
   @moves.truncate(kept)
+  if was_large { @moves.shrink_to_fit() }
 }
 
 // Starts loading the runs that the moves will change.
@@ -167,11 +176,8 @@ pub inline fn Side.move_now(edit self, move: Move<R>) {
 }
 
 // Ends a batch, whether it was carried out or refused.
-pub fn Side.finish(edit self) {
-  if @queued.is_empty() { return }
-  recycle(edit @queued)
+pub inline fn Side.finish(edit self) {
   recycle(edit @moves)
-  recycle(edit @seen)
   recycle(edit @cells)
 }
 
