@@ -195,6 +195,9 @@ inline fn Write.new(index: Int, item: Item, seat: Seat, code: Code, is_addition:
 
 fn Lines.queue_any(edit self, index: Int, line: Line, stock: Stock?, is_addition: Bool) {
   hint.no_inline()
+
+  // In a batch of one, there's no other work to do while a loose row loads.
+  if index == 0 { @loose.prefetch_row(line) }
   seat = @seating.seat(line.branch) else @admit(line.branch, stock) else {
     row = stock.map(held => Loose { stock: held, is_shelved: false })
     @loose.queue(index, line, row, if is_addition { :absent } else { :present })

@@ -2,21 +2,22 @@
 // its handle says how many there are, so a reader knows that without waiting for memory.
 import ./pool { Pool }
 
-pub const max_short = 8
+const room_classes = 7
+pub const max_short = 1 << (room_classes - 1)
 
 // A handle on a list. `at` is its position in `short` or in `long`, as its size decides.
 pub data Run { at: u32 = 0, size: u32 = 0 }
 
 pub type Runs<M: Plain> {
-  // A short run has room for 1, 2, 4 or 8 members, whichever is the least that holds it.
+  // A short run has room for the least power of two that holds it.
   short: Pool<M>,
-  // The unused rooms of each of those sizes.
-  vacant: [List<u32>; 4],
+  // The unused rooms of each size.
+  vacant: List<List<u32>>,
   long: Pool<List<M>>,
 }
 
 pub fn Runs.new() -> Runs<M> {
-  Runs { short: Pool.new(), vacant: [[], [], [], []], long: Pool.new() }
+  Runs { short: Pool.new(), vacant: List.filled(room_classes, []), long: Pool.new() }
 }
 
 pub inline fn Runs.members(self, run: Run) -> [M] {

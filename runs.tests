@@ -3,9 +3,9 @@ import random
 test "runs that grow and shrink side by side agree with Lists" (seed: u32) {
   var rng = random.new(seed), runs = Runs<Int>.new()
   var handles = [Run {}; 3], model = List.filled(3, List<Int>())
-  for step in 0..300 {
+  for step in 0..1500 {
     which = rng.below(3)
-    if model[which].is_empty() or rng.chance(if step < 150 { 0.65 } else { 0.3 }) {
+    if model[which].is_empty() or rng.chance(if step < 750 { 0.7 } else { 0.3 }) {
       runs.push(edit handles[which], step)
       model[which].push(step)
     } else {
@@ -21,10 +21,10 @@ test "runs that grow and shrink side by side agree with Lists" (seed: u32) {
 test "a run that fills and empties again and again needs no more room" {
   var runs = Runs<Int>.new(), run = Run {}
   for _ in 0..50 {
-    for n in 0..20 { runs.push(edit run, n) }
-    for _ in 0..20 { runs.swap_remove(edit run, 0) }
+    for n in 0..2 * max_short { runs.push(edit run, n) }
+    for _ in 0..2 * max_short { runs.swap_remove(edit run, 0) }
     expect run == Run {}
   }
 
-  expect runs.short.size() == 4 * max_short and runs.long.size() == 1
+  expect runs.short.size() == room_classes * max_short and runs.long.size() == 1
 }

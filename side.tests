@@ -96,9 +96,9 @@ test "only a net change to a row's listing is a move" {
 
 test "rows leave a long run in any order" (seed: u32) {
   var rng = random.new(seed), side = Side<Person>.new(0), team = Set<u8>()
-  for _ in 0..150 {
-    for index in 0..3 {
-      id = u8(rng.below(20))
+  for _ in 0..100 {
+    for index in 0..6 {
+      id = u8(rng.below(2 * max_short + 10))
       if team.swap_remove(id) {
         side.queue(index, number(id), none, :present)
       } else {

@@ -210,6 +210,16 @@ test "they do in a region with more branches than it has seats" {
   }
 }
 
+test "they do when hundreds of customers want the same item" {
+  var rng = random.new(1), trial = Trial { join: Join.new() }
+  world = World { requests: each(170, 400), branches: 5, regions: 2, styles: 1, sizes: 1 }
+  for _ in 0..100 {
+    size = [1, 1, 30][rng.below(3)]
+    trial.apply(world.batch(edit rng, trial.model, size))
+    trial.check()
+  }
+}
+
 test "they still do once the tables have grown" {
   var rng = random.new(1), trial = Trial { join: Join.new() }
   world = World { requests: 3000, branches: 6, regions: 2, styles: 250, sizes: 4 }
