@@ -119,6 +119,10 @@ pub inline fn Lines.prefetch_shelves(self, key: RegionalItem) {
   @each_shelf(key, (_, shelf) => @prefetch(shelf))
 }
 
+pub inline fn Lines.prefetch_loose(self, key: RegionalItem) {
+  _ = @loose.run_in(@loose.cell_of(key))
+}
+
 pub inline fn Lines.offered(self, shelf: u32) -> u64 { @shelves.at(shelf).offered }
 
 // Returns a mask of the seats on a page that a request accepts.

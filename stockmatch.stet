@@ -210,6 +210,11 @@ fn Join.join_moves(edit self) -> Delta {
   has_loose_offers = @lines.has_loose_offers()
   if has_loose_offers {
     for move in @requests.moves {
+      if move.from() is some(listing) { @lines.prefetch_loose(listing.key) }
+      if move.to() is some(listing) { @lines.prefetch_loose(listing.key) }
+    }
+
+    for move in @requests.moves {
       @probe_loose(move, move.from(), edit delta.lost, edit before)
     }
   }
