@@ -60,13 +60,6 @@ pub fn Join.new(seed: u64 = 0) -> Join {
 
 // Applies the changes in order, as one step, and returns the matches that appeared or vanished.
 pub fn Join.apply(edit self, batch: [Change]) -> Delta fails Refused {
-  // A refused batch leaves every row that it names as it was, and adds or removes no other.
-  tested claim if fails {
-    batch.all(change => @has_same_row(old self, change))
-      and @request_count() == old @request_count()
-      and @line_count() == old @line_count()
-  }
-
   if batch is [change] and @apply_one(change) is some(delta) { return delta }
   @apply_many(batch)
 }
@@ -133,17 +126,6 @@ fn Join.apply_many(edit self, batch: [Change]) -> Delta fails Refused {
   @requests.finish()
   @lines.finish()
   delta
-}
-
-spec fn Join.has_same_row(self, other: Join, change: Change) -> Bool {
-  match change {
-    :add_request(id, _) | :correct_request(id, _) | :withdraw_request(id) => {
-      @request(id) == other.request(id)
-    }
-    :add_stock(line, _) | :correct_stock(line, _) | :withdraw_stock(line) => {
-      @stock(line) == other.stock(line)
-    }
-  }
 }
 
 pub fn Join.request(self, id: RequestId) -> Request? { @requests.get(id) }

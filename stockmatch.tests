@@ -128,3 +128,33 @@ test "a refusal says which change was at fault" {
   expect "{duplicate}" == "change 3 adds a request or a stock line that already exists"
   expect "{missing}" == "change 0 names a request or a stock line that doesn't exist"
 }
+
+test "a refused batch leaves every row, count and match as it was" {
+  var join = matched()
+  _ = join.apply([:add_stock(coats_at(30), holding(1000)), :add_request(2, wanted)])
+  before = join
+  bad = each(Change.withdraw_request(9), Change.withdraw_stock(coats_at(90)))
+  allowed: List<Change> = [
+    :correct_stock(coats_at(20), holding(1)),
+    :correct_stock(coats_at(20), holding(2000, region: 2)),
+    :correct_stock(coats_at(30), holding(0)),
+    :withdraw_stock(coats_at(30)),
+    :add_stock(coats_at(40), holding(7)),
+    :add_stock(Line { branch: 20, item: dress }, holding(2)),
+    :correct_request(1, Request { ..wanted, item: dress }),
+    :withdraw_request(2),
+    :add_request(3, wanted),
+  ]
+
+  count = each(0..=9)
+  batch = allowed[..count].list() + [bad] + allowed[count..]
+  expect join.apply(batch) fails Refused { index: count, reason: :not_found }
+  expect join.request_count() == 2 and join.line_count() == 2
+  for id in [RequestId(1), 2, 3] {
+    expect join.request(id) == before.request(id) and join.matches_of(id) == before.matches_of(id)
+  }
+
+  for line in [coats_at(20), coats_at(30), coats_at(40), Line { branch: 20, item: dress }] {
+    expect join.stock(line) == before.stock(line)
+  }
+}
