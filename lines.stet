@@ -1,11 +1,12 @@
-// The stock side of the join: a flat hash table from an item and a page of branches to their shelf.
-// One lookup serves both to change a line and to find the branches that offer an item.
+// The stock side of the join: a flat hash table that finds the shelf for an item and a page of a
+// region's branches. One lookup serves both to change a line and to find who offers an item.
 //
 // A line that doesn't fit a shelf is loose, and has a row in an ordinary Side. That's so if its
 // counts have no code, if it isn't in its branch's region, or if its branch has no seat.
 //
-// A batch's changes are queued, and `stage` writes their codes. The shelves' `offered` bits stay as
-// they were last reported, so comparing the two afterward nets the changes to each line.
+// A batch's changes are queued, `locate` finds their shelves, and `stage` writes their codes. The
+// `offered` bits stay as they were last reported, so `commit` nets the changes to each line by
+// comparing the two. A batch that's refused goes to `undo` instead.
 import hint
 import ./grid { Grid, nowhere }
 import ./rows { Asker, Branch, Item, Line, Listing, Match, RegionalItem, RequestId, Row, Stock }
@@ -158,7 +159,8 @@ pub inline fn Lines.each_shelf(self, key: RegionalItem, visit: fn(u32, u32)) {
 }
 
 // Carries out a batch of one, and returns whether it started or ended an offer. Returns none, and
-// does nothing, unless it's allowed and the line is on a shelf that's there, and never loose.
+// does nothing, if it isn't allowed, needs a new seat, code or shelf, or has to do with a loose
+// line.
 pub inline fn Lines.write_now(edit self, line: Line, stock: Stock, is_addition: Bool) -> Bool? {
   seat = try @seating.seat(line.branch)
   code = @palette.known_code(stock)
@@ -230,6 +232,7 @@ pub fn Lines.locate(edit self) {
     at += find_shelves(edit @writes[at..], @shelves)
   }
 
+  // Adding a shelf may have moved one that was found earlier.
   if @shelves.widenings != widenings { _ = find_shelves(edit @writes, @shelves) }
 }
 

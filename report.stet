@@ -4,7 +4,7 @@ import ./lines { Lines }
 import ./rows { Asker, Branch, Item, Listing, Match, RegionalItem, Request, RequestId }
 import ./runs { Run }
 import ./scratch { recycle }
-import ./side { Side }
+import ./side { Move, Side }
 
 // The seats of one shelf at which a request loses and gains a match.
 type Fan { request: RequestId, item: Item, page: u32, shelf: u32, lost: u64, gained: u64 }
@@ -16,8 +16,20 @@ pub type Report { fans: List<Fan> = [], notices: List<Notice> = [] }
 
 pub fn Report.new() -> Report { Report {} }
 
+pub inline fn Report.add_request(edit self, lines: Lines, move: Move<Request>) {
+  from = move.from()
+  to = move.to()
+  if from is some(left) and to is some(entered) and left.key == entered.key {
+    @add_fans(lines, left.key, move.id, left.member, entered.member)
+    return
+  }
+
+  if from is some(left) { @add_fans(lines, left.key, move.id, left.member, none) }
+  if to is some(entered) { @add_fans(lines, entered.key, move.id, none, entered.member) }
+}
+
 // Notes the shelves of a key, for a request that leaves it, enters it or does both.
-pub inline fn Report.add_request(
+inline fn Report.add_fans(
   edit self,
   lines: Lines,
   key: RegionalItem,

@@ -1,0 +1,53 @@
+// A batch of one change has nothing to be netted against, so the usual kinds are carried out
+// directly. Their time goes in waiting for memory, so each asks for all that it can at once.
+
+part of stockmatch
+
+// Returns none, and does nothing, for a change that's unusual or isn't allowed.
+inline fn Join.apply_one(edit self, change: Change) -> Delta? {
+  // Most changes are these, and a test is quicker than a jump.
+  if change is :correct_stock(line, stock) { return @write_line(line, stock, false) }
+  match change {
+    :add_request(id, request) => @write_request(id, request, true)
+    :correct_request(id, request) => @write_request(id, request, false)
+    :withdraw_request(id) => @write_request(id, none, false)
+    :add_stock(line, stock) => @write_line(line, stock, true)
+    :correct_stock(_, _) | :withdraw_stock(_) => none
+  }
+}
+
+inline fn Join.write_line(edit self, line: Line, stock: Stock, is_addition: Bool) -> Delta? {
+  key = RegionalItem { region: stock.region, item: line.item }
+
+  // The requests are looked up before it's known that they're needed, so the two waits overlap.
+  cell = @requests.cell_of(key)
+  flips = try @lines.write_now(line, stock, is_addition)
+  if not flips { return Delta {} }
+  askers = @requests.members_in(cell)
+  var found = List<Match>()
+  found.reserve_exact(askers.size)
+  add_askers(edit found, askers, Listing { key, member: line.branch })
+  if stock.is_offered() { Delta { gained: found } } else { Delta { lost: found } }
+}
+
+fn Join.write_request(edit self, id: RequestId, after: Request?, is_addition: Bool) -> Delta? {
+  if not is_addition { @requests.prefetch_row(id) }
+  to_cell = after.map(request => @start_probes(request))
+  move = Move { id, before: @requests.get(id), after }
+  if (move.before is none) != is_addition or keeps_item(move) { return none }
+  if move.before is some(request) { _ = @requests.run_in(@start_probes(request)) }
+  if to_cell is some(cell) { _ = @requests.run_in(cell) }
+
+  var delta = Delta {}
+  if move.from() is some(listing) { @lines.probe(listing, edit delta.lost) }
+  if move.to() is some(listing) { @lines.probe(listing, edit delta.gained) }
+  @requests.move_now(move)
+  delta
+}
+
+// Starts loading a request's key on both sides, and returns its cell among the requests.
+inline fn Join.start_probes(self, request: Request) -> u32 {
+  key = RegionalItem { region: request.region, item: request.item }
+  @lines.prefetch_shelves(key)
+  @requests.cell_of(key)
+}
