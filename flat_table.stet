@@ -7,8 +7,6 @@
 // are kept in segments of a fixed size, and only a segment that fills is split (extendible
 // hashing). The high bits of a hash choose a segment, and the low bits choose a group in it.
 
-import hint
-
 pub type Hash = u64
 
 pub trait Hashed: Key + Plain { hash(self, seed: u64) -> Hash uses nothing }
@@ -192,14 +190,12 @@ inline fn Segment.find<K: Hashed, V: Plain>(self, hash: Hash, key: K) -> Int? {
     return slot_of(at, candidates)
   }
 
-  hint.cold_path()
   @search(hash, key)
 }
 
 // Each step is one longer than the last, which reaches every group and keeps full ones from
 // forming long stretches.
 fn Segment.search<K: Hashed, V: Plain>(self, hash: Hash, key: K) -> Int? {
-  hint.no_inline()
   var at = @wrap(Int(u32.wrap(hash))), steps = 0
   loop {
     var candidates = @groups[at].candidates(hash)

@@ -7,7 +7,6 @@
 // A batch's changes are queued, `locate` finds their shelves, and `stage` writes their codes. The
 // `offered` bits stay as they were last reported, so `commit` nets the changes to each line by
 // comparing the two. A batch that's refused goes to `undo` instead.
-import hint
 import ./grid { Grid, nowhere }
 import ./rows { Asker, Branch, Item, Line, Listing, Match, RegionalItem, RequestId, Row, Stock }
 import ./scratch { recycle }
@@ -200,8 +199,6 @@ inline fn Write.new(index: Int, item: Item, seat: Seat, code: Code, is_addition:
 }
 
 fn Lines.queue_any(edit self, index: Int, line: Line, stock: Stock?, is_addition: Bool) {
-  hint.no_inline()
-
   // In a batch of one, there's no other work to do while a loose row loads.
   if index == 0 { @loose.prefetch_row(line) }
   seat = @seating.seat(line.branch) else @admit(line.branch, stock) else {
@@ -238,7 +235,6 @@ pub fn Lines.locate(edit self) {
 
 // Stops at the first shelf that's missing, and returns how many it found.
 fn find_shelves(edit writes: [Write], shelves: Grid<Shelf>) -> Int {
-  hint.no_inline()
   shelves.find_each(
     edit writes,
     write => (write.item, write.page),
@@ -294,7 +290,6 @@ pub fn Lines.stage(edit self, reports_flips: Bool) -> Int? {
 
 // Writes changes until it meets one that's refused, withdraws a line or replaces a loose one.
 fn Lines.write_usual(edit self, edit flipped: Int, reports_flips: Bool) {
-  hint.no_inline()
   var at = @written, added = 0, count = flipped
   edit writes = @writes[..]
   edit flips = @flips[..]

@@ -4,7 +4,6 @@
 part of stockmatch
 
 fn Join.apply_many(edit self, batch: [Change]) -> Delta fails Refused {
-  hint.no_inline()
   if @stage(batch) is some(index) {
     @lines.undo()
     @requests.finish()

@@ -2,7 +2,6 @@
 //
 // A branch is seated in the region of its first line, and keeps that seat. One that comes too late
 // for a seat still works, since lines.stet keeps its lines in a slower table.
-import hint
 import ./flat_table { Table }
 import ./rows { Branch, Region }
 
@@ -49,10 +48,7 @@ pub inline fn Seating.seat(self, branch: Branch) -> Seat? {
   if Int(branch) < @direct.size { @direct[Int(branch)] } else { @hashed_seat(branch) }
 }
 
-fn Seating.hashed_seat(self, branch: Branch) -> Seat? {
-  hint.no_inline()
-  try @seats.get(branch)
-}
+fn Seating.hashed_seat(self, branch: Branch) -> Seat? { try @seats.get(branch) }
 
 pub inline fn Seating.last_page(self, region: Region) -> u32? { @last_pages.get(region) }
 

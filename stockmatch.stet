@@ -8,7 +8,6 @@ pub module
 
 part one_change, many_changes
 
-import hint
 import ./lines { Lines }
 import ./report { Report, add_askers }
 import ./rows { Asker, Listing, RegionalItem }
