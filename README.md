@@ -49,36 +49,59 @@ corrects or withdraws what doesn't, `apply` fails with `Refused`, which has that
 none of the batch is applied.
 
 ## How it works
-Requests and stock lines each have a flat hash table, with an index by region and item (side.stet).
-A batch is first netted for each row. Only a row whose place in its index changes then probes the
-other side, so most sales cost no probe at all. A table grows by splitting one small segment
-(flat_table.stet), so it never stops to rehash the whole stock. It reuses the room of withdrawn
-rows, but doesn't shrink.
+Requests and stock lines each have a flat hash table by item and region (grid.stet), and a change to
+either side probes the other. Requests also have a table by id (side.stet). A batch is first netted
+for each row, and only a line whose offer starts or ends has any matches to report.
 
-These are times for one change, in batches of 1,000, on one 2.1 GHz core. To get your own, build
-with `stet build bench/main.stet -o tmp/bench`, and run `tmp/bench 1000` for a million lines.
+Stock is packed, since most of the time goes in waiting for memory (lines.stet). Each branch has a
+seat among those of its region. An item's lines at 48 seats share a *shelf* of 32 bytes, which has
+four bits for each line's counts and a mask of those that are offered.
 
-| Stock lines | A sale | A recount, of which half start or end an offer | A request, with 25 to 48 matches | Memory |
-|-|-|-|-|-|
-| 10,000 | 120 ns | 240 ns | 340 ns | 2 MB |
-| 1,000,000 | 180 ns | 330 ns | 480 ns | 94 MB |
-| 50,000,000 | 230 ns | 520 ns | 890 ns | 4 GB |
+Some lines don't fit a shelf. They give the same answers, but each is kept as a row of its own, which
+is slower and takes about 60 bytes. That's so for a line:
+- whose counts aren't among the first 13 small pairs that the join saw, where small is -4 to 27 on
+  hand and up to 7 for display
+- that isn't in the region of the first line that its branch ever had, as after the branch has moved
+- whose branch came after the first 3,072 of its region, or the first 65,536 in all, counting those
+  that have closed
 
-In batches of one, a change takes up to 2.5 times as long. Loading the 50 million lines took about
-30 s, and no batch took over 4 ms.
+A table grows by splitting one small segment (flat_table.stet), so it never stops to rehash the whole
+stock. It reuses the room of withdrawn rows, but doesn't shrink.
+
+## Speed
+bench/trading.stet opens a chain of 500 branches in 12 regions, and then trades, with a caller who
+reads every match. These times are from one core of a shared AMD EPYC, and vary by about a tenth.
+
+| Work | Batch size | Time | A change |
+|-|-|-|-|
+| Adding 10 million stock lines | 10,000 | 0.14 s | 14 ns |
+| Adding 200,000 requests, with 27 matches each | 10,000 | 0.08 s | 400 ns |
+| 3 million sales, deliveries and changes to requests, with 5 matches each | 1 | 0.76 s | 250 ns |
+| 3 million more | 30 | 0.37 s | 120 ns |
+| 3 million more | 1,000 | 0.30 s | 100 ns |
+
+That's 1.7 s in all, and 50 MB, of which about 20 MB is the benchmark's own data and results. To get
+your own times, build with `stet build bench/trading.stet -o tmp/trading`, and run that. Its argument
+names a chain of another shape. In `deep_stock` and `scattered` hardly any line fits a shelf, and
+they take 6 to 7 s and up to 660 MB.
+
+bench/main.stet times a chain of any size. With 50 million lines and 2.5 million requests it took
+290 MB, and no 1,000 changes took over 5 ms.
 
 ## What's proved, and what's tested
 Proved:
-- A refused batch leaves the join exactly as it was.
-- A line counts as offered exactly when it has more on hand than it keeps for display, so selling
-  one never eats into the display. Keeping the matches in step with that is only tested.
-- The check on a candidate branch turns down the one where the customer asked, and no other. That
-  every match goes through this check is only tested.
+- The test of whether a line is offered passes exactly when it has more on hand than it keeps for
+  display, so selling one never eats into the display. Keeping the shelves and the matches in step
+  with that test is only tested.
+- The check on a single branch turns down the one where the customer asked, and no other. A request
+  rules that branch out of a whole shelf by a mask instead, which is only tested.
 
 Tested, against a plain version that joins everything afresh (tests/fresh_join.tests):
-- Applying all the reported changes gives exactly the matches of a fresh join.
+- Applying all the reported changes gives exactly the matches of a fresh join. test/trading.stet
+  checks that on the benchmark's 10 million lines too.
 - Changes that cancel report nothing, and no match is reported twice, or as both gained and lost.
 - A batch is refused exactly when one of its changes isn't allowed.
+- A refused batch changes no row, count or match, and not even the order of later results.
 
 The hash tables are tested against a Map, and test/scale.stet checks by timing that a batch's work
 doesn't grow with the join. Indexes and arithmetic that aren't proved safe are checked at run time.
