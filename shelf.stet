@@ -22,6 +22,9 @@ pub inline fn Shelf.code(self, seat: SeatNumber) -> Code {
 
 // Returns the code that was there.
 pub inline fn Shelf.replace(edit self, seat: SeatNumber, code: Code) -> Code {
+  claim result == (old self).code(seat) and @code(seat) == code and @offered == old @offered
+  claim every other: SeatNumber { other == seat or @code(other) == (old self).code(other) }
+
   was = @code(seat)
   @codes[seat / 2] ^= (was ^ code) << (4 * (seat % 2))
   was
@@ -30,6 +33,11 @@ pub inline fn Shelf.replace(edit self, seat: SeatNumber, code: Code) -> Code {
 pub inline fn Shelf.offers(self, seat: SeatNumber) -> Bool { ((@offered >> seat) & 1) == 1 }
 
 pub inline fn Shelf.set_offered(edit self, seat: SeatNumber, is_offered: Bool) {
+  claim @codes == old @codes
+  claim every bit in 0..64 {
+    has_bit(@offered, bit) == if bit == seat { is_offered } else { has_bit(old @offered, bit) }
+  }
+
   @offered = (@offered & ~(u64(1) << seat)) | (u64(is_offered) << seat)
 }
 
@@ -37,6 +45,8 @@ pub inline fn Shelf.set_offered(edit self, seat: SeatNumber, is_offered: Bool) {
 const least_on_hand = -4
 const on_hand_span = 32
 const display_span = 8
+
+pub type CodeCount = u8 where loose_offered < it <= 16
 
 // A branch holds only a few of a garment in one size, so a few pairs of counts cover most lines.
 // The first such pairs that are seen get the codes, and keep them.
@@ -46,20 +56,59 @@ pub type Palette {
   counts: [(i32, u32); 16] = [(0, 0); 16],
   // A bit for each code that's offered.
   offered: u32 = 1 << loose_offered,
-  used: u8 = loose_offered + 1,
+  pub readonly used: CodeCount = loose_offered + 1,
   // How many were used before this batch.
-  kept: u8 = loose_offered + 1,
+  pub readonly kept: CodeCount = loose_offered + 1,
+}
+  claim @kept <= @used
+  // The array leads to a code in use, which has those very counts.
+  claim every at, code in @codes {
+    code == no_line or (loose_offered < code < @used and is_place_of(@counts[code], at))
+  }
+  claim every code in 0..16 {
+    has_bit(@offered, code)
+      == if loose_offered < code < @used {
+        @counts[code].0 > @counts[code].1
+      } else {
+        code == loose_offered
+      }
+  }
+
+spec fn is_place_of(counts: (i32, u32), at: Int) -> Bool {
+  counts.0 == at / display_span + least_on_hand and counts.1 == at % display_span
 }
 
-pub fn Palette.new() -> Palette { Palette {} }
+// Whether a code has the counts of some stock.
+pub spec fn Palette.means(self, code: Code, stock: Stock) -> Bool {
+  loose_offered < code < @used and @counts[code] == (stock.on_hand, stock.for_display)
+}
+
+// Whether the codes below a count mean what they did in another palette.
+pub spec fn Palette.agrees_with(self, other: Palette, count: CodeCount) -> Bool {
+  every code in 0..count { @counts[code] == other.counts[code] }
+}
+
+pub fn Palette.new() -> Palette {
+  claim result.kept == result.used
+
+  Palette {}
+}
 
 // Returns the code that some counts have already, or `no_line` if they have none.
 pub inline fn Palette.known_code(self, stock: Stock) -> Code {
+  claim result == no_line or @means(result, stock)
+
   @codes[place_of(stock) else return no_line]
 }
 
 // Returns the code for a line on a page of the given region.
 pub fn Palette.encode(edit self, stock: Stock, region: Region) -> Code {
+  claim @kept == old @kept and @used >= old @used and @agrees_with(old self, old @used)
+  claim is_loose(result) or (@means(result, stock) and stock.region == region)
+
+  // A shelf only offers a line of its own region, with more than it keeps for display.
+  claim @is_offered(result) == (stock.region == region and stock.on_hand > stock.for_display)
+
   if stock.region != region { return loose }
   if place_of(stock) is some(at) {
     if @codes[at] == no_line and @used < 16 { @codes[at] = @assign(stock) }
@@ -77,6 +126,8 @@ inline fn place_of(stock: Stock) -> Int? {
 
 pub fn Palette.decode(self, code: Code, region: Region) -> Stock {
   require code > loose_offered
+  claim result.region == region
+  claim if code < @used { @means(code, result) }
 
   (on_hand, for_display) = @counts[code]
   Stock { region, on_hand, for_display }
@@ -88,6 +139,8 @@ pub inline fn Palette.keep_new_codes(edit self) { @kept = @used }
 
 // Which lines are loose affects the order of results, so a refused batch gives its codes back.
 pub fn Palette.drop_new_codes(edit self) {
+  claim @used == old @kept and @kept == old @kept and @agrees_with(old self, @kept)
+
   for edit code in @codes {
     if code >= @kept { code = no_line }
   }
@@ -97,6 +150,10 @@ pub fn Palette.drop_new_codes(edit self) {
 }
 
 fn Palette.assign(edit self, stock: Stock) -> Code {
+  require @used < 16
+  claim @means(result, stock) and @codes == old @codes
+  claim @kept == old @kept and @used == old @used + 1 and @agrees_with(old self, old @used)
+
   code: Code = @used
   @counts[code] = (stock.on_hand, stock.for_display)
   @offered |= u32(stock.is_offered()) << code
