@@ -7,6 +7,8 @@
 // are kept in segments of a fixed size, and only a segment that fills is split (extendible
 // hashing). The high bits of a hash choose a segment, and the low bits choose a group in it.
 
+part proofs/flat_table
+
 pub type Hash = u64
 
 pub trait Hashed: Key + Plain { hash(self, seed: u64) -> Hash uses nothing }
@@ -30,59 +32,98 @@ const countless = u8.max_value()
 type Entry<K: Plain, V: Plain> { key: K, value: V }
 
 // A segment's hashes all begin with the same `depth` bits. An empty slot holds any entry at all.
-type Segment<K: Plain, V: Plain> {
+type Segment<K: Hashed, V: Plain> {
   groups: List<Group>,
   slots: List<Entry<K, V>>,
   used: Int,
   depth: Depth,
+  // The slot of each key, and the way by which each slot's entry came to it.
+  homes: ProofOnly<SpecMap<K, Int>>,
+  routes: ProofOnly<List<Route>>,
 }
 
-pub type Table<K: Hashed, V: Plain> {
+type Layout<K: Hashed, V: Plain> {
   segments: List<Segment<K, V>>,
   // The segment for each value of a hash's first `depth` bits.
   directory: List<u32>,
   depth: Depth,
   groups_per_segment: GroupCount,
   seed: u64,
+}
+
+pub type Table<K: Hashed, V: Plain> {
+  layout: Layout<K, V>,
   pub readonly size: Size,
+  contents: ProofOnly<SpecMap<K, V>>,
+}
+  claim @size == @contents.size()
+  claim @layout.holds(@contents)
+
+// What the plain map that a table stands for has under a key.
+pub spec fn Table.entry(self, key: K) -> V? {
+  opaque
+
+  claim if result is not none { @size > 0 }
+
+  @contents.get(key)
+}
+
+// Whether a table is another with just one key's entry changed.
+pub spec fn Table.is_update_of(self, was: Table<K, V>, key: K, value: V?) -> Bool {
+  @size == was.size + Int(value is not none) - Int(was.entry(key) is not none) and every other: K {
+    identical(@entry(other), if other == key { value } else { was.entry(other) })
+  }
 }
 
 // Hashes that share a long prefix would otherwise double the directory again and again.
 const max_directory_entries_per_segment = 16
 
 pub fn Table.new(seed: u64, groups_per_segment: GroupCount = 256) -> Table<K, V> {
-  first = Segment<K, V> { groups: [Group {}], slots: [], used: 0, depth: 0 }
-  Table { segments: [first], directory: [0], depth: 0, groups_per_segment, seed, size: 0 }
+  claim result.size == 0
+
+  first = Segment<K, V> {
+    groups: [Group {}],
+    slots: [],
+    used: 0,
+    depth: 0,
+    homes: proof_only(SpecMap<K, Int>()),
+    routes: proof_only([]),
+  }
+
+  layout = Layout { segments: [first], directory: [0], depth: 0, groups_per_segment, seed }
+  Table { layout, size: 0, contents: proof_only(SpecMap<K, V>()) }
 }
 
-pub inline fn Table.get(self, key: K) -> edit V? {
-  hash = key.hash(@seed)
-  edit segment = @segments[@segment_index(hash)]
-  segment.slots[try segment.find(hash, key)].value
+pub inline fn Table.get(self, key: K) -> read V? {
+  claim identical(result, @entry(key))
+
+  hash = key.hash(@layout.seed)
+  segment = @layout.segments[@layout.segment_index(hash)]
+  segment.slots[try segment.find(hash, key, proof_only(@layout.seed))].value
 }
 
 // Starts loading the tags that a lookup reads first.
 pub inline fn Table.prefetch_tags(self, key: K) {
-  hash = key.hash(@seed)
-  segment = @segments[@segment_index(hash)]
-  segment.groups.prefetch(segment.wrap(Int(u32.wrap(hash))))
+  hash = key.hash(@layout.seed)
+  segment = @layout.segments[@layout.segment_index(hash)]
+  segment.groups.prefetch(wrap(segment.groups, Int(u32.wrap(hash))))
 }
 
 // Starts loading the entries that a lookup may read. That's more memory than `prefetch` asks for,
 // but it doesn't wait for the tags.
 pub inline fn Table.prefetch_group(self, key: K) {
-  hash = key.hash(@seed)
-  segment = @segments[@segment_index(hash)]
-  group = segment.wrap(Int(u32.wrap(hash)))
+  hash = key.hash(@layout.seed)
+  segment = @layout.segments[@layout.segment_index(hash)]
+  group = wrap(segment.groups, Int(u32.wrap(hash)))
   for slot in 0..group_size by 2 { segment.slots.prefetch(group * group_size + slot) }
 }
 
 // Reads the tags, and starts loading the entry that they point to, or else the slot that a new one
 // would take.
 pub inline fn Table.prefetch(self, key: K) {
-  hash = key.hash(@seed)
-  segment = @segments[@segment_index(hash)]
-  group = segment.wrap(Int(u32.wrap(hash)))
+  hash = key.hash(@layout.seed)
+  segment = @layout.segments[@layout.segment_index(hash)]
+  group = wrap(segment.groups, Int(u32.wrap(hash)))
   candidates = segment.groups[group].candidates(hash)
   likely = if candidates != 0 { candidates } else { segment.groups[group].vacancies() }
   segment.slots.prefetch(slot_of(group, likely))
@@ -90,66 +131,208 @@ pub inline fn Table.prefetch(self, key: K) {
 
 // Adds an entry, whose key mustn't be in the table.
 pub fn Table.insert(edit self, key: K, value: V) {
-  hash = key.hash(@seed)
-  while @segments[@segment_index(hash)].is_full() { @make_room(hash, Entry { key, value }) }
-  index = @segment_index(hash)
-  @segments[index].insert(hash, Entry { key, value })
+  proved require @entry(key) is none
+  claim @is_update_of(old self, key, value)
+
+  @layout.insert(Entry { key, value })
   @size += 1
+  @contents = proof_only(@contents.with_entry(key, value))
+}
+
+// Replaces a key's value, or adds the key if it's new.
+pub inline fn Table.put(edit self, key: K, value: V) {
+  claim @is_update_of(old self, key, value)
+
+  if not @layout.overwrite(key, value) { return @insert(key, value) }
+  @contents = proof_only(@contents.with_entry(key, value))
 }
 
 pub fn Table.remove(edit self, key: K) -> V? {
+  claim identical(result, (old self).entry(key)) and @is_update_of(old self, key, none)
+
+  value = try @layout.remove(key)
+  @size -= 1
+  @contents = proof_only(@contents.without(key))
+  value
+}
+
+inline fn Layout.insert(edit self, entry: Entry<K, V>) {
+  proved require @is_laid_out() and @stored(entry.key) is none
+  claim @is_update_of(old self, entry.key, entry.value)
+
+  hash = entry.key.hash(@seed)
+  while @segments[@segment_index(hash)].is_full() {
+    invariant @is_rearranged(old self)
+
+    @make_room(hash, entry)
+  }
+
+  @place(hash, entry)
+}
+
+// Returns false, and does nothing, if the key isn't there.
+inline fn Layout.overwrite(edit self, key: K, value: V) -> Bool {
+  proved require @is_laid_out()
+  claim result == ((old self).stored(key) is not none)
+  claim if result { @is_update_of(old self, key, value) } else { identical(self, old self) }
+
   hash = key.hash(@seed)
   index = @segment_index(hash)
   edit segment = @segments[index]
-  slot = try segment.find(hash, key)
-  segment.vacate(hash, slot)
-  @size -= 1
-  segment.slots[slot].value
+  slot = segment.find(hash, key, proof_only(@seed)) else return false
+  segment.overwrite(slot, value, proof_only(key), proof_only(@seed))
+  proof segment_was_updated(self, old self, key, value)
+  true
 }
 
-inline fn Table.segment_index(self, hash: Hash) -> Int { @directory[prefix(hash, @depth)] }
+inline fn Layout.remove(edit self, key: K) -> V? {
+  proved require @is_laid_out()
+  claim identical(result, (old self).stored(key))
+  claim if result is none { identical(self, old self) } else { @is_update_of(old self, key, none) }
+
+  hash = key.hash(@seed)
+  index = @segment_index(hash)
+  edit segment = @segments[index]
+  slot = try segment.find(hash, key, proof_only(@seed))
+  segment.vacate(hash, slot, proof_only(key), proof_only(@seed))
+  proof segment_was_updated(self, old self, key, none)
+  @segments[index].slots[slot].value
+}
+
+inline fn Layout.segment_index(self, hash: Hash) -> Int { @directory[prefix(hash, @depth)] }
 
 inline fn prefix(hash: Hash, bits: Depth) -> Int { Int(hash >> 32) >> (32 - bits) }
 
 // Splits the segment for a hash in two. It doubles instead if it's still small, or if its hashes
 // are too alike to be split.
-fn Table.make_room(edit self, hash: Hash, padding: Entry<K, V>) {
+fn Layout.make_room(edit self, hash: Hash, padding: Entry<K, V>) {
+  proved require @is_laid_out()
+  claim @is_rearranged(old self)
+
   index = @segment_index(hash)
   groups = @segments[index].groups.size
   depth = @segments[index].depth
   can_deepen = @depth < 32 and @directory.size < max_directory_entries_per_segment * @segments.size
   if @segments[index].slots.is_empty() {
-    @segments[index] = Segment.new(1, depth, padding)
+    @rebuild(index, 1, padding)
   } else if groups < @groups_per_segment or (depth == @depth and not can_deepen) {
-    full = replace(edit @segments[index], Segment.new(2 * groups, depth, padding))
-    @refill(full)
+    @rebuild(index, 2 * groups, padding)
   } else {
-    if depth == @depth {
-      @directory = List.filled_by(2 * @directory.size, at => @directory[at / 2])
-      @depth += 1
-    }
-
-    run = 1 << (@depth - depth - 1)
-    start = (prefix(hash, depth + 1) | 1) * run
-    @directory[start..start + run].fill(u32(@segments.size))
-    @segments.push(Segment.new(groups, depth + 1, padding))
-    full = replace(edit @segments[index], Segment.new(groups, depth + 1, padding))
-    @refill(full)
+    if depth == @depth { @deepen() }
+    @split(hash, padding)
   }
 }
 
+// Gives a segment a new number of groups.
+fn Layout.rebuild(edit self, index: Int, groups: Size, padding: Entry<K, V>) {
+  proved require @is_laid_out() and 0 <= index < @segments.size and groups > 0
+  claim @is_rearranged(old self)
+
+  depth = @segments[index].depth
+  full = replace(edit @segments[index], Segment.new(groups, depth, padding))
+  @refill(full)
+}
+
+// Doubles the directory.
+fn Layout.deepen(edit self) {
+  require @depth < 32
+  proved require @is_laid_out()
+  claim @is_rearranged(old self)
+  claim @depth == old @depth + 1 and identical(@segments, old @segments)
+  claim every hash: Hash { @index_of(hash) == (old self).index_of(hash) }
+
+  @directory = List.filled_by(2 * @directory.size, at => @directory[at / 2])
+  @depth += 1
+  prove every hash: Hash { @index_of(hash) == (old self).index_of(hash) } by {
+    prefix_halves(hash, old @depth)
+  }
+}
+
+// Gives half of a segment's hashes to a new one.
+fn Layout.split(edit self, hash: Hash, padding: Entry<K, V>) {
+  proved require @is_laid_out() and @segments[@index_of(hash)].depth < @depth
+  claim @is_rearranged(old self)
+
+  index = @segment_index(hash)
+  groups = @segments[index].groups.size
+  depth = @segments[index].depth
+  run = 1 << (@depth - depth - 1)
+  start = (prefix(hash, depth + 1) | 1) * run
+  @directory[start..start + run].fill(u32(@segments.size))
+  @segments.push(Segment.new(groups, depth + 1, padding))
+  full = replace(edit @segments[index], Segment.new(groups, depth + 1, padding))
+  prove every other: Hash {
+    @index_of(other)
+      == if top(other, depth + 1) == 2 * top(hash, depth) + 1 {
+        old @segments.size
+      } else {
+        (old self).index_of(other)
+      }
+  } by {
+    upper_half(hash, other, depth, @depth)
+  }
+
+  prove every other: Hash { top(other, depth + 1) / 2 == top(other, depth) } by {
+    prefix_halves(other, depth)
+  }
+
+  prove @has_sound_directory()
+  prove every key: K {
+    was_here = (old self).index_of(hash_of(key, @seed)) == index
+    identical(@stored(key), if was_here { none } else { (old self).stored(key) })
+      and identical(full.lookup(key), if was_here { (old self).stored(key) } else { none })
+  }
+
+  @refill(full)
+}
+
 // Puts back the entries of a segment that was replaced.
-fn Table.refill(edit self, full: Segment<K, V>) {
+fn Layout.refill(edit self, full: Segment<K, V>) {
+  proved require @is_laid_out() and full.is_valid(@seed)
+  proved require every key: K { full.lookup(key) is none or @stored(key) is none }
+  claim @is_laid_out() and @seed == old @seed
+  claim every key: K {
+    identical(@stored(key), full.lookup(key) else (old self).stored(key))
+  }
+
   for number, group in full.groups {
+    invariant @is_laid_out()
+    invariant every key: K {
+      is_done = full.homes.get(key) is some(slot) and slot / 8 < number
+      identical(@stored(key), if is_done { full.lookup(key) } else { (old self).stored(key) })
+    }
+
     var taken = group.tags & high_bits
+    proof high_bits_mark(group.tags)
     while taken != 0 {
+      invariant @is_laid_out() and taken & high_bits == taken
+      invariant every lane in 0..8 {
+        if marks(taken, lane) { marks(group.tags, lane) }
+      }
+
+      invariant every key: K {
+        is_done = full.homes.get(key) is some(slot)
+          and (slot / 8 < number or (slot / 8 == number and not marks(taken, slot % 8)))
+        identical(@stored(key), if is_done { full.lookup(key) } else { (old self).stored(key) })
+      }
+
+      proof lowest_mark(taken)
       entry = full.slots[slot_of(number, taken)]
-      hash = entry.key.hash(@seed)
-      index = @segment_index(hash)
-      @segments[index].insert(hash, entry)
+      @place(entry.key.hash(@seed), entry)
       taken &= taken - 1
     }
+
+    proof lowest_mark(taken)
   }
+}
+
+inline fn Layout.place(edit self, hash: Hash, entry: Entry<K, V>) {
+  proved require @is_laid_out() and hash == hash_of(entry.key, @seed) and @stored(entry.key) is none
+  claim @is_update_of(old self, entry.key, entry.value)
+
+  index = @segment_index(hash)
+  @segments[index].insert(hash, entry, proof_only(@seed))
+  proof segment_was_updated(self, old self, entry.key, entry.value)
 }
 
 // Seven bits that choose neither the segment nor the group, and one that's always set.
@@ -160,81 +343,202 @@ inline fn class_of(hash: Hash) -> Int { Int((hash >> 21) & 7) }
 // Returns the high bit of each byte that has a hash's tag. It may add some of the other slots that
 // are taken, but never an empty one.
 inline fn Group.candidates(self, hash: Hash) -> u64 {
+  claim every lane in 0..8 {
+    if tag_at(@tags, lane) == tag_of(hash) { marks(result, lane) }
+  }
+
+  claim every lane in 0..8 {
+    if marks(result, lane) { marks(@tags, lane) }
+  }
+
+  claim result & high_bits == result
+
   differences = @tags ^ (tag_of(hash) *% low_bits)
   (differences -% low_bits) & ~differences & high_bits
 }
 
-inline fn Group.vacancies(self) -> u64 { ~@tags & high_bits }
+inline fn Group.vacancies(self) -> u64 {
+  claim result & high_bits == result
+  claim every lane in 0..8 { marks(result, lane) == not marks(@tags, lane) }
+
+  ~@tags & high_bits
+}
 
 // Returns the slot of the first byte whose high bit is set.
 inline fn slot_of(group: Int, bytes: u64) -> Int { group * group_size + bytes.trailing_zeros() / 8 }
 
 fn Segment.new(groups: Int, depth: Depth, padding: Entry<K, V>) -> Segment<K, V> {
+  proved require groups > 0
+  claim result.homes.is_empty() and result.depth == depth
+  claim every seed: u64 { result.is_valid(seed) }
+
   slots = List.filled(groups * group_size, padding)
-  Segment { groups: List.filled(groups, Group {}), slots, used: 0, depth }
+  Segment {
+    groups: List.filled(groups, Group {}),
+    slots,
+    used: 0,
+    depth,
+    homes: proof_only(SpecMap<K, Int>()),
+    routes: proof_only(range_list(0, groups * group_size).map(_ => Route { hash: 0, steps: 0 })),
+  }
 }
 
 // An eighth of the slots stay empty, which keeps searches short.
 fn Segment.is_full(self) -> Bool { 8 * @used >= 7 * @slots.size }
 
 // Wraps a position around the end of the groups.
-inline fn Segment.wrap(self, position: Int) -> Int { position & (@groups.size - 1) }
+inline fn wrap(groups: [Group], position: Int) -> Int { position & (groups.size - 1) }
 
 // The first candidate nearly always settles it, so only that much is inlined.
-inline fn Segment.find<K: Hashed, V: Plain>(self, hash: Hash, key: K) -> Int? {
-  at = @wrap(Int(u32.wrap(hash)))
+inline fn Segment.find<K: Hashed, V: Plain>(
+  self,
+  hash: Hash,
+  key: K,
+  seed: ProofOnly<u64>,
+) -> Int? {
+  proved require @is_valid(seed) and hash == hash_of(key, seed)
+  claim result == @homes.get(key)
+
+  at = wrap(@groups, Int(u32.wrap(hash)))
   candidates = @groups[at].candidates(hash)
+  proof lowest_mark(candidates)
+  proof if @homes.has(key) { route_is_open(self, key, seed, 0) }
   if candidates == 0 {
     if @groups[at].passed[class_of(hash)] == 0 { return none }
   } else if @slots[slot_of(at, candidates)].key == key {
     return slot_of(at, candidates)
   }
 
-  @search(hash, key)
+  @search(hash, key, seed)
 }
 
 // Each step is one longer than the last, which reaches every group and keeps full ones from
 // forming long stretches.
-fn Segment.search<K: Hashed, V: Plain>(self, hash: Hash, key: K) -> Int? {
-  var at = @wrap(Int(u32.wrap(hash))), steps = 0
+fn Segment.search<K: Hashed, V: Plain>(self, hash: Hash, key: K, seed: ProofOnly<u64>) -> Int? {
+  proved require @is_valid(seed) and hash == hash_of(key, seed)
+  claim result == @homes.get(key)
+
+  var at = wrap(@groups, Int(u32.wrap(hash))), steps = 0
   loop {
+    invariant 0 <= steps < @groups.size and at == stop(hash, @groups.size, steps)
+    invariant if @homes.get(key) is some(home) { steps <= @routes[home].steps }
+
+    proof if @homes.has(key) { route_is_open(self, key, seed, steps) }
     var candidates = @groups[at].candidates(hash)
     while candidates != 0 {
+      invariant candidates & high_bits == candidates
+      invariant every lane in 0..8 {
+        if marks(candidates, lane) { marks(@groups[at].tags, lane) }
+      }
+
+      invariant if @homes.get(key) is some(home) and home / 8 == at { marks(candidates, home % 8) }
+
+      proof lowest_mark(candidates)
       slot = slot_of(at, candidates)
       if @slots[slot].key == key { return slot }
       candidates &= candidates - 1
     }
 
+    proof lowest_mark(candidates)
     steps += 1
     if @groups[at].passed[class_of(hash)] == 0 or steps == @groups.size { return none }
-    at = @wrap(at + steps)
+    at = wrap(@groups, at + steps)
   }
 }
 
-inline fn Segment.insert(edit self, hash: Hash, entry: Entry<K, V>) {
-  var at = @wrap(Int(u32.wrap(hash))), steps = 0
-  while @groups[at].vacancies() == 0 {
-    edit passed = @groups[at].passed[class_of(hash)]
-    if passed != countless { passed += 1 }
-    steps += 1
-    at = @wrap(at + steps)
-  }
+inline fn Segment.insert(edit self, hash: Hash, entry: Entry<K, V>, seed: ProofOnly<u64>) {
+  proved require @is_valid(seed) and hash == hash_of(entry.key, seed) and not @homes.has(entry.key)
+  claim @is_update_of(old self, entry.key, entry.value, seed)
 
-  slot = slot_of(at, @groups[at].vacancies())
-  @groups[at].tags |= tag_of(hash) << (8 * (slot % group_size))
+  slot = take_slot(edit @groups, hash, edit @routes)
   @slots[slot] = entry
   @used += 1
+  @homes = proof_only(@homes.with_entry(entry.key, slot))
 }
 
-fn Segment.vacate(edit self, hash: Hash, slot: Int) {
-  var at = @wrap(Int(u32.wrap(hash))), steps = 0
-  while at != slot / group_size {
-    edit passed = @groups[at].passed[class_of(hash)]
-    if passed != countless { passed -= 1 }
-    steps += 1
-    at = @wrap(at + steps)
+// Tags the first vacant slot on a hash's route, and counts it in the groups that it passes.
+inline fn take_slot(edit groups: [Group], hash: Hash, edit routes: ProofOnly<List<Route>>) -> Size {
+  proved require groups.size > 0 and counts_cover(groups, routes) and has_marked_tags(groups)
+  claim groups.size == old groups.size and result < 8 * groups.size
+  claim tag_at((old groups)[result / 8].tags, result % 8) == 0
+  claim is_retagged(groups, old groups, result, tag_of(hash))
+  claim routes.size == old routes.size
+  claim if result < routes.size {
+    routes == (old routes).with_item_at(result, routes[result])
+      and counts_cover(groups, routes)
+      and routes[result].leads(hash, groups.size, result)
   }
 
-  @groups[at].tags &= ~(u64(0xff) << (8 * (slot % group_size)))
+  var at = wrap(groups, Int(u32.wrap(hash))), steps = 0
+  while groups[at].vacancies() == 0 {
+    invariant 0 <= steps < groups.size and at == stop(hash, groups.size, steps)
+    invariant has_same_tags(groups, old groups)
+    invariant counts_cover_with(groups, routes, Route { hash, steps }, 1)
+
+    edit passed = groups[at].passed[class_of(hash)]
+    if passed != countless { passed += 1 }
+    steps += 1
+    if steps == groups.size { panic("a segment always has a vacancy") }
+    at = wrap(groups, at + steps)
+  }
+
+  proof lowest_mark(groups[at].vacancies())
+  slot = slot_of(at, groups[at].vacancies())
+  proof tag_is_added(groups[at].tags, tag_of(hash), slot % 8)
+  groups[at].tags |= tag_of(hash) << (8 * (slot % group_size))
+  routes = proof_only(
+    if slot < routes.size { routes.with_item_at(slot, Route { hash, steps }) } else { routes }
+  )
+  slot
+}
+
+inline fn Segment.overwrite(
+  edit self,
+  slot: Int,
+  value: V,
+  key: ProofOnly<K>,
+  seed: ProofOnly<u64>,
+) {
+  proved require @is_valid(seed) and @homes.get(key) == slot
+  claim @is_update_of(old self, key, value, seed)
+
+  @slots[slot].value = value
+}
+
+fn Segment.vacate(edit self, hash: Hash, slot: Size, key: ProofOnly<K>, seed: ProofOnly<u64>) {
+  proved require @is_valid(seed) and hash == hash_of(key, seed) and @homes.get(key) == slot
+  claim @is_update_of(old self, key, none, seed) and identical(@slots, old @slots)
+
+  free_slot(edit @groups, hash, slot, proof_only(@routes))
   @used -= 1
+  @homes = proof_only(@homes.without(key))
+  @routes = proof_only(@routes.with_item_at(slot, Route { hash: 0, steps: 0 }))
+}
+
+inline fn free_slot(edit groups: [Group], hash: Hash, slot: Size, routes: ProofOnly<List<Route>>) {
+  proved require groups.size > 0 and counts_cover(groups, routes)
+  proved require slot < routes.size and routes[slot].leads(hash, groups.size, slot)
+  claim is_retagged(groups, old groups, slot, 0)
+  claim counts_cover(groups, routes.with_item_at(slot, Route { hash: 0, steps: 0 }))
+
+  var at = wrap(groups, Int(u32.wrap(hash))), steps = 0
+  while at != slot / group_size {
+    invariant 0 <= steps <= routes[slot].steps and at == stop(hash, groups.size, steps)
+    invariant has_same_tags(groups, old groups)
+    invariant counts_cover_with(groups, routes, Route { hash, steps }, -1)
+    decreases routes[slot].steps - steps
+
+    edit passed = groups[at].passed[class_of(hash)]
+    if passed != countless { passed -= 1 }
+    steps += 1
+    at = wrap(groups, at + steps)
+  }
+
+  proof tag_is_cleared(groups[at].tags, slot % 8)
+  groups[at].tags &= ~(u64(0xff) << (8 * (slot % group_size)))
+  prove every group in 0..groups.size {
+    passes(hash, groups.size, steps, group) <= passes(hash, groups.size, routes[slot].steps, group)
+  } by {
+    passes_grow(hash, groups.size, routes[slot].steps, steps, group)
+  }
 }

@@ -26,7 +26,7 @@ test "it agrees with a Map, however bad the hashes are" (seed: u32, hashing: Has
     if rng.chance(0.3) {
       expect table.remove(key) == model.swap_remove(key.number)
     } else {
-      if edit table.get(key) is some(value) { value = step } else { table.insert(key, step) }
+      table.put(key, step)
       model[key.number] = step
     }
 
@@ -41,18 +41,18 @@ test "it agrees with a Map, however bad the hashes are" (seed: u32, hashing: Has
 test "growing only ever splits one small segment" {
   var table = Table<Sample, Int>.new(0, 8)
   for number in 0..u16(20_000) {
-    segments_before = table.segments.size
+    segments_before = table.layout.segments.size
     table.insert(Sample { number }, 0)
-    expect table.segments.size <= segments_before + 1
+    expect table.layout.segments.size <= segments_before + 1
   }
 
-  expect table.segments.all(segment => segment.slots.size == 64)
+  expect table.layout.segments.all(segment => segment.slots.size == 64)
 }
 
 test "hashes with a long common prefix don't blow up the directory" {
   var table = Table<Sample, Int>.new(0, 1)
   for number in 0..u16(1000) { table.insert(Sample { number, hashing: :same_prefix }, 0) }
-  expect table.directory.size <= 256
+  expect table.layout.directory.size <= 256
 }
 
 test "a steady turnover of entries needs no more memory, and no longer searches" {
@@ -62,8 +62,8 @@ test "a steady turnover of entries needs no more memory, and no longer searches"
     if number >= 8 { expect table.remove(Sample { number: number - 8 }) == 0 }
   }
 
-  expect table.segments.size == 1
-  expect table.segments[0].groups.sum(group => group.passed.sum(count => Int(count))) < 8
+  expect table.layout.segments.size == 1
+  expect table.layout.segments[0].groups.sum(group => group.passed.sum(count => Int(count))) < 8
 }
 
 test "it still finds its keys when more have passed a group than it can count" {

@@ -115,11 +115,11 @@ fn Grid.add(edit self, item: Item, place: u32) -> u32 {
   range = range_of(item, place)
   size = item.size % sizes_per_entry
   offset = place % places_per_room
-  if @entries.get(range) is none { @entries.insert(range, Rooms {}) }
-  edit rooms = @entries.get(range) else panic("it was just added")
+  var rooms = copy @entries.get(range) else Rooms {}
   if rooms.only[size] == no_place {
     rooms.starts[size] = @vacant_singles.pop() else @cells.extend(1, @blank)
     rooms.only[size] = u8(offset)
+    @entries.put(range, rooms)
     return rooms.starts[size]
   }
 
@@ -131,6 +131,7 @@ fn Grid.add(edit self, item: Item, place: u32) -> u32 {
   @widenings += 1
   rooms.starts[size] = start
   rooms.only[size] = every_place
+  @entries.put(range, rooms)
   start + offset
 }
 
@@ -138,7 +139,7 @@ fn Grid.add(edit self, item: Item, place: u32) -> u32 {
 pub fn Grid.tidy(edit self, item: Item, place: u32) {
   range = range_of(item, place)
   size = item.size % sizes_per_entry
-  edit rooms = @entries.get(range) else return
+  var rooms = copy @entries.get(range) else return
   if rooms.only[size] == no_place { return }
   start = rooms.starts[size]
   is_wide = rooms.only[size] == every_place
@@ -148,7 +149,11 @@ pub fn Grid.tidy(edit self, item: Item, place: u32) {
 
   if is_wide { @vacant_rooms.push(start) } else { @vacant_singles.push(start) }
   rooms.only[size] = no_place
-  if rooms.only.all(only => only == no_place) { _ = @entries.remove(range) }
+  if rooms.only.all(only => only == no_place) {
+    _ = @entries.remove(range)
+  } else {
+    @entries.put(range, rooms)
+  }
 }
 
 inline fn range_of(item: Item, place: u32) -> Range {

@@ -188,13 +188,11 @@ inline fn Side.write(edit self, move: Move<R>, position: u32?) {
     return
   }
 
-  if move.before is none {
-    @rows.insert(move.id, Stored { row, position: position else 0 })
-  } else {
-    edit stored = @rows.get(move.id) else panic("a row that was found is in the table")
-    stored = Stored { row, position: position else stored.position }
-  }
+  kept = position else (if move.before is none { 0 } else { @stored(move.id).position })
+  @rows.put(move.id, Stored { row, position: kept })
 }
+
+fn Side.stored(self, id: R.Id) -> Stored<R> { @rows.get(id) else panic("the row is in the table") }
 
 // Adds a member to its key's run, and returns its position there.
 fn Side.list(edit self, listing: Listing<R.Member>) -> u32 {
@@ -208,20 +206,19 @@ fn Side.list(edit self, listing: Listing<R.Member>) -> u32 {
 fn Side.unlist(edit self, id: R.Id, listing: Listing<R.Member>) {
   Listing { key, member } = listing
   cell = @index.find(key.item, u32(key.region))
-  edit run = @index.at(cell)
-  members = @runs.members(run)
+  members = @members_in(cell)
   is_long = members.size > max_short
-  var position = if is_long { @rows.get(id)?.position else panic("it's stored") } else { 0 }
+  var position = if is_long { @stored(id).position } else { 0 }
   if position < max_short {
     position = u32(members.find(member) else panic("it's listed"))
   }
 
   if is_long {
     filler = R.id_of(key, members[members.size - 1])
-    edit stored = @rows.get(filler) else panic("a listed row is in the table")
-    stored.position = position
+    @rows.put(filler, Stored { ..@stored(filler), position })
   }
 
+  edit run = @index.at(cell)
   @runs.swap_remove(edit run, position)
   if run.size == 0 { @index.tidy(key.item, u32(key.region)) }
 }
