@@ -1,8 +1,8 @@
 import random
 
-fn Grid.set(edit self, item: Item, place: u32, take value: V) {
+fn Grid.write(edit self, item: Item, place: u32, take value: V) {
   position = @find_or_add(item, place)
-  @at(position) = value
+  @set(position, proof_only((item, place)), value)
   @tidy(item, place)
 }
 
@@ -14,7 +14,7 @@ test "it agrees with a Map, and keeps no entry that's all blank" (seed: u32) {
     place = [u32(0), 1, places_per_room - 1, places_per_room, u32.max_value()][rng.below(5)]
     expect grid.value(grid.find(item, place)) == (model.get((item, place)) else 0)
     value = rng.below(2) * rng.below(100)
-    grid.set(item, place, value)
+    grid.write(item, place, value)
     if value == 0 { model.swap_remove((item, place)) } else { model[(item, place)] = value }
     expect grid.entries.size == Set.of(model.map((key, _) => range_of(key.0, key.1))).size
   }
@@ -22,13 +22,13 @@ test "it agrees with a Map, and keeps no entry that's all blank" (seed: u32) {
 
 test "an item at one place takes one cell, and a turnover of items takes no more" {
   var grid = Grid<Int>.new(0, 0)
-  grid.set(Item { style: 1000, size: 1 }, 5, 1)
-  expect grid.cells.size() == 1
+  grid.write(Item { style: 1000, size: 1 }, 5, 1)
+  expect grid.cells.size == 1
   for style in 0..u32(100) {
     for value in [1, 0] {
-      for place in 0..u32(3) { grid.set(Item { style, size: 1 }, place, value) }
+      for place in 0..u32(3) { grid.write(Item { style, size: 1 }, place, value) }
     }
   }
 
-  expect grid.cells.size() == 2 + places_per_room
+  expect grid.cells.size == 2 + places_per_room
 }

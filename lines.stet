@@ -166,13 +166,28 @@ pub inline fn Lines.write_now(edit self, line: Line, stock: Stock, is_addition: 
   if stock.region != seat.region or code == no_line { return none }
   position = @shelves.find(line.item, seat.page)
   if position == nowhere { return none }
-  edit shelf = @shelves.at(position)
+  shelf = @shelves.at(position)
   if not is_usual(shelf.code(seat.number), is_addition) { return none }
   was_offered = shelf.offers(seat.number)
-  _ = shelf.replace(seat.number, code)
-  shelf.set_offered(seat.number, stock.is_offered())
+  write = Write { ..Write.new(0, line.item, seat, code, is_addition), shelf: position }
+  _ = put_code(edit @shelves, write, code)
+  put_offer(edit @shelves, write, stock.is_offered())
   if is_addition { @shelved += 1 }
   was_offered != stock.is_offered()
+}
+
+// Sets the code at a write's seat, and returns the one that was there.
+inline fn put_code(edit shelves: Grid<Shelf>, write: Write, code: Code) -> Code {
+  var shelf = copy shelves.at(write.shelf)
+  was = shelf.replace(write.seat, code)
+  shelves.set(write.shelf, proof_only((write.item, write.page)), shelf)
+  was
+}
+
+inline fn put_offer(edit shelves: Grid<Shelf>, write: Write, is_offered: Bool) {
+  var shelf = copy shelves.at(write.shelf)
+  shelf.set_offered(write.seat, is_offered)
+  shelves.set(write.shelf, proof_only((write.item, write.page)), shelf)
 }
 
 // Whether a change to a line with this code is allowed, and leaves no loose row behind.
@@ -222,23 +237,24 @@ fn Lines.queue_any(edit self, index: Int, line: Line, stock: Stock?, is_addition
 // Finds the shelf of each queued change, and starts loading it.
 pub fn Lines.locate(edit self) {
   widenings = @shelves.widenings
-  var at = find_shelves(edit @writes, @shelves)
+  var at = find_shelves(edit @writes, 0, @shelves)
   while at < @writes.size {
     write = @writes[at]
     _ = @shelves.find_or_add(write.item, write.page)
-    at += find_shelves(edit @writes[at..], @shelves)
+    at = find_shelves(edit @writes, at, @shelves)
   }
 
   // Adding a shelf may have moved one that was found earlier.
-  if @shelves.widenings != widenings { _ = find_shelves(edit @writes, @shelves) }
+  if @shelves.widenings != widenings { _ = find_shelves(edit @writes, 0, @shelves) }
 }
 
-// Stops at the first shelf that's missing, and returns how many it found.
-fn find_shelves(edit writes: [Write], shelves: Grid<Shelf>) -> Int {
+// Stops at the first shelf that's missing, and returns how far it got.
+fn find_shelves(edit writes: [Write], from: Size, shelves: Grid<Shelf>) -> Size {
   shelves.find_each(
     edit writes,
+    from,
     write => (write.item, write.page),
-    (edit write, shelf) => { write.shelf = shelf },
+    (write, shelf) => Write { ..write, shelf },
   )
 }
 
@@ -255,13 +271,13 @@ pub fn Lines.stage(edit self, reports_flips: Bool) -> Int? {
   while @written < @writes.size {
     @write_usual(edit flipped, reports_flips)
     write = @writes.get(@written) else break
-    edit shelf = @shelves.at(write.shelf)
+    shelf = @shelves.at(write.shelf)
     if (shelf.code(write.seat) == no_line) != write.is_addition {
       first_bad = write.index
       break
     }
 
-    was = shelf.replace(write.seat, write.code)
+    was = put_code(edit @shelves, write, write.code)
     @shelved += Int(write.is_addition) - Int(write.code == no_line)
     if write.code == no_line { @maybe_empty.push((write.item, write.page)) }
     if is_loose(was) and not is_loose(write.code) { were_loose.push(@written) }
@@ -269,7 +285,7 @@ pub fn Lines.stage(edit self, reports_flips: Bool) -> Int? {
       @flips[flipped] = @written
       flipped += 1
     } else {
-      shelf.set_offered(write.seat, @palette.is_offered(write.code))
+      put_offer(edit @shelves, write, @palette.is_offered(write.code))
     }
 
     @writes[@written].code = was
@@ -295,17 +311,18 @@ fn Lines.write_usual(edit self, edit flipped: Int, reports_flips: Bool) {
   edit flips = @flips[..]
   while at < writes.size {
     edit write = writes[at]
-    edit shelf = @shelves.at(write.shelf)
+    shelf = @shelves.at(write.shelf)
     code = write.code
     if code == no_line or not is_usual(shelf.code(write.seat), write.is_addition) { break }
-    write.code = shelf.replace(write.seat, code)
+    was_offered = shelf.offers(write.seat)
+    write.code = put_code(edit @shelves, write, code)
     added += Int(write.is_addition)
     if reports_flips {
       // Whether a line flips is hard to predict, so this has no branch.
       flips[count] = at
-      count += Int(@palette.is_offered(code) != shelf.offers(write.seat))
+      count += Int(@palette.is_offered(code) != was_offered)
     } else {
-      shelf.set_offered(write.seat, @palette.is_offered(code))
+      put_offer(edit @shelves, write, @palette.is_offered(code))
     }
 
     at += 1
@@ -323,9 +340,8 @@ inline fn Lines.line_of(self, write: Write) -> Line {
 // Puts back all that a refused batch wrote.
 pub fn Lines.undo(edit self) {
   for write in reverse @writes[..@written] {
-    edit shelf = @shelves.at(write.shelf)
-    code = shelf.replace(write.seat, write.code)
-    shelf.set_offered(write.seat, @palette.is_offered(write.code))
+    code = put_code(edit @shelves, write, write.code)
+    put_offer(edit @shelves, write, @palette.is_offered(write.code))
     @shelved -= Int(write.is_addition) - Int(code == no_line)
   }
 
@@ -338,10 +354,10 @@ pub fn Lines.undo(edit self) {
 pub inline fn Lines.commit(edit self, report: fn(Listing<Branch>, Bool)) {
   for at in @flips {
     write = @writes[at]
-    edit shelf = @shelves.at(write.shelf)
+    shelf = @shelves.at(write.shelf)
     is_offered = @palette.is_offered(shelf.code(write.seat))
     if is_offered != shelf.offers(write.seat) {
-      shelf.set_offered(write.seat, is_offered)
+      put_offer(edit @shelves, write, is_offered)
       page = @seating.pages[write.page]
       key = RegionalItem { region: page.region, item: write.item }
       report(Listing { key, member: page.branches[write.seat] }, is_offered)

@@ -1,27 +1,139 @@
 // Values that are named by their position. They're kept in chunks, since one list that doubled
 // would make an unlucky addition copy all of them.
+//
+// A pool is divided into rooms, each of some positions side by side. A room is named by its first
+// position, and is never moved or resized.
 
 const chunk_bits = 12
 const chunk_size = 1 << chunk_bits
 
-pub type Pool<T: Owned> { chunks: List<List<T>>, released: List<u32> }
+// No value has this position.
+pub const nowhere = u32.max_value()
 
-pub fn Pool.new() -> Pool<T> { Pool { chunks: [], released: [] } }
+pub type Pool<T: Owned> {
+  chunks: List<List<T>>,
+  pub readonly size: u32,
+  widths: ProofOnly<SpecMap<u32, Int>>,
+}
+  claim @chunks.size == (@size + chunk_size - 1) / chunk_size
+  claim every number, chunk in @chunks {
+    chunk.size == min(chunk_size, @size - number * chunk_size)
+  }
+  claim are_apart(@widths, @size)
 
-// How many values it has room for, counting those that were released.
-pub fn Pool.size(self) -> Int {
-  last = @chunks.last() else return 0
-  (@chunks.size - 1) * chunk_size + last.size
+spec fn are_apart(widths: SpecMap<u32, Int>, size: u32) -> Bool {
+  opaque
+  every room: u32 {
+    if widths.get(room) is some(width) {
+      width > 0
+        and room + width <= size
+        and every other: u32 { not (widths.has(other) and room < other < room + width) }
+    }
+  }
+}
+
+// How many positions a room has, or 0 if none starts here.
+pub spec fn Pool.width(self, room: u32) -> Int {
+  opaque
+
+  claim result >= 0 and (result == 0 or room + result <= @size)
+
+  @widths.get(room) else 0
+}
+
+pub spec fn Pool.value(self, position: Int) -> T? {
+  opaque
+  if position < 0 { return none }
+  (try @chunks.get(position / chunk_size)).get(position % chunk_size)
+}
+
+// What a room has at an offset, or none if it isn't that wide.
+pub spec fn Pool.item(self, room: u32, offset: Int) -> T? {
+  opaque
+
+  claim (result is not none) == (0 <= offset < @width(room))
+
+  if 0 <= offset < @width(room) { @value(room + offset) } else { none }
+}
+
+// Whether a pool is another with just one item changed.
+pub spec fn Pool.is_update_of(self, was: Pool<T>, room: u32, offset: Int, value: T) -> Bool {
+  @size == was.size
+    and (every other: u32 { @width(other) == was.width(other) })
+    and every other: u32 {
+      every at: Int {
+        is_changed = other == room and at == offset
+        identical(@item(other, at), if is_changed { some(value) } else { was.item(other, at) })
+      }
+    }
+}
+
+// Whether a pool has all of another's rooms, as they were.
+pub spec fn Pool.keeps(self, was: Pool<T>) -> Bool {
+  (every room: u32 { was.width(room) == 0 or @width(room) == was.width(room) })
+    and every room: u32 {
+      every at: Int {
+        was.width(room) == 0 or identical(@item(room, at), was.item(room, at))
+      }
+    }
+}
+
+pub fn Pool.new() -> Pool<T> {
+  claim result.size == 0
+
+  Pool { chunks: [], size: 0, widths: proof_only(SpecMap<u32, Int>()) }
 }
 
 pub inline fn Pool.at(self, position: u32) -> edit T {
   @chunks[position >> chunk_bits][position & (chunk_size - 1)]
 }
 
-// The values have to be in one chunk, as they are if they lie within an aligned power of two.
-pub inline fn Pool.slice(self, position: u32, size: Int) -> edit [T] {
-  start = Int(position & (chunk_size - 1))
-  @chunks[position >> chunk_bits][start..start + size]
+// Returns the value at a position, which is in the given room.
+pub inline fn Pool.get(self, position: u32, room: ProofOnly<u32>) -> read T {
+  claim if room <= position < room + @width(room) {
+    identical(@item(room, position - room), some(result))
+  }
+
+  @at(position)
+}
+
+// Returns the value that was there.
+pub inline fn Pool.replace(edit self, position: u32, take value: T, room: ProofOnly<u32>) -> T {
+  proved require room <= position < room + @width(room)
+  claim identical((old self).item(room, position - room), some(result))
+  claim @is_update_of(old self, room, position - room, value)
+
+  was = replace(edit @at(position), value)
+  proof was_written(self, old self, room, position)
+  was
+}
+
+// No two rooms overlap, so a write to one position changes one item.
+pub proof fn was_written<T: Owned>(now: Pool<T>, was: Pool<T>, room: u32, position: u32) {
+  require room <= position < room + was.width(room)
+  require now.is_written_at(was, position)
+  claim now.is_update_of(was, room, position - room, now.at(position))
+
+  prove every other: u32 { now.width(other) == was.width(other) }
+  prove every other: u32 {
+    other == room or not (other <= position < other + was.width(other))
+  }
+}
+
+pub spec fn Pool.is_written_at(self, was: Pool<T>, position: u32) -> Bool {
+  @size == was.size and identical(@widths, was.widths) and every other: u32 {
+    other == position or identical(@value(other), was.value(other))
+  }
+}
+
+// Returns the start of a room, which has to be in one chunk, as it is if it lies within an aligned
+// power of two.
+pub inline fn Pool.slice(self, room: u32, size: Size) -> [T] {
+  claim result.size == size
+  claim every at in 0..min(size, @width(room)) { identical(@item(room, at), some(result[at])) }
+
+  start = Int(room & (chunk_size - 1))
+  @chunks[room >> chunk_bits][start..start + size]
 }
 
 pub inline fn Pool.prefetch(self, position: u32) {
@@ -29,33 +141,68 @@ pub inline fn Pool.prefetch(self, position: u32) {
   chunk.prefetch(position & (chunk_size - 1))
 }
 
-// Stores a value, in a released position if there is one, and returns where it is.
-pub fn Pool.add(edit self, take value: T) -> u32 {
-  position = @released.pop() else return @push(value)
-  @at(position) = value
-  position
+// Adds a room that's filled with copies of a value.
+pub fn Pool.add_room<T: Owned + Copy>(edit self, width: u8, value: T) -> u32 {
+  require width > 0
+  claim (old self).width(result) == 0 and @width(result) == width and @keeps(old self)
+  claim every at in 0..width { identical(@item(result, at), some(value)) }
+
+  room = @size
+  for done in 0..width {
+    invariant @size == room + done and identical(@widths, old @widths)
+    invariant every position in 0..@size {
+      identical(@value(position), if position < room { (old self).value(position) } else { value })
+    }
+
+    @push(value)
+  }
+
+  @widths = proof_only(@widths.with_entry(room, width))
+  room
 }
 
-fn Pool.push(edit self, take value: T) -> u32 {
-  position = u32(@size())
-  if position % chunk_size == 0 {
+fn Pool.push(edit self, take value: T) {
+  claim @size == old @size + 1 and identical(@widths, old @widths)
+  claim identical(@value(old @size), some(value))
+  claim every position in 0..old @size { identical(@value(position), (old self).value(position)) }
+
+  if @size % chunk_size == 0 {
     var chunk = List<T>()
 
     // The first chunk grows as it fills, so that a small pool stays small.
-    if position > 0 { chunk.reserve_exact(chunk_size) }
+    if @size > 0 { chunk.reserve_exact(chunk_size) }
     @chunks.push(chunk)
   }
 
-  @chunks[position >> chunk_bits].push(value)
-  position
+  @chunks[@size >> chunk_bits].push(value)
+  @size += 1
 }
 
-// Stores copies of a value in new positions, one after another, and returns the first.
-pub fn Pool.extend<T: Owned + Copy>(edit self, count: Int, value: T) -> u32 {
-  first = u32(@size())
-  for _ in 0..count { _ = @push(value) }
-  first
+// Rooms that can be used again.
+pub type Vacancies { rooms: List<u32> = [] }
+  claim every room: u32 { @rooms.count_of(room) <= 1 }
+
+pub spec fn Vacancies.has(self, room: u32) -> Bool {
+  opaque
+  @rooms.count_of(room) > 0
 }
 
-// Lets a later value have this position.
-pub fn Pool.release(edit self, position: u32) { @released.push(position) }
+pub fn Vacancies.new() -> Vacancies {
+  claim every room: u32 { not result.has(room) }
+
+  Vacancies {}
+}
+
+pub inline fn Vacancies.push(edit self, room: u32) {
+  proved require not @has(room)
+  claim every other: u32 { @has(other) == (other == room or (old self).has(other)) }
+
+  @rooms.push(room)
+}
+
+pub inline fn Vacancies.pop(edit self) -> u32? {
+  claim if result is some(room) { (old self).has(room) }
+  claim every other: u32 { @has(other) == (result != other and (old self).has(other)) }
+
+  @rooms.pop()
+}

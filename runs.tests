@@ -10,7 +10,7 @@ test "runs that grow and shrink side by side agree with Lists" (seed: u32) {
       model[which].push(step)
     } else {
       position = rng.below(model[which].size)
-      runs.swap_remove(edit handles[which], position)
+      runs.swap_remove(edit handles[which], u32(position))
       model[which].swap_remove(position)
     }
 
@@ -26,5 +26,5 @@ test "a run that fills and empties again and again needs no more room" {
     expect run == Run {}
   }
 
-  expect runs.short.size() == room_classes * max_short and runs.long.size() == 1
+  expect runs.short.pool.size == room_classes * max_short and runs.long.pool.size == 1
 }

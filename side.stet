@@ -198,8 +198,9 @@ fn Side.stored(self, id: R.Id) -> Stored<R> { @rows.get(id) else panic("the row 
 fn Side.list(edit self, listing: Listing<R.Member>) -> u32 {
   Listing { key, member } = listing
   cell = @index.find_or_add(key.item, u32(key.region))
-  edit run = @index.at(cell)
+  var run = @index.value(cell)
   @runs.push(edit run, member)
+  @index.set(cell, proof_only((key.item, u32(key.region))), run)
   run.size - 1
 }
 
@@ -218,7 +219,8 @@ fn Side.unlist(edit self, id: R.Id, listing: Listing<R.Member>) {
     @rows.put(filler, Stored { ..@stored(filler), position })
   }
 
-  edit run = @index.at(cell)
+  var run = @index.value(cell)
   @runs.swap_remove(edit run, position)
+  @index.set(cell, proof_only((key.item, u32(key.region))), run)
   if run.size == 0 { @index.tidy(key.item, u32(key.region)) }
 }
