@@ -7,11 +7,16 @@
 // A batch's changes are queued, `locate` finds their shelves, and `stage` writes their codes. The
 // `offered` bits stay as they were last reported, so `commit` nets the changes to each line by
 // comparing the two. A batch that's refused goes to `undo` instead.
+
+part proofs/lines
+
 import ./grid { Grid, nowhere }
-import ./rows { Asker, Branch, Item, Line, Listing, Match, RegionalItem, RequestId, Row, Stock }
+import ./rows {
+  Asker, Branch, Item, Line, Listing, Match, Region, RegionalItem, RequestId, Row, Stock,
+}
 import ./scratch { recycle }
 import ./seating { Seat, SeatNumber, Seating }
-import ./shelf { Code, Palette, Shelf, is_loose, loose_offered, no_line }
+import ./shelf { Code, Palette, Shelf, has_seat, is_loose, loose_offered, no_line }
 import ./side { Side }
 
 // A loose line in its branch's region is still offered by its shelf, and so isn't listed here.
@@ -50,25 +55,91 @@ pub type Lines {
   unseated: Int = 0,
   // The rest are empty between batches.
   writes: List<Write> = [],
-  written: Int = 0,
+  written: Size = 0,
   // Positions in `writes`, of those that may have started or ended an offer.
-  flips: List<Int> = [],
+  flips: List<Size> = [],
   // The item and page of each shelf that the batch took a line from.
   maybe_empty: List<(Item, u32)> = [],
+  // What was held when the batch began, and its writes as they were queued.
+  pub readonly start: ProofOnly<Holding>,
+  plan: ProofOnly<List<Write>> = proof_only([]),
+}
+
+// The parts that last from one batch to the next.
+pub spec type Holding {
+  seating: Seating,
+  palette: Palette,
+  shelves: Grid<Shelf>,
+  loose: Side<Loose>,
+  shelved: Int,
+  unseated: Int,
+}
+
+pub spec fn Lines.now(self) -> Holding {
+  Holding {
+    seating: @seating,
+    palette: @palette,
+    shelves: @shelves,
+    loose: @loose,
+    shelved: @shelved,
+    unseated: @unseated,
+  }
+}
+
+// What the plain map of lines has, between batches.
+pub spec fn Holding.stock(self, line: Line) -> Stock? {
+  opaque
+  seat = @seating.seat_of(line.branch)
+  stock_in(seat, code_of(@shelves, line.item, seat), @loose.row(line), @palette)
+}
+
+// Whether a branch has a key's item to spare, in that key's region.
+pub spec fn is_offer(stock: Stock?, key: RegionalItem) -> Bool {
+  stock is some(held) and held.region == key.region and held.on_hand > held.for_display
+}
+
+pub spec fn Holding.offers(self, key: RegionalItem, branch: Branch) -> Bool {
+  is_offer(@stock(Line { branch, item: key.item }), key)
+}
+
+pub spec fn Lines.is_idle(self) -> Bool {
+  @now().is_consistent() and @writes.is_empty() and @written == 0 and @flips.is_empty()
+}
+
+// A line as the queued changes would leave it, and the index of the first that isn't allowed.
+pub spec fn Lines.planned(self, line: Line) -> Stock? {
+  opaque
+  seat = @seating.seat_of(line.branch)
+  stock_in(seat, @planned_code(line.item, seat), @loose.planned(line), @palette)
+}
+
+pub spec fn Lines.first_refused(self) -> Int? {
+  opaque
+  earlier(first_refused(@start.shelves, @plan), @loose.first_unmet())
+}
+
+pub spec fn earlier(one: Int?, other: Int?) -> Int? {
+  if one is some(a) and other is some(b) { min(a, b) } else { one else other }
 }
 
 pub fn Lines.new(seed: u64) -> Lines {
-  Lines {
-    seating: Seating.new(seed),
-    palette: Palette.new(),
-    shelves: Grid.new(seed, Shelf {}),
-    loose: Side.new(seed),
-  }
+  claim result.is_idle() and every line: Line { result.now().stock(line) is none }
+
+  seating = Seating.new(seed)
+  palette = Palette.new()
+  shelves = Grid.new(seed, Shelf {})
+  loose = Side<Loose>.new(seed)
+  start: ProofOnly<Holding> =
+    proof_only(Holding { seating, palette, shelves, loose, shelved: 0, unseated: 0 })
+  Lines { seating, palette, shelves, loose, start }
 }
 
 pub fn Lines.size(self) -> Size { @shelved + @unseated }
 
 pub fn Lines.get(self, line: Line) -> Stock? {
+  proved require @is_idle()
+  claim result == @now().stock(line)
+
   if @seating.seat(line.branch) is some(seat) {
     shelf = @shelves.find(line.item, seat.page)
     code = if shelf == nowhere { no_line } else { @shelves.at(shelf).code(seat.number) }
@@ -161,6 +232,20 @@ pub inline fn Lines.each_shelf(self, key: RegionalItem, visit: fn(u32, u32)) {
 // does nothing, if it isn't allowed, needs a new seat, code or shelf, or has to do with a loose
 // line.
 pub inline fn Lines.write_now(edit self, line: Line, stock: Stock, is_addition: Bool) -> Bool? {
+  spec was = (old self).now().stock(line)
+  spec key = RegionalItem { region: stock.region, item: line.item }
+  proved require @is_idle()
+  claim if result is none { identical(self, old self) } else { @is_idle() }
+  claim if result is some(flips) {
+    (was is none) == is_addition
+      and (was is none or was?.region == stock.region)
+      and flips == (is_offer(was, key) != is_offer(stock, key))
+      and every other: Line {
+        @now().stock(other)
+          == if other == line { some(stock) } else { (old self).now().stock(other) }
+      }
+  }
+
   seat = try @seating.seat(line.branch)
   code = @palette.known_code(stock)
   if stock.region != seat.region or code == no_line { return none }
@@ -169,15 +254,27 @@ pub inline fn Lines.write_now(edit self, line: Line, stock: Stock, is_addition: 
   shelf = @shelves.at(position)
   if not is_usual(shelf.code(seat.number), is_addition) { return none }
   was_offered = shelf.offers(seat.number)
+  spec spot = Spot { item: line.item, page: seat.page, seat: seat.number }
+  prove was_offered == is_marked(@shelves, spot) and is_usual(code_at(@shelves, spot), is_addition)
+  prove was == stock_in(seat, code_at(@shelves, spot), none, @palette)
+  prove was_offered == is_offer(was, key)
   write = Write { ..Write.new(0, line.item, seat, code, is_addition), shelf: position }
   _ = put_code(edit @shelves, write, code)
   put_offer(edit @shelves, write, stock.is_offered())
   if is_addition { @shelved += 1 }
+  proof line_was_written(@now(), (old self).now(), line, code)
   was_offered != stock.is_offered()
 }
 
 // Sets the code at a write's seat, and returns the one that was there.
 inline fn put_code(edit shelves: Grid<Shelf>, write: Write, code: Code) -> Code {
+  proved require write.is_located(shelves)
+  claim result == code_at(old shelves, write.spot()) and has_same_shelves(shelves, old shelves)
+  claim every spot: Spot { is_marked(shelves, spot) == is_marked(old shelves, spot) }
+  claim every spot: Spot {
+    code_at(shelves, spot) == if spot == write.spot() { code } else { code_at(old shelves, spot) }
+  }
+
   var shelf = copy shelves.at(write.shelf)
   was = shelf.replace(write.seat, code)
   shelves.set(write.shelf, proof_only((write.item, write.page)), shelf)
@@ -185,6 +282,14 @@ inline fn put_code(edit shelves: Grid<Shelf>, write: Write, code: Code) -> Code 
 }
 
 inline fn put_offer(edit shelves: Grid<Shelf>, write: Write, is_offered: Bool) {
+  proved require write.is_located(shelves)
+  claim has_same_shelves(shelves, old shelves)
+  claim every spot: Spot { code_at(shelves, spot) == code_at(old shelves, spot) }
+  claim every spot: Spot {
+    is_marked(shelves, spot)
+      == if spot == write.spot() { is_offered } else { is_marked(old shelves, spot) }
+  }
+
   var shelf = copy shelves.at(write.shelf)
   shelf.set_offered(write.seat, is_offered)
   shelves.set(write.shelf, proof_only((write.item, write.page)), shelf)
@@ -195,14 +300,27 @@ inline fn is_usual(was: Code, is_addition: Bool) -> Bool {
   if is_addition { was == no_line } else { was > loose_offered }
 }
 
+// Starts a batch. It only tells the proofs so.
+pub inline fn Lines.begin(edit self) {
+  proved require @is_idle()
+  claim @is_queuing() and identical(@start, (old self).now()) and @first_refused() is none
+  claim every line: Line { @planned(line) == @start.stock(line) }
+
+  @start = proof_only(@now())
+  @plan = proof_only([])
+  proof seating.grew_from_itself(@seating)
+}
+
 // A `stock` of none withdraws the line.
 pub inline fn Lines.queue(edit self, index: Int, line: Line, stock: Stock?, is_addition: Bool) {
+  proved require @is_queuing()
+  claim @has_queued(old self, index, line, stock, is_addition)
+
   if stock is some(row) and @seating.seat(line.branch) is some(seat) and row.region == seat.region {
     code = @palette.known_code(row)
     if code != no_line {
       if not is_addition { @shelves.prefetch_entry(line.item, seat.page) }
-      @writes.push(Write.new(index, line.item, seat, code, is_addition))
-      return
+      return @queue_seated(Write.new(index, line.item, seat, code, is_addition), line, none)
     }
   }
 
@@ -214,24 +332,61 @@ inline fn Write.new(index: Int, item: Item, seat: Seat, code: Code, is_addition:
 }
 
 fn Lines.queue_any(edit self, index: Int, line: Line, stock: Stock?, is_addition: Bool) {
+  proved require @is_queuing()
+  claim @has_queued(old self, index, line, stock, is_addition)
+
   // In a batch of one, there's no other work to do while a loose row loads.
   if index == 0 { @loose.prefetch_row(line) }
-  seat = @seating.seat(line.branch) else @admit(line.branch, stock) else {
-    row = stock.map(held => Loose { stock: held, is_shelved: false })
-    @loose.queue(index, line, row, if is_addition { :absent } else { :present })
-    return
-  }
+  seat = @seating.seat(line.branch)
+    else @admit(line.branch, stock)
+    else return @queue_unseated(index, line, stock, is_addition)
 
-  var code = no_line
+  var code = no_line, loose_row: Loose? = none
   if stock is some(row) {
-    code = @palette.encode(row, seat.region)
-    is_shelved = row.region == seat.region
+    code = @encode(row, seat.region)
     if is_loose(code) {
-      @loose.queue(index, line, Loose { stock: row, is_shelved }, :nothing)
+      loose_row = Loose { stock: row, is_shelved: row.region == seat.region }
     }
   }
 
-  @writes.push(Write.new(index, line.item, seat, code, is_addition))
+  @queue_seated(Write.new(index, line.item, seat, code, is_addition), line, loose_row)
+}
+
+// A line needs a row if its code is a loose one.
+inline fn Lines.queue_seated(edit self, write: Write, line: Line, row: Loose?) {
+  spec seat = (old @seating).seat_of(line.branch)
+  proved require @is_queuing() and spot_of(line.item, seat) == write.spot()
+  proved require agree(seat, write.code, row, @palette)
+  claim @has_queued(
+    old self,
+    write.index,
+    line,
+    stock_in(seat, write.code, row, @palette),
+    write.is_addition,
+  )
+
+  if row is not none { @loose.queue(write.index, line, row, :nothing) }
+  @writes.push(write)
+  @plan = proof_only(@plan + [write])
+  proof write_was_queued(self, old self, write, line, row)
+}
+
+fn Lines.queue_unseated(edit self, index: Int, line: Line, stock: Stock?, is_addition: Bool) {
+  proved require @is_queuing() and @seating.seat_of(line.branch) is none
+  proved require stock is none or @seating.is_closed_to(line.branch)
+  claim @has_queued(old self, index, line, stock, is_addition)
+
+  row = if stock is some(held) { some(Loose { stock: held, is_shelved: false }) } else { none }
+  @loose.queue(index, line, row, if is_addition { :absent } else { :present })
+}
+
+inline fn Lines.encode(edit self, stock: Stock, region: Region) -> Code {
+  proved require @is_queuing()
+  claim @has_same_plan(old self)
+  claim is_loose(result) or (@palette.means(result, stock) and stock.region == region)
+  claim @palette.offers(result) == (stock.region == region and stock.on_hand > stock.for_display)
+
+  @palette.encode(stock, region)
 }
 
 // Finds the shelf of each queued change, and starts loading it.
@@ -259,7 +414,25 @@ fn find_shelves(edit writes: [Write], from: Size, shelves: Grid<Shelf>) -> Size 
 }
 
 fn Lines.admit(edit self, branch: Branch, stock: Stock?) -> Seat? {
-  @seating.admit(branch, (try stock).region)
+  proved require @is_queuing() and @seating.seat_of(branch) is none
+  claim @has_same_plan(old self) and result == @seating.seat_of(branch)
+  claim stock is none or @seating.is_closed_to(branch)
+
+  seat = @seating.admit(branch, (try stock).region)
+  prove if seat is some(given) { (old @seating).occupant(given.page, given.number) is none }
+  prove every line: Line {
+    if line.branch == branch and seat is not none {
+      @planned_code(line.item, seat) == no_line and @loose.planned(line) is none
+    }
+  }
+
+  prove every page: u32 {
+    every number: SeatNumber {
+      (old @seating).occupant(page, number) is none or @seating.occupant(page, number) is not none
+    }
+  }
+
+  seat
 }
 
 // Writes the queued codes, and returns the index of the first change that isn't allowed. If nobody

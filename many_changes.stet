@@ -24,6 +24,7 @@ fn refusal(index: Int, change: Change) -> Refused {
 
 // Hands each change to its side, and returns the index of the first that isn't allowed.
 fn Join.stage(edit self, batch: [Change]) -> Int? {
+  @lines.begin()
   for index, change in batch {
     match change {
       :add_request(id, request) => @requests.queue(index, id, request, :absent)

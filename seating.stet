@@ -62,18 +62,20 @@ pub spec fn Seating.occupant(self, page: u32, number: Int) -> Branch? {
   opaque
 
   claim if result is some(branch) {
-    page < @pages.size
-      and 0 <= number < seats_per_page
-      and @pages[page].branches[number] == branch
-      and seat_in(@seats, branch) is some(seat)
-      and seat.page == page
-      and seat.number == number
+    page < @pages.size and 0 <= number < seats_per_page and @pages[page].branches[number] == branch
   }
 
   if page < @pages.size and 0 <= number < @pages[page].size {
     @pages[page].branches[number]
   } else {
     none
+  }
+}
+
+pub proof fn occupant_has_its_seat(seating: Seating, page: u32, number: Int) {
+  about seating.occupant(page, number)
+  claim if seating.occupant(page, number) is some(branch) {
+    seating.seat_of(branch) is some(seat) and seat.page == page and seat.number == number
   }
 }
 

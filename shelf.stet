@@ -16,26 +16,53 @@ pub inline fn is_loose(code: Code) -> Bool { code == loose or code == loose_offe
 // `offered` has a bit for each seat whose line is offered in the page's region.
 pub data Shelf { offered: u64 = 0, codes: [u8; seats_per_page / 2] = [0; seats_per_page / 2] }
 
+// `code`, for claims that needn't know how it's packed.
+pub spec fn Shelf.code_at(self, seat: SeatNumber) -> Code {
+  opaque
+
+  claim if @codes == Shelf {}.codes { result == no_line }
+
+  (@codes[seat / 2] >> (4 * (seat % 2))) & 15
+}
+
 pub inline fn Shelf.code(self, seat: SeatNumber) -> Code {
+  claim result == @code_at(seat)
+
   (@codes[seat / 2] >> (4 * (seat % 2))) & 15
 }
 
 // Returns the code that was there.
 pub inline fn Shelf.replace(edit self, seat: SeatNumber, code: Code) -> Code {
-  claim result == (old self).code(seat) and @code(seat) == code and @offered == old @offered
-  claim every other: SeatNumber { other == seat or @code(other) == (old self).code(other) }
+  claim result == (old self).code_at(seat) and @code_at(seat) == code and @offered == old @offered
+  claim every other: SeatNumber {
+    other == seat or @code_at(other) == (old self).code_at(other)
+  }
 
   was = @code(seat)
   @codes[seat / 2] ^= (was ^ code) << (4 * (seat % 2))
   was
 }
 
-pub inline fn Shelf.offers(self, seat: SeatNumber) -> Bool { ((@offered >> seat) & 1) == 1 }
+// Whether a mask has a seat's bit.
+pub spec fn has_seat(mask: u64, seat: SeatNumber) -> Bool {
+  opaque
+
+  claim if mask == 0 { not result }
+
+  has_bit(mask, seat)
+}
+
+pub inline fn Shelf.offers(self, seat: SeatNumber) -> Bool {
+  claim result == has_seat(@offered, seat)
+
+  ((@offered >> seat) & 1) == 1
+}
 
 pub inline fn Shelf.set_offered(edit self, seat: SeatNumber, is_offered: Bool) {
   claim @codes == old @codes
-  claim every bit in 0..64 {
-    has_bit(@offered, bit) == if bit == seat { is_offered } else { has_bit(old @offered, bit) }
+  claim every other: SeatNumber {
+    has_seat(@offered, other)
+      == if other == seat { is_offered } else { has_seat(old @offered, other) }
   }
 
   @offered = (@offered & ~(u64(1) << seat)) | (u64(is_offered) << seat)
@@ -78,14 +105,31 @@ spec fn is_place_of(counts: (i32, u32), at: Int) -> Bool {
   counts.0 == at / display_span + least_on_hand and counts.1 == at % display_span
 }
 
-// Whether a code has the counts of some stock.
+// The counts that a code stands for, on hand and for display, or none if it isn't in use.
+pub spec fn Palette.meaning(self, code: Code) -> (i32, u32)? {
+  opaque
+
+  claim (result is not none) == (loose_offered < code < @used)
+
+  if loose_offered < code < @used { @counts[code] } else { none }
+}
+
 pub spec fn Palette.means(self, code: Code, stock: Stock) -> Bool {
-  loose_offered < code < @used and @counts[code] == (stock.on_hand, stock.for_display)
+  @meaning(code) == (stock.on_hand, stock.for_display)
+}
+
+// Whether a shelf offers a line that has a code.
+pub spec fn Palette.offers(self, code: Code) -> Bool {
+  if @meaning(code) is some((on_hand, for_display)) {
+    on_hand > for_display
+  } else {
+    code == loose_offered
+  }
 }
 
 // Whether the codes below a count mean what they did in another palette.
 pub spec fn Palette.agrees_with(self, other: Palette, count: CodeCount) -> Bool {
-  every code in 0..count { @counts[code] == other.counts[code] }
+  every code: Code { code >= count or @meaning(code) == other.meaning(code) }
 }
 
 pub fn Palette.new() -> Palette {
@@ -107,7 +151,7 @@ pub fn Palette.encode(edit self, stock: Stock, region: Region) -> Code {
   claim is_loose(result) or (@means(result, stock) and stock.region == region)
 
   // A shelf only offers a line of its own region, with more than it keeps for display.
-  claim @is_offered(result) == (stock.region == region and stock.on_hand > stock.for_display)
+  claim @offers(result) == (stock.region == region and stock.on_hand > stock.for_display)
 
   if stock.region != region { return loose }
   if place_of(stock) is some(at) {
@@ -133,7 +177,11 @@ pub fn Palette.decode(self, code: Code, region: Region) -> Stock {
   Stock { region, on_hand, for_display }
 }
 
-pub inline fn Palette.is_offered(self, code: Code) -> Bool { ((@offered >> code) & 1) == 1 }
+pub inline fn Palette.is_offered(self, code: Code) -> Bool {
+  claim result == @offers(code)
+
+  ((@offered >> code) & 1) == 1
+}
 
 pub inline fn Palette.keep_new_codes(edit self) { @kept = @used }
 

@@ -1,0 +1,285 @@
+// How the parts of Lines agree, between batches and at each stage of one.
+
+part of lines
+
+// A seat on one item's shelf.
+spec data Spot { item: Item, page: u32, seat: SeatNumber }
+
+spec fn Write.spot(self) -> Spot { Spot { item: @item, page: @page, seat: @seat } }
+
+spec fn spot_of(item: Item, seat: Seat?) -> Spot? {
+  if seat is some(held) { Spot { item, page: held.page, seat: held.number } } else { none }
+}
+
+spec fn code_at(shelves: Grid<Shelf>, spot: Spot) -> Code {
+  opaque
+  shelves.cell(spot.item, spot.page).code_at(spot.seat)
+}
+
+// Whether a spot's `offered` bit is set.
+spec fn is_marked(shelves: Grid<Shelf>, spot: Spot) -> Bool {
+  opaque
+  has_seat(shelves.cell(spot.item, spot.page).offered, spot.seat)
+}
+
+spec fn code_of(shelves: Grid<Shelf>, item: Item, seat: Seat?) -> Code {
+  if spot_of(item, seat) is some(spot) { code_at(shelves, spot) } else { no_line }
+}
+
+spec fn Write.is_located(self, shelves: Grid<Shelf>) -> Bool {
+  @shelf == shelves.position(@item, @page) and @shelf != nowhere
+}
+
+spec fn has_same_shelves(shelves: Grid<Shelf>, was: Grid<Shelf>) -> Bool {
+  shelves.blank == was.blank and every item: Item {
+    every page: u32 { shelves.position(item, page) == was.position(item, page) }
+  }
+}
+
+spec fn has_same_spots(shelves: Grid<Shelf>, was: Grid<Shelf>) -> Bool {
+  shelves.blank == was.blank
+    and (every spot: Spot { code_at(shelves, spot) == code_at(was, spot) })
+    and every spot: Spot { is_marked(shelves, spot) == is_marked(was, spot) }
+}
+
+// What a line holds, given its seat, its code and its loose row.
+spec fn stock_in(seat: Seat?, code: Code, row: Loose?, palette: Palette) -> Stock? {
+  if seat is some(held) and not is_loose(code) {
+    (on_hand, for_display) = try palette.meaning(code)
+    return Stock { region: held.region, on_hand, for_display }
+  }
+
+  row?.stock
+}
+
+// Whether a line's code is in use, and has the row that it needs.
+spec fn fit(seat: Seat?, code: Code, row: Loose?, palette: Palette) -> Bool {
+  held = seat else return row?.is_shelved != true
+  if not is_loose(code) { return code < palette.used }
+  row is some(loose)
+    and loose.is_shelved == (loose.stock.region == held.region)
+    and (code == loose_offered)
+      == (loose.is_shelved and loose.stock.on_hand > loose.stock.for_display)
+}
+
+// The same, and it has no row that it doesn't need.
+spec fn agree(seat: Seat?, code: Code, row: Loose?, palette: Palette) -> Bool {
+  fit(seat, code, row, palette) and (seat is none or is_loose(code) or row is none)
+}
+
+// A line is only kept without a seat if its branch can never get one.
+spec fn has_home(seating: Seating, branch: Branch, row: Loose?) -> Bool {
+  row is none or seating.seat_of(branch) is not none or seating.is_closed_to(branch)
+}
+
+spec fn is_occupied(seating: Seating, spot: Spot) -> Bool {
+  seating.occupant(spot.page, spot.seat) is not none
+}
+
+spec fn Holding.has_sound_lines(self) -> Bool {
+  opaque
+  every line: Line {
+    seat = @seating.seat_of(line.branch)
+    agree(seat, code_of(@shelves, line.item, seat), @loose.row(line), @palette)
+      and has_home(@seating, line.branch, @loose.row(line))
+  }
+}
+
+spec fn Holding.has_sound_spots(self) -> Bool {
+  opaque
+  (every spot: Spot {
+    is_marked(@shelves, spot) == @palette.offers(code_at(@shelves, spot))
+  })
+    and every spot: Spot {
+      code = code_at(@shelves, spot)
+      code < @palette.used and (code == no_line or is_occupied(@seating, spot))
+    }
+}
+
+spec fn Holding.is_consistent(self) -> Bool {
+  @shelves.blank == Shelf {}
+    and @has_sound_lines()
+    and @has_sound_spots()
+    and @loose.is_idle()
+    and not @seating.has_newcomers()
+    and @palette.kept == @palette.used
+}
+
+proof fn line_was_written(now: Holding, was: Holding, line: Line, code: Code) {
+  require was.has_sound_lines(), was.has_sound_spots(), loose_offered < code < was.palette.used
+  require identical(now, Holding { ..was, shelves: now.shelves, shelved: now.shelved })
+
+  spec seat = was.seating.seat_of(line.branch)
+
+  require seat is not none, not is_loose(code_of(was.shelves, line.item, seat))
+  require every spot: Spot {
+    if spot_of(line.item, seat) == spot {
+      code_at(now.shelves, spot) == code
+        and is_marked(now.shelves, spot) == was.palette.offers(code)
+    } else {
+      code_at(now.shelves, spot) == code_at(was.shelves, spot)
+        and is_marked(now.shelves, spot) == is_marked(was.shelves, spot)
+    }
+  }
+
+  claim now.has_sound_lines() and now.has_sound_spots()
+  claim every other: Line {
+    now.stock(other)
+      == if other == line { stock_in(seat, code, none, was.palette) } else { was.stock(other) }
+  }
+}
+
+// A spot's code after some writes.
+spec fn code_after(shelves: Grid<Shelf>, writes: [Write], spot: Spot) -> Code {
+  last = writes.last() else return code_at(shelves, spot)
+  if last.spot() == spot { last.code } else { code_after(shelves, writes[..writes.size - 1], spot) }
+}
+
+// Whether one of some writes gives a loose line a code that isn't loose.
+spec fn frees(shelves: Grid<Shelf>, writes: [Write], spot: Spot) -> Bool {
+  last = writes.last() else return false
+  before = writes[..writes.size - 1]
+  frees(shelves, before, spot)
+    or (last.spot() == spot
+      and is_loose(code_after(shelves, before, spot))
+      and not is_loose(last.code))
+}
+
+spec fn first_refused(shelves: Grid<Shelf>, writes: [Write]) -> Int? {
+  last = try writes.last()
+  before = writes[..writes.size - 1]
+  is_refused = (code_after(shelves, before, last.spot()) == no_line) != last.is_addition
+  first_refused(shelves, before) else (if is_refused { some(last.index) } else { none })
+}
+
+// What one more write does to those three.
+spec fn is_one_more(shelves: Grid<Shelf>, writes: [Write], before: [Write], write: Write) -> Bool {
+  was = code_after(shelves, before, write.spot())
+  is_refused = (was == no_line) != write.is_addition
+  first_refused(shelves, writes)
+      == (first_refused(shelves, before) else (if is_refused { some(write.index) } else { none }))
+    and (every spot: Spot {
+      code_after(shelves, writes, spot)
+        == if spot == write.spot() { write.code } else { code_after(shelves, before, spot) }
+    })
+    and every spot: Spot {
+      frees(shelves, writes, spot)
+        == (frees(shelves, before, spot)
+          or (spot == write.spot() and is_loose(was) and not is_loose(write.code)))
+    }
+}
+
+proof fn one_more(shelves: Grid<Shelf>, before: [Write], write: Write) {
+  claim is_one_more(shelves, before + [write], before, write)
+
+  prove (before + [write])[..before.size] == before
+}
+
+spec fn Lines.planned_code(self, item: Item, seat: Seat?) -> Code {
+  spot = spot_of(item, seat) else return no_line
+  code_after(@start.shelves, @plan, spot)
+}
+
+// Whether all but the shelves differ from the start only by seats and codes that can be taken back.
+spec fn Lines.has_only_grown(self) -> Bool {
+  @start.is_consistent()
+    and @seating.grew_from(@start.seating)
+    and @palette.kept == @start.palette.used
+    and @palette.agrees_with(@start.palette, @palette.kept)
+    and @loose.stores_as(@start.loose)
+    and @unseated == @start.unseated
+}
+
+spec fn Lines.has_sound_plan(self) -> Bool {
+  opaque
+  (every write in @plan { is_occupied(@seating, write.spot()) })
+    and (every spot: Spot {
+      code = code_after(@start.shelves, @plan, spot)
+      code < @palette.used and (code == no_line or is_occupied(@seating, spot))
+    })
+    and every line: Line {
+      seat = @seating.seat_of(line.branch)
+      code = @planned_code(line.item, seat)
+      row = @loose.planned(line)
+      fit(seat, code, row, @palette)
+        and has_home(@seating, line.branch, row)
+        and if spot_of(line.item, seat) is some(spot) and row is not none {
+          is_loose(code) or frees(@start.shelves, @plan, spot)
+        }
+    }
+}
+
+spec fn Lines.has_written_nothing(self) -> Bool {
+  @has_only_grown()
+    and @has_sound_plan()
+    and @loose.is_queuing()
+    and @shelved == @start.shelved
+    and @written == 0
+    and @flips.is_empty()
+}
+
+pub spec fn Lines.is_queuing(self) -> Bool {
+  @has_written_nothing() and identical(@shelves, @start.shelves) and @writes == @plan
+}
+
+spec fn Lines.has_same_plan(self, was: Lines) -> Bool {
+  @is_queuing()
+    and @first_refused() == was.first_refused()
+    and every line: Line { @planned(line) == was.planned(line) }
+}
+
+// Whether one more change has been queued, after any that came before it in the batch.
+pub spec fn Lines.has_queued(
+  self,
+  was: Lines,
+  index: Int,
+  line: Line,
+  stock: Stock?,
+  is_addition: Bool,
+) -> Bool {
+  is_refused = (was.planned(line) is none) != is_addition
+  @is_queuing()
+    and (every other: Line {
+      @planned(other) == if other == line { stock } else { was.planned(other) }
+    })
+    and if was.first_refused() is some(first) {
+      first > index or @first_refused() == first
+    } else {
+      @first_refused() == if is_refused { some(index) } else { none }
+    }
+}
+
+proof fn write_was_queued(now: Lines, was: Lines, write: Write, line: Line, row: Loose?) {
+  spec seat = was.seating.seat_of(line.branch)
+
+  require was.has_sound_plan(), spot_of(line.item, seat) == write.spot()
+  require agree(seat, write.code, row, was.palette)
+  require identical(now, Lines { ..was, loose: now.loose, writes: now.writes, plan: now.plan })
+  require now.plan == was.plan + [write], now.loose.first_unmet() == was.loose.first_unmet()
+  require every other: Line {
+    now.loose.planned(other)
+      == if other == line and row is not none { row } else { was.loose.planned(other) }
+  }
+
+  claim now.has_sound_plan()
+  claim every other: Line {
+    now.planned(other)
+      == if other == line {
+        stock_in(seat, write.code, row, was.palette)
+      } else {
+        was.planned(other)
+      }
+  }
+
+  claim if was.first_refused() is some(first) {
+    first > write.index or now.first_refused() == first
+  } else {
+    now.first_refused()
+      == if (was.planned(line) is none) != write.is_addition { some(write.index) } else { none }
+  }
+
+  one_more(was.start.shelves, was.plan, write)
+  prove every other: Line {
+    (spot_of(other.item, was.seating.seat_of(other.branch)) == write.spot()) == (other == line)
+  }
+}
