@@ -76,7 +76,7 @@ spec fn is_occupied(seating: Seating, spot: Spot) -> Bool {
   seating.occupant(spot.page, spot.seat) is not none
 }
 
-spec fn Holding.has_sound_lines(self) -> Bool {
+pub spec fn Holding.has_sound_lines(self) -> Bool {
   opaque
   every line: Line {
     seat = @seating.seat_of(line.branch)
@@ -85,7 +85,7 @@ spec fn Holding.has_sound_lines(self) -> Bool {
   }
 }
 
-spec fn Holding.has_sound_spots(self) -> Bool {
+pub spec fn Holding.has_sound_spots(self) -> Bool {
   opaque
   (every spot: Spot {
     is_marked(@shelves, spot) == @palette.offers(code_at(@shelves, spot))
@@ -96,13 +96,44 @@ spec fn Holding.has_sound_spots(self) -> Bool {
     }
 }
 
-spec fn Holding.is_consistent(self) -> Bool {
+pub spec fn Holding.is_sound(self) -> Bool {
   @shelves.blank == Shelf {}
     and @has_sound_lines()
     and @has_sound_spots()
-    and @loose.is_idle()
     and not @seating.has_newcomers()
     and @palette.kept == @palette.used
+}
+
+pub spec fn Holding.is_consistent(self) -> Bool { @is_sound() and @loose.is_idle() }
+
+// Whether a batch only has its lists left to clear.
+pub spec fn Lines.is_at_rest(self) -> Bool { @now().is_sound() and @loose.is_at_rest() }
+
+// Whether two have the same seats, codes, bits and rows, wherever in memory they keep them.
+pub spec fn Holding.is_like(self, other: Holding) -> Bool {
+  @seating.keeps(other.seating)
+    and other.seating.keeps(@seating)
+    and has_same_spots(@shelves, other.shelves)
+    and @loose.stores_as(other.loose)
+    and @palette.used == other.palette.used
+    and @palette.agrees_with(other.palette, 16)
+    and @shelved == other.shelved
+    and @unseated == other.unseated
+}
+
+proof fn occupants_stay(seating: Seating, was: Seating) {
+  require seating.keeps(was)
+  claim every spot: Spot { not is_occupied(was, spot) or is_occupied(seating, spot) }
+}
+
+pub proof fn likeness(now: Holding, was: Holding) {
+  require now.is_like(was), was.is_sound()
+  claim now.has_sound_lines() and now.has_sound_spots()
+  claim every line: Line { now.stock(line) == was.stock(line) }
+
+  occupants_stay(now.seating, was.seating)
+  prove every branch: Branch { now.seating.seat_of(branch) == was.seating.seat_of(branch) }
+  prove every line: Line { now.loose.row(line) == was.loose.row(line) }
 }
 
 proof fn line_was_written(now: Holding, was: Holding, line: Line, code: Code) {
@@ -281,5 +312,195 @@ proof fn write_was_queued(now: Lines, was: Lines, write: Write, line: Line, row:
   one_more(was.start.shelves, was.plan, write)
   prove every other: Line {
     (spot_of(other.item, was.seating.seat_of(other.branch)) == write.spot()) == (other == line)
+  }
+}
+
+// Whether some writes are others, apart from the positions of their shelves.
+spec fn are_planned(writes: [Write], plan: [Write]) -> Bool {
+  writes.size == plan.size
+    and every at, write in writes { write == Write { ..plan[at], shelf: write.shelf } }
+}
+
+pub spec fn Lines.is_located(self) -> Bool {
+  @has_written_nothing()
+    and has_same_spots(@shelves, @start.shelves)
+    and are_planned(@writes, @plan)
+    and every write in @writes { write.is_located(@shelves) }
+}
+
+spec fn growth(writes: [Write]) -> Int {
+  last = writes.last() else return 0
+  growth(writes[..writes.size - 1]) + last.growth()
+}
+
+// Whether the first writes are on the shelves, and each has the code that it replaced.
+spec fn Lines.has_written(self, count: Int) -> Bool {
+  opaque
+
+  claim if result { 0 <= count <= @plan.size and @writes.size == @plan.size }
+
+  0 <= count <= @plan.size
+    and @writes.size == @plan.size
+    and @shelves.blank == Shelf {}
+    and first_refused(@start.shelves, @plan[..count]) is none
+    and @shelved == @start.shelved + growth(@plan[..count])
+    and (every spot: Spot {
+      code_at(@shelves, spot) == code_after(@start.shelves, @plan[..count], spot)
+    })
+    and every at, write in @writes {
+      code = if at < count {
+        code_after(@start.shelves, @plan[..at], write.spot())
+      } else {
+        @plan[at].code
+      }
+
+      write.is_located(@shelves) and write == Write { ..@plan[at], shelf: write.shelf, code }
+    }
+}
+
+// Whether some positions in a plan include a write to a spot.
+spec fn is_noted(positions: [Size], plan: [Write], spot: Spot) -> Bool {
+  any at in 0..positions.size {
+    positions[at] < plan.size and plan[positions[at]].spot() == spot
+  }
+}
+
+proof fn one_more_noted(positions: [Size], done: Int, plan: [Write]) {
+  require 0 <= done < positions.size, positions[done] < plan.size
+  claim every spot: Spot {
+    is_noted(positions[..done + 1], plan, spot)
+      == (is_noted(positions[..done], plan, spot) or plan[positions[done]].spot() == spot)
+  }
+}
+
+spec fn Lines.is_current(self, spot: Spot) -> Bool {
+  is_marked(@shelves, spot) == @palette.offers(code_at(@shelves, spot))
+}
+
+// Either the bits are kept current, or they're left alone and each that isn't has been noted.
+spec fn Lines.notes_flips(self, count: Int, reports_flips: Bool) -> Bool {
+  opaque
+
+  claim if result { 0 <= count <= @flips.size }
+
+  0 <= count <= @flips.size
+    and if reports_flips {
+      every spot: Spot {
+        is_marked(@shelves, spot) == is_marked(@start.shelves, spot)
+          and (@is_current(spot) or is_noted(@flips[..count], @plan, spot))
+      }
+    } else {
+      count == 0 and every spot: Spot { @is_current(spot) }
+    }
+}
+
+spec fn notes_freed(freed: [Size], shelves: Grid<Shelf>, plan: [Write], count: Int) -> Bool {
+  0 <= count <= plan.size and (every at in freed { at < plan.size }) and every spot: Spot {
+    not frees(shelves, plan[..count], spot) or is_noted(freed, plan, spot)
+  }
+}
+
+spec fn Lines.drops_row(self, freed: [Size], line: Line) -> Bool {
+  spot_of(line.item, @seating.seat_of(line.branch)) is some(spot)
+    and is_noted(freed, @plan, spot)
+    and not is_loose(code_at(@shelves, spot))
+}
+
+proof fn nothing_is_written(lines: Lines, reports_flips: Bool) {
+  require lines.has_only_grown(), has_same_spots(lines.shelves, lines.start.shelves)
+  require are_planned(lines.writes, lines.plan), lines.shelved == lines.start.shelved
+  require every write in lines.writes { write.is_located(lines.shelves) }
+  claim lines.has_written(0) and lines.notes_flips(0, reports_flips)
+}
+
+proof fn one_more_of(shelves: Grid<Shelf>, plan: [Write], at: Int) {
+  require 0 <= at < plan.size
+  claim is_one_more(shelves, plan[..at + 1], plan[..at], plan[at])
+  claim growth(plan[..at + 1]) == growth(plan[..at]) + plan[at].growth()
+
+  prove plan[..at + 1][..at] == plan[..at]
+}
+
+proof fn refusal_stays(shelves: Grid<Shelf>, plan: [Write], count: Int) {
+  require 0 <= count <= plan.size
+  claim if first_refused(shelves, plan[..count]) is some(index) {
+    first_refused(shelves, plan) == index
+  }
+
+  if count < plan.size { refusal_stays(shelves, plan[..plan.size - 1], count) }
+}
+
+// What's known of the write that comes next.
+proof fn next_write(lines: Lines, at: Int) {
+  require lines.has_written(at), at < lines.plan.size
+
+  spec base = lines.start.shelves
+  spec write = lines.writes[at]
+  claim write.is_located(lines.shelves) and write == Write { ..lines.plan[at], shelf: write.shelf }
+  claim code_at(lines.shelves, write.spot()) == code_after(base, lines.plan[..at], write.spot())
+  claim is_one_more(base, lines.plan[..at + 1], lines.plan[..at], lines.plan[at])
+  claim growth(lines.plan[..at + 1]) == growth(lines.plan[..at]) + write.growth()
+  claim first_refused(base, lines.plan[..at]) is none
+  claim if first_refused(base, lines.plan[..at + 1]) is some(index) {
+    first_refused(base, lines.plan) == index
+  }
+
+  one_more_of(base, lines.plan, at)
+  refusal_stays(base, lines.plan, at + 1)
+}
+
+spec fn Lines.has_old_or_new_marks(self) -> Bool {
+  every spot: Spot {
+    @is_current(spot) or is_marked(@shelves, spot) == is_marked(@start.shelves, spot)
+  }
+}
+
+pub spec fn Lines.can_undo(self) -> Bool {
+  @has_only_grown() and @has_written(@written) and @has_old_or_new_marks() and @loose.is_at_rest()
+}
+
+// Whether the shelves' codes agree with the rows that the loose lines will have.
+spec fn Lines.has_sound_targets(self) -> Bool {
+  opaque
+  (every write in @plan { is_occupied(@seating, write.spot()) })
+    and (every spot: Spot {
+      code = code_at(@shelves, spot)
+      code < @palette.used and (code == no_line or is_occupied(@seating, spot))
+    })
+    and every line: Line {
+      seat = @seating.seat_of(line.branch)
+      agree(seat, code_of(@shelves, line.item, seat), @loose.target(line), @palette)
+        and has_home(@seating, line.branch, @loose.target(line))
+    }
+}
+
+pub spec fn Lines.is_staged(self, reports_flips: Bool) -> Bool {
+  @has_only_grown()
+    and @has_written(@plan.size)
+    and @notes_flips(@flips.size, reports_flips)
+    and @has_sound_targets()
+    and @loose.is_staged()
+}
+
+proof fn plan_was_written(now: Lines, was: Lines) {
+  require was.has_sound_plan(), now.has_written(now.plan.size), now.plan == was.plan
+  require identical(now.seating, was.seating), identical(now.palette, was.palette)
+  require identical(now.start, was.start)
+  require every line: Line {
+    row = now.loose.target(line)
+    if spot_of(line.item, now.seating.seat_of(line.branch)) is some(spot)
+        and not is_loose(code_at(now.shelves, spot)) {
+      row is none
+        or (row == was.loose.planned(line) and not frees(now.start.shelves, now.plan, spot))
+    } else {
+      row == was.loose.planned(line)
+    }
+  }
+
+  claim now.has_sound_targets() and every line: Line { now.target(line) == was.planned(line) }
+
+  prove now.plan[..now.plan.size] == now.plan
+  prove every spot: Spot {
+    code_at(now.shelves, spot) == code_after(was.start.shelves, was.plan, spot)
   }
 }
