@@ -12,11 +12,13 @@ part proofs/lines
 
 import ./grid { Grid, nowhere }
 import ./rows {
-  Asker, Branch, Item, Line, Listing, Match, Region, RegionalItem, RequestId, Row, Stock,
+  Asker, Branch, Item, Line, Listing, Match, Region, RegionalItem, RequestId, Row, Stock, asks,
 }
 import ./scratch { recycle }
-import ./seating { Seat, SeatNumber, Seating }
-import ./shelf { Code, Palette, Shelf, has_seat, is_loose, loose_offered, no_line }
+import ./seating { Seat, SeatNumber, Seating, seats_per_page }
+import ./shelf {
+  Code, Palette, Shelf, first_seat, seats_combine, has_seat, is_loose, loose_offered, no_line,
+}
 import ./side { Side }
 
 // A loose line in its branch's region is still offered by its shelf, and so isn't listed here.
@@ -46,7 +48,7 @@ type Write {
 }
 
 pub type Lines {
-  seating: Seating,
+  pub readonly seating: Seating,
   palette: Palette,
   shelves: Grid<Shelf>,
   loose: Side<Loose>,
@@ -106,6 +108,41 @@ pub spec fn Lines.is_idle(self) -> Bool {
   @now().is_consistent() and @writes.is_empty() and @written == 0 and @flips.is_empty()
 }
 
+// Whether a probe finds a branch under a key, on a shelf or among the loose lines.
+pub spec fn Lines.shelf_shows(self, key: RegionalItem, branch: Branch) -> Bool {
+  @seating.seat_of(branch) is some(seat)
+    and seat.region == key.region
+    and @marks(key.item, seat.page, seat.number)
+}
+
+pub spec fn Lines.loose_shows(self, key: RegionalItem, branch: Branch) -> Bool {
+  @loose.listing(Line { branch, item: key.item }) == Listing { key, member: branch }
+}
+
+pub spec fn Lines.shows(self, key: RegionalItem, branch: Branch) -> Bool {
+  @shelf_shows(key, branch) or @loose_shows(key, branch)
+}
+
+pub spec fn Lines.marks(self, item: Item, page: u32, seat: SeatNumber) -> Bool {
+  is_marked(@shelves, Spot { item, page, seat })
+}
+
+pub spec fn Lines.shelf_at(self, item: Item, page: u32) -> Int { @shelves.position(item, page) }
+
+// Where a probe lists a match: by page from the last, then by seat, and then the loose lines.
+pub spec fn Holding.rank(self, found: Match) -> Int {
+  opaque
+  if @loose.place(Line { branch: found.branch, item: found.item }) is some(at) { return 64 + at }
+  if @seating.seat_of(found.branch) is some(seat) { seat.number - 64 * seat.page } else { 0 }
+}
+
+// Whether some matches are in order of rank, and all below a limit.
+pub spec fn Holding.ranks(self, matches: [Match], limit: Int) -> Bool {
+  (every found in matches { @rank(found) < limit }) and every at in 0..matches.size {
+    every earlier in 0..at { @rank(matches[earlier]) < @rank(matches[at]) }
+  }
+}
+
 // A line as the queued changes would leave it, and the index of the first that isn't allowed.
 pub spec fn Lines.planned(self, line: Line) -> Stock? {
   opaque
@@ -159,22 +196,79 @@ pub fn Lines.get(self, line: Line) -> Stock? {
 
 // Adds a request's matches to a list.
 pub fn Lines.probe(self, request: Listing<Asker>, edit found: List<Match>) {
+  proved require @is_readable()
+  claim every one: Match {
+    is_new = asks(request, one) is some(key) and @shows(key, one.branch)
+    found.count_of(one) == (old found).count_of(one) + Int(is_new)
+  }
+
+  claim if (old found).is_empty() { @now().ranks(found, 1 << 33) }
+
   Listing { key, member: asker } = request
-  @each_shelf(key, (page, shelf) => {
-    seats = @offered(shelf) & @seats_for(asker, page)
-    found.reserve(seats.count_ones())
-    @add_matches(edit found, asker.id, key.item, page, seats)
-  })
+  var next = @seating.last_page(key.region)
+  spec var limit = @seating.pages.size
+  while next is some(page) {
+    invariant 0 <= limit and @seating.is_latest(key.region, next, limit)
+    invariant every one: Match {
+      is_done = @seating.seat_of(one.branch) is some(seat) and seat.page >= limit
+      is_new = is_done and asks(request, one) is not none and @shelf_shows(key, one.branch)
+      found.count_of(one) == (old found).count_of(one) + Int(is_new)
+    }
+
+    invariant if (old found).is_empty() { @now().ranks(found, 64 - 64 * limit) }
+    decreases limit
+
+    @probe_page(request, page, edit found)
+    next = @seating.page_before(page)
+    spec limit = page
+  }
 
   if @has_loose_offers() { @probe_loose(request, edit found) }
 }
 
+inline fn Lines.probe_page(self, request: Listing<Asker>, page: u32, edit found: List<Match>) {
+  proved require @is_readable() and @seating.region_of(page) == request.key.region
+  claim every one: Match {
+    is_here = @seating.seat_of(one.branch)?.page == page
+    is_new = is_here and asks(request, one) is not none and @shelf_shows(request.key, one.branch)
+    found.count_of(one) == (old found).count_of(one) + Int(is_new)
+  }
+
+  claim if @now().ranks(old found, -64 * page) { @now().ranks(found, 64 - 64 * page) }
+
+  shelf = @find_shelf(request.key.item, page)
+  if shelf == nowhere { return }
+  offered = @offered(shelf)
+  accepted = @seats_for(request.member, page)
+  proof seats_combine(offered, accepted)
+  seats = offered & accepted
+  found.reserve(seats.count_ones())
+  @add_matches(edit found, request.member.id, request.key.item, page, seats)
+}
+
 // Adds just the matches that no shelf offers.
 pub fn Lines.probe_loose(self, request: Listing<Asker>, edit found: List<Match>) {
+  proved require @is_readable()
+  claim every one: Match {
+    is_new = asks(request, one) is some(key) and @loose_shows(key, one.branch)
+    found.count_of(one) == (old found).count_of(one) + Int(is_new)
+  }
+
+  claim if @now().ranks(old found, 64) { @now().ranks(found, 1 << 33) }
+
   Listing { key, member: asker } = request
   branches = @loose.probe(key)
   found.reserve(branches.size)
-  for branch in branches {
+  for done, branch in branches {
+    invariant every one: Match {
+      is_done = @loose.place(Line { branch: one.branch, item: key.item }) is some(at) and at < done
+      is_new = is_done and asks(request, one) is not none and @loose_shows(key, one.branch)
+      found.count_of(one) == (old found).count_of(one) + Int(is_new)
+    }
+
+    invariant done <= 1 << 32 and if @now().ranks(old found, 64) { @now().ranks(found, 64 + done) }
+
+    prove @loose.place(Line { branch, item: key.item }) == done and @loose_shows(key, branch)
     if asker.accepts(branch) {
       found.push(Match { request: asker.id, branch, item: key.item })
     }
@@ -183,6 +277,10 @@ pub fn Lines.probe_loose(self, request: Listing<Asker>, edit found: List<Match>)
 
 // Whether any line is offered other than by a shelf, or may be after this batch.
 pub inline fn Lines.has_loose_offers(self) -> Bool {
+  claim if not result and @loose.lists_all() {
+    @loose.moves.is_empty() and every line: Line { @loose.listing(line) is none }
+  }
+
   not @loose.lists_nothing() or not @loose.moves.is_empty()
 }
 
@@ -194,17 +292,47 @@ pub inline fn Lines.prefetch_key(self, key: RegionalItem) {
 }
 
 pub inline fn Lines.prefetch_shelves(self, key: RegionalItem) {
-  @each_shelf(key, (_, shelf) => @prefetch(shelf))
+  var next = @seating.last_page(key.region)
+  while next is some(page) {
+    decreases if next is some(at) { at + 1 } else { 0 }
+
+    @prefetch(@find_shelf(key.item, page))
+    next = @seating.page_before(page)
+  }
 }
 
 pub inline fn Lines.prefetch_loose(self, key: RegionalItem) {
   _ = @loose.run_in(@loose.cell_of(key))
 }
 
-pub inline fn Lines.offered(self, shelf: u32) -> u64 { @shelves.at(shelf).offered }
+// Returns the position of a shelf, or `nowhere`.
+pub inline fn Lines.find_shelf(self, item: Item, page: u32) -> u32 {
+  claim result == @shelf_at(item, page)
+
+  @shelves.find(item, page)
+}
+
+pub inline fn Lines.offered(self, shelf: u32) -> u64 {
+  claim every item: Item {
+    every page: u32 {
+      if shelf == @shelf_at(item, page) and shelf != nowhere {
+        every seat: SeatNumber { has_seat(result, seat) == @marks(item, page, seat) }
+      }
+    }
+  }
+
+  @shelves.at(shelf).offered
+}
+
+pub spec fn Lines.lets_in(self, asker: Asker, page: u32, seat: SeatNumber) -> Bool {
+  asker.asked_at is none or @seating.occupant(page, seat) != asker.asked_at
+}
 
 // Returns a mask of the seats on a page that a request accepts.
 pub inline fn Lines.seats_for(self, asker: Asker, page: u32) -> u64 {
+  // It leaves out the branch where the customer asked, and no other.
+  claim every seat: SeatNumber { has_seat(result, seat) == @lets_in(asker, page, seat) }
+
   own = @seating.seat(asker.asked_at else return u64.max_value()) else return u64.max_value()
   ~(u64(own.page == page) << own.number)
 }
@@ -217,21 +345,48 @@ pub inline fn Lines.add_matches(
   page: u32,
   seats: u64,
 ) {
+  proved require every seat: SeatNumber {
+    not has_seat(seats, seat) or @seating.occupant(page, seat) is not none
+  }
+
+  spec is_ranked = @now().ranks(old found, -64 * page) and every seat: SeatNumber {
+    not has_seat(seats, seat) or (@marks(item, page, seat) and @is_readable())
+  }
+
+  claim every one: Match {
+    is_new = one.request == request and one.item == item and @is_among(one.branch, page, seats)
+    found.count_of(one) == (old found).count_of(one) + Int(is_new)
+  }
+
+  claim if is_ranked { @now().ranks(found, 64 - 64 * page) }
+
   branches = @seating.pages[page].branches[..]
   var left = seats
+  spec var passed = 0
   while left != 0 {
-    found.push(Match { request, branch: branches[left.trailing_zeros()], item })
-    left &= left - 1
-  }
-}
+    invariant 0 <= passed <= seats_per_page
+    invariant every seat: SeatNumber {
+      has_seat(left, seat) == (has_seat(seats, seat) and seat >= passed)
+    }
 
-// Visits the page and the position of each shelf that a key has.
-pub inline fn Lines.each_shelf(self, key: RegionalItem, visit: fn(u32, u32)) {
-  var next = @seating.last_page(key.region)
-  while next is some(page) {
-    shelf = @shelves.find(key.item, page)
-    if shelf != nowhere { visit(page, shelf) }
-    next = @seating.pages[page].previous
+    invariant every one: Match {
+      is_done = @is_among(one.branch, page, seats) and not @is_among(one.branch, page, left)
+      found.count_of(one)
+        == (old found).count_of(one) + Int(one.request == request and one.item == item and is_done)
+    }
+
+    invariant if is_ranked { @now().ranks(found, passed - 64 * page) }
+
+    proof first_seat(left)
+    seat: SeatNumber = u8(left.trailing_zeros())
+    prove has_seat(left, seat) and @seating.occupant(page, seat) == branches[seat]
+    prove if is_ranked {
+      @now().rank(Match { request, branch: branches[seat], item }) == seat - 64 * page
+    }
+
+    spec passed = seat + 1
+    found.push(Match { request, branch: branches[seat], item })
+    left &= left - 1
   }
 }
 

@@ -1,5 +1,6 @@
 // Works out a batch's matches in two steps. The probes only note where their matches are, and start
 // loading them. The lists are then written in one go, when their sizes are known.
+import ./grid { nowhere }
 import ./lines { Lines }
 import ./rows { Asker, Branch, Item, Listing, Match, RegionalItem, Request, RequestId }
 import ./runs { Run }
@@ -37,12 +38,18 @@ inline fn Report.add_fans(
   leaving: Asker?,
   entering: Asker?,
 ) {
-  lines.each_shelf(key, (page, shelf) => {
-    lines.prefetch(shelf)
-    lost = if leaving is some(asker) { lines.seats_for(asker, page) } else { 0 }
-    gained = if entering is some(asker) { lines.seats_for(asker, page) } else { 0 }
-    @fans.push(Fan { request: id, item: key.item, page, shelf, lost, gained })
-  })
+  var next = lines.seating.last_page(key.region)
+  while next is some(page) {
+    shelf = lines.find_shelf(key.item, page)
+    if shelf != nowhere {
+      lines.prefetch(shelf)
+      lost = if leaving is some(asker) { lines.seats_for(asker, page) } else { 0 }
+      gained = if entering is some(asker) { lines.seats_for(asker, page) } else { 0 }
+      @fans.push(Fan { request: id, item: key.item, page, shelf, lost, gained })
+    }
+
+    next = lines.seating.page_before(page)
+  }
 }
 
 pub inline fn Report.add_line(

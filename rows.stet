@@ -45,6 +45,14 @@ pub fn Asker.accepts(self, branch: Branch) -> Bool {
 // How a row appears in the index.
 pub data Listing<M> { key: RegionalItem, member: M }
 
+// The key under which a request would make a match, if the match's branch were offered there.
+pub spec fn asks(request: Listing<Asker>?, found: Match) -> RegionalItem? {
+  Listing { key, member } = try request
+  is_asked =
+    member.id == found.request and key.item == found.item and member.asked_at != found.branch
+  if is_asked { key } else { none }
+}
+
 pub trait Row: Equal + Plain {
   type Id: Hashed
 

@@ -52,6 +52,26 @@ pub spec fn has_seat(mask: u64, seat: SeatNumber) -> Bool {
   has_bit(mask, seat)
 }
 
+pub proof fn seats_combine(one: u64, other: u64) {
+  claim every seat: SeatNumber {
+    has_seat(one & other, seat) == (has_seat(one, seat) and has_seat(other, seat))
+  }
+
+  claim every seat: SeatNumber {
+    has_seat(one ^ other, seat) == (has_seat(one, seat) != has_seat(other, seat))
+  }
+}
+
+pub proof fn first_seat(mask: u64) {
+  require mask != 0
+
+  spec first = mask.trailing_zeros()
+  claim every seat: SeatNumber { seat > first or has_seat(mask, seat) == (seat == first) }
+  claim every seat: SeatNumber {
+    has_seat(mask & (mask - 1), seat) == (has_seat(mask, seat) and seat != first)
+  }
+}
+
 pub inline fn Shelf.offers(self, seat: SeatNumber) -> Bool {
   claim result == has_seat(@offered, seat)
 

@@ -504,3 +504,68 @@ proof fn plan_was_written(now: Lines, was: Lines) {
     code_at(now.shelves, spot) == code_after(was.start.shelves, was.plan, spot)
   }
 }
+
+pub spec fn Lines.is_among(self, branch: Branch, page: u32, seats: u64) -> Bool {
+  @seating.seat_of(branch) is some(seat) and seat.page == page and has_seat(seats, seat.number)
+}
+
+// Whether a probe can rely on the bits and the loose rows, and will find no line in both.
+pub spec fn Lines.is_readable(self) -> Bool { @loose.lists_all() and @has_sound_marks() }
+
+pub spec fn Lines.has_sound_marks(self) -> Bool {
+  @shelves.blank == Shelf {} and every spot: Spot {
+    if is_marked(@shelves, spot) {
+      @shelves.position(spot.item, spot.page) != nowhere
+        and @seating.occupant(spot.page, spot.seat) is some(branch)
+        and @loose.listing(Line { branch, item: spot.item }) is none
+    }
+  }
+}
+
+// Whether probes find just the offers of some holding.
+pub spec fn Lines.shows_offers_of(self, holding: Holding) -> Bool {
+  @is_readable() and every key: RegionalItem {
+    every branch: Branch { @shows(key, branch) == holding.offers(key, branch) }
+  }
+}
+
+// The bits and the loose rows show each line that has stock to spare, and no other.
+proof fn offers_are_shown(lines: Lines, holding: Holding) {
+  require holding.is_sound(), lines.seating.keeps(holding.seating), lines.shelves.blank == Shelf {}
+  require lines.loose.lists_all(), lines.loose.stores_as(holding.loose)
+  require every spot: Spot {
+    is_marked(lines.shelves, spot) == is_marked(holding.shelves, spot)
+  }
+
+  claim lines.shows_offers_of(holding)
+
+  prove every line: Line { lines.loose.row(line) == holding.loose.row(line) }
+  prove every spot: Spot {
+    if is_marked(lines.shelves, spot) {
+      holding.seating.occupant(spot.page, spot.seat) is some(branch)
+        and lines.seating.occupant(spot.page, spot.seat) == branch
+        and holding.loose.listing(Line { branch, item: spot.item }) is none
+    }
+  }
+
+  prove lines.is_readable()
+  prove every key: RegionalItem {
+    every branch: Branch { lines.shows(key, branch) == holding.offers(key, branch) }
+  } by {
+    line = Line { branch, item: key.item }
+    seat = holding.seating.seat_of(branch)
+    code = code_of(holding.shelves, key.item, seat)
+    prove agree(seat, code, holding.loose.row(line), holding.palette)
+    prove has_home(holding.seating, branch, holding.loose.row(line))
+    prove holding.stock(line) == stock_in(seat, code, holding.loose.row(line), holding.palette)
+    prove lines.shelf_shows(key, branch)
+      == (seat?.region == key.region and holding.palette.offers(code))
+  }
+}
+
+pub proof fn rest_shows_offers(lines: Lines) {
+  require lines.is_at_rest()
+  claim lines.shows_offers_of(lines.now())
+
+  offers_are_shown(lines, lines.now())
+}
