@@ -1,5 +1,3 @@
-import ./rows { Region }
-
 fn coats_at(branch: Int, style: Int = 0) -> Line {
   Line { branch: Branch(branch), item: Item { style: u32(style), size: 12 } }
 }
@@ -8,7 +6,8 @@ fn holding(on_hand: i32, region: Region = 1) -> Stock { Stock { region, on_hand,
 
 // Sets each line in turn, and returns the region and the direction of each flip.
 fn Lines.set(edit self, changes: [(Line, Stock?)]) -> List<(Region, Bool)> {
-  var exists = Map<Line, Bool>(), flips = List<(Region, Bool)>()
+  var exists = Map<Line, Bool>(), notices = Notices.new()
+  @begin()
   for index, (line, stock) in changes {
     existed = exists.put(line, stock is not none) else (@get(line) is not none)
     @queue(index, line, stock, not existed)
@@ -16,9 +15,9 @@ fn Lines.set(edit self, changes: [(Line, Stock?)]) -> List<(Region, Bool)> {
 
   @locate()
   expect @stage(true) is none
-  @commit((listing, is_offered) => flips.push((listing.key.region, is_offered)))
+  @commit(edit notices, proof_only(true), _ => {})
   @finish()
-  flips
+  notices.list.map(notice => (notice.line.key.region, notice.is_gain))
 }
 
 test "a line that goes loose and comes back flips only if its offer changes" {
@@ -46,6 +45,7 @@ test "a turnover of styles leaves no shelves behind" {
 
 test "a refused batch gives back its shelves and seats" {
   var lines = Lines.new(0)
+  lines.begin()
   lines.queue(0, coats_at(1), holding(2), true)
   lines.queue(1, coats_at(2, 1), holding(2), false)
   lines.locate()

@@ -77,10 +77,13 @@ fn Join.join_moves(edit self) -> Delta {
 
   @requests.prefetch_runs()
   @report.read_old_offers(@lines)
-  @lines.commit((line, is_offered) => @report.add_line(@requests, line, is_offered))
-  @report.find_askers(@requests)
+  @lines.commit(edit @notices, proof_only(@requests.size() > 0), key => @requests.prefetch_key(key))
   @requests.leave()
-  @report.write_lines(@lines, @requests, edit delta.gained, edit delta.lost)
+  (line_gains, line_losses) = @notices.find_askers(@requests)
+  (request_gains, request_losses) = @report.read_new_offers(@lines)
+  delta.gained.reserve_exact(line_gains + request_gains)
+  delta.lost.reserve_exact(line_losses + request_losses)
+  @notices.write(@requests, edit delta.gained, edit delta.lost)
   @requests.enter()
   @report.write_requests(@lines, edit delta.gained, edit delta.lost)
   if has_loose_offers {

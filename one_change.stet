@@ -26,7 +26,7 @@ inline fn Join.write_line(edit self, line: Line, stock: Stock, is_addition: Bool
   askers = @requests.members_in(cell)
   var found = List<Match>()
   found.reserve_exact(askers.size)
-  add_askers(edit found, askers, Listing { key, member: line.branch })
+  add_askers(edit found, askers, Listing { key, member: line.branch }, proof_only(@requests))
   if stock.is_offered() { Delta { gained: found } } else { Delta { lost: found } }
 }
 

@@ -2,18 +2,14 @@
 // loading them. The lists are then written in one go, when their sizes are known.
 import ./grid { nowhere }
 import ./lines { Lines }
-import ./rows { Asker, Branch, Item, Listing, Match, RegionalItem, Request, RequestId }
-import ./runs { Run }
+import ./rows { Asker, Item, Match, RegionalItem, Request, RequestId }
 import ./scratch { recycle }
-import ./side { Move, Side }
+import ./side { Move }
 
 // The seats of one shelf at which a request loses and gains a match.
 type Fan { request: RequestId, item: Item, page: u32, shelf: u32, lost: u64, gained: u64 }
 
-// An offer that started or ended, and the requests to tell.
-type Notice { line: Listing<Branch>, is_gain: Bool, cell: u32 = 0, askers: Run = Run {} }
-
-pub type Report { fans: List<Fan> = [], notices: List<Notice> = [] }
+pub type Report { fans: List<Fan> = [] }
 
 pub fn Report.new() -> Report { Report {} }
 
@@ -52,41 +48,15 @@ inline fn Report.add_fans(
   }
 }
 
-pub inline fn Report.add_line(
-  edit self,
-  requests: Side<Request>,
-  line: Listing<Branch>,
-  is_gain: Bool,
-) {
-  requests.prefetch_key(line.key)
-  @notices.push(Notice { line, is_gain })
-}
-
-pub fn Report.find_askers(edit self, requests: Side<Request>) {
-  for edit notice in @notices { notice.cell = requests.cell_of(notice.line.key) }
-}
-
 // A request can only lose what was offered before the batch.
 pub fn Report.read_old_offers(edit self, lines: Lines) {
   for edit fan in @fans { fan.lost &= lines.offered(fan.shelf) }
 }
 
-// Makes room for all of the matches, and adds those of the lines. By now the lines have moved, and
-// the requests that move are out of their index.
-pub fn Report.write_lines(
-  edit self,
-  lines: Lines,
-  requests: Side<Request>,
-  edit gained: List<Match>,
-  edit lost: List<Match>,
-) {
-  var gains = 0, losses = 0
-  for edit notice in @notices {
-    notice.askers = requests.run_in(notice.cell)
-    gains += notice.askers.size * Int(notice.is_gain)
-    losses += notice.askers.size * Int(not notice.is_gain)
-  }
-
+// It can only gain what's offered now, and a match that it would both lose and gain stands. Returns
+// how many are gained and lost.
+pub fn Report.read_new_offers(edit self, lines: Lines) -> (Size, Size) {
+  var gains: Size = 0, losses: Size = 0
   for edit fan in @fans {
     fan.gained &= lines.offered(fan.shelf)
     standing = fan.gained & fan.lost
@@ -96,14 +66,7 @@ pub fn Report.write_lines(
     losses += fan.lost.count_ones()
   }
 
-  gained.reserve_exact(gains)
-  lost.reserve_exact(losses)
-  for notice in @notices {
-    edit found = if notice.is_gain { gained } else { lost }
-    add_askers(edit found, requests.members(notice.askers), notice.line)
-  }
-
-  recycle(edit @notices)
+  (gains, losses)
 }
 
 // Most matches are the requests'. They come last, since writing them can empty the cache.
@@ -119,13 +82,4 @@ pub fn Report.write_requests(
   }
 
   recycle(edit @fans)
-}
-
-// Adds a line's matches, given the requests for its key.
-pub inline fn add_askers(edit found: List<Match>, askers: [Asker], line: Listing<Branch>) {
-  for asker in askers {
-    if asker.accepts(line.member) {
-      found.push(Match { request: asker.id, branch: line.member, item: line.key.item })
-    }
-  }
 }

@@ -124,9 +124,11 @@ pub spec fn Side.first_unmet(self) -> Int? {
 // Where a row is in `moves`, and the row as those would leave it.
 pub spec fn Side.move_of(self, id: R.Id) -> Int? { @moved.get(id) }
 
+pub spec fn Side.move(self, id: R.Id) -> Move<R>? { @moves.get(@move_of(id) else -1) }
+
 pub spec fn Side.target(self, id: R.Id) -> R? {
   opaque
-  if @moves.get(@move_of(id) else -1) is some(move) { move.after } else { @row(id) }
+  if @move(id) is some(move) { move.after } else { @row(id) }
 }
 
 // The states that a batch goes through.

@@ -9,7 +9,8 @@ pub module
 part one_change, many_changes
 
 import ./lines { Lines }
-import ./report { Report, add_askers }
+import ./notices { Notices, add_askers }
+import ./report { Report }
 import ./rows { Asker, Listing, RegionalItem }
 import ./side { Move, Side }
 
@@ -51,12 +52,17 @@ Refused is Shown {
   }
 }
 
-pub type Join { requests: Side<Request>, lines: Lines, report: Report }
+pub type Join { requests: Side<Request>, lines: Lines, report: Report, notices: Notices }
 
 // The seed varies the hashing, and never affects a result. If outsiders can choose ids or items,
 // pass a random one, so that they can't pick some that collide and slow the join down.
 pub fn Join.new(seed: u64 = 0) -> Join {
-  Join { requests: Side.new(seed), lines: Lines.new(seed), report: Report.new() }
+  Join {
+    requests: Side.new(seed),
+    lines: Lines.new(seed),
+    report: Report.new(),
+    notices: Notices.new(),
+  }
 }
 
 // Applies the changes in order, as one step, and returns the matches that appeared or vanished.

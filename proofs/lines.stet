@@ -569,3 +569,57 @@ pub proof fn rest_shows_offers(lines: Lines) {
 
   offers_are_shown(lines, lines.now())
 }
+
+// True if something starts, false if it ends, and otherwise none.
+pub spec fn news(was: Bool, now: Bool) -> Bool? {
+  if was == now { none } else { now }
+}
+
+// Whether the seats and the shelves are where another has them.
+pub spec fn Lines.has_places_of(self, was: Lines) -> Bool {
+  (every branch: Branch { @seating.seat_of(branch) == was.seating.seat_of(branch) })
+    and (every page: u32 {
+      every seat: SeatNumber {
+        @seating.occupant(page, seat) == was.seating.occupant(page, seat)
+      }
+    })
+    and every item: Item {
+      every page: u32 { @shelf_at(item, page) == was.shelf_at(item, page) }
+    }
+}
+
+// Whether a line would be offered by a shelf, and is neither a loose offer nor about to be one.
+spec fn Lines.is_for_a_shelf(self, line: Listing<Branch>) -> Bool {
+  id = Line { branch: line.member, item: line.key.item }
+  @loose.listing(id) != line and side.listing_of(@loose.target(id), id) != line
+}
+
+// Until it's committed, a batch that reports its flips shows what was offered before.
+pub proof fn staging_shows(lines: Lines, reports_flips: Bool) {
+  require lines.is_staged(reports_flips)
+  claim if reports_flips { lines.shows_offers_of(lines.start) }
+  claim lines.keeps_loose_apart()
+
+  if reports_flips { offers_are_shown(lines, lines.start) }
+  prove every line: Line { lines.loose.row(line) == lines.start.loose.row(line) }
+}
+
+// No line in its branch's own region is a loose offer, before the batch or after it.
+pub spec fn Lines.keeps_loose_apart(self) -> Bool {
+  every line: Listing<Branch> {
+    @seating.seat_of(line.member)?.region != line.key.region or @is_for_a_shelf(line)
+  }
+}
+
+proof fn batch_was_committed(now: Lines, was: Lines) {
+  require was.has_sound_targets(), now.seating.keeps(was.seating), was.seating.keeps(now.seating)
+  require now.palette.used == was.palette.used, now.palette.agrees_with(was.palette, 16)
+  require every line: Line { now.loose.row(line) == was.loose.target(line) }
+  require every spot: Spot { now.is_current(spot) }
+  require every spot: Spot { code_at(now.shelves, spot) == code_at(was.shelves, spot) }
+  claim now.now().has_sound_lines() and now.now().has_sound_spots()
+  claim every line: Line { now.now().stock(line) == was.target(line) }
+
+  occupants_stay(now.seating, was.seating)
+  prove every branch: Branch { now.seating.seat_of(branch) == was.seating.seat_of(branch) }
+}

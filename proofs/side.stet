@@ -162,6 +162,13 @@ proof fn first_unmet_stays<R: Row>(rows: Table<R.Id, Stored<R>>, queued: [Queued
   if count < queued.size { first_unmet_stays(rows, queued[..queued.size - 1], count) }
 }
 
+// No row has two moves.
+pub spec fn Side.has_distinct_moves(self) -> Bool {
+  (every at, move in @moves { @move_of(move.id) == at }) and every id: R.Id {
+    if @move_of(id) is some(at) { 0 <= at < @moves.size and @moves[at].id == id }
+  }
+}
+
 // Each move starts from its row, and no row has two.
 pub spec fn Side.has_moves_from_rows(self) -> Bool { @has_moves_outside(0, 0) }
 
