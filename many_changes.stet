@@ -3,17 +3,26 @@
 
 part of stockmatch
 
-fn Join.apply_many(edit self, batch: [Change]) -> Delta fails Refused {
+fn Sides.apply_many(edit self, batch: [Change]) -> Delta fails Refused {
+  proved require @is_idle()
+  claim @is_idle()
+  claim if succeeds { @has_applied(old self, batch, result) }
+  claim if fails refused { (old self).is_refusal(batch, refused) and @is_like(old self) }
+
   if @stage(batch) is some(index) {
     @lines.undo()
     @requests.finish()
     @lines.finish()
+    proof lines.likeness(@lines.now(), @lines.start)
     fail refusal(index, batch[index])
   }
 
+  spec staged = self
   delta = @join_moves()
   @requests.finish()
   @lines.finish()
+  prove every found: Match { staged.had_match(found) == (old self).has_match(found) }
+  prove every found: Match { staged.will_match(found) == @has_match(found) }
   delta
 }
 
@@ -23,9 +32,33 @@ fn refusal(index: Int, change: Change) -> Refused {
 }
 
 // Hands each change to its side, and returns the index of the first that isn't allowed.
-fn Join.stage(edit self, batch: [Change]) -> Int? {
+fn Sides.stage(edit self, batch: [Change]) -> Int? {
+  proved require @is_idle()
+  claim result == (old self).first_refused(batch)
+  claim @requests.is_staged() and @requests.stores_as(old @requests)
+  claim @lines.can_undo() and identical(@lines.start, (old @lines).now())
+  claim if result is none {
+    @is_staged()
+      and (every id: RequestId { @requests.target(id) == (old self).request_after(batch, id) })
+      and every line: Line { @lines.target(line) == (old self).stock_after(batch, line) }
+  }
+
   @lines.begin()
   for index, change in batch {
+    invariant @requests.is_queuing() and @lines.is_queuing()
+    invariant every id: RequestId {
+      @requests.planned(id) == (old self).request_after(batch[..index], id)
+    }
+
+    invariant every line: Line {
+      @lines.planned(line) == (old self).stock_after(batch[..index], line)
+    }
+
+    invariant earlier(@requests.first_unmet(), @lines.first_refused())
+      == (old self).first_refused(batch[..index])
+    invariant (@requests.first_unmet() else -1) < index and (@lines.first_refused() else -1) < index
+
+    proof one_more_change(old self, batch, index)
     match change {
       :add_request(id, request) => @requests.queue(index, id, request, :absent)
       :correct_request(id, request) => @requests.queue(index, id, request, :present)
@@ -36,6 +69,7 @@ fn Join.stage(edit self, batch: [Change]) -> Int? {
     }
   }
 
+  prove batch[..batch.size] == batch
   @lines.locate()
   bad_request = @requests.stage()
   for move in @requests.moves {
@@ -48,7 +82,7 @@ fn Join.stage(edit self, batch: [Change]) -> Int? {
   if first_bad < batch.size { first_bad } else { none }
 }
 
-inline fn Join.prefetch_key(self, key: RegionalItem) {
+inline fn Sides.prefetch_key(self, key: RegionalItem) {
   @requests.prefetch_key(key)
   @lines.prefetch_key(key)
 }
@@ -56,12 +90,26 @@ inline fn Join.prefetch_key(self, key: RegionalItem) {
 // Carries out the moves, each of which probes the other side. A request that moves loses its
 // matches with the old stock and gains those with the new. Lines move while those requests are out
 // of the index, so that no pair is counted from both sides.
-fn Join.join_moves(edit self) -> Delta {
-  @requests.settle()
-  has_loose_offers = @lines.has_loose_offers()
-  for move in @requests.moves {
-    if not (has_loose_offers and keeps_item(move)) { @report.add_request(@lines, move) }
+fn Sides.join_moves(edit self) -> Delta {
+  proved require @is_staged()
+  claim @requests.is_at_rest()
+    and @lines.is_at_rest()
+    and @report.is_empty()
+    and @notices.is_empty()
+  claim every id: RequestId { @request(id) == (old @requests).target(id) }
+  claim every line: Line { @stock(line) == (old @lines).target(line) }
+  claim every found: Match {
+    (had, has) = ((old self).had_match(found), (old self).will_match(found))
+    result.gained.count_of(found) == Int(has and not had)
+      and result.lost.count_of(found) == Int(had and not has)
   }
+
+  reports_flips: ProofOnly<Bool> = proof_only(@requests.size() > 0)
+  proof lines.staging_shows(@lines, reports_flips)
+  @requests.settle()
+  spec staged = self
+  has_loose_offers = @lines.has_loose_offers()
+  @note_shelves(has_loose_offers)
 
   var delta = Delta {}, before = List<Match>(), after = List<Match>()
   if has_loose_offers {
@@ -70,44 +118,141 @@ fn Join.join_moves(edit self) -> Delta {
       if move.to() is some(listing) { @lines.prefetch_loose(listing.key) }
     }
 
-    for move in @requests.moves {
-      @probe_loose(move, move.from(), edit delta.lost, edit before)
-    }
+    @probe_loose(:from, edit delta.lost, edit before)
   }
 
   @requests.prefetch_runs()
   @report.read_old_offers(@lines)
-  @lines.commit(edit @notices, proof_only(@requests.size() > 0), key => @requests.prefetch_key(key))
+  @lines.commit(edit @notices, reports_flips, key => @requests.prefetch_key(key))
+  proof lines.rest_shows_offers(@lines)
   @requests.leave()
-  (line_gains, line_losses) = @notices.find_askers(@requests)
-  (request_gains, request_losses) = @report.read_new_offers(@lines)
-  delta.gained.reserve_exact(line_gains + request_gains)
-  delta.lost.reserve_exact(line_losses + request_losses)
-  @notices.write(@requests, edit delta.gained, edit delta.lost)
-  @requests.enter()
-  @report.write_requests(@lines, edit delta.gained, edit delta.lost)
+  spec left = self
+  @write_noted(edit delta, proof_only(staged.lines), proof_only(has_loose_offers))
   if has_loose_offers {
-    for move in @requests.moves { @probe_loose(move, move.to(), edit delta.gained, edit after) }
+    @probe_loose(:to, edit delta.gained, edit after)
     if not (before.is_empty() and after.is_empty()) { delta.add_difference(before, after) }
+  }
+
+  prove every found: Match {
+    (had, has) = (staged.had_match(found), staged.will_match(found))
+    delta.gained.count_of(found) == Int(has and not had)
+      and delta.lost.count_of(found) == Int(had and not has)
+  } by {
+    ways_add_up(staged, self, left.requests, left.notices, has_loose_offers, found)
   }
 
   delta
 }
 
+// Notes the shelves that each moving request leaves and enters.
+inline fn Sides.note_shelves(edit self, has_loose_offers: Bool) {
+  proved require @requests.has_distinct_moves() and @report.is_empty()
+  claim @report.points_into(@lines) and every slot: Slot {
+    @report.loses(slot) == reaches(@lines, @noted(slot.request, :from, has_loose_offers), slot)
+      and @report.gains(slot) == reaches(@lines, @noted(slot.request, :to, has_loose_offers), slot)
+  }
+
+  for done, move in @requests.moves {
+    invariant @report.points_into(@lines) and every slot: Slot {
+      if @requests.move_of(slot.request) is some(at) and at < done {
+        @report.loses(slot) == reaches(@lines, @noted(slot.request, :from, has_loose_offers), slot)
+          and @report.gains(slot)
+            == reaches(@lines, @noted(slot.request, :to, has_loose_offers), slot)
+      } else {
+        not @report.has_fan(slot)
+      }
+    }
+
+    if not (has_loose_offers and keeps_item(move)) { @report.add_request(@lines, move) }
+  }
+}
+
+// Writes the matches of the notices and the report, and puts the moving requests back in the index.
+inline fn Sides.write_noted(
+  edit self,
+  edit delta: Delta,
+  staged: ProofOnly<Lines>,
+  has_loose_offers: ProofOnly<Bool>,
+) {
+  proved require @requests.has_left() and @lines.is_readable() and @lines.has_places_of(staged)
+  proved require @report.points_into(@lines) and every slot: Slot {
+    @report.loses(slot)
+        == (reaches(staged, @noted(slot.request, :from, has_loose_offers), slot)
+          and staged.marks(slot.item, slot.page, slot.seat))
+      and @report.gains(slot) == reaches(staged, @noted(slot.request, :to, has_loose_offers), slot)
+  }
+
+  proved require staged.is_readable()
+    or every id: RequestId { @noted(id, :from, has_loose_offers) is none }
+  claim @requests.is_at_rest() and @report.is_empty() and @notices.is_empty()
+  claim every id: RequestId { @request(id) == (old @requests).target(id) }
+  claim every found: Match {
+    had = shelf_finds(staged, (old self).noted(found.request, :from, has_loose_offers), found)
+    has = shelf_finds(@lines, (old self).noted(found.request, :to, has_loose_offers), found)
+    delta.gained.count_of(found)
+        == (old delta).gained.count_of(found)
+          + Int(has and not had)
+          + Int((old @notices).brings(old @requests, found, true))
+      and delta.lost.count_of(found)
+        == (old delta).lost.count_of(found)
+          + Int(had and not has)
+          + Int((old @notices).brings(old @requests, found, false))
+  }
+
+  (line_gains, line_losses) = @notices.find_askers(@requests)
+  (request_gains, request_losses) = @report.read_new_offers(@lines)
+  prove every found: Match {
+    had = shelf_finds(staged, @noted(found.request, :from, has_loose_offers), found)
+    has = shelf_finds(@lines, @noted(found.request, :to, has_loose_offers), found)
+    (slot_of(@lines, found) is some(slot) and @report.gains(slot)) == (has and not had)
+      and (slot_of(@lines, found) is some(at) and @report.loses(at)) == (had and not has)
+  } by {
+    if staged.is_readable() {
+      slot_is_match(staged, staged, @noted(found.request, :from, has_loose_offers), found)
+    }
+
+    slot_is_match(staged, @lines, @noted(found.request, :to, has_loose_offers), found)
+  }
+
+  delta.gained.reserve_exact(line_gains + request_gains)
+  delta.lost.reserve_exact(line_losses + request_losses)
+  @notices.write(@requests, edit delta.gained, edit delta.lost)
+  @requests.enter()
+  @report.write_requests(@lines, edit delta.gained, edit delta.lost)
+}
+
+// The two ends of a move.
+type End = from | to
+
+inline fn End.of(self, move: Move<Request>) -> Listing<Asker>? {
+  if self is :from { move.from() } else { move.to() }
+}
+
 // Finds the matches that the report can't. A match may pass between a shelf and a loose line and
 // still stand, so if that's possible, all of the request's matches are found, to be compared.
-fn Join.probe_loose(
-  self,
-  move: Move<Request>,
-  listing: Listing<Asker>?,
-  edit changed: List<Match>,
-  edit compared: List<Match>,
-) {
-  request = listing else return
-  if keeps_item(move) {
-    @lines.probe(request, edit compared)
-  } else {
-    @lines.probe_loose(request, edit changed)
+inline fn Sides.probe_loose(self, end: End, edit changed: List<Match>, edit compared: List<Match>) {
+  proved require @requests.has_distinct_moves()
+  proved require @lines.is_readable() or every move in @requests.moves { end.of(move) is none }
+  claim every found: Match {
+    changed.count_of(found) == (old changed).count_of(found) + Int(@finds_loose(end, found))
+      and compared.count_of(found) == (old compared).count_of(found) + Int(@compares(end, found))
+  }
+
+  for done, move in @requests.moves {
+    invariant every found: Match {
+      is_done = @requests.move_of(found.request) is some(at) and at < done
+      changed.count_of(found)
+          == (old changed).count_of(found) + Int(is_done and @finds_loose(end, found))
+        and compared.count_of(found)
+          == (old compared).count_of(found) + Int(is_done and @compares(end, found))
+    }
+
+    request = end.of(move) else continue
+    if keeps_item(move) {
+      @lines.probe(request, edit compared)
+    } else {
+      @lines.probe_loose(request, edit changed)
+    }
   }
 }
 
@@ -118,10 +263,31 @@ fn keeps_item(move: Move<Request>) -> Bool {
 }
 
 fn Delta.add_difference(edit self, before: [Match], after: [Match]) {
+  proved require every found: Match { after.count_of(found) <= 1 }
+  claim every found: Match {
+    (had, has) = (before.count_of(found) > 0, after.count_of(found) > 0)
+    @gained.count_of(found) == (old @gained).count_of(found) + Int(has and not had)
+      and @lost.count_of(found) == (old @lost).count_of(found) + Int(had and not has)
+  }
+
   var vanished = Set.of(before)
-  for found in after {
+  for done, found in after {
+    invariant every one: Match {
+      (had, has) = (before.count_of(one) > 0, after[..done].count_of(one) > 0)
+      vanished.has(one) == (had and not has)
+        and @gained.count_of(one) == (old @gained).count_of(one) + Int(has and not had)
+    }
+
+    prove after[..done].count_of(found) == 0
     if not vanished.swap_remove(found) { @gained.push(found) }
   }
 
-  for found in vanished { @lost.push(found) }
+  for found in vanished {
+    invariant every one: Match {
+      @lost.count_of(one)
+        == (old @lost).count_of(one) + Int(vanished.has(one) and not _rest.has(one))
+    }
+
+    @lost.push(found)
+  }
 }

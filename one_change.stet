@@ -4,7 +4,17 @@
 part of stockmatch
 
 // Returns none, and does nothing, for a change that's unusual or isn't allowed.
-inline fn Join.apply_one(edit self, change: Change) -> Delta? {
+inline fn Sides.apply_one(edit self, change: Change) -> Delta? {
+  proved require @is_idle()
+  claim if result is some(delta) {
+    @has_applied(old self, [change], delta)
+  } else {
+    identical(self, old self)
+  }
+
+  proof one_more_change(self, [change], 0)
+  prove [change][..0] == [] and [change][..1] == [change]
+
   // Most changes are these, and a test is quicker than a jump.
   if change is :correct_stock(line, stock) { return @write_line(line, stock, false) }
   match change {
@@ -16,7 +26,19 @@ inline fn Join.apply_one(edit self, change: Change) -> Delta? {
   }
 }
 
-inline fn Join.write_line(edit self, line: Line, stock: Stock, is_addition: Bool) -> Delta? {
+inline fn Sides.write_line(edit self, line: Line, stock: Stock, is_addition: Bool) -> Delta? {
+  proved require @is_idle()
+  claim if result is some(delta) {
+    @is_idle()
+      and delta.is_difference(old self, self)
+      and ((old self).stock(line) is none) == is_addition
+      and every other: Line {
+        @stock(other) == if other == line { some(stock) } else { (old self).stock(other) }
+      }
+  } else {
+    identical(self, old self)
+  }
+
   key = RegionalItem { region: stock.region, item: line.item }
 
   // The requests are looked up before it's known that they're needed, so the two waits overlap.
@@ -30,7 +52,19 @@ inline fn Join.write_line(edit self, line: Line, stock: Stock, is_addition: Bool
   if stock.is_offered() { Delta { gained: found } } else { Delta { lost: found } }
 }
 
-fn Join.write_request(edit self, id: RequestId, after: Request?, is_addition: Bool) -> Delta? {
+fn Sides.write_request(edit self, id: RequestId, after: Request?, is_addition: Bool) -> Delta? {
+  proved require @is_idle()
+  claim if result is some(delta) {
+    @is_idle()
+      and delta.is_difference(old self, self)
+      and ((old self).request(id) is none) == is_addition
+      and every other: RequestId {
+        @request(other) == if other == id { after } else { (old self).request(other) }
+      }
+  } else {
+    identical(self, old self)
+  }
+
   if not is_addition { @requests.prefetch_row(id) }
   to_cell = after.map(request => @start_probes(request))
   move = Move { id, before: @requests.get(id), after }
@@ -38,6 +72,7 @@ fn Join.write_request(edit self, id: RequestId, after: Request?, is_addition: Bo
   if move.before is some(request) { _ = @requests.run_in(@start_probes(request)) }
   if to_cell is some(cell) { _ = @requests.run_in(cell) }
 
+  proof lines.rest_shows_offers(@lines)
   var delta = Delta {}
   if move.from() is some(listing) { @lines.probe(listing, edit delta.lost) }
   if move.to() is some(listing) { @lines.probe(listing, edit delta.gained) }
@@ -46,7 +81,7 @@ fn Join.write_request(edit self, id: RequestId, after: Request?, is_addition: Bo
 }
 
 // Starts loading a request's key on both sides, and returns its cell among the requests.
-inline fn Join.start_probes(self, request: Request) -> u32 {
+inline fn Sides.start_probes(self, request: Request) -> u32 {
   key = RegionalItem { region: request.region, item: request.item }
   @lines.prefetch_shelves(key)
   @requests.cell_of(key)

@@ -6,13 +6,13 @@
 
 pub module
 
-part one_change, many_changes
+part rules, one_change, many_changes, proofs/stockmatch
 
-import ./lines { Lines }
-import ./notices { Notices, add_askers }
-import ./report { Report }
-import ./rows { Asker, Listing, RegionalItem }
-import ./side { Move, Side }
+import ./lines { Holding, Lines, earlier, is_offer }
+import ./notices { Notices, add_askers, wanted_offer }
+import ./report { Report, Slot, reaches, slot_of }
+import ./rows { Asker, Listing, RegionalItem, asks }
+import ./side { Move, Side, listing_of }
 
 pub type RequestId = rows.RequestId
 pub type Branch = rows.Branch
@@ -52,37 +52,104 @@ Refused is Shown {
   }
 }
 
-pub type Join { requests: Side<Request>, lines: Lines, report: Report, notices: Notices }
+pub type Join { sides: Sides }
+  claim @sides.is_idle()
+
+// A batch takes these through states that a Join is never seen in.
+type Sides { requests: Side<Request>, lines: Lines, report: Report, notices: Notices }
 
 // The seed varies the hashing, and never affects a result. If outsiders can choose ids or items,
 // pass a random one, so that they can't pick some that collide and slow the join down.
 pub fn Join.new(seed: u64 = 0) -> Join {
-  Join {
+  claim every id: RequestId { result.sides.request(id) is none }
+  claim every line: Line { result.sides.stock(line) is none }
+
+  sides = Sides {
     requests: Side.new(seed),
     lines: Lines.new(seed),
     report: Report.new(),
     notices: Notices.new(),
   }
+
+  Join { sides }
 }
 
 // Applies the changes in order, as one step, and returns the matches that appeared or vanished.
 pub fn Join.apply(edit self, batch: [Change]) -> Delta fails Refused {
-  if batch is [change] and @apply_one(change) is some(delta) { return delta }
-  @apply_many(batch)
+  // A batch is refused for its first change that isn't allowed, and for nothing else.
+  claim fails == ((old @sides).first_refused(batch) is not none)
+  claim if fails refused { (old @sides).is_refusal(batch, refused) }
+
+  // Otherwise the rows are those that its changes lead to.
+  claim if succeeds { @sides.has_rows_after(old @sides, batch) }
+
+  // It reports just how a fresh join would differ from the last one, and no match twice.
+  claim if succeeds { result.is_difference(old @sides, @sides) }
+
+  // Nobody is sent to a branch that can't spare what they asked for, to another region, or back to
+  // the branch where they asked.
+  claim if succeeds {
+    every found in result.gained {
+      @sides.request(found.request) is some(request)
+        and @sides.stock(Line { branch: found.branch, item: request.item }) is some(stock)
+        and stock.on_hand - 1 >= stock.for_display
+        and stock.region == request.region
+        and request.asked_at != found.branch
+    }
+  }
+
+  // After a refusal, every call that reads the join returns what it did before.
+  claim if fails {
+    (every id: RequestId { @sides.request(id) == (old @sides).request(id) })
+      and (every line: Line { @sides.stock(line) == (old @sides).stock(line) })
+      and @request_count() == old @request_count()
+      and @line_count() == old @line_count()
+  }
+
+  claim if fails {
+    every id: RequestId {
+      if @matches_of(id) returns now and (old self).matches_of(id) returns before { now == before }
+    }
+  } by {
+    same_matches(self, old self)
+  }
+
+  if batch is [change] and @sides.apply_one(change) is some(delta) { return delta }
+  @sides.apply_many(batch)
 }
 
-pub fn Join.request(self, id: RequestId) -> Request? { @requests.get(id) }
+pub fn Join.request(self, id: RequestId) -> Request? {
+  claim result == @sides.request(id)
 
-pub fn Join.stock(self, line: Line) -> Stock? { @lines.get(line) }
+  @sides.requests.get(id)
+}
 
-pub fn Join.request_count(self) -> Size { @requests.size() }
+pub fn Join.stock(self, line: Line) -> Stock? {
+  claim result == @sides.stock(line)
 
-pub fn Join.line_count(self) -> Size { @lines.size() }
+  @sides.lines.get(line)
+}
+
+pub fn Join.request_count(self) -> Size { @sides.requests.size() }
+
+pub fn Join.line_count(self) -> Size { @sides.lines.size() }
 
 // Returns a request's current matches, or none if there's no such request.
 pub fn Join.matches_of(self, id: RequestId) -> List<Match>? {
+  claim (result is none) == (@sides.request(id) is none)
+
+  // They're those that a fresh join would find, each once.
+  claim if result is some(matches) {
+    every found: Match {
+      matches.count_of(found) == Int(found.request == id and @sides.has_match(found))
+    }
+  }
+
+  claim if result is some(matches) { @sides.is_in_order(matches) }
+
   request = try @request(id)
   var matches = List<Match>()
-  if request.listing(id) is some(listing) { @lines.probe(listing, edit matches) }
+  proof lines.rest_shows_offers(@sides.lines)
+  if request.listing(id) is some(listing) { @sides.lines.probe(listing, edit matches) }
   matches
 }

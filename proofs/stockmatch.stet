@@ -1,0 +1,220 @@
+// How what the two sides promise adds up to the join's rules.
+
+part of stockmatch
+
+spec fn Sides.is_idle(self) -> Bool {
+  @requests.is_idle() and @lines.is_idle() and @report.is_empty() and @notices.is_empty()
+}
+
+spec fn Sides.has_applied(self, before: Sides, batch: [Change], delta: Delta) -> Bool {
+  @is_idle()
+    and before.first_refused(batch) is none
+    and @has_rows_after(before, batch)
+    and delta.is_difference(before, self)
+}
+
+// Whether two hold the same things in the same order, wherever in memory they keep them.
+spec fn Sides.is_like(self, other: Sides) -> Bool {
+  @requests.stores_as(other.requests)
+    and @lines.now().is_like(other.lines.now())
+    and every line: Line { @stock(line) == other.stock(line) }
+}
+
+// Whether a batch has been found to be allowed, and both sides are ready to carry it out.
+spec fn Sides.is_staged(self) -> Bool {
+  @requests.is_staged()
+    and @lines.is_staged(@requests.size() > 0)
+    and @report.is_empty()
+    and @notices.is_empty()
+}
+
+// Whether a match was there before a staged batch, and whether it will be after it.
+spec fn Sides.had_match(self, found: Match) -> Bool {
+  asks(@requests.listing(found.request), found) is some(key)
+    and @lines.start.offers(key, found.branch)
+}
+
+spec fn Sides.will_match(self, found: Match) -> Bool {
+  asks(listing_of(@requests.target(found.request), found.request), found) is some(key)
+    and is_offer(@lines.target(Line { branch: found.branch, item: found.item }), key)
+}
+
+spec fn Sides.is_in_order(self, matches: [Match]) -> Bool { @lines.now().ranks(matches, 1 << 33) }
+
+// One end of a request's move, unless the request is left to be compared.
+spec fn Sides.noted(self, id: RequestId, end: End, has_loose_offers: Bool) -> Listing<Asker>? {
+  move = try @requests.move(id)
+  if has_loose_offers and keeps_item(move) { none } else { end.of(move) }
+}
+
+spec fn shelf_finds(lines: Lines, request: Listing<Asker>?, found: Match) -> Bool {
+  asks(request, found) is some(key) and lines.shelf_shows(key, found.branch)
+}
+
+spec fn Sides.finds_loose(self, end: End, found: Match) -> Bool {
+  @requests.move(found.request) is some(move)
+    and not keeps_item(move)
+    and asks(end.of(move), found) is some(key)
+    and @lines.loose_shows(key, found.branch)
+}
+
+spec fn Sides.compares(self, end: End, found: Match) -> Bool {
+  @requests.move(found.request) is some(move)
+    and keeps_item(move)
+    and asks(end.of(move), found) is some(key)
+    and @lines.shows(key, found.branch)
+}
+
+proof fn slot_is_match(staged: Lines, now: Lines, request: Listing<Asker>?, found: Match) {
+  require now.is_readable(), now.has_places_of(staged)
+  require request is none or request?.member.id == found.request
+  claim shelf_finds(now, request, found)
+    == (slot_of(now, found) is some(slot)
+      and reaches(staged, request, slot)
+      and now.marks(slot.item, slot.page, slot.seat))
+}
+
+// A match is reported by just one of the ways in which a batch finds them.
+proof fn ways_add_up(
+  staged: Sides,
+  now: Sides,
+  left: Side<Request>,
+  notices: Notices,
+  has_loose_offers: Bool,
+  found: Match,
+) {
+  spec id = found.request
+
+  require staged.requests.is_staged(), left.move_of(id) == staged.requests.move_of(id)
+  require identical(now.requests.moves, staged.requests.moves),
+    now.requests.move_of(id) == staged.requests.move_of(id)
+  require left.row(id) == staged.requests.row(id), left.has_left()
+  require now.lines.has_places_of(staged.lines)
+  require staged.requests.row(id) is none or staged.lines.shows_offers_of(staged.lines.start)
+  require staged.lines.keeps_loose_apart(), now.lines.is_readable()
+  require every key: RegionalItem {
+    now.lines.shows(key, found.branch)
+      == is_offer(staged.lines.target(Line { branch: found.branch, item: key.item }), key)
+  }
+
+  require every line: Listing<Branch> {
+    notices.news(line) == lines.news(
+      staged.lines.shows(line.key, line.member),
+      now.lines.shows(line.key, line.member),
+    )
+  }
+
+  require has_loose_offers or every key: RegionalItem {
+    not staged.lines.loose_shows(key, found.branch) and not now.lines.loose_shows(key, found.branch)
+  }
+
+  spec (had, has) = (staged.had_match(found), staged.will_match(found))
+  spec shelf_had = shelf_finds(staged.lines, staged.noted(id, :from, has_loose_offers), found)
+  spec shelf_has = shelf_finds(now.lines, staged.noted(id, :to, has_loose_offers), found)
+  spec compared_had = has_loose_offers and staged.compares(:from, found)
+  spec compared_has = has_loose_offers and now.compares(:to, found)
+  claim Int(has and not had)
+    == Int(shelf_has and not shelf_had)
+      + Int(notices.brings(left, found, true))
+      + Int(has_loose_offers and now.finds_loose(:to, found))
+      + Int(compared_has and not compared_had)
+  claim Int(had and not has)
+    == Int(shelf_had and not shelf_has)
+      + Int(notices.brings(left, found, false))
+      + Int(has_loose_offers and staged.finds_loose(:from, found))
+      + Int(compared_had and not compared_has)
+
+  prove now.requests.move(id) == staged.requests.move(id)
+  if staged.requests.move(id) is some(move) {
+    prove move.id == id
+      and move.before == staged.requests.row(id)
+      and move.after == staged.requests.target(id)
+    prove wanted_offer(left, found) is none
+    prove had == (asks(move.from(), found) is some(key) and staged.lines.shows(key, found.branch))
+    prove has == (asks(move.to(), found) is some(key) and now.lines.shows(key, found.branch))
+    prove keeps_item(move) or asks(move.from(), found) is none or asks(move.to(), found) is none
+    if asks(move.from(), found) is some(key) {
+      prove not (staged.lines.shelf_shows(key, found.branch)
+        and staged.lines.loose_shows(key, found.branch))
+    }
+
+    if asks(move.to(), found) is some(key) {
+      prove not (now.lines.shelf_shows(key, found.branch)
+        and now.lines.loose_shows(key, found.branch))
+    }
+  } else {
+    prove staged.requests.target(id) == staged.requests.row(id)
+    if asks(staged.requests.listing(id), found) is some(key) {
+      prove wanted_offer(left, found) == Listing { key, member: found.branch }
+      prove had == staged.lines.shows(key, found.branch)
+        and has == now.lines.shows(key, found.branch)
+    } else {
+      prove wanted_offer(left, found) is none
+    }
+  }
+}
+
+proof fn one_more_change(sides: Sides, batch: [Change], at: Int) {
+  require 0 <= at < batch.size
+
+  spec (done, next) = (batch[..at], batch[..at + 1])
+  claim sides.first_refused(next)
+    == (sides.first_refused(done)
+      else (if sides.allows(done, batch[at]) { none } else { some(at) }))
+  claim every id: RequestId {
+    sides.request_after(next, id) == match batch[at] {
+      :add_request(named, request) | :correct_request(named, request) if named == id =>
+        some(request)
+      :withdraw_request(named) if named == id => none
+      else => sides.request_after(done, id)
+    }
+  }
+
+  claim every line: Line {
+    sides.stock_after(next, line) == match batch[at] {
+      :add_stock(named, stock) | :correct_stock(named, stock) if named == line => some(stock)
+      :withdraw_stock(named) if named == line => none
+      else => sides.stock_after(done, line)
+    }
+  }
+
+  prove next[..at] == done
+}
+
+// Matches have only one order by rank.
+proof fn same_order(holding: Holding, one: [Match], other: [Match]) {
+  require holding.ranks(one, 1 << 33), holding.ranks(other, 1 << 33)
+  require every found: Match { one.count_of(found) == other.count_of(found) }
+  claim one == other
+
+  if one.last() is some(last) {
+    prove other.has(last)
+    prove one.has(other[other.size - 1])
+    prove other[other.size - 1] == last
+    prove one == one[..one.size - 1] + [last] and other == other[..other.size - 1] + [last]
+    same_order(holding, one[..one.size - 1], other[..other.size - 1])
+  } else if other.last() is some(last) {
+    prove other.count_of(last) > 0
+  }
+}
+
+proof fn same_matches(now: Join, was: Join) {
+  require now.sides.is_like(was.sides)
+  claim every id: RequestId {
+    if now.matches_of(id) returns one and was.matches_of(id) returns other { one == other }
+  }
+
+  prove every id: RequestId { now.sides.request(id) == was.sides.request(id) }
+  prove every found: Match {
+    now.sides.lines.now().rank(found) == was.sides.lines.now().rank(found)
+  }
+
+  prove every found: Match { now.sides.has_match(found) == was.sides.has_match(found) }
+  prove every id: RequestId {
+    if now.matches_of(id) returns one and was.matches_of(id) returns other { one == other }
+  } by {
+    if now.matches_of(id) is some(first) and was.matches_of(id) is some(second) {
+      same_order(was.sides.lines.now(), first, second)
+    }
+  }
+}
