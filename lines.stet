@@ -209,7 +209,7 @@ pub fn Lines.probe(self, request: Listing<Asker>, edit found: List<Match>) {
 
   claim if (old found).is_empty() { @now().ranks(found, 1 << 33) }
 
-  Listing { key, member: asker } = request
+  key = request.key
   var next = @seating.last_page(key.region)
   spec var limit = @seating.pages.size
   while next is some(page) {
