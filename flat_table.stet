@@ -68,6 +68,15 @@ pub spec fn Table.entry(self, key: K) -> V? {
   @contents.get(key)
 }
 
+// Its keys, each once.
+pub spec fn Table.keys(self) -> SpecSet<K> {
+  opaque
+
+  claim result.size() == @size and every key: K { result.has(key) == (@entry(key) is not none) }
+
+  SpecSet.of(@contents.keys())
+}
+
 // Whether a table is another with just one key's entry changed.
 pub spec fn Table.is_update_of(self, was: Table<K, V>, key: K, value: V?) -> Bool {
   @size == was.size + Int(value is not none) - Int(was.entry(key) is not none) and every other: K {

@@ -40,7 +40,11 @@ data Room { start: u32, only: u8 }
 
 const no_room = Room { start: nowhere, only: no_place }
 
-inline fn Rooms.room(self, size: u32) -> Room { Room { start: @starts[size], only: @only[size] } }
+inline fn Rooms.room(self, size: u32) -> Room {
+  require size < sizes_per_entry
+
+  Room { start: @starts[size], only: @only[size] }
+}
 
 // Every cell of a vacant room is blank.
 pub type Grid<V: Equal + Plain> {

@@ -53,9 +53,6 @@ pub type Lines {
   palette: Palette,
   shelves: Grid<Shelf>,
   loose: Side<Loose>,
-  // How many lines have a code on a shelf, and how many are at branches with no seat.
-  shelved: Int = 0,
-  unseated: Int = 0,
   // The rest are empty between batches.
   writes: List<Write> = [],
   written: Size = 0,
@@ -74,19 +71,10 @@ pub spec type Holding {
   palette: Palette,
   shelves: Grid<Shelf>,
   loose: Side<Loose>,
-  shelved: Int,
-  unseated: Int,
 }
 
 pub spec fn Lines.now(self) -> Holding {
-  Holding {
-    seating: @seating,
-    palette: @palette,
-    shelves: @shelves,
-    loose: @loose,
-    shelved: @shelved,
-    unseated: @unseated,
-  }
+  Holding { seating: @seating, palette: @palette, shelves: @shelves, loose: @loose }
 }
 
 // What the plain map of lines has, between batches.
@@ -178,12 +166,9 @@ pub fn Lines.new(seed: u64) -> Lines {
   palette = Palette.new()
   shelves = Grid.new(seed, Shelf {})
   loose = Side<Loose>.new(seed)
-  start: ProofOnly<Holding> =
-    proof_only(Holding { seating, palette, shelves, loose, shelved: 0, unseated: 0 })
+  start: ProofOnly<Holding> = proof_only(Holding { seating, palette, shelves, loose })
   Lines { seating, palette, shelves, loose, start }
 }
-
-pub fn Lines.size(self) -> Size { @shelved + @unseated }
 
 pub fn Lines.get(self, line: Line) -> Stock? {
   proved require @is_idle()
@@ -426,7 +411,6 @@ pub inline fn Lines.write_now(edit self, line: Line, stock: Stock, is_addition: 
   write = Write { ..Write.new(0, line.item, seat, code, is_addition), shelf: position }
   _ = put_code(edit @shelves, write, code)
   put_offer(edit @shelves, write, stock.is_offered())
-  if is_addition { @shelved += 1 }
   proof line_was_written(@now(), (old self).now(), line, code)
   was_offered != stock.is_offered()
 }
@@ -688,7 +672,6 @@ inline fn Lines.write_next(edit self, edit flipped: Size, reports_flips: Bool) {
   was_offered = @shelves.at(write.shelf).offers(write.seat)
   prove was_offered == is_marked(@shelves, write.spot())
   @writes[@written].code = put_code(edit @shelves, write, write.code)
-  @shelved += write.growth()
   if reports_flips {
     // Whether a line flips is hard to predict, so this has no branch.
     @flips[flipped] = @written
@@ -701,9 +684,6 @@ inline fn Lines.write_next(edit self, edit flipped: Size, reports_flips: Bool) {
 
   @written += 1
 }
-
-// How many lines a write adds, if it's allowed.
-inline fn Write.growth(self) -> Int { Int(@is_addition) - Int(@code == no_line) }
 
 // Queues the removal of the rows of lines that were loose, unless they are so again.
 fn Lines.drop_rows(edit self, freed: [Size]) {
@@ -763,15 +743,13 @@ pub fn Lines.undo(edit self) {
 // Puts back the codes, last first.
 fn Lines.unwrite(edit self) {
   proved require @can_undo()
-  claim has_same_spots(@shelves, @start.shelves) and @shelved == @start.shelved
+  claim has_same_spots(@shelves, @start.shelves)
 
   for at in reverse 0..@written {
     invariant has_same_shelves(@shelves, old @shelves) and @has_old_or_new_marks()
     invariant every spot: Spot {
       code_at(@shelves, spot) == code_after(@start.shelves, @plan[..at], spot)
     }
-
-    invariant @shelved == @start.shelved + growth(@plan[..at])
 
     write = @writes[at]
     proof one_more_of(@start.shelves, @plan, at)
@@ -782,9 +760,8 @@ fn Lines.unwrite(edit self) {
         code: code_after(@start.shelves, @plan[..at], write.spot()),
       }
 
-    code = put_code(edit @shelves, write, write.code)
+    _ = put_code(edit @shelves, write, write.code)
     put_offer(edit @shelves, write, @palette.is_offered(write.code))
-    @shelved -= Write { ..write, code }.growth()
   }
 }
 
@@ -897,12 +874,6 @@ inline fn Lines.commit_loose(edit self, edit notices: Notices, prefetch: fn(Regi
         (old self).loose_shows(line.key, line.member),
         @loose_shows(line.key, line.member),
       ))
-  }
-
-  for move in @loose.moves {
-    if @seating.seat(move.id.branch) is none {
-      @unseated += Int(move.after is not none) - Int(move.before is not none)
-    }
   }
 
   @loose.settle()

@@ -30,7 +30,7 @@ test "a line that goes loose and comes back flips only if its offer changes" {
   expect lines.set([(line, holding(2)), (line, holding(3, 2))]).is_empty()
   expect lines.set([(line, holding(2))]) == [(1, true), (2, false)] and lines.loose.size() == 0
   expect lines.set([(line, holding(-1000)), (line, holding(3))]).is_empty()
-  expect lines.loose.size() == 0 and lines.size() == 1
+  expect lines.loose.size() == 0 and lines.get(line) == holding(3)
 }
 
 test "a turnover of styles leaves no shelves behind" {
@@ -40,7 +40,7 @@ test "a turnover of styles leaves no shelves behind" {
     _ = lines.set([(coats_at(1, style), none), (coats_at(2, style), none)])
   }
 
-  expect lines.shelves.is_empty() and lines.size() == 0
+  expect lines.shelves.is_empty() and lines.loose.size() == 0
 }
 
 test "a refused batch gives back its shelves and seats" {
@@ -52,5 +52,7 @@ test "a refused batch gives back its shelves and seats" {
   expect lines.stage(each(false, true)) == 1
   lines.undo()
   lines.finish()
-  expect lines.shelves.is_empty() and lines.seating.pages.is_empty() and lines.size() == 0
+  expect lines.shelves.is_empty()
+    and lines.seating.pages.is_empty()
+    and lines.get(coats_at(1)) is none
 }

@@ -9,7 +9,8 @@ fn Sides.apply_many(edit self, batch: [Change]) -> Delta fails Refused {
   claim if succeeds { @has_applied(old self, batch, result) }
   claim if fails refused { (old self).is_refusal(batch, refused) and @is_like(old self) }
 
-  if @stage(batch) is some(index) {
+  var line_count: Int = @line_count, stocked = @stocked
+  if @stage(batch, edit line_count, edit stocked) is some(index) {
     @lines.undo()
     @requests.finish()
     @lines.finish()
@@ -19,6 +20,8 @@ fn Sides.apply_many(edit self, batch: [Change]) -> Delta fails Refused {
 
   spec staged = self
   delta = @join_moves()
+  @line_count = Size.of(line_count) else outgrown()
+  @stocked = stocked
   @requests.finish()
   @lines.finish()
   prove every found: Match { staged.had_match(found) == (old self).has_match(found) }
@@ -31,9 +34,16 @@ fn refusal(index: Int, change: Change) -> Refused {
   Refused { index, reason: if is_addition { :already_exists } else { :not_found } }
 }
 
-// Hands each change to its side, and returns the index of the first that isn't allowed.
-fn Sides.stage(edit self, batch: [Change]) -> Int? {
-  proved require @is_idle()
+// Hands each change to its side, counts the lines that there would be, and returns the index of the
+// first change that isn't allowed.
+fn Sides.stage(
+  edit self,
+  batch: [Change],
+  edit line_count: Int,
+  edit stocked: ProofOnly<SpecSet<Line>>,
+) -> Int? {
+  proved require @is_idle() and line_count == @line_count and identical(stocked, @stocked)
+  claim if result is none { (old self).counts_after(batch, line_count, stocked) }
   claim result == (old self).first_refused(batch)
   claim @requests.is_staged() and @requests.stores_as(old @requests)
   claim @lines.can_undo() and identical(@lines.start, (old @lines).now())
@@ -57,15 +67,25 @@ fn Sides.stage(edit self, batch: [Change]) -> Int? {
     invariant earlier(@requests.first_unmet(), @lines.first_refused())
       == (old self).first_refused(batch[..index])
     invariant (@requests.first_unmet() else -1) < index and (@lines.first_refused() else -1) < index
+    invariant (old self).first_refused(batch[..index]) is not none
+      or (old self).counts_after(batch[..index], line_count, stocked)
 
     proof one_more_change(old self, batch, index)
     match change {
       :add_request(id, request) => @requests.queue(index, id, request, :absent)
       :correct_request(id, request) => @requests.queue(index, id, request, :present)
       :withdraw_request(id) => @requests.queue(index, id, none, :present)
-      :add_stock(line, stock) => @lines.queue(index, line, stock, true)
+      :add_stock(line, stock) => {
+        @lines.queue(index, line, stock, true)
+        line_count += 1
+        stocked = proof_only(stocked.with_key(line))
+      }
       :correct_stock(line, stock) => @lines.queue(index, line, stock, false)
-      :withdraw_stock(line) => @lines.queue(index, line, none, false)
+      :withdraw_stock(line) => {
+        @lines.queue(index, line, none, false)
+        line_count -= 1
+        stocked = proof_only(stocked.without(line))
+      }
     }
   }
 

@@ -44,6 +44,11 @@ inline fn Sides.write_line(edit self, line: Line, stock: Stock, is_addition: Boo
   // The requests are looked up before it's known that they're needed, so the two waits overlap.
   cell = @requests.cell_of(key)
   flips = try @lines.write_now(line, stock, is_addition)
+  if is_addition {
+    @line_count += 1
+    @stocked = proof_only(@stocked.with_key(line))
+  }
+
   if not flips { return Delta {} }
   askers = @requests.members_in(cell)
   var found = List<Match>()

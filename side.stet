@@ -65,6 +65,8 @@ pub spec fn Side.row(self, id: R.Id) -> R? {
   @rows.entry(id)?.row
 }
 
+pub spec fn Side.ids(self) -> SpecSet<R.Id> { @rows.keys() }
+
 pub spec fn listing_of<R: Row>(row: R?, id: R.Id) -> Listing<R.Member>? { (try row).listing(id) }
 
 pub spec fn Side.listing(self, id: R.Id) -> Listing<R.Member>? { listing_of(@row(id), id) }

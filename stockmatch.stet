@@ -8,6 +8,7 @@ pub module
 
 part rules, one_change, many_changes, proofs/stockmatch
 
+import ./limits { outgrown }
 import ./lines { Holding, Lines, earlier, is_offer }
 import ./notices { Notices, add_askers, wanted_offer }
 import ./report { Report, Slot, reaches, slot_of }
@@ -56,7 +57,15 @@ pub type Join { sides: Sides }
   claim @sides.is_idle()
 
 // A batch takes these through states that a Join is never seen in.
-type Sides { requests: Side<Request>, lines: Lines, report: Report, notices: Notices }
+type Sides {
+  requests: Side<Request>,
+  lines: Lines,
+  report: Report,
+  notices: Notices,
+  line_count: Size = 0,
+  // The lines that it counts.
+  stocked: ProofOnly<SpecSet<Line>> = proof_only(SpecSet<Line>()),
+}
 
 // The seed varies the hashing, and never affects a result. If outsiders can choose ids or items,
 // pass a random one, so that they can't pick some that collide and slow the join down.
@@ -130,9 +139,21 @@ pub fn Join.stock(self, line: Line) -> Stock? {
   @sides.lines.get(line)
 }
 
-pub fn Join.request_count(self) -> Size { @sides.requests.size() }
+pub fn Join.request_count(self) -> Size {
+  spec ids = @sides.requests.ids()
+  claim result == ids.size()
+    and every id: RequestId { ids.has(id) == (@sides.request(id) is not none) }
 
-pub fn Join.line_count(self) -> Size { @sides.lines.size() }
+  @sides.requests.size()
+}
+
+pub fn Join.line_count(self) -> Size {
+  spec stocked = @sides.stocked
+  claim result == stocked.size()
+    and every line: Line { stocked.has(line) == (@sides.stock(line) is not none) }
+
+  @sides.line_count
+}
 
 // Returns a request's current matches, or none if there's no such request.
 pub fn Join.matches_of(self, id: RequestId) -> List<Match>? {

@@ -117,8 +117,6 @@ pub spec fn Holding.is_like(self, other: Holding) -> Bool {
     and @loose.stores_as(other.loose)
     and @palette.used == other.palette.used
     and @palette.agrees_with(other.palette, 16)
-    and @shelved == other.shelved
-    and @unseated == other.unseated
 }
 
 proof fn occupants_stay(seating: Seating, was: Seating) {
@@ -138,7 +136,7 @@ pub proof fn likeness(now: Holding, was: Holding) {
 
 proof fn line_was_written(now: Holding, was: Holding, line: Line, code: Code) {
   require was.has_sound_lines(), was.has_sound_spots(), loose_offered < code < was.palette.used
-  require identical(now, Holding { ..was, shelves: now.shelves, shelved: now.shelved })
+  require identical(now, Holding { ..was, shelves: now.shelves })
 
   spec seat = was.seating.seat_of(line.branch)
 
@@ -218,7 +216,6 @@ spec fn Lines.has_only_grown(self) -> Bool {
     and @palette.kept == @start.palette.used
     and @palette.agrees_with(@start.palette, @palette.kept)
     and @loose.stores_as(@start.loose)
-    and @unseated == @start.unseated
 }
 
 spec fn Lines.has_sound_plan(self) -> Bool {
@@ -244,7 +241,6 @@ spec fn Lines.has_written_nothing(self) -> Bool {
   @has_only_grown()
     and @has_sound_plan()
     and @loose.is_queuing()
-    and @shelved == @start.shelved
     and @written == 0
     and @flips.is_empty()
 }
@@ -328,11 +324,6 @@ pub spec fn Lines.is_located(self) -> Bool {
     and every write in @writes { write.is_located(@shelves) }
 }
 
-spec fn growth(writes: [Write]) -> Int {
-  last = writes.last() else return 0
-  growth(writes[..writes.size - 1]) + last.growth()
-}
-
 // Whether the first writes are on the shelves, and each has the code that it replaced.
 spec fn Lines.has_written(self, count: Int) -> Bool {
   opaque
@@ -343,7 +334,6 @@ spec fn Lines.has_written(self, count: Int) -> Bool {
     and @writes.size == @plan.size
     and @shelves.blank == Shelf {}
     and first_refused(@start.shelves, @plan[..count]) is none
-    and @shelved == @start.shelved + growth(@plan[..count])
     and (every spot: Spot {
       code_at(@shelves, spot) == code_after(@start.shelves, @plan[..count], spot)
     })
@@ -408,7 +398,7 @@ spec fn Lines.drops_row(self, freed: [Size], line: Line) -> Bool {
 
 proof fn nothing_is_written(lines: Lines, reports_flips: Bool) {
   require lines.has_only_grown(), has_same_spots(lines.shelves, lines.start.shelves)
-  require are_planned(lines.writes, lines.plan), lines.shelved == lines.start.shelved
+  require are_planned(lines.writes, lines.plan)
   require every write in lines.writes { write.is_located(lines.shelves) }
   claim lines.has_written(0) and lines.notes_flips(0, reports_flips)
 }
@@ -416,7 +406,6 @@ proof fn nothing_is_written(lines: Lines, reports_flips: Bool) {
 proof fn one_more_of(shelves: Grid<Shelf>, plan: [Write], at: Int) {
   require 0 <= at < plan.size
   claim is_one_more(shelves, plan[..at + 1], plan[..at], plan[at])
-  claim growth(plan[..at + 1]) == growth(plan[..at]) + plan[at].growth()
 
   prove plan[..at + 1][..at] == plan[..at]
 }
@@ -439,7 +428,6 @@ proof fn next_write(lines: Lines, at: Int) {
   claim write.is_located(lines.shelves) and write == Write { ..lines.plan[at], shelf: write.shelf }
   claim code_at(lines.shelves, write.spot()) == code_after(base, lines.plan[..at], write.spot())
   claim is_one_more(base, lines.plan[..at + 1], lines.plan[..at], lines.plan[at])
-  claim growth(lines.plan[..at + 1]) == growth(lines.plan[..at]) + write.growth()
   claim first_refused(base, lines.plan[..at]) is none
   claim if first_refused(base, lines.plan[..at + 1]) is some(index) {
     first_refused(base, lines.plan) == index

@@ -3,7 +3,12 @@
 part of stockmatch
 
 spec fn Sides.is_idle(self) -> Bool {
-  @requests.is_idle() and @lines.is_idle() and @report.is_empty() and @notices.is_empty()
+  @requests.is_idle()
+    and @lines.is_idle()
+    and @report.is_empty()
+    and @notices.is_empty()
+    and @line_count == @stocked.size()
+    and every line: Line { @stocked.has(line) == (@stock(line) is not none) }
 }
 
 spec fn Sides.has_applied(self, before: Sides, batch: [Change], delta: Delta) -> Bool {
@@ -13,9 +18,16 @@ spec fn Sides.has_applied(self, before: Sides, batch: [Change], delta: Delta) ->
     and delta.is_difference(before, self)
 }
 
+spec fn Sides.counts_after(self, changes: [Change], count: Int, stocked: SpecSet<Line>) -> Bool {
+  count == stocked.size() and every line: Line {
+    stocked.has(line) == (@stock_after(changes, line) is not none)
+  }
+}
+
 // Whether two hold the same things in the same order, wherever in memory they keep them.
 spec fn Sides.is_like(self, other: Sides) -> Bool {
-  @requests.stores_as(other.requests)
+  @line_count == other.line_count
+    and @requests.stores_as(other.requests)
     and @lines.now().is_like(other.lines.now())
     and every line: Line { @stock(line) == other.stock(line) }
 }
