@@ -286,3 +286,83 @@ test "a refused batch doesn't even affect the order of later results" (seed: u64
     expect plain.apply(batch) == disturbed.apply(batch)
   }
 }
+
+test "they do past the 65,536th branch, after which no branch gets a seat" {
+  var rng = random.new(1), trial = Trial { join: Join.new() }
+  world = World { requests: 8, branches: 40, regions: 2, styles: 1, sizes: 2, loyalty: 0.8 }
+
+  // These leave 12 seats. Most close again, and the rest are in the world's regions, for its item.
+  item = Item { style: 0, size: 0 }
+  opened = List.filled_by(65_524, n => Line { branch: Branch(100 + n), item })
+  spare = Stock { region: 0, on_hand: 2, for_display: 1 }
+  trial.apply(List.filled_by(opened.size, n => :add_stock(opened[n], Stock {
+    ..spare,
+    region: Region(n % 40),
+  })))
+
+  trial.apply(opened[..opened.size - 200].map(line => Change.withdraw_stock(line)))
+
+  // A batch that takes the last seats and is then refused has to give them back.
+  trial.apply(world.allowed_batch(edit rng, trial.model, 100) + [:withdraw_request(1000)])
+  for _ in 0..100 {
+    size = [1, 1, 5, 30][rng.below(4)]
+    trial.apply(world.batch(edit rng, trial.model, size))
+    trial.check()
+  }
+
+  newcomers =
+    Set.of(trial.model.lines.keys().map(line => line.branch).filter(branch => Int(branch) < 40))
+  expect newcomers.size > 24 and trial.reported.size > 50
+}
+
+// Gives two joins the same batches, which put 4,000 entries in each of their hash tables. A table
+// first splits at 1,792.
+fn grow_alike(edit one: Join, edit other: Join, edit model: Model) {
+  // Each branch has a region, a style and a request of its own, and a line that fits no shelf.
+  var batch = List<Change>()
+  for n in 1..=4000 {
+    (branch, region) = (Branch(20_000 + 7 * n), Region(10 + n))
+    item = Item { style: u32(10 + n), size: 0 }
+    stock = Stock { region, on_hand: 1000, for_display: 1 }
+    batch.push(:add_stock(Line { branch, item }, stock))
+    batch.push(
+      :add_stock(Line { branch, item: Item { ..item, size: 1 } }, Stock { ..stock, region: 9 })
+    )
+    batch.push(:add_request(RequestId(1000 + n), Request { item, region, asked_at: none }))
+  }
+
+  for change in batch { expect model.apply(change) }
+  for part in batch.chunks(500) { expect one.apply(part) == other.apply(part) }
+}
+
+test "nor does the seed affect the order once every table has split" {
+  var rng = random.new(1), model = Model {}, plain = Join.new()
+  var seeded = Join.new(each(1, 0x9e37_79b9_7f4a_7c15))
+
+  // Keys have many matches here, on several pages and among the loose lines, so order shows.
+  world = World {
+    requests: 300,
+    branches: 150,
+    regions: 2,
+    styles: 1,
+    sizes: 2,
+    counts: 12,
+    spacing: 1_000_000,
+    loyalty: 0.8,
+  }
+
+  var reported = 0
+  for round in 0..40 {
+    if round == 10 { grow_alike(edit plain, edit seeded, edit model) }
+    batch = world.allowed_batch(edit rng, model, [1, 5, 200][round % 3])
+    for change in batch { expect model.apply(change) }
+    delta = plain.apply(batch)
+    expect seeded.apply(batch) == delta
+    reported += delta.gained.size + delta.lost.size
+  }
+
+  expect reported > 10_000
+  for id, _ in model.requests { expect plain.matches_of(id) == seeded.matches_of(id) }
+  expect plain.apply(changes_between(model, Model {}))
+    == seeded.apply(changes_between(model, Model {}))
+}
