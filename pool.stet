@@ -178,13 +178,18 @@ fn Pool.push(edit self, take value: T) {
   @size += 1
 }
 
-// Rooms that can be used again.
-pub type Vacancies { rooms: List<u32> = [] }
-  claim every room: u32 { @rooms.count_of(room) <= 1 }
+// Rooms that can be used again. They're kept in chunks too, since there can be as many of them as
+// the pool has rooms.
+pub type Vacancies { latest: List<u32> = [], full: List<List<u32>> = [] }
+  claim every room: u32 { count_of(@latest, @full, room) <= 1 }
+
+spec fn count_of(latest: [u32], full: [List<u32>], room: u32) -> Int {
+  latest.count_of(room) + full.sum(chunk => chunk.count_of(room))
+}
 
 pub spec fn Vacancies.has(self, room: u32) -> Bool {
   opaque
-  @rooms.count_of(room) > 0
+  count_of(@latest, @full, room) > 0
 }
 
 pub fn Vacancies.new() -> Vacancies {
@@ -197,12 +202,14 @@ pub inline fn Vacancies.push(edit self, room: u32) {
   proved require not @has(room)
   claim every other: u32 { @has(other) == (other == room or (old self).has(other)) }
 
-  @rooms.push(room)
+  if @latest.size == chunk_size { @full.push(@latest.take()) }
+  @latest.push(room)
 }
 
 pub inline fn Vacancies.pop(edit self) -> u32? {
   claim if result is some(room) { (old self).has(room) }
   claim every other: u32 { @has(other) == (result != other and (old self).has(other)) }
 
-  @rooms.pop()
+  if @latest.is_empty() { @latest = try @full.pop() }
+  @latest.pop()
 }

@@ -6,8 +6,12 @@ test "values keep their positions as chunks are added" {
   expect pool.chunks.size == 3
 }
 
-test "a vacant room is used again" {
+test "a vacant room is used again, and no list of them grows past a chunk" {
   var vacancies = Vacancies.new()
-  vacancies.push(7)
-  expect vacancies.pop() == 7 and vacancies.pop() is none
+  count = each(u32(1), chunk_size, 3 * chunk_size + 1)
+  for room in 0..count { vacancies.push(room) }
+  expect vacancies.latest.size <= chunk_size
+    and vacancies.full.all(chunk => chunk.size == chunk_size)
+  for room in reverse 0..count { expect vacancies.pop() == room }
+  expect vacancies.pop() is none
 }
