@@ -9,6 +9,8 @@
 
 part proofs/flat_table
 
+import ./limits { outgrown }
+
 pub type Hash = u64
 
 pub trait Hashed: Key + Plain { hash(self, seed: u64) -> Hash uses nothing }
@@ -160,6 +162,7 @@ pub fn Table.remove(edit self, key: K) -> V? {
   claim identical(result, (old self).entry(key)) and @is_update_of(old self, key, none)
 
   value = try @layout.remove(key)
+  prove (old self).entry(key) is not none
   @size -= 1
   @contents = proof_only(@contents.without(key))
   value
@@ -172,6 +175,7 @@ inline fn Layout.insert(edit self, entry: Entry<K, V>) {
   hash = entry.key.hash(@seed)
   while @segments[@segment_index(hash)].is_full() {
     invariant @is_rearranged(old self)
+    decreases (34 << 56) - @growth(hash)
 
     @make_room(hash, entry)
   }
@@ -208,7 +212,12 @@ inline fn Layout.remove(edit self, key: K) -> V? {
   @segments[index].slots[slot].value
 }
 
-inline fn Layout.segment_index(self, hash: Hash) -> Int { @directory[prefix(hash, @depth)] }
+inline fn Layout.segment_index(self, hash: Hash) -> Int {
+  proved require @is_laid_out()
+  claim result == @index_of(hash) and 0 <= result < @segments.size
+
+  @directory[prefix(hash, @depth)]
+}
 
 inline fn prefix(hash: Hash, bits: Depth) -> Int { Int(hash >> 32) >> (32 - bits) }
 
@@ -216,16 +225,16 @@ inline fn prefix(hash: Hash, bits: Depth) -> Int { Int(hash >> 32) >> (32 - bits
 // are too alike to be split.
 fn Layout.make_room(edit self, hash: Hash, padding: Entry<K, V>) {
   proved require @is_laid_out()
-  claim @is_rearranged(old self)
+  claim @is_rearranged(old self) and @growth(hash) > (old self).growth(hash)
 
   index = @segment_index(hash)
   groups = @segments[index].groups.size
   depth = @segments[index].depth
   can_deepen = @depth < 32 and @directory.size < max_directory_entries_per_segment * @segments.size
   if @segments[index].slots.is_empty() {
-    @rebuild(index, 1, padding)
+    @rebuild(hash, 1, padding)
   } else if groups < @groups_per_segment or (depth == @depth and not can_deepen) {
-    @rebuild(index, 2 * groups, padding)
+    @rebuild(hash, 2 * groups, padding)
   } else {
     if depth == @depth { @deepen() }
     @split(hash, padding)
@@ -233,12 +242,23 @@ fn Layout.make_room(edit self, hash: Hash, padding: Entry<K, V>) {
 }
 
 // Gives a segment a new number of groups.
-fn Layout.rebuild(edit self, index: Int, groups: Size, padding: Entry<K, V>) {
-  proved require @is_laid_out() and 0 <= index < @segments.size and groups > 0
-  claim @is_rearranged(old self)
+fn Layout.rebuild(edit self, hash: Hash, groups: Size, padding: Entry<K, V>) {
+  proved require @is_laid_out()
+    and is_doubled(groups)
+    and 8 * groups > @segments[@index_of(hash)].slots.size
+  claim @is_rearranged(old self) and @growth(hash) > (old self).growth(hash)
 
+  index = @segment_index(hash)
   depth = @segments[index].depth
   full = replace(edit @segments[index], Segment.new(groups, depth, padding))
+  prove every other: Hash { @index_of(other) == (old self).index_of(other) }
+  prove @has_sound_directory() and @growth(hash) > (old self).growth(hash)
+  prove every key: K {
+    was_here = (old self).index_of(hash_of(key, @seed)) == index
+    identical(@stored(key), if was_here { none } else { (old self).stored(key) })
+      and identical(full.lookup(key), if was_here { (old self).stored(key) } else { none })
+  }
+
   @refill(full)
 }
 
@@ -260,14 +280,14 @@ fn Layout.deepen(edit self) {
 // Gives half of a segment's hashes to a new one.
 fn Layout.split(edit self, hash: Hash, padding: Entry<K, V>) {
   proved require @is_laid_out() and @segments[@index_of(hash)].depth < @depth
-  claim @is_rearranged(old self)
+  claim @is_rearranged(old self) and @growth(hash) > (old self).growth(hash)
 
   index = @segment_index(hash)
   groups = @segments[index].groups.size
   depth = @segments[index].depth
   run = 1 << (@depth - depth - 1)
   start = (prefix(hash, depth + 1) | 1) * run
-  @directory[start..start + run].fill(u32(@segments.size))
+  @directory[start..start + run].fill(u32.of(@segments.size) else outgrown())
   @segments.push(Segment.new(groups, depth + 1, padding))
   full = replace(edit @segments[index], Segment.new(groups, depth + 1, padding))
   prove every other: Hash {
@@ -285,7 +305,11 @@ fn Layout.split(edit self, hash: Hash, padding: Entry<K, V>) {
     prefix_halves(other, depth)
   }
 
-  prove @has_sound_directory()
+  prove @has_sound_directory() and @growth(hash) > (old self).growth(hash)
+  prove every other: Hash {
+    (old self).index_of(other) != index or @room(other) == 8 * groups
+  }
+
   prove every key: K {
     was_here = (old self).index_of(hash_of(key, @seed)) == index
     identical(@stored(key), if was_here { none } else { (old self).stored(key) })
@@ -298,23 +322,32 @@ fn Layout.split(edit self, hash: Hash, padding: Entry<K, V>) {
 // Puts back the entries of a segment that was replaced.
 fn Layout.refill(edit self, full: Segment<K, V>) {
   proved require @is_laid_out() and full.is_valid(@seed)
-  proved require every key: K { full.lookup(key) is none or @stored(key) is none }
-  claim @is_laid_out() and @seed == old @seed
+  proved require every key: K {
+    full.lookup(key) is none
+      or (@stored(key) is none and @room(hash_of(key, @seed)) >= full.slots.size)
+  }
+
+  claim @is_laid_out()
+    and @seed == old @seed
+    and every hash: Hash { @growth(hash) == (old self).growth(hash) }
   claim every key: K {
     identical(@stored(key), full.lookup(key) else (old self).stored(key))
   }
 
   for number, group in full.groups {
-    invariant @is_laid_out()
+    invariant @is_laid_out() and @has_room_of(old self, 8 * number)
     invariant every key: K {
       is_done = full.homes.get(key) is some(slot) and slot / 8 < number
       identical(@stored(key), if is_done { full.lookup(key) } else { (old self).stored(key) })
     }
 
     var taken = group.tags & high_bits
+    spec var passed = 0
     proof high_bits_mark(group.tags)
     while taken != 0 {
       invariant @is_laid_out() and taken & high_bits == taken
+      invariant 0 <= passed <= 8 and @has_room_of(old self, 8 * number + passed)
+      invariant every lane in 0..passed { not marks(taken, lane) }
       invariant every lane in 0..8 {
         if marks(taken, lane) { marks(group.tags, lane) }
       }
@@ -328,6 +361,7 @@ fn Layout.refill(edit self, full: Segment<K, V>) {
       proof lowest_mark(taken)
       entry = full.slots[slot_of(number, taken)]
       @place(entry.key.hash(@seed), entry)
+      spec passed = taken.trailing_zeros() / 8 + 1
       taken &= taken - 1
     }
 
@@ -337,7 +371,8 @@ fn Layout.refill(edit self, full: Segment<K, V>) {
 
 inline fn Layout.place(edit self, hash: Hash, entry: Entry<K, V>) {
   proved require @is_laid_out() and hash == hash_of(entry.key, @seed) and @stored(entry.key) is none
-  claim @is_update_of(old self, entry.key, entry.value)
+  proved require @room(hash) > 0
+  claim @is_update_of(old self, entry.key, entry.value) and @has_room_of(old self, 1)
 
   index = @segment_index(hash)
   @segments[index].insert(hash, entry, proof_only(@seed))
@@ -376,8 +411,9 @@ inline fn Group.vacancies(self) -> u64 {
 // Returns the slot of the first byte whose high bit is set.
 inline fn slot_of(group: Int, bytes: u64) -> Int { group * group_size + bytes.trailing_zeros() / 8 }
 
-fn Segment.new(groups: Int, depth: Depth, padding: Entry<K, V>) -> Segment<K, V> {
-  proved require groups > 0
+fn Segment.new(groups: Size, depth: Depth, padding: Entry<K, V>) -> Segment<K, V> {
+  proved require is_doubled(groups)
+  claim result.used == 0 and result.slots.size == 8 * groups
   claim result.homes.is_empty() and result.depth == depth
   claim every seed: u64 { result.is_valid(seed) }
 
@@ -388,12 +424,12 @@ fn Segment.new(groups: Int, depth: Depth, padding: Entry<K, V>) -> Segment<K, V>
     used: 0,
     depth,
     homes: proof_only(SpecMap<K, Int>()),
-    routes: proof_only(range_list(0, groups * group_size).map(_ => Route { hash: 0, steps: 0 })),
+    routes: proof_only(range_list(0, groups * group_size).map(_ => no_route())),
   }
 }
 
 // An eighth of the slots stay empty, which keeps searches short.
-fn Segment.is_full(self) -> Bool { 8 * @used >= 7 * @slots.size }
+fn Segment.is_full(self) -> Bool { @used >= @slots.size - @slots.size / 8 }
 
 // Wraps a position around the end of the groups.
 inline fn wrap(groups: [Group], position: Int) -> Int { position & (groups.size - 1) }
@@ -457,37 +493,45 @@ fn Segment.search<K: Hashed, V: Plain>(self, hash: Hash, key: K, seed: ProofOnly
 
 inline fn Segment.insert(edit self, hash: Hash, entry: Entry<K, V>, seed: ProofOnly<u64>) {
   proved require @is_valid(seed) and hash == hash_of(entry.key, seed) and not @homes.has(entry.key)
+  proved require @used < @slots.size
   claim @is_update_of(old self, entry.key, entry.value, seed)
 
-  slot = take_slot(edit @groups, hash, edit @routes)
+  slot = take_slot(edit @groups, hash, edit @routes, proof_only(@vacancy(seed)))
   @slots[slot] = entry
   @used += 1
   @homes = proof_only(@homes.with_entry(entry.key, slot))
 }
 
 // Tags the first vacant slot on a hash's route, and counts it in the groups that it passes.
-inline fn take_slot(edit groups: [Group], hash: Hash, edit routes: ProofOnly<List<Route>>) -> Size {
-  proved require groups.size > 0 and counts_cover(groups, routes) and has_marked_tags(groups)
+inline fn take_slot(
+  edit groups: [Group],
+  hash: Hash,
+  edit routes: ProofOnly<List<Route>>,
+  vacancy: ProofOnly<Int>,
+) -> Size {
+  proved require is_doubled(groups.size) and routes.size == 8 * groups.size
+  proved require counts_cover(groups, routes) and has_marked_tags(groups)
+  proved require 0 <= vacancy < routes.size and tag_at(groups[vacancy / 8].tags, vacancy % 8) == 0
   claim groups.size == old groups.size and result < 8 * groups.size
   claim tag_at((old groups)[result / 8].tags, result % 8) == 0
   claim is_retagged(groups, old groups, result, tag_of(hash))
   claim routes.size == old routes.size
-  claim if result < routes.size {
-    routes == (old routes).with_item_at(result, routes[result])
-      and counts_cover(groups, routes)
-      and routes[result].leads(hash, groups.size, result)
-  }
+    and routes == (old routes).with_item_at(result, routes[result])
+  claim counts_cover(groups, routes) and routes[result].leads(hash, groups.size, result)
 
+  spec most = steps_to(hash, groups.size, vacancy / 8)
   var at = wrap(groups, Int(u32.wrap(hash))), steps = 0
   while groups[at].vacancies() == 0 {
-    invariant 0 <= steps < groups.size and at == stop(hash, groups.size, steps)
+    invariant 0 <= steps <= most and at == stop(hash, groups.size, steps)
     invariant has_same_tags(groups, old groups)
     invariant counts_cover_with(groups, routes, Route { hash, steps }, 1)
+    decreases most - steps
 
+    proof lowest_mark(groups[at].vacancies())
+    prove at != vacancy / 8
     edit passed = groups[at].passed[class_of(hash)]
     if passed != countless { passed += 1 }
     steps += 1
-    if steps == groups.size { panic("a segment always has a vacancy") }
     at = wrap(groups, at + steps)
   }
 
@@ -495,9 +539,7 @@ inline fn take_slot(edit groups: [Group], hash: Hash, edit routes: ProofOnly<Lis
   slot = slot_of(at, groups[at].vacancies())
   proof tag_is_added(groups[at].tags, tag_of(hash), slot % 8)
   groups[at].tags |= tag_of(hash) << (8 * (slot % group_size))
-  routes = proof_only(
-    if slot < routes.size { routes.with_item_at(slot, Route { hash, steps }) } else { routes }
-  )
+  routes = proof_only(routes.with_item_at(slot, Route { hash, steps }))
   slot
 }
 
@@ -521,14 +563,14 @@ fn Segment.vacate(edit self, hash: Hash, slot: Size, key: ProofOnly<K>, seed: Pr
   free_slot(edit @groups, hash, slot, proof_only(@routes))
   @used -= 1
   @homes = proof_only(@homes.without(key))
-  @routes = proof_only(@routes.with_item_at(slot, Route { hash: 0, steps: 0 }))
+  @routes = proof_only(@routes.with_item_at(slot, no_route()))
 }
 
 inline fn free_slot(edit groups: [Group], hash: Hash, slot: Size, routes: ProofOnly<List<Route>>) {
   proved require groups.size > 0 and counts_cover(groups, routes)
   proved require slot < routes.size and routes[slot].leads(hash, groups.size, slot)
   claim is_retagged(groups, old groups, slot, 0)
-  claim counts_cover(groups, routes.with_item_at(slot, Route { hash: 0, steps: 0 }))
+  claim counts_cover(groups, routes.with_item_at(slot, no_route()))
 
   var at = wrap(groups, Int(u32.wrap(hash))), steps = 0
   while at != slot / group_size {
@@ -537,6 +579,7 @@ inline fn free_slot(edit groups: [Group], hash: Hash, slot: Size, routes: ProofO
     invariant counts_cover_with(groups, routes, Route { hash, steps }, -1)
     decreases routes[slot].steps - steps
 
+    proof next_count(groups, routes, slot, steps)
     edit passed = groups[at].passed[class_of(hash)]
     if passed != countless { passed -= 1 }
     steps += 1

@@ -65,8 +65,15 @@ pub type Grid<V: Equal + Plain> {
 // Where the cell for an item and a place is, or `nowhere`.
 pub spec fn Grid.position(self, item: Item, place: u32) -> Int {
   opaque
+
+  claim 0 <= result and @is_position(result)
+
   room = room_of(@entries, range_of(item, place), item.size % sizes_per_entry)
   if room.offset(place) is some(offset) { room.start + offset } else { nowhere }
+}
+
+pub spec fn Grid.is_position(self, position: Int) -> Bool {
+  position == nowhere or position < @cells.size
 }
 
 // What the plain map that a grid stands for has. That's a blank if there's no cell.
@@ -208,6 +215,9 @@ pub inline fn Grid.find_each<V: Equal + Plain, T: Plain>(
 }
 
 inline fn Rooms.position(self, item: Item, place: u32) -> u32 {
+  proved require @room(item.size % sizes_per_entry) is Room { start, only }
+    and (only != every_place or start <= nowhere - places_per_room)
+
   size = item.size % sizes_per_entry
   offset = place % places_per_room
   if @only[size] == every_place { return @starts[size] + offset }
@@ -229,6 +239,7 @@ pub inline fn Grid.set(edit self, position: u32, key: ProofOnly<(Item, u32)>, va
 }
 
 pub inline fn Grid.at(self, position: u32) -> read V {
+  proved require position != nowhere and @is_position(position)
   claim every item: Item {
     every place: u32 {
       if position == @position(item, place) and position != nowhere {
@@ -237,11 +248,12 @@ pub inline fn Grid.at(self, position: u32) -> read V {
     }
   }
 
-  @cells.at(position)
+  @cells.get(position)
 }
 
 // These two also take `nowhere`.
 pub inline fn Grid.value(self, position: u32) -> V {
+  proved require @is_position(position)
   claim every item: Item {
     every place: u32 {
       position != @position(item, place) or identical(result, @cell(item, place))
@@ -321,7 +333,7 @@ pub fn Grid.tidy(edit self, item: Item, place: u32) {
   for offset in 0..u32(if room.only == every_place { places_per_room } else { 1 }) {
     invariant every at in 0..offset { @cells.item(room.start, at) == @blank }
 
-    if @cells.get(room.start + offset, proof_only(room.start)) != @blank { return }
+    if @cells.get(room.start + offset) != @blank { return }
   }
 
   @close(range, size, room)

@@ -18,7 +18,8 @@ import ./rows {
 import ./scratch { recycle }
 import ./seating { Seat, SeatNumber, Seating, seats_per_page }
 import ./shelf {
-  Code, Palette, Shelf, first_seat, seats_combine, has_seat, is_loose, loose_offered, no_line,
+  Code, Palette, Seats, Shelf, all_seats, first_seat, seats_combine, has_seat, is_loose,
+  loose_offered, no_line,
 }
 import ./side { Side }
 
@@ -121,6 +122,8 @@ pub spec fn Lines.marks(self, item: Item, page: u32, seat: SeatNumber) -> Bool {
 }
 
 pub spec fn Lines.shelf_at(self, item: Item, page: u32) -> Int { @shelves.position(item, page) }
+
+pub spec fn Lines.is_shelf(self, position: u32) -> Bool { @shelves.is_position(position) }
 
 // Where a probe lists a match: by page from the last, then by seat, and then the loose lines.
 pub spec fn Holding.rank(self, found: Match) -> Int {
@@ -282,6 +285,7 @@ pub inline fn Lines.prefetch_key(self, key: RegionalItem) {
 pub inline fn Lines.prefetch_shelves(self, key: RegionalItem) {
   var next = @seating.last_page(key.region)
   while next is some(page) {
+    invariant if next is some(at) { at < @seating.pages.size }
     decreases if next is some(at) { at + 1 } else { 0 }
 
     @prefetch(@find_shelf(key.item, page))
@@ -300,7 +304,8 @@ pub inline fn Lines.find_shelf(self, item: Item, page: u32) -> u32 {
   @shelves.find(item, page)
 }
 
-pub inline fn Lines.offered(self, shelf: u32) -> u64 {
+pub inline fn Lines.offered(self, shelf: u32) -> Seats {
+  proved require shelf != nowhere and @is_shelf(shelf)
   claim every item: Item {
     every page: u32 {
       if shelf == @shelf_at(item, page) and shelf != nowhere {
@@ -317,12 +322,12 @@ pub spec fn Lines.lets_in(self, asker: Asker, page: u32, seat: SeatNumber) -> Bo
 }
 
 // Returns a mask of the seats on a page that a request accepts.
-pub inline fn Lines.seats_for(self, asker: Asker, page: u32) -> u64 {
+pub inline fn Lines.seats_for(self, asker: Asker, page: u32) -> Seats {
   // It leaves out the branch where the customer asked, and no other.
   claim every seat: SeatNumber { has_seat(result, seat) == @lets_in(asker, page, seat) }
 
-  own = @seating.seat(asker.asked_at else return u64.max_value()) else return u64.max_value()
-  ~(u64(own.page == page) << own.number)
+  own = @seating.seat(asker.asked_at else return all_seats) else return all_seats
+  all_seats & ~(u64(own.page == page) << own.number)
 }
 
 pub inline fn Lines.add_matches(
@@ -331,8 +336,9 @@ pub inline fn Lines.add_matches(
   request: RequestId,
   item: Item,
   page: u32,
-  seats: u64,
+  seats: Seats,
 ) {
+  proved require page < @seating.pages.size
   proved require every seat: SeatNumber {
     not has_seat(seats, seat) or @seating.occupant(page, seat) is not none
   }
@@ -349,7 +355,7 @@ pub inline fn Lines.add_matches(
   claim if is_ranked { @now().ranks(found, 64 - 64 * page) }
 
   branches = @seating.pages[page].branches[..]
-  var left = seats
+  var left: Seats = seats
   spec var passed = 0
   while left != 0 {
     invariant 0 <= passed <= seats_per_page

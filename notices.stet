@@ -1,5 +1,6 @@
 // The offers that a batch started or ended, and the matches that those make with the requests that
 // stay put.
+import ./limits { outgrown }
 import ./rows { Asker, Branch, Listing, Match, Request, asks }
 import ./runs { Run }
 import ./scratch { recycle }
@@ -85,8 +86,8 @@ pub fn Notices.find_askers(edit self, requests: Side<Request>) -> (Size, Size) {
     invariant every at in 0..done { @list[at].askers == requests.run_of(@list[at].line.key) }
 
     notice.askers = requests.run_in(notice.cell)
-    gains += notice.askers.size * Int(notice.is_gain)
-    losses += notice.askers.size * Int(not notice.is_gain)
+    gains = Size.of(gains + notice.askers.size * Int(notice.is_gain)) else outgrown()
+    losses = Size.of(losses + notice.askers.size * Int(not notice.is_gain)) else outgrown()
   }
 
   (gains, losses)

@@ -3,6 +3,7 @@
 //
 // A pool is divided into rooms, each of some positions side by side. A room is named by its first
 // position, and is never moved or resized.
+import ./limits { outgrown }
 
 const chunk_bits = 12
 const chunk_size = 1 << chunk_bits
@@ -84,17 +85,15 @@ pub fn Pool.new() -> Pool<T> {
   Pool { chunks: [], size: 0, widths: proof_only(SpecMap<u32, Int>()) }
 }
 
-pub inline fn Pool.at(self, position: u32) -> edit T {
-  @chunks[position >> chunk_bits][position & (chunk_size - 1)]
-}
-
-// Returns the value at a position, which is in the given room.
-pub inline fn Pool.get(self, position: u32, room: ProofOnly<u32>) -> read T {
-  claim if room <= position < room + @width(room) {
-    identical(@item(room, position - room), some(result))
+pub inline fn Pool.get(self, position: u32) -> read T {
+  proved require position < @size
+  claim every room: u32 {
+    if room <= position < room + @width(room) {
+      identical(@item(room, position - room), some(result))
+    }
   }
 
-  @at(position)
+  @chunks[position >> chunk_bits][position & (chunk_size - 1)]
 }
 
 // Returns the value that was there.
@@ -103,16 +102,16 @@ pub inline fn Pool.replace(edit self, position: u32, take value: T, room: ProofO
   claim identical((old self).item(room, position - room), some(result))
   claim @is_update_of(old self, room, position - room, value)
 
-  was = replace(edit @at(position), value)
-  proof was_written(self, old self, room, position)
+  was = replace(edit @chunks[position >> chunk_bits][position & (chunk_size - 1)], value)
+  proof was_written(self, old self, room, position, old value)
   was
 }
 
 // No two rooms overlap, so a write to one position changes one item.
-pub proof fn was_written<T: Owned>(now: Pool<T>, was: Pool<T>, room: u32, position: u32) {
+proof fn was_written<T: Owned>(now: Pool<T>, was: Pool<T>, room: u32, position: u32, value: T) {
   require room <= position < room + was.width(room)
-  require now.is_written_at(was, position)
-  claim now.is_update_of(was, room, position - room, now.at(position))
+  require now.is_written_at(was, position), identical(now.value(position), some(value))
+  claim now.is_update_of(was, room, position - room, value)
 
   prove every other: u32 { now.width(other) == was.width(other) }
   prove every other: u32 {
@@ -120,17 +119,20 @@ pub proof fn was_written<T: Owned>(now: Pool<T>, was: Pool<T>, room: u32, positi
   }
 }
 
-pub spec fn Pool.is_written_at(self, was: Pool<T>, position: u32) -> Bool {
+spec fn Pool.is_written_at(self, was: Pool<T>, position: u32) -> Bool {
   @size == was.size and identical(@widths, was.widths) and every other: u32 {
     other == position or identical(@value(other), was.value(other))
   }
 }
 
-// Returns the start of a room, which has to be in one chunk, as it is if it lies within an aligned
-// power of two.
+// Whether a room lies in one chunk, as it does if it's within an aligned power of two.
+pub spec fn is_whole(room: u32, width: Int) -> Bool { room % chunk_size + width <= chunk_size }
+
+// Returns the start of a room.
 pub inline fn Pool.slice(self, room: u32, size: Size) -> [T] {
+  proved require 0 < size <= @width(room) and is_whole(room, @width(room))
   claim result.size == size
-  claim every at in 0..min(size, @width(room)) { identical(@item(room, at), some(result[at])) }
+  claim every at in 0..size { identical(@item(room, at), some(result[at])) }
 
   start = Int(room & (chunk_size - 1))
   @chunks[room >> chunk_bits][start..start + size]
@@ -144,10 +146,13 @@ pub inline fn Pool.prefetch(self, position: u32) {
 // Adds a room that's filled with copies of a value.
 pub fn Pool.add_room<T: Owned + Copy>(edit self, width: u8, value: T) -> u32 {
   require width > 0
+  claim result == old @size and @size == result + width
+  claim every other: u32 { other == result or @width(other) == (old self).width(other) }
   claim (old self).width(result) == 0 and @width(result) == width and @keeps(old self)
   claim every at in 0..width { identical(@item(result, at), some(value)) }
 
   room = @size
+  if room > nowhere - width { outgrown() }
   for done in 0..width {
     invariant @size == room + done and identical(@widths, old @widths)
     invariant every position in 0..@size {
@@ -162,6 +167,7 @@ pub fn Pool.add_room<T: Owned + Copy>(edit self, width: u8, value: T) -> u32 {
 }
 
 fn Pool.push(edit self, take value: T) {
+  proved require @size < nowhere
   claim @size == old @size + 1 and identical(@widths, old @widths)
   claim identical(@value(old @size), some(value))
   claim every position in 0..old @size { identical(@value(position), (old self).value(position)) }

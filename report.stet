@@ -6,11 +6,11 @@ import ./lines { Lines }
 import ./rows { Asker, Item, Listing, Match, RegionalItem, Request, RequestId }
 import ./scratch { recycle }
 import ./seating { SeatNumber }
-import ./shelf { has_seat, seats_combine }
+import ./shelf { Seats, has_seat, seats_combine }
 import ./side { Move }
 
 // The seats of one shelf at which a request loses and gains a match.
-type Fan { request: RequestId, item: Item, page: u32, shelf: u32, lost: u64, gained: u64 }
+type Fan { request: RequestId, item: Item, page: u32, shelf: u32, lost: Seats, gained: Seats }
 
 type FanKey = (RequestId, Item, u32)
 
@@ -65,7 +65,9 @@ pub spec fn Report.is_empty(self) -> Bool {
 
 pub spec fn Report.points_into(self, lines: Lines) -> Bool {
   every fan in @fans {
-    fan.shelf == lines.shelf_at(fan.item, fan.page) and fan.shelf != nowhere
+    fan.page < lines.seating.pages.size
+      and fan.shelf == lines.shelf_at(fan.item, fan.page)
+      and fan.shelf != nowhere
   }
 }
 
@@ -232,6 +234,7 @@ pub fn Report.read_old_offers(edit self, lines: Lines) {
 // how many are gained and lost.
 pub fn Report.read_new_offers(edit self, lines: Lines) -> (Size, Size) {
   proved require @points_into(lines)
+  claim @points_into(lines)
   claim every slot: Slot {
     is_found = (old self).gains(slot) and lines.marks(slot.item, slot.page, slot.seat)
     @gains(slot) == (is_found and not (old self).loses(slot))
@@ -279,6 +282,7 @@ pub fn Report.write_requests(
   edit gained: List<Match>,
   edit lost: List<Match>,
 ) {
+  proved require @points_into(lines)
   proved require every slot: Slot {
     if @gains(slot) or @loses(slot) { lines.seating.occupant(slot.page, slot.seat) is not none }
   }

@@ -61,7 +61,6 @@ pub trait Row: Equal + Plain {
 
   // Returns none for a row that takes no part in the join.
   listing(self, id: Self.Id) -> Listing<Self.Member>? uses nothing
-    claim if result is some(listed) { Self.id_of(listed.key, listed.member) == id }
 
   id_of(key: RegionalItem, member: Self.Member) -> Self.Id uses nothing
 }

@@ -1,6 +1,7 @@
 // Many lists, most of them short, which share their storage. A list's members are side by side, and
 // its handle says how many there are, so a reader knows that without waiting for memory.
-import ./pool { Pool, Vacancies }
+import ./limits { outgrown }
+import ./pool { Pool, Vacancies, is_whole }
 
 const room_classes = 7
 pub const max_short = 1 << (room_classes - 1)
@@ -21,11 +22,17 @@ type Short<M: Plain> {
   claim every room: u32 {
     if @sizes.get(room) is some(size) { @pool.width(room) == 1 << room_class(size) }
   }
+  claim @pool.size % max_short == 0 and has_whole_rooms(@pool)
   claim every class, rooms in @vacant {
     every room: u32 {
       if rooms.has(room) { @pool.width(room) == 1 << class and not @sizes.has(room) }
     }
   }
+
+spec fn has_whole_rooms<M: Plain>(pool: Pool<M>) -> Bool {
+  opaque
+  every room: u32 { is_whole(room, pool.width(room)) }
+}
 
 type Long<M: Plain> { pool: Pool<List<M>>, vacant: Vacancies }
   claim every room: u32 {
@@ -78,13 +85,12 @@ pub fn Runs.new() -> Runs<M> {
 }
 
 pub inline fn Runs.members(self, run: Run) -> [M] {
-  claim if @has(run) {
-    result.size == run.size and every at: Int { identical(result.get(at), @member(run, at)) }
-  }
+  proved require @has(run)
+  claim result.size == run.size and every at: Int { identical(result.get(at), @member(run, at)) }
 
   if run.size == 0 { return [] }
   if run.size <= max_short { return @short.pool.slice(run.at, run.size) }
-  @long.pool.get(run.at, proof_only(run.at))[..]
+  @long.pool.get(run.at)[..]
 }
 
 // A branch on whether the run is empty would wait for its handle, so an empty one loads what's
@@ -127,7 +133,7 @@ pub fn Runs.push(edit self, edit run: Run, member: M) {
     _ = @long.replace(run.at, members)
   }
 
-  run.size = size + 1
+  run.size = size.checked_add(1) else outgrown()
 }
 
 // The last member fills the gap, so this takes the same time however many there are.
@@ -144,7 +150,7 @@ pub fn Runs.swap_remove(edit self, edit run: Run, position: u32) {
     @short.vacate(run.at, 1)
     run.at = 0
   } else if size < max_short {
-    last = copy @short.pool.get(run.at + size, proof_only(run.at))
+    last = copy @short.pool.get(run.at + size)
     @short.set(run.at, position, last)
     run.at = @short.resize(run.at, size + 1, size)
   } else {
@@ -197,12 +203,12 @@ fn Short.relocate(edit self, room: u32, size: ShortSize, new_size: ShortSize) ->
   claim @keeps(old self, room) and @sizes.get(result) == new_size and not (old @sizes).has(result)
   claim every at in 0..min(size, new_size) { @pool.item(result, at) == (old @pool).item(room, at) }
 
-  to = @occupy(new_size, @pool.at(room))
+  to = @occupy(new_size, @pool.get(room))
   for offset in 0..min(size, new_size) {
     invariant @keeps(old self, none) and @sizes.get(to) == new_size
     invariant every at in 0..offset { @pool.item(to, at) == (old @pool).item(room, at) }
 
-    @set(to, offset, @pool.get(room + offset, proof_only(room)))
+    @set(to, offset, @pool.get(room + offset))
   }
 
   @vacate(room, size)
@@ -251,11 +257,20 @@ fn Short.add_rooms(edit self, class: Int, padding: M) -> u32 {
   claim every rooms in @vacant { not rooms.has(result) }
 
   width = u8(1 << class)
-  for _ in 1..max_short >> class {
-    invariant @pool.keeps(old @pool)
+  for done in 1..max_short >> class {
+    invariant @pool.keeps(old @pool) and has_whole_rooms(@pool)
+    invariant @pool.size == old @pool.size + (done - 1) * width
+    invariant every other, rooms in @vacant {
+      every room: u32 {
+        if rooms.has(room) { @pool.width(room) == 1 << other and not @sizes.has(room) }
+      }
+    }
 
+    prove @pool.size % max_short + width < max_short by { cases class }
     @vacant[class].push(@pool.add_room(width, padding))
   }
+
+  prove @pool.size == old @pool.size + max_short - width by { cases class }
 
   @pool.add_room(width, padding)
 }

@@ -5,6 +5,7 @@
 part proofs/seating
 
 import ./flat_table { Table }
+import ./limits { outgrown }
 import ./rows { Branch, Region }
 
 pub const seats_per_page = 48
@@ -20,6 +21,8 @@ const max_direct = 1 << 14
 
 pub type SeatNumber = u8 where it < seats_per_page
 
+type Rank = u32 where it < max_pages_per_region
+
 pub data Seat { region: Region, page: u32, number: SeatNumber }
 
 // A region's pages form a chain from its last one, and `rank` is how many come before this one.
@@ -28,7 +31,7 @@ pub type Page {
   pub readonly branches: [Branch; seats_per_page],
   pub readonly previous: u32?,
   pub readonly size: u8,
-  rank: u32,
+  rank: Rank,
 }
 
 pub type Seating {
@@ -132,7 +135,8 @@ pub inline fn Seating.last_page(self, region: Region) -> u32? {
 
 // Returns the page of the same region that comes before one.
 pub inline fn Seating.page_before(self, page: u32) -> u32? {
-  claim page < @pages.size and @is_latest(@pages[page].region, result, page)
+  proved require page < @pages.size
+  claim @is_latest(@pages[page].region, result, page)
 
   @pages[page].previous
 }
@@ -225,7 +229,7 @@ fn take_seat(
 
   rank = if last is some(page) { pages[page].rank + 1 } else { 0 }
   if rank == max_pages_per_region { return none }
-  page = u32(pages.size)
+  page = u32.of(pages.size) else outgrown()
   pages.push(Page { region, branches: [branch; seats_per_page], previous: last, size: 1, rank })
   last_pages.put(region, page)
   Seat { region, page, number: 0 }

@@ -13,8 +13,13 @@ pub const loose_offered: Code = 2
 
 pub inline fn is_loose(code: Code) -> Bool { code == loose or code == loose_offered }
 
-// `offered` has a bit for each seat whose line is offered in the page's region.
-pub data Shelf { offered: u64 = 0, codes: [u8; seats_per_page / 2] = [0; seats_per_page / 2] }
+// A mask with a bit for each seat of a page.
+pub type Seats = u64 where it < 1 << seats_per_page
+
+pub const all_seats: Seats = (1 << seats_per_page) - 1
+
+// `offered` has the seats whose lines are offered in the page's region.
+pub data Shelf { offered: Seats = 0, codes: [u8; seats_per_page / 2] = [0; seats_per_page / 2] }
 
 // `code`, for claims that needn't know how it's packed.
 pub spec fn Shelf.code_at(self, seat: SeatNumber) -> Code {

@@ -92,6 +92,12 @@ pub spec fn Side.are_members(self, key: RegionalItem, members: [R.Member]) -> Bo
     }
 }
 
+pub spec fn Side.is_cell(self, cell: u32) -> Bool { @index.is_position(cell) }
+
+pub spec fn Side.has_cells(self) -> Bool {
+  every cell in @cells { @is_cell(cell) }
+}
+
 pub spec fn Side.is_cell_of(self, key: RegionalItem, cell: u32) -> Bool {
   cell == @index.position(key.item, u32(key.region))
 }
@@ -207,6 +213,7 @@ pub inline fn Side.cell_of(self, key: RegionalItem) -> u32 {
 }
 
 pub inline fn Side.run_in(self, cell: u32) -> Run {
+  proved require @is_cell(cell)
   claim every key: RegionalItem { not @is_cell_of(key, cell) or result == @run_of(key) }
 
   run = @index.value(cell)
@@ -216,6 +223,7 @@ pub inline fn Side.run_in(self, cell: u32) -> Run {
 
 // Reads a cell and its run at once.
 pub inline fn Side.members_in(self, cell: u32) -> [R.Member] {
+  proved require any key: RegionalItem { @is_cell_of(key, cell) }
   claim every key: RegionalItem {
     if @is_cell_of(key, cell) {
       @are_members(key, result) and result.size == @run_of(key).size
@@ -226,6 +234,7 @@ pub inline fn Side.members_in(self, cell: u32) -> [R.Member] {
 }
 
 pub inline fn Side.members(self, run: Run) -> [R.Member] {
+  proved require any key: RegionalItem { run == @run_of(key) }
   claim every key: RegionalItem {
     if run == @run_of(key) { @are_members(key, result) and result.size == run.size }
   }
@@ -271,6 +280,7 @@ fn Side.net(edit self) -> Int? {
   var spots: ProofOnly<List<Int>> = proof_only([])
   for done in 0..@queued.size {
     invariant @has_moves_from_rows() and finds_moves(@seen, spots, @moves, homes, @seed)
+    invariant @moves.size <= done and @seen.size == homes + @queued.size
     invariant first_unmet(@rows, @queued[..done]) is none
     invariant every id: R.Id { @target(id) == planned_row(@rows, @queued[..done], id) }
 
@@ -297,8 +307,10 @@ inline fn Side.note(
   homes: Size,
   edit spots: ProofOnly<List<Int>>,
 ) -> Bool {
+  proved require homes + @moves.size < @seen.size
   proved require @has_moves_from_rows() and finds_moves(@seen, spots, @moves, homes, @seed)
   claim @has_moves_from_rows() and finds_moves(@seen, spots, @moves, homes, @seed)
+  claim @moves.size <= old @moves.size + 1 and @seen.size == old @seen.size
   claim result == ((old self).target(id) is not none)
   claim every other: R.Id {
     @target(other) == if other == id { row } else { (old self).target(other) }
@@ -306,7 +318,7 @@ inline fn Side.note(
 
   var at = home_of(id, homes, @seed)
   while @seen[at] >= 0 and @moves[@seen[at]].id != id {
-    invariant home(id, homes, @seed) <= at
+    invariant 0 <= home(id, homes, @seed) <= at <= homes + @moves.size
     invariant every passed in home(id, homes, @seed)..at {
       passed < @seen.size and 0 <= @seen[passed] < @moves.size and @moves[@seen[passed]].id != id
     }
@@ -341,12 +353,13 @@ pub fn Side.settle(edit self) {
     @target(id) == (old self).target(id) and @listing(id) == (old self).listing(id)
   }
 
-  claim every move in @moves { move.from() != move.to() }
+  claim @has_cells() and every move in @moves { move.from() != move.to() }
 
   var kept = 0
+  @cells.clear()
   for at in 0..@moves.size {
     invariant 0 <= kept <= at and @moves.size == old @moves.size
-    invariant @has_moves_outside(kept, at)
+    invariant @has_moves_outside(kept, at) and @has_cells()
     invariant every move in @moves[..kept] { move.from() != move.to() }
     invariant every id: R.Id { @target(id) == (old self).target(id) }
     invariant every id: R.Id { @listing(id) == (old self).listing(id) }
@@ -373,6 +386,8 @@ pub fn Side.settle(edit self) {
 
 // Starts loading the runs that the moves will change.
 pub fn Side.prefetch_runs(self) {
+  proved require @has_cells()
+
   for cell in @cells { _ = @run_in(cell) }
 }
 
@@ -465,9 +480,10 @@ inline fn Side.write(edit self, id: R.Id, after: R?) {
 }
 
 fn Side.stored(self, id: R.Id) -> Stored<R> {
+  proved require @row(id) is not none
   claim @rows.entry(id) == result
 
-  @rows.get(id) else panic("a listed row is in the table")
+  @rows.get(id) else never
 }
 
 // Stores a row, and adds its member to its key's run.
@@ -516,11 +532,7 @@ inline fn Side.position_among(
   claim @place(id) == result
 
   position = if members.size > max_short { @stored(id).position } else { 0 }
-  if position >= max_short {
-    position
-  } else {
-    u32(members.find(listing.member) else panic("it's listed"))
-  }
+  if position >= max_short { position } else { u32(members.find(listing.member) else never) }
 }
 
 // Returns the member's position in its run.

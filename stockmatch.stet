@@ -6,6 +6,9 @@
 
 pub module
 
+must only panic explicitly
+must terminate
+
 part rules, one_change, many_changes, proofs/stockmatch
 
 import ./limits { outgrown }

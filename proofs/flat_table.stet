@@ -8,7 +8,9 @@ spec fn hash_of<K: Hashed>(key: K, seed: u64) -> Hash {
 }
 
 // An entry went this many steps from the first group for its hash.
-spec data Route { hash: Hash, steps: Int }
+spec data Route { hash: Hash, steps: Int, is_taken: Bool = true }
+
+spec fn no_route() -> Route { Route { hash: 0, steps: 0, is_taken: false } }
 
 // The group that a search has reached after some steps.
 spec fn stop(hash: Hash, groups: Size, steps: Int) -> Int {
@@ -35,13 +37,13 @@ spec fn load(routes: [Route], groups: Size, group: Int, class: Int) -> Int {
 }
 
 spec fn Route.leads(self, hash: Hash, groups: Size, slot: Int) -> Bool {
-  @hash == hash and 0 <= @steps < groups and stop(hash, groups, @steps) == slot / 8
+  @is_taken and @hash == hash and 0 <= @steps < groups and stop(hash, groups, @steps) == slot / 8
 }
 
 // Each count is at least the number of routes that went past its group.
 spec fn counts_cover(groups: [Group], routes: [Route]) -> Bool {
   opaque
-  counts_cover_with(groups, routes, Route { hash: 0, steps: 0 }, 1)
+  counts_cover_with(groups, routes, no_route(), 1)
 }
 
 // The same, with one more route added or taken off.
@@ -95,7 +97,12 @@ spec fn Segment.lookup(self, key: K) -> V? {
 
 spec fn Segment.is_valid(self, seed: u64) -> Bool {
   opaque
-  @groups.size > 0
+
+  claim if result { @groups.size > 0 }
+
+  is_doubled(@groups.size)
+    and @used == @routes.count(route => route.is_taken)
+    and (every slot, route in @routes { route.is_taken == (@tag(slot) != 0) })
     and @routes.size == @slots.size
     and (@slots.size == 0 or @slots.size == 8 * @groups.size)
     and (every key: K {
@@ -119,9 +126,13 @@ spec fn Segment.is_valid(self, seed: u64) -> Bool {
 }
 
 spec fn Segment.is_update_of(self, was: Segment<K, V>, key: K, value: V?, seed: u64) -> Bool {
-  @is_valid(seed) and @depth == was.depth and every other: K {
-    identical(@lookup(other), if other == key { value } else { was.lookup(other) })
-  }
+  @is_valid(seed)
+    and @depth == was.depth
+    and @slots.size == was.slots.size
+    and @used <= was.used + 1
+    and every other: K {
+      identical(@lookup(other), if other == key { value } else { was.lookup(other) })
+    }
 }
 
 spec fn top(hash: Hash, bits: Depth) -> Int {
@@ -150,8 +161,17 @@ spec fn Layout.has_sound_directory(self) -> Bool {
     }
 }
 
+spec fn Layout.has_shape(self) -> Bool {
+  @directory.size == 1 << @depth
+    and (every index in @directory { index < @segments.size })
+    and every segment in @segments { segment.groups.size > 0 }
+}
+
 spec fn Layout.is_laid_out(self) -> Bool {
   opaque
+
+  claim if result { @has_shape() }
+
   @has_sound_directory() and every index, segment in @segments {
     segment.is_valid(@seed) and every key: K {
       segment.lookup(key) is none or @index_of(hash_of(key, @seed)) == index
@@ -161,11 +181,43 @@ spec fn Layout.is_laid_out(self) -> Bool {
 
 spec fn Layout.holds(self, contents: SpecMap<K, V>) -> Bool {
   opaque
+
+  claim if result { @is_laid_out() }
+
   @is_laid_out() and every key: K { identical(contents.get(key), @stored(key)) }
 }
 
 spec fn Layout.is_rearranged(self, was: Layout<K, V>) -> Bool {
   @is_laid_out() and @seed == was.seed and every key: K { identical(@stored(key), was.stored(key)) }
+}
+
+// How many more entries fit in a hash's segment.
+spec fn Layout.room(self, hash: Hash) -> Int {
+  opaque
+  if @segments.get(@index_of(hash)) is some(segment) {
+    segment.slots.size - segment.used
+  } else {
+    0
+  }
+}
+
+// How far a hash's segment has been split and doubled. That can't go on forever.
+spec fn Layout.growth(self, hash: Hash) -> Int {
+  opaque
+
+  claim result < 34 << 56
+
+  if @segments.get(@index_of(hash)) is some(segment) {
+    (segment.depth << 56) + segment.slots.size
+  } else {
+    0
+  }
+}
+
+spec fn Layout.has_room_of(self, was: Layout<K, V>, taken: Int) -> Bool {
+  every hash: Hash {
+    @room(hash) >= was.room(hash) - taken and @growth(hash) == was.growth(hash)
+  }
 }
 
 spec fn Layout.is_update_of(self, was: Layout<K, V>, key: K, value: V?) -> Bool {
@@ -187,7 +239,7 @@ proof fn segment_was_updated<K: Hashed, V: Plain>(
   require identical(now.segments, was.segments.with_item_at(index, now.segments[index]))
   require now.segments[index].is_update_of(was.segments[index], key, value, was.seed)
 
-  claim now.is_update_of(was, key, value)
+  claim now.is_update_of(was, key, value) and now.has_room_of(was, 1)
 
   prove every hash: Hash { now.index_of(hash) == was.index_of(hash) }
   prove now.has_sound_directory()
@@ -236,6 +288,7 @@ proof fn lowest_mark(bytes: u64) {
       and (bytes & (bytes - 1)) & high_bits == bytes & (bytes - 1)
   }
 
+  claim every lane in 0..min(first, 8) { not marks(bytes, lane) }
   claim if bytes != 0 {
     every lane in 0..8 {
       marks(bytes & (bytes - 1), lane) == (marks(bytes, lane) and lane != first)
@@ -292,4 +345,92 @@ proof fn load_counts_each(routes: [Route], at: Int, groups: Size, group: Int, cl
   claim load(routes, groups, group, class) >= routes[at].weight(groups, group, class)
 
   sum_without(routes, at, route => route.weight(groups, group, class))
+}
+
+// Whether a number is 1, doubled some times.
+spec fn is_doubled(count: Int) -> Bool {
+  claim if result { count >= 1 }
+
+  count == 1 or (count > 1 and count % 2 == 0 and is_doubled(count / 2))
+}
+
+spec fn doublings(count: Int) -> Int {
+  claim result >= 0 and if is_doubled(count) { count == 1 << result }
+
+  if count <= 1 { 0 } else { doublings(count / 2) + 1 }
+}
+
+proof fn wrapping_is_remainder(position: Int, groups: Size) {
+  require is_doubled(groups), 0 <= position < 1 << 60
+  claim position & (groups - 1) == position % groups
+
+  prove doublings(groups) <= 56
+
+  power_of_two_masks_u64_(u64(position), u64(groups), doublings(groups))
+}
+
+spec fn triangle(steps: Int) -> Int {
+  claim if steps >= 0 { 2 * result == steps * (steps + 1) and result >= 0 }
+
+  if steps <= 0 { 0 } else { triangle(steps - 1) + steps }
+}
+
+// How many times a search has wrapped around.
+spec fn laps(hash: Hash, groups: Size, steps: Int) -> Int {
+  require is_doubled(groups), 0 <= steps <= groups
+  claim Int(u32.wrap(hash)) + triangle(steps) == stop(hash, groups, steps) + result * groups
+
+  position = if steps == 0 { Int(u32.wrap(hash)) } else { stop(hash, groups, steps - 1) + steps }
+  proof wrapping_is_remainder(position, groups)
+  prove position == stop(hash, groups, steps) + (position / groups) * groups
+  position / groups + if steps == 0 { 0 } else { laps(hash, groups, steps - 1) }
+}
+
+// The steps and the laps after which a search has gone some distance.
+spec fn way_to(distance: Int, groups: Int) -> (Int, Int) {
+  require is_doubled(groups)
+  claim 0 <= result.0 < groups and triangle(result.0) == distance + result.1 * groups
+
+  if groups == 1 { return (0, -distance) }
+  half = groups / 2
+  (steps, half_laps) = way_to(distance, half)
+  whole = half_laps.floor_div(2)
+  if half_laps == 2 * whole { return (steps, whole) }
+  prove triangle(2 * half - 1 - steps) == triangle(steps) + half * (2 * half - 1 - 2 * steps)
+  (2 * half - 1 - steps, whole + half - steps)
+}
+
+// A search gets to every group, in fewer steps than there are groups.
+spec fn steps_to(hash: Hash, groups: Size, group: Int) -> Int {
+  opaque
+
+  require is_doubled(groups), 0 <= group < groups
+  claim 0 <= result < groups and stop(hash, groups, result) == group
+
+  (steps, turns) = way_to(group - Int(u32.wrap(hash)), groups)
+  prove stop(hash, groups, steps) - group == (turns - laps(hash, groups, steps)) * groups
+  prove turns == laps(hash, groups, steps) by { cases turns > laps(hash, groups, steps) }
+  steps
+}
+
+// A slot that's empty.
+spec fn Segment.vacancy(self, seed: u64) -> Int {
+  opaque
+
+  require @is_valid(seed), @used < @slots.size
+  claim 0 <= result < 8 * @groups.size and @tag(result) == 0
+
+  @routes.find_where(route => not route.is_taken) else -1
+}
+
+// The next group on a route has counted it.
+proof fn next_count(groups: [Group], routes: [Route], slot: Int, steps: Int) {
+  require 0 <= slot < routes.size, 0 <= steps < routes[slot].steps, 0 < groups.size <= 1 << 56
+
+  spec hash = routes[slot].hash
+  spec group = stop(hash, groups.size, steps)
+  claim load(routes, groups.size, group, class_of(hash)) > passes(hash, groups.size, steps, group)
+
+  load_counts_each(routes, slot, groups.size, group, class_of(hash))
+  passes_grow(hash, groups.size, routes[slot].steps, steps + 1, group)
 }

@@ -374,6 +374,7 @@ spec fn Lines.notes_flips(self, count: Int, reports_flips: Bool) -> Bool {
   claim if result { 0 <= count <= @flips.size }
 
   0 <= count <= @flips.size
+    and (every at in 0..count { @flips[at] < @plan.size })
     and if reports_flips {
       every spot: Spot {
         is_marked(@shelves, spot) == is_marked(@start.shelves, spot)
@@ -565,7 +566,8 @@ pub spec fn news(was: Bool, now: Bool) -> Bool? {
 
 // Whether the seats and the shelves are where another has them.
 pub spec fn Lines.has_places_of(self, was: Lines) -> Bool {
-  (every branch: Branch { @seating.seat_of(branch) == was.seating.seat_of(branch) })
+  @seating.pages.size == was.seating.pages.size
+    and (every branch: Branch { @seating.seat_of(branch) == was.seating.seat_of(branch) })
     and (every page: u32 {
       every seat: SeatNumber {
         @seating.occupant(page, seat) == was.seating.occupant(page, seat)

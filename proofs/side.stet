@@ -200,7 +200,7 @@ spec fn finds_moves<R: Row>(
   opaque
   homes > 0
     and spots.size == moves.size
-    and (every at in seen { at < moves.size })
+    and (every spot, at in seen { at < moves.size and (at < 0 or spot < homes + moves.size) })
     and every at, spot in spots {
       start = home(moves[at].id, homes, seed)
       0 <= start <= spot < seen.size
