@@ -17,7 +17,9 @@ pub trait Hashed: Key + Plain { hash(self, seed: u64) -> Hash uses nothing }
 
 pub type GroupCount = Int where 1 <= it <= 1 << 16 and it.is_power_of_two()
 
-type Depth = Int where 0 <= it <= 32
+const deepest = 32
+
+type Depth = Int where 0 <= it <= deepest
 
 const group_size = 8
 const low_bits: u64 = 0x0101_0101_0101_0101
@@ -173,13 +175,7 @@ inline fn Layout.insert(edit self, entry: Entry<K, V>) {
   claim @is_update_of(old self, entry.key, entry.value)
 
   hash = entry.key.hash(@seed)
-  while @segments[@segment_index(hash)].is_full() {
-    invariant @is_rearranged(old self)
-    decreases (34 << 56) - @growth(hash)
-
-    @make_room(hash, entry)
-  }
-
+  if @segments[@segment_index(hash)].is_full() { @make_room(hash, entry) }
   @place(hash, entry)
 }
 
@@ -221,38 +217,41 @@ inline fn Layout.segment_index(self, hash: Hash) -> Int {
 
 inline fn prefix(hash: Hash, bits: Depth) -> Int { Int(hash >> 32) >> (32 - bits) }
 
-// Splits the segment for a hash in two. It doubles instead if it's still small, or if its hashes
-// are too alike to be split.
+// Splits the segment for a hash until it isn't full. It doubles instead if it's still small, or if
+// its hashes are too alike to be split.
 fn Layout.make_room(edit self, hash: Hash, padding: Entry<K, V>) {
   proved require @is_laid_out()
-  claim @is_rearranged(old self) and @growth(hash) > (old self).growth(hash)
+  claim @is_rearranged(old self) and @room(hash) > 0
 
-  index = @segment_index(hash)
-  groups = @segments[index].groups.size
-  depth = @segments[index].depth
-  can_deepen = @depth < 32 and @directory.size < max_directory_entries_per_segment * @segments.size
-  if @segments[index].slots.is_empty() {
-    @rebuild(hash, 1, padding)
-  } else if groups < @groups_per_segment or (depth == @depth and not can_deepen) {
-    @rebuild(hash, 2 * groups, padding)
-  } else {
-    if depth == @depth { @deepen() }
+  for _ in 0..deepest {
+    invariant @is_rearranged(old self)
+
+    segment = @segments[@segment_index(hash)]
+    if not segment.is_full() { return }
+    if segment.slots.is_empty() or segment.groups.size < @groups_per_segment { break }
+    if segment.depth == @depth {
+      is_sparse = @directory.size >= max_directory_entries_per_segment * @segments.size
+      if @depth == deepest or is_sparse { break }
+      @deepen()
+    }
+
     @split(hash, padding)
   }
+
+  @double(hash, padding)
 }
 
-// Gives a segment a new number of groups.
-fn Layout.rebuild(edit self, hash: Hash, groups: Size, padding: Entry<K, V>) {
+// Doubles a segment, or gives a new table its first slots.
+fn Layout.double(edit self, hash: Hash, padding: Entry<K, V>) {
   proved require @is_laid_out()
-    and is_doubled(groups)
-    and 8 * groups > @segments[@index_of(hash)].slots.size
-  claim @is_rearranged(old self) and @growth(hash) > (old self).growth(hash)
+  claim @is_rearranged(old self) and @room(hash) > 0
 
   index = @segment_index(hash)
   depth = @segments[index].depth
+  groups = if @segments[index].slots.is_empty() { 1 } else { 2 * @segments[index].groups.size }
   full = replace(edit @segments[index], Segment.new(groups, depth, padding))
   prove every other: Hash { @index_of(other) == (old self).index_of(other) }
-  prove @has_sound_directory() and @growth(hash) > (old self).growth(hash)
+  prove @has_sound_directory() and @room(hash) > full.slots.size
   prove every key: K {
     was_here = (old self).index_of(hash_of(key, @seed)) == index
     identical(@stored(key), if was_here { none } else { (old self).stored(key) })
@@ -264,7 +263,7 @@ fn Layout.rebuild(edit self, hash: Hash, groups: Size, padding: Entry<K, V>) {
 
 // Doubles the directory.
 fn Layout.deepen(edit self) {
-  require @depth < 32
+  require @depth < deepest
   proved require @is_laid_out()
   claim @is_rearranged(old self)
   claim @depth == old @depth + 1 and identical(@segments, old @segments)
@@ -280,7 +279,7 @@ fn Layout.deepen(edit self) {
 // Gives half of a segment's hashes to a new one.
 fn Layout.split(edit self, hash: Hash, padding: Entry<K, V>) {
   proved require @is_laid_out() and @segments[@index_of(hash)].depth < @depth
-  claim @is_rearranged(old self) and @growth(hash) > (old self).growth(hash)
+  claim @is_rearranged(old self)
 
   index = @segment_index(hash)
   groups = @segments[index].groups.size
@@ -305,7 +304,7 @@ fn Layout.split(edit self, hash: Hash, padding: Entry<K, V>) {
     prefix_halves(other, depth)
   }
 
-  prove @has_sound_directory() and @growth(hash) > (old self).growth(hash)
+  prove @has_sound_directory()
   prove every other: Hash {
     (old self).index_of(other) != index or @room(other) == 8 * groups
   }
@@ -327,15 +326,13 @@ fn Layout.refill(edit self, full: Segment<K, V>) {
       or (@stored(key) is none and @room(hash_of(key, @seed)) >= full.slots.size)
   }
 
-  claim @is_laid_out()
-    and @seed == old @seed
-    and every hash: Hash { @growth(hash) == (old self).growth(hash) }
+  claim @is_laid_out() and @seed == old @seed and @has_room_of(old self, full.slots.size)
   claim every key: K {
     identical(@stored(key), full.lookup(key) else (old self).stored(key))
   }
 
   for number, group in full.groups {
-    invariant @is_laid_out() and @has_room_of(old self, 8 * number)
+    invariant @is_laid_out() and @has_room_of(old self, min(8 * number, full.slots.size))
     invariant every key: K {
       is_done = full.homes.get(key) is some(slot) and slot / 8 < number
       identical(@stored(key), if is_done { full.lookup(key) } else { (old self).stored(key) })
@@ -346,7 +343,8 @@ fn Layout.refill(edit self, full: Segment<K, V>) {
     proof high_bits_mark(group.tags)
     while taken != 0 {
       invariant @is_laid_out() and taken & high_bits == taken
-      invariant 0 <= passed <= 8 and @has_room_of(old self, 8 * number + passed)
+      invariant 0 <= passed <= 8
+        and @has_room_of(old self, min(8 * number + passed, full.slots.size))
       invariant every lane in 0..passed { not marks(taken, lane) }
       invariant every lane in 0..8 {
         if marks(taken, lane) { marks(group.tags, lane) }
@@ -520,19 +518,20 @@ inline fn take_slot(
   claim counts_cover(groups, routes) and routes[result].leads(hash, groups.size, result)
 
   spec most = steps_to(hash, groups.size, vacancy / 8)
-  var at = wrap(groups, Int(u32.wrap(hash))), steps = 0
-  while groups[at].vacancies() == 0 {
-    invariant 0 <= steps <= most and at == stop(hash, groups.size, steps)
+  var at = wrap(groups, Int(u32.wrap(hash)))
+  spec var steps = 0
+  for step in 1..groups.size {
+    invariant steps == step - 1 and steps <= most and at == stop(hash, groups.size, steps)
     invariant has_same_tags(groups, old groups)
     invariant counts_cover_with(groups, routes, Route { hash, steps }, 1)
-    decreases most - steps
 
+    if groups[at].vacancies() != 0 { break }
     proof lowest_mark(groups[at].vacancies())
     prove at != vacancy / 8
     edit passed = groups[at].passed[class_of(hash)]
     if passed != countless { passed += 1 }
-    steps += 1
-    at = wrap(groups, at + steps)
+    at = wrap(groups, at + step)
+    spec steps = step
   }
 
   proof lowest_mark(groups[at].vacancies())
@@ -572,18 +571,19 @@ inline fn free_slot(edit groups: [Group], hash: Hash, slot: Size, routes: ProofO
   claim is_retagged(groups, old groups, slot, 0)
   claim counts_cover(groups, routes.with_item_at(slot, no_route()))
 
-  var at = wrap(groups, Int(u32.wrap(hash))), steps = 0
-  while at != slot / group_size {
-    invariant 0 <= steps <= routes[slot].steps and at == stop(hash, groups.size, steps)
-    invariant has_same_tags(groups, old groups)
+  var at = wrap(groups, Int(u32.wrap(hash)))
+  spec var steps = 0
+  for step in 1..groups.size {
+    invariant steps == step - 1 and steps <= routes[slot].steps
+    invariant at == stop(hash, groups.size, steps) and has_same_tags(groups, old groups)
     invariant counts_cover_with(groups, routes, Route { hash, steps }, -1)
-    decreases routes[slot].steps - steps
 
+    if at == slot / group_size { break }
     proof next_count(groups, routes, slot, steps)
     edit passed = groups[at].passed[class_of(hash)]
     if passed != countless { passed -= 1 }
-    steps += 1
-    at = wrap(groups, at + steps)
+    at = wrap(groups, at + step)
+    spec steps = step
   }
 
   proof tag_is_cleared(groups[at].tags, slot % 8)

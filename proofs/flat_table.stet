@@ -201,23 +201,8 @@ spec fn Layout.room(self, hash: Hash) -> Int {
   }
 }
 
-// How far a hash's segment has been split and doubled. That can't go on forever.
-spec fn Layout.growth(self, hash: Hash) -> Int {
-  opaque
-
-  claim result < 34 << 56
-
-  if @segments.get(@index_of(hash)) is some(segment) {
-    (segment.depth << 56) + segment.slots.size
-  } else {
-    0
-  }
-}
-
 spec fn Layout.has_room_of(self, was: Layout<K, V>, taken: Int) -> Bool {
-  every hash: Hash {
-    @room(hash) >= was.room(hash) - taken and @growth(hash) == was.growth(hash)
-  }
+  every hash: Hash { @room(hash) >= was.room(hash) - taken }
 }
 
 spec fn Layout.is_update_of(self, was: Layout<K, V>, key: K, value: V?) -> Bool {
