@@ -160,6 +160,7 @@ pub fn Join.line_count(self) -> Size {
 
 // Returns a request's current matches, or none if there's no such request.
 pub fn Join.matches_of(self, id: RequestId) -> List<Match>? {
+  claim never panics
   claim (result is none) == (@sides.request(id) is none)
 
   // They're those that a fresh join would find, each once.
@@ -169,6 +170,7 @@ pub fn Join.matches_of(self, id: RequestId) -> List<Match>? {
     }
   }
 
+  // Their order depends on nothing that a refused batch can change.
   claim if result is some(matches) { @sides.is_in_order(matches) }
 
   request = try @request(id)
