@@ -224,8 +224,6 @@ fn Layout.make_room(edit self, hash: Hash, padding: Entry<K, V>) {
   claim @is_rearranged(old self) and @room(hash) > 0
 
   for _ in 0..deepest {
-    invariant @is_rearranged(old self)
-
     segment = @segments[@segment_index(hash)]
     if not segment.is_full() { return }
     if segment.slots.is_empty() or segment.groups.size < @groups_per_segment { break }
@@ -271,9 +269,7 @@ fn Layout.deepen(edit self) {
 
   @directory = List.filled_by(2 * @directory.size, at => @directory[at / 2])
   @depth += 1
-  prove every hash: Hash { @index_of(hash) == (old self).index_of(hash) } by {
-    prefix_halves(hash, old @depth)
-  }
+  prove every hash: Hash { @index_of(hash) == (old self).index_of(hash) }
 }
 
 // Gives half of a segment's hashes to a new one.
@@ -332,6 +328,7 @@ fn Layout.refill(edit self, full: Segment<K, V>) {
   }
 
   for number, group in full.groups {
+    // Each slot that's been passed took the room of at most one entry, so the rest still fit.
     invariant @is_laid_out() and @has_room_of(old self, min(8 * number, full.slots.size))
     invariant every key: K {
       is_done = full.homes.get(key) is some(slot) and slot / 8 < number
@@ -469,7 +466,6 @@ fn Segment.search<K: Hashed, V: Plain>(self, hash: Hash, key: K, seed: ProofOnly
     proof if @homes.has(key) { route_is_open(self, key, seed, steps) }
     var candidates = @groups[at].candidates(hash)
     while candidates != 0 {
-      invariant candidates & high_bits == candidates
       invariant every lane in 0..8 {
         if marks(candidates, lane) { marks(@groups[at].tags, lane) }
       }

@@ -172,7 +172,6 @@ pub inline fn Grid.find_each<V: Equal + Plain, T: Plain>(
 
   var at = from
   while at < things.size {
-    invariant from <= at <= things.size
     invariant every done, thing in old things {
       (item, place) = key_of(thing)
       if from <= done < at {

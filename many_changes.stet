@@ -55,7 +55,6 @@ fn Sides.stage(
 
   @lines.begin()
   for index, change in batch {
-    invariant @requests.is_queuing() and @lines.is_queuing()
     invariant every id: RequestId {
       @requests.planned(id) == (old self).request_after(batch[..index], id)
     }
@@ -89,7 +88,6 @@ fn Sides.stage(
     }
   }
 
-  prove batch[..batch.size] == batch
   @lines.locate()
   bad_request = @requests.stage()
   for move in @requests.moves {
@@ -230,8 +228,6 @@ inline fn Sides.write_noted(
     if staged.is_readable() {
       slot_is_match(staged, staged, @noted(found.request, :from, has_loose_offers), found)
     }
-
-    slot_is_match(staged, @lines, @noted(found.request, :to, has_loose_offers), found)
   }
 
   delta.gained.reserve_exact(line_gains + request_gains)

@@ -73,30 +73,19 @@ pub fn Notices.find_askers(edit self, requests: Side<Request>) -> (Size, Size) {
   claim every line: Listing<Branch> { @news(line) == (old self).news(line) }
 
   for done, edit notice in @list {
-    invariant has_same_news(@list, old @list)
     invariant every at in 0..done { requests.is_cell_of(@list[at].line.key, @list[at].cell) }
 
     notice.cell = requests.cell_of(notice.line.key)
   }
 
   var gains: Size = 0, losses: Size = 0
-  for done, edit notice in @list {
-    invariant has_same_news(@list, old @list)
-    invariant every other in @list { requests.is_cell_of(other.line.key, other.cell) }
-    invariant every at in 0..done { @list[at].askers == requests.run_of(@list[at].line.key) }
-
+  for edit notice in @list {
     notice.askers = requests.run_in(notice.cell)
     gains = Size.of(gains + notice.askers.size * Int(notice.is_gain)) else outgrown()
     losses = Size.of(losses + notice.askers.size * Int(not notice.is_gain)) else outgrown()
   }
 
   (gains, losses)
-}
-
-spec fn has_same_news(notices: [Notice], others: [Notice]) -> Bool {
-  notices.size == others.size and every at, notice in notices {
-    notice.line == others[at].line and notice.is_gain == others[at].is_gain
-  }
 }
 
 // Adds the matches to the lists, and forgets the notices.

@@ -13,7 +13,6 @@ inline fn Sides.apply_one(edit self, change: Change) -> Delta? {
   }
 
   proof one_more_change(self, [change], 0)
-  prove [change][..0] == [] and [change][..1] == [change]
 
   // Most changes are these, and a test is quicker than a jump.
   if change is :correct_stock(line, stock) { return @write_line(line, stock, false) }

@@ -102,27 +102,7 @@ pub inline fn Pool.replace(edit self, position: u32, take value: T, room: ProofO
   claim identical((old self).item(room, position - room), some(result))
   claim @is_update_of(old self, room, position - room, value)
 
-  was = replace(edit @chunks[position >> chunk_bits][position & (chunk_size - 1)], value)
-  proof was_written(self, old self, room, position, old value)
-  was
-}
-
-// No two rooms overlap, so a write to one position changes one item.
-proof fn was_written<T: Owned>(now: Pool<T>, was: Pool<T>, room: u32, position: u32, value: T) {
-  require room <= position < room + was.width(room)
-  require now.is_written_at(was, position), identical(now.value(position), some(value))
-  claim now.is_update_of(was, room, position - room, value)
-
-  prove every other: u32 { now.width(other) == was.width(other) }
-  prove every other: u32 {
-    other == room or not (other <= position < other + was.width(other))
-  }
-}
-
-spec fn Pool.is_written_at(self, was: Pool<T>, position: u32) -> Bool {
-  @size == was.size and identical(@widths, was.widths) and every other: u32 {
-    other == position or identical(@value(other), was.value(other))
-  }
+  replace(edit @chunks[position >> chunk_bits][position & (chunk_size - 1)], value)
 }
 
 // Whether a room lies in one chunk, as it does if it's within an aligned power of two.

@@ -222,12 +222,7 @@ fn Short.occupy_with(edit self, members: [M]) -> u32 {
   claim every at in 0..max_short { @pool.item(result, at) == members[at] }
 
   room = @occupy(max_short, members[0])
-  for offset, member in members {
-    invariant @keeps(old self, none) and @sizes.get(room) == max_short
-    invariant every at in 0..offset { @pool.item(room, at) == members[at] }
-
-    @set(room, u32(offset), member)
-  }
+  for offset, member in members { @set(room, u32(offset), member) }
 
   room
 }
@@ -266,11 +261,11 @@ fn Short.add_rooms(edit self, class: Int, padding: M) -> u32 {
       }
     }
 
-    prove @pool.size % max_short + width < max_short by { cases class }
+    prove @pool.size % max_short + width < max_short
     @vacant[class].push(@pool.add_room(width, padding))
   }
 
-  prove @pool.size == old @pool.size + max_short - width by { cases class }
+  prove @pool.size == old @pool.size + max_short - width
 
   @pool.add_room(width, padding)
 }

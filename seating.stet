@@ -180,7 +180,6 @@ pub fn Seating.dismiss_newcomers(edit self) {
   claim every was: Seating { not (old self).grew_from(was) or @grew_from(was) }
 
   while not @newcomers.is_empty() {
-    invariant every was: Seating { not (old self).grew_from(was) or @grew_from(was) }
     decreases @newcomers.size
 
     @dismiss_last()

@@ -289,7 +289,6 @@ fn Side.net(edit self) -> Int? {
     }
 
     change = @queued[done]
-    prove @queued[..done + 1][..done] == @queued[..done]
     if change.need.is_unmet(@note(change.id, change.row, homes, edit spots)) {
       proof first_unmet_stays(@rows, @queued, done + 1)
       return change.index
@@ -514,7 +513,6 @@ fn Side.unlist(edit self, id: R.Id, listing: Listing<R.Member>) {
   position = @position_among(members, id, listing)
   filler = R.id_of(key, members[members.size - 1])
   prove run_of(@index, key).size == members.size and @places.get(filler) == members.size - 1
-  prove listing_of(@rows.entry(filler)?.row, filler)?.key == key
   if members.size > max_short { @rows.put(filler, Stored { ..@stored(filler), position }) }
   remove_member(edit @index, edit @runs, key, cell, position)
   @places = proof_only(@places.with_entry(filler, position).without(id))

@@ -46,7 +46,6 @@ inline fn Lines.commit_flips(
       == news((old self).shelf_shows(line.key, line.member), @shelf_shows(line.key, line.member))
   }
 
-  prove @flips[..@flips.size] == @flips
   for done, at in @flips {
     invariant has_same_shelves(@shelves, old @shelves)
     invariant every spot: Spot { code_at(@shelves, spot) == code_at(old @shelves, spot) }
@@ -67,7 +66,6 @@ inline fn Lines.commit_flips(
     prove write.spot() == @plan[at].spot()
       and write.is_located(@shelves)
       and is_occupied(@seating, write.spot())
-    proof one_more_noted(@flips, done, @plan)
     shelf = @shelves.at(write.shelf)
     is_offered = @palette.is_offered(shelf.code(write.seat))
     prove (is_offered == has_seat(shelf.offered, write.seat)) == @is_current(write.spot())

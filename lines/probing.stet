@@ -141,7 +141,6 @@ pub inline fn Lines.prefetch_key(self, key: RegionalItem) {
 pub inline fn Lines.prefetch_shelves(self, key: RegionalItem) {
   var next = @seating.last_page(key.region)
   while next is some(page) {
-    invariant if next is some(at) { at < @seating.pages.size }
     decreases if next is some(at) { at + 1 } else { 0 }
 
     @prefetch(@find_shelf(key.item, page))
@@ -214,7 +213,6 @@ pub inline fn Lines.add_matches(
   var left: Seats = seats
   spec var passed = 0
   while left != 0 {
-    invariant 0 <= passed <= seats_per_page
     invariant every seat: SeatNumber {
       has_seat(left, seat) == (has_seat(seats, seat) and seat >= passed)
     }

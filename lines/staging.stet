@@ -82,8 +82,11 @@ fn Lines.write_codes(edit self, edit freed: List<Size>, reports_flips: Bool) -> 
     invariant first_bad is none
       and flipped <= @written <= @writes.size
       and @writes.size == @plan.size
-    invariant @has_written(@written) and @notes_flips(flipped, reports_flips)
-    invariant notes_freed(freed, @start.shelves, @plan, @written)
+
+    // The writes so far are on the shelves, and each flip and freed line among them is noted.
+    invariant @has_written(@written)
+      and @notes_flips(flipped, reports_flips)
+      and notes_freed(freed, @start.shelves, @plan, @written)
     decreases @writes.size - @written
 
     write = @writes[@written]
@@ -115,7 +118,6 @@ inline fn Lines.write_next(edit self, edit flipped: Size, reports_flips: Bool) {
     and @writes.size == old @writes.size
   claim @has_written(@written) and @notes_flips(flipped, reports_flips)
 
-  proof next_write(self, @written)
   write = @writes[@written]
   is_offered = @palette.is_offered(write.code)
   was_offered = @shelves.at(write.shelf).offers(write.seat)
@@ -125,7 +127,6 @@ inline fn Lines.write_next(edit self, edit flipped: Size, reports_flips: Bool) {
     // Whether a line flips is hard to predict, so this has no branch.
     @flips[flipped] = @written
     flipped += Int(is_offered != was_offered)
-    prove every at in 0..old flipped { @flips[at] == (old @flips)[at] }
     prove is_offered == was_offered or is_noted(@flips[..flipped], @plan, write.spot())
   } else {
     put_offer(edit @shelves, write, is_offered)
@@ -145,7 +146,6 @@ fn Lines.drop_rows(edit self, freed: [Size]) {
   }
 
   for done, at in freed {
-    invariant @loose.is_queuing() and @loose.first_unmet() == (old @loose).first_unmet()
     invariant every line: Line {
       @loose.planned(line)
         == if @drops_row(freed[..done], line) { none } else { (old @loose).planned(line) }
@@ -201,14 +201,6 @@ fn Lines.unwrite(edit self) {
     }
 
     write = @writes[at]
-    proof one_more_of(@start.shelves, @plan, at)
-    prove write.is_located(@shelves)
-      and write == Write {
-        ..@plan[at],
-        shelf: write.shelf,
-        code: code_after(@start.shelves, @plan[..at], write.spot()),
-      }
-
     _ = put_code(edit @shelves, write, write.code)
     put_offer(edit @shelves, write, @palette.is_offered(write.code))
   }

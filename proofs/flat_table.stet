@@ -237,7 +237,7 @@ proof fn top_is_in_range(hash: Hash, bits: Depth) {
 
 proof fn prefix_halves(hash: Hash, bits: Depth) {
   require bits < 32
-  claim top(hash, bits + 1) / 2 == top(hash, bits) by { cases bits }
+  claim top(hash, bits + 1) / 2 == top(hash, bits)
 }
 
 // The entries that a split redirects are those of the hashes whose next bit is set.
@@ -249,10 +249,8 @@ proof fn upper_half(hash: Hash, other: Hash, depth: Depth, all: Depth) {
   claim (start <= top(other, all) < start + run)
     == (top(other, depth + 1) == 2 * top(hash, depth) + 1)
 
-  prefix_halves(hash, depth)
   prove (top(hash, depth + 1) | 1) == 2 * top(hash, depth) + 1
-  prove top(other, depth + 1) == top(other, all) >> (all - depth - 1) by { cases depth }
-  prove top(other, depth + 1) == top(other, all) / run
+  prove top(other, depth + 1) == top(other, all) >> (all - depth - 1)
 }
 
 proof fn high_bits_mark(tags: u64) {
@@ -328,8 +326,6 @@ proof fn passes_grow(hash: Hash, groups: Size, steps: Int, fewer: Int, group: In
 proof fn load_counts_each(routes: [Route], at: Int, groups: Size, group: Int, class: Int) {
   require 0 <= at < routes.size
   claim load(routes, groups, group, class) >= routes[at].weight(groups, group, class)
-
-  sum_without(routes, at, route => route.weight(groups, group, class))
 }
 
 // Whether a number is 1, doubled some times.
@@ -348,8 +344,6 @@ spec fn doublings(count: Int) -> Int {
 proof fn wrapping_is_remainder(position: Int, groups: Size) {
   require is_doubled(groups), 0 <= position < 1 << 60
   claim position & (groups - 1) == position % groups
-
-  prove doublings(groups) <= 56
 
   power_of_two_masks_u64_(u64(position), u64(groups), doublings(groups))
 }
@@ -415,7 +409,4 @@ proof fn next_count(groups: [Group], routes: [Route], slot: Int, steps: Int) {
   spec hash = routes[slot].hash
   spec group = stop(hash, groups.size, steps)
   claim load(routes, groups.size, group, class_of(hash)) > passes(hash, groups.size, steps, group)
-
-  load_counts_each(routes, slot, groups.size, group, class_of(hash))
-  passes_grow(hash, groups.size, routes[slot].steps, steps + 1, group)
 }

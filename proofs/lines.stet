@@ -130,8 +130,6 @@ pub proof fn likeness(now: Holding, was: Holding) {
   claim every line: Line { now.stock(line) == was.stock(line) }
 
   occupants_stay(now.seating, was.seating)
-  prove every branch: Branch { now.seating.seat_of(branch) == was.seating.seat_of(branch) }
-  prove every line: Line { now.loose.row(line) == was.loose.row(line) }
 }
 
 proof fn line_was_written(now: Holding, was: Holding, line: Line, code: Code) {
@@ -200,8 +198,6 @@ spec fn is_one_more(shelves: Grid<Shelf>, writes: [Write], before: [Write], writ
 
 proof fn one_more(shelves: Grid<Shelf>, before: [Write], write: Write) {
   claim is_one_more(shelves, before + [write], before, write)
-
-  prove (before + [write])[..before.size] == before
 }
 
 spec fn Lines.planned_code(self, item: Item, seat: Seat?) -> Code {
@@ -306,9 +302,6 @@ proof fn write_was_queued(now: Lines, was: Lines, write: Write, line: Line, row:
   }
 
   one_more(was.start.shelves, was.plan, write)
-  prove every other: Line {
-    (spot_of(other.item, was.seating.seat_of(other.branch)) == write.spot()) == (other == line)
-  }
 }
 
 // Whether some writes are others, apart from the positions of their shelves.
@@ -404,13 +397,6 @@ proof fn nothing_is_written(lines: Lines, reports_flips: Bool) {
   claim lines.has_written(0) and lines.notes_flips(0, reports_flips)
 }
 
-proof fn one_more_of(shelves: Grid<Shelf>, plan: [Write], at: Int) {
-  require 0 <= at < plan.size
-  claim is_one_more(shelves, plan[..at + 1], plan[..at], plan[at])
-
-  prove plan[..at + 1][..at] == plan[..at]
-}
-
 proof fn refusal_stays(shelves: Grid<Shelf>, plan: [Write], count: Int) {
   require 0 <= count <= plan.size
   claim if first_refused(shelves, plan[..count]) is some(index) {
@@ -434,7 +420,6 @@ proof fn next_write(lines: Lines, at: Int) {
     first_refused(base, lines.plan) == index
   }
 
-  one_more_of(base, lines.plan, at)
   refusal_stays(base, lines.plan, at + 1)
 }
 
@@ -487,11 +472,6 @@ proof fn plan_was_written(now: Lines, was: Lines) {
   }
 
   claim now.has_sound_targets() and every line: Line { now.target(line) == was.planned(line) }
-
-  prove now.plan[..now.plan.size] == now.plan
-  prove every spot: Spot {
-    code_at(now.shelves, spot) == code_after(was.start.shelves, was.plan, spot)
-  }
 }
 
 pub spec fn Lines.is_among(self, branch: Branch, page: u32, seats: u64) -> Bool {
@@ -537,7 +517,6 @@ proof fn offers_are_shown(lines: Lines, holding: Holding) {
     }
   }
 
-  prove lines.is_readable()
   prove every key: RegionalItem {
     every branch: Branch { lines.shows(key, branch) == holding.offers(key, branch) }
   } by {
@@ -545,8 +524,6 @@ proof fn offers_are_shown(lines: Lines, holding: Holding) {
     seat = holding.seating.seat_of(branch)
     code = code_of(holding.shelves, key.item, seat)
     prove agree(seat, code, holding.loose.row(line), holding.palette)
-    prove has_home(holding.seating, branch, holding.loose.row(line))
-    prove holding.stock(line) == stock_in(seat, code, holding.loose.row(line), holding.palette)
     prove lines.shelf_shows(key, branch)
       == (seat?.region == key.region and holding.palette.offers(code))
   }

@@ -134,8 +134,6 @@ proof fn row_was_unlisted<R: Row>(
           and listing_of(rows.entry(found)?.row, found) == Listing { key: other, member }
       }
     }
-  } by {
-    cases other == key and at == position
   }
 }
 

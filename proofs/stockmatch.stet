@@ -145,24 +145,6 @@ proof fn ways_add_up(
     prove had == (asks(move.from(), found) is some(key) and staged.lines.shows(key, found.branch))
     prove has == (asks(move.to(), found) is some(key) and now.lines.shows(key, found.branch))
     prove keeps_item(move) or asks(move.from(), found) is none or asks(move.to(), found) is none
-    if asks(move.from(), found) is some(key) {
-      prove not (staged.lines.shelf_shows(key, found.branch)
-        and staged.lines.loose_shows(key, found.branch))
-    }
-
-    if asks(move.to(), found) is some(key) {
-      prove not (now.lines.shelf_shows(key, found.branch)
-        and now.lines.loose_shows(key, found.branch))
-    }
-  } else {
-    prove staged.requests.target(id) == staged.requests.row(id)
-    if asks(staged.requests.listing(id), found) is some(key) {
-      prove wanted_offer(left, found) == Listing { key, member: found.branch }
-      prove had == staged.lines.shows(key, found.branch)
-        and has == now.lines.shows(key, found.branch)
-    } else {
-      prove wanted_offer(left, found) is none
-    }
   }
 }
 
@@ -189,8 +171,6 @@ proof fn one_more_change(sides: Sides, batch: [Change], at: Int) {
       else => sides.stock_after(done, line)
     }
   }
-
-  prove next[..at] == done
 }
 
 // Matches have only one order by rank.
@@ -202,12 +182,8 @@ proof fn same_order(holding: Holding, one: [Match], other: [Match]) {
   if one.last() is some(last) {
     prove other.has(last)
     prove one.has(other[other.size - 1])
-    prove other[other.size - 1] == last
-    prove one == one[..one.size - 1] + [last] and other == other[..other.size - 1] + [last]
     same_order(holding, one[..one.size - 1], other[..other.size - 1])
-  } else if other.last() is some(last) {
-    prove other.count_of(last) > 0
-  }
+  } else if other.last() is some(last) {}
 }
 
 proof fn same_matches(now: Join, was: Join) {
@@ -216,12 +192,10 @@ proof fn same_matches(now: Join, was: Join) {
     if now.matches_of(id) returns one and was.matches_of(id) returns other { one == other }
   }
 
-  prove every id: RequestId { now.sides.request(id) == was.sides.request(id) }
   prove every found: Match {
     now.sides.lines.now().rank(found) == was.sides.lines.now().rank(found)
   }
 
-  prove every found: Match { now.sides.has_match(found) == was.sides.has_match(found) }
   prove every id: RequestId {
     if now.matches_of(id) returns one and was.matches_of(id) returns other { one == other }
   } by {
