@@ -89,19 +89,38 @@ bench/main.stet times a chain of any size. With 50 million lines and 2.5 million
 290 MB, and no 1,000 changes took over 5 ms.
 
 ## What's proved, and what's tested
-Proved:
-- The test of whether a line is offered passes exactly when it has more on hand than it keeps for
-  display, so selling one never eats into the display. Keeping the shelves and the matches in step
-  with that test is only tested.
-- The check on a single branch turns down the one where the customer asked, and no other. A request
-  rules that branch out of a whole shelf by a mask instead, which is only tested.
+These are proved of the public calls, for every batch, seed and join, whether a line is on a shelf
+or not. The claims are in stockmatch.stet, and rules.stet says what they mean by a fresh join.
+- A new join is empty. `apply` refuses a batch exactly when one of its changes isn't allowed, and
+  gives the index and reason of the first. Otherwise the rows are those that the changes lead to.
+- `gained` and `lost` are exactly how a fresh join after the batch differs from one before it. So
+  changes that cancel report nothing, and no match is reported twice, or as both gained and lost.
+- `matches_of` returns just the matches that a fresh join would find for the request, each once.
+- A customer is only sent to another branch of their region, which has the style and size that they
+  asked for, and could sell one without eating into its display.
+- After a refused batch, `request`, `stock`, both counts and `matches_of` return what they did
+  before, and `matches_of` in the same order.
+- The counts are the numbers of requests and lines that are stored.
+- No index is out of range, and every loop ends.
 
-Tested, against a plain version that joins everything afresh (tests/fresh_join.tests):
-- Applying all the reported changes gives exactly the matches of a fresh join. test/trading.stet
-  checks that on the benchmark's 10 million lines too.
-- Changes that cancel report nothing, and no match is reported twice, or as both gained and lost.
-- A batch is refused exactly when one of its changes isn't allowed.
-- A refused batch changes no row, count or match, and not even the order of later results.
+The proofs go down through the shelves, the palette, the seats and the hash tables, and none is left
+to a test. Their longer steps are in proofs/. They stop here:
+- They speak of calls that return or refuse. `apply` panics if the join outgrows its 32-bit
+  positions (limits.stet), which takes tens of gigabytes. That's checked at run time, as is the
+  overflow of a few 64-bit counters. That it doesn't panic sooner is only tested, and memory can
+  run out.
+- They say nothing of the order within `gained` and `lost`. Tests check that it doesn't depend on
+  an earlier batch that was refused, or on the seed, even once every table has split.
+- They say nothing of time or memory, and a refused batch may leave the tables larger. That a
+  batch's work doesn't grow with the join is only timed: the usual batch by test/scale.stet, and the
+  longest in a join's life, up to 600,000 requests and lines, by test/longest_batch.stet. A rare
+  batch does still copy a list that grows with the chain, but only a list of segments or chunks,
+  each of which has room for thousands of values. The reuse of withdrawn rows' room is only tested.
 
-The hash tables are tested against a Map, and test/scale.stet checks by timing that a batch's work
-doesn't grow with the join. Indexes and arithmetic that aren't proved safe are checked at run time.
+tests/fresh_join.tests also compares the join with a plain version that joins everything afresh,
+past the 65,536th branch too, and test/trading.stet does so on the benchmark's 10 million lines.
+
+With nothing cached, `stet prove` takes about three minutes. So does `stet add`, which proves the
+package. It reports one call of `panic`, seven guards and four loops that may not end. It counts
+those without the claims, which do prove that the loops end. To read a file without its proofs, run
+`stet doc FILE --code`.
