@@ -120,7 +120,7 @@ to a test. Their longer steps are in proofs/. They stop here:
 tests/fresh_join.tests also compares the join with a plain version that joins everything afresh,
 past the 65,536th branch too, and test/trading.stet does so on the benchmark's 10 million lines.
 
-With nothing cached, `stet prove` takes about three minutes. So does `stet add`, which proves the
-package. It reports one call of `panic`, seven guards and four loops that may not end. It counts
-those without the claims, which do prove that the loops end. To read a file without its proofs, run
-`stet doc FILE --code`.
+With nothing cached, `stet prove` takes three or four minutes, and `stet add` nearly as long, since
+it proves the package. It reports one call of `panic`, seven guards and four loops that may not end.
+It counts those without the claims, which do prove that the loops end. To read a file without its
+proofs, run `stet doc FILE --code`.
