@@ -1,7 +1,8 @@
 // Checks that a batch's work doesn't depend on keys that it doesn't touch. Work is counted in the
 // steps that a test has run, so a busy machine makes no difference.
+import random { Rng }
 import runtime
-import stockmatch { Branch, Change, Item, Join, Line, Request, RequestId, Stock }
+import stockmatch { Branch, Change, Item, Join, Line, Region, Request, RequestId, Stock }
 
 const coat = Item { style: 1, size: 12 }
 const dress = Item { style: 2, size: 12 }
@@ -35,4 +36,66 @@ test "a dress in another region doesn't slow down corrections to requests for a 
   _ = other.apply([:add_stock(Line { branch: 5, item: dress }, Stock { ..spare, region: 7 })])
   batch = List.filled_by(20, n => Change.correct_request(RequestId(n), coat_asked_at(1)))
   expect steps_for(edit other, batch) < 2 * steps_for(edit plain, batch)
+}
+
+// Rows that have nothing to do with coats, of each kind that the join keeps in its own way.
+type Bystander = request | shelved_line | deep_line | moved_line
+
+// Returns the change that adds a bystander, or else the one that withdraws it.
+fn Bystander.change(self, n: Int, is_addition: Bool) -> Change {
+  (id, line) = (RequestId(1000 + n), Line { branch: Branch(n), item: dress })
+  if not is_addition {
+    return if self is :request { :withdraw_request(id) } else { :withdraw_stock(line) }
+  }
+
+  match self {
+    :request => :add_request(id, Request { item: dress, region: 1, asked_at: none })
+    :shelved_line => :add_stock(line, spare)
+    :deep_line => :add_stock(line, Stock { ..spare, on_hand: 1000 })
+    :moved_line => :add_stock(line, Stock { ..spare, region: 7 })
+  }
+}
+
+// Returns an allowed change to one of a coat chain's requests. A correction may keep any field.
+fn request_change(edit rng: Rng, join: Join, id: RequestId) -> Change {
+  request = Request {
+    item: if rng.chance(0.8) { coat } else { Item { ..coat, size: 14 } },
+    region: if rng.chance(0.8) { 1 } else { 2 },
+    asked_at: if rng.chance(0.8) { Branch(rng.below(200)) } else { none },
+  }
+
+  if join.request(id) is none { return :add_request(id, request) }
+  if rng.chance(0.2) { :withdraw_request(id) } else { :correct_request(id, request) }
+}
+
+fn line_change(edit rng: Rng, join: Join, line: Line, most: Int, regions: Int) -> Change {
+  stock = Stock { ..spare, region: Region(1 + rng.below(regions)), on_hand: i32(rng.below(most)) }
+  if join.stock(line) is none { return :add_stock(line, stock) }
+  if rng.chance(0.2) { :withdraw_stock(line) } else { :correct_stock(line, stock) }
+}
+
+test "rows for another item make no batch slower, even if they change in it" (seed: u64) {
+  var rng = random.new(seed), plain = coat_chain(), crowded = copy plain
+  bystander = each(Bystander.all)
+  _ = crowded.apply(List.filled_by(10, n => bystander.change(n, true)))
+
+  // The coats' own lines may all fit their shelves, or some may not.
+  (most, regions) = ([4, 100][rng.below(2)], 1 + rng.below(2))
+  for round in 0..10 {
+    var batch = List<Change>()
+    for n in 0..20 {
+      if rng.chance(0.6) { batch.push(request_change(edit rng, plain, RequestId(n))) }
+      line = Line { branch: Branch(10 * n), item: coat }
+      if rng.chance(0.2) {
+        batch.push(line_change(edit rng, plain, line, most, regions))
+      }
+    }
+
+    if rng.chance(0.2) { batch.truncate(1) }
+    alone = steps_for(edit plain, batch)
+    if rng.chance(0.5) { batch.push(bystander.change(round, false)) }
+
+    // This leaves room for a few more lookups, and for the bystander's own change.
+    expect steps_for(edit crowded, batch) < alone + alone / 4 + 3000
+  }
 }
