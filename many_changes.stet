@@ -127,7 +127,7 @@ fn Sides.join_moves(edit self) -> Delta {
   @requests.settle()
   spec staged = self
   has_loose_offers = @lines.has_loose_offers()
-  @note_shelves(has_loose_offers)
+  @note_shelves()
 
   var delta = Delta {}, before = List<Match>(), after = List<Match>()
   if has_loose_offers {
@@ -145,7 +145,7 @@ fn Sides.join_moves(edit self) -> Delta {
   proof lines.rest_shows_offers(@lines)
   @requests.leave()
   spec left = self
-  @write_noted(edit delta, proof_only(staged.lines), proof_only(has_loose_offers))
+  @write_noted(edit delta, proof_only(staged.lines))
   if has_loose_offers {
     @probe_loose(:to, edit delta.gained, edit after)
     if not (before.is_empty() and after.is_empty()) { delta.add_difference(before, after) }
@@ -163,50 +163,43 @@ fn Sides.join_moves(edit self) -> Delta {
 }
 
 // Notes the shelves that each moving request leaves and enters.
-inline fn Sides.note_shelves(edit self, has_loose_offers: Bool) {
+inline fn Sides.note_shelves(edit self) {
   proved require @requests.has_distinct_moves() and @report.is_empty()
   claim @report.points_into(@lines) and every slot: Slot {
-    @report.loses(slot) == reaches(@lines, @noted(slot.request, :from, has_loose_offers), slot)
-      and @report.gains(slot) == reaches(@lines, @noted(slot.request, :to, has_loose_offers), slot)
+    @report.loses(slot) == reaches(@lines, @end_of(slot.request, :from), slot)
+      and @report.gains(slot) == reaches(@lines, @end_of(slot.request, :to), slot)
   }
 
   for done, move in @requests.moves {
     invariant @report.points_into(@lines) and every slot: Slot {
       if @requests.move_of(slot.request) is some(at) and at < done {
-        @report.loses(slot) == reaches(@lines, @noted(slot.request, :from, has_loose_offers), slot)
-          and @report.gains(slot)
-            == reaches(@lines, @noted(slot.request, :to, has_loose_offers), slot)
+        @report.loses(slot) == reaches(@lines, @end_of(slot.request, :from), slot)
+          and @report.gains(slot) == reaches(@lines, @end_of(slot.request, :to), slot)
       } else {
         not @report.has_fan(slot)
       }
     }
 
-    if not (has_loose_offers and keeps_item(move)) { @report.add_request(@lines, move) }
+    @report.add_request(@lines, move)
   }
 }
 
 // Writes the matches of the notices and the report, and puts the moving requests back in the index.
-inline fn Sides.write_noted(
-  edit self,
-  edit delta: Delta,
-  staged: ProofOnly<Lines>,
-  has_loose_offers: ProofOnly<Bool>,
-) {
+inline fn Sides.write_noted(edit self, edit delta: Delta, staged: ProofOnly<Lines>) {
   proved require @requests.has_left() and @lines.is_readable() and @lines.has_places_of(staged)
   proved require @report.points_into(@lines) and every slot: Slot {
     @report.loses(slot)
-        == (reaches(staged, @noted(slot.request, :from, has_loose_offers), slot)
+        == (reaches(staged, @end_of(slot.request, :from), slot)
           and staged.marks(slot.item, slot.page, slot.seat))
-      and @report.gains(slot) == reaches(staged, @noted(slot.request, :to, has_loose_offers), slot)
+      and @report.gains(slot) == reaches(staged, @end_of(slot.request, :to), slot)
   }
 
-  proved require staged.is_readable()
-    or every id: RequestId { @noted(id, :from, has_loose_offers) is none }
+  proved require staged.is_readable() or every id: RequestId { @end_of(id, :from) is none }
   claim @requests.is_at_rest() and @report.is_empty() and @notices.is_empty()
   claim every id: RequestId { @request(id) == (old @requests).target(id) }
   claim every found: Match {
-    had = shelf_finds(staged, (old self).noted(found.request, :from, has_loose_offers), found)
-    has = shelf_finds(@lines, (old self).noted(found.request, :to, has_loose_offers), found)
+    had = shelf_finds(staged, (old self).end_of(found.request, :from), found)
+    has = shelf_finds(@lines, (old self).end_of(found.request, :to), found)
     delta.gained.count_of(found)
         == (old delta).gained.count_of(found)
           + Int(has and not had)
@@ -220,13 +213,13 @@ inline fn Sides.write_noted(
   (line_gains, line_losses) = @notices.find_askers(@requests)
   (request_gains, request_losses) = @report.read_new_offers(@lines)
   prove every found: Match {
-    had = shelf_finds(staged, @noted(found.request, :from, has_loose_offers), found)
-    has = shelf_finds(@lines, @noted(found.request, :to, has_loose_offers), found)
+    had = shelf_finds(staged, @end_of(found.request, :from), found)
+    has = shelf_finds(@lines, @end_of(found.request, :to), found)
     (slot_of(@lines, found) is some(slot) and @report.gains(slot)) == (has and not had)
       and (slot_of(@lines, found) is some(at) and @report.loses(at)) == (had and not has)
   } by {
     if staged.is_readable() {
-      slot_is_match(staged, staged, @noted(found.request, :from, has_loose_offers), found)
+      slot_is_match(staged, staged, @end_of(found.request, :from), found)
     }
   }
 
@@ -244,8 +237,8 @@ inline fn End.of(self, move: Move<Request>) -> Listing<Asker>? {
   if self is :from { move.from() } else { move.to() }
 }
 
-// Finds the matches that the report can't. A match may pass between a shelf and a loose line and
-// still stand, so if that's possible, all of the request's matches are found, to be compared.
+// Finds the matches that no shelf offers. Those that may still stand are kept apart, to be
+// compared.
 inline fn Sides.probe_loose(self, end: End, edit changed: List<Match>, edit compared: List<Match>) {
   proved require @requests.has_distinct_moves()
   proved require @lines.is_readable() or every move in @requests.moves { end.of(move) is none }
@@ -264,11 +257,8 @@ inline fn Sides.probe_loose(self, end: End, edit changed: List<Match>, edit comp
     }
 
     request = end.of(move) else continue
-    if keeps_item(move) {
-      @lines.probe(request, edit compared)
-    } else {
-      @lines.probe_loose(request, edit changed)
-    }
+    edit found = if keeps_item(move) { compared } else { changed }
+    @lines.probe_loose(request, edit found)
   }
 }
 
@@ -278,32 +268,71 @@ fn keeps_item(move: Move<Request>) -> Bool {
   move.before is some(before) and move.after is some(after) and before.item == after.item
 }
 
-fn Delta.add_difference(edit self, before: [Match], after: [Match]) {
+// Adds how the matches with loose lines have changed. A match that has only passed between a shelf
+// and a loose line stands, so it's taken out of the delta instead.
+fn Delta.add_difference(edit self, before: [Match], take after: List<Match>) {
   proved require every found: Match { after.count_of(found) <= 1 }
   claim every found: Match {
     (had, has) = (before.count_of(found) > 0, after.count_of(found) > 0)
-    @gained.count_of(found) == (old @gained).count_of(found) + Int(has and not had)
-      and @lost.count_of(found) == (old @lost).count_of(found) + Int(had and not has)
+    (gains, losses) = ((old @gained).count_of(found), (old @lost).count_of(found))
+    @gained.count_of(found)
+        == gains + Int(has and not had and losses == 0) - Int(had and not has and gains > 0)
+      and @lost.count_of(found)
+        == losses + Int(had and not has and gains == 0) - Int(has and not had and losses > 0)
   }
 
+  spec now = after
   var vanished = Set.of(before)
-  for done, found in after {
-    invariant every one: Match {
-      (had, has) = (before.count_of(one) > 0, after[..done].count_of(one) > 0)
-      vanished.has(one) == (had and not has)
-        and @gained.count_of(one) == (old @gained).count_of(one) + Int(has and not had)
-    }
-
-    prove after[..done].count_of(found) == 0
-    if not vanished.swap_remove(found) { @gained.push(found) }
+  prove every found: Match { vanished.has(found) == (before.count_of(found) > 0) }
+  unseen = cancel(after, edit vanished)
+  var appeared = Set.of(unseen)
+  prove every found: Match { appeared.has(found) == (unseen.count_of(found) > 0) }
+  prove every found: Match {
+    (had, has) = (before.count_of(found) > 0, now.count_of(found) > 0)
+    vanished.has(found) == (had and not has) and appeared.has(found) == (has and not had)
   }
 
-  for found in vanished {
+  @gained = cancel(@gained.take(), edit vanished)
+  @lost = cancel(@lost.take(), edit appeared)
+  add_all(edit @gained, appeared)
+  add_all(edit @lost, vanished)
+}
+
+// Returns the matches that aren't in a set, and takes the others out of it.
+fn cancel(take matches: List<Match>, edit opposite: Set<Match>) -> List<Match> {
+  claim every one: Match {
+    count = matches.count_of(one)
+    result.count_of(one) == count - Int(count > 0 and (old opposite).has(one))
+      and opposite.has(one) == (count == 0 and (old opposite).has(one))
+  }
+
+  if opposite.is_empty() { return matches }
+  var kept = List<Match>()
+  kept.reserve_exact(matches.size)
+  for done, found in matches {
     invariant every one: Match {
-      @lost.count_of(one)
-        == (old @lost).count_of(one) + Int(vanished.has(one) and not _rest.has(one))
+      count = matches[..done].count_of(one)
+      kept.count_of(one) == count - Int(count > 0 and (old opposite).has(one))
+        and opposite.has(one) == (count == 0 and (old opposite).has(one))
     }
 
-    @lost.push(found)
+    if not opposite.swap_remove(found) { kept.push(found) }
+  }
+
+  kept
+}
+
+fn add_all(edit matches: List<Match>, more: Set<Match>) {
+  claim every one: Match {
+    matches.count_of(one) == (old matches).count_of(one) + Int(more.has(one))
+  }
+
+  for found in more {
+    invariant every one: Match {
+      matches.count_of(one)
+        == (old matches).count_of(one) + Int(more.has(one) and not _rest.has(one))
+    }
+
+    matches.push(found)
   }
 }

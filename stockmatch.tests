@@ -87,6 +87,21 @@ test "a request and a line that change region together keep their match" {
   expect delta == Delta {}
 }
 
+test "they keep it through further moves and back, while the branches that stay put come and go" {
+  var join = matched()
+  _ = join.apply([:add_stock(coats_at(30), holding(2)), :add_stock(coats_at(40), holding(2, 3))])
+  moves: List<(Region, Delta)> = [
+    (2, Delta { lost: [coat_from(30)] }),
+    (3, Delta { gained: [coat_from(40)] }),
+    (1, Delta { gained: [coat_from(30)], lost: [coat_from(40)] }),
+  ]
+
+  for (region, expected) in moves {
+    request: Change = :correct_request(1, Request { ..wanted, region })
+    expect join.apply([request, :correct_stock(coats_at(20), holding(2, region))]) == expected
+  }
+}
+
 test "correcting where the customer asked only affects those two branches" {
   var join = matched()
   _ = join.apply([:add_stock(coats_at(10), holding(2)), :add_stock(coats_at(30), holding(2))])

@@ -53,10 +53,9 @@ spec fn Sides.will_match(self, found: Match) -> Bool {
 
 spec fn Sides.is_in_order(self, matches: [Match]) -> Bool { @lines.now().ranks(matches, 1 << 33) }
 
-// One end of a request's move, unless the request is left to be compared.
-spec fn Sides.noted(self, id: RequestId, end: End, has_loose_offers: Bool) -> Listing<Asker>? {
-  move = try @requests.move(id)
-  if has_loose_offers and keeps_item(move) { none } else { end.of(move) }
+// One end of a request's move.
+spec fn Sides.end_of(self, id: RequestId, end: End) -> Listing<Asker>? {
+  end.of(try @requests.move(id))
 }
 
 spec fn shelf_finds(lines: Lines, request: Listing<Asker>?, found: Match) -> Bool {
@@ -74,7 +73,7 @@ spec fn Sides.compares(self, end: End, found: Match) -> Bool {
   @requests.move(found.request) is some(move)
     and keeps_item(move)
     and asks(end.of(move), found) is some(key)
-    and @lines.shows(key, found.branch)
+    and @lines.loose_shows(key, found.branch)
 }
 
 proof fn slot_is_match(staged: Lines, now: Lines, request: Listing<Asker>?, found: Match) {
@@ -121,20 +120,19 @@ proof fn ways_add_up(
   }
 
   spec (had, has) = (staged.had_match(found), staged.will_match(found))
-  spec shelf_had = shelf_finds(staged.lines, staged.noted(id, :from, has_loose_offers), found)
-  spec shelf_has = shelf_finds(now.lines, staged.noted(id, :to, has_loose_offers), found)
+  spec shelf_had = shelf_finds(staged.lines, staged.end_of(id, :from), found)
+  spec shelf_has = shelf_finds(now.lines, staged.end_of(id, :to), found)
   spec compared_had = has_loose_offers and staged.compares(:from, found)
   spec compared_has = has_loose_offers and now.compares(:to, found)
-  claim Int(has and not had)
-    == Int(shelf_has and not shelf_had)
-      + Int(notices.brings(left, found, true))
-      + Int(has_loose_offers and now.finds_loose(:to, found))
-      + Int(compared_has and not compared_had)
-  claim Int(had and not has)
-    == Int(shelf_had and not shelf_has)
-      + Int(notices.brings(left, found, false))
-      + Int(has_loose_offers and staged.finds_loose(:from, found))
-      + Int(compared_had and not compared_has)
+  spec gains = Int(shelf_has and not shelf_had)
+    + Int(notices.brings(left, found, true))
+    + Int(has_loose_offers and now.finds_loose(:to, found))
+  spec losses = Int(shelf_had and not shelf_has)
+    + Int(notices.brings(left, found, false))
+    + Int(has_loose_offers and staged.finds_loose(:from, found))
+  spec (appeared, vanished) = (compared_has and not compared_had, compared_had and not compared_has)
+  claim Int(has and not had) == gains + Int(appeared and losses == 0) - Int(vanished and gains > 0)
+  claim Int(had and not has) == losses + Int(vanished and gains == 0) - Int(appeared and losses > 0)
 
   prove now.requests.move(id) == staged.requests.move(id)
   if staged.requests.move(id) is some(move) {
