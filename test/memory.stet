@@ -1,14 +1,41 @@
-// Checks that the room of withdrawn rows is used again, so that a join which runs for years doesn't
-// keep on growing.
+// Checks that the room of withdrawn rows is used again, so that a join which runs for years takes
+// memory for the rows that it holds, and not for all that it has seen.
+//
+// Style after style is launched. Each draws a rush of rows, and all but some are then withdrawn.
 import runtime
-import stockmatch { Change, Item, Join, Request, RequestId }
+import stockmatch { Branch, Change, Item, Join, Line, Region, Request, RequestId, Stock }
 import tasks
 
 const rush = 10_000
-const launches = 100
+const launches = 200
 
-// This is generous, since each launch also leaves some entries in the tables.
-const max_bytes_per_row = 500
+// A launch also leaves entries in the tables, and memory comes in pages of up to 2 MB.
+const max_bytes_per_row = 200
+const slack = 6 << 20
+
+// The rows of a rush, of each kind that the join keeps in its own way.
+type Kind = requests | shelved_lines | deep_lines | moved_lines
+
+// Returns the changes that add the nth row of a launch, and that withdraw it.
+fn Kind.changes(self, style: Int, n: Int) -> (Change, Change) {
+  item = Item { style: u32(style), size: 0 }
+  if self is :requests {
+    id = RequestId(style * rush + n)
+    return (:add_request(id, Request { item, region: 1, asked_at: none }), :withdraw_request(id))
+  }
+
+  // The first launch gives each branch its region.
+  line = Line { branch: Branch(n), item }
+  region = Region(if self is :moved_lines and style > 0 { 10 } else { n % 10 })
+  stock = Stock { region, on_hand: if self is :deep_lines { 1000 } else { 2 }, for_display: 1 }
+  (:add_stock(line, stock), :withdraw_stock(line))
+}
+
+fn launch(edit join: Join, kind: Kind, style: Int, left: Int) {
+  rows = List.filled_by(rush, n => kind.changes(style, n))
+  changes = rows.map(row => row.0) + rows[left..].map(row => row.1)
+  for batch in changes.chunks(1000) { _ = join.apply(batch) }
+}
 
 // The runtime's figure can be 10 ms old.
 fn memory_in_use() -> Int {
@@ -16,22 +43,22 @@ fn memory_in_use() -> Int {
   runtime.read(:memory) else panic("the runtime knows its memory")
 }
 
-// A new style draws a rush of requests, and all but some of them are then withdrawn.
-fn launch(edit join: Join, style: Int, left: Int) {
-  request = Request { item: Item { style: u32(style), size: 0 }, region: 1, asked_at: none }
-  ids = List.filled_by(rush, n => RequestId(style * rush + n))
-  changes = ids.map(id => Change.add_request(id, request))
-    + ids[left..].map(id => Change.withdraw_request(id))
-  for batch in changes.chunks(1000) { _ = join.apply(batch) }
-}
-
 fn main() -> u8 {
-  var join = Join.new()
-  left = 100
-  launch(edit join, 0, left)
-  start = memory_in_use()
-  for style in 1..=launches { launch(edit join, style, left) }
-  growth = memory_in_use() - start
-  Console.print("{join.request_count()} requests are left, and memory grew by {growth} bytes")
-  if growth > launches * left * max_bytes_per_row { 1 } else { 0 }
+  // The joins are all kept, since memory that one gave up could hide the growth of the next.
+  var joins = List<Join>(), status: u8 = 0
+  for kind in Kind.all {
+    for left in [0, 1, 64, 65, 100] {
+      var join = Join.new()
+      for style in 0..2 { launch(edit join, kind, style, left) }
+      start = memory_in_use()
+      for style in 2..2 + launches { launch(edit join, kind, style, left) }
+      growth = memory_in_use() - start
+      limit = launches * left * max_bytes_per_row + slack
+      Console.print("{kind.name}, {left} left: grew by {growth} bytes, and may by {limit}")
+      if growth > limit { status = 1 }
+      joins.push(join)
+    }
+  }
+
+  status
 }
