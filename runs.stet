@@ -34,9 +34,15 @@ spec fn has_whole_rooms<M: Plain>(pool: Pool<M>) -> Bool {
   every room: u32 { is_whole(room, pool.width(room)) }
 }
 
-type Long<M: Plain> { pool: Pool<List<M>>, vacant: Vacancies }
+// A long run has a list of its own. A List keeps the room that it once needed, so `peak` is the
+// most members that it has had since it was last cut to size.
+type Roll<M: Plain> { members: List<M> = [], peak: Size = 0 }
+
+type Long<M: Plain> { pool: Pool<Roll<M>>, vacant: Vacancies }
   claim every room: u32 {
-    if @vacant.has(room) { @pool.item(room, 0) is some(members) and members.is_empty() }
+    if @vacant.has(room) {
+      @pool.item(room, 0) is some(roll) and roll.members.is_empty()
+    }
   }
 
 pub type Runs<M: Plain> { short: Short<M>, long: Long<M> }
@@ -90,7 +96,7 @@ pub inline fn Runs.members(self, run: Run) -> [M] {
 
   if run.size == 0 { return [] }
   if run.size <= max_short { return @short.pool.slice(run.at, run.size) }
-  @long.pool.get(run.at)[..]
+  @long.pool.get(run.at).members[..]
 }
 
 // A branch on whether the run is empty would wait for its handle, so an empty one loads what's
@@ -125,18 +131,18 @@ pub fn Runs.push(edit self, edit run: Run, member: M) {
     if size == max_short {
       members = copy @short.pool.slice(run.at, max_short)
       @short.vacate(run.at, max_short)
-      run.at = @long.occupy(members)
+      run.at = @long.occupy(Roll { members, peak: max_short })
     }
 
-    var members = @long.replace(run.at, [])
-    members.push(member)
-    _ = @long.replace(run.at, members)
+    var roll = @long.replace(run.at, Roll {})
+    roll.push(member)
+    _ = @long.replace(run.at, roll)
   }
 
   run.size = size.checked_add(1) else outgrown()
 }
 
-// The last member fills the gap, so this takes the same time however many there are.
+// The last member fills the gap, so on average this takes the same time however many there are.
 pub fn Runs.swap_remove(edit self, edit run: Run, position: u32) {
   require position < run.size
   proved require @has(run)
@@ -154,13 +160,13 @@ pub fn Runs.swap_remove(edit self, edit run: Run, position: u32) {
     @short.set(run.at, position, last)
     run.at = @short.resize(run.at, size + 1, size)
   } else {
-    var members = @long.replace(run.at, [])
-    members.swap_remove(position)
+    var roll = @long.replace(run.at, Roll {})
+    roll.swap_remove(position)
     if size == max_short {
       @long.vacant.push(run.at)
-      run.at = @short.occupy_with(members)
+      run.at = @short.occupy_with(roll.members)
     } else {
-      _ = @long.replace(run.at, members)
+      _ = @long.replace(run.at, roll)
     }
   }
 
@@ -278,7 +284,24 @@ fn Short.vacate(edit self, room: u32, size: ShortSize) {
   @sizes = proof_only(@sizes.without(room))
 }
 
-spec fn Long.members(self, room: u32) -> [M] { @pool.item(room, 0) else [] }
+inline fn Roll.push(edit self, member: M) {
+  @members.push(member)
+  @peak = max(@peak, @members.size)
+}
+
+// The spare room is given up once three quarters of the members have gone. That copies the rest, so
+// it mustn't happen each time that a run hovers around some size.
+inline fn Roll.swap_remove(edit self, position: u32) {
+  require position < @members.size
+
+  @members.swap_remove(position)
+  if @members.size <= @peak / 4 {
+    @members.shrink_to_fit()
+    @peak = @members.size
+  }
+}
+
+spec fn Long.members(self, room: u32) -> [M] { @pool.item(room, 0)?.members else [] }
 
 spec fn Long.is_held(self, room: u32) -> Bool { @pool.width(room) > 0 and not @vacant.has(room) }
 
@@ -288,17 +311,18 @@ spec fn Long.is_update_of(self, was: Long<M>, room: u32, members: [M]) -> Bool {
   }
 }
 
-inline fn Long.replace(edit self, room: u32, take members: List<M>) -> List<M> {
+inline fn Long.replace(edit self, room: u32, take roll: Roll<M>) -> Roll<M> {
   proved require @is_held(room)
-  claim @is_update_of(old self, room, members) and identical(result, (old self).members(room))
+  claim @is_update_of(old self, room, roll.members)
+  claim identical(result.members, (old self).members(room))
 
-  @pool.replace(room, members, proof_only(room))
+  @pool.replace(room, roll, proof_only(room))
 }
 
-fn Long.occupy(edit self, take members: List<M>) -> u32 {
-  claim (old self).members(result).is_empty() and @is_update_of(old self, result, members)
+fn Long.occupy(edit self, take roll: Roll<M>) -> u32 {
+  claim (old self).members(result).is_empty() and @is_update_of(old self, result, roll.members)
 
-  room = @vacant.pop() else @pool.add_room(1, [])
-  _ = @replace(room, members)
+  room = @vacant.pop() else @pool.add_room(1, Roll {})
+  _ = @replace(room, roll)
   room
 }

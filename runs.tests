@@ -28,3 +28,22 @@ test "a run that fills and empties again and again needs no more room" {
 
   expect runs.short.pool.size == room_classes * max_short and runs.long.pool.size == 1
 }
+
+test "a long run keeps its members as it gives up its room, and then grows again" (seed: u32) {
+  var rng = random.new(seed), runs = Runs<Int>.new(), run = Run {}, model = List<Int>()
+  for size in [1200, 70, 400, 65] {
+    while model.size < size {
+      member = rng.below(1_000_000)
+      runs.push(edit run, member)
+      model.push(member)
+    }
+
+    while model.size > size {
+      position = rng.below(model.size)
+      runs.swap_remove(edit run, u32(position))
+      model.swap_remove(position)
+    }
+
+    expect runs.members(run) == model
+  }
+}
