@@ -281,16 +281,11 @@ fn Delta.add_difference(edit self, before: [Match], take after: List<Match>) {
         == losses + Int(had and not has and gains == 0) - Int(has and not had and losses > 0)
   }
 
-  spec now = after
   var vanished = Set.of(before)
   prove every found: Match { vanished.has(found) == (before.count_of(found) > 0) }
   unseen = cancel(after, edit vanished)
   var appeared = Set.of(unseen)
   prove every found: Match { appeared.has(found) == (unseen.count_of(found) > 0) }
-  prove every found: Match {
-    (had, has) = (before.count_of(found) > 0, now.count_of(found) > 0)
-    vanished.has(found) == (had and not has) and appeared.has(found) == (has and not had)
-  }
 
   @gained = cancel(@gained.take(), edit vanished)
   @lost = cancel(@lost.take(), edit appeared)
@@ -327,12 +322,5 @@ fn add_all(edit matches: List<Match>, more: Set<Match>) {
     matches.count_of(one) == (old matches).count_of(one) + Int(more.has(one))
   }
 
-  for found in more {
-    invariant every one: Match {
-      matches.count_of(one)
-        == (old matches).count_of(one) + Int(more.has(one) and not _rest.has(one))
-    }
-
-    matches.push(found)
-  }
+  for found in more { matches.push(found) }
 }

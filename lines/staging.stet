@@ -79,10 +79,6 @@ fn Lines.write_codes(edit self, edit freed: List<Size>, reports_flips: Bool) -> 
   var flipped: Size = 0, first_bad: Int? = none
   proof nothing_is_written(self, reports_flips)
   while @written < @writes.size {
-    invariant first_bad is none
-      and flipped <= @written <= @writes.size
-      and @writes.size == @plan.size
-
     // The writes so far are on the shelves, and each flip and freed line among them is noted.
     invariant @has_written(@written)
       and @notes_flips(flipped, reports_flips)
@@ -156,7 +152,6 @@ fn Lines.drop_rows(edit self, freed: [Size]) {
       and write.is_located(@shelves)
       and is_occupied(@seating, write.spot())
     line = @line_of(write)
-    proof one_more_noted(freed, done, @plan)
     if not is_loose(@shelves.at(write.shelf).code(write.seat)) {
       @loose.queue(write.index, line, none, :nothing)
     }

@@ -348,14 +348,6 @@ spec fn is_noted(positions: [Size], plan: [Write], spot: Spot) -> Bool {
   }
 }
 
-proof fn one_more_noted(positions: [Size], done: Int, plan: [Write]) {
-  require 0 <= done < positions.size, positions[done] < plan.size
-  claim every spot: Spot {
-    is_noted(positions[..done + 1], plan, spot)
-      == (is_noted(positions[..done], plan, spot) or plan[positions[done]].spot() == spot)
-  }
-}
-
 spec fn Lines.is_current(self, spot: Spot) -> Bool {
   is_marked(@shelves, spot) == @palette.offers(code_at(@shelves, spot))
 }

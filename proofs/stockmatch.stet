@@ -136,9 +136,6 @@ proof fn ways_add_up(
 
   prove now.requests.move(id) == staged.requests.move(id)
   if staged.requests.move(id) is some(move) {
-    prove move.id == id
-      and move.before == staged.requests.row(id)
-      and move.after == staged.requests.target(id)
     prove wanted_offer(left, found) is none
     prove had == (asks(move.from(), found) is some(key) and staged.lines.shows(key, found.branch))
     prove has == (asks(move.to(), found) is some(key) and now.lines.shows(key, found.branch))
