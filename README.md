@@ -55,7 +55,9 @@ for each row, and only a line whose offer starts or ends has any matches to repo
 
 Stock is packed, since most of the time goes in waiting for memory (lines.stet). Each branch has a
 seat among those of its region. An item's lines at 48 seats share a *shelf* of 32 bytes, which has
-four bits for each line's counts and a mask of those that are offered.
+four bits for each line's counts and a mask of those that are offered. A request looks up one shelf
+for every 48 seats of its region, and at most 64. Packing only pays if many branches carry the same
+items: where only one or two carry each style, a line takes 170 to 260 bytes.
 
 Some lines don't fit a shelf. They give the same answers, but each is kept as a row of its own, which
 is slower and takes about 60 bytes. That's so for a line:
@@ -64,6 +66,9 @@ is slower and takes about 60 bytes. That's so for a line:
 - that isn't in the region of the first line that its branch ever had, as after the branch has moved
 - whose branch came after the first 3,072 of its region, or the first 65,536 in all, counting those
   that have closed
+
+Correcting a request without changing its item compares its matches with lines of the last two kinds
+one by one. That takes about 300 ns and 90 bytes for each of those matches, even if it stands.
 
 A table grows by splitting one small segment (flat_table.stet), so it never stops to rehash the whole
 stock. It reuses the room of withdrawn rows, but doesn't shrink.
@@ -111,11 +116,14 @@ to a test. Their longer steps are in proofs/. They stop here:
   run out.
 - They say nothing of the order within `gained` and `lost`. Tests check that it doesn't depend on
   an earlier batch that was refused, or on the seed, even once every table has split.
-- They say nothing of time or memory, and a refused batch may leave the tables larger. That a
-  batch's work doesn't grow with the join is only timed: the usual batch by test/scale.stet, and the
-  longest in a join's life, up to 600,000 requests and lines, by test/longest_batch.stet. A rare
-  batch does still copy a list that grows with the chain, but only a list of segments or chunks,
-  each of which has room for thousands of values. The reuse of withdrawn rows' room is only tested.
+- They say nothing of time. That a batch's work doesn't grow with the join is only timed: the usual
+  batch by test/scale.stet, and the longest in a join's life, up to 600,000 requests and lines, by
+  test/longest_batch.stet. tests/work.tests checks that rows of any kind for another item don't slow
+  a batch down. A rare batch does still copy a list: of the requests or the unshelved lines for an
+  item and region that it touches, of pages of seats, or of segments or chunks, each of which has
+  room for thousands of values.
+- They say nothing of memory, and a refused batch may leave the tables larger. That the room of
+  withdrawn rows is reused is only tested, by test/memory.stet.
 
 tests/fresh_join.tests also compares the join with a plain version that joins everything afresh,
 past the 65,536th branch too, and test/trading.stet does so on the benchmark's 10 million lines.
