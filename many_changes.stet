@@ -1,5 +1,5 @@
-// Carries out any batch, in passes. Each pass starts loading what a later one reads, so the waits
-// for memory overlap.
+// Carries out any batch of changes to rows, in passes. Each pass starts loading what a later one
+// reads, so the waits for memory overlap.
 
 part of stockmatch
 
@@ -85,6 +85,7 @@ fn Sides.stage(
         line_count -= 1
         stocked = proof_only(stocked.without(line))
       }
+      :hold(_, _) | :release(_) => never
     }
   }
 

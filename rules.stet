@@ -56,6 +56,7 @@ spec fn Sides.allows(self, done: [Change], change: Change) -> Bool {
     :correct_request(id, _) | :withdraw_request(id) => @request_after(done, id) is not none
     :add_stock(line, _) => @stock_after(done, line) is none
     :correct_stock(line, _) | :withdraw_stock(line) => @stock_after(done, line) is not none
+    else => false
   }
 }
 

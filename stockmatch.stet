@@ -2,15 +2,18 @@
 // of changes gains or loses.
 //
 // A request matches a stock line for the same item in the same region, if that line is at another
-// branch than the one where the customer asked, and has more than it keeps for display.
+// branch than the one where the customer asked, and has more than it keeps for display and for its
+// holds. A request that has a hold has no matches.
 
 pub module
 
 must only panic explicitly
 must terminate
 
-part rules, one_change, many_changes, proofs/stockmatch
+part rules, one_change, many_changes, ledger, draft, proofs/stockmatch
 
+import ./flat_table { Table }
+import ./holds { Holds, Plan }
 import ./limits { outgrown }
 import ./lines { Holding, Lines, earlier, is_offer }
 import ./notices { Notices, add_askers, wanted_offer }
@@ -35,14 +38,21 @@ pub type Change =
   | add_stock(Line, Stock)
   | correct_stock(Line, Stock)
   | withdraw_stock(Line)
+  // Puts a garment aside for a request, at a branch that's one of its matches.
+  | hold(RequestId, Branch)
+  | release(RequestId)
 
 // A branch that can supply the item for a request.
 pub type Match = rows.Match
 
-// The net effect of a batch. No match is in it twice, so the lists can be applied in either order.
-pub data Delta { gained: List<Match> = [], lost: List<Match> = [] }
+// A garment that a branch has put aside for a request.
+pub data Hold { request: RequestId, branch: Branch, item: Item }
 
-pub type Reason = already_exists | not_found
+// The net effect of a batch. No match is in it twice, so the lists can be applied in either order.
+// `broken` has the holds that couldn't be kept when the batch ended.
+pub data Delta { gained: List<Match> = [], lost: List<Match> = [], broken: List<Hold> = [] }
+
+pub type Reason = already_exists | not_found | not_available
 
 // Says why a batch was refused. `index` is the position of its first bad change.
 pub data Refused { index: Int, reason: Reason }
@@ -52,12 +62,13 @@ Refused is Shown {
     match @reason {
       :already_exists => "change {@index} adds a request or a stock line that already exists"
       :not_found => "change {@index} names a request or a stock line that doesn't exist"
+      :not_available => "change {@index} needs a garment that isn't available"
     }
   }
 }
 
-pub type Join { sides: Sides }
-  claim @sides.is_idle()
+pub type Join { ledger: Ledger }
+  claim @ledger.sides.is_idle()
 
 // A batch takes these through states that a Join is never seen in.
 type Sides {
@@ -73,8 +84,8 @@ type Sides {
 // The seed varies the hashing, and never affects a result. If outsiders can choose ids or items,
 // pass a random one, so that they can't pick some that collide and slow the join down.
 pub fn Join.new(seed: u64 = 0) -> Join {
-  claim every id: RequestId { result.sides.request(id) is none }
-  claim every line: Line { result.sides.stock(line) is none }
+  claim every id: RequestId { result.ledger.sides.request(id) is none }
+  claim every line: Line { result.ledger.sides.stock(line) is none }
 
   sides = Sides {
     requests: Side.new(seed),
@@ -83,27 +94,28 @@ pub fn Join.new(seed: u64 = 0) -> Join {
     notices: Notices.new(),
   }
 
-  Join { sides }
+  Join { ledger: Ledger { sides, holds: Holds.new(seed), held_requests: Table.new(seed) } }
 }
 
-// Applies the changes in order, as one step, and returns the matches that appeared or vanished.
+// Applies the changes in order, as one step, and returns the matches that appeared or vanished, and
+// the holds that broke.
 pub fn Join.apply(edit self, batch: [Change]) -> Delta fails Refused {
   // A batch is refused for its first change that isn't allowed, and for nothing else.
-  claim fails == ((old @sides).first_refused(batch) is not none)
-  claim if fails refused { (old @sides).is_refusal(batch, refused) }
+  claim fails == ((old @ledger.sides).first_refused(batch) is not none)
+  claim if fails refused { (old @ledger.sides).is_refusal(batch, refused) }
 
   // Otherwise the rows are those that its changes lead to.
-  claim if succeeds { @sides.has_rows_after(old @sides, batch) }
+  claim if succeeds { @ledger.sides.has_rows_after(old @ledger.sides, batch) }
 
   // It reports just how a fresh join would differ from the last one, and no match twice.
-  claim if succeeds { result.is_difference(old @sides, @sides) }
+  claim if succeeds { result.is_difference(old @ledger.sides, @ledger.sides) }
 
   // Nobody is sent to a branch that can't spare what they asked for, to another region, or back to
   // the branch where they asked.
   claim if succeeds {
     every found in result.gained {
-      @sides.request(found.request) is some(request)
-        and @sides.stock(Line { branch: found.branch, item: request.item }) is some(stock)
+      @ledger.sides.request(found.request) is some(request)
+        and @ledger.sides.stock(Line { branch: found.branch, item: request.item }) is some(stock)
         and stock.on_hand - 1 >= stock.for_display
         and stock.region == request.region
         and request.asked_at != found.branch
@@ -112,8 +124,8 @@ pub fn Join.apply(edit self, batch: [Change]) -> Delta fails Refused {
 
   // After a refusal, every call that reads the join returns what it did before.
   claim if fails {
-    (every id: RequestId { @sides.request(id) == (old @sides).request(id) })
-      and (every line: Line { @sides.stock(line) == (old @sides).stock(line) })
+    (every id: RequestId { @ledger.sides.request(id) == (old @ledger.sides).request(id) })
+      and (every line: Line { @ledger.sides.stock(line) == (old @ledger.sides).stock(line) })
       and @request_count() == old @request_count()
       and @line_count() == old @line_count()
   }
@@ -126,56 +138,63 @@ pub fn Join.apply(edit self, batch: [Change]) -> Delta fails Refused {
     same_matches(self, old self)
   }
 
-  if batch is [change] and @sides.apply_one(change) is some(delta) { return delta }
-  @sides.apply_many(batch)
+  if @ledger.involves_holds(batch) { return @ledger.apply_with_holds(batch) }
+  if batch is [change] and @ledger.sides.apply_one(change) is some(delta) { return delta }
+  @ledger.sides.apply_many(batch)
 }
 
 pub fn Join.request(self, id: RequestId) -> Request? {
-  claim result == @sides.request(id)
+  claim result == @ledger.sides.request(id)
 
-  @sides.requests.get(id)
+  @ledger.get_request(id)
 }
 
 pub fn Join.stock(self, line: Line) -> Stock? {
-  claim result == @sides.stock(line)
+  claim result == @ledger.sides.stock(line)
 
-  @sides.lines.get(line)
+  @ledger.get_stock(line)
 }
 
-pub fn Join.request_count(self) -> Size {
-  spec ids = @sides.requests.ids()
-  claim result == ids.size()
-    and every id: RequestId { ids.has(id) == (@sides.request(id) is not none) }
+pub fn Join.hold_of(self, id: RequestId) -> Hold? { Hold.new(id, try @ledger.holds.line_of(id)) }
 
-  @sides.requests.size()
+// Returns the requests that hold a line, oldest first.
+pub fn Join.holders(self, line: Line) -> List<RequestId> { @ledger.holds.list(line) }
+
+pub fn Join.request_count(self) -> Size {
+  spec ids = @ledger.sides.requests.ids()
+  claim result == ids.size()
+    and every id: RequestId { ids.has(id) == (@ledger.sides.request(id) is not none) }
+
+  @ledger.sides.requests.size() + @ledger.held_requests.size
 }
 
 pub fn Join.line_count(self) -> Size {
-  spec stocked = @sides.stocked
+  spec stocked = @ledger.sides.stocked
   claim result == stocked.size()
-    and every line: Line { stocked.has(line) == (@sides.stock(line) is not none) }
+    and every line: Line { stocked.has(line) == (@ledger.sides.stock(line) is not none) }
 
-  @sides.line_count
+  @ledger.sides.line_count
 }
 
 // Returns a request's current matches, or none if there's no such request.
 pub fn Join.matches_of(self, id: RequestId) -> List<Match>? {
   claim never panics
-  claim (result is none) == (@sides.request(id) is none)
+  claim (result is none) == (@ledger.sides.request(id) is none)
 
   // They're those that a fresh join would find, each once.
   claim if result is some(matches) {
     every found: Match {
-      matches.count_of(found) == Int(found.request == id and @sides.has_match(found))
+      matches.count_of(found) == Int(found.request == id and @ledger.sides.has_match(found))
     }
   }
 
   // Their order depends on nothing that a refused batch can change.
-  claim if result is some(matches) { @sides.is_in_order(matches) }
+  claim if result is some(matches) { @ledger.sides.is_in_order(matches) }
 
-  request = try @request(id)
   var matches = List<Match>()
-  proof lines.rest_shows_offers(@sides.lines)
-  if request.listing(id) is some(listing) { @sides.lines.probe(listing, edit matches) }
+  if @ledger.holds.line_of(id) is not none { return matches }
+  request = try @ledger.sides.requests.get(id)
+  proof lines.rest_shows_offers(@ledger.sides.lines)
+  if request.listing(id) is some(listing) { @ledger.sides.lines.probe(listing, edit matches) }
   matches
 }

@@ -182,20 +182,20 @@ proof fn same_order(holding: Holding, one: [Match], other: [Match]) {
 }
 
 proof fn same_matches(now: Join, was: Join) {
-  require now.sides.is_like(was.sides)
+  require now.ledger.sides.is_like(was.ledger.sides)
   claim every id: RequestId {
     if now.matches_of(id) returns one and was.matches_of(id) returns other { one == other }
   }
 
   prove every found: Match {
-    now.sides.lines.now().rank(found) == was.sides.lines.now().rank(found)
+    now.ledger.sides.lines.now().rank(found) == was.ledger.sides.lines.now().rank(found)
   }
 
   prove every id: RequestId {
     if now.matches_of(id) returns one and was.matches_of(id) returns other { one == other }
   } by {
     if now.matches_of(id) is some(first) and was.matches_of(id) is some(second) {
-      same_order(was.sides.lines.now(), first, second)
+      same_order(was.ledger.sides.lines.now(), first, second)
     }
   }
 }

@@ -1,29 +1,90 @@
 // Compares the package with a plain version, written from the spec, that joins everything afresh.
 import random { Rng }
-import stockmatch { Branch, Change, Item, Join, Line, Match, Region, Request, RequestId, Stock }
+import stockmatch {
+  Branch, Change, Hold, Item, Join, Line, Match, Reason, Region, Request, RequestId, Stock,
+}
 
-data Model { requests: Map<RequestId, Request> = Map(), lines: Map<Line, Stock> = Map() }
+// The holds are in the order in which they were placed.
+data Model {
+  requests: Map<RequestId, Request> = Map(),
+  lines: Map<Line, Stock> = Map(),
+  holds: List<Hold> = [],
+}
+
+fn line_of(hold: Hold) -> Line { Line { branch: hold.branch, item: hold.item } }
+
+fn Model.hold_of(self, id: RequestId) -> Hold? { @holds.first_where(hold => hold.request == id) }
+
+fn Model.holders(self, line: Line) -> List<RequestId> {
+  @holds.filter(hold => line_of(hold) == line).map(hold => hold.request)
+}
+
+fn Model.is_match(self, id: RequestId, request: Request, line: Line, stock: Stock) -> Bool {
+  is_wanted = line.item == request.item and stock.region == request.region
+  is_elsewhere = request.asked_at != line.branch
+  is_wanted
+    and is_elsewhere
+    and Int(stock.on_hand) - Int(stock.for_display) - @holders(line).size > 0
+    and @hold_of(id) is none
+}
+
+// Makes a change, or returns the reason why it isn't allowed.
+fn Model.attempt(edit self, change: Change) -> Reason? {
+  match change {
+    :add_request(id, request) => if @requests.put(id, request) is not none {
+      return :already_exists
+    }
+    :correct_request(id, request) => if @requests.put(id, request) is none { return :not_found }
+    :withdraw_request(id) => {
+      if @requests.swap_remove(id) is none { return :not_found }
+      @holds.retain(hold => hold.request != id)
+    }
+    :add_stock(line, stock) => if @lines.put(line, stock) is not none { return :already_exists }
+    :correct_stock(line, stock) => if @lines.put(line, stock) is none { return :not_found }
+    :withdraw_stock(line) => if @lines.swap_remove(line) is none { return :not_found }
+    :hold(id, branch) => {
+      request = @requests.get(id) else return :not_found
+      if @hold_of(id) is not none { return :already_exists }
+      line = Line { branch, item: request.item }
+      stock = @lines.get(line) else return :not_available
+      if not @is_match(id, request, line, stock) { return :not_available }
+      @holds.push(Hold { request: id, branch, item: request.item })
+    }
+    :release(id) => {
+      if @hold_of(id) is none { return :not_found }
+      @holds.retain(hold => hold.request != id)
+    }
+  }
+
+  none
+}
 
 // Returns false if the change isn't allowed.
-fn Model.apply(edit self, change: Change) -> Bool {
-  match change {
-    :add_request(id, request) => @requests.put(id, request) is none
-    :correct_request(id, request) => @requests.put(id, request) is not none
-    :withdraw_request(id) => @requests.swap_remove(id) is not none
-    :add_stock(line, stock) => @lines.put(line, stock) is none
-    :correct_stock(line, stock) => @lines.put(line, stock) is not none
-    :withdraw_stock(line) => @lines.swap_remove(line) is not none
+fn Model.apply(edit self, change: Change) -> Bool { @attempt(change) is none }
+
+// Ends a batch, and returns the holds that break.
+fn Model.break_holds(edit self) -> List<Hold> {
+  var broken = @holds.filter(hold => {
+    request = @requests[hold.request]
+    stock = @lines.get(line_of(hold)) else return true
+    request.item != hold.item or request.region != stock.region or request.asked_at == hold.branch
+  })
+
+  @holds.retain(hold => not broken.has(hold))
+  for at in reverse 0..@holds.size {
+    line = line_of(@holds[at])
+    above_display = Int(@lines[line].on_hand) - Int(@lines[line].for_display)
+    if @holders(line).size > above_display { broken.push(@holds.remove(at)) }
   }
+
+  broken
 }
 
 fn Model.fresh_join(self) -> Set<Match> {
   var matches = Set<Match>()
   for id, request in @requests {
     for line, stock in @lines {
-      is_wanted = line.item == request.item and stock.region == request.region
-      is_elsewhere = request.asked_at != line.branch
-      has_spare = Int(stock.on_hand) - Int(stock.for_display) > 0
-      if is_wanted and is_elsewhere and has_spare {
+      if @is_match(id, request, line, stock) {
         matches.add(Match { request: id, branch: line.branch, item: line.item })
       }
     }
@@ -38,19 +99,16 @@ type Trial { join: Join, model: Model = Model {}, reported: Set<Match> = Set() }
 fn Trial.apply(edit self, batch: [Change]) {
   var next = copy @model
   for index, change in batch {
-    if not next.apply(change) {
-      is_addition = change is :add_request(_, _) | :add_stock(_, _)
-      expect @refusal(batch) == stockmatch.Refused {
-        index,
-        reason: if is_addition { :already_exists } else { :not_found },
-      }
-
+    if next.attempt(change) is some(reason) {
+      expect @refusal(batch) == stockmatch.Refused { index, reason }
       return
     }
   }
 
+  broken = next.break_holds()
   @model = next
   delta = @join.apply(batch)
+  expect delta.broken.size == broken.size and Set.of(delta.broken) == Set.of(broken)
 
   // Gains are applied first, so a match that's in both lists is caught along with any repeat.
   for gained in delta.gained {
@@ -69,11 +127,13 @@ fn Trial.refusal(edit self, batch: [Change]) -> stockmatch.Refused? {
 fn Trial.check(self) {
   expect @reported == @model.fresh_join()
   expect @join.request_count() == @model.requests.size and @join.line_count() == @model.lines.size
-  for line, stock in @model.lines { expect @join.stock(line) == stock }
+  for line, stock in @model.lines {
+    expect @join.stock(line) == stock and @join.holders(line) == @model.holders(line)
+  }
 
   var listed = List<Match>()
   for id, request in @model.requests {
-    expect @join.request(id) == request
+    expect @join.request(id) == request and @join.hold_of(id) == @model.hold_of(id)
     listed.append(@join.matches_of(id) else panic("request {id} is missing"))
   }
 
