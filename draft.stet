@@ -62,6 +62,11 @@ fn Draft.objection(self, ledger: Ledger, change: Change) -> Reason? {
       if not (has_room and suits(request, line, stock)) { return :not_available }
     }
     :release(id) => if @plan.line_of(ledger.holds, id) is none { return :not_found }
+    :collect(id) => {
+      line = @plan.line_of(ledger.holds, id) else return :not_found
+      stock = @stock(ledger, line) else return :not_available
+      if stock.on_hand < 1 { return :not_available }
+    }
   }
 
   none
@@ -87,6 +92,13 @@ fn Draft.add(edit self, ledger: Ledger, change: Change) {
       @plan.place(ledger.holds, id, line)
     }
     :release(id) => @release(ledger, id)
+    :collect(id) => {
+      line = @plan.line_of(ledger.holds, id) else never
+      stock = @stock(ledger, line) else never
+      @release(ledger, id)
+      @requests[id] = none
+      @lines[line] = some(Stock { ..stock, on_hand: stock.on_hand - 1 })
+    }
   }
 }
 

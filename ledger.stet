@@ -24,14 +24,14 @@ fn Ledger.get_stock(self, line: Line) -> Stock? {
 // Whether a batch has a change to a hold, or to a request or a line that has one.
 inline fn Ledger.involves_holds(self, batch: [Change]) -> Bool {
   if @holds.is_empty() {
-    return batch.any(change => change is :hold(_, _) | :release(_))
+    return batch.any(change => change is :hold(_, _) | :release(_) | :collect(_))
   }
 
   batch.any(change => match change {
     :add_request(id, _) | :correct_request(id, _) | :withdraw_request(id) =>
       @holds.line_of(id) is not none
     :add_stock(line, _) | :correct_stock(line, _) | :withdraw_stock(line) => @holds.count(line) > 0
-    :hold(_, _) | :release(_) => true
+    :hold(_, _) | :release(_) | :collect(_) => true
   })
 }
 

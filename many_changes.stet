@@ -85,7 +85,7 @@ fn Sides.stage(
         line_count -= 1
         stocked = proof_only(stocked.without(line))
       }
-      :hold(_, _) | :release(_) => never
+      :hold(_, _) | :release(_) | :collect(_) => never
     }
   }
 

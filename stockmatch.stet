@@ -41,6 +41,8 @@ pub type Change =
   // Puts a garment aside for a request, at a branch that's one of its matches.
   | hold(RequestId, Branch)
   | release(RequestId)
+  // The customer has bought the held garment, so the request goes, and the line has one less.
+  | collect(RequestId)
 
 // A branch that can supply the item for a request.
 pub type Match = rows.Match

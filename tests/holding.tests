@@ -59,6 +59,7 @@ test "a change to a hold is refused for the first reason that applies" {
     (Change.hold(1, 40), Reason.already_exists),
     (Change.hold(9, 30), Reason.not_found),
     (Change.release(3), Reason.not_found),
+    (Change.collect(3), Reason.not_found),
     (Change.add_request(1, wanted), Reason.already_exists),
   )
 
@@ -71,8 +72,35 @@ test "a change to a hold is refused for the first reason that applies" {
   panic("it wasn't refused")
 }
 
-test "a release offers the garment again, and matches its request again" {
+test "a collection needs a line with one on hand, and its refusal leaves the holds as they were" {
   var join = with_two_holds()
+  line = coats_at(20)
+  emptying = each(Change.withdraw_stock(line), Change.correct_stock(line, holding(0)))
+  expect join.apply([:release(1), emptying, :collect(2)]) fails Refused {
+    index: 2,
+    reason: :not_available,
+  }
+
+  expect join.holders(line) == [1, 2] and join.stock(line) == holding(3)
+}
+
+test "a collection may take the garment on display, and sells what was held" {
+  var join = with_two_holds()
+  batch: List<Change> = [
+    :correct_stock(coats_at(20), holding(1)),
+    :correct_request(2, Request { ..wanted, item: dress }),
+    :collect(2),
+  ]
+
+  expect join.apply(batch) == Delta { gained: [at(1, 30)], broken: [held(1, 20)] }
+  expect join.stock(coats_at(20)) == holding(0)
+}
+
+test "a collection reports nothing, and a release offers its garment again" {
+  var join = with_two_holds()
+  expect join.apply([:collect(1)]) == Delta {}
+  expect join.request(1) is none and join.request_count() == 2
+  expect join.stock(coats_at(20)) == holding(2)
   expect applied(edit join, [:release(2)]) == Delta { gained: [at(2, 20), at(2, 30), at(3, 20)] }
 }
 
