@@ -87,6 +87,11 @@ fn Model.break_holds(edit self) -> List<Hold> {
   broken
 }
 
+fn Model.apply_all(edit self, batch: [Change]) {
+  for change in batch { expect @apply(change) }
+  _ = @break_holds()
+}
+
 fn Model.fresh_join(self) -> Set<Match> {
   var matches = Set<Match>()
   for id, request in @requests {
@@ -159,14 +164,36 @@ data World {
   spacing: Int = 1,
   // The chance that a row is in its branch's own region, and otherwise it's in any.
   loyalty: F64 = 0.0,
+  // The chance of trying for a change to a hold.
+  holding: F64 = 0.0,
 }
 
 fn World.item(self, edit rng: Rng) -> Item {
   Item { style: u32(rng.below(@styles)), size: u32(rng.below(@sizes)) }
 }
 
+// Returns none if the change that it picked is allowed and shouldn't be, or the other way around.
+fn World.hold_change(self, edit rng: Rng, model: Model, is_allowed: Bool) -> Change? {
+  id = RequestId(rng.below(@requests))
+  branch = Branch(rng.below(@branches) * @spacing)
+  change: Change = match rng.below(8) {
+    0 => :release(id)
+    1 => :collect(id)
+    else => :hold(id, branch)
+  }
+
+  var next = copy model
+  if next.apply(change) == is_allowed { change } else { none }
+}
+
 // Returns a change that the model allows, or one that it doesn't.
 fn World.change(self, edit rng: Rng, model: Model, is_allowed: Bool) -> Change {
+  if @holding > 0.0 and rng.chance(@holding) {
+    for _ in 0..4 {
+      if @hold_change(edit rng, model, is_allowed) is some(change) { return change }
+    }
+  }
+
   number = rng.below(@branches)
   branch = Branch(number * @spacing)
   region =
@@ -249,6 +276,73 @@ test "they do whatever the branches' numbers and the counts are" (seed: u64) {
     size = [1, 1, 2, 30][rng.below(4)]
     trial.apply(world.batch(edit rng, trial.model, size))
     trial.check()
+  }
+}
+
+// A chain in which customers compete for a few garments, or else a varied one.
+fn holding_world(edit rng: Rng) -> World {
+  crowded = World { requests: 12, branches: 3, regions: 2, styles: 1, sizes: 1, loyalty: 0.9 }
+  World { ..(if rng.chance(0.5) { crowded } else { varied_world(edit rng) }), holding: 0.7 }
+}
+
+test "they do with holds, which end and break as the model says" (seed: u64) {
+  var rng = random.new(seed), trial = Trial { join: Join.new(seed) }
+  world = holding_world(edit rng)
+  for _ in 0..60 {
+    size = [1, 1, 3, 20][rng.below(4)]
+    trial.apply(world.batch(edit rng, trial.model, size))
+    trial.check()
+  }
+}
+
+test "they do when a line has dozens of holds" {
+  var rng = random.new(1), trial = Trial { join: Join.new() }, longest = 0
+  world = World {
+    requests: 200,
+    branches: 2,
+    regions: 1,
+    styles: 1,
+    sizes: 1,
+    counts: 80,
+    holding: 0.7,
+  }
+
+  for _ in 0..100 {
+    size = [1, 5, 30][rng.below(3)]
+    trial.apply(world.batch(edit rng, trial.model, size))
+    trial.check()
+    for line, _ in trial.model.lines { longest = max(longest, trial.join.holders(line).size) }
+  }
+
+  expect longest > 24
+}
+
+test "no garment is promised twice, and nobody loses a hold unawares" (seed: u64) {
+  var rng = random.new(seed), model = Model {}, join = Join.new(seed), promised = Set<RequestId>()
+  world = holding_world(edit rng)
+  for _ in 0..40 {
+    batch = world.allowed_batch(edit rng, model, 1 + rng.below(8))
+    model.apply_all(batch)
+
+    // Staff know of nothing but their own changes and the results.
+    for change in batch {
+      if change is :hold(id, _) { promised.add(id) }
+      if change is :release(id) | :collect(id) | :withdraw_request(id) {
+        _ = promised.swap_remove(id)
+      }
+    }
+
+    for hold in join.apply(batch).broken { expect promised.swap_remove(hold.request) }
+
+    var taken = Map<Line, Int>()
+    for id in promised {
+      taken.increment(line_of(join.hold_of(id) else panic("{id} lost a hold")))
+    }
+
+    for line, count in taken {
+      expect join.stock(line) is some(stock) and stock.on_hand - count >= stock.for_display
+      expect join.holders(line).size == count
+    }
   }
 }
 
@@ -339,6 +433,18 @@ test "the seed doesn't even affect the order of the results" (seed: u64) {
     }
 
     expect plain.apply(batch) == seeded.apply(batch)
+  }
+}
+
+test "with holds too, neither the seed nor a refused batch affects any order" (seed: u64) {
+  var rng = random.new(seed), model = Model {}, plain = Join.new(), disturbed = Join.new(seed)
+  world = holding_world(edit rng)
+  for _ in 0..15 {
+    doomed = world.allowed_batch(edit rng, model, rng.below(10)) + [:release(1000)]
+    expect disturbed.apply(doomed) fails stockmatch.Refused { .. }
+    batch = world.allowed_batch(edit rng, model, rng.below(20))
+    model.apply_all(batch)
+    expect plain.apply(batch) == disturbed.apply(batch)
   }
 }
 
