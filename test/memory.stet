@@ -14,12 +14,12 @@ const max_bytes_per_row = 200
 const slack = 6 << 20
 
 // The rows of a rush, of each kind that the join keeps in its own way.
-type Kind = requests | shelved_lines | deep_lines | moved_lines
+type Kind = requests | shelved_lines | deep_lines | moved_lines | holds
 
 // Returns the changes that add the nth row of a launch, and that withdraw it.
 fn Kind.changes(self, style: Int, n: Int) -> (Change, Change) {
   item = Item { style: u32(style), size: 0 }
-  if self is :requests {
+  if self is :requests | :holds {
     id = RequestId(style * rush + n)
     return (:add_request(id, Request { item, region: 1, asked_at: none }), :withdraw_request(id))
   }
@@ -31,9 +31,22 @@ fn Kind.changes(self, style: Int, n: Int) -> (Change, Change) {
   (:add_stock(line, stock), :withdraw_stock(line))
 }
 
+// Gives each of a launch's requests a hold as it's added.
+fn with_holds(style: Int, additions: [Change]) -> List<Change> {
+  line = Line { branch: 0, item: Item { style: u32(style), size: 0 } }
+  var changes: List<Change> = [:add_stock(line, Stock { region: 1, on_hand: rush, for_display: 0 })]
+  for n, addition in additions {
+    changes.extend([addition, :hold(RequestId(style * rush + n), 0)])
+  }
+
+  changes
+}
+
 fn launch(edit join: Join, kind: Kind, style: Int, left: Int) {
   rows = List.filled_by(rush, n => kind.changes(style, n))
-  changes = rows.map(row => row.0) + rows[left..].map(row => row.1)
+  additions = rows.map(row => row.0)
+  changes = (if kind is :holds { with_holds(style, additions) } else { additions })
+    + rows[left..].map(row => row.1)
   for batch in changes.chunks(1000) { _ = join.apply(batch) }
 }
 

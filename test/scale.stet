@@ -14,7 +14,13 @@ const wanted = Request { item: coat, region: 1, asked_at: none }
 const spare = Stock { region: 1, on_hand: 5, for_display: 1 }
 const display_only = Stock { ..spare, on_hand: 1 }
 
-type Trial = other_keys | many_requests | many_display_only_lines | many_offered_lines
+type Trial =
+  | other_keys
+  | many_requests
+  | many_display_only_lines
+  | many_offered_lines
+  | other_holds
+  | many_holds
 
 fn coats_at(branch: Int) -> Line { Line { branch: Branch(branch), item: coat } }
 
@@ -29,6 +35,17 @@ fn Trial.filler(self, n: Int) -> List<Change> {
     :many_requests => [:add_request(RequestId(n + 1), wanted)]
     :many_display_only_lines => [:add_stock(coats_at(n + 1), display_only)]
     :many_offered_lines => [:add_stock(coats_at(n + 1), spare)]
+    :other_holds => Trial.other_keys.filler(n) + [:hold(RequestId(n + 1), 1)]
+    :many_holds => {
+      stock = Stock { ..spare, on_hand: i32(n + 2) }
+      delivery: Change = if n == 0 {
+        :add_stock(coats_at(0), stock)
+      } else {
+        :correct_stock(coats_at(0), stock)
+      }
+
+      [delivery, :add_request(RequestId(n + 1), wanted), :hold(RequestId(n + 1), 0)]
+    }
   }
 }
 
@@ -52,6 +69,23 @@ fn Trial.run(self, edit join: Join, round: Int) {
       apply_quietly(edit join, [:add_request(0, wanted), :withdraw_request(0)])
       apply_quietly(edit join, [:correct_stock(line, spare)])
     }
+    :other_holds => {
+      apply_quietly(edit join, [
+        :add_request(0, wanted),
+        :add_stock(coats_at(0), spare),
+        :hold(0, 0),
+      ])
+      expect_broken(edit join, [:withdraw_stock(coats_at(0))])
+      apply_quietly(edit join, [:withdraw_request(0)])
+    }
+    :many_holds => {
+      id = RequestId(round + 1)
+      stock = join.stock(coats_at(0)) else panic("the line is missing")
+      sold = Stock { ..stock, on_hand: stock.on_hand - 1 }
+      apply_quietly(edit join, [:release(id), :hold(id, 0)])
+      expect_broken(edit join, [:correct_stock(coats_at(0), sold)])
+      apply_quietly(edit join, [:correct_stock(coats_at(0), stock), :hold(id, 0)])
+    }
   }
 }
 
@@ -59,11 +93,17 @@ fn apply_quietly(edit join: Join, batch: [Change]) {
   if join.apply(batch) != Delta {} { panic("expected no change to the matches") }
 }
 
+fn expect_broken(edit join: Join, batch: [Change]) {
+  if join.apply(batch).broken.size != 1 { panic("expected one hold to break") }
+}
+
 // Returns the best of many timings, since a busy machine can only make one longer.
 fn Trial.time(self, size: Int) -> Duration {
   var join = Join.new(), batch = List<Change>(), gained = 0
   for n in 0..size { batch.append(@filler(n)) }
-  for part in batch.chunks(10_000) { gained += join.apply(part).gained.size }
+
+  // A part has up to three changes, which have to be in one batch.
+  for part in batch.chunks(12_000) { gained += join.apply(part).gained.size }
   if gained != (if self is :other_keys { size } else { 0 }) { panic("wrong matches on loading") }
 
   var best = 1h

@@ -99,3 +99,41 @@ test "rows for another item make no batch slower, even if they change in it" (se
     expect steps_for(edit crowded, batch) < alone + alone / 4 + 3000
   }
 }
+
+// Returns a coat chain in which some dresses are held, 10 on each line.
+fn with_dresses_held(count: Int) -> Join {
+  var join = coat_chain(), batch = List<Change>()
+  for n in 0..count {
+    line = Line { branch: Branch(n / 10), item: dress }
+    if n % 10 == 0 { batch.push(:add_stock(line, Stock { ..spare, on_hand: 11 })) }
+    batch.extend([Bystander.request.change(n, true), :hold(RequestId(1000 + n), line.branch)])
+  }
+
+  _ = join.apply(batch)
+  join
+}
+
+test "holds on another item only cost a batch that leaves them alone a lookup for each change" {
+  var plain = coat_chain(), other = with_dresses_held(1000)
+  batch = List.filled_by(each(1, 20), n => Change.correct_request(RequestId(n), coat_asked_at(1)))
+  alone = steps_for(edit plain, batch)
+  expect steps_for(edit other, batch) < alone + alone / 4
+}
+
+test "a batch that involves holds is no slower if there are many more elsewhere" {
+  var few = with_dresses_held(10), many = with_dresses_held(2000)
+  coats_at = List.filled_by(5, n => Line { branch: Branch(n), item: coat })
+  batches: List<List<Change>> = [
+    [:hold(1, 1), :hold(2, 2), :hold(3, 3), :hold(4, 4), :hold(5, 5), :hold(6, 6)],
+    [:release(1), :release(1000)],
+    [:collect(2)],
+    [:correct_stock(coats_at[3], Stock { ..spare, on_hand: 1 })],
+    [:withdraw_stock(coats_at[4])],
+    [:correct_request(5, coat_asked_at(5)), :withdraw_request(6)],
+  ]
+
+  for batch in batches {
+    alone = steps_for(edit few, batch)
+    expect steps_for(edit many, batch) < alone + alone / 4
+  }
+}
