@@ -27,15 +27,18 @@ fn coats_at(branch: Int) -> Line { Line { branch: Branch(branch), item: coat } }
 // Returns the changes that add the nth part of a trial's join.
 fn Trial.filler(self, n: Int) -> List<Change> {
   match self {
-    :other_keys => {
+    :other_keys | :other_holds => {
       item = Item { style: u32(n + 1), size: 0 }
       request = Request { ..wanted, item }
-      [:add_stock(Line { branch: 1, item }, spare), :add_request(RequestId(n + 1), request)]
+      rows: List<Change> = [
+        :add_stock(Line { branch: 1, item }, spare),
+        :add_request(RequestId(n + 1), request),
+      ]
+      if self is :other_holds { rows + [:hold(RequestId(n + 1), 1)] } else { rows }
     }
     :many_requests => [:add_request(RequestId(n + 1), wanted)]
     :many_display_only_lines => [:add_stock(coats_at(n + 1), display_only)]
     :many_offered_lines => [:add_stock(coats_at(n + 1), spare)]
-    :other_holds => Trial.other_keys.filler(n) + [:hold(RequestId(n + 1), 1)]
     :many_holds => {
       stock = Stock { ..spare, on_hand: i32(n + 2) }
       delivery: Change = if n == 0 {
