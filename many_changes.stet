@@ -4,7 +4,7 @@
 part of stockmatch
 
 fn Sides.apply_many(edit self, batch: [Change]) -> Delta fails Refused {
-  proved require @is_idle()
+  proved require @is_idle() and has_only_rows(batch)
   claim @is_idle()
   claim if succeeds { @has_applied(old self, batch, result) }
   claim if fails refused { (old self).is_refusal(batch, refused) and @is_like(old self) }
@@ -43,6 +43,7 @@ fn Sides.stage(
   edit stocked: ProofOnly<SpecSet<Line>>,
 ) -> Int? {
   proved require @is_idle() and line_count == @line_count and identical(stocked, @stocked)
+  proved require has_only_rows(batch)
   claim if result is none { (old self).counts_after(batch, line_count, stocked) }
   claim result == (old self).first_refused(batch)
   claim @requests.is_staged() and @requests.stores_as(old @requests)
@@ -117,6 +118,7 @@ fn Sides.join_moves(edit self) -> Delta {
     and @notices.is_empty()
   claim every id: RequestId { @request(id) == (old @requests).target(id) }
   claim every line: Line { @stock(line) == (old @lines).target(line) }
+  claim result.broken.is_empty()
   claim every found: Match {
     (had, has) = ((old self).had_match(found), (old self).will_match(found))
     result.gained.count_of(found) == Int(has and not had)

@@ -2,75 +2,186 @@
 
 part of stockmatch
 
-// The rows that are stored. They're what `request` and `stock` return.
-spec fn Sides.request(self, id: RequestId) -> Request? { @requests.row(id) }
+// The rows and holds that are stored. They're what `request`, `stock`, `hold_of` and `holders`
+// return.
+spec fn Ledger.request(self, id: RequestId) -> Request? {
+  @sides.request(id) else @held_requests.entry(id)
+}
 
-spec fn Sides.stock(self, line: Line) -> Stock? { @lines.now().stock(line) }
+spec fn Ledger.stock(self, line: Line) -> Stock? { plus(@sides.stock(line), @holders(line).size) }
+
+spec fn Ledger.held(self, id: RequestId) -> Line? { @holds.held(id) }
+
+spec fn Ledger.holders(self, line: Line) -> [RequestId] { @holds.holders(line) }
+
+spec fn plus(stock: Stock?, more: Int) -> Stock? {
+  row = try stock
+  on_hand = row.on_hand + more
+  if i32.min_value() <= on_hand <= i32.max_value() {
+    Stock { ..row, on_hand: i32(on_hand) }
+  } else {
+    none
+  }
+}
+
+// Whether a request wants a line's item, in its region, and wasn't made at its branch.
+spec fn is_suitable(request: Request?, line: Line, stock: Stock?) -> Bool {
+  request is some(wanted)
+    and stock is some(row)
+    and wanted.item == line.item
+    and wanted.region == row.region
+    and wanted.asked_at != line.branch
+}
+
+spec fn above_display(stock: Stock?) -> Int {
+  if stock is some(row) and row.on_hand > row.for_display {
+    row.on_hand - row.for_display
+  } else {
+    0
+  }
+}
 
 // Whether a fresh join would find a match.
-spec fn Sides.has_match(self, found: Match) -> Bool {
-  @request(found.request) is some(request)
-    and @stock(Line { branch: found.branch, item: found.item }) is some(stock)
-    and request.item == found.item
-    and request.region == stock.region
-    and request.asked_at != found.branch
-    and stock.on_hand > stock.for_display
+spec fn Ledger.has_match(self, found: Match) -> Bool {
+  line = Line { branch: found.branch, item: found.item }
+  is_suitable(@request(found.request), line, @stock(line))
+    and @held(found.request) is none
+    and above_display(@stock(line)) > @holders(line).size
 }
 
 // Whether a delta has each match that appeared or vanished, once, and no other.
-spec fn Delta.is_difference(self, before: Sides, after: Sides) -> Bool {
+spec fn Delta.has_changed_matches(self, before: Ledger, after: Ledger) -> Bool {
   every found: Match {
     @gained.count_of(found) == Int(after.has_match(found) and not before.has_match(found))
       and @lost.count_of(found) == Int(before.has_match(found) and not after.has_match(found))
   }
 }
 
-// A row after some changes have been made in order.
-spec fn Sides.request_after(self, changes: [Change], id: RequestId) -> Request? {
+// A row or a hold after some changes have been made in order, and before any hold has broken.
+spec fn Ledger.request_after(self, changes: [Change], id: RequestId) -> Request? {
   last = changes.last() else return @request(id)
   match last {
     :add_request(named, request) | :correct_request(named, request) if named == id => request
-    :withdraw_request(named) if named == id => none
+    :withdraw_request(named) | :collect(named) if named == id => none
     else => @request_after(changes[..changes.size - 1], id)
   }
 }
 
-spec fn Sides.stock_after(self, changes: [Change], line: Line) -> Stock? {
+spec fn Ledger.stock_after(self, changes: [Change], line: Line) -> Stock? {
   last = changes.last() else return @stock(line)
+  done = changes[..changes.size - 1]
   match last {
     :add_stock(named, stock) | :correct_stock(named, stock) if named == line => stock
     :withdraw_stock(named) if named == line => none
-    else => @stock_after(changes[..changes.size - 1], line)
+    :collect(id) if @held_after(done, id) == line => plus(@stock_after(done, line), -1)
+    else => @stock_after(done, line)
   }
 }
 
-spec fn Sides.has_rows_after(self, before: Sides, batch: [Change]) -> Bool {
+spec fn Ledger.held_after(self, changes: [Change], id: RequestId) -> Line? {
+  last = changes.last() else return @held(id)
+  done = changes[..changes.size - 1]
+  match last {
+    :hold(named, branch) if named == id => @line_for(done, id, branch)
+    :release(named) | :collect(named) | :withdraw_request(named) if named == id => none
+    else => @held_after(done, id)
+  }
+}
+
+spec fn Ledger.holders_after(self, changes: [Change], line: Line) -> [RequestId] {
+  last = changes.last() else return @holders(line)
+  done = changes[..changes.size - 1]
+  before = @holders_after(done, line)
+  match last {
+    :hold(id, branch) if @line_for(done, id, branch) == line => before + [id]
+    :release(id) | :collect(id) | :withdraw_request(id) => others(before, id)
+    else => before
+  }
+}
+
+// A branch's line for the item that a request wants after some changes.
+spec fn Ledger.line_for(self, done: [Change], id: RequestId, branch: Branch) -> Line? {
+  request = try @request_after(done, id)
+  Line { branch, item: request.item }
+}
+
+spec fn Ledger.has_rows_after(self, before: Ledger, batch: [Change]) -> Bool {
   (every id: RequestId { @request(id) == before.request_after(batch, id) })
     and every line: Line { @stock(line) == before.stock_after(batch, line) }
 }
 
-// Whether a change may follow some earlier ones.
-spec fn Sides.allows(self, done: [Change], change: Change) -> Bool {
-  match change {
-    :add_request(id, _) => @request_after(done, id) is none
-    :correct_request(id, _) | :withdraw_request(id) => @request_after(done, id) is not none
-    :add_stock(line, _) => @stock_after(done, line) is none
-    :correct_stock(line, _) | :withdraw_stock(line) => @stock_after(done, line) is not none
-    else => false
+// A line's holders when a batch has ended: the oldest that fit, of those that it still suits.
+spec fn Ledger.holders_kept(self, batch: [Change], line: Line) -> [RequestId] {
+  oldest(@suitable(@holders_after(batch, line), batch, line), @stock_after(batch, line))
+}
+
+spec fn Ledger.suitable(self, ids: [RequestId], batch: [Change], line: Line) -> [RequestId] {
+  opaque
+  ids.filter(id => @keeps(batch, id, line))
+}
+
+spec fn Ledger.keeps(self, batch: [Change], id: RequestId, line: Line) -> Bool {
+  is_suitable(@request_after(batch, id), line, @stock_after(batch, line))
+}
+
+spec fn oldest(ids: [RequestId], stock: Stock?) -> [RequestId] {
+  ids[..min(ids.size, above_display(stock))]
+}
+
+// Whether a delta has each hold that a batch's changes led to but that wasn't kept, once, and no
+// other.
+spec fn Delta.has_broken_holds(self, before: Ledger, batch: [Change], after: Ledger) -> Bool {
+  every hold: Hold {
+    line = Line { branch: hold.branch, item: hold.item }
+    @broken.count_of(hold)
+      == Int(before.held_after(batch, hold.request) == line and after.held(hold.request) != line)
   }
 }
 
+spec fn ends_hold(batch: [Change], id: RequestId) -> Bool {
+  batch.has(:release(id)) or batch.has(:collect(id)) or batch.has(:withdraw_request(id))
+}
+
+// The reason why a change may not follow some earlier ones, if there's any.
+spec fn Ledger.objection(self, done: [Change], change: Change) -> Reason? {
+  match change {
+    :add_request(id, _) if @request_after(done, id) is not none => :already_exists
+    :correct_request(id, _) | :withdraw_request(id) if @request_after(done, id) is none =>
+      :not_found
+    :add_stock(line, _) if @stock_after(done, line) is not none => :already_exists
+    :correct_stock(line, _) | :withdraw_stock(line) if @stock_after(done, line) is none =>
+      :not_found
+    :hold(id, _) if @request_after(done, id) is none => :not_found
+    :hold(id, _) if @held_after(done, id) is not none => :already_exists
+    :hold(id, branch) if not @offers_after(done, id, branch) => :not_available
+    :release(id) | :collect(id) if @held_after(done, id) is none => :not_found
+    :collect(id) if not @can_sell_after(done, id) => :not_available
+    else => none
+  }
+}
+
+spec fn Ledger.offers_after(self, done: [Change], id: RequestId, branch: Branch) -> Bool {
+  @line_for(done, id, branch) is some(line)
+    and @keeps(done, id, line)
+    and above_display(@stock_after(done, line)) > @holders_after(done, line).size
+}
+
+spec fn Ledger.can_sell_after(self, done: [Change], id: RequestId) -> Bool {
+  @held_after(done, id) is some(line)
+    and @stock_after(done, line) is some(stock)
+    and stock.on_hand >= 1
+}
+
 // The position of a batch's first change that isn't allowed.
-spec fn Sides.first_refused(self, batch: [Change]) -> Int? {
+spec fn Ledger.first_refused(self, batch: [Change]) -> Int? {
   claim if result is some(index) { 0 <= index < batch.size }
 
   last = try batch.last()
   done = batch[..batch.size - 1]
-  @first_refused(done) else (if @allows(done, last) { none } else { some(done.size) })
+  @first_refused(done) else (if @objection(done, last) is none { none } else { some(done.size) })
 }
 
-spec fn Sides.is_refusal(self, batch: [Change], refused: Refused) -> Bool {
+spec fn Ledger.is_refusal(self, batch: [Change], refused: Refused) -> Bool {
   @first_refused(batch) == refused.index
-    and (refused.reason is :already_exists)
-      == (batch[refused.index] is :add_request(_, _) | :add_stock(_, _))
+    and @objection(batch[..refused.index], batch[refused.index]) == refused.reason
 }

@@ -10,10 +10,10 @@ pub module
 must only panic explicitly
 must terminate
 
-part rules, one_change, many_changes, ledger, draft, proofs/stockmatch
+part rules, one_change, many_changes, ledger, draft, proofs/sides, proofs/stockmatch, proofs/ledger
 
 import ./flat_table { Table }
-import ./holds { Holds, Plan }
+import ./holds { Holds, Plan, is_there_once, others, plan_agrees }
 import ./limits { outgrown }
 import ./lines { Holding, Lines, earlier, is_offer }
 import ./notices { Notices, add_askers, wanted_offer }
@@ -70,7 +70,19 @@ Refused is Shown {
 }
 
 pub type Join { ledger: Ledger }
-  claim @ledger.sides.is_idle()
+  claim @ledger.is_sound()
+  // No garment is promised twice, and none that's on display is promised at all.
+  claim every line: Line {
+    promised = @ledger.holders(line).size
+    promised == 0
+      or (@ledger.stock(line) is some(stock) and stock.on_hand - promised >= stock.for_display)
+  }
+  // A garment is only held for someone who could be sent to it.
+  claim every id: RequestId {
+    if @ledger.held(id) is some(line) {
+      is_suitable(@ledger.request(id), line, @ledger.stock(line))
+    }
+  }
 
 // A batch takes these through states that a Join is never seen in.
 type Sides {
@@ -86,8 +98,11 @@ type Sides {
 // The seed varies the hashing, and never affects a result. If outsiders can choose ids or items,
 // pass a random one, so that they can't pick some that collide and slow the join down.
 pub fn Join.new(seed: u64 = 0) -> Join {
-  claim every id: RequestId { result.ledger.sides.request(id) is none }
-  claim every line: Line { result.ledger.sides.stock(line) is none }
+  claim every id: RequestId {
+    result.ledger.request(id) is none and result.ledger.held(id) is none
+  }
+
+  claim every line: Line { result.ledger.stock(line) is none }
 
   sides = Sides {
     requests: Side.new(seed),
@@ -103,22 +118,45 @@ pub fn Join.new(seed: u64 = 0) -> Join {
 // the holds that broke.
 pub fn Join.apply(edit self, batch: [Change]) -> Delta fails Refused {
   // A batch is refused for its first change that isn't allowed, and for nothing else.
-  claim fails == ((old @ledger.sides).first_refused(batch) is not none)
-  claim if fails refused { (old @ledger.sides).is_refusal(batch, refused) }
+  claim fails == ((old @ledger).first_refused(batch) is not none)
+  claim if fails refused { (old @ledger).is_refusal(batch, refused) }
 
   // Otherwise the rows are those that its changes lead to.
-  claim if succeeds { @ledger.sides.has_rows_after(old @ledger.sides, batch) }
+  claim if succeeds { @ledger.has_rows_after(old @ledger, batch) }
+
+  // So are the holds, but for those that break, each of which is reported once.
+  claim if succeeds {
+    every line: Line {
+      @ledger.holders(line) == (old @ledger).holders_kept(batch, line)
+    }
+  }
+
+  claim if succeeds { result.has_broken_holds(old @ledger, batch, @ledger) }
+
+  // Nobody loses a hold that the batch doesn't end, without its being reported.
+  claim if succeeds {
+    every id: RequestId {
+      if (old @ledger).held(id) is some(line) and not ends_hold(batch, id) {
+        @ledger.held(id) == line or result.broken.count_of(Hold.new(id, line)) == 1
+      }
+    }
+  } by {
+    hold_lasts(old @ledger, batch, id)
+  }
 
   // It reports just how a fresh join would differ from the last one, and no match twice.
-  claim if succeeds { result.is_difference(old @ledger.sides, @ledger.sides) }
+  claim if succeeds { result.has_changed_matches(old @ledger, @ledger) }
 
   // Nobody is sent to a branch that can't spare what they asked for, to another region, or back to
   // the branch where they asked.
   claim if succeeds {
     every found in result.gained {
-      @ledger.sides.request(found.request) is some(request)
-        and @ledger.sides.stock(Line { branch: found.branch, item: request.item }) is some(stock)
-        and stock.on_hand - 1 >= stock.for_display
+      @ledger.request(found.request) is some(request)
+        and @ledger.stock(Line { branch: found.branch, item: request.item }) is some(stock)
+        and stock.on_hand
+            - @ledger.holders(Line { branch: found.branch, item: request.item }).size
+            - 1
+          >= stock.for_display
         and stock.region == request.region
         and request.asked_at != found.branch
     }
@@ -126,8 +164,10 @@ pub fn Join.apply(edit self, batch: [Change]) -> Delta fails Refused {
 
   // After a refusal, every call that reads the join returns what it did before.
   claim if fails {
-    (every id: RequestId { @ledger.sides.request(id) == (old @ledger.sides).request(id) })
-      and (every line: Line { @ledger.sides.stock(line) == (old @ledger.sides).stock(line) })
+    (every id: RequestId { @ledger.request(id) == (old @ledger).request(id) })
+      and (every line: Line { @ledger.stock(line) == (old @ledger).stock(line) })
+      and (every id: RequestId { @ledger.held(id) == (old @ledger).held(id) })
+      and (every line: Line { @ledger.holders(line) == (old @ledger).holders(line) })
       and @request_count() == old @request_count()
       and @line_count() == old @line_count()
   }
@@ -141,39 +181,51 @@ pub fn Join.apply(edit self, batch: [Change]) -> Delta fails Refused {
   }
 
   if @ledger.involves_holds(batch) { return @ledger.apply_with_holds(batch) }
-  if batch is [change] and @ledger.sides.apply_one(change) is some(delta) { return delta }
-  @ledger.sides.apply_many(batch)
+  @ledger.apply_without_holds(batch)
 }
 
 pub fn Join.request(self, id: RequestId) -> Request? {
-  claim result == @ledger.sides.request(id)
+  claim result == @ledger.request(id)
 
   @ledger.get_request(id)
 }
 
 pub fn Join.stock(self, line: Line) -> Stock? {
-  claim result == @ledger.sides.stock(line)
+  claim result == @ledger.stock(line)
 
   @ledger.get_stock(line)
 }
 
-pub fn Join.hold_of(self, id: RequestId) -> Hold? { Hold.new(id, try @ledger.holds.line_of(id)) }
+pub fn Join.hold_of(self, id: RequestId) -> Hold? {
+  claim (result is none) == (@ledger.held(id) is none)
+  claim if result is some(hold) {
+    hold.request == id and @ledger.held(id) == Line { branch: hold.branch, item: hold.item }
+  }
+
+  Hold.new(id, try @ledger.holds.line_of(id))
+}
 
 // Returns the requests that hold a line, oldest first.
-pub fn Join.holders(self, line: Line) -> List<RequestId> { @ledger.holds.list(line) }
+pub fn Join.holders(self, line: Line) -> List<RequestId> {
+  claim result == @ledger.holders(line)
+  claim every id: RequestId { result.count_of(id) == Int(@ledger.held(id) == line) }
+
+  @ledger.holds.list(line)
+}
 
 pub fn Join.request_count(self) -> Size {
-  spec ids = @ledger.sides.requests.ids()
+  spec ids = @ledger.ids()
   claim result == ids.size()
-    and every id: RequestId { ids.has(id) == (@ledger.sides.request(id) is not none) }
+    and every id: RequestId { ids.has(id) == (@ledger.request(id) is not none) }
 
-  @ledger.sides.requests.size() + @ledger.held_requests.size
+  proof no_request_is_stored_twice(@ledger)
+  Size.of(@ledger.sides.requests.size() + @ledger.held_requests.size) else outgrown()
 }
 
 pub fn Join.line_count(self) -> Size {
   spec stocked = @ledger.sides.stocked
   claim result == stocked.size()
-    and every line: Line { stocked.has(line) == (@ledger.sides.stock(line) is not none) }
+    and every line: Line { stocked.has(line) == (@ledger.stock(line) is not none) }
 
   @ledger.sides.line_count
 }
@@ -181,12 +233,12 @@ pub fn Join.line_count(self) -> Size {
 // Returns a request's current matches, or none if there's no such request.
 pub fn Join.matches_of(self, id: RequestId) -> List<Match>? {
   claim never panics
-  claim (result is none) == (@ledger.sides.request(id) is none)
+  claim (result is none) == (@ledger.request(id) is none)
 
   // They're those that a fresh join would find, each once.
   claim if result is some(matches) {
     every found: Match {
-      matches.count_of(found) == Int(found.request == id and @ledger.sides.has_match(found))
+      matches.count_of(found) == Int(found.request == id and @ledger.has_match(found))
     }
   }
 

@@ -182,7 +182,7 @@ proof fn same_order(holding: Holding, one: [Match], other: [Match]) {
 }
 
 proof fn same_matches(now: Join, was: Join) {
-  require now.ledger.sides.is_like(was.ledger.sides)
+  require now.ledger.is_like(was.ledger)
   claim every id: RequestId {
     if now.matches_of(id) returns one and was.matches_of(id) returns other { one == other }
   }
