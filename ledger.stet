@@ -137,7 +137,7 @@ fn Ledger.file_requests(edit self, requests: Map<RequestId, Request?>, edit chan
     }
 
     proof if changes.size > earlier_changes.size {
-      change_was_added(@sides, changes, earlier_changes)
+      one_more_change(@sides, changes, earlier_changes.size)
     }
   }
 }
@@ -186,7 +186,7 @@ fn Ledger.file_lines(self, lines: Map<Line, Stock?>, edit changes: List<Change>)
     }
 
     proof if changes.size > earlier_changes.size {
-      change_was_added(@sides, changes, earlier_changes)
+      one_more_change(@sides, changes, earlier_changes.size)
     }
   }
 }

@@ -191,7 +191,7 @@ proof fn free_changes(ledger: Ledger, batch: [Change]) {
     done = batch[..batch.size - 1]
     free_changes(ledger, done)
     next_change(ledger, batch, done, change)
-    change_was_added(ledger.sides, batch, done)
+    one_more_change(ledger.sides, batch, done.size)
     prove ledger.objection(done, change)
       == if ledger.sides.allows(done, change) {
         none
@@ -296,31 +296,6 @@ spec fn are_broken(broken: [Hold], was: Holds, now: Holds) -> Bool {
 
 spec fn Sides.accepts(self, changes: [Change]) -> Bool {
   has_only_rows(changes) and @first_refused(changes) is none
-}
-
-proof fn change_was_added(sides: Sides, next: [Change], done: [Change]) {
-  require next.size > 0 and done == next[..next.size - 1]
-
-  spec change = next[done.size]
-  claim sides.first_refused(next)
-    == (sides.first_refused(done)
-      else (if sides.allows(done, change) { none } else { some(done.size) }))
-  claim every id: RequestId {
-    sides.request_after(next, id) == match change {
-      :add_request(named, request) | :correct_request(named, request) if named == id =>
-        some(request)
-      :withdraw_request(named) if named == id => none
-      else => sides.request_after(done, id)
-    }
-  }
-
-  claim every line: Line {
-    sides.stock_after(next, line) == match change {
-      :add_stock(named, stock) | :correct_stock(named, stock) if named == line => some(stock)
-      :withdraw_stock(named) if named == line => none
-      else => sides.stock_after(done, line)
-    }
-  }
 }
 
 // What the sides and `held_requests` have of a request, and what they should have of a row.
