@@ -18,10 +18,11 @@ fn Ledger.get_request(self, id: RequestId) -> Request? {
   @sides.requests.get(id) else @held_requests.get(id)
 }
 
-fn Ledger.get_stock(self, line: Line) -> Stock? {
+inline fn Ledger.get_stock(self, line: Line) -> Stock? {
   proved require @is_sound()
   claim result == @stock(line)
 
+  if @holds.is_empty() { return @sides.lines.get(line) }
   free = try @sides.lines.get(line)
   Stock { ..free, on_hand: i32(free.on_hand + @holds.count(line)) }
 }
