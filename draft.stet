@@ -23,13 +23,13 @@ fn Draft.of(ledger: Ledger, batch: [Change]) -> Draft fails Refused {
     invariant ledger.first_refused(batch[..index]) is none
       and draft.is_after(ledger, batch[..index])
 
-    proof next_change(ledger, batch[..index + 1], batch[..index], change)
     if draft.objection(ledger, change, proof_only(batch[..index])) is some(reason) {
       proof refusal_stays(ledger, batch, index + 1)
       fail Refused { index, reason }
     }
 
-    draft.add(ledger, change, proof_only(batch[..index]), proof_only(batch[..index + 1]))
+    draft.add(ledger, change, proof_only(batch[..index]))
+    prove batch[..index + 1] == batch[..index] + [change]
   }
 
   draft
@@ -100,16 +100,10 @@ fn Draft.objection(self, ledger: Ledger, change: Change, done: ProofOnly<List<Ch
 }
 
 // Adds a change that there's no objection to.
-fn Draft.add(
-  edit self,
-  ledger: Ledger,
-  change: Change,
-  done: ProofOnly<List<Change>>,
-  next: ProofOnly<List<Change>>,
-) {
+fn Draft.add(edit self, ledger: Ledger, change: Change, done: ProofOnly<List<Change>>) {
   proved require ledger.is_sound() and @is_after(ledger, done)
-  proved require ledger.objection(done, change) is none and ledger.leads_to(done, change, next)
-  claim @is_after(ledger, next)
+  proved require ledger.objection(done, change) is none
+  claim @is_after(ledger, done + [change])
 
   match change {
     :add_request(id, request) | :correct_request(id, request) => {
@@ -186,14 +180,7 @@ fn Draft.include_requests(edit self, ledger: Ledger, ids: [RequestId]) {
       and @requests.has(id) == (ids.has(id) or (old @requests).has(id))
   }
 
-  for done, id in ids {
-    invariant every other: RequestId {
-      @request_of(ledger, other) == (old self).request_of(ledger, other)
-        and @requests.has(other) == (ids[..done].has(other) or (old @requests).has(other))
-    }
-
-    @include_request(ledger, id)
-  }
+  for id in ids { @include_request(ledger, id) }
 }
 
 // Includes the requests that held a line which has gone or changed its region. Any other request
@@ -243,10 +230,7 @@ fn Draft.break_holds(
   prove every id: RequestId {
     if holds.held(id) is some(line) { suited.held(id) == line }
   } by {
-    if holds.held(id) is some(line) {
-      prove holds.holders(line).has(id)
-      prove suited.holders(line).has(id)
-    }
+    if holds.held(id) is some(line) { prove holds.holders(line).has(id) }
   }
 
   prove every line: Line {
@@ -321,20 +305,7 @@ fn Draft.break_newest(self, edit holds: Holds, edit broken: List<Hold>, start: P
     holds.holders(line) == if @lines.get(line) is some(stock) { oldest(ids, stock) } else { ids }
   }
 
-  for line, stock in @lines {
-    invariant are_broken(broken, start, holds)
-    invariant every other: Line {
-      ids = (old holds).holders(other)
-      holds.holders(other)
-        == if @lines.get(other) is some(done) and not _rest.has(other) {
-          oldest(ids, done)
-        } else {
-          ids
-        }
-    }
-
-    make_room(edit holds, edit broken, line, stock, start)
-  }
+  for line, stock in @lines { make_room(edit holds, edit broken, line, stock, start) }
 }
 
 fn make_room(
@@ -352,7 +323,6 @@ fn make_room(
   }
 
   while holds.count(line) > room(stock) {
-    invariant are_broken(broken, start, holds)
     invariant oldest(holds.holders(line), stock) == oldest((old holds).holders(line), stock)
     invariant every other: Line {
       other == line or holds.holders(other) == (old holds).holders(other)

@@ -268,14 +268,7 @@ pub fn Holds.carry_out(edit self, plan: Plan) {
       @held(other) == held_after(old self, plan.steps[..done], other)
     }
 
-    invariant every line: Line {
-      @holders(line) == holders_after(old self, plan.steps[..done], line)
-    }
-
-    proof {
-      can_follow_part(old self, plan.steps, done + 1)
-      one_more_step(old self, plan.steps[..done + 1], plan.steps[..done])
-    }
+    proof can_follow_part(old self, plan.steps, done + 1)
 
     if held is some(line) { @place(id, line) } else { @end(id) }
   }

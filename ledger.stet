@@ -50,10 +50,7 @@ inline fn Ledger.apply_without_holds(edit self, batch: [Change]) -> Delta fails 
   claim if fails refused { (old self).is_refusal(batch, refused) and @is_like(old self) }
 
   proof free_changes(self, batch)
-  if batch is [change] and @sides.apply_one(change) is some(delta) {
-    proof free_batch_was_applied(self, old self, batch, delta)
-    return delta
-  }
+  if batch is [change] and @sides.apply_one(change) is some(delta) { return delta }
 
   delta = @sides.apply_many(batch)
   proof free_batch_was_applied(self, old self, batch, delta)
@@ -115,8 +112,6 @@ fn Ledger.file_requests(edit self, requests: Map<RequestId, Request?>, edit chan
   }
 
   for id, row in requests {
-    invariant @sides.accepts(changes)
-    invariant every line: Line { @sides.stock_after(changes, line) == @sides.stock(line) }
     invariant every other: RequestId {
       (@sides.request_after(changes, other), @held_requests.entry(other))
         == if requests.get(other) is some(done) and not _rest.has(other) {
@@ -126,7 +121,6 @@ fn Ledger.file_requests(edit self, requests: Map<RequestId, Request?>, edit chan
         }
     }
 
-    spec earlier_changes = changes
     is_held = @holds.line_of(id) is not none
     if is_held { @held_requests.put(id, row else never) } else { _ = @held_requests.remove(id) }
 
@@ -135,10 +129,6 @@ fn Ledger.file_requests(edit self, requests: Map<RequestId, Request?>, edit chan
       changes.push(if exists { :correct_request(id, request) } else { :add_request(id, request) })
     } else if exists {
       changes.push(:withdraw_request(id))
-    }
-
-    proof if changes.size > earlier_changes.size {
-      one_more_change(@sides, changes, earlier_changes.size)
     }
   }
 }
@@ -163,11 +153,6 @@ fn Ledger.file_lines(self, lines: Map<Line, Stock?>, edit changes: List<Change>)
   }
 
   for line, row in lines {
-    invariant @sides.accepts(changes)
-    invariant every id: RequestId {
-      @sides.request_after(changes, id) == @sides.request_after(old changes, id)
-    }
-
     invariant every other: Line {
       @sides.stock_after(changes, other)
         == if lines.get(other) is some(done) and not _rest.has(other) {
@@ -177,17 +162,12 @@ fn Ledger.file_lines(self, lines: Map<Line, Stock?>, edit changes: List<Change>)
         }
     }
 
-    spec earlier_changes = changes
     exists = @sides.lines.get(line) is not none
     if row is some(stock) {
       free = Stock { ..stock, on_hand: i32(stock.on_hand - @holds.count(line)) }
       changes.push(if exists { :correct_stock(line, free) } else { :add_stock(line, free) })
     } else if exists {
       changes.push(:withdraw_stock(line))
-    }
-
-    proof if changes.size > earlier_changes.size {
-      one_more_change(@sides, changes, earlier_changes.size)
     }
   }
 }

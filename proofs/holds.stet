@@ -82,12 +82,6 @@ proof fn hold_was_placed(
   }
 
   claim follow(links, queues, order)
-
-  prove every other: RequestId {
-    other == id or links.entry(other)?.line == was.links.entry(other)?.line
-  }
-
-  prove every at, other in ids + [id] { links.entry(other) == link_at(ids + [id], line, at) }
 }
 
 proof fn hold_was_ended(
@@ -200,8 +194,5 @@ proof fn steps_agree(holds: Holds, steps: [Step]) {
     }
   }
 
-  if steps.size > 0 {
-    steps_agree(holds, steps[..steps.size - 1])
-    one_more_step(holds, steps, steps[..steps.size - 1])
-  }
+  if steps.size > 0 { steps_agree(holds, steps[..steps.size - 1]) }
 }

@@ -51,49 +51,6 @@ proof fn sides_have_the_matches(ledger: Ledger) {
   claim every found: Match { ledger.has_match(found) == ledger.sides.has_match(found) }
 }
 
-// What one more change does.
-spec fn Ledger.leads_to(self, done: [Change], change: Change, next: [Change]) -> Bool {
-  (every id: RequestId {
-    @request_after(next, id) == match change {
-      :add_request(named, request) | :correct_request(named, request) if named == id =>
-        some(request)
-      :withdraw_request(named) | :collect(named) if named == id => none
-      else => @request_after(done, id)
-    }
-  })
-    and (every line: Line {
-      @stock_after(next, line) == match change {
-        :add_stock(named, stock) | :correct_stock(named, stock) if named == line => some(stock)
-        :withdraw_stock(named) if named == line => none
-        :collect(id) if @held_after(done, id) == line => plus(@stock_after(done, line), -1)
-        else => @stock_after(done, line)
-      }
-    })
-    and (every id: RequestId {
-      @held_after(next, id) == match change {
-        :hold(named, branch) if named == id => @line_for(done, id, branch)
-        :release(named) | :collect(named) | :withdraw_request(named) if named == id => none
-        else => @held_after(done, id)
-      }
-    })
-    and every line: Line {
-      before = @holders_after(done, line)
-      @holders_after(next, line) == match change {
-        :hold(id, branch) if @line_for(done, id, branch) == line => before + [id]
-        :release(id) | :collect(id) | :withdraw_request(id) => others(before, id)
-        else => before
-      }
-    }
-}
-
-proof fn next_change(ledger: Ledger, next: [Change], done: [Change], change: Change) {
-  require next.last() == change and done == next[..next.size - 1]
-  claim ledger.leads_to(done, change, next)
-  claim ledger.first_refused(next)
-    == (ledger.first_refused(done)
-      else (if ledger.objection(done, change) is none { none } else { some(done.size) }))
-}
-
 proof fn refusal_stays(ledger: Ledger, batch: [Change], size: Int) {
   require 0 <= size <= batch.size and ledger.first_refused(batch[..size]) is not none
   claim ledger.first_refused(batch) == ledger.first_refused(batch[..size])
@@ -110,7 +67,6 @@ proof fn hold_lasts(ledger: Ledger, batch: [Change], id: RequestId) {
 
   if batch.last() is some(change) {
     done = batch[..batch.size - 1]
-    next_change(ledger, batch, done, change)
     hold_lasts(ledger, done, id)
   }
 }
@@ -190,25 +146,6 @@ proof fn free_changes(ledger: Ledger, batch: [Change]) {
   if batch.last() is some(change) {
     done = batch[..batch.size - 1]
     free_changes(ledger, done)
-    next_change(ledger, batch, done, change)
-    one_more_change(ledger.sides, batch, done.size)
-    prove ledger.objection(done, change)
-      == if ledger.sides.allows(done, change) {
-        none
-      } else if change is :add_request(_, _) | :add_stock(_, _) {
-        some(Reason.already_exists)
-      } else {
-        some(Reason.not_found)
-      }
-
-    prove every refused: Refused {
-      if ledger.sides.is_refusal(batch, refused) { ledger.is_refusal(batch, refused) }
-    } by {
-      if refused.index < done.size {
-        prove ledger.sides.is_refusal(done, refused)
-        prove batch[..refused.index] == done[..refused.index]
-      }
-    }
   }
 }
 
@@ -221,14 +158,12 @@ proof fn free_batch_was_applied(now: Ledger, was: Ledger, batch: [Change], delta
   prove now.has_rows_after(was, batch)
   prove now.is_sound()
 
+  // The sides' report is the join's, since they have just its matches before and after.
   sides_have_the_matches(was)
   sides_have_the_matches(now)
+
   prove every line: Line { now.holders(line) == was.holders_kept(batch, line) } by {
-    if was.holders(line).is_empty() {
-      all_are_suitable(was, was.holders(line), batch, line)
-    } else {
-      line_is_kept(was, batch, line)
-    }
+    if not was.holders(line).is_empty() { line_is_kept(was, batch, line) }
   }
 }
 
@@ -342,8 +277,9 @@ proof fn draft_was_filed(now: Ledger, was: Ledger, batch: [Change], draft: Draft
   claim now.is_sound() and now.has_rows_after(was, batch) and delta.has_changed_matches(was, now)
 
   prove now.has_rows_after(was, batch)
-  prove now.is_sound()
 
-  sides_have_the_matches(was)
-  sides_have_the_matches(now)
+  // Once the rows are filed, the sides have just the join's matches again.
+  prove every found: Match { now.has_match(found) == now.sides.has_match(found) } by {
+    sides_have_the_matches(now)
+  }
 }
