@@ -1,9 +1,10 @@
 # stockmatch
 Keeps customer requests matched with branch stock, and reports only the matches that each batch of
-changes gains or loses.
+changes gains or loses. A branch can hold a garment for a customer.
 
 A request matches a stock line if they have the same style, size and region, the line has more on
-hand than it keeps for display, and it isn't at the branch where the customer asked.
+hand than it keeps for display and for its holds, and it isn't at the branch where the customer
+asked. A request that has a hold has no matches.
 
 ## Using it
 Add the package with `stet add PATH/TO/THIS/FOLDER shop/stockmatch`.
@@ -38,15 +39,74 @@ demo/main.stet is a longer example. Build it with `stet build demo/main.stet -o 
 | Call | What it does |
 |-|-|
 | `Join.new(seed = 0)` | Makes an empty join. If outsiders can choose ids or items, pass a random seed, which makes it hard to pick ones that collide. It never affects a result. |
-| `apply(batch)` | Applies the changes in order, as one step, and returns the matches `gained` and `lost`. A match names a request, a branch and an item. |
+| `apply(batch)` | Applies the changes in order, as one step, and returns the matches `gained` and `lost`, and the holds `broken`. Each names a request, a branch and an item. |
 | `matches_of(id)` | Returns a request's current matches, or none if there's no such request. |
-| `request(id)`, `stock(line)` | Return what's stored, or none. |
+| `request(id)`, `stock(line)` | Return what's stored, or none. Stock on hand includes held garments. |
+| `hold_of(id)` | Returns a request's hold, or none. |
+| `holders(line)` | Returns the requests that hold a line, oldest first. |
 | `request_count()`, `line_count()` | Say how many are stored. |
 
-The changes are `add_request`, `correct_request`, `withdraw_request`, `add_stock`, `correct_stock`
-and `withdraw_stock`. A correction replaces the whole row. If a change adds what already exists, or
-corrects or withdraws what doesn't, `apply` fails with `Refused`, which has that change's index, and
-none of the batch is applied.
+The changes to rows are `add_request`, `correct_request`, `withdraw_request`, `add_stock`,
+`correct_stock` and `withdraw_stock`. A correction replaces the whole row. If a change adds what
+already exists, or corrects or withdraws what doesn't, `apply` fails with `Refused`, which has that
+change's index and a reason, and none of the batch is applied.
+
+## Holds
+A match alone holds nothing. A hold keeps one garment of one line for one request.
+
+```stet
+import shop/stockmatch { Item, Join, Line, Request, Stock }
+
+fn main() {
+  coat = Item { style: 4711, size: 12 }
+  line = Line { branch: 20, item: coat }
+  wanted = Request { item: coat, region: 1, asked_at: some(10) }
+  var join = Join.new()
+  _ = join.apply([
+    :add_stock(line, Stock { region: 1, on_hand: 3, for_display: 1 }),
+    :add_request(1, wanted),
+    :add_request(2, wanted),
+    :add_request(3, wanted),
+  ])
+
+  // Branch 20 puts its two spare coats aside, so it has none to offer the third customer.
+  holding = join.apply([:hold(1, 20), :hold(2, 20)])
+  Console.print("held for {join.holders(line)}, and {holding.lost.size} matches lost")
+
+  // One is sold by mistake, which breaks the newer hold.
+  sale = join.apply([:correct_stock(line, Stock { region: 1, on_hand: 2, for_display: 1 })])
+  for hold in sale.broken {
+    Console.print("ring request {hold.request} about {hold.branch}")
+  }
+
+  // The first customer buys hers.
+  _ = join.apply([:collect(1)])
+  Console.print("{join.stock(line)?.on_hand else 0} on hand")
+}
+```
+```text
+held for [1, 2], and 3 matches lost
+ring request 2 about 20
+1 on hand
+```
+
+These changes go in batches with the others. Each is judged at its point in the batch, and refuses
+the whole batch with the first reason that applies.
+
+| Change | What it does | When it's refused |
+|-|-|-|
+| `hold(id, branch)` | Gives the branch's line its newest hold. | `not_found` if there's no such request, `already_exists` if it has a hold, and `not_available` if the branch isn't one of its matches. |
+| `release(id)` | Ends the request's hold. | `not_found` if there's no hold. |
+| `collect(id)` | Ends the hold, withdraws the request, and takes one from the held line's stock on hand. | `not_found` if there's no hold, and `not_available` if the line is gone or has less than one on hand. |
+
+Withdrawing a request releases its hold at once. No change to a row is refused because of a hold.
+The hold breaks instead, when the batch ends, and until then it counts like any other:
+1. A hold breaks if its line is gone, or its request has another item or region than the line, or
+   was asked at that branch.
+2. Then, while a line has more holds than garments above its display amount, its newest hold breaks.
+
+`broken` lists each of those, with the item that was held, even if it was placed in the same batch.
+Its request is matched again in the same result, and the hold never comes back by itself.
 
 ## How it works
 Requests and stock lines each have a flat hash table by item and region (grid.stet), and a change to
@@ -69,6 +129,12 @@ is slower and takes about 60 bytes. That's so for a line:
 
 Correcting a request without changing its item compares its matches with lines of the last two kinds
 one by one. That takes about 300 ns and 90 bytes for each of those matches, even if it stands.
+
+The tables above only have what's free to be matched (ledger.stet). A request leaves them while it
+has a hold, and a line's counts there leave out its held garments. A batch that changes a hold, or a
+request or a line that has one, is first worked out a change at a time (draft.stet), and they then
+get its net effect. Any other batch goes straight to them. A line's holds are linked to each other
+(holds.stet), so a batch only goes through them all if their line is gone or has changed its region.
 
 A table grows by splitting one small segment (flat_table.stet), so it never stops to rehash the whole
 stock. It reuses the room of withdrawn rows, but doesn't shrink.
@@ -93,42 +159,58 @@ they take 6 to 7 s and up to 660 MB.
 bench/main.stet times a chain of any size. With 50 million lines and 2.5 million requests it took
 290 MB, and no 1,000 changes took over 5 ms.
 
+Those times are from before there were holds. Looking through each batch for holds adds about a
+twentieth, even if there are none. With a hold for most of the benchmark's 200,000 requests, a trade
+takes about 300 ns alone, and 400 ns in a batch of 1,000, since one change that involves a hold has
+the whole batch worked out first. Among 4 million holds, placing, ending or breaking one takes 1 to
+7 µs, and a hold takes about 150 bytes.
+
 ## What's proved, and what's tested
 These are proved of the public calls, for every batch, seed and join, whether a line is on a shelf
-or not. The claims are in stockmatch.stet, and rules.stet says what they mean by a fresh join.
+or not. The claims are in stockmatch.stet, and rules.stet says what their words mean.
 - A new join is empty. `apply` refuses a batch exactly when one of its changes isn't allowed, and
   gives the index and reason of the first. Otherwise the rows are those that the changes lead to.
+- Each line's holders are those that the changes lead to, in order, less just those that break by
+  the two rules above. `broken` has each hold that broke, once, and no other.
+- No garment is promised twice: a line's holds always fit within what it has above its display
+  amount. Each is for a request that wants its item in its region, and asked elsewhere.
+- A hold is still there after a batch, or is in `broken`, unless the batch releases or collects it,
+  or withdraws its request.
 - `gained` and `lost` are exactly how a fresh join after the batch differs from one before it. So
   changes that cancel report nothing, and no match is reported twice, or as both gained and lost.
 - `matches_of` returns just the matches that a fresh join would find for the request, each once.
 - A customer is only sent to another branch of their region, which has the style and size that they
-  asked for, and could sell one without eating into its display.
-- After a refused batch, `request`, `stock`, both counts and `matches_of` return what they did
-  before, and `matches_of` in the same order.
+  asked for, and could sell one without eating into its display or its holds.
+- After a refused batch, `request`, `stock`, `hold_of`, `holders`, both counts and `matches_of`
+  return what they did before, and the lists in the same order.
 - The counts are the numbers of requests and lines that are stored.
 - No index is out of range, and every loop ends.
 
-The proofs go down through the shelves, the palette, the seats and the hash tables, and none is left
-to a test. Their longer steps are in proofs/. They stop here:
+The proofs go down through the shelves, the palette, the seats, the holds' links and the hash
+tables, and none is left to a test. Their longer steps are in proofs/. They stop here:
 - They speak of calls that return or refuse. `apply` panics if the join outgrows its 32-bit
   positions (limits.stet), which takes tens of gigabytes. That's checked at run time, as is the
-  overflow of a few 64-bit counters. That it doesn't panic sooner is only tested, and memory can
-  run out.
-- They say nothing of the order within `gained` and `lost`. Tests check that it doesn't depend on
-  an earlier batch that was refused, or on the seed, even once every table has split.
+  overflow of a few 64-bit counters and of the sum in `request_count`. That it doesn't panic sooner
+  is only tested, and memory can run out.
+- They say nothing of the order within `gained`, `lost` and `broken`. Tests check that it doesn't
+  depend on an earlier batch that was refused, or on the seed. Without holds, they check the seed
+  even once every table has split.
 - They say nothing of time. That a batch's work doesn't grow with the join is only timed: the usual
   batch by test/scale.stet, and the longest in a join's life, up to 600,000 requests and lines, by
   test/longest_batch.stet. tests/work.tests checks that rows of any kind for another item don't slow
-  a batch down. A rare batch does still copy a list: of the requests or the unshelved lines for an
-  item and region that it touches, of pages of seats, or of segments or chunks, each of which has
-  room for thousands of values.
+  a batch down, unless it changes one that has a hold, and that the number of holds elsewhere
+  doesn't either. test/scale.stet also times a million holds, on one line and on many. A rare batch
+  does still copy a list: of the requests or the unshelved lines for an item and region that it
+  touches, of pages of seats, or of segments or chunks, each of which has room for thousands of
+  values.
 - They say nothing of memory, and a refused batch may leave the tables larger. That the room of
-  withdrawn rows is reused is only tested, by test/memory.stet.
+  withdrawn rows and their holds is reused is only tested, by test/memory.stet.
 
 tests/fresh_join.tests also compares the join with a plain version that joins everything afresh,
-past the 65,536th branch too, and test/trading.stet does so on the benchmark's 10 million lines.
+past the 65,536th branch too, and with holds. test/trading.stet does so on the benchmark's 10
+million lines, without holds.
 
 With nothing cached, `stet prove` takes three or four minutes, and `stet add` nearly as long, since
-it proves the package. It reports one call of `panic`, seven guards and four loops that may not end.
+it proves the package. It reports one call of `panic`, seven guards and five loops that may not end.
 It counts those without the claims, which do prove that the loops end. To read a file without its
 proofs, run `stet doc FILE --code`.
