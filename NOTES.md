@@ -1,9 +1,10 @@
 # Notes
 
 ## Open questions
-- **Should a refusal's text mention holds?** A chain without holds has to get today's answers, so I
-  kept the words for "already exists" and "not found". They speak of "a request or a stock line"
-  even when it's a hold that exists or is missing. The index and the reason are right either way.
+- **May a transfer send garments that are held?** The ticket lets a branch send all that it has above
+  its display amount, and its refusals don't mention holds. So it may, as the two corrections that it
+  replaces could. The sender's newest holds then break when the batch ends, and are reported, which
+  keeps rules 7 and 8. The other choice is to refuse such a transfer as "not available".
 
 ## Rules that must always hold
 1. If I apply every change that was reported, I have exactly the matches that a fresh join would find.
@@ -18,6 +19,9 @@
    its display amount.
 8. A hold ends only by my release, collection or withdrawal of its request, or by breaking at the end
    of a batch. Each broken hold is reported exactly once.
+9. A transfer never makes or loses a garment. The two lines have as many on hand between them as
+   before.
+10. A transfer never takes a garment from the sender's display.
 
 ## Other rules
 - A stock line is named by its branch and item, and carries its own region. To move a branch to
@@ -44,3 +48,11 @@
 - Until then a hold counts like any other. So it can be collected after its request was corrected to
   another item in the same batch, and that sells the garment that was held.
 - A broken hold's request is matched again in the same result, and the hold never comes back by itself.
+- A transfer takes its count from the sender's stock on hand and adds it to the receiver's, in any
+  region. A hold never goes with the garment.
+- A transfer is refused as "not found" if either branch has no line for the item at that point in the
+  batch. It's refused as "not available" if it would leave the sender with less than its display
+  amount, or the receiver with more than 2,147,483,647 on hand. Held garments count in both.
+- A transfer of no garments, or from a branch to itself, changes nothing, and can only be refused as
+  "not found".
+- The texts for "already exists" and "not found" speak of "a request, a stock line or a hold".
