@@ -62,8 +62,9 @@ pub data Refused { index: Int, reason: Reason }
 Refused is Shown {
   fn text(self) -> Text {
     match @reason {
-      :already_exists => "change {@index} adds a request or a stock line that already exists"
-      :not_found => "change {@index} names a request or a stock line that doesn't exist"
+      :already_exists =>
+        "change {@index} adds a request, a stock line or a hold that already exists"
+      :not_found => "change {@index} names a request, a stock line or a hold that doesn't exist"
       :not_available => "change {@index} needs a garment that isn't available"
     }
   }

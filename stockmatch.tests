@@ -140,8 +140,8 @@ test "a bad change refuses the whole batch" {
 test "a refusal says which change was at fault" {
   duplicate = Refused { index: 3, reason: :already_exists }
   missing = Refused { index: 0, reason: :not_found }
-  expect "{duplicate}" == "change 3 adds a request or a stock line that already exists"
-  expect "{missing}" == "change 0 names a request or a stock line that doesn't exist"
+  expect "{duplicate}" == "change 3 adds a request, a stock line or a hold that already exists"
+  expect "{missing}" == "change 0 names a request, a stock line or a hold that doesn't exist"
 }
 
 test "a refused batch leaves every row, count and match as it was" {
