@@ -28,8 +28,8 @@ inline fn Ledger.get_stock(self, line: Line) -> Stock? {
 }
 
 // Whether a batch has a change to a hold, or to a request or a line that has one.
-inline fn Ledger.involves_holds(self, batch: [Change]) -> Bool {
-  claim result or every change in batch { @is_free(change) }
+inline fn Ledger.needs_draft(self, batch: [Change]) -> Bool {
+  claim result or every change in batch { @is_direct(change) }
 
   if @holds.is_empty() {
     return batch.any(change => change is :hold(_, _) | :release(_) | :collect(_))
@@ -43,22 +43,22 @@ inline fn Ledger.involves_holds(self, batch: [Change]) -> Bool {
   })
 }
 
-inline fn Ledger.apply_without_holds(edit self, batch: [Change]) -> Delta fails Refused {
-  proved require @is_sound() and every change in batch { @is_free(change) }
+inline fn Ledger.apply_directly(edit self, batch: [Change]) -> Delta fails Refused {
+  proved require @is_sound() and every change in batch { @is_direct(change) }
   claim @is_sound()
   claim if succeeds { @has_applied(old self, batch, result) }
   claim if fails refused { (old self).is_refusal(batch, refused) and @is_like(old self) }
 
-  proof free_changes(self, batch)
+  proof direct_changes(self, batch)
   if batch is [change] and @sides.apply_one(change) is some(delta) { return delta }
 
   delta = @sides.apply_many(batch)
-  proof free_batch_was_applied(self, old self, batch, delta)
+  proof direct_batch_was_applied(self, old self, batch, delta)
   delta
 }
 
 // Nothing is written until the whole batch has been drafted, so a refusal has nothing to undo.
-fn Ledger.apply_with_holds(edit self, batch: [Change]) -> Delta fails Refused {
+fn Ledger.apply_by_draft(edit self, batch: [Change]) -> Delta fails Refused {
   proved require @is_sound()
   claim if succeeds { @is_sound() and @has_applied(old self, batch, result) }
   claim if fails refused {

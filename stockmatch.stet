@@ -181,8 +181,8 @@ pub fn Join.apply(edit self, batch: [Change]) -> Delta fails Refused {
     same_matches(self, old self)
   }
 
-  if @ledger.involves_holds(batch) { return @ledger.apply_with_holds(batch) }
-  @ledger.apply_without_holds(batch)
+  if @ledger.needs_draft(batch) { return @ledger.apply_by_draft(batch) }
+  @ledger.apply_directly(batch)
 }
 
 pub fn Join.request(self, id: RequestId) -> Request? {

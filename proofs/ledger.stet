@@ -105,7 +105,7 @@ proof fn line_is_kept(ledger: Ledger, batch: [Change], line: Line) {
 }
 
 // Whether a change has nothing to do with a hold.
-spec fn Ledger.is_free(self, change: Change) -> Bool {
+spec fn Ledger.is_direct(self, change: Change) -> Bool {
   match change {
     :add_request(id, _) | :correct_request(id, _) | :withdraw_request(id) => @held(id) is none
     :add_stock(line, _) | :correct_stock(line, _) | :withdraw_stock(line) =>
@@ -135,8 +135,8 @@ spec fn Ledger.agrees_with_sides(self, batch: [Change]) -> Bool {
     }
 }
 
-proof fn free_changes(ledger: Ledger, batch: [Change]) {
-  require ledger.is_sound() and every change in batch { ledger.is_free(change) }
+proof fn direct_changes(ledger: Ledger, batch: [Change]) {
+  require ledger.is_sound() and every change in batch { ledger.is_direct(change) }
   claim ledger.agrees_with_sides(batch)
   claim ledger.first_refused(batch) == ledger.sides.first_refused(batch)
   claim every refused: Refused {
@@ -145,11 +145,11 @@ proof fn free_changes(ledger: Ledger, batch: [Change]) {
 
   if batch.last() is some(change) {
     done = batch[..batch.size - 1]
-    free_changes(ledger, done)
+    direct_changes(ledger, done)
   }
 }
 
-proof fn free_batch_was_applied(now: Ledger, was: Ledger, batch: [Change], delta: Delta) {
+proof fn direct_batch_was_applied(now: Ledger, was: Ledger, batch: [Change], delta: Delta) {
   require was.is_sound() and was.agrees_with_sides(batch) and was.first_refused(batch) is none
   require identical(now.holds, was.holds) and identical(now.held_requests, was.held_requests)
   require now.sides.has_applied(was.sides, batch, delta)
