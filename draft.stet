@@ -1,4 +1,5 @@
-// Works out a batch that involves holds, one change at a time, and finds the holds that it breaks.
+// Works out a batch that involves holds or transfers, one change at a time, and finds the holds
+// that it breaks.
 
 part of stockmatch
 
@@ -59,7 +60,7 @@ fn suits(request: Request?, line: Line, stock: Stock?) -> Bool {
     and wanted.asked_at != line.branch
 }
 
-// How many holds a line has room for.
+// How many garments a line can hold or send.
 fn room(stock: Stock?) -> Int {
   claim result == above_display(stock)
 
@@ -93,6 +94,12 @@ fn Draft.objection(self, ledger: Ledger, change: Change, done: ProofOnly<List<Ch
       line = @plan.line_of(ledger.holds, id) else return :not_found
       stock = @stock(ledger, line) else return :not_available
       if stock.on_hand < 1 { return :not_available }
+    }
+    :transfer(transfer) => {
+      sender = @stock(ledger, transfer.sender()) else return :not_found
+      receiver = @stock(ledger, transfer.receiver()) else return :not_found
+      most = min(room(sender), Int(i32.max_value()) - Int(receiver.on_hand))
+      if transfer.count > most and not transfer.moves_nothing() { return :not_available }
     }
   }
 
@@ -130,7 +137,18 @@ fn Draft.add(edit self, ledger: Ledger, change: Change, done: ProofOnly<List<Cha
       @requests[id] = none
       @lines[line] = some(Stock { ..stock, on_hand: stock.on_hand - 1 })
     }
+    :transfer(transfer) => if not transfer.moves_nothing() {
+      @add_on_hand(ledger, transfer.sender(), -transfer.count)
+      @add_on_hand(ledger, transfer.receiver(), transfer.count)
+    }
   }
+}
+
+fn Draft.add_on_hand(edit self, ledger: Ledger, line: Line, more: Int) {
+  proved require ledger.is_sound() and plus(@stock_of(ledger, line), more) is not none
+
+  stock = @stock(ledger, line) else never
+  @lines[line] = some(Stock { ..stock, on_hand: i32(stock.on_hand + more) })
 }
 
 // Ends a request's hold, if it has one.

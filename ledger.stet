@@ -2,7 +2,7 @@
 //
 // The sides only have what's free to be matched. A request leaves them while it has a hold, and a
 // line's held garments are left out of its stock there. So they report the right matches as they
-// are, and a batch that has nothing to do with a hold goes straight to them.
+// are, and a batch that has no transfer, and nothing to do with a hold, goes straight to them.
 
 part of stockmatch
 
@@ -11,6 +11,12 @@ type Ledger { sides: Sides, holds: Holds, held_requests: Table<RequestId, Reques
 fn Hold.new(request: RequestId, line: Line) -> Hold {
   Hold { request, branch: line.branch, item: line.item }
 }
+
+fn Transfer.sender(self) -> Line { Line { branch: @from, item: @item } }
+
+fn Transfer.receiver(self) -> Line { Line { branch: @to, item: @item } }
+
+fn Transfer.moves_nothing(self) -> Bool { @count == 0 or @from == @to }
 
 fn Ledger.get_request(self, id: RequestId) -> Request? {
   claim result == @request(id)
@@ -27,19 +33,19 @@ inline fn Ledger.get_stock(self, line: Line) -> Stock? {
   Stock { ..free, on_hand: i32(free.on_hand + @holds.count(line)) }
 }
 
-// Whether a batch has a change to a hold, or to a request or a line that has one.
+// Whether a batch has a transfer, or a change to a hold, or to a request or a line that has one.
 inline fn Ledger.needs_draft(self, batch: [Change]) -> Bool {
   claim result or every change in batch { @is_direct(change) }
 
   if @holds.is_empty() {
-    return batch.any(change => change is :hold(_, _) | :release(_) | :collect(_))
+    return batch.any(change => change is :hold(_, _) | :release(_) | :collect(_) | :transfer(_))
   }
 
   batch.any(change => match change {
     :add_request(id, _) | :correct_request(id, _) | :withdraw_request(id) =>
       @holds.line_of(id) is not none
     :add_stock(line, _) | :correct_stock(line, _) | :withdraw_stock(line) => @holds.count(line) > 0
-    :hold(_, _) | :release(_) | :collect(_) => true
+    :hold(_, _) | :release(_) | :collect(_) | :transfer(_) => true
   })
 }
 

@@ -86,7 +86,7 @@ fn Sides.stage(
         line_count -= 1
         stocked = proof_only(stocked.without(line))
       }
-      :hold(_, _) | :release(_) | :collect(_) => never
+      :hold(_, _) | :release(_) | :collect(_) | :transfer(_) => never
     }
   }
 

@@ -21,7 +21,8 @@ inline fn Sides.apply_one(edit self, change: Change) -> Delta? {
     :correct_request(id, request) => @write_request(id, request, false)
     :withdraw_request(id) => @write_request(id, none, false)
     :add_stock(line, stock) => @write_line(line, stock, true)
-    :correct_stock(_, _) | :withdraw_stock(_) | :hold(_, _) | :release(_) | :collect(_) => none
+    :correct_stock(_, _) | :withdraw_stock(_) => none
+    :hold(_, _) | :release(_) | :collect(_) | :transfer(_) => none
   }
 }
 

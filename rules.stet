@@ -74,8 +74,16 @@ spec fn Ledger.stock_after(self, changes: [Change], line: Line) -> Stock? {
     :add_stock(named, stock) | :correct_stock(named, stock) if named == line => stock
     :withdraw_stock(named) if named == line => none
     :collect(id) if @held_after(done, id) == line => plus(@stock_after(done, line), -1)
+    :transfer(transfer) => plus(@stock_after(done, line), transfer.net_for(line))
     else => @stock_after(done, line)
   }
+}
+
+// What a line receives from a transfer, less what it sends.
+spec fn Transfer.net_for(self, line: Line) -> Int {
+  received = if line == Line { branch: @to, item: @item } { @count } else { 0 }
+  sent = if line == Line { branch: @from, item: @item } { @count } else { 0 }
+  received - sent
 }
 
 spec fn Ledger.held_after(self, changes: [Change], id: RequestId) -> Line? {
@@ -156,6 +164,7 @@ spec fn Ledger.objection(self, done: [Change], change: Change) -> Reason? {
     :hold(id, branch) if not @offers_after(done, id, branch) => :not_available
     :release(id) | :collect(id) if @held_after(done, id) is none => :not_found
     :collect(id) if not @can_sell_after(done, id) => :not_available
+    :transfer(transfer) => @objection_to_transfer(done, transfer)
     else => none
   }
 }
@@ -170,6 +179,18 @@ spec fn Ledger.can_sell_after(self, done: [Change], id: RequestId) -> Bool {
   @held_after(done, id) is some(line)
     and @stock_after(done, line) is some(stock)
     and stock.on_hand >= 1
+}
+
+spec fn Ledger.objection_to_transfer(self, done: [Change], transfer: Transfer) -> Reason? {
+  Transfer { item, from, to, count } = transfer
+  sender = @stock_after(done, Line { branch: from, item }) else return :not_found
+  receiver = @stock_after(done, Line { branch: to, item }) else return :not_found
+  if count == 0 or from == to { return none }
+  if sender.on_hand - count < sender.for_display or receiver.on_hand + count > 2_147_483_647 {
+    return :not_available
+  }
+
+  none
 }
 
 // The position of a batch's first change that isn't allowed.

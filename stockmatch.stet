@@ -43,6 +43,13 @@ pub type Change =
   | release(RequestId)
   // The customer has bought the held garment, so the request goes, and the line has one less.
   | collect(RequestId)
+  | transfer(Transfer)
+
+pub type Count = Int where it >= 0
+
+// Garments that one branch sends to another, in any region. Both need a line for the item. The
+// sender can send what it has above its display amount, even if that breaks its holds.
+pub data Transfer { item: Item, from: Branch, to: Branch, count: Count }
 
 // A branch that can supply the item for a request.
 pub type Match = rows.Match

@@ -104,13 +104,13 @@ proof fn line_is_kept(ledger: Ledger, batch: [Change], line: Line) {
   all_are_suitable(ledger, ledger.holders(line), batch, line)
 }
 
-// Whether a change has nothing to do with a hold.
+// Whether a change just writes one row, and has nothing to do with a hold.
 spec fn Ledger.is_direct(self, change: Change) -> Bool {
   match change {
     :add_request(id, _) | :correct_request(id, _) | :withdraw_request(id) => @held(id) is none
     :add_stock(line, _) | :correct_stock(line, _) | :withdraw_stock(line) =>
       @holders(line).is_empty()
-    :hold(_, _) | :release(_) | :collect(_) => false
+    :hold(_, _) | :release(_) | :collect(_) | :transfer(_) => false
   }
 }
 

@@ -56,7 +56,7 @@ spec fn Sides.allows(self, done: [Change], change: Change) -> Bool {
     :correct_request(id, _) | :withdraw_request(id) => @request_after(done, id) is not none
     :add_stock(line, _) => @stock_after(done, line) is none
     :correct_stock(line, _) | :withdraw_stock(line) => @stock_after(done, line) is not none
-    :hold(_, _) | :release(_) | :collect(_) => false
+    :hold(_, _) | :release(_) | :collect(_) | :transfer(_) => false
   }
 }
 
@@ -77,5 +77,7 @@ spec fn Sides.is_refusal(self, batch: [Change], refused: Refused) -> Bool {
 }
 
 spec fn has_only_rows(changes: [Change]) -> Bool {
-  every change in changes { change is not :hold(_, _) | :release(_) | :collect(_) }
+  every change in changes {
+    change is not :hold(_, _) | :release(_) | :collect(_) | :transfer(_)
+  }
 }

@@ -2,6 +2,7 @@
 import random { Rng }
 import stockmatch {
   Branch, Change, Hold, Item, Join, Line, Match, Reason, Region, Request, RequestId, Stock,
+  Transfer,
 }
 
 // The holds are in the order in which they were placed.
@@ -60,6 +61,19 @@ fn Model.attempt(edit self, change: Change) -> Reason? {
       @holds.retain(hold => hold.request != id)
       _ = @requests.swap_remove(id)
       @lines[line].on_hand -= 1
+    }
+    :transfer(Transfer { item, from, to, count }) => {
+      (sender, receiver) = (Line { branch: from, item }, Line { branch: to, item })
+      if not @lines.has(sender) or not @lines.has(receiver) { return :not_found }
+      if count == 0 or from == to { return none }
+      left = i128(@lines[sender].on_hand) - i128(count)
+      reached = i128(@lines[receiver].on_hand) + i128(count)
+      if left < i128(@lines[sender].for_display) or reached > 2_147_483_647 {
+        return :not_available
+      }
+
+      @lines[sender].on_hand = i32(left)
+      @lines[receiver].on_hand = i32(reached)
     }
   }
 

@@ -1,0 +1,123 @@
+// The owner's cases for transfers, and some corners that they leave out.
+import stockmatch {
+  Branch, Change, Count, Delta, Item, Join, Line, Match, Reason, Refused, Region, Request,
+  RequestId, Stock, Transfer,
+}
+
+const coat = Item { style: 100, size: 12 }
+const wanted = Request { item: coat, region: 1, asked_at: some(10) }
+
+fn coats_at(branch: Branch) -> Line { Line { branch, item: coat } }
+
+fn holding(on_hand: i32, region: Region = 1) -> Stock { Stock { region, on_hand, for_display: 1 } }
+
+fn at(request: RequestId, branch: Branch) -> Match { Match { request, branch, item: coat } }
+
+fn send(count: Count, from: Branch, to: Branch) -> Change {
+  :transfer(Transfer { item: coat, from, to, count })
+}
+
+// The only match is request 1 at branch 20.
+fn opened() -> Join {
+  var join = Join.new()
+  _ = join.apply([
+    :add_stock(coats_at(20), holding(4)),
+    :add_stock(coats_at(30), holding(1)),
+    :add_stock(coats_at(40), holding(0, region: 2)),
+    :add_request(1, wanted),
+    :add_request(2, Request { item: coat, region: 2, asked_at: none }),
+  ])
+
+  join
+}
+
+// What branches 20, 30 and 40 have on hand.
+fn on_hand(join: Join) -> List<i32> {
+  [Branch(20), 30, 40].filter_map(branch => join.stock(coats_at(branch))?.on_hand)
+}
+
+fn refusal(edit join: Join, batch: [Change]) -> Refused {
+  _ = join.apply(batch) catch refused { return refused }
+  panic("it wasn't refused")
+}
+
+test "a transfer can give the receiver a garment to offer" {
+  var join = opened()
+  expect join.apply([send(1, from: 20, to: 30)]) == Delta { gained: [at(1, 30)] }
+  expect on_hand(join) == [3, 2, 0]
+}
+
+test "a branch can send all that's above its display amount, even to another region" {
+  var join = opened()
+  expect join.apply([send(3, from: 20, to: 40)]) == Delta { gained: [at(2, 40)], lost: [at(1, 20)] }
+  expect join.stock(coats_at(20)) == holding(1)
+  expect join.stock(coats_at(40)) == holding(3, region: 2)
+}
+
+test "a transfer is refused for the first reason that applies" {
+  (bad, reason) = each(
+    (send(4, from: 20, to: 30), Reason.not_available),
+    (send(9, from: 20, to: 50), Reason.not_found),
+    (send(0, from: 50, to: 20), Reason.not_found),
+    (send(1, from: 50, to: 50), Reason.not_found),
+    (send(Int.max_value(), from: 20, to: 30), Reason.not_available),
+  )
+
+  var join = opened()
+  expect refusal(edit join, [bad]) == Refused { index: 0, reason }
+}
+
+test "a transfer is judged at its point in the batch" {
+  var join = opened()
+  expect join.apply([send(3, from: 20, to: 30), send(3, from: 30, to: 20)]) == Delta {}
+  expect refusal(edit join, [send(2, from: 20, to: 30), send(2, from: 20, to: 40)])
+    == Refused { index: 1, reason: :not_available }
+  expect on_hand(join) == [4, 1, 0]
+}
+
+test "a transfer of no garments, or from a branch to itself, changes nothing" {
+  var join = opened()
+  expect join.apply([send(0, from: 40, to: 20), send(9, from: 20, to: 20)]) == Delta {}
+  expect on_hand(join) == [4, 1, 0]
+}
+
+test "one batch can add a line, send it a garment and hold that" {
+  var join = opened()
+  batch: List<Change> = [
+    :add_stock(coats_at(50), Stock { region: 1, on_hand: 0, for_display: 0 }),
+    send(1, from: 20, to: 50),
+    :hold(1, 50),
+  ]
+
+  expect join.apply(batch) == Delta { lost: [at(1, 20)] }
+  expect join.stock(coats_at(50))?.on_hand == 1 and on_hand(join) == [3, 1, 0]
+}
+
+test "the receiver can have 2,147,483,647 on hand, and no more" {
+  var join = opened()
+  correction: Change = :correct_stock(coats_at(30), holding(2_147_483_646))
+  expect refusal(edit join, [correction, send(2, from: 20, to: 30)])
+    == Refused { index: 1, reason: :not_available }
+  expect join.apply([correction, send(1, from: 20, to: 30)]) == Delta { gained: [at(1, 30)] }
+  expect on_hand(join) == [3, 2_147_483_647, 0]
+}
+
+test "a refusal's text mentions holds" {
+  var join = opened()
+  expect "{refusal(edit join, [:release(1)])}"
+    == "change 0 names a request, a stock line or a hold that doesn't exist"
+  expect "{refusal(edit join, [:add_request(1, wanted)])}"
+    == "change 0 adds a request, a stock line or a hold that already exists"
+}
+
+test "the largest transfer can go to the line that has the least" {
+  var join = opened()
+  batch: List<Change> = [
+    :correct_stock(coats_at(20), Stock { ..holding(i32.max_value()), for_display: 0 }),
+    :correct_stock(coats_at(30), holding(i32.min_value())),
+    send(2_147_483_647, from: 20, to: 30),
+  ]
+
+  expect join.apply(batch) == Delta { lost: [at(1, 20)] }
+  expect on_hand(join) == [0, -1, 0]
+}
