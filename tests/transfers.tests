@@ -1,6 +1,6 @@
 // The owner's cases for transfers, and some corners that they leave out.
 import stockmatch {
-  Branch, Change, Count, Delta, Item, Join, Line, Match, Reason, Refused, Region, Request,
+  Branch, Change, Count, Delta, Hold, Item, Join, Line, Match, Reason, Refused, Region, Request,
   RequestId, Stock, Transfer,
 }
 
@@ -120,4 +120,54 @@ test "the largest transfer can go to the line that has the least" {
 
   expect join.apply(batch) == Delta { lost: [at(1, 20)] }
   expect on_hand(join) == [0, -1, 0]
+}
+
+fn held(request: RequestId, branch: Branch) -> Hold { Hold { request, branch, item: coat } }
+
+// Branch 20 holds two of its three spare coats, first for request 1 and then for request 3.
+fn with_two_holds() -> Join {
+  var join = opened()
+  _ = join.apply([:add_request(3, wanted), :hold(1, 20), :hold(3, 20)])
+  join
+}
+
+test "sending a held garment breaks the sender's newest hold, whose request is matched again" {
+  var join = with_two_holds()
+  expect join.apply([send(1, from: 20, to: 30)]) == Delta {}
+  expect join.apply([send(1, from: 20, to: 30)])
+    == Delta { gained: [at(3, 30)], broken: [held(3, 20)] }
+  expect join.holders(coats_at(20)) == [1] and join.holders(coats_at(30)).is_empty()
+  expect on_hand(join) == [2, 3, 0]
+}
+
+test "holds stand if the garments come back within the batch, or if it's refused" {
+  var join = with_two_holds()
+  expect join.apply([send(3, from: 20, to: 30), send(2, from: 30, to: 20)]) == Delta {}
+  expect refusal(edit join, [send(2, from: 20, to: 30), send(1, from: 20, to: 30)])
+    == Refused { index: 1, reason: :not_available }
+  expect join.holders(coats_at(20)) == [1, 3] and on_hand(join) == [3, 2, 0]
+}
+
+test "a garment that was sent can't be held, and one that was collected can't be sent" {
+  var join = with_two_holds()
+  _ = join.apply([:add_request(4, wanted)])
+  (first, second) = each(
+    (send(1, from: 20, to: 30), Change.hold(4, 20)),
+    (Change.collect(1), send(3, from: 20, to: 30)),
+  )
+
+  expect refusal(edit join, [first, second]) == Refused { index: 1, reason: :not_available }
+}
+
+test "held garments count toward the most that the receiver can have" {
+  var join = with_two_holds()
+  _ = join.apply([
+    :correct_stock(coats_at(20), holding(2_147_483_646)),
+    :correct_stock(coats_at(30), holding(3)),
+  ])
+
+  expect refusal(edit join, [send(2, from: 30, to: 20)])
+    == Refused { index: 0, reason: :not_available }
+  expect join.apply([send(1, from: 30, to: 20)]) == Delta {}
+  expect on_hand(join) == [2_147_483_647, 2, 0]
 }
