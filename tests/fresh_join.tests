@@ -180,6 +180,8 @@ data World {
   loyalty: F64 = 0.0,
   // The chance of trying for a change to a hold.
   holding: F64 = 0.0,
+  // The chance of trying for a transfer.
+  sending: F64 = 0.0,
 }
 
 fn World.item(self, edit rng: Rng) -> Item {
@@ -200,8 +202,22 @@ fn World.hold_change(self, edit rng: Rng, model: Model, is_allowed: Bool) -> Cha
   if next.apply(change) == is_allowed { change } else { none }
 }
 
+fn World.transfer(self, edit rng: Rng) -> Transfer {
+  from = Branch(rng.below(@branches) * @spacing)
+  to = Branch(rng.below(@branches) * @spacing)
+  Transfer { item: @item(edit rng), from, to, count: rng.below(@counts) }
+}
+
 // Returns a change that the model allows, or one that it doesn't.
 fn World.change(self, edit rng: Rng, model: Model, is_allowed: Bool) -> Change {
+  if @sending > 0.0 and rng.chance(@sending) {
+    for _ in 0..4 {
+      change: Change = :transfer(@transfer(edit rng))
+      var next = copy model
+      if next.apply(change) == is_allowed { return change }
+    }
+  }
+
   if @holding > 0.0 and rng.chance(@holding) {
     for _ in 0..4 {
       if @hold_change(edit rng, model, is_allowed) is some(change) { return change }
@@ -360,6 +376,41 @@ test "no garment is promised twice, and nobody loses a hold unawares" (seed: u64
   }
 }
 
+fn sending_world(edit rng: Rng) -> World {
+  World { ..holding_world(edit rng), holding: [0.0, 0.7][rng.below(2)], sending: 0.4 }
+}
+
+test "they do with transfers, with holds or without" (seed: u64) {
+  var rng = random.new(seed), trial = Trial { join: Join.new(seed) }
+  world = sending_world(edit rng)
+  for _ in 0..60 {
+    size = [1, 1, 3, 20][rng.below(4)]
+    trial.apply(world.batch(edit rng, trial.model, size))
+    trial.check()
+  }
+}
+
+test "transfers make and lose no garment, and take none from a display" (seed: u64) {
+  var rng = random.new(seed), trial = Trial { join: Join.new(seed) }
+  world = sending_world(edit rng)
+  trial.apply(world.allowed_batch(edit rng, trial.model, 60))
+  for _ in 0..60 {
+    batch = List.filled_by(1 + rng.below(3), _ => Change.transfer(world.transfer(edit rng)))
+    _ = trial.refusal(batch)
+  }
+
+  // The model still has the lines as they were before those batches.
+  var made = Map<Item, Int>()
+  for line, before in trial.model.lines {
+    after = trial.join.stock(line) else panic("a line is missing")
+    made.get_or_insert(line.item, 0) += Int(after.on_hand) - Int(before.on_hand)
+    expect Int(after.on_hand) >= min(Int(before.on_hand), Int(before.for_display))
+    expect Stock { ..after, on_hand: before.on_hand } == before
+  }
+
+  expect made.all((_, count) => count == 0) and trial.join.line_count() == trial.model.lines.size
+}
+
 test "they do with thousands of branches, in one region or in many" {
   var rng = random.new(1), trial = Trial { join: Join.new() }
   regions = each(1, 40)
@@ -452,7 +503,7 @@ test "the seed doesn't even affect the order of the results" (seed: u64) {
 
 test "with holds too, neither the seed nor a refused batch affects any order" (seed: u64) {
   var rng = random.new(seed), model = Model {}, plain = Join.new(), disturbed = Join.new(seed)
-  world = holding_world(edit rng)
+  world = World { ..holding_world(edit rng), sending: each(0.0, 0.3) }
   for _ in 0..15 {
     doomed = world.allowed_batch(edit rng, model, rng.below(10)) + [:release(1000)]
     expect disturbed.apply(doomed) fails stockmatch.Refused { .. }
