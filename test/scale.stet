@@ -1,6 +1,6 @@
 // Checks that a batch's work depends on the keys that it touches, and not on the size of the chain.
 // Each trial is timed on a small join and on one that's 1,000 times as large.
-import stockmatch { Branch, Change, Delta, Item, Join, Line, Request, RequestId, Stock }
+import stockmatch { Branch, Change, Delta, Item, Join, Line, Request, RequestId, Stock, Transfer }
 
 const small = 1000
 const large = 1_000_000
@@ -21,6 +21,8 @@ type Trial =
   | many_offered_lines
   | other_holds
   | many_holds
+  | transfer_among_lines
+  | transfer_among_holds
 
 fn coats_at(branch: Int) -> Line { Line { branch: Branch(branch), item: coat } }
 
@@ -38,8 +40,8 @@ fn Trial.filler(self, n: Int) -> List<Change> {
     }
     :many_requests => [:add_request(RequestId(n + 1), wanted)]
     :many_display_only_lines => [:add_stock(coats_at(n + 1), display_only)]
-    :many_offered_lines => [:add_stock(coats_at(n + 1), spare)]
-    :many_holds => {
+    :many_offered_lines | :transfer_among_lines => [:add_stock(coats_at(n + 1), spare)]
+    :many_holds | :transfer_among_holds => {
       stock = Stock { ..spare, on_hand: i32(n + 2) }
       delivery: Change = if n == 0 {
         :add_stock(coats_at(0), stock)
@@ -89,7 +91,26 @@ fn Trial.run(self, edit join: Join, round: Int) {
       expect_broken(edit join, [:correct_stock(coats_at(0), sold)])
       apply_quietly(edit join, [:correct_stock(coats_at(0), stock), :hold(id, 0)])
     }
+    :transfer_among_lines => {
+      apply_quietly(edit join, [send(4, from: round + 1, to: small - round)])
+      apply_quietly(edit join, [send(4, from: small - round, to: round + 1)])
+    }
+    :transfer_among_holds => {
+      empty = Stock { ..spare, on_hand: 0 }
+      broken = join.apply([:add_stock(coats_at(1), empty), send(1, from: 0, to: 1)]).broken
+      [hold] = broken else panic("expected one hold to break")
+      apply_quietly(edit join, [
+        :correct_stock(coats_at(1), spare),
+        send(1, from: 1, to: 0),
+        :withdraw_stock(coats_at(1)),
+        :hold(hold.request, 0),
+      ])
+    }
   }
+}
+
+fn send(count: Int, from: Int, to: Int) -> Change {
+  :transfer(Transfer { item: coat, from: Branch(from), to: Branch(to), count })
 }
 
 fn apply_quietly(edit join: Join, batch: [Change]) {
