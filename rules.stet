@@ -150,6 +150,29 @@ spec fn ends_hold(batch: [Change], id: RequestId) -> Bool {
   batch.has(:release(id)) or batch.has(:collect(id)) or batch.has(:withdraw_request(id))
 }
 
+// Whether a transfer's two lines have as many on hand between them after a batch's change as they
+// had before it.
+spec fn Ledger.keeps_garments(self, batch: [Change], at: Int, transfer: Transfer) -> Bool {
+  0 <= at < batch.size
+    and @on_hand_between(batch[..at], transfer) is some(before)
+    and @on_hand_between(batch[..at + 1], transfer) == before
+}
+
+spec fn Ledger.on_hand_between(self, changes: [Change], transfer: Transfer) -> Int? {
+  sender = try @stock_after(changes, Line { branch: transfer.from, item: transfer.item })
+  receiver = try @stock_after(changes, Line { branch: transfer.to, item: transfer.item })
+  sender.on_hand + receiver.on_hand
+}
+
+// Whether its sender has as many on display. A line that's short shows all that it has.
+spec fn Ledger.keeps_display(self, batch: [Change], at: Int, transfer: Transfer) -> Bool {
+  sender = Line { branch: transfer.from, item: transfer.item }
+  0 <= at < batch.size
+    and @stock_after(batch[..at], sender) is some(before)
+    and @stock_after(batch[..at + 1], sender) is some(after)
+    and min(after.on_hand, after.for_display) == min(before.on_hand, before.for_display)
+}
+
 // The reason why a change may not follow some earlier ones, if there's any.
 spec fn Ledger.objection(self, done: [Change], change: Change) -> Reason? {
   match change {

@@ -152,6 +152,18 @@ pub fn Join.apply(edit self, batch: [Change]) -> Delta fails Refused {
     hold_lasts(old @ledger, batch, id)
   }
 
+  // No transfer makes or loses a garment, or takes one from the sender's display.
+  claim if succeeds {
+    every at, change in batch {
+      if change is :transfer(transfer) {
+        (old @ledger).keeps_garments(batch, at, transfer)
+          and (old @ledger).keeps_display(batch, at, transfer)
+      }
+    }
+  } by {
+    transfer_is_harmless(old @ledger, batch, at)
+  }
+
   // It reports just how a fresh join would differ from the last one, and no match twice.
   claim if succeeds { result.has_changed_matches(old @ledger, @ledger) }
 

@@ -71,6 +71,15 @@ proof fn hold_lasts(ledger: Ledger, batch: [Change], id: RequestId) {
   }
 }
 
+proof fn transfer_is_harmless(ledger: Ledger, batch: [Change], at: Int) {
+  require 0 <= at < batch.size
+  claim if ledger.first_refused(batch) is none and batch[at] is :transfer(transfer) {
+    ledger.keeps_garments(batch, at, transfer) and ledger.keeps_display(batch, at, transfer)
+  }
+
+  if ledger.first_refused(batch[..at + 1]) is not none { refusal_stays(ledger, batch, at + 1) }
+}
+
 proof fn all_are_suitable(ledger: Ledger, ids: [RequestId], batch: [Change], line: Line) {
   require every id: RequestId { ids.count_of(id) == 0 or ledger.keeps(batch, id, line) }
   claim ledger.suitable(ids, batch, line) == ids
