@@ -30,7 +30,6 @@ fn Draft.of(ledger: Ledger, batch: [Change]) -> Draft fails Refused {
     }
 
     draft.add(ledger, change, proof_only(batch[..index]))
-    prove batch[..index + 1] == batch[..index] + [change]
   }
 
   draft

@@ -76,8 +76,6 @@ proof fn transfer_is_harmless(ledger: Ledger, batch: [Change], at: Int) {
   claim if ledger.first_refused(batch) is none and batch[at] is :transfer(transfer) {
     ledger.keeps_garments(batch, at, transfer) and ledger.keeps_display(batch, at, transfer)
   }
-
-  if ledger.first_refused(batch[..at + 1]) is not none { refusal_stays(ledger, batch, at + 1) }
 }
 
 proof fn all_are_suitable(ledger: Ledger, ids: [RequestId], batch: [Change], line: Line) {
@@ -167,8 +165,10 @@ proof fn direct_batch_was_applied(now: Ledger, was: Ledger, batch: [Change], del
   prove now.has_rows_after(was, batch)
   prove now.is_sound()
 
-  // The sides' report is the join's, since they have just its matches before and after.
+  // The sides' report is the join's, since they have just its matches before the batch,
   sides_have_the_matches(was)
+
+  // and after it.
   sides_have_the_matches(now)
 
   prove every line: Line { now.holders(line) == was.holders_kept(batch, line) } by {

@@ -114,6 +114,8 @@ proof fn row_was_unlisted<R: Row>(
 
   prove member_at(was.index, was.runs, key, position) is some(member) and R.id_of(key, member) == id
   prove member_at(was.index, was.runs, key, last) is some(member) and R.id_of(key, member) == filler
+
+  // The filler takes the row's place, and no other row moves.
   prove every other: R.Id {
     places.get(other)
       == if other == id {
