@@ -1,6 +1,6 @@
 # stockmatch
 Keeps customer requests matched with branch stock, and reports only the matches that each batch of
-changes gains or loses. A branch can hold a garment for a customer.
+changes gains or loses. A branch can hold a garment for a customer, and send garments to another.
 
 A request matches a stock line if they have the same style, size and region, the line has more on
 hand than it keeps for display and for its holds, and it isn't at the branch where the customer
@@ -108,6 +108,41 @@ The hold breaks instead, when the batch ends, and until then it counts like any 
 `broken` lists each of those, with the item that was held, even if it was placed in the same batch.
 Its request is matched again in the same result, and the hold never comes back by itself.
 
+## Transfers
+`transfer` takes a count from one branch's stock on hand and adds it to another's, in any region.
+
+```stet
+import shop/stockmatch { Item, Join, Line, Request, Stock, Transfer }
+
+fn main() {
+  coat = Item { style: 4711, size: 12 }
+  var join = Join.new()
+  _ = join.apply([
+    :add_stock(Line { branch: 20, item: coat }, Stock { region: 1, on_hand: 4, for_display: 1 }),
+    :add_stock(Line { branch: 40, item: coat }, Stock { region: 2, on_hand: 0, for_display: 1 }),
+    :add_request(2, Request { item: coat, region: 2, asked_at: none }),
+  ])
+
+  sent = join.apply([:transfer(Transfer { item: coat, from: 20, to: 40, count: 3 })])
+  for found in sent.gained { Console.print("request {found.request}: try {found.branch}") }
+}
+```
+```text
+request 2: try 40
+```
+
+The count can't be negative. A transfer goes in batches with the other changes, is judged at its
+point in the batch, and refuses the whole batch with the first reason that applies:
+1. `not_found` if either branch has no line for the item.
+2. `not_available` if the sender would be left with less than its display amount, or the receiver
+   with more than 2,147,483,647 on hand.
+
+A transfer of no garments, or from a branch to itself, changes nothing, and can only be refused as
+`not_found`.
+
+Held garments can be sent too. If the sender has too few left for its holds when the batch ends, the
+newest break, as they do after a sale. A hold doesn't go with the garment.
+
 ## How it works
 Requests and stock lines each have a flat hash table by item and region (grid.stet), and a change to
 either side probes the other. Requests also have a table by id (side.stet). A batch is first netted
@@ -131,10 +166,11 @@ Correcting a request without changing its item compares its matches with lines o
 one by one. That takes about 300 ns and 90 bytes for each of those matches, even if it stands.
 
 The tables above only have what's free to be matched (ledger.stet). A request leaves them while it
-has a hold, and a line's counts there leave out its held garments. A batch that changes a hold, or a
-request or a line that has one, is first worked out a change at a time (draft.stet), and they then
-get its net effect. Any other batch goes straight to them. A line's holds are linked to each other
-(holds.stet), so a batch only goes through them all if their line is gone or has changed its region.
+has a hold, and a line's counts there leave out its held garments. A batch that has a transfer, or
+changes a hold, or a request or a line that has one, is first worked out a change at a time
+(draft.stet), and they then get its net effect. Any other batch goes straight to them. A line's
+holds are linked to each other (holds.stet), so a batch only goes through them all if their line is
+gone or has changed its region.
 
 A table grows by splitting one small segment (flat_table.stet), so it never stops to rehash the whole
 stock. It reuses the room of withdrawn rows, but doesn't shrink.
@@ -165,6 +201,9 @@ takes about 300 ns alone, and 400 ns in a batch of 1,000, since one change that 
 the whole batch worked out first. Among 4 million holds, placing, ending or breaking one takes 1 to
 7 µs, and a hold takes about 150 bytes.
 
+Among 10 million lines, a transfer takes about 1 µs alone, and 500 ns in a batch of 1,000. Like a
+hold, one transfer has its whole batch worked out first.
+
 ## What's proved, and what's tested
 These are proved of the public calls, for every batch, seed and join, whether a line is on a shelf
 or not. The claims are in stockmatch.stet, and rules.stet says what their words mean.
@@ -176,6 +215,8 @@ or not. The claims are in stockmatch.stet, and rules.stet says what their words 
   amount. Each is for a request that wants its item in its region, and asked elsewhere.
 - A hold is still there after a batch, or is in `broken`, unless the batch releases or collects it,
   or withdraws its request.
+- A transfer never makes or loses a garment: its two lines have as many on hand between them just
+  after it as just before. It never takes a garment from the sender's display.
 - `gained` and `lost` are exactly how a fresh join after the batch differs from one before it. So
   changes that cancel report nothing, and no match is reported twice, or as both gained and lost.
 - `matches_of` returns just the matches that a fresh join would find for the request, each once.
@@ -198,17 +239,17 @@ tables, and none is left to a test. Their longer steps are in proofs/. They stop
 - They say nothing of time. That a batch's work doesn't grow with the join is only timed: the usual
   batch by test/scale.stet, and the longest in a join's life, up to 600,000 requests and lines, by
   test/longest_batch.stet. tests/work.tests checks that rows of any kind for another item don't slow
-  a batch down, unless it changes one that has a hold, and that the number of holds elsewhere
-  doesn't either. test/scale.stet also times a million holds, on one line and on many. A rare batch
-  does still copy a list: of the requests or the unshelved lines for an item and region that it
-  touches, of pages of seats, or of segments or chunks, each of which has room for thousands of
-  values.
+  a batch down, unless it changes one that has a hold or has a transfer, and that the number of
+  holds elsewhere doesn't either. test/scale.stet also times a million holds, on one line and on
+  many, and transfers among a million lines or holds. A rare batch does still copy a list: of the
+  requests or the unshelved lines for an item and region that it touches, of pages of seats, or of
+  segments or chunks, each of which has room for thousands of values.
 - They say nothing of memory, and a refused batch may leave the tables larger. That the room of
   withdrawn rows and their holds is reused is only tested, by test/memory.stet.
 
 tests/fresh_join.tests also compares the join with a plain version that joins everything afresh,
-past the 65,536th branch too, and with holds. test/trading.stet does so on the benchmark's 10
-million lines, without holds.
+past the 65,536th branch too, and with holds and transfers. test/trading.stet does so on the
+benchmark's 10 million lines, without either.
 
 With nothing cached, `stet prove` takes three or four minutes, and `stet add` nearly as long, since
 it proves the package. It reports one call of `panic`, seven guards and five loops that may not end.
