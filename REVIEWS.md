@@ -1,0 +1,38 @@
+# Reviews
+
+## 2027-01-07, after transfers (270530e)
+**No bug found.**
+
+### What I tried
+- An optimized build against a model of my own, written from the spec and the tickets: 110,000
+  random batches of all ten changes, with ties, refusals, moved branches, and the extreme ids and
+  counts. Every result and reading agreed. Another seed, with the refused batches left out, gave the
+  same results in the same order.
+- Time and memory: 500,000 holds on one line and on many, sent away one at a time and all at once,
+  ids and items in large strides, a turnover of 1.8 million branches with refused batches between,
+  and a batch of 5 million lines with one transfer and without. None of those took over 3 s a phase.
+- bench/trading.stet before and after transfers, which has the same checksum and is no slower.
+- README.md's three examples, through `stet add` in another project. They print what it shows.
+
+### For the owner to decide
+Each of these follows the tickets or README.md, but could hurt a user.
+
+1. **A held garment can be sent away and still be collected, which sells the display.** Branch 20 has
+   2 on hand and branch 30 has 1, and each keeps 1 for display. Requests 1 and 2 want the coat, and 1
+   holds it at 20. One batch transfers one from 20 to 30, holds for 2 at 30, and collects both. It's
+   accepted and reports nothing. One spare coat has served two customers, and branch 20 has 0 on
+   hand. If the transfer is in a batch of its own, hold 1 breaks and can't be collected. If the
+   collection comes first, the transfer is refused. Likewise, with two holds on two spare coats, a
+   batch that sends one and collects the newer hold breaks the older. Refusing to send held garments
+   (the open question in NOTES.md) would stop both, though a correction can do the same.
+2. **A collection sells what was held, even if the request has just changed its size.** Request 1
+   holds a size 12. One batch corrects it to size 14 and collects it. The size 12 is sold, and
+   nothing is reported. In two batches, the hold would break first.
+3. **Requests stay costly to correct once their branches have moved region.** With 2,000 branches
+   offering a coat and 20,000 requests for it, a batch that corrects where each was asked takes
+   0.05 s. After they've all moved to another region, it takes 13 s and 3.6 GB, and reports nothing.
+   So does the move. With 500 branches and 10,000 requests, it's 1.4 s and 450 MB.
+4. **With the default seed, chosen ids can stall a batch.** Adding 100,000 requests whose ids were
+   picked to collide took 14 s. With a random seed it took 0.08 s. README.md says when to pass one.
+5. **A negative count panics, and isn't refused.** That happens where the caller builds the
+   `Transfer`, so one that reads counts from outside has to check them first.
