@@ -131,8 +131,11 @@ fn main() {
 request 2: try 40
 ```
 
-The count can't be negative. A transfer goes in batches with the other changes, is judged at its
-point in the batch, and refuses the whole batch with the first reason that applies:
+The count can't be negative. Building a `Transfer` with one that is panics, so check a count that
+comes from outside first.
+
+A transfer goes in batches with the other changes, is judged at its point in the batch, and refuses
+the whole batch with the first reason that applies:
 1. `not_found` if either branch has no line for the item.
 2. `not_available` if the sender would be left with less than its display amount, or the receiver
    with more than 2,147,483,647 on hand.
@@ -205,53 +208,56 @@ Among 10 million lines, a transfer takes about 1 µs alone, and 500 ns in a batc
 hold, one transfer has its whole batch worked out first.
 
 ## What's proved, and what's tested
-These are proved of the public calls, for every batch, seed and join, whether a line is on a shelf
-or not. The claims are in stockmatch.stet, and rules.stet says what their words mean.
+These are proved of the public calls, for every batch, seed and join, however its lines are stored.
+The claims are in stockmatch.stet, rules.stet says what their words mean, and the longer steps are
+in proofs/.
 - A new join is empty. `apply` refuses a batch exactly when one of its changes isn't allowed, and
-  gives the index and reason of the first. Otherwise the rows are those that the changes lead to.
-- Each line's holders are those that the changes lead to, in order, less just those that break by
-  the two rules above. `broken` has each hold that broke, once, and no other.
-- No garment is promised twice: a line's holds always fit within what it has above its display
-  amount. Each is for a request that wants its item in its region, and asked elsewhere.
-- A hold is still there after a batch, or is in `broken`, unless the batch releases or collects it,
-  or withdraws its request.
-- A transfer never makes or loses a garment: its two lines have as many on hand between them just
-  after it as just before. It never takes a garment from the sender's display.
+  gives the index and reason of the first. Otherwise the requests and stock are what you'd get by
+  making the changes in order.
 - `gained` and `lost` are exactly how a fresh join after the batch differs from one before it. So
   changes that cancel report nothing, and no match is reported twice, or as both gained and lost.
 - `matches_of` returns just the matches that a fresh join would find for the request, each once.
 - A customer is only sent to another branch of their region, which has the style and size that they
   asked for, and could sell one without eating into its display or its holds.
-- After a refused batch, `request`, `stock`, `hold_of`, `holders`, both counts and `matches_of`
-  return what they did before, and the lists in the same order.
-- The counts are the numbers of requests and lines that are stored.
+- Holds are placed, ended and broken just as "Holds" above says, and `holders` lists them oldest
+  first. `broken` has each hold that broke, once, and no other.
+- No garment is promised twice: after every batch, a line's holds fit within what it has above its
+  display amount. Each is then for a request that wants that item in that region, and that wasn't
+  made at that branch.
+- Nobody loses a hold unawares. Unless the batch releases or collects it, or withdraws its request,
+  it's still there afterward or is in `broken`.
+- A transfer never makes or loses a garment: its two lines have as many on hand between them just
+  after it as just before. The transfer itself never takes a garment from the sender's display.
+- A refused batch changes nothing: every call that reads the join returns what it did before, in the
+  same order.
+- `request_count` and `line_count` are the numbers of requests and lines that are stored.
 - No index is out of range, and every loop ends.
 
-The proofs go down through the shelves, the palette, the seats, the holds' links and the hash
-tables, and none is left to a test. Their longer steps are in proofs/. They stop here:
-- They speak of calls that return or refuse. `apply` panics if the join outgrows its 32-bit
-  positions (limits.stet), which takes tens of gigabytes. That's checked at run time, as is the
-  overflow of a few 64-bit counters and of the sum in `request_count`. That it doesn't panic sooner
-  is only tested, and memory can run out.
-- They say nothing of the order within `gained`, `lost` and `broken`. Tests check that it doesn't
-  depend on an earlier batch that was refused, or on the seed. Without holds, they check the seed
-  even once every table has split.
-- They say nothing of time. That a batch's work doesn't grow with the join is only timed: the usual
-  batch by test/scale.stet, and the longest in a join's life, up to 600,000 requests and lines, by
-  test/longest_batch.stet. tests/work.tests checks that rows of any kind for another item don't slow
-  a batch down, unless it changes one that has a hold or has a transfer, and that the number of
-  holds elsewhere doesn't either. test/scale.stet also times a million holds, on one line and on
-  many, and transfers among a million lines or holds. A rare batch does still copy a list: of the
-  requests or the unshelved lines for an item and region that it touches, of pages of seats, or of
-  segments or chunks, each of which has room for thousands of values.
-- They say nothing of memory, and a refused batch may leave the tables larger. That the room of
+The proofs cover all the storage too, down to the hash tables. They leave out these things:
+- **Holds partway through a batch.** A hold only breaks when its batch ends. So if a transfer or a
+  correction takes a held garment away, the same batch can still collect that hold, and can sell the
+  garment on display by doing so.
+- **Panics.** `apply` panics if the join outgrows its 32-bit positions (limits.stet), which takes
+  tens of gigabytes, or if a 64-bit count overflows. That it doesn't panic sooner is only tested.
+- **The order within `gained`, `lost` and `broken`.** Tests check that it doesn't depend on the seed,
+  or on an earlier batch that was refused.
+- **Time.** That a batch's work depends on the keys that it touches is only tested:
+  - test/scale.stet times usual batches, with holds and transfers too, among a million rows or holds.
+  - test/longest_batch.stet times the slowest batch in a join's life, up to 600,000 requests and
+    lines, without holds or transfers.
+  - tests/work.tests counts steps, to check that other items' rows and holds add little to a batch.
+
+  A rare batch is slower because a list has to be copied. That's the requests or unshelved lines for
+  an item and region that it touches, the pages of seats, or a list of a table's blocks of memory.
+- **Memory.** It can run out, and a refused batch may leave the tables larger. That the room of
   withdrawn rows and their holds is reused is only tested, by test/memory.stet.
 
-tests/fresh_join.tests also compares the join with a plain version that joins everything afresh,
-past the 65,536th branch too, and with holds and transfers. test/trading.stet does so on the
-benchmark's 10 million lines, without either.
+Beside the proofs, tests/fresh_join.tests compares the join with a plain version that joins
+everything afresh, with holds and transfers, and past the 65,536th branch. test/trading.stet compares
+the matches on the benchmark's 10 million lines, without holds or transfers.
 
-With nothing cached, `stet prove` takes three or four minutes, and `stet add` nearly as long, since
-it proves the package. It reports one call of `panic`, seven guards and five loops that may not end.
-It counts those without the claims, which do prove that the loops end. To read a file without its
-proofs, run `stet doc FILE --code`.
+With nothing cached, `stet prove` takes three or four minutes. `stet add` takes nearly as long, but
+doesn't promise to prove every claim, so run `stet prove deps` in your own project for that.
+`stet add` reports one call of `panic`, seven guards and five loops that may not end. It counts those
+without the claims, which do prove that the loops end. To read a file without its proofs, run
+`stet doc FILE --code`.
