@@ -36,3 +36,40 @@ Each of these follows the tickets or README.md, but could hurt a user.
    picked to collide took 14 s. With a random seed it took 0.08 s. README.md says when to pass one.
 5. **A negative count panics, and isn't refused.** That happens where the caller builds the
    `Transfer`, so one that reads counts from outside has to check them first.
+
+## 2027-01-07, a second look (3e582d3)
+**No bug found.**
+
+### What I tried
+- JavaScript and Wasm builds, through a wrapper, against a new model: 24,000 random batches of up to
+  5,000 changes, with holds, transfers and refusals on both sides of a region's 3,072nd branch and
+  the chain's 65,536th. Every result and reading agreed. A native build, called from Python with
+  other seeds, gave the same results in the same order.
+- Copying a join, changing the original and going back to the copy, 480 times in those runs. And 300
+  tasks that share a join and race to hold and collect 19 spare coats: 19 were served.
+- A long life: 40 million requests that come and go, with 1,790 or 220,000 open. Neither time nor
+  memory crept up. On the way to 4 million holds, no hold or transfer took over 3 ms.
+- Big batches that cancel, among 100,000 requests for a coat at 500 branches: reloading its lines,
+  holding and releasing for everyone, and transfers in a ring. Each reported nothing, within 0.1 s.
+- Batches of 300,000 holds whose ids, items and branches follow 11 patterns, with a seed. None took
+  over 0.5 s. I didn't choose ids to collide in Stet's own `Map`, which such a batch also uses.
+- The demo, every shape of the benchmark, and sparse stock. Memory is as README.md says, and times
+  were up to a third longer. bench/trading.stet's usage line has stray quotes around its shapes.
+
+### For the owner to decide
+The five above are still open. These are in the gap that README.md names under "Memory".
+
+6. **An empty result can take megabytes.** 10,000 requests for a coat were all asked at branch 1, as
+   they might be at a web shop. Its line goes from 1 on hand to 2 and back, with 1 for display, in
+   10,000 batches of one change. Nothing is reported, which is right. But a caller who keeps those
+   results has 2.5 GB allocated, against 2 MB without the requests. A native program only touches
+   49 MB of it. Under a host's limit of 1 GiB the call is stopped, and in Wasm 20,000 such results
+   run out of memory. A caller who drops each result is fine.
+7. **Running out of memory loses the whole join, and not just the batch.** With 100,000 requests for
+   a coat, one batch offers it at 500 branches, which gains 50 million matches. Under a limit of
+   200 MB in Python, the call is stopped and the handle is closed. No call lists a join's rows or
+   saves them, so a caller needs its own record to start again, with the order of the holds.
+8. **Refused batches can triple the memory of sparse stock.** In a chain of 500 branches, one has a
+   million styles that no other carries, which take 168 MB. Corrections that name those styles at a
+   branch of another region are refused, in 1,000 batches, and the join then takes 549 MB. Two more
+   such rounds added nothing. The ticket for holds says that sparse stock isn't expected.
