@@ -1,0 +1,89 @@
+// The owner's cases for what a batch may do with a garment that's held.
+import stockmatch {
+  Branch, Change, Count, Delta, Hold, Item, Join, Line, Match, Refused, Region, Request, Stock,
+  Transfer,
+}
+
+const coat = Item { style: 100, size: 12 }
+const larger_coat = Item { style: 100, size: 14 }
+const wanted = Request { item: coat, region: 1, asked_at: some(10) }
+const only_match = Match { request: 2, branch: 20, item: coat }
+const only_hold = Hold { request: 1, branch: 20, item: coat }
+
+fn coats_at(branch: Branch, item: Item = coat) -> Line { Line { branch, item } }
+
+fn holding(on_hand: i32, region: Region = 1) -> Stock { Stock { region, on_hand, for_display: 1 } }
+
+fn send(count: Count, from: Branch, to: Branch) -> Change {
+  :transfer(Transfer { item: coat, from, to, count })
+}
+
+fn on_hand(join: Join, branch: Branch, item: Item = coat) -> i32? {
+  join.stock(coats_at(branch, item))?.on_hand
+}
+
+// Branch 20 has four coats: one for display, one that's held for request 1, and two to spare.
+fn opened() -> Join {
+  var join = Join.new()
+  delta = join.apply([
+    :add_stock(coats_at(20), holding(4)),
+    :add_stock(coats_at(30), holding(1)),
+    :add_stock(coats_at(40), holding(0, region: 2)),
+    :add_stock(coats_at(20, larger_coat), holding(2)),
+    :add_request(1, wanted),
+    :add_request(2, wanted),
+    :hold(1, 20),
+  ])
+
+  expect delta == Delta { gained: [only_match] }
+  join
+}
+
+test "a branch can send what it has above its display amount and its holds, and no more" {
+  var join = opened()
+  expect join.apply([send(3, from: 20, to: 40)]) fails Refused { index: 0, reason: :not_available }
+  expect join.hold_of(1) == only_hold
+  expect join.apply([send(2, from: 20, to: 40)]) == Delta { lost: [only_match] }
+  expect on_hand(join, 20) == 2 and on_hand(join, 40) == 2 and join.hold_of(1) == only_hold
+}
+
+test "a garment can't be both sent and sold" {
+  var join = opened()
+  batch: List<Change> = [send(3, from: 20, to: 30), :hold(2, 30), :collect(1), :collect(2)]
+  expect join.apply(batch) fails Refused { index: 0, reason: :not_available }
+  expect on_hand(join, 20) == 4
+}
+
+test "a garment can be sent once its hold is released" {
+  var join = opened()
+  expect join.apply([:release(1), send(3, from: 20, to: 40)]) == Delta { lost: [only_match] }
+  expect on_hand(join, 20) == 1
+}
+
+test "a hold from earlier in the batch keeps its garment too" {
+  var join = opened()
+  expect join.apply([:hold(2, 20), send(2, from: 20, to: 40)]) fails Refused {
+    index: 1,
+    reason: :not_available,
+  }
+}
+
+test "a transfer that moves nothing is allowed even if the line is short of its holds" {
+  var join = opened()
+  batch: List<Change> = [
+    :correct_stock(coats_at(20), holding(1)),
+    send(0, from: 20, to: 30),
+    send(9, from: 20, to: 20),
+  ]
+
+  expect join.apply(batch) == Delta { lost: [only_match], broken: [only_hold] }
+}
+
+test "a hold that's going to break keeps its garment until the batch ends" {
+  var join = opened()
+  correction: Change = :correct_request(1, Request { ..wanted, item: larger_coat })
+  expect join.apply([correction, send(3, from: 20, to: 40)]) fails Refused {
+    index: 1,
+    reason: :not_available,
+  }
+}
