@@ -173,6 +173,18 @@ spec fn Ledger.keeps_display(self, batch: [Change], at: Int, transfer: Transfer)
     and min(after.on_hand, after.for_display) == min(before.on_hand, before.for_display)
 }
 
+// Whether every line still has each garment that it had for its holds.
+spec fn Ledger.keeps_held_garments(self, batch: [Change], at: Int) -> Bool {
+  0 <= at < batch.size and every line: Line {
+    @held_garments(batch[..at + 1], line) >= @held_garments(batch[..at], line)
+  }
+}
+
+// Partway through a batch, a correction can leave a line with fewer of these than it has holds.
+spec fn Ledger.held_garments(self, changes: [Change], line: Line) -> Int {
+  min(@holders_after(changes, line).size, above_display(@stock_after(changes, line)))
+}
+
 // The reason why a change may not follow some earlier ones, if there's any.
 spec fn Ledger.objection(self, done: [Change], change: Change) -> Reason? {
   match change {

@@ -152,12 +152,13 @@ pub fn Join.apply(edit self, batch: [Change]) -> Delta fails Refused {
     hold_lasts(old @ledger, batch, id)
   }
 
-  // No transfer makes or loses a garment, or takes one from the sender's display.
+  // No transfer makes or loses a garment, or takes one that's on display or held.
   claim if succeeds {
     every at, change in batch {
       if change is :transfer(transfer) {
         (old @ledger).keeps_garments(batch, at, transfer)
           and (old @ledger).keeps_display(batch, at, transfer)
+          and (old @ledger).keeps_held_garments(batch, at)
       }
     }
   } by {

@@ -74,7 +74,9 @@ proof fn hold_lasts(ledger: Ledger, batch: [Change], id: RequestId) {
 proof fn transfer_is_harmless(ledger: Ledger, batch: [Change], at: Int) {
   require 0 <= at < batch.size
   claim if ledger.first_refused(batch) is none and batch[at] is :transfer(transfer) {
-    ledger.keeps_garments(batch, at, transfer) and ledger.keeps_display(batch, at, transfer)
+    ledger.keeps_garments(batch, at, transfer)
+      and ledger.keeps_display(batch, at, transfer)
+      and ledger.keeps_held_garments(batch, at)
   }
 }
 

@@ -390,7 +390,7 @@ test "they do with transfers, with holds or without" (seed: u64) {
   }
 }
 
-test "transfers make and lose no garment, and take none from a display" (seed: u64) {
+test "transfers make and lose no garment, and take none that's on display or held" (seed: u64) {
   var rng = random.new(seed), trial = Trial { join: Join.new(seed) }
   world = sending_world(edit rng)
   trial.apply(world.allowed_batch(edit rng, trial.model, 60))
@@ -406,6 +406,7 @@ test "transfers make and lose no garment, and take none from a display" (seed: u
     made.get_or_insert(line.item, 0) += Int(after.on_hand) - Int(before.on_hand)
     expect Int(after.on_hand) >= min(Int(before.on_hand), Int(before.for_display))
     expect Stock { ..after, on_hand: before.on_hand } == before
+    expect trial.join.holders(line) == trial.model.holders(line)
   }
 
   expect made.all((_, count) => count == 0) and trial.join.line_count() == trial.model.lines.size
