@@ -1,10 +1,7 @@
 # Notes
 
 ## Open questions
-- **May a transfer send garments that are held?** The ticket lets a branch send all that it has above
-  its display amount, and its refusals don't mention holds. So it may, as the two corrections that it
-  replaces could. The sender's newest holds then break when the batch ends, and are reported, which
-  keeps rules 7 and 8. The other choice is to refuse such a transfer as "not available".
+None.
 
 ## Rules that must always hold
 1. If I apply every change that was reported, I have exactly the matches that a fresh join would find.
@@ -21,7 +18,7 @@
    of a batch. Each broken hold is reported exactly once.
 9. A transfer never makes or loses a garment. The two lines have as many on hand between them as
    before.
-10. A transfer never takes a garment from the sender's display.
+10. A transfer never takes a garment from the sender's display, or one that's held.
 
 ## Other rules
 - A stock line is named by its branch and item, and carries its own region. To move a branch to
@@ -52,7 +49,8 @@
   region. A hold never goes with the garment.
 - A transfer is refused as "not found" if either branch has no line for the item at that point in the
   batch. It's refused as "not available" if it would leave the sender with less than its display
-  amount, or the receiver with more than 2,147,483,647 on hand. Held garments count in both.
+  amount plus its holds, or the receiver with more than 2,147,483,647 on hand, held garments included.
+  A hold that's going to break when the batch ends still counts.
 - A transfer of no garments, or from a branch to itself, changes nothing, and can only be refused as
   "not found".
 - The texts for "already exists" and "not found" speak of "a request, a stock line or a hold".

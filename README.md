@@ -137,14 +137,13 @@ comes from outside first.
 A transfer goes in batches with the other changes, is judged at its point in the batch, and refuses
 the whole batch with the first reason that applies:
 1. `not_found` if either branch has no line for the item.
-2. `not_available` if the sender would be left with less than its display amount, or the receiver
-   with more than 2,147,483,647 on hand.
+2. `not_available` if the sender would be left with less than its display amount plus its holds, or
+   the receiver with more than 2,147,483,647 on hand.
 
 A transfer of no garments, or from a branch to itself, changes nothing, and can only be refused as
 `not_found`.
 
-Held garments can be sent too. If the sender has too few left for its holds when the batch ends, the
-newest break, as they do after a sale. A hold doesn't go with the garment.
+To send a held garment, release it first, which can be earlier in the same batch.
 
 ## How it works
 Requests and stock lines each have a flat hash table by item and region (grid.stet), and a change to
@@ -227,16 +226,17 @@ in proofs/.
 - Nobody loses a hold unawares. Unless the batch releases or collects it, or withdraws its request,
   it's still there afterward or is in `broken`.
 - A transfer never makes or loses a garment: its two lines have as many on hand between them just
-  after it as just before. The transfer itself never takes a garment from the sender's display.
+  after it as just before. The transfer itself never takes a garment from the sender's display, or
+  one that's held.
 - A refused batch changes nothing: every call that reads the join returns what it did before, in the
   same order.
 - `request_count` and `line_count` are the numbers of requests and lines that are stored.
 - No index is out of range, and every loop ends.
 
 The proofs cover all the storage too, down to the hash tables. They leave out these things:
-- **Holds partway through a batch.** A hold only breaks when its batch ends. So if a transfer or a
-  correction takes a held garment away, the same batch can still collect that hold, and can sell the
-  garment on display by doing so.
+- **Holds partway through a batch.** A hold only breaks when its batch ends. So if a correction takes
+  a held garment away, the same batch can still collect that hold, and can sell the garment on
+  display by doing so.
 - **Panics.** `apply` panics if the join outgrows its 32-bit positions (limits.stet), which takes
   tens of gigabytes, or if a 64-bit count overflows. That it doesn't panic sooner is only tested.
 - **The order within `gained`, `lost` and `broken`.** Tests check that it doesn't depend on the seed,

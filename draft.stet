@@ -59,7 +59,7 @@ fn suits(request: Request?, line: Line, stock: Stock?) -> Bool {
     and wanted.asked_at != line.branch
 }
 
-// How many garments a line can hold or send.
+// How many holds a line has room for, counting those that it has.
 fn room(stock: Stock?) -> Int {
   claim result == above_display(stock)
 
@@ -97,7 +97,8 @@ fn Draft.objection(self, ledger: Ledger, change: Change, done: ProofOnly<List<Ch
     :transfer(transfer) => {
       sender = @stock(ledger, transfer.sender()) else return :not_found
       receiver = @stock(ledger, transfer.receiver()) else return :not_found
-      most = min(room(sender), Int(i32.max_value()) - Int(receiver.on_hand))
+      spare = room(sender) - @plan.count(ledger.holds, transfer.sender())
+      most = min(spare, Int(i32.max_value()) - Int(receiver.on_hand))
       if transfer.count > most and not transfer.moves_nothing() { return :not_available }
     }
   }

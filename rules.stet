@@ -221,7 +221,8 @@ spec fn Ledger.objection_to_transfer(self, done: [Change], transfer: Transfer) -
   sender = @stock_after(done, Line { branch: from, item }) else return :not_found
   receiver = @stock_after(done, Line { branch: to, item }) else return :not_found
   if count == 0 or from == to { return none }
-  if sender.on_hand - count < sender.for_display or receiver.on_hand + count > 2_147_483_647 {
+  kept = sender.for_display + @holders_after(done, Line { branch: from, item }).size
+  if sender.on_hand - count < kept or receiver.on_hand + count > 2_147_483_647 {
     return :not_available
   }
 

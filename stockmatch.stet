@@ -48,7 +48,7 @@ pub type Change =
 pub type Count = Int where it >= 0
 
 // Garments that one branch sends to another, in any region. Both need a line for the item. The
-// sender can send what it has above its display amount, even if that breaks its holds.
+// sender can send what it has above its display amount and its holds.
 pub data Transfer { item: Item, from: Branch, to: Branch, count: Count }
 
 // A branch that can supply the item for a request.

@@ -97,13 +97,17 @@ fn Trial.run(self, edit join: Join, round: Int) {
     }
     :transfer_among_holds => {
       empty = Stock { ..spare, on_hand: 0 }
-      broken = join.apply([:add_stock(coats_at(1), empty), send(1, from: 0, to: 1)]).broken
-      [hold] = broken else panic("expected one hold to break")
+      id = RequestId(round + 1)
+      apply_quietly(edit join, [
+        :add_stock(coats_at(1), empty),
+        :release(id),
+        send(1, from: 0, to: 1),
+      ])
       apply_quietly(edit join, [
         :correct_stock(coats_at(1), spare),
         send(1, from: 1, to: 0),
         :withdraw_stock(coats_at(1)),
-        :hold(hold.request, 0),
+        :hold(id, 0),
       ])
     }
   }

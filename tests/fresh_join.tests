@@ -68,9 +68,8 @@ fn Model.attempt(edit self, change: Change) -> Reason? {
       if count == 0 or from == to { return none }
       left = i128(@lines[sender].on_hand) - i128(count)
       reached = i128(@lines[receiver].on_hand) + i128(count)
-      if left < i128(@lines[sender].for_display) or reached > 2_147_483_647 {
-        return :not_available
-      }
+      needed = i128(@lines[sender].for_display) + i128(@holders(sender).size)
+      if left < needed or reached > 2_147_483_647 { return :not_available }
 
       @lines[sender].on_hand = i32(left)
       @lines[receiver].on_hand = i32(reached)

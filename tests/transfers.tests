@@ -1,6 +1,6 @@
 // The owner's cases for transfers, and some corners that they leave out.
 import stockmatch {
-  Branch, Change, Count, Delta, Hold, Item, Join, Line, Match, Reason, Refused, Region, Request,
+  Branch, Change, Count, Delta, Item, Join, Line, Match, Reason, Refused, Region, Request,
   RequestId, Stock, Transfer,
 }
 
@@ -122,8 +122,6 @@ test "the largest transfer can go to the line that has the least" {
   expect on_hand(join) == [0, -1, 0]
 }
 
-fn held(request: RequestId, branch: Branch) -> Hold { Hold { request, branch, item: coat } }
-
 // Branch 20 holds two of its three spare coats, first for request 1 and then for request 3.
 fn with_two_holds() -> Join {
   var join = opened()
@@ -131,21 +129,22 @@ fn with_two_holds() -> Join {
   join
 }
 
-test "sending a held garment breaks the sender's newest hold, whose request is matched again" {
+test "a branch keeps a garment for each of its holds, and a hold never goes with one that's sent" {
   var join = with_two_holds()
   expect join.apply([send(1, from: 20, to: 30)]) == Delta {}
-  expect join.apply([send(1, from: 20, to: 30)])
-    == Delta { gained: [at(3, 30)], broken: [held(3, 20)] }
-  expect join.holders(coats_at(20)) == [1] and join.holders(coats_at(30)).is_empty()
-  expect on_hand(join) == [2, 3, 0]
+  expect refusal(edit join, [send(1, from: 20, to: 30)])
+    == Refused { index: 0, reason: :not_available }
+  expect join.holders(coats_at(20)) == [1, 3] and join.holders(coats_at(30)).is_empty()
+  expect on_hand(join) == [3, 2, 0]
 }
 
-test "holds stand if the garments come back within the batch, or if it's refused" {
+test "held garments can't be sent even if they'd come back within the batch" {
   var join = with_two_holds()
-  expect join.apply([send(3, from: 20, to: 30), send(2, from: 30, to: 20)]) == Delta {}
-  expect refusal(edit join, [send(2, from: 20, to: 30), send(1, from: 20, to: 30)])
+  expect refusal(edit join, [send(3, from: 20, to: 30), send(2, from: 30, to: 20)])
+    == Refused { index: 0, reason: :not_available }
+  expect refusal(edit join, [send(1, from: 20, to: 30), send(1, from: 20, to: 30)])
     == Refused { index: 1, reason: :not_available }
-  expect join.holders(coats_at(20)) == [1, 3] and on_hand(join) == [3, 2, 0]
+  expect join.holders(coats_at(20)) == [1, 3] and on_hand(join) == [4, 1, 0]
 }
 
 test "a garment that was sent can't be held, and one that was collected can't be sent" {
@@ -153,7 +152,7 @@ test "a garment that was sent can't be held, and one that was collected can't be
   _ = join.apply([:add_request(4, wanted)])
   (first, second) = each(
     (send(1, from: 20, to: 30), Change.hold(4, 20)),
-    (Change.collect(1), send(3, from: 20, to: 30)),
+    (Change.collect(1), send(2, from: 20, to: 30)),
   )
 
   expect refusal(edit join, [first, second]) == Refused { index: 1, reason: :not_available }
