@@ -87,3 +87,36 @@ test "a hold that's going to break keeps its garment until the batch ends" {
     reason: :not_available,
   }
 }
+
+test "a request for another item than the held one can't be collected" {
+  var join = opened()
+  item = each(larger_coat, Item { ..coat, style: 200 })
+  correction: Change = :correct_request(1, Request { ..wanted, item })
+  expect join.apply([correction, :collect(1)]) fails Refused { index: 1, reason: :not_available }
+  expect on_hand(join, 20) == 4 and on_hand(join, 20, larger_coat) == 2
+  expect join.hold_of(1) == only_hold
+}
+
+test "it can once it's corrected back" {
+  var join = opened()
+  batch: List<Change> = [
+    :correct_request(1, Request { ..wanted, item: larger_coat }),
+    :correct_request(1, wanted),
+    :collect(1),
+  ]
+
+  expect join.apply(batch) == Delta {}
+  expect join.request(1) is none and on_hand(join, 20) == 3
+}
+
+test "a collection may follow any other correction, and may take the garment on display" {
+  var join = opened()
+  batch: List<Change> = [
+    :correct_request(1, each(Request { ..wanted, region: 2 }, Request { ..wanted, asked_at: 20 })),
+    :correct_stock(coats_at(20), holding(1)),
+    :collect(1),
+  ]
+
+  expect join.apply(batch) == Delta { lost: [only_match] }
+  expect join.request(1) is none and on_hand(join, 20) == 0
+}
