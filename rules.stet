@@ -185,6 +185,15 @@ spec fn Ledger.held_garments(self, changes: [Change], line: Line) -> Int {
   min(@holders_after(changes, line).size, above_display(@stock_after(changes, line)))
 }
 
+// Whether a batch's change leaves the stock of every item alone, but for the one that a request
+// asks for at that point.
+spec fn Ledger.sells_wanted_item(self, batch: [Change], at: Int, id: RequestId) -> Bool {
+  0 <= at < batch.size and @request_after(batch[..at], id) is some(request) and every line: Line {
+    line.item == request.item
+      or @stock_after(batch[..at + 1], line) == @stock_after(batch[..at], line)
+  }
+}
+
 // The reason why a change may not follow some earlier ones, if there's any.
 spec fn Ledger.objection(self, done: [Change], change: Change) -> Reason? {
   match change {

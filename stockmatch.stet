@@ -165,6 +165,15 @@ pub fn Join.apply(edit self, batch: [Change]) -> Delta fails Refused {
     transfer_is_harmless(old @ledger, batch, at)
   }
 
+  // A collection only sells the item that its request asks for.
+  claim if succeeds {
+    every at, change in batch {
+      if change is :collect(id) { (old @ledger).sells_wanted_item(batch, at, id) }
+    }
+  } by {
+    collection_is_harmless(old @ledger, batch, at)
+  }
+
   // It reports just how a fresh join would differ from the last one, and no match twice.
   claim if succeeds { result.has_changed_matches(old @ledger, @ledger) }
 

@@ -80,6 +80,13 @@ proof fn transfer_is_harmless(ledger: Ledger, batch: [Change], at: Int) {
   }
 }
 
+proof fn collection_is_harmless(ledger: Ledger, batch: [Change], at: Int) {
+  require 0 <= at < batch.size
+  claim if ledger.first_refused(batch) is none and batch[at] is :collect(id) {
+    ledger.sells_wanted_item(batch, at, id)
+  }
+}
+
 proof fn all_are_suitable(ledger: Ledger, ids: [RequestId], batch: [Change], line: Line) {
   require every id: RequestId { ids.count_of(id) == 0 or ledger.keeps(batch, id, line) }
   claim ledger.suitable(ids, batch, line) == ids
