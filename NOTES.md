@@ -19,6 +19,7 @@ None.
 9. A transfer never makes or loses a garment. The two lines have as many on hand between them as
    before.
 10. A transfer never takes a garment from the sender's display, or one that's held.
+11. A collection only sells the item that its request asks for.
 
 ## Other rules
 - A stock line is named by its branch and item, and carries its own region. To move a branch to
@@ -37,13 +38,13 @@ None.
   a hold, and as "not available" if the branch isn't one of its matches at that point in the batch.
 - A release or a collection is refused as "not found" if there's no hold. A collection withdraws the
   request and takes one from the held line. It's refused as "not available" if that line is gone or
-  has less than one on hand.
+  has less than one on hand, or if the request is for another item at that point in the batch.
 - Withdrawing a request releases its hold at once, and adding it again doesn't bring the hold back.
 - No addition, correction or withdrawal is refused because of a hold. When the batch ends, a hold
   breaks if its line is gone, or its request has another item or region than the line, or was asked
   at that branch. Then a line's newest holds break until the rest fit above its display amount.
 - Until then a hold counts like any other. So it can be collected after its request was corrected to
-  another item in the same batch, and that sells the garment that was held.
+  another region, or its line's stock was lowered, even if that takes the garment on display.
 - A broken hold's request is matched again in the same result, and the hold never comes back by itself.
 - A transfer takes its count from the sender's stock on hand and adds it to the receiver's, in any
   region. A hold never goes with the garment.

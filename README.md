@@ -97,7 +97,7 @@ the whole batch with the first reason that applies.
 |-|-|-|
 | `hold(id, branch)` | Gives the branch's line its newest hold. | `not_found` if there's no such request, `already_exists` if it has a hold, and `not_available` if the branch isn't one of its matches. |
 | `release(id)` | Ends the request's hold. | `not_found` if there's no hold. |
-| `collect(id)` | Ends the hold, withdraws the request, and takes one from the held line's stock on hand. | `not_found` if there's no hold, and `not_available` if the line is gone or has less than one on hand. |
+| `collect(id)` | Ends the hold, withdraws the request, and takes one from the held line's stock on hand. | `not_found` if there's no hold, and `not_available` if the line is gone or has less than one on hand, or the request is now for another item. |
 
 Withdrawing a request releases its hold at once. No change to a row is refused because of a hold.
 The hold breaks instead, when the batch ends, and until then it counts like any other:
@@ -228,6 +228,7 @@ in proofs/.
 - A transfer never makes or loses a garment: its two lines have as many on hand between them just
   after it as just before. The transfer itself never takes a garment from the sender's display, or
   one that's held.
+- A collection only sells the item that its request asks for at that point in the batch.
 - A refused batch changes nothing: every call that reads the join returns what it did before, in the
   same order.
 - `request_count` and `line_count` are the numbers of requests and lines that are stored.

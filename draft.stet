@@ -92,7 +92,8 @@ fn Draft.objection(self, ledger: Ledger, change: Change, done: ProofOnly<List<Ch
     :collect(id) => {
       line = @plan.line_of(ledger.holds, id) else return :not_found
       stock = @stock(ledger, line) else return :not_available
-      if stock.on_hand < 1 { return :not_available }
+      is_wanted = @request(ledger, id)?.item == line.item
+      if stock.on_hand < 1 or not is_wanted { return :not_available }
     }
     :transfer(transfer) => {
       sender = @stock(ledger, transfer.sender()) else return :not_found

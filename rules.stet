@@ -221,6 +221,7 @@ spec fn Ledger.offers_after(self, done: [Change], id: RequestId, branch: Branch)
 
 spec fn Ledger.can_sell_after(self, done: [Change], id: RequestId) -> Bool {
   @held_after(done, id) is some(line)
+    and @request_after(done, id)?.item == line.item
     and @stock_after(done, line) is some(stock)
     and stock.on_hand >= 1
 }

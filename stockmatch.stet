@@ -41,7 +41,8 @@ pub type Change =
   // Puts a garment aside for a request, at a branch that's one of its matches.
   | hold(RequestId, Branch)
   | release(RequestId)
-  // The customer has bought the held garment, so the request goes, and the line has one less.
+  // The customer has bought the held garment, so the request goes, and the line has one less. The
+  // request has to be for that item still.
   | collect(RequestId)
   | transfer(Transfer)
 

@@ -58,6 +58,7 @@ fn Model.attempt(edit self, change: Change) -> Reason? {
     :collect(id) => {
       line = line_of(@hold_of(id) else return :not_found)
       if not @lines.has(line) or @lines[line].on_hand < 1 { return :not_available }
+      if @requests[id].item != line.item { return :not_available }
       @holds.retain(hold => hold.request != id)
       _ = @requests.swap_remove(id)
       @lines[line].on_hand -= 1

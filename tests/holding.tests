@@ -84,14 +84,9 @@ test "a collection needs a line with one on hand, and its refusal leaves the hol
   expect join.holders(line) == [1, 2] and join.stock(line) == holding(3)
 }
 
-test "a collection may take the garment on display, and sells what was held" {
+test "a collection may take the garment on display" {
   var join = with_two_holds()
-  batch: List<Change> = [
-    :correct_stock(coats_at(20), holding(1)),
-    :correct_request(2, Request { ..wanted, item: dress }),
-    :collect(2),
-  ]
-
+  batch: List<Change> = [:correct_stock(coats_at(20), holding(1)), :collect(2)]
   expect join.apply(batch) == Delta { gained: [at(1, 30)], broken: [held(1, 20)] }
   expect join.stock(coats_at(20)) == holding(0)
 }
