@@ -38,6 +38,50 @@ test "a dress in another region doesn't slow down corrections to requests for a 
   expect steps_for(edit other, batch) < 2 * steps_for(edit plain, batch)
 }
 
+// Returns a join in which some branches opened in region 1, and now have coats to spare in a region
+// where 20 customers want one.
+fn redrawn_chain(branches: Int, region: Region) -> Join {
+  var join = Join.new()
+  lines = List.filled_by(branches, n => Line { branch: Branch(n), item: coat })
+  _ = join.apply(lines.map(line => Change.add_stock(line, spare)))
+  _ = join.apply(lines.map(line => Change.correct_stock(line, Stock { ..spare, region })))
+  request = Request { ..coat_asked_at(0), region }
+  _ = join.apply(List.filled_by(20, n => :add_request(RequestId(n), request)))
+  join
+}
+
+// Returns corrections of where those customers asked.
+fn asked_elsewhere(edit rng: Rng, region: Region) -> List<Change> {
+  List.filled_by([1, 20][rng.below(2)], n => :correct_request(RequestId(n), Request {
+    item: coat,
+    region,
+    asked_at: if rng.chance(0.8) { Branch(1 + rng.below(60)) } else { none },
+  }))
+}
+
+test "correcting where requests were asked costs about the same once their branches have moved" {
+  var plain = redrawn_chain(200, 1), moved = redrawn_chain(200, 2)
+  seed = each(u64(1), 2, 3, 4, 5, 6)
+  var rng = random.new(seed), same_rng = random.new(seed)
+  expect steps_for(edit moved, asked_elsewhere(edit rng, 2))
+    < 2 * steps_for(edit plain, asked_elsewhere(edit same_rng, 1))
+}
+
+test "the matches that they keep cost nothing, even if some lines change too" {
+  region = each(Region(1), 2)
+  var rng = random.new(1), few = redrawn_chain(100, region), many = redrawn_chain(1000, region)
+  for _ in 0..30 {
+    var batch = asked_elsewhere(edit rng, region)
+    for n in 0..rng.below(4) {
+      line = Line { branch: Branch(10 * n + rng.below(10)), item: coat }
+      batch.push(line_change(edit rng, few, line, 4, 2))
+    }
+
+    alone = steps_for(edit few, batch)
+    expect steps_for(edit many, batch) < 2 * alone
+  }
+}
+
 // Rows that have nothing to do with coats, of each kind that the join keeps in its own way.
 type Bystander = request | shelved_line | deep_line | moved_line
 

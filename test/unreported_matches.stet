@@ -1,0 +1,98 @@
+// Checks that a batch takes no memory for the matches that it doesn't report. It tries each way of
+// changing every request with each way of changing the lines, among 2 million matches that stand.
+import stockmatch { Branch, Change, Item, Join, Line, Region, Request, RequestId, Stock }
+import tasks
+
+const branches = 500
+const requests = 4000
+
+// This has room for a join, a batch and a few reported matches for each request. It counts all the
+// memory that's allocated, and comes to 4 bytes for each match that stands.
+const limits = tasks.Limits { memory: 8_000_000 }
+
+const coat = Item { style: 100, size: 12 }
+
+// The lines, of each kind that the join keeps in its own way. Their branches open in region 1, and
+// the last kind's come after all of its seats are taken.
+table Kind | region: Region | on_hand: i32 | first_branch: Int {
+  shelved  | 1              | 3            | 0
+  deep     | 1              | 1000         | 0
+  moved    | 2              | 3            | 0
+  unseated | 1              | 3            | 4000
+}
+
+fn Kind.line(self, n: Int) -> Line { Line { branch: Branch(@first_branch + n), item: coat } }
+
+fn Kind.stock(self, region: Region) -> Stock { Stock { region, on_hand: @on_hand, for_display: 1 } }
+
+fn Kind.opened(self) -> Join {
+  var join = Join.new()
+  dress = Item { style: 200, size: 12 }
+  _ = join.apply(
+    List.filled_by(4000, n => :add_stock(Line { branch: Branch(n), item: dress }, @stock(1)))
+  )
+
+  _ = join.apply(List.filled_by(branches, n => :add_stock(@line(n), @stock(@region))))
+  for n in 0..requests {
+    request = Request { item: coat, region: @region, asked_at: @line(n % branches).branch }
+    _ = join.apply([:add_request(RequestId(n), request)])
+  }
+
+  join
+}
+
+type LineChange = correction | delivery | reloading | one_sells_out
+
+// Returns the changes that leave the nth line in a region.
+fn LineChange.changes(self, kind: Kind, n: Int, region: Region) -> List<Change> {
+  (line, stock) = (kind.line(n), kind.stock(region))
+  match self {
+    :correction => [:correct_stock(line, stock)]
+    :delivery => [:correct_stock(line, Stock { ..stock, on_hand: 2000 })]
+    :reloading => [:withdraw_stock(line), :add_stock(line, stock)]
+    :one_sells_out => [
+      :correct_stock(line, if n == 0 { Stock { ..stock, on_hand: 1 } } else { stock }),
+    ]
+  }
+}
+
+type RequestChange = same_branch | other_branch | no_branch | reloading | brief_hold
+
+// Returns the changes that leave the nth request in a region, once the lines are there.
+fn RequestChange.changes(self, kind: Kind, n: Int, region: Region) -> List<Change> {
+  id = RequestId(n)
+  request = Request { item: coat, region, asked_at: kind.line(n % branches).branch }
+  elsewhere = Request { ..request, asked_at: kind.line((n + 1) % branches).branch }
+  match self {
+    :same_branch => [:correct_request(id, request)]
+    :other_branch => [:correct_request(id, elsewhere)]
+    :no_branch => [:correct_request(id, Request { ..request, asked_at: none })]
+    :reloading => [:withdraw_request(id), :add_request(id, elsewhere)]
+    :brief_hold => [
+      :correct_request(id, elsewhere),
+      :hold(id, kind.line(if (n + 1) % branches == 1 { 2 } else { 1 }).branch),
+      :release(id),
+    ]
+  }
+}
+
+fn check_batches(kind: Kind) {
+  opened = kind.opened()
+  for region in [Region(1), 2, 3] {
+    for of_lines in LineChange.all {
+      for of_requests in RequestChange.all {
+        batch = List.filled_by(branches, n => of_lines.changes(kind, n, region)).flatten()
+          + List.filled_by(requests, n => of_requests.changes(kind, n, region)).flatten()
+        Console.print("{kind.name} to region {region}: {of_lines.name}, {of_requests.name}")
+        tasks.isolated(limits, () => {
+          var join = copy opened
+          _ = join.apply(batch)
+        })
+      }
+    }
+  }
+}
+
+fn main() {
+  for kind in Kind.all { check_batches(kind) }
+}
