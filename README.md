@@ -164,8 +164,10 @@ is slower and takes about 60 bytes. That's so for a line:
 - whose branch came after the first 3,072 of its region, or the first 65,536 in all, counting those
   that have closed
 
-Correcting a request without changing its item compares its matches with lines of the last two kinds
-one by one. That takes about 300 ns and 90 bytes for each of those matches, even if it stands.
+A corrected request may keep most of its matches, and those take no memory (corrections.stet). If it
+only changes where it was asked, the join looks at just those two branches, and at the offers that
+the batch starts or ends for its item and region. If it changes region in a batch that may move its
+item's lines too, its matches are compared one by one, which takes about 25 ns for each.
 
 The tables above only have what's free to be matched (ledger.stet). A request leaves them while it
 has a hold, and a line's counts there leave out its held garments. A batch that has a transfer, or

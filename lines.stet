@@ -110,7 +110,7 @@ pub fn Lines.new(seed: u64) -> Lines {
 }
 
 pub fn Lines.get(self, line: Line) -> Stock? {
-  proved require @is_idle()
+  proved require @is_at_rest()
   claim result == @now().stock(line)
 
   if @seating.seat(line.branch) is some(seat) {

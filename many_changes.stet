@@ -109,7 +109,8 @@ inline fn Sides.prefetch_key(self, key: RegionalItem) {
 
 // Carries out the moves, each of which probes the other side. A request that moves loses its
 // matches with the old stock and gains those with the new. Lines move while those requests are out
-// of the index, so that no pair is counted from both sides.
+// of the index, so that no pair is counted from both sides. A request that may keep some of its
+// matches is left to corrections.stet.
 fn Sides.join_moves(edit self) -> Delta {
   proved require @is_staged()
   claim @requests.is_at_rest()
@@ -128,31 +129,33 @@ fn Sides.join_moves(edit self) -> Delta {
   reports_flips: ProofOnly<Bool> = proof_only(@requests.size() > 0)
   proof lines.staging_shows(@lines, reports_flips)
   @requests.settle()
+  if @requests.moves.any(keeps_item) { @shifting_items = @lines.shifting_items() }
   spec staged = self
   has_loose_offers = @lines.has_loose_offers()
   @note_shelves()
 
-  var delta = Delta {}, before = List<Match>(), after = List<Match>()
+  var delta = Delta {}
   if has_loose_offers {
     for move in @requests.moves {
       if move.from() is some(listing) { @lines.prefetch_loose(listing.key) }
       if move.to() is some(listing) { @lines.prefetch_loose(listing.key) }
     }
 
-    @probe_loose(:from, edit delta.lost, edit before)
+    @probe_loose(:from, edit delta.lost)
   }
 
   @requests.prefetch_runs()
   @report.read_old_offers(@lines)
   @lines.commit(edit @notices, reports_flips, key => @requests.prefetch_key(key))
   proof lines.rest_shows_offers(@lines)
+  if @requests.moves.any(move => @may_keep_matches(move)) {
+    @write_corrections(edit delta, proof_only(staged.lines))
+  }
+
   @requests.leave()
   spec left = self
   @write_noted(edit delta, proof_only(staged.lines))
-  if has_loose_offers {
-    @probe_loose(:to, edit delta.gained, edit after)
-    if not (before.is_empty() and after.is_empty()) { delta.add_difference(before, after) }
-  }
+  if has_loose_offers { @probe_loose(:to, edit delta.gained) }
 
   prove every found: Match {
     (had, has) = (staged.had_match(found), staged.will_match(found))
@@ -162,10 +165,12 @@ fn Sides.join_moves(edit self) -> Delta {
     ways_add_up(staged, self, left.requests, left.notices, has_loose_offers, found)
   }
 
+  @shifting_items = Set()
   delta
 }
 
-// Notes the shelves that each moving request leaves and enters.
+// Notes the shelves that each moving request leaves and enters. For one that may keep some
+// matches, it only starts loading them.
 inline fn Sides.note_shelves(edit self) {
   proved require @requests.has_distinct_moves() and @report.is_empty()
   claim @report.points_into(@lines) and every slot: Slot {
@@ -183,7 +188,12 @@ inline fn Sides.note_shelves(edit self) {
       }
     }
 
-    @report.add_request(@lines, move)
+    if @may_keep_matches(move) {
+      if move.from() is some(listing) { @lines.prefetch_shelves(listing.key) }
+      if move.to() is some(listing) { @lines.prefetch_shelves(listing.key) }
+    } else {
+      @report.add_request(@lines, move)
+    }
   }
 }
 
@@ -205,11 +215,11 @@ inline fn Sides.write_noted(edit self, edit delta: Delta, staged: ProofOnly<Line
     has = shelf_finds(@lines, (old self).end_of(found.request, :to), found)
     delta.gained.count_of(found)
         == (old delta).gained.count_of(found)
-          + Int(has and not had)
+          + Int(has)
           + Int((old @notices).brings(old @requests, found, true))
       and delta.lost.count_of(found)
         == (old delta).lost.count_of(found)
-          + Int(had and not has)
+          + Int(had)
           + Int((old @notices).brings(old @requests, found, false))
   }
 
@@ -218,8 +228,8 @@ inline fn Sides.write_noted(edit self, edit delta: Delta, staged: ProofOnly<Line
   prove every found: Match {
     had = shelf_finds(staged, @end_of(found.request, :from), found)
     has = shelf_finds(@lines, @end_of(found.request, :to), found)
-    (slot_of(@lines, found) is some(slot) and @report.gains(slot)) == (has and not had)
-      and (slot_of(@lines, found) is some(at) and @report.loses(at)) == (had and not has)
+    (slot_of(@lines, found) is some(slot) and @report.gains(slot)) == has
+      and (slot_of(@lines, found) is some(at) and @report.loses(at)) == had
   } by {
     if staged.is_readable() {
       slot_is_match(staged, staged, @end_of(found.request, :from), found)
@@ -240,90 +250,23 @@ inline fn End.of(self, move: Move<Request>) -> Listing<Asker>? {
   if self is :from { move.from() } else { move.to() }
 }
 
-// Finds the matches that no shelf offers. Those that may still stand are kept apart, to be
-// compared.
-inline fn Sides.probe_loose(self, end: End, edit changed: List<Match>, edit compared: List<Match>) {
+// Finds the matches that no shelf offers, for the requests that can't keep any.
+inline fn Sides.probe_loose(self, end: End, edit changed: List<Match>) {
   proved require @requests.has_distinct_moves()
   proved require @lines.is_readable() or every move in @requests.moves { end.of(move) is none }
   claim every found: Match {
     changed.count_of(found) == (old changed).count_of(found) + Int(@finds_loose(end, found))
-      and compared.count_of(found) == (old compared).count_of(found) + Int(@compares(end, found))
   }
 
   for done, move in @requests.moves {
     invariant every found: Match {
       is_done = @requests.move_of(found.request) is some(at) and at < done
       changed.count_of(found)
-          == (old changed).count_of(found) + Int(is_done and @finds_loose(end, found))
-        and compared.count_of(found)
-          == (old compared).count_of(found) + Int(is_done and @compares(end, found))
+        == (old changed).count_of(found) + Int(is_done and @finds_loose(end, found))
     }
 
-    request = end.of(move) else continue
-    edit found = if keeps_item(move) { compared } else { changed }
-    @lines.probe_loose(request, edit found)
-  }
-}
-
-// Only such a move can leave a match standing: if it changes just the branch where the customer
-// asked, or if the request and a line go to a new region together.
-fn keeps_item(move: Move<Request>) -> Bool {
-  move.before is some(before) and move.after is some(after) and before.item == after.item
-}
-
-// Adds how the matches with loose lines have changed. A match that has only passed between a shelf
-// and a loose line stands, so it's taken out of the delta instead.
-fn Delta.add_difference(edit self, before: [Match], take after: List<Match>) {
-  proved require every found: Match { after.count_of(found) <= 1 }
-  claim every found: Match {
-    (had, has) = (before.count_of(found) > 0, after.count_of(found) > 0)
-    (gains, losses) = ((old @gained).count_of(found), (old @lost).count_of(found))
-    @gained.count_of(found)
-        == gains + Int(has and not had and losses == 0) - Int(had and not has and gains > 0)
-      and @lost.count_of(found)
-        == losses + Int(had and not has and gains == 0) - Int(has and not had and losses > 0)
-  }
-
-  var vanished = Set.of(before)
-  prove every found: Match { vanished.has(found) == (before.count_of(found) > 0) }
-  unseen = cancel(after, edit vanished)
-  var appeared = Set.of(unseen)
-  prove every found: Match { appeared.has(found) == (unseen.count_of(found) > 0) }
-
-  @gained = cancel(@gained.take(), edit vanished)
-  @lost = cancel(@lost.take(), edit appeared)
-  add_all(edit @gained, appeared)
-  add_all(edit @lost, vanished)
-}
-
-// Returns the matches that aren't in a set, and takes the others out of it.
-fn cancel(take matches: List<Match>, edit opposite: Set<Match>) -> List<Match> {
-  claim every one: Match {
-    count = matches.count_of(one)
-    result.count_of(one) == count - Int(count > 0 and (old opposite).has(one))
-      and opposite.has(one) == (count == 0 and (old opposite).has(one))
-  }
-
-  if opposite.is_empty() { return matches }
-  var kept = List<Match>()
-  kept.reserve_exact(matches.size)
-  for done, found in matches {
-    invariant every one: Match {
-      count = matches[..done].count_of(one)
-      kept.count_of(one) == count - Int(count > 0 and (old opposite).has(one))
-        and opposite.has(one) == (count == 0 and (old opposite).has(one))
+    if not @may_keep_matches(move) and end.of(move) is some(request) {
+      @lines.probe_loose(request, edit changed)
     }
-
-    if not opposite.swap_remove(found) { kept.push(found) }
   }
-
-  kept
-}
-
-fn add_all(edit matches: List<Match>, more: Set<Match>) {
-  claim every one: Match {
-    matches.count_of(one) == (old matches).count_of(one) + Int(more.has(one))
-  }
-
-  for found in more { matches.push(found) }
 }

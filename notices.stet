@@ -1,7 +1,7 @@
 // The offers that a batch started or ended, and the matches that those make with the requests that
 // stay put.
 import ./limits { outgrown }
-import ./rows { Asker, Branch, Listing, Match, Request, asks }
+import ./rows { Asker, Branch, Listing, Match, RegionalItem, Request, asks }
 import ./runs { Run }
 import ./scratch { recycle }
 import ./side { Side }
@@ -65,6 +65,37 @@ pub inline fn Notices.add(edit self, line: Listing<Branch>, is_gain: Bool) {
 
   @places = proof_only(@places.with_entry(line, @list.size))
   @list.push(Notice { line, is_gain })
+}
+
+// One key's notices: true for a branch whose offer started, and false for one whose offer ended.
+pub type Flips = Map<Branch, Bool>
+
+// Returns the flips of some keys. A key that has none may be left out.
+pub fn Notices.flips_at(self, keys: [RegionalItem]) -> Map<RegionalItem, Flips> {
+  claim every line: Listing<Branch> {
+    not keys.has(line.key) or flip_in(result, line) == @news(line)
+  }
+
+  var by_key = Map<RegionalItem, Flips>()
+  if @list.is_empty() { return by_key }
+  for key in keys { by_key[key] = Flips() }
+  for done, notice in @list {
+    invariant every key in keys { by_key.has(key) }
+    invariant every line: Listing<Branch> {
+      is_done = @places.get(line) is some(at) and at < done
+      not keys.has(line.key) or flip_in(by_key, line) == if is_done { @news(line) } else { none }
+    }
+
+    if edit by_key.get(notice.line.key) is some(flips) {
+      flips[notice.line.member] = notice.is_gain
+    }
+  }
+
+  by_key
+}
+
+pub spec fn flip_in(by_key: Map<RegionalItem, Flips>, line: Listing<Branch>) -> Bool? {
+  (try by_key.get(line.key)).get(line.member)
 }
 
 // Finds the requests to tell, and returns at most how many matches are gained and lost.

@@ -1,6 +1,6 @@
-// Works out the matches of the requests that move, in two steps. The probes only note where their
-// matches are, and start loading them. The lists are then written in one go, when their sizes are
-// known.
+// Works out the matches of the moving requests that can't keep any, in two steps. The probes only
+// note where their matches are, and start loading them. The lists are then written in one go, when
+// their sizes are known.
 import ./grid { nowhere }
 import ./lines { Lines }
 import ./rows { Asker, Item, Listing, Match, RegionalItem, Request, RequestId }
@@ -102,6 +102,7 @@ pub fn Report.new() -> Report {
 }
 
 pub inline fn Report.add_request(edit self, lines: Lines, move: Move<Request>) {
+  proved require move.from() is none or move.from()?.key != move.to()?.key
   proved require @points_into(lines)
     and every slot: Slot { slot.request != move.id or not @has_fan(slot) }
   claim @points_into(lines)
@@ -116,18 +117,11 @@ pub inline fn Report.add_request(edit self, lines: Lines, move: Move<Request>) {
     }
   }
 
-  from = move.from()
-  to = move.to()
-  if from is some(left) and to is some(entered) and left.key == entered.key {
-    @add_fans(lines, left.key, move.id, left.member, entered.member)
-    return
-  }
-
-  if from is some(left) { @add_fans(lines, left.key, move.id, left.member, none) }
-  if to is some(entered) { @add_fans(lines, entered.key, move.id, none, entered.member) }
+  if move.from() is some(left) { @add_fans(lines, left.key, move.id, left.member, none) }
+  if move.to() is some(entered) { @add_fans(lines, entered.key, move.id, none, entered.member) }
 }
 
-// Notes the shelves of a key, for a request that leaves it, enters it or does both.
+// Notes the shelves of a key, for a request that leaves it or enters it.
 inline fn Report.add_fans(
   edit self,
   lines: Lines,
@@ -230,26 +224,22 @@ pub fn Report.read_old_offers(edit self, lines: Lines) {
   }
 }
 
-// It can only gain what's offered now, and a match that it would both lose and gain stands. Returns
-// how many are gained and lost.
+// It can only gain what's offered now. Returns how many matches are gained and lost.
 pub fn Report.read_new_offers(edit self, lines: Lines) -> (Size, Size) {
   proved require @points_into(lines)
-  claim @points_into(lines)
-  claim every slot: Slot {
-    is_found = (old self).gains(slot) and lines.marks(slot.item, slot.page, slot.seat)
-    @gains(slot) == (is_found and not (old self).loses(slot))
-      and @loses(slot) == ((old self).loses(slot) and not is_found)
+  claim @points_into(lines) and every slot: Slot {
+    @gains(slot) == ((old self).gains(slot) and lines.marks(slot.item, slot.page, slot.seat))
+      and @loses(slot) == (old self).loses(slot)
   }
 
   var gains: Size = 0, losses: Size = 0
   for done, edit fan in @fans {
     invariant @fans.size == old @fans.size and every at, was in old @fans {
-      @fans[at] == Fan { ..was, lost: @fans[at].lost, gained: @fans[at].gained }
+      @fans[at] == Fan { ..was, gained: @fans[at].gained }
         and if at < done {
           every seat: SeatNumber {
-            is_found = has_seat(was.gained, seat) and lines.marks(was.item, was.page, seat)
-            has_seat(@fans[at].gained, seat) == (is_found and not has_seat(was.lost, seat))
-              and has_seat(@fans[at].lost, seat) == (has_seat(was.lost, seat) and not is_found)
+            has_seat(@fans[at].gained, seat)
+              == (has_seat(was.gained, seat) and lines.marks(was.item, was.page, seat))
           }
         } else {
           @fans[at] == was
@@ -257,17 +247,8 @@ pub fn Report.read_new_offers(edit self, lines: Lines) -> (Size, Size) {
     }
 
     offered = lines.offered(fan.shelf)
-    found = fan.gained & offered
-    standing = found & fan.lost
-    proof {
-      seats_combine(fan.gained, offered)
-      seats_combine(found, fan.lost)
-      seats_combine(found, standing)
-      seats_combine(fan.lost, standing)
-    }
-
-    fan.gained = found ^ standing
-    fan.lost ^= standing
+    proof seats_combine(fan.gained, offered)
+    fan.gained &= offered
     gains += fan.gained.count_ones()
     losses += fan.lost.count_ones()
   }

@@ -61,10 +61,6 @@ pub proof fn seats_combine(one: u64, other: u64) {
   claim every seat: SeatNumber {
     has_seat(one & other, seat) == (has_seat(one, seat) and has_seat(other, seat))
   }
-
-  claim every seat: SeatNumber {
-    has_seat(one ^ other, seat) == (has_seat(one, seat) != has_seat(other, seat))
-  }
 }
 
 pub proof fn first_seat(mask: u64) {

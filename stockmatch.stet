@@ -10,13 +10,14 @@ pub module
 must only panic explicitly
 must terminate
 
-part rules, one_change, many_changes, ledger, draft, proofs/sides, proofs/stockmatch, proofs/ledger
+part rules, one_change, many_changes, corrections, ledger, draft
+part proofs/sides, proofs/stockmatch, proofs/ledger
 
 import ./flat_table { Table }
 import ./holds { Holds, Plan, is_there_once, others, plan_agrees }
 import ./limits { outgrown }
-import ./lines { Holding, Lines, earlier, is_offer }
-import ./notices { Notices, add_askers, wanted_offer }
+import ./lines { Holding, Lines, earlier, is_offer, rest_shows_offers }
+import ./notices { Flips, Notices, add_askers, wanted_offer }
 import ./report { Report, Slot, reaches, slot_of }
 import ./rows { Asker, Listing, RegionalItem, asks }
 import ./side { Move, Side, listing_of }
@@ -99,6 +100,8 @@ type Sides {
   lines: Lines,
   report: Report,
   notices: Notices,
+  // The items whose offers may go to another region in this batch, if a request might go with them.
+  shifting_items: Set<Item> = Set(),
   line_count: Size = 0,
   // The lines that it counts.
   stocked: ProofOnly<SpecSet<Line>> = proof_only(SpecSet<Line>()),

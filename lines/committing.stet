@@ -18,6 +18,12 @@ pub inline fn Lines.commit(
       == news((old self).shows(line.key, line.member), @shows(line.key, line.member))
   }
 
+  claim every key: RegionalItem {
+    every branch: Branch {
+      @loose_shows(key, branch) == (old self).will_show_loose(key, branch)
+    }
+  }
+
   claim if not (old self).may_show_loose() {
     every key: RegionalItem {
       every branch: Branch { not @loose_shows(key, branch) }

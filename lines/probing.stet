@@ -131,6 +131,36 @@ pub inline fn Lines.has_loose_offers(self) -> Bool {
   not @loose.lists_nothing() or not @loose.moves.is_empty()
 }
 
+// Whether a probe will find a branch among the loose lines, once a staged batch is committed.
+pub spec fn Lines.will_show_loose(self, key: RegionalItem, branch: Branch) -> Bool {
+  line = Line { branch, item: key.item }
+  side.listing_of(@loose.target(line), line) == Listing { key, member: branch }
+}
+
+// Returns the items for which a staged batch starts or ends a loose offer. No other item can have
+// an offer that goes from one region to another, since a shelf only offers a branch in one.
+pub fn Lines.shifting_items(self) -> Set<Item> {
+  proved require @loose.is_staged()
+  claim every key: RegionalItem {
+    every branch: Branch {
+      result.has(key.item) or @will_show_loose(key, branch) == @loose_shows(key, branch)
+    }
+  }
+
+  var items = Set<Item>()
+  for done, move in @loose.moves {
+    invariant every line: Line {
+      is_done = @loose.move_of(line) is some(at) and at < done
+      is_same = side.listing_of(@loose.target(line), line) == @loose.listing(line)
+      not is_done or is_same or items.has(line.item)
+    }
+
+    if move.from() != move.to() { items.add(move.id.item) }
+  }
+
+  items
+}
+
 pub inline fn Lines.prefetch(self, shelf: u32) { @shelves.prefetch(shelf) }
 
 // Starts loading the entry that leads to a key's shelves, or to the first of them.

@@ -53,9 +53,10 @@ spec fn Sides.will_match(self, found: Match) -> Bool {
 
 spec fn Sides.is_in_order(self, matches: [Match]) -> Bool { @lines.now().ranks(matches, 1 << 33) }
 
-// One end of a request's move.
+// One end of a request's move, unless it may keep some matches.
 spec fn Sides.end_of(self, id: RequestId, end: End) -> Listing<Asker>? {
-  end.of(try @requests.move(id))
+  move = try @requests.move(id)
+  if @may_keep_matches(move) { none } else { end.of(move) }
 }
 
 spec fn shelf_finds(lines: Lines, request: Listing<Asker>?, found: Match) -> Bool {
@@ -63,17 +64,52 @@ spec fn shelf_finds(lines: Lines, request: Listing<Asker>?, found: Match) -> Boo
 }
 
 spec fn Sides.finds_loose(self, end: End, found: Match) -> Bool {
-  @requests.move(found.request) is some(move)
-    and not keeps_item(move)
-    and asks(end.of(move), found) is some(key)
-    and @lines.loose_shows(key, found.branch)
+  asks(@end_of(found.request, end), found) is some(key) and @lines.loose_shows(key, found.branch)
 }
 
-spec fn Sides.compares(self, end: End, found: Match) -> Bool {
+spec fn finds(lines: Lines, request: Listing<Asker>?, found: Match) -> Bool {
+  asks(request, found) is some(key) and lines.shows(key, found.branch)
+}
+
+spec fn Sides.finds_corrected(self, lines: Lines, end: End, found: Match) -> Bool {
   @requests.move(found.request) is some(move)
-    and keeps_item(move)
-    and asks(end.of(move), found) is some(key)
-    and @lines.loose_shows(key, found.branch)
+    and @may_keep_matches(move)
+    and finds(lines, end.of(move), found)
+}
+
+// Whether two listings are of one request and item, and some flips are those of the first's key.
+spec fn is_correction(
+  staged: Lines,
+  now: Lines,
+  flips: Flips,
+  from: Listing<Asker>,
+  to: Listing<Asker>,
+) -> Bool {
+  now.is_at_rest()
+    and from.member.id == to.member.id
+    and from.key.item == to.key.item
+    and every branch: Branch {
+      flips.get(branch) == lines.news(staged.shows(from.key, branch), now.shows(from.key, branch))
+    }
+}
+
+// Whether a delta differs from another by a match that has appeared or vanished, if it has.
+spec fn Delta.adds_change(self, was: Delta, found: Match, had: Bool, has: Bool) -> Bool {
+  @gained.count_of(found) == was.gained.count_of(found) + Int(has and not had)
+    and @lost.count_of(found) == was.lost.count_of(found) + Int(had and not has)
+}
+
+spec fn Delta.adds_correction(
+  self,
+  was: Delta,
+  staged: Lines,
+  now: Lines,
+  from: Listing<Asker>,
+  to: Listing<Asker>,
+) -> Bool {
+  @broken == was.broken and every found: Match {
+    @adds_change(was, found, finds(staged, from, found), finds(now, to, found))
+  }
 }
 
 proof fn slot_is_match(staged: Lines, now: Lines, request: Listing<Asker>?, found: Match) {
@@ -119,20 +155,29 @@ proof fn ways_add_up(
     not staged.lines.loose_shows(key, found.branch) and not now.lines.loose_shows(key, found.branch)
   }
 
+  require identical(now.shifting_items, staged.shifting_items)
+  require if staged.requests.move(id) is some(move) and keeps_item(move) {
+    every key: RegionalItem {
+      staged.shifting_items.has(key.item)
+        or now.lines.loose_shows(key, found.branch) == staged.lines.loose_shows(key, found.branch)
+    }
+  }
+
   spec (had, has) = (staged.had_match(found), staged.will_match(found))
   spec shelf_had = shelf_finds(staged.lines, staged.end_of(id, :from), found)
   spec shelf_has = shelf_finds(now.lines, staged.end_of(id, :to), found)
-  spec compared_had = has_loose_offers and staged.compares(:from, found)
-  spec compared_has = has_loose_offers and now.compares(:to, found)
-  spec gains = Int(shelf_has and not shelf_had)
-    + Int(notices.brings(left, found, true))
-    + Int(has_loose_offers and now.finds_loose(:to, found))
-  spec losses = Int(shelf_had and not shelf_has)
-    + Int(notices.brings(left, found, false))
-    + Int(has_loose_offers and staged.finds_loose(:from, found))
-  spec (appeared, vanished) = (compared_has and not compared_had, compared_had and not compared_has)
-  claim Int(has and not had) == gains + Int(appeared and losses == 0) - Int(vanished and gains > 0)
-  claim Int(had and not has) == losses + Int(vanished and gains == 0) - Int(appeared and losses > 0)
+  spec corrected_had = staged.finds_corrected(staged.lines, :from, found)
+  spec corrected_has = staged.finds_corrected(now.lines, :to, found)
+  claim Int(has and not had)
+    == Int(shelf_has)
+      + Int(has_loose_offers and now.finds_loose(:to, found))
+      + Int(corrected_has and not corrected_had)
+      + Int(notices.brings(left, found, true))
+  claim Int(had and not has)
+    == Int(shelf_had)
+      + Int(has_loose_offers and staged.finds_loose(:from, found))
+      + Int(corrected_had and not corrected_has)
+      + Int(notices.brings(left, found, false))
 
   prove now.requests.move(id) == staged.requests.move(id)
   if staged.requests.move(id) is some(move) {

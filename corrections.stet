@@ -1,0 +1,148 @@
+// Works out the matches of the corrected requests that may keep some of them.
+//
+// That's so if only the branch where the customer asked changes, or if the request and a line go to
+// a new region together. The matches that stand can be far more than a batch reports, so they're
+// never collected. Once the lines have moved, the notices say how the offers differ from those that
+// a request had.
+
+part of stockmatch
+
+fn keeps_item(move: Move<Request>) -> Bool {
+  move.before is some(before) and move.after is some(after) and before.item == after.item
+}
+
+// Any other move loses all of its request's matches, and gains all new ones.
+inline fn Sides.may_keep_matches(self, move: Move<Request>) -> Bool {
+  (from, to) = (move.from() else return false, move.to() else return false)
+  from.key == to.key or (from.key.item == to.key.item and @shifting_items.has(to.key.item))
+}
+
+// Adds the matches that those requests gain and lose.
+fn Sides.write_corrections(self, edit delta: Delta, staged: ProofOnly<Lines>) {
+  proved require @requests.has_distinct_moves() and @lines.is_at_rest()
+  proved require every line: Listing<Branch> {
+    @notices.news(line)
+      == lines.news(staged.shows(line.key, line.member), @lines.shows(line.key, line.member))
+  }
+
+  claim delta.broken == (old delta).broken and every found: Match {
+    (had, has) = (@finds_corrected(staged, :from, found), @finds_corrected(@lines, :to, found))
+    delta.adds_change(old delta, found, had, has)
+  }
+
+  keys = @requests.moves.filter_map(move => if @may_keep_matches(move) {
+    move.from()?.key
+  } else {
+    none
+  })
+
+  flips_by_key = @notices.flips_at(keys)
+  no_flips = Flips()
+  for done, move in @requests.moves {
+    invariant delta.broken == (old delta).broken and every found: Match {
+      is_done = @requests.move_of(found.request) is some(at) and at < done
+      (had, has) = (@finds_corrected(staged, :from, found), @finds_corrected(@lines, :to, found))
+      delta.adds_change(old delta, found, is_done and had, is_done and has)
+    }
+
+    if not @may_keep_matches(move) { continue }
+    (from, to) = (move.from() else never, move.to() else never)
+    flips = flips_by_key.get(from.key) else no_flips
+    if from.key == to.key {
+      delta.add_within_region(@lines, flips, from, to, staged)
+    } else {
+      delta.add_between_regions(@lines, flips, from, to, staged)
+    }
+  }
+}
+
+// For a request that only changes where it was asked. Apart from those two branches, it hears of
+// the same flips as a request that stays put.
+fn Delta.add_within_region(
+  edit self,
+  lines: Lines,
+  flips: Flips,
+  from: Listing<Asker>,
+  to: Listing<Asker>,
+  staged: ProofOnly<Lines>,
+) {
+  proved require is_correction(staged, lines, flips, from, to) and from.key == to.key
+  claim @adds_correction(old self, staged, lines, from, to)
+
+  for branch, is_gain in flips {
+    invariant @broken == old @broken and every one: Match {
+      is_done =
+        asks(from, one) is not none and asks(to, one) is not none and not _rest.has(one.branch)
+      (had, has) = (finds(staged, from, one), finds(lines, to, one))
+      @adds_change(old self, one, is_done and had, is_done and has)
+    }
+
+    if from.member.accepts(branch) and to.member.accepts(branch) {
+      edit found = if is_gain { @gained } else { @lost }
+      found.push(match_at(to, branch))
+    }
+  }
+
+  if from.member.asked_at is some(branch) and is_match(lines, to, branch) {
+    @gained.push(match_at(to, branch))
+  }
+
+  if to.member.asked_at is some(branch) and from.member.accepts(branch) {
+    had_match = if flips.get(branch) is some(is_gain) {
+      not is_gain
+    } else {
+      is_match(lines, from, branch)
+    }
+
+    if had_match { @lost.push(match_at(from, branch)) }
+  }
+}
+
+// For a request that changes region. `flips` are those of the region that it leaves, where any line
+// that goes with it has ended its offer.
+fn Delta.add_between_regions(
+  edit self,
+  lines: Lines,
+  flips: Flips,
+  from: Listing<Asker>,
+  to: Listing<Asker>,
+  staged: ProofOnly<Lines>,
+) {
+  proved require is_correction(staged, lines, flips, from, to) and from.key != to.key
+  claim @adds_correction(old self, staged, lines, from, to)
+
+  proof rest_shows_offers(lines)
+  var entered = List<Match>(), left = List<Match>()
+  lines.probe(to, edit entered)
+  entered.retain(found => flips.get(found.branch) != false or not from.member.accepts(found.branch))
+  @gained.extend(entered)
+
+  lines.probe(from, edit left)
+  left.retain(found => not flips.has(found.branch))
+  @lost.extend(left)
+  for branch, is_gain in flips {
+    invariant every one: Match {
+      is_lost = finds(staged, from, one) and not finds(lines, to, one)
+      @lost.count_of(one) == (old @lost).count_of(one) + Int(is_lost and not _rest.has(one.branch))
+    }
+
+    if not is_gain and from.member.accepts(branch) and not is_match(lines, to, branch) {
+      @lost.push(match_at(from, branch))
+    }
+  }
+}
+
+fn is_match(lines: Lines, request: Listing<Asker>, branch: Branch) -> Bool {
+  proved require lines.is_at_rest()
+  claim result == (request.member.asked_at != branch and lines.shows(request.key, branch))
+
+  proof rest_shows_offers(lines)
+  request.member.accepts(branch)
+    and lines.get(Line { branch, item: request.key.item }) is some(stock)
+    and stock.region == request.key.region
+    and stock.is_offered()
+}
+
+fn match_at(request: Listing<Asker>, branch: Branch) -> Match {
+  Match { request: request.member.id, branch, item: request.key.item }
+}
