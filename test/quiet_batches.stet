@@ -39,4 +39,21 @@ fn redraw_regions() {
   if elapsed > 500ms { panic("the corrections took {elapsed}") }
 }
 
-fn main() { tasks.isolated(limits, () => redraw_regions()) }
+// Takes a line above its display amount and back, at the branch where every request was asked, and
+// keeps all the results. Each batch has its correction some number of times.
+fn keep_results(repeats: Int) {
+  var join = Join.new(), log = List<Delta>()
+  _ = join.apply([:add_stock(coats_at(1), holding(1, 1))])
+  _ = join.apply(List.filled_by(10_000, n => :add_request(RequestId(n), wanted(1, 1))))
+  for round in 0..10_000 {
+    correction: Change = :correct_stock(coats_at(1), holding(if round % 2 == 0 { 2 } else { 1 }, 1))
+    log.push(apply_quietly(edit join, List.filled(repeats, correction)))
+  }
+
+  Console.print("kept {log.count(delta => delta == Delta {})} empty results")
+}
+
+fn main() {
+  tasks.isolated(limits, () => redraw_regions())
+  for repeats in [1, 3] { tasks.isolated(limits, () => keep_results(repeats)) }
+}
