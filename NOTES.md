@@ -20,7 +20,7 @@ None.
    before.
 10. A transfer never takes a garment from the sender's display, or one that's held.
 11. A collection only sells the item that its request asks for.
-12. A batch takes no memory for each match that it doesn't report.
+12. Neither a batch nor its result takes memory for each match that it doesn't report.
 
 ## Other rules
 - A stock line is named by its branch and item, and carries its own region. To move a branch to
@@ -28,6 +28,7 @@ None.
 - A match doesn't name a region, so it stands if its request and its line change region in one batch.
   So does a hold.
 - Correcting where requests were asked costs about the same whether or not their branches have moved.
+- A result takes memory in proportion to what it reports, whatever the size of its batch.
 - Correcting a request's item loses its old matches and gains new ones, even at the same branch.
 - A change in quantity reports nothing while the line stays offered.
 - Stock on hand may be negative, and such a line isn't offered.

@@ -241,6 +241,8 @@ inline fn Sides.write_noted(edit self, edit delta: Delta, staged: ProofOnly<Line
   @notices.write(@requests, edit delta.gained, edit delta.lost)
   @requests.enter()
   @report.write_requests(@lines, edit delta.gained, edit delta.lost)
+  trim(edit delta.gained, line_gains)
+  trim(edit delta.lost, line_losses)
 }
 
 // The two ends of a move.

@@ -176,3 +176,10 @@ pub inline fn add_askers(
     }
   }
 }
+
+// A list gets room for each of a line's requests, which is quicker than counting its matches first.
+// But they may all have been asked at that branch, and a caller may keep the result. So this gives
+// the room back if most of it went unused.
+pub inline fn trim(edit found: List<Match>, room: Size) {
+  if 2 * found.size < room { found.shrink_to_fit() }
+}

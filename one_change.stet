@@ -54,6 +54,7 @@ inline fn Sides.write_line(edit self, line: Line, stock: Stock, is_addition: Boo
   var found = List<Match>()
   found.reserve_exact(askers.size)
   add_askers(edit found, askers, Listing { key, member: line.branch }, proof_only(@requests))
+  trim(edit found, askers.size)
   if stock.is_offered() { Delta { gained: found } } else { Delta { lost: found } }
 }
 

@@ -17,7 +17,7 @@ import ./flat_table { Table }
 import ./holds { Holds, Plan, is_there_once, others, plan_agrees }
 import ./limits { outgrown }
 import ./lines { Holding, Lines, earlier, is_offer, rest_shows_offers }
-import ./notices { Flips, Notices, add_askers, wanted_offer }
+import ./notices { Flips, Notices, add_askers, trim, wanted_offer }
 import ./report { Report, Slot, reaches, slot_of }
 import ./rows { Asker, Listing, RegionalItem, asks }
 import ./side { Move, Side, listing_of }

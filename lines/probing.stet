@@ -107,7 +107,7 @@ pub fn Lines.probe_loose(self, request: Listing<Asker>, edit found: List<Match>)
 
   Listing { key, member: asker } = request
   branches = @loose.probe(key)
-  found.reserve(branches.size)
+  found.reserve(branches.count(branch => asker.accepts(branch)))
   for done, branch in branches {
     invariant every one: Match {
       is_done = @loose.place(Line { branch: one.branch, item: key.item }) is some(at) and at < done
