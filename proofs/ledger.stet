@@ -172,7 +172,6 @@ proof fn direct_batch_was_applied(now: Ledger, was: Ledger, batch: [Change], del
   claim now.is_sound() and now.has_applied(was, batch, delta)
 
   prove now.has_rows_after(was, batch)
-  prove now.is_sound()
 
   // The sides' report is the join's, since they have just its matches before the batch,
   sides_have_the_matches(was)
