@@ -51,6 +51,11 @@ The changes to rows are `add_request`, `correct_request`, `withdraw_request`, `a
 already exists, or corrects or withdraws what doesn't, `apply` fails with `Refused`, which has that
 change's index and a reason, and none of the batch is applied.
 
+**Running out of memory loses the whole join,** and not just the batch. No call lists or saves what
+a join has, so keep your own record of the rows, and of the holds in the order they were placed. A
+result takes memory in proportion to what it reports, which can be far more than its batch: one line
+can gain a match with every request for its item in its region.
+
 ## Holds
 A match alone holds nothing. A hold keeps one garment of one line for one request.
 
@@ -248,12 +253,16 @@ The proofs cover all the storage too, down to the hash tables. They leave out th
   - test/scale.stet times usual batches, with holds and transfers too, among a million rows or holds.
   - test/longest_batch.stet times the slowest batch in a join's life, up to 600,000 requests and
     lines, without holds or transfers.
-  - tests/work.tests counts steps, to check that other items' rows and holds add little to a batch.
+  - tests/work.tests counts steps, to check that other items' rows and holds add little to a batch,
+    and that correcting where a request was asked costs about the same however many matches it keeps,
+    and whether or not their branches have moved.
 
   A rare batch is slower because a list has to be copied. That's the requests or unshelved lines for
   an item and region that it touches, the pages of seats, or a list of a table's blocks of memory.
-- **Memory.** It can run out, and a refused batch may leave the tables larger. That the room of
-  withdrawn rows and their holds is reused is only tested, by test/memory.stet.
+- **Memory.** It can run out, and a refused batch may leave the tables larger. These are only tested:
+  - test/memory.stet checks that the room of withdrawn rows and their holds is reused.
+  - test/unreported_matches.stet and test/quiet_batches.stet check that neither a batch nor its
+    result takes memory for each match that it doesn't report.
 
 Beside the proofs, tests/fresh_join.tests compares the join with a plain version that joins
 everything afresh, with holds and transfers, and past the 65,536th branch. test/trading.stet compares
