@@ -120,3 +120,56 @@ test "a collection may follow any other correction, and may take the garment on 
   expect join.apply(batch) == Delta { lost: [only_match] }
   expect join.request(1) is none and on_hand(join, 20) == 0
 }
+
+test "a customer can buy another size, if it's held for her in place of the first" {
+  var join = opened()
+  batch: List<Change> = [
+    :release(1),
+    :correct_request(1, Request { ..wanted, item: larger_coat }),
+    :hold(1, 20),
+    :collect(1),
+  ]
+
+  expect join.apply(batch) == Delta {}
+  expect join.request(1) is none
+  expect on_hand(join, 20) == 4 and on_hand(join, 20, larger_coat) == 1
+}
+
+test "one batch can release a garment, send it to another branch and hold it there" {
+  var join = opened()
+  expect join.apply([:release(1), send(1, from: 20, to: 30), :hold(1, 30)]) == Delta {}
+  expect on_hand(join, 20) == 3 and join.holders(coats_at(20)).is_empty()
+  expect on_hand(join, 30) == 2 and join.holders(coats_at(30)) == [1]
+}
+
+test "a larger display breaks a hold from the same batch, and spares an older one" {
+  var join = opened()
+  correction: Change = :correct_stock(coats_at(20), Stock { ..holding(4), for_display: 3 })
+  expect join.apply([:hold(2, 20), correction])
+    == Delta { lost: [only_match], broken: [Hold { ..only_hold, request: 2 }] }
+  expect join.hold_of(1) == only_hold
+}
+
+test "a garment can't be collected twice, but its request can be added again" {
+  var join = opened()
+  expect join.apply([:collect(1), :collect(1)]) fails Refused { index: 1, reason: :not_found }
+  expect join.hold_of(1) == only_hold
+  expect join.apply([:collect(1), :add_request(1, wanted)])
+    == Delta { gained: [Match { ..only_match, request: 1 }] }
+  expect on_hand(join, 20) == 3 and join.holders(coats_at(20)).is_empty()
+}
+
+test "a request can follow the spare garments to another region, while the held one stays" {
+  var join = opened()
+  correction: Change = :correct_request(2, Request { ..wanted, region: 2 })
+  expect join.apply([send(2, from: 20, to: 40), correction])
+    == Delta { gained: [Match { ..only_match, branch: 40 }], lost: [only_match] }
+  expect on_hand(join, 20) == 2 and on_hand(join, 40) == 2 and join.hold_of(1) == only_hold
+}
+
+test "a garment can't be sent to a line that its batch has withdrawn" {
+  var join = opened()
+  batch: List<Change> = [:withdraw_stock(coats_at(30)), send(1, from: 20, to: 30)]
+  expect join.apply(batch) fails Refused { index: 1, reason: :not_found }
+  expect on_hand(join, 30) == 1
+}
