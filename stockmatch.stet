@@ -10,7 +10,7 @@ pub module
 must only panic explicitly
 must terminate
 
-part rules, one_change, many_changes, corrections, ledger, draft
+part rules, sides, one_change, many_changes, corrections, ledger, draft
 part proofs/sides, proofs/stockmatch, proofs/ledger
 
 import ./flat_table { Table }
@@ -94,19 +94,6 @@ pub type Join { ledger: Ledger }
     }
   }
 
-// A batch takes these through states that a Join is never seen in.
-type Sides {
-  requests: Side<Request>,
-  lines: Lines,
-  report: Report,
-  notices: Notices,
-  // The items whose offers may go to another region in this batch, if a request might go with them.
-  shifting_items: Set<Item> = Set(),
-  line_count: Size = 0,
-  // The lines that it counts.
-  stocked: ProofOnly<SpecSet<Line>> = proof_only(SpecSet<Line>()),
-}
-
 // The seed varies the hashing, and never affects a result. If outsiders can choose ids or items,
 // pass a random one, so that they can't pick some that collide and slow the join down.
 pub fn Join.new(seed: u64 = 0) -> Join {
@@ -116,13 +103,7 @@ pub fn Join.new(seed: u64 = 0) -> Join {
 
   claim every line: Line { result.ledger.stock(line) is none }
 
-  sides = Sides {
-    requests: Side.new(seed),
-    lines: Lines.new(seed),
-    report: Report.new(),
-    notices: Notices.new(),
-  }
-
+  sides = Sides.new(seed)
   Join { ledger: Ledger { sides, holds: Holds.new(seed), held_requests: Table.new(seed) } }
 }
 
