@@ -115,7 +115,8 @@ fn Sides.join_moves(edit self) -> Delta {
   proved require @is_staged()
   claim @requests.is_at_rest()
     and @lines.is_at_rest()
-    and @report.is_empty()
+    and @leaving.is_empty()
+    and @entering.is_empty()
     and @notices.is_empty()
   claim every id: RequestId { @request(id) == (old @requests).target(id) }
   claim every line: Line { @stock(line) == (old @lines).target(line) }
@@ -145,7 +146,7 @@ fn Sides.join_moves(edit self) -> Delta {
   }
 
   @requests.prefetch_runs()
-  @report.read_old_offers(@lines)
+  request_losses = @leaving.read_offers(@lines)
   @lines.commit(edit @notices, reports_flips, key => @requests.prefetch_key(key))
   proof lines.rest_shows_offers(@lines)
   if @requests.moves.any(move => @may_keep_matches(move)) {
@@ -154,7 +155,7 @@ fn Sides.join_moves(edit self) -> Delta {
 
   @requests.leave()
   spec left = self
-  @write_noted(edit delta, proof_only(staged.lines))
+  @write_noted(edit delta, request_losses, proof_only(staged.lines))
   if has_loose_offers { @probe_loose(:to, edit delta.gained) }
 
   prove every found: Match {
@@ -172,19 +173,19 @@ fn Sides.join_moves(edit self) -> Delta {
 // Notes the shelves that each moving request leaves and enters. For one that may keep some
 // matches, it only starts loading them.
 inline fn Sides.note_shelves(edit self) {
-  proved require @requests.has_distinct_moves() and @report.is_empty()
-  claim @report.points_into(@lines) and every slot: Slot {
-    @report.loses(slot) == reaches(@lines, @end_of(slot.request, :from), slot)
-      and @report.gains(slot) == reaches(@lines, @end_of(slot.request, :to), slot)
+  proved require @requests.has_distinct_moves() and @leaving.is_empty() and @entering.is_empty()
+  claim @leaving.has_noted(@lines) and @entering.has_noted(@lines)
+  claim every id: RequestId {
+    @leaving.request(id) == @end_of(id, :from) and @entering.request(id) == @end_of(id, :to)
   }
 
   for done, move in @requests.moves {
-    invariant @report.points_into(@lines) and every slot: Slot {
-      if @requests.move_of(slot.request) is some(at) and at < done {
-        @report.loses(slot) == reaches(@lines, @end_of(slot.request, :from), slot)
-          and @report.gains(slot) == reaches(@lines, @end_of(slot.request, :to), slot)
+    invariant @leaving.has_noted(@lines) and @entering.has_noted(@lines)
+    invariant every id: RequestId {
+      if @requests.move_of(id) is some(at) and at < done {
+        @leaving.request(id) == @end_of(id, :from) and @entering.request(id) == @end_of(id, :to)
       } else {
-        not @report.has_fan(slot)
+        @leaving.request(id) is none and @entering.request(id) is none
       }
     }
 
@@ -192,55 +193,45 @@ inline fn Sides.note_shelves(edit self) {
       if move.from() is some(listing) { @lines.prefetch_shelves(listing.key) }
       if move.to() is some(listing) { @lines.prefetch_shelves(listing.key) }
     } else {
-      @report.add_request(@lines, move)
+      if move.from() is some(listing) { @leaving.add(@lines, listing) }
+      if move.to() is some(listing) { @entering.add(@lines, listing) }
     }
   }
 }
 
-// Writes the matches of the notices and the report, and puts the moving requests back in the index.
-inline fn Sides.write_noted(edit self, edit delta: Delta, staged: ProofOnly<Lines>) {
+// Writes the matches of the notices and the reports, and puts the moving requests back.
+inline fn Sides.write_noted(
+  edit self,
+  edit delta: Delta,
+  request_losses: Size,
+  staged: ProofOnly<Lines>,
+) {
   proved require @requests.has_left() and @lines.is_readable() and @lines.has_places_of(staged)
-  proved require @report.points_into(@lines) and every slot: Slot {
-    @report.loses(slot)
-        == (reaches(staged, @end_of(slot.request, :from), slot)
-          and staged.marks(slot.item, slot.page, slot.seat))
-      and @report.gains(slot) == reaches(staged, @end_of(slot.request, :to), slot)
-  }
-
-  proved require staged.is_readable() or every id: RequestId { @end_of(id, :from) is none }
-  claim @requests.is_at_rest() and @report.is_empty() and @notices.is_empty()
+  proved require @leaving.has_read(staged) and @entering.has_noted(@lines)
+  claim @requests.is_at_rest() and @notices.is_empty()
+  claim @leaving.is_empty() and @entering.is_empty()
   claim every id: RequestId { @request(id) == (old @requests).target(id) }
   claim every found: Match {
-    had = shelf_finds(staged, (old self).end_of(found.request, :from), found)
-    has = shelf_finds(@lines, (old self).end_of(found.request, :to), found)
     delta.gained.count_of(found)
         == (old delta).gained.count_of(found)
-          + Int(has)
+          + Int((old @entering).finds_shelved(@lines, found))
           + Int((old @notices).brings(old @requests, found, true))
       and delta.lost.count_of(found)
         == (old delta).lost.count_of(found)
-          + Int(had)
+          + Int((old @leaving).finds_shelved(staged, found))
           + Int((old @notices).brings(old @requests, found, false))
   }
 
   (line_gains, line_losses) = @notices.find_askers(@requests)
-  (request_gains, request_losses) = @report.read_new_offers(@lines)
-  prove every found: Match {
-    had = shelf_finds(staged, @end_of(found.request, :from), found)
-    has = shelf_finds(@lines, @end_of(found.request, :to), found)
-    (slot_of(@lines, found) is some(slot) and @report.gains(slot)) == has
-      and (slot_of(@lines, found) is some(at) and @report.loses(at)) == had
-  } by {
-    if staged.is_readable() {
-      slot_is_match(staged, staged, @end_of(found.request, :from), found)
-    }
-  }
-
+  request_gains = @entering.read_offers(@lines)
   delta.gained.reserve_exact(line_gains + request_gains)
   delta.lost.reserve_exact(line_losses + request_losses)
   @notices.write(@requests, edit delta.gained, edit delta.lost)
   @requests.enter()
-  @report.write_requests(@lines, edit delta.gained, edit delta.lost)
+
+  // Most matches are the requests'. They come last, since writing them can empty the cache.
+  @entering.write(@lines, edit delta.gained, proof_only(@lines))
+  @leaving.write(@lines, edit delta.lost, staged)
   trim(edit delta.gained, line_gains)
   trim(edit delta.lost, line_losses)
 }

@@ -1,22 +1,25 @@
-// Works out the matches of the moving requests that can't keep any, in two steps. The probes only
-// note where their matches are, and start loading them. The lists are then written in one go, when
-// their sizes are known.
+// Finds every match of some requests. A batch has one report for the requests that leave a key, and
+// so lose all their matches there, and another for those that enter one.
+//
+// Adding a request only notes its shelves, and starts loading them. Their offers are read later,
+// and the matches are then written in one go, when it's known how many there are.
 import ./grid { nowhere }
 import ./lines { Lines }
-import ./rows { Asker, Item, Listing, Match, RegionalItem, Request, RequestId }
+import ./rows { Asker, Item, Listing, Match, RegionalItem, RequestId, asks }
 import ./scratch { recycle }
 import ./seating { SeatNumber }
 import ./shelf { Seats, has_seat, seats_combine }
-import ./side { Move }
 
-// The seats of one shelf at which a request loses and gains a match.
-type Fan { request: RequestId, item: Item, page: u32, shelf: u32, lost: Seats, gained: Seats }
+// The seats of one shelf that a request accepts. Once the offers are read, they're its matches.
+type Fan { request: RequestId, item: Item, page: u32, shelf: u32, seats: Seats }
 
 type FanKey = (RequestId, Item, u32)
 
 pub type Report {
   fans: List<Fan> = [],
   places: ProofOnly<SpecMap<FanKey, Int>> = proof_only(SpecMap<FanKey, Int>()),
+  added: ProofOnly<SpecMap<RequestId, Listing<Asker>>> =
+    proof_only(SpecMap<RequestId, Listing<Asker>>()),
 }
   // A request has at most one fan for a shelf.
   claim every at, fan in @fans { @places.get((fan.request, fan.item, fan.page)) == at }
@@ -26,10 +29,18 @@ pub type Report {
     }
   }
 
-// A match, with a seat in place of its branch.
-pub spec data Slot { request: RequestId, item: Item, page: u32, seat: SeatNumber }
+// A request as it was added, or none if it wasn't.
+pub spec fn Report.request(self, id: RequestId) -> Listing<Asker>? { @added.get(id) }
 
-pub spec fn slot_of(lines: Lines, found: Match) -> Slot? {
+// Whether one of the requests has a match that a shelf offers.
+pub spec fn Report.finds_shelved(self, lines: Lines, found: Match) -> Bool {
+  asks(@request(found.request), found) is some(key) and lines.shelf_shows(key, found.branch)
+}
+
+// A match, with a seat in place of its branch.
+spec data Slot { request: RequestId, item: Item, page: u32, seat: SeatNumber }
+
+spec fn slot_of(lines: Lines, found: Match) -> Slot? {
   seat = try lines.seating.seat_of(found.branch)
   Slot { request: found.request, item: found.item, page: seat.page, seat: seat.number }
 }
@@ -38,32 +49,24 @@ spec fn Report.fan(self, slot: Slot) -> Fan? {
   @fans.get(@places.get((slot.request, slot.item, slot.page)) else -1)
 }
 
-pub spec fn Report.has_fan(self, slot: Slot) -> Bool {
+spec fn Report.has_fan(self, slot: Slot) -> Bool {
   opaque
   @fan(slot) is not none
 }
 
-pub spec fn Report.loses(self, slot: Slot) -> Bool {
+spec fn Report.has(self, slot: Slot) -> Bool {
   opaque
 
   claim if result { @has_fan(slot) }
 
-  @fan(slot) is some(fan) and has_seat(fan.lost, slot.seat)
+  @fan(slot) is some(fan) and has_seat(fan.seats, slot.seat)
 }
 
-pub spec fn Report.gains(self, slot: Slot) -> Bool {
-  opaque
-
-  claim if result { @has_fan(slot) }
-
-  @fan(slot) is some(fan) and has_seat(fan.gained, slot.seat)
+spec fn Report.agrees_at(self, was: Report, slot: Slot) -> Bool {
+  @has_fan(slot) == was.has_fan(slot) and @has(slot) == was.has(slot)
 }
 
-pub spec fn Report.is_empty(self) -> Bool {
-  @fans.is_empty() and every slot: Slot { not @has_fan(slot) }
-}
-
-pub spec fn Report.points_into(self, lines: Lines) -> Bool {
+spec fn Report.points_into(self, lines: Lines) -> Bool {
   every fan in @fans {
     fan.page < lines.seating.pages.size
       and fan.shelf == lines.shelf_at(fan.item, fan.page)
@@ -78,21 +81,40 @@ spec fn is_under(lines: Lines, key: RegionalItem, slot: Slot) -> Bool {
     and lines.shelf_at(slot.item, slot.page) != nowhere
 }
 
-spec fn lets_in(lines: Lines, asker: Asker?, slot: Slot) -> Bool {
-  asker is some(known) and lines.lets_in(known, slot.page, slot.seat)
-}
-
 // Whether a request would be matched at a slot, if that were offered.
-pub spec fn reaches(lines: Lines, request: Listing<Asker>?, slot: Slot) -> Bool {
+spec fn reaches(lines: Lines, request: Listing<Asker>?, slot: Slot) -> Bool {
   request is some(listing)
     and is_under(lines, listing.key, slot)
-    and lets_in(lines, listing.member, slot)
+    and lines.lets_in(listing.member, slot.page, slot.seat)
 }
 
-spec fn Report.agrees_at(self, was: Report, slot: Slot) -> Bool {
-  @has_fan(slot) == was.has_fan(slot)
-    and @loses(slot) == was.loses(slot)
-    and @gains(slot) == was.gains(slot)
+// The states that a report goes through.
+pub spec fn Report.is_empty(self) -> Bool {
+  @fans.is_empty()
+    and (every id: RequestId { @request(id) is none })
+    and every slot: Slot { not @has_fan(slot) }
+}
+
+pub spec fn Report.has_noted(self, lines: Lines) -> Bool {
+  @points_into(lines) and every slot: Slot {
+    @has(slot) == reaches(lines, @request(slot.request), slot)
+      and (@request(slot.request) is not none or not @has_fan(slot))
+  }
+}
+
+pub spec fn Report.has_read(self, lines: Lines) -> Bool {
+  @points_into(lines)
+    and (every slot: Slot {
+      if @has(slot) { lines.seating.occupant(slot.page, slot.seat) is not none }
+    })
+    and every found: Match {
+      (slot_of(lines, found) is some(slot) and @has(slot)) == @finds_shelved(lines, found)
+    }
+}
+
+// Lines needn't be readable if there's no request to read them for.
+pub spec fn Report.can_read(self, lines: Lines) -> Bool {
+  lines.is_readable() or every id: RequestId { @request(id) is none }
 }
 
 pub fn Report.new() -> Report {
@@ -101,50 +123,32 @@ pub fn Report.new() -> Report {
   Report {}
 }
 
-pub inline fn Report.add_request(edit self, lines: Lines, move: Move<Request>) {
-  proved require move.from() is none or move.from()?.key != move.to()?.key
-  proved require @points_into(lines)
-    and every slot: Slot { slot.request != move.id or not @has_fan(slot) }
-  claim @points_into(lines)
-  claim every slot: Slot {
-    if slot.request == move.id {
-      @loses(slot) == reaches(lines, move.from(), slot)
-        and @gains(slot) == reaches(lines, move.to(), slot)
-    } else {
-      @has_fan(slot) == (old self).has_fan(slot)
-        and @loses(slot) == (old self).loses(slot)
-        and @gains(slot) == (old self).gains(slot)
-    }
+pub inline fn Report.add(edit self, lines: Lines, request: Listing<Asker>) {
+  proved require @has_noted(lines) and @request(request.member.id) is none
+  claim @has_noted(lines)
+  claim every id: RequestId {
+    @request(id) == if id == request.member.id { some(request) } else { (old self).request(id) }
   }
 
-  if move.from() is some(left) { @add_fans(lines, left.key, move.id, left.member, none) }
-  if move.to() is some(entered) { @add_fans(lines, entered.key, move.id, none, entered.member) }
+  @add_fans(lines, request)
+  @added = proof_only(@added.with_entry(request.member.id, request))
 }
 
-// Notes the shelves of a key, for a request that leaves it or enters it.
-inline fn Report.add_fans(
-  edit self,
-  lines: Lines,
-  key: RegionalItem,
-  id: RequestId,
-  leaving: Asker?,
-  entering: Asker?,
-) {
+// Adds a fan for each shelf of a request's key.
+inline fn Report.add_fans(edit self, lines: Lines, request: Listing<Asker>) {
+  spec id = request.member.id
   proved require @points_into(lines)
-  proved require every slot: Slot {
-    not (slot.request == id and is_under(lines, key, slot) and @has_fan(slot))
-  }
-
+  proved require every slot: Slot { slot.request != id or not @has_fan(slot) }
   claim @points_into(lines)
   claim every slot: Slot {
-    if slot.request == id and is_under(lines, key, slot) {
-      @loses(slot) == lets_in(lines, leaving, slot)
-        and @gains(slot) == lets_in(lines, entering, slot)
+    if slot.request == id {
+      @has(slot) == reaches(lines, request, slot)
     } else {
       @agrees_at(old self, slot)
     }
   }
 
+  Listing { key, member: asker } = request
   var next = lines.seating.last_page(key.region)
   spec var limit = lines.seating.pages.size
   while next is some(page) {
@@ -153,8 +157,7 @@ inline fn Report.add_fans(
       and @points_into(lines)
     invariant every slot: Slot {
       if slot.request == id and is_under(lines, key, slot) and slot.page >= limit {
-        @loses(slot) == lets_in(lines, leaving, slot)
-          and @gains(slot) == lets_in(lines, entering, slot)
+        @has(slot) == lines.lets_in(asker, slot.page, slot.seat)
       } else {
         @agrees_at(old self, slot)
       }
@@ -165,9 +168,8 @@ inline fn Report.add_fans(
     shelf = lines.find_shelf(key.item, page)
     if shelf != nowhere {
       lines.prefetch(shelf)
-      lost = if leaving is some(asker) { lines.seats_for(asker, page) } else { 0 }
-      gained = if entering is some(asker) { lines.seats_for(asker, page) } else { 0 }
-      @add_fan(Fan { request: id, item: key.item, page, shelf, lost, gained })
+      seats = lines.seats_for(asker, page)
+      @add_fan(Fan { request: asker.id, item: key.item, page, shelf, seats })
     }
 
     next = lines.seating.page_before(page)
@@ -176,18 +178,12 @@ inline fn Report.add_fans(
 }
 
 inline fn Report.add_fan(edit self, fan: Fan) {
-  proved require not @has_fan(Slot {
-    request: fan.request,
-    item: fan.item,
-    page: fan.page,
-    seat: 0,
-  })
-
+  spec first = Slot { request: fan.request, item: fan.item, page: fan.page, seat: 0 }
+  proved require not @has_fan(first)
   claim @fans == old @fans + [fan]
   claim every slot: Slot {
     if slot.request == fan.request and slot.item == fan.item and slot.page == fan.page {
-      @loses(slot) == has_seat(fan.lost, slot.seat)
-        and @gains(slot) == has_seat(fan.gained, slot.seat)
+      @has(slot) == has_seat(fan.seats, slot.seat)
     } else {
       @agrees_at(old self, slot)
     }
@@ -197,21 +193,19 @@ inline fn Report.add_fan(edit self, fan: Fan) {
   @fans.push(fan)
 }
 
-// A request can only lose what was offered before the batch.
-pub fn Report.read_old_offers(edit self, lines: Lines) {
-  proved require @points_into(lines)
-  claim @points_into(lines) and every slot: Slot {
-    @loses(slot) == ((old self).loses(slot) and lines.marks(slot.item, slot.page, slot.seat))
-      and @gains(slot) == (old self).gains(slot)
-  }
+// Keeps just the seats that are offered at this moment, and returns how many those are.
+pub fn Report.read_offers(edit self, lines: Lines) -> Size {
+  proved require @has_noted(lines) and @can_read(lines)
+  claim @has_read(lines)
 
+  var count: Size = 0
   for done, edit fan in @fans {
     invariant @fans.size == old @fans.size and every at, was in old @fans {
-      @fans[at] == Fan { ..was, lost: @fans[at].lost }
+      @fans[at] == Fan { ..was, seats: @fans[at].seats }
         and if at < done {
           every seat: SeatNumber {
-            has_seat(@fans[at].lost, seat)
-              == (has_seat(was.lost, seat) and lines.marks(was.item, was.page, seat))
+            has_seat(@fans[at].seats, seat)
+              == (has_seat(was.seats, seat) and lines.marks(was.item, was.page, seat))
           }
         } else {
           @fans[at] == was
@@ -219,87 +213,45 @@ pub fn Report.read_old_offers(edit self, lines: Lines) {
     }
 
     offered = lines.offered(fan.shelf)
-    proof seats_combine(fan.lost, offered)
-    fan.lost &= offered
+    proof seats_combine(fan.seats, offered)
+    fan.seats &= offered
+    count += fan.seats.count_ones()
   }
+
+  prove every slot: Slot {
+    @has(slot) == ((old self).has(slot) and lines.marks(slot.item, slot.page, slot.seat))
+  }
+
+  count
 }
 
-// It can only gain what's offered now. Returns how many matches are gained and lost.
-pub fn Report.read_new_offers(edit self, lines: Lines) -> (Size, Size) {
-  proved require @points_into(lines)
-  claim @points_into(lines) and every slot: Slot {
-    @gains(slot) == ((old self).gains(slot) and lines.marks(slot.item, slot.page, slot.seat))
-      and @loses(slot) == (old self).loses(slot)
-  }
-
-  var gains: Size = 0, losses: Size = 0
-  for done, edit fan in @fans {
-    invariant @fans.size == old @fans.size and every at, was in old @fans {
-      @fans[at] == Fan { ..was, gained: @fans[at].gained }
-        and if at < done {
-          every seat: SeatNumber {
-            has_seat(@fans[at].gained, seat)
-              == (has_seat(was.gained, seat) and lines.marks(was.item, was.page, seat))
-          }
-        } else {
-          @fans[at] == was
-        }
-    }
-
-    offered = lines.offered(fan.shelf)
-    proof seats_combine(fan.gained, offered)
-    fan.gained &= offered
-    gains += fan.gained.count_ones()
-    losses += fan.lost.count_ones()
-  }
-
-  (gains, losses)
-}
-
-// Most matches are the requests'. They come last, since writing them can empty the cache.
-pub fn Report.write_requests(
-  edit self,
-  lines: Lines,
-  edit gained: List<Match>,
-  edit lost: List<Match>,
-) {
-  proved require @points_into(lines)
-  proved require every slot: Slot {
-    if @gains(slot) or @loses(slot) { lines.seating.occupant(slot.page, slot.seat) is not none }
-  }
-
+// Adds the matches that were read to a list, and forgets the requests. `read_from` is the lines as
+// they were then, since their offers may have changed.
+pub fn Report.write(edit self, lines: Lines, edit found: List<Match>, read_from: ProofOnly<Lines>) {
+  proved require @has_read(read_from) and lines.has_places_of(read_from)
   claim @is_empty()
   claim every one: Match {
-    gained.count_of(one)
-        == (old gained).count_of(one)
-          + Int(slot_of(lines, one) is some(slot) and (old self).gains(slot))
-      and lost.count_of(one)
-        == (old lost).count_of(one)
-          + Int(slot_of(lines, one) is some(slot) and (old self).loses(slot))
+    found.count_of(one) == (old found).count_of(one) + Int((old self).finds_shelved(read_from, one))
   }
 
   for done, fan in @fans {
     invariant every one: Match {
-      if slot_of(lines, one) is some(slot)
-          and @places.get((slot.request, slot.item, slot.page)) is some(at)
-          and at < done {
-        gained.count_of(one) == (old gained).count_of(one) + Int(@gains(slot))
-          and lost.count_of(one) == (old lost).count_of(one) + Int(@loses(slot))
-      } else {
-        gained.count_of(one) == (old gained).count_of(one)
-          and lost.count_of(one) == (old lost).count_of(one)
-      }
+      is_new = slot_of(lines, one) is some(slot)
+        and @places.get((slot.request, slot.item, slot.page)) is some(at)
+        and at < done
+        and @has(slot)
+      found.count_of(one) == (old found).count_of(one) + Int(is_new)
     }
 
     prove every seat: SeatNumber {
       slot = Slot { request: fan.request, item: fan.item, page: fan.page, seat }
-      has_seat(fan.gained, seat) == @gains(slot) and has_seat(fan.lost, seat) == @loses(slot)
+      has_seat(fan.seats, seat) == @has(slot)
     }
 
-    lines.add_matches(edit gained, fan.request, fan.item, fan.page, fan.gained)
-    lines.add_matches(edit lost, fan.request, fan.item, fan.page, fan.lost)
+    lines.add_matches(edit found, fan.request, fan.item, fan.page, fan.seats)
   }
 
   recycle(edit @fans)
   @places = proof_only(SpecMap<FanKey, Int>())
+  @added = proof_only(SpecMap<RequestId, Listing<Asker>>())
 }

@@ -13,7 +13,8 @@ type Sides {
   // The lines that it counts.
   stocked: ProofOnly<SpecSet<Line>> = proof_only(SpecSet<Line>()),
   // The rest are empty between batches, and are only kept so that their room can be used again.
-  report: Report,
+  leaving: Report,
+  entering: Report,
   notices: Notices,
   // The items whose offers may go to another region in this batch, if a request might go with them.
   shifting_items: Set<Item> = Set(),
@@ -23,7 +24,8 @@ fn Sides.new(seed: u64) -> Sides {
   Sides {
     requests: Side.new(seed),
     lines: Lines.new(seed),
-    report: Report.new(),
+    leaving: Report.new(),
+    entering: Report.new(),
     notices: Notices.new(),
   }
 }

@@ -18,7 +18,7 @@ import ./holds { Holds, Plan, is_there_once, others, plan_agrees }
 import ./limits { outgrown }
 import ./lines { Holding, Lines, earlier, is_offer, rest_shows_offers }
 import ./notices { Flips, Notices, add_askers, trim, wanted_offer }
-import ./report { Report, Slot, reaches, slot_of }
+import ./report { Report }
 import ./rows { Asker, Listing, RegionalItem, asks }
 import ./side { Move, Side, listing_of }
 

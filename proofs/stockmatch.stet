@@ -5,7 +5,8 @@ part of stockmatch
 spec fn Sides.is_idle(self) -> Bool {
   @requests.is_idle()
     and @lines.is_idle()
-    and @report.is_empty()
+    and @leaving.is_empty()
+    and @entering.is_empty()
     and @notices.is_empty()
     and @line_count == @stocked.size()
     and every line: Line { @stocked.has(line) == (@stock(line) is not none) }
@@ -36,7 +37,8 @@ spec fn Sides.is_like(self, other: Sides) -> Bool {
 spec fn Sides.is_staged(self) -> Bool {
   @requests.is_staged()
     and @lines.is_staged(@requests.size() > 0)
-    and @report.is_empty()
+    and @leaving.is_empty()
+    and @entering.is_empty()
     and @notices.is_empty()
 }
 
@@ -110,15 +112,6 @@ spec fn Delta.adds_correction(
   @broken == was.broken and every found: Match {
     @adds_change(was, found, finds(staged, from, found), finds(now, to, found))
   }
-}
-
-proof fn slot_is_match(staged: Lines, now: Lines, request: Listing<Asker>?, found: Match) {
-  require now.is_readable(), now.has_places_of(staged)
-  require request is none or request?.member.id == found.request
-  claim shelf_finds(now, request, found)
-    == (slot_of(now, found) is some(slot)
-      and reaches(staged, request, slot)
-      and now.marks(slot.item, slot.page, slot.seat))
 }
 
 // A match is reported by just one of the ways in which a batch finds them.
