@@ -64,6 +64,8 @@ pub type Lines {
   // What was held when the batch began, and its writes as they were queued.
   pub readonly start: ProofOnly<Holding>,
   plan: ProofOnly<List<Write>> = proof_only([]),
+  // What `stage` was told.
+  pub readonly reports_flips: ProofOnly<Bool> = proof_only(false),
 }
 
 // The parts that last from one batch to the next.

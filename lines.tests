@@ -15,7 +15,7 @@ fn Lines.set(edit self, changes: [(Line, Stock?)]) -> List<(Region, Bool)> {
 
   @locate()
   expect @stage(true) is none
-  @commit(edit notices, proof_only(true), _ => {})
+  @commit(edit notices, _ => {})
   @finish()
   notices.list.map(notice => (notice.line.key.region, notice.is_gain))
 }

@@ -97,7 +97,8 @@ fn Sides.stage(
     if move.to() is some(listing) { @prefetch_key(listing.key) }
   }
 
-  bad_line = @lines.stage(@requests.size() > 0)
+  // With no requests yet, nobody can lose an old offer, or needs notice of a new one.
+  bad_line = @lines.stage(reports_flips: @requests.size() > 0)
   first_bad = min(bad_request else batch.size, bad_line else batch.size)
   if first_bad < batch.size { first_bad } else { none }
 }
@@ -127,8 +128,7 @@ fn Sides.join_moves(edit self) -> Delta {
       and result.lost.count_of(found) == Int(had and not has)
   }
 
-  reports_flips: ProofOnly<Bool> = proof_only(@requests.size() > 0)
-  proof lines.staging_shows(@lines, reports_flips)
+  proof lines.staging_shows(@lines)
   @requests.settle()
   if @requests.moves.any(keeps_item) { @shifting_items = @lines.shifting_items() }
   spec staged = self
@@ -147,7 +147,7 @@ fn Sides.join_moves(edit self) -> Delta {
 
   @requests.prefetch_runs()
   request_losses = @leaving.read_offers(@lines)
-  @lines.commit(edit @notices, reports_flips, key => @requests.prefetch_key(key))
+  @lines.commit(edit @notices, key => @requests.prefetch_key(key))
   proof lines.rest_shows_offers(@lines)
   if @requests.moves.any(move => @may_keep_matches(move)) {
     @write_corrections(edit delta, proof_only(staged.lines))

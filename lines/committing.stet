@@ -4,13 +4,8 @@ part of lines
 
 // Brings the offers up to date, and gives notice of each that starts or ends. `prefetch` is called
 // with the key of each.
-pub inline fn Lines.commit(
-  edit self,
-  edit notices: Notices,
-  reports_flips: ProofOnly<Bool>,
-  prefetch: fn(RegionalItem),
-) {
-  proved require @is_staged(reports_flips) and notices.is_empty()
+pub inline fn Lines.commit(edit self, edit notices: Notices, prefetch: fn(RegionalItem)) {
+  proved require @is_staged() and notices.is_empty()
   claim @is_at_rest() and @has_places_of(old self)
   claim every line: Line { @now().stock(line) == (old self).target(line) }
   claim every line: Listing<Branch> {
@@ -30,21 +25,16 @@ pub inline fn Lines.commit(
     }
   }
 
-  proof staging_shows(self, reports_flips)
-  @commit_flips(edit notices, reports_flips, prefetch)
+  proof staging_shows(self)
+  @commit_flips(edit notices, prefetch)
   @seating.keep_newcomers()
   @palette.keep_new_codes()
   if not @loose.moves.is_empty() { @commit_loose(edit notices, prefetch) }
   proof batch_was_committed(self, old self)
 }
 
-inline fn Lines.commit_flips(
-  edit self,
-  edit notices: Notices,
-  reports_flips: ProofOnly<Bool>,
-  prefetch: fn(RegionalItem),
-) {
-  proved require @is_staged(reports_flips) and notices.is_empty()
+inline fn Lines.commit_flips(edit self, edit notices: Notices, prefetch: fn(RegionalItem)) {
+  proved require @is_staged() and notices.is_empty()
   claim has_same_shelves(@shelves, old @shelves) and every spot: Spot { @is_current(spot) }
   claim every spot: Spot { code_at(@shelves, spot) == code_at(old @shelves, spot) }
   claim every line: Listing<Branch> {

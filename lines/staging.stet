@@ -55,10 +55,12 @@ fn find_shelves(edit writes: [Write], from: Size, shelves: Grid<Shelf>) -> Size 
 pub fn Lines.stage(edit self, reports_flips: Bool) -> Int? {
   proved require @is_located()
   claim result == (old self).first_refused() and @can_undo()
+  claim @reports_flips == reports_flips
   claim if result is none {
-    @is_staged(reports_flips) and every line: Line { @target(line) == (old self).planned(line) }
+    @is_staged() and every line: Line { @target(line) == (old self).planned(line) }
   }
 
+  @reports_flips = proof_only(reports_flips)
   var freed = List<Size>()
   first_bad = @write_codes(edit freed, reports_flips)
   @drop_rows(freed)

@@ -440,10 +440,10 @@ spec fn Lines.has_sound_targets(self) -> Bool {
     }
 }
 
-pub spec fn Lines.is_staged(self, reports_flips: Bool) -> Bool {
+pub spec fn Lines.is_staged(self) -> Bool {
   @has_only_grown()
     and @has_written(@plan.size)
-    and @notes_flips(@flips.size, reports_flips)
+    and @notes_flips(@flips.size, @reports_flips)
     and @has_sound_targets()
     and @loose.is_staged()
 }
@@ -554,12 +554,12 @@ spec fn Lines.is_for_a_shelf(self, line: Listing<Branch>) -> Bool {
 }
 
 // Until it's committed, a batch that reports its flips shows what was offered before.
-pub proof fn staging_shows(lines: Lines, reports_flips: Bool) {
-  require lines.is_staged(reports_flips)
-  claim if reports_flips { lines.shows_offers_of(lines.start) }
+pub proof fn staging_shows(lines: Lines) {
+  require lines.is_staged()
+  claim if lines.reports_flips { lines.shows_offers_of(lines.start) }
   claim lines.keeps_loose_apart()
 
-  if reports_flips { offers_are_shown(lines, lines.start) }
+  if lines.reports_flips { offers_are_shown(lines, lines.start) }
   prove every line: Line { lines.loose.row(line) == lines.start.loose.row(line) }
 }
 

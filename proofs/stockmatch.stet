@@ -36,7 +36,8 @@ spec fn Sides.is_like(self, other: Sides) -> Bool {
 // Whether a batch has been found to be allowed, and both sides are ready to carry it out.
 spec fn Sides.is_staged(self) -> Bool {
   @requests.is_staged()
-    and @lines.is_staged(@requests.size() > 0)
+    and @lines.is_staged()
+    and (@lines.reports_flips or every id: RequestId { @request(id) is none })
     and @leaving.is_empty()
     and @entering.is_empty()
     and @notices.is_empty()
