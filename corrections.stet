@@ -7,46 +7,49 @@
 
 part of stockmatch
 
+// A request that may keep some of its matches, as it was listed before the batch and will be after.
+data Correction { from: Listing<Asker>, to: Listing<Asker> }
+
 fn keeps_item(move: Move<Request>) -> Bool {
   move.before is some(before) and move.after is some(after) and before.item == after.item
 }
 
-// Any other move loses all of its request's matches, and gains all new ones.
-inline fn Sides.may_keep_matches(self, move: Move<Request>) -> Bool {
-  (from, to) = (move.from() else return false, move.to() else return false)
-  from.key == to.key or (from.key.item == to.key.item and @shifting_items.has(to.key.item))
+// Returns none for a move that loses all of its request's matches, and gains all new ones.
+// `shifting_items` has those whose offers may go to another region in this batch.
+inline fn Correction.of(move: Move<Request>, shifting_items: Set<Item>) -> Correction? {
+  (from, to) = (try move.from(), try move.to())
+  may_keep_matches =
+    from.key == to.key or (from.key.item == to.key.item and shifting_items.has(to.key.item))
+  if may_keep_matches { Correction { from, to } } else { none }
 }
 
-// Adds the matches that those requests gain and lose.
-fn Sides.write_corrections(self, edit delta: Delta, staged: ProofOnly<Lines>) {
-  proved require @requests.has_distinct_moves() and @lines.is_at_rest()
-  proved require every line: Listing<Branch> {
-    @notices.news(line)
-      == lines.news(staged.shows(line.key, line.member), @lines.shows(line.key, line.member))
-  }
-
+// Adds the matches that some corrections gain and lose, once the lines are committed.
+fn Sides.write_corrections(
+  self,
+  edit delta: Delta,
+  corrections: [Correction],
+  staged: ProofOnly<Lines>,
+) {
+  proved require @lines.is_at_rest() and @has_notices_since(staged)
+  proved require @are_corrections(corrections)
   claim delta.broken == (old delta).broken and every found: Match {
-    (had, has) = (@finds_corrected(staged, :from, found), @finds_corrected(@lines, :to, found))
+    correction = @correction_in(corrections, found.request)
+    (had, has) = (finds(staged, correction?.from, found), finds(@lines, correction?.to, found))
     delta.adds_change(old delta, found, had, has)
   }
 
-  keys = @requests.moves.filter_map(move => if @may_keep_matches(move) {
-    move.from()?.key
-  } else {
-    none
-  })
-
-  flips_by_key = @notices.flips_at(keys)
+  flips_by_key = @notices.flips_at(corrections.map(correction => correction.from.key))
   no_flips = Flips()
-  for done, move in @requests.moves {
+  for done, Correction { from, to } in corrections {
     invariant delta.broken == (old delta).broken and every found: Match {
-      is_done = @requests.move_of(found.request) is some(at) and at < done
-      (had, has) = (@finds_corrected(staged, :from, found), @finds_corrected(@lines, :to, found))
-      delta.adds_change(old delta, found, is_done and had, is_done and has)
+      correction = @correction_in(corrections[..done], found.request)
+      (had, has) = (finds(staged, correction?.from, found), finds(@lines, correction?.to, found))
+      delta.adds_change(old delta, found, had, has)
     }
 
-    if not @may_keep_matches(move) { continue }
-    (from, to) = (move.from() else never, move.to() else never)
+    spec next = corrections[done]
+    prove corrections.count_of(next) == 1 and @ends_of(from.member.id) == next
+    prove not corrections[..done].has(next)
     flips = flips_by_key.get(from.key) else no_flips
     if from.key == to.key {
       delta.add_within_region(@lines, flips, from, to, staged)

@@ -130,73 +130,74 @@ fn Sides.join_moves(edit self) -> Delta {
 
   proof lines.staging_shows(@lines)
   @requests.settle()
-  if @requests.moves.any(keeps_item) { @shifting_items = @lines.shifting_items() }
+  corrections = @sort_moves()
   spec staged = self
-  has_loose_offers = @lines.has_loose_offers()
-  @note_shelves()
+  @leaving.prefetch_loose(@lines)
+  @entering.prefetch_loose(@lines)
+  @requests.prefetch_runs()
 
   var delta = Delta {}
-  if has_loose_offers {
-    for move in @requests.moves {
-      if move.from() is some(listing) { @lines.prefetch_loose(listing.key) }
-      if move.to() is some(listing) { @lines.prefetch_loose(listing.key) }
-    }
-
-    @probe_loose(:from, edit delta.lost)
-  }
-
-  @requests.prefetch_runs()
+  @leaving.write_loose(@lines, edit delta.lost)
   request_losses = @leaving.read_offers(@lines)
   @lines.commit(edit @notices, key => @requests.prefetch_key(key))
   proof lines.rest_shows_offers(@lines)
-  if @requests.moves.any(move => @may_keep_matches(move)) {
-    @write_corrections(edit delta, proof_only(staged.lines))
+  if not corrections.is_empty() {
+    @write_corrections(edit delta, corrections, proof_only(staged.lines))
   }
 
   @requests.leave()
   spec left = self
   @write_noted(edit delta, request_losses, proof_only(staged.lines))
-  if has_loose_offers { @probe_loose(:to, edit delta.gained) }
+  @entering.write_loose(@lines, edit delta.gained)
+  @leaving.finish()
+  @entering.finish()
 
   prove every found: Match {
     (had, has) = (staged.had_match(found), staged.will_match(found))
     delta.gained.count_of(found) == Int(has and not had)
       and delta.lost.count_of(found) == Int(had and not has)
   } by {
-    ways_add_up(staged, self, left.requests, left.notices, has_loose_offers, found)
+    ways_add_up(staged, left, corrections, found)
   }
 
-  @shifting_items = Set()
   delta
 }
 
-// Notes the shelves that each moving request leaves and enters. For one that may keep some
-// matches, it only starts loading them.
-inline fn Sides.note_shelves(edit self) {
-  proved require @requests.has_distinct_moves() and @leaving.is_empty() and @entering.is_empty()
-  claim @leaving.has_noted(@lines) and @entering.has_noted(@lines)
-  claim every id: RequestId {
-    @leaving.request(id) == @end_of(id, :from) and @entering.request(id) == @end_of(id, :to)
+// Returns the moving requests that may keep some matches, and adds the others to the reports. It
+// starts loading the shelves of them all.
+inline fn Sides.sort_moves(edit self) -> List<Correction> {
+  proved require @is_staged()
+  claim @has_sorted(result) and @has_noted_reports()
+
+  shifting_items = if @requests.moves.any(keeps_item) {
+    @lines.shifting_items()
+  } else {
+    Set<Item>()
   }
 
+  has_loose_offers = @lines.has_loose_offers()
+  var corrections = List<Correction>()
   for done, move in @requests.moves {
-    invariant @leaving.has_noted(@lines) and @entering.has_noted(@lines)
+    invariant @has_noted_reports() and @are_corrections(corrections)
     invariant every id: RequestId {
       if @requests.move_of(id) is some(at) and at < done {
-        @leaving.request(id) == @end_of(id, :from) and @entering.request(id) == @end_of(id, :to)
+        @has_sorted_move(corrections, id)
       } else {
-        @leaving.request(id) is none and @entering.request(id) is none
+        @correction_in(corrections, id) is none and @is_unreported(id)
       }
     }
 
-    if @may_keep_matches(move) {
-      if move.from() is some(listing) { @lines.prefetch_shelves(listing.key) }
-      if move.to() is some(listing) { @lines.prefetch_shelves(listing.key) }
+    if Correction.of(move, shifting_items) is some(correction) {
+      @lines.prefetch_shelves(correction.from.key)
+      if correction.to.key != correction.from.key { @lines.prefetch_shelves(correction.to.key) }
+      corrections.push(correction)
     } else {
-      if move.from() is some(listing) { @leaving.add(@lines, listing) }
-      if move.to() is some(listing) { @entering.add(@lines, listing) }
+      if move.from() is some(listing) { @leaving.add(@lines, listing, has_loose_offers) }
+      if move.to() is some(listing) { @entering.add(@lines, listing, has_loose_offers) }
     }
   }
+
+  corrections
 }
 
 // Writes the matches of the notices and the reports, and puts the moving requests back.
@@ -209,7 +210,6 @@ inline fn Sides.write_noted(
   proved require @requests.has_left() and @lines.is_readable() and @lines.has_places_of(staged)
   proved require @leaving.has_read(staged) and @entering.has_noted(@lines)
   claim @requests.is_at_rest() and @notices.is_empty()
-  claim @leaving.is_empty() and @entering.is_empty()
   claim every id: RequestId { @request(id) == (old @requests).target(id) }
   claim every found: Match {
     delta.gained.count_of(found)
@@ -230,36 +230,8 @@ inline fn Sides.write_noted(
   @requests.enter()
 
   // Most matches are the requests'. They come last, since writing them can empty the cache.
-  @entering.write(@lines, edit delta.gained, proof_only(@lines))
-  @leaving.write(@lines, edit delta.lost, staged)
+  @entering.write_shelved(@lines, edit delta.gained, proof_only(@lines))
+  @leaving.write_shelved(@lines, edit delta.lost, staged)
   trim(edit delta.gained, line_gains)
   trim(edit delta.lost, line_losses)
-}
-
-// The two ends of a move.
-type End = from | to
-
-inline fn End.of(self, move: Move<Request>) -> Listing<Asker>? {
-  if self is :from { move.from() } else { move.to() }
-}
-
-// Finds the matches that no shelf offers, for the requests that can't keep any.
-inline fn Sides.probe_loose(self, end: End, edit changed: List<Match>) {
-  proved require @requests.has_distinct_moves()
-  proved require @lines.is_readable() or every move in @requests.moves { end.of(move) is none }
-  claim every found: Match {
-    changed.count_of(found) == (old changed).count_of(found) + Int(@finds_loose(end, found))
-  }
-
-  for done, move in @requests.moves {
-    invariant every found: Match {
-      is_done = @requests.move_of(found.request) is some(at) and at < done
-      changed.count_of(found)
-        == (old changed).count_of(found) + Int(is_done and @finds_loose(end, found))
-    }
-
-    if not @may_keep_matches(move) and end.of(move) is some(request) {
-      @lines.probe_loose(request, edit changed)
-    }
-  }
 }

@@ -17,10 +17,15 @@ type FanKey = (RequestId, Item, u32)
 
 pub type Report {
   fans: List<Fan> = [],
+  // The requests that have to probe the loose lines too, which is all of them or none.
+  loose_probes: List<Listing<Asker>> = [],
   places: ProofOnly<SpecMap<FanKey, Int>> = proof_only(SpecMap<FanKey, Int>()),
   added: ProofOnly<SpecMap<RequestId, Listing<Asker>>> =
     proof_only(SpecMap<RequestId, Listing<Asker>>()),
 }
+  claim every id: RequestId {
+    if @added.get(id) is some(request) { request.member.id == id }
+  }
   // A request has at most one fan for a shelf.
   claim every at, fan in @fans { @places.get((fan.request, fan.item, fan.page)) == at }
   claim every key: FanKey {
@@ -35,6 +40,11 @@ pub spec fn Report.request(self, id: RequestId) -> Listing<Asker>? { @added.get(
 // Whether one of the requests has a match that a shelf offers.
 pub spec fn Report.finds_shelved(self, lines: Lines, found: Match) -> Bool {
   asks(@request(found.request), found) is some(key) and lines.shelf_shows(key, found.branch)
+}
+
+// The same, for a match that no shelf offers.
+pub spec fn Report.finds_loose(self, lines: Lines, found: Match) -> Bool {
+  asks(@request(found.request), found) is some(key) and lines.loose_shows(key, found.branch)
 }
 
 // A match, with a seat in place of its branch.
@@ -91,6 +101,7 @@ spec fn reaches(lines: Lines, request: Listing<Asker>?, slot: Slot) -> Bool {
 // The states that a report goes through.
 pub spec fn Report.is_empty(self) -> Bool {
   @fans.is_empty()
+    and @loose_probes.is_empty()
     and (every id: RequestId { @request(id) is none })
     and every slot: Slot { not @has_fan(slot) }
 }
@@ -99,6 +110,13 @@ pub spec fn Report.has_noted(self, lines: Lines) -> Bool {
   @points_into(lines) and every slot: Slot {
     @has(slot) == reaches(lines, @request(slot.request), slot)
       and (@request(slot.request) is not none or not @has_fan(slot))
+  }
+}
+
+pub spec fn Report.will_probe_loose(self, has_loose_offers: Bool) -> Bool {
+  every request: Listing<Asker> {
+    @loose_probes.count_of(request)
+      == Int(has_loose_offers and @request(request.member.id) == request)
   }
 }
 
@@ -123,14 +141,16 @@ pub fn Report.new() -> Report {
   Report {}
 }
 
-pub inline fn Report.add(edit self, lines: Lines, request: Listing<Asker>) {
-  proved require @has_noted(lines) and @request(request.member.id) is none
-  claim @has_noted(lines)
+pub inline fn Report.add(edit self, lines: Lines, request: Listing<Asker>, has_loose_offers: Bool) {
+  proved require @has_noted(lines) and @will_probe_loose(has_loose_offers)
+  proved require @request(request.member.id) is none
+  claim @has_noted(lines) and @will_probe_loose(has_loose_offers)
   claim every id: RequestId {
     @request(id) == if id == request.member.id { some(request) } else { (old self).request(id) }
   }
 
   @add_fans(lines, request)
+  if has_loose_offers { @loose_probes.push(request) }
   @added = proof_only(@added.with_entry(request.member.id, request))
 }
 
@@ -193,8 +213,32 @@ inline fn Report.add_fan(edit self, fan: Fan) {
   @fans.push(fan)
 }
 
+pub inline fn Report.prefetch_loose(self, lines: Lines) {
+  for request in @loose_probes { lines.prefetch_loose(request.key) }
+}
+
+// Adds the matches that are offered at this moment, but not by a shelf.
+pub inline fn Report.write_loose(self, lines: Lines, edit found: List<Match>) {
+  proved require @can_read(lines) and (@will_probe_loose(true) or @loose_probes.is_empty())
+  claim every one: Match {
+    is_new = not @loose_probes.is_empty() and @finds_loose(lines, one)
+    found.count_of(one) == (old found).count_of(one) + Int(is_new)
+  }
+
+  for done, request in @loose_probes {
+    invariant every one: Match {
+      is_done = @request(one.request) is some(added) and @loose_probes[..done].has(added)
+      found.count_of(one) == (old found).count_of(one) + Int(is_done and @finds_loose(lines, one))
+    }
+
+    prove @loose_probes.count_of(request) == 1 and @request(request.member.id) == request
+    prove not @loose_probes[..done].has(request)
+    lines.probe_loose(request, edit found)
+  }
+}
+
 // Keeps just the seats that are offered at this moment, and returns how many those are.
-pub fn Report.read_offers(edit self, lines: Lines) -> Size {
+pub inline fn Report.read_offers(edit self, lines: Lines) -> Size {
   proved require @has_noted(lines) and @can_read(lines)
   claim @has_read(lines)
 
@@ -225,13 +269,17 @@ pub fn Report.read_offers(edit self, lines: Lines) -> Size {
   count
 }
 
-// Adds the matches that were read to a list, and forgets the requests. `read_from` is the lines as
-// they were then, since their offers may have changed.
-pub fn Report.write(edit self, lines: Lines, edit found: List<Match>, read_from: ProofOnly<Lines>) {
+// Adds the matches that were read to a list. `read_from` is the lines as they were then, since
+// their offers may have changed.
+pub inline fn Report.write_shelved(
+  self,
+  lines: Lines,
+  edit found: List<Match>,
+  read_from: ProofOnly<Lines>,
+) {
   proved require @has_read(read_from) and lines.has_places_of(read_from)
-  claim @is_empty()
   claim every one: Match {
-    found.count_of(one) == (old found).count_of(one) + Int((old self).finds_shelved(read_from, one))
+    found.count_of(one) == (old found).count_of(one) + Int(@finds_shelved(read_from, one))
   }
 
   for done, fan in @fans {
@@ -250,8 +298,14 @@ pub fn Report.write(edit self, lines: Lines, edit found: List<Match>, read_from:
 
     lines.add_matches(edit found, fan.request, fan.item, fan.page, fan.seats)
   }
+}
+
+// Ends a batch, by forgetting its requests.
+pub inline fn Report.finish(edit self) {
+  claim @is_empty()
 
   recycle(edit @fans)
+  recycle(edit @loose_probes)
   @places = proof_only(SpecMap<FanKey, Int>())
   @added = proof_only(SpecMap<RequestId, Listing<Asker>>())
 }

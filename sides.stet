@@ -16,8 +16,6 @@ type Sides {
   leaving: Report,
   entering: Report,
   notices: Notices,
-  // The items whose offers may go to another region in this batch, if a request might go with them.
-  shifting_items: Set<Item> = Set(),
 }
 
 fn Sides.new(seed: u64) -> Sides {

@@ -56,28 +56,71 @@ spec fn Sides.will_match(self, found: Match) -> Bool {
 
 spec fn Sides.is_in_order(self, matches: [Match]) -> Bool { @lines.now().ranks(matches, 1 << 33) }
 
-// One end of a request's move, unless it may keep some matches.
-spec fn Sides.end_of(self, id: RequestId, end: End) -> Listing<Asker>? {
-  move = try @requests.move(id)
-  if @may_keep_matches(move) { none } else { end.of(move) }
-}
-
-spec fn shelf_finds(lines: Lines, request: Listing<Asker>?, found: Match) -> Bool {
-  asks(request, found) is some(key) and lines.shelf_shows(key, found.branch)
-}
-
-spec fn Sides.finds_loose(self, end: End, found: Match) -> Bool {
-  asks(@end_of(found.request, end), found) is some(key) and @lines.loose_shows(key, found.branch)
-}
-
 spec fn finds(lines: Lines, request: Listing<Asker>?, found: Match) -> Bool {
   asks(request, found) is some(key) and lines.shows(key, found.branch)
 }
 
-spec fn Sides.finds_corrected(self, lines: Lines, end: End, found: Match) -> Bool {
-  @requests.move(found.request) is some(move)
-    and @may_keep_matches(move)
-    and finds(lines, end.of(move), found)
+spec fn Sides.has_notices_since(self, staged: Lines) -> Bool {
+  every line: Listing<Branch> {
+    @notices.news(line)
+      == lines.news(staged.shows(line.key, line.member), @lines.shows(line.key, line.member))
+  }
+}
+
+// Both ends of a request's move, if it keeps its item.
+spec fn Sides.ends_of(self, id: RequestId) -> Correction? {
+  move = try @requests.move(id)
+  if keeps_item(move) { Correction { from: try move.from(), to: try move.to() } } else { none }
+}
+
+// Whether each is a request's move, and is there once.
+spec fn Sides.are_corrections(self, corrections: [Correction]) -> Bool {
+  every one: Correction {
+    corrections.count_of(one) <= Int(@ends_of(one.from.member.id) == one)
+  }
+}
+
+spec fn Sides.correction_in(self, corrections: [Correction], id: RequestId) -> Correction? {
+  ends = try @ends_of(id)
+  if corrections.has(ends) { ends } else { none }
+}
+
+spec fn Sides.is_unreported(self, id: RequestId) -> Bool {
+  @leaving.request(id) is none and @entering.request(id) is none
+}
+
+// Whether a staged batch leaves an item's loose offers as they are.
+spec fn Sides.keeps_loose_offers(self, item: Item) -> Bool {
+  every key: RegionalItem {
+    every branch: Branch {
+      key.item != item or @lines.will_show_loose(key, branch) == @lines.loose_shows(key, branch)
+    }
+  }
+}
+
+// Whether a request's move, if it has one, is either a correction, or is in the reports and can't
+// keep a match.
+spec fn Sides.has_sorted_move(self, corrections: [Correction], id: RequestId) -> Bool {
+  move = @requests.move(id) else return @is_unreported(id)
+  if @correction_in(corrections, id) is not none { return @is_unreported(id) }
+  @leaving.request(id) == move.from()
+    and @entering.request(id) == move.to()
+    and if @ends_of(id) is some(ends) {
+      ends.from.key != ends.to.key and @keeps_loose_offers(ends.to.key.item)
+    } else {
+      true
+    }
+}
+
+spec fn Sides.has_sorted(self, corrections: [Correction]) -> Bool {
+  @are_corrections(corrections) and every id: RequestId { @has_sorted_move(corrections, id) }
+}
+
+spec fn Sides.has_noted_reports(self) -> Bool {
+  @leaving.has_noted(@lines)
+    and @entering.has_noted(@lines)
+    and @leaving.will_probe_loose(@lines.has_loose_offers())
+    and @entering.will_probe_loose(@lines.has_loose_offers())
 }
 
 // Whether two listings are of one request and item, and some flips are those of the first's key.
@@ -115,22 +158,15 @@ spec fn Delta.adds_correction(
   }
 }
 
-// A match is reported by just one of the ways in which a batch finds them.
-proof fn ways_add_up(
-  staged: Sides,
-  now: Sides,
-  left: Side<Request>,
-  notices: Notices,
-  has_loose_offers: Bool,
-  found: Match,
-) {
+// A match is reported by just one of the ways in which a batch finds them. `now` is once the lines
+// are committed, and the moving requests are out of the index.
+proof fn ways_add_up(staged: Sides, now: Sides, corrections: [Correction], found: Match) {
   spec id = found.request
 
-  require staged.requests.is_staged(), left.move_of(id) == staged.requests.move_of(id)
-  require identical(now.requests.moves, staged.requests.moves),
-    now.requests.move_of(id) == staged.requests.move_of(id)
-  require left.row(id) == staged.requests.row(id), left.has_left()
-  require now.lines.has_places_of(staged.lines)
+  require staged.requests.is_staged(), staged.has_sorted_move(corrections, id)
+  require now.requests.move_of(id) == staged.requests.move_of(id)
+  require now.requests.row(id) == staged.requests.row(id), now.requests.has_left()
+  require now.lines.has_places_of(staged.lines), now.has_notices_since(staged.lines)
   require staged.requests.row(id) is none or staged.lines.shows_offers_of(staged.lines.start)
   require staged.lines.keeps_loose_apart(), now.lines.is_readable()
   require every key: RegionalItem {
@@ -138,44 +174,27 @@ proof fn ways_add_up(
       == is_offer(staged.lines.target(Line { branch: found.branch, item: key.item }), key)
   }
 
-  require every line: Listing<Branch> {
-    notices.news(line) == lines.news(
-      staged.lines.shows(line.key, line.member),
-      now.lines.shows(line.key, line.member),
-    )
-  }
-
-  require has_loose_offers or every key: RegionalItem {
-    not staged.lines.loose_shows(key, found.branch) and not now.lines.loose_shows(key, found.branch)
-  }
-
-  require identical(now.shifting_items, staged.shifting_items)
-  require if staged.requests.move(id) is some(move) and keeps_item(move) {
-    every key: RegionalItem {
-      staged.shifting_items.has(key.item)
-        or now.lines.loose_shows(key, found.branch) == staged.lines.loose_shows(key, found.branch)
-    }
+  require every key: RegionalItem {
+    now.lines.loose_shows(key, found.branch) == staged.lines.will_show_loose(key, found.branch)
   }
 
   spec (had, has) = (staged.had_match(found), staged.will_match(found))
-  spec shelf_had = shelf_finds(staged.lines, staged.end_of(id, :from), found)
-  spec shelf_has = shelf_finds(now.lines, staged.end_of(id, :to), found)
-  spec corrected_had = staged.finds_corrected(staged.lines, :from, found)
-  spec corrected_has = staged.finds_corrected(now.lines, :to, found)
+  spec correction = staged.correction_in(corrections, id)
+  spec corrected_had = finds(staged.lines, correction?.from, found)
+  spec corrected_has = finds(now.lines, correction?.to, found)
   claim Int(has and not had)
-    == Int(shelf_has)
-      + Int(has_loose_offers and now.finds_loose(:to, found))
+    == Int(staged.entering.finds_shelved(now.lines, found))
+      + Int(staged.entering.finds_loose(now.lines, found))
       + Int(corrected_has and not corrected_had)
-      + Int(notices.brings(left, found, true))
+      + Int(now.notices.brings(now.requests, found, true))
   claim Int(had and not has)
-    == Int(shelf_had)
-      + Int(has_loose_offers and staged.finds_loose(:from, found))
+    == Int(staged.leaving.finds_shelved(staged.lines, found))
+      + Int(staged.leaving.finds_loose(staged.lines, found))
       + Int(corrected_had and not corrected_has)
-      + Int(notices.brings(left, found, false))
+      + Int(now.notices.brings(now.requests, found, false))
 
-  prove now.requests.move(id) == staged.requests.move(id)
   if staged.requests.move(id) is some(move) {
-    prove wanted_offer(left, found) is none
+    prove wanted_offer(now.requests, found) is none
     prove had == (asks(move.from(), found) is some(key) and staged.lines.shows(key, found.branch))
     prove has == (asks(move.to(), found) is some(key) and now.lines.shows(key, found.branch))
     prove keeps_item(move) or asks(move.from(), found) is none or asks(move.to(), found) is none
