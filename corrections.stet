@@ -23,6 +23,11 @@ inline fn Correction.of(move: Move<Request>, shifting_items: Set<Item>) -> Corre
   if may_keep_matches { Correction { from, to } } else { none }
 }
 
+inline fn Correction.prefetch_shelves(self, lines: Lines) {
+  lines.prefetch_shelves(@from.key)
+  if @to.key != @from.key { lines.prefetch_shelves(@to.key) }
+}
+
 // Adds the matches that some corrections gain and lose, once the lines are committed.
 fn Sides.write_corrections(
   self,

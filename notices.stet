@@ -35,7 +35,7 @@ pub spec fn Notices.is_empty(self) -> Bool {
 }
 
 // The offer that would make a match, if its request is in the index and wants it.
-pub spec fn wanted_offer(requests: Side<Request>, found: Match) -> Listing<Branch>? {
+spec fn wanted_offer(requests: Side<Request>, found: Match) -> Listing<Branch>? {
   opaque
   if requests.place(found.request) is none { return none }
   key = try asks(requests.listing(found.request), found)

@@ -5,7 +5,7 @@
 // and the matches are then written in one go, when it's known how many there are.
 import ./grid { nowhere }
 import ./lines { Lines }
-import ./rows { Asker, Item, Listing, Match, RegionalItem, RequestId, asks }
+import ./rows { Asker, Branch, Item, Listing, Match, RegionalItem, RequestId, asks }
 import ./scratch { recycle }
 import ./seating { SeatNumber }
 import ./shelf { Seats, has_seat, seats_combine }
@@ -19,6 +19,8 @@ pub type Report {
   fans: List<Fan> = [],
   // The requests that have to probe the loose lines too, which is all of them or none.
   loose_probes: List<Listing<Asker>> = [],
+  // How many matches `read_offers` found.
+  pub readonly shelved_count: Size = 0,
   places: ProofOnly<SpecMap<FanKey, Int>> = proof_only(SpecMap<FanKey, Int>()),
   added: ProofOnly<SpecMap<RequestId, Listing<Asker>>> =
     proof_only(SpecMap<RequestId, Listing<Asker>>()),
@@ -114,10 +116,17 @@ pub spec fn Report.has_noted(self, lines: Lines) -> Bool {
 }
 
 pub spec fn Report.will_probe_loose(self, has_loose_offers: Bool) -> Bool {
+  if not has_loose_offers { return @loose_probes.is_empty() }
   every request: Listing<Asker> {
-    @loose_probes.count_of(request)
-      == Int(has_loose_offers and @request(request.member.id) == request)
+    @loose_probes.count_of(request) == Int(@request(request.member.id) == request)
   }
+}
+
+pub spec fn Report.can_probe_loose(self, lines: Lines) -> Bool {
+  @will_probe_loose(true)
+    or (@loose_probes.is_empty() and every key: RegionalItem {
+      every branch: Branch { not lines.loose_shows(key, branch) }
+    })
 }
 
 pub spec fn Report.has_read(self, lines: Lines) -> Bool {
@@ -219,10 +228,9 @@ pub inline fn Report.prefetch_loose(self, lines: Lines) {
 
 // Adds the matches that are offered at this moment, but not by a shelf.
 pub inline fn Report.write_loose(self, lines: Lines, edit found: List<Match>) {
-  proved require @can_read(lines) and (@will_probe_loose(true) or @loose_probes.is_empty())
+  proved require @can_read(lines) and @can_probe_loose(lines)
   claim every one: Match {
-    is_new = not @loose_probes.is_empty() and @finds_loose(lines, one)
-    found.count_of(one) == (old found).count_of(one) + Int(is_new)
+    found.count_of(one) == (old found).count_of(one) + Int(@finds_loose(lines, one))
   }
 
   for done, request in @loose_probes {
@@ -237,8 +245,8 @@ pub inline fn Report.write_loose(self, lines: Lines, edit found: List<Match>) {
   }
 }
 
-// Keeps just the seats that are offered at this moment, and returns how many those are.
-pub inline fn Report.read_offers(edit self, lines: Lines) -> Size {
+// Keeps just the seats that are offered at this moment, and counts them.
+pub inline fn Report.read_offers(edit self, lines: Lines) {
   proved require @has_noted(lines) and @can_read(lines)
   claim @has_read(lines)
 
@@ -266,7 +274,7 @@ pub inline fn Report.read_offers(edit self, lines: Lines) -> Size {
     @has(slot) == ((old self).has(slot) and lines.marks(slot.item, slot.page, slot.seat))
   }
 
-  count
+  @shelved_count = count
 }
 
 // Adds the matches that were read to a list. `read_from` is the lines as they were then, since
@@ -306,6 +314,7 @@ pub inline fn Report.finish(edit self) {
 
   recycle(edit @fans)
   recycle(edit @loose_probes)
+  @shelved_count = 0
   @places = proof_only(SpecMap<FanKey, Int>())
   @added = proof_only(SpecMap<RequestId, Listing<Asker>>())
 }

@@ -10,14 +10,14 @@ pub module
 must only panic explicitly
 must terminate
 
-part rules, sides, one_change, many_changes, corrections, ledger, draft
+part rules, sides, one_change, many_changes, moves, corrections, ledger, draft
 part proofs/sides, proofs/stockmatch, proofs/ledger
 
 import ./flat_table { Table }
 import ./holds { Holds, Plan, is_there_once, others, plan_agrees }
 import ./limits { outgrown }
 import ./lines { Holding, Lines, earlier, is_offer, rest_shows_offers }
-import ./notices { Flips, Notices, add_askers, trim, wanted_offer }
+import ./notices { Flips, Notices, add_askers, trim }
 import ./report { Report }
 import ./rows { Asker, Listing, RegionalItem, asks }
 import ./side { Move, Side, listing_of }

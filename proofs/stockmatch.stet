@@ -67,6 +67,13 @@ spec fn Sides.has_notices_since(self, staged: Lines) -> Bool {
   }
 }
 
+// Whether a request that stays put gains a match, or else loses it, by one of the notices.
+spec fn Sides.gives_notice(self, found: Match, is_gain: Bool) -> Bool {
+  @requests.move_of(found.request) is none
+    and asks(@requests.listing(found.request), found) is some(key)
+    and @notices.news(Listing { key, member: found.branch }) == is_gain
+}
+
 // Both ends of a request's move, if it keeps its item.
 spec fn Sides.ends_of(self, id: RequestId) -> Correction? {
   move = try @requests.move(id)
@@ -159,13 +166,12 @@ spec fn Delta.adds_correction(
 }
 
 // A match is reported by just one of the ways in which a batch finds them. `now` is once the lines
-// are committed, and the moving requests are out of the index.
+// are committed.
 proof fn ways_add_up(staged: Sides, now: Sides, corrections: [Correction], found: Match) {
   spec id = found.request
 
   require staged.requests.is_staged(), staged.has_sorted_move(corrections, id)
-  require now.requests.move_of(id) == staged.requests.move_of(id)
-  require now.requests.row(id) == staged.requests.row(id), now.requests.has_left()
+  require identical(now.requests, staged.requests)
   require now.lines.has_places_of(staged.lines), now.has_notices_since(staged.lines)
   require staged.requests.row(id) is none or staged.lines.shows_offers_of(staged.lines.start)
   require staged.lines.keeps_loose_apart(), now.lines.is_readable()
@@ -186,15 +192,14 @@ proof fn ways_add_up(staged: Sides, now: Sides, corrections: [Correction], found
     == Int(staged.entering.finds_shelved(now.lines, found))
       + Int(staged.entering.finds_loose(now.lines, found))
       + Int(corrected_has and not corrected_had)
-      + Int(now.notices.brings(now.requests, found, true))
+      + Int(now.gives_notice(found, true))
   claim Int(had and not has)
     == Int(staged.leaving.finds_shelved(staged.lines, found))
       + Int(staged.leaving.finds_loose(staged.lines, found))
       + Int(corrected_had and not corrected_has)
-      + Int(now.notices.brings(now.requests, found, false))
+      + Int(now.gives_notice(found, false))
 
   if staged.requests.move(id) is some(move) {
-    prove wanted_offer(now.requests, found) is none
     prove had == (asks(move.from(), found) is some(key) and staged.lines.shows(key, found.branch))
     prove has == (asks(move.to(), found) is some(key) and now.lines.shows(key, found.branch))
     prove keeps_item(move) or asks(move.from(), found) is none or asks(move.to(), found) is none
