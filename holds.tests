@@ -1,9 +1,5 @@
 import random
-import ./rows { Branch, Item }
-
-fn coats_at(branch: Int) -> Line {
-  Line { branch: Branch(branch), item: Item { style: 1, size: 12 } }
-}
+import ./tests/helpers { coats_at }
 
 test "the others keep their order, whichever hold ends" {
   var holds = Holds.new(0)

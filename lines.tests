@@ -1,8 +1,4 @@
-fn coats_at(branch: Int, style: Int = 0) -> Line {
-  Line { branch: Branch(branch), item: Item { style: u32(style), size: 12 } }
-}
-
-fn holding(on_hand: i32, region: Region = 1) -> Stock { Stock { region, on_hand, for_display: 1 } }
+import ./tests/helpers { coat, coats_at, dress, stock_of }
 
 // Sets each line in turn, and returns the region and the direction of each flip.
 fn Lines.set(edit self, changes: [(Line, Stock?)]) -> List<(Region, Bool)> {
@@ -23,21 +19,22 @@ fn Lines.set(edit self, changes: [(Line, Stock?)]) -> List<(Region, Bool)> {
 test "a line that goes loose and comes back flips only if its offer changes" {
   var lines = Lines.new(0)
   line = coats_at(1)
-  expect lines.set([(line, holding(2))]) == [(1, true)] and lines.loose.size() == 0
-  expect lines.set([(line, holding(1000))]).is_empty() and lines.loose.size() == 1
-  expect lines.get(line) == holding(1000)
-  expect lines.set([(line, holding(2, 2))]) == [(1, false), (2, true)]
-  expect lines.set([(line, holding(2)), (line, holding(3, 2))]).is_empty()
-  expect lines.set([(line, holding(2))]) == [(1, true), (2, false)] and lines.loose.size() == 0
-  expect lines.set([(line, holding(-1000)), (line, holding(3))]).is_empty()
-  expect lines.loose.size() == 0 and lines.get(line) == holding(3)
+  expect lines.set([(line, stock_of(2))]) == [(1, true)] and lines.loose.size() == 0
+  expect lines.set([(line, stock_of(1000))]).is_empty() and lines.loose.size() == 1
+  expect lines.get(line) == stock_of(1000)
+  expect lines.set([(line, stock_of(2, 2))]) == [(1, false), (2, true)]
+  expect lines.set([(line, stock_of(2)), (line, stock_of(3, 2))]).is_empty()
+  expect lines.set([(line, stock_of(2))]) == [(1, true), (2, false)] and lines.loose.size() == 0
+  expect lines.set([(line, stock_of(-1000)), (line, stock_of(3))]).is_empty()
+  expect lines.loose.size() == 0 and lines.get(line) == stock_of(3)
 }
 
 test "a turnover of styles leaves no shelves behind" {
   var lines = Lines.new(0)
-  for style in 0..100 {
-    _ = lines.set([(coats_at(1, style), holding(2)), (coats_at(2, style), holding(1000))])
-    _ = lines.set([(coats_at(1, style), none), (coats_at(2, style), none)])
+  for style in 0..u32(100) {
+    item = Item { ..coat, style }
+    _ = lines.set([(coats_at(1, item), stock_of(2)), (coats_at(2, item), stock_of(1000))])
+    _ = lines.set([(coats_at(1, item), none), (coats_at(2, item), none)])
   }
 
   expect lines.shelves.is_empty() and lines.loose.size() == 0
@@ -46,8 +43,8 @@ test "a turnover of styles leaves no shelves behind" {
 test "a refused batch gives back its shelves and seats" {
   var lines = Lines.new(0)
   lines.begin()
-  lines.queue(0, coats_at(1), holding(2), true)
-  lines.queue(1, coats_at(2, 1), holding(2), false)
+  lines.queue(0, coats_at(1), stock_of(2), true)
+  lines.queue(1, Line { branch: 2, item: dress }, stock_of(2), false)
   lines.locate()
   expect lines.stage(each(false, true)) == 1
   lines.undo()

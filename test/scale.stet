@@ -1,6 +1,7 @@
 // Checks that a batch's work depends on the keys that it touches, and not on the size of the chain.
 // Each trial is timed on a small join and on one that's 1,000 times as large.
-import stockmatch { Branch, Change, Delta, Item, Join, Line, Request, RequestId, Stock, Transfer }
+import stockmatch { Change, Item, Join, Line, Request, RequestId, Stock }
+import /tests/helpers { apply_quietly, coat, coats_at, send, stock_of }
 
 const small = 1000
 const large = 1_000_000
@@ -9,10 +10,9 @@ const large = 1_000_000
 // cache misses and a busy machine.
 const max_slowdown = 10
 
-const coat = Item { style: 0, size: 0 }
 const wanted = Request { item: coat, region: 1, asked_at: none }
-const spare = Stock { region: 1, on_hand: 5, for_display: 1 }
-const display_only = Stock { ..spare, on_hand: 1 }
+const spare = stock_of(5)
+const display_only = stock_of(1)
 
 type Trial =
   | other_keys
@@ -23,8 +23,6 @@ type Trial =
   | many_holds
   | transfer_among_lines
   | transfer_among_holds
-
-fn coats_at(branch: Int) -> Line { Line { branch: Branch(branch), item: coat } }
 
 // Returns the changes that add the nth part of a trial's join.
 fn Trial.filler(self, n: Int) -> List<Change> {
@@ -111,14 +109,6 @@ fn Trial.run(self, edit join: Join, round: Int) {
       ])
     }
   }
-}
-
-fn send(count: Int, from: Int, to: Int) -> Change {
-  :transfer(Transfer { item: coat, from: Branch(from), to: Branch(to), count })
-}
-
-fn apply_quietly(edit join: Join, batch: [Change]) {
-  if join.apply(batch) != Delta {} { panic("expected no change to the matches") }
 }
 
 fn expect_broken(edit join: Join, batch: [Change]) {

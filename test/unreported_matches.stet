@@ -1,8 +1,7 @@
 // Checks that neither a batch nor its result takes memory for the matches that it doesn't report.
-import stockmatch {
-  Branch, Change, Delta, Item, Join, Line, Region, Request, RequestId, Stock, Transfer,
-}
+import stockmatch { Branch, Change, Delta, Join, Line, Region, Request, RequestId, Stock, Transfer }
 import tasks
+import /tests/helpers { coat, coats_at, dress }
 
 const branches = 500
 const requests = 4000
@@ -10,8 +9,6 @@ const requests = 4000
 // This has room for a join, a batch and a few reported matches for each request. It counts all the
 // memory that's allocated, even if it's never touched.
 const limits = tasks.Limits { memory: 8_000_000 }
-
-const coat = Item { style: 100, size: 12 }
 
 // The lines, of each kind that the join keeps in its own way. Their branches open in region 1, and
 // the last kind's come after all of its seats are taken.
@@ -22,7 +19,7 @@ table Kind | region: Region | on_hand: i32 | first_branch: Int {
   unseated | 1              | 3            | 4000
 }
 
-fn Kind.line(self, n: Int) -> Line { Line { branch: Branch(@first_branch + n), item: coat } }
+fn Kind.line(self, n: Int) -> Line { coats_at(@first_branch + n) }
 
 fn Kind.stock(self, region: Region) -> Stock { Stock { region, on_hand: @on_hand, for_display: 1 } }
 
@@ -31,7 +28,6 @@ fn Kind.last_one(self) -> Stock { Stock { ..@stock(@region), for_display: u32(@o
 // Returns a join that has no coats yet.
 fn Kind.seated(self) -> Join {
   var join = Join.new()
-  dress = Item { style: 200, size: 12 }
   _ = join.apply(
     List.filled_by(4000, n => :add_stock(Line { branch: Branch(n), item: dress }, @stock(1)))
   )

@@ -4,6 +4,7 @@ import stockmatch {
   Branch, Change, Hold, Item, Join, Line, Match, Reason, Region, Request, RequestId, Stock,
   Transfer,
 }
+import ./helpers { refusal_of }
 
 // The holds are in the order in which they were placed.
 data Model {
@@ -126,7 +127,7 @@ fn Trial.apply(edit self, batch: [Change]) {
   var next = copy @model
   for index, change in batch {
     if next.attempt(change) is some(reason) {
-      expect @refusal(batch) == stockmatch.Refused { index, reason }
+      expect refusal_of(edit @join, batch) == stockmatch.Refused { index, reason }
       return
     }
   }
@@ -143,11 +144,6 @@ fn Trial.apply(edit self, batch: [Change]) {
   }
 
   for lost in delta.lost { expect @reported.swap_remove(lost) }
-}
-
-fn Trial.refusal(edit self, batch: [Change]) -> stockmatch.Refused? {
-  _ = @join.apply(batch) catch refused { return refused }
-  none
 }
 
 fn Trial.check(self) {
@@ -396,7 +392,7 @@ test "transfers make and lose no garment, and take none that's on display or hel
   trial.apply(world.allowed_batch(edit rng, trial.model, 60))
   for _ in 0..60 {
     batch = List.filled_by(1 + rng.below(3), _ => Change.transfer(world.transfer(edit rng)))
-    _ = trial.refusal(batch)
+    _ = refusal_of(edit trial.join, batch)
   }
 
   // The model still has the lines as they were before those batches.

@@ -1,35 +1,18 @@
 // The owner's cases for what a batch may do with a garment that's held.
-import stockmatch {
-  Branch, Change, Count, Delta, Hold, Item, Join, Line, Match, Refused, Region, Request, Stock,
-  Transfer,
-}
+import stockmatch { Change, Delta, Item, Join, Refused, Request, Stock }
+import ./helpers { at, coat, coats_at, held, larger_coat, on_hand, send, stock_of, wanted }
 
-const coat = Item { style: 100, size: 12 }
-const larger_coat = Item { style: 100, size: 14 }
-const wanted = Request { item: coat, region: 1, asked_at: some(10) }
-const only_match = Match { request: 2, branch: 20, item: coat }
-const only_hold = Hold { request: 1, branch: 20, item: coat }
-
-fn coats_at(branch: Branch, item: Item = coat) -> Line { Line { branch, item } }
-
-fn holding(on_hand: i32, region: Region = 1) -> Stock { Stock { region, on_hand, for_display: 1 } }
-
-fn send(count: Count, from: Branch, to: Branch) -> Change {
-  :transfer(Transfer { item: coat, from, to, count })
-}
-
-fn on_hand(join: Join, branch: Branch, item: Item = coat) -> i32? {
-  join.stock(coats_at(branch, item))?.on_hand
-}
+const only_match = at(2, 20)
+const only_hold = held(1, 20)
 
 // Branch 20 has four coats: one for display, one that's held for request 1, and two to spare.
 fn opened() -> Join {
   var join = Join.new()
   delta = join.apply([
-    :add_stock(coats_at(20), holding(4)),
-    :add_stock(coats_at(30), holding(1)),
-    :add_stock(coats_at(40), holding(0, region: 2)),
-    :add_stock(coats_at(20, larger_coat), holding(2)),
+    :add_stock(coats_at(20), stock_of(4)),
+    :add_stock(coats_at(30), stock_of(1)),
+    :add_stock(coats_at(40), stock_of(0, region: 2)),
+    :add_stock(coats_at(20, larger_coat), stock_of(2)),
     :add_request(1, wanted),
     :add_request(2, wanted),
     :hold(1, 20),
@@ -71,7 +54,7 @@ test "a hold from earlier in the batch keeps its garment too" {
 test "a transfer that moves nothing is allowed even if the line is short of its holds" {
   var join = opened()
   batch: List<Change> = [
-    :correct_stock(coats_at(20), holding(1)),
+    :correct_stock(coats_at(20), stock_of(1)),
     send(0, from: 20, to: 30),
     send(9, from: 20, to: 20),
   ]
@@ -113,7 +96,7 @@ test "a collection may follow any other correction, and may take the garment on 
   var join = opened()
   batch: List<Change> = [
     :correct_request(1, each(Request { ..wanted, region: 2 }, Request { ..wanted, asked_at: 20 })),
-    :correct_stock(coats_at(20), holding(1)),
+    :correct_stock(coats_at(20), stock_of(1)),
     :collect(1),
   ]
 
@@ -144,9 +127,9 @@ test "one batch can release a garment, send it to another branch and hold it the
 
 test "a larger display breaks a hold from the same batch, and spares an older one" {
   var join = opened()
-  correction: Change = :correct_stock(coats_at(20), Stock { ..holding(4), for_display: 3 })
+  correction: Change = :correct_stock(coats_at(20), Stock { ..stock_of(4), for_display: 3 })
   expect join.apply([:hold(2, 20), correction])
-    == Delta { lost: [only_match], broken: [Hold { ..only_hold, request: 2 }] }
+    == Delta { lost: [only_match], broken: [held(2, 20)] }
   expect join.hold_of(1) == only_hold
 }
 
@@ -154,8 +137,7 @@ test "a garment can't be collected twice, but its request can be added again" {
   var join = opened()
   expect join.apply([:collect(1), :collect(1)]) fails Refused { index: 1, reason: :not_found }
   expect join.hold_of(1) == only_hold
-  expect join.apply([:collect(1), :add_request(1, wanted)])
-    == Delta { gained: [Match { ..only_match, request: 1 }] }
+  expect join.apply([:collect(1), :add_request(1, wanted)]) == Delta { gained: [at(1, 20)] }
   expect on_hand(join, 20) == 3 and join.holders(coats_at(20)).is_empty()
 }
 
@@ -163,7 +145,7 @@ test "a request can follow the spare garments to another region, while the held 
   var join = opened()
   correction: Change = :correct_request(2, Request { ..wanted, region: 2 })
   expect join.apply([send(2, from: 20, to: 40), correction])
-    == Delta { gained: [Match { ..only_match, branch: 40 }], lost: [only_match] }
+    == Delta { gained: [at(2, 40)], lost: [only_match] }
   expect on_hand(join, 20) == 2 and on_hand(join, 40) == 2 and join.hold_of(1) == only_hold
 }
 

@@ -1,29 +1,14 @@
 // The owner's cases for transfers, and some corners that they leave out.
-import stockmatch {
-  Branch, Change, Count, Delta, Item, Join, Line, Match, Reason, Refused, Region, Request,
-  RequestId, Stock, Transfer,
-}
-
-const coat = Item { style: 100, size: 12 }
-const wanted = Request { item: coat, region: 1, asked_at: some(10) }
-
-fn coats_at(branch: Branch) -> Line { Line { branch, item: coat } }
-
-fn holding(on_hand: i32, region: Region = 1) -> Stock { Stock { region, on_hand, for_display: 1 } }
-
-fn at(request: RequestId, branch: Branch) -> Match { Match { request, branch, item: coat } }
-
-fn send(count: Count, from: Branch, to: Branch) -> Change {
-  :transfer(Transfer { item: coat, from, to, count })
-}
+import stockmatch { Change, Delta, Join, Reason, Refused, Request, Stock }
+import ./helpers { at, coat, coats_at, on_hand, refusal_of, send, stock_of, wanted }
 
 // The only match is request 1 at branch 20.
 fn opened() -> Join {
   var join = Join.new()
   _ = join.apply([
-    :add_stock(coats_at(20), holding(4)),
-    :add_stock(coats_at(30), holding(1)),
-    :add_stock(coats_at(40), holding(0, region: 2)),
+    :add_stock(coats_at(20), stock_of(4)),
+    :add_stock(coats_at(30), stock_of(1)),
+    :add_stock(coats_at(40), stock_of(0, region: 2)),
     :add_request(1, wanted),
     :add_request(2, Request { item: coat, region: 2, asked_at: none }),
   ])
@@ -32,26 +17,19 @@ fn opened() -> Join {
 }
 
 // What branches 20, 30 and 40 have on hand.
-fn on_hand(join: Join) -> List<i32> {
-  [Branch(20), 30, 40].filter_map(branch => join.stock(coats_at(branch))?.on_hand)
-}
-
-fn refusal(edit join: Join, batch: [Change]) -> Refused {
-  _ = join.apply(batch) catch refused { return refused }
-  panic("it wasn't refused")
-}
+fn counts(join: Join) -> List<i32> { [20, 30, 40].filter_map(branch => on_hand(join, branch)) }
 
 test "a transfer can give the receiver a garment to offer" {
   var join = opened()
   expect join.apply([send(1, from: 20, to: 30)]) == Delta { gained: [at(1, 30)] }
-  expect on_hand(join) == [3, 2, 0]
+  expect counts(join) == [3, 2, 0]
 }
 
 test "a branch can send all that's above its display amount, even to another region" {
   var join = opened()
   expect join.apply([send(3, from: 20, to: 40)]) == Delta { gained: [at(2, 40)], lost: [at(1, 20)] }
-  expect join.stock(coats_at(20)) == holding(1)
-  expect join.stock(coats_at(40)) == holding(3, region: 2)
+  expect join.stock(coats_at(20)) == stock_of(1)
+  expect join.stock(coats_at(40)) == stock_of(3, region: 2)
 }
 
 test "a transfer is refused for the first reason that applies" {
@@ -64,21 +42,21 @@ test "a transfer is refused for the first reason that applies" {
   )
 
   var join = opened()
-  expect refusal(edit join, [bad]) == Refused { index: 0, reason }
+  expect refusal_of(edit join, [bad]) == Refused { index: 0, reason }
 }
 
 test "a transfer is judged at its point in the batch" {
   var join = opened()
   expect join.apply([send(3, from: 20, to: 30), send(3, from: 30, to: 20)]) == Delta {}
-  expect refusal(edit join, [send(2, from: 20, to: 30), send(2, from: 20, to: 40)])
+  expect refusal_of(edit join, [send(2, from: 20, to: 30), send(2, from: 20, to: 40)])
     == Refused { index: 1, reason: :not_available }
-  expect on_hand(join) == [4, 1, 0]
+  expect counts(join) == [4, 1, 0]
 }
 
 test "a transfer of no garments, or from a branch to itself, changes nothing" {
   var join = opened()
   expect join.apply([send(0, from: 40, to: 20), send(9, from: 20, to: 20)]) == Delta {}
-  expect on_hand(join) == [4, 1, 0]
+  expect counts(join) == [4, 1, 0]
 }
 
 test "one batch can add a line, send it a garment and hold that" {
@@ -90,36 +68,36 @@ test "one batch can add a line, send it a garment and hold that" {
   ]
 
   expect join.apply(batch) == Delta { lost: [at(1, 20)] }
-  expect join.stock(coats_at(50))?.on_hand == 1 and on_hand(join) == [3, 1, 0]
+  expect on_hand(join, 50) == 1 and counts(join) == [3, 1, 0]
 }
 
 test "the receiver can have 2,147,483,647 on hand, and no more" {
   var join = opened()
-  correction: Change = :correct_stock(coats_at(30), holding(2_147_483_646))
-  expect refusal(edit join, [correction, send(2, from: 20, to: 30)])
+  correction: Change = :correct_stock(coats_at(30), stock_of(2_147_483_646))
+  expect refusal_of(edit join, [correction, send(2, from: 20, to: 30)])
     == Refused { index: 1, reason: :not_available }
   expect join.apply([correction, send(1, from: 20, to: 30)]) == Delta { gained: [at(1, 30)] }
-  expect on_hand(join) == [3, 2_147_483_647, 0]
+  expect counts(join) == [3, 2_147_483_647, 0]
 }
 
 test "a refusal's text mentions holds" {
   var join = opened()
-  expect "{refusal(edit join, [:release(1)])}"
+  expect refusal_of(edit join, [:release(1)])?.text()
     == "change 0 names a request, a stock line or a hold that doesn't exist"
-  expect "{refusal(edit join, [:add_request(1, wanted)])}"
+  expect refusal_of(edit join, [:add_request(1, wanted)])?.text()
     == "change 0 adds a request, a stock line or a hold that already exists"
 }
 
 test "the largest transfer can go to the line that has the least" {
   var join = opened()
   batch: List<Change> = [
-    :correct_stock(coats_at(20), Stock { ..holding(i32.max_value()), for_display: 0 }),
-    :correct_stock(coats_at(30), holding(i32.min_value())),
+    :correct_stock(coats_at(20), Stock { ..stock_of(i32.max_value()), for_display: 0 }),
+    :correct_stock(coats_at(30), stock_of(i32.min_value())),
     send(2_147_483_647, from: 20, to: 30),
   ]
 
   expect join.apply(batch) == Delta { lost: [at(1, 20)] }
-  expect on_hand(join) == [0, -1, 0]
+  expect counts(join) == [0, -1, 0]
 }
 
 // Branch 20 holds two of its three spare coats, first for request 1 and then for request 3.
@@ -132,19 +110,19 @@ fn with_two_holds() -> Join {
 test "a branch keeps a garment for each of its holds, and a hold never goes with one that's sent" {
   var join = with_two_holds()
   expect join.apply([send(1, from: 20, to: 30)]) == Delta {}
-  expect refusal(edit join, [send(1, from: 20, to: 30)])
+  expect refusal_of(edit join, [send(1, from: 20, to: 30)])
     == Refused { index: 0, reason: :not_available }
   expect join.holders(coats_at(20)) == [1, 3] and join.holders(coats_at(30)).is_empty()
-  expect on_hand(join) == [3, 2, 0]
+  expect counts(join) == [3, 2, 0]
 }
 
 test "held garments can't be sent even if they'd come back within the batch" {
   var join = with_two_holds()
-  expect refusal(edit join, [send(3, from: 20, to: 30), send(2, from: 30, to: 20)])
+  expect refusal_of(edit join, [send(3, from: 20, to: 30), send(2, from: 30, to: 20)])
     == Refused { index: 0, reason: :not_available }
-  expect refusal(edit join, [send(1, from: 20, to: 30), send(1, from: 20, to: 30)])
+  expect refusal_of(edit join, [send(1, from: 20, to: 30), send(1, from: 20, to: 30)])
     == Refused { index: 1, reason: :not_available }
-  expect join.holders(coats_at(20)) == [1, 3] and on_hand(join) == [4, 1, 0]
+  expect join.holders(coats_at(20)) == [1, 3] and counts(join) == [4, 1, 0]
 }
 
 test "a garment that was sent can't be held, and one that was collected can't be sent" {
@@ -155,18 +133,18 @@ test "a garment that was sent can't be held, and one that was collected can't be
     (Change.collect(1), send(2, from: 20, to: 30)),
   )
 
-  expect refusal(edit join, [first, second]) == Refused { index: 1, reason: :not_available }
+  expect refusal_of(edit join, [first, second]) == Refused { index: 1, reason: :not_available }
 }
 
 test "held garments count toward the most that the receiver can have" {
   var join = with_two_holds()
   _ = join.apply([
-    :correct_stock(coats_at(20), holding(2_147_483_646)),
-    :correct_stock(coats_at(30), holding(3)),
+    :correct_stock(coats_at(20), stock_of(2_147_483_646)),
+    :correct_stock(coats_at(30), stock_of(3)),
   ])
 
-  expect refusal(edit join, [send(2, from: 30, to: 20)])
+  expect refusal_of(edit join, [send(2, from: 30, to: 20)])
     == Refused { index: 0, reason: :not_available }
   expect join.apply([send(1, from: 30, to: 20)]) == Delta {}
-  expect on_hand(join) == [2_147_483_647, 2, 0]
+  expect counts(join) == [2_147_483_647, 2, 0]
 }

@@ -2,11 +2,10 @@
 // steps that a test has run, so a busy machine makes no difference.
 import random { Rng }
 import runtime
-import stockmatch { Branch, Change, Item, Join, Line, Region, Request, RequestId, Stock }
+import stockmatch { Branch, Change, Join, Line, Region, Request, RequestId, Stock }
+import ./helpers { coat, coats_at, dress, larger_coat, stock_of }
 
-const coat = Item { style: 1, size: 12 }
-const dress = Item { style: 2, size: 12 }
-const spare = Stock { region: 1, on_hand: 2, for_display: 1 }
+const spare = stock_of(2)
 
 fn steps_so_far() -> Int {
   runtime.read(:test_steps) else panic("a test counts its steps")
@@ -22,9 +21,7 @@ fn steps_for(edit join: Join, batch: [Change]) -> Int {
 // at branch 0 want one.
 fn coat_chain() -> Join {
   var join = Join.new()
-  _ = join.apply(
-    List.filled_by(200, n => :add_stock(Line { branch: Branch(n), item: coat }, spare))
-  )
+  _ = join.apply(List.filled_by(200, n => :add_stock(coats_at(n), spare)))
   _ = join.apply(List.filled_by(20, n => :add_request(RequestId(n), coat_asked_at(0))))
   join
 }
@@ -42,7 +39,7 @@ test "a dress in another region doesn't slow down corrections to requests for a 
 // where 20 customers want one.
 fn redrawn_chain(branches: Int, region: Region) -> Join {
   var join = Join.new()
-  lines = List.filled_by(branches, n => Line { branch: Branch(n), item: coat })
+  lines = List.filled_by(branches, n => coats_at(n))
   _ = join.apply(lines.map(line => Change.add_stock(line, spare)))
   _ = join.apply(lines.map(line => Change.correct_stock(line, Stock { ..spare, region })))
   request = Request { ..coat_asked_at(0), region }
@@ -73,7 +70,7 @@ test "the matches that they keep cost nothing, even if some lines change too" {
   for _ in 0..30 {
     var batch = asked_elsewhere(edit rng, region)
     for n in 0..rng.below(4) {
-      line = Line { branch: Branch(10 * n + rng.below(10)), item: coat }
+      line = coats_at(10 * n + rng.below(10))
       batch.push(line_change(edit rng, few, line, 4, 2))
     }
 
@@ -103,7 +100,7 @@ fn Bystander.change(self, n: Int, is_addition: Bool) -> Change {
 // Returns an allowed change to one of a coat chain's requests. A correction may keep any field.
 fn request_change(edit rng: Rng, join: Join, id: RequestId) -> Change {
   request = Request {
-    item: if rng.chance(0.8) { coat } else { Item { ..coat, size: 14 } },
+    item: if rng.chance(0.8) { coat } else { larger_coat },
     region: if rng.chance(0.8) { 1 } else { 2 },
     asked_at: if rng.chance(0.8) { Branch(rng.below(200)) } else { none },
   }
@@ -129,7 +126,7 @@ test "rows for another item make no batch slower, even if they change in it" (se
     var batch = List<Change>()
     for n in 0..20 {
       if rng.chance(0.6) { batch.push(request_change(edit rng, plain, RequestId(n))) }
-      line = Line { branch: Branch(10 * n), item: coat }
+      line = coats_at(10 * n)
       if rng.chance(0.2) {
         batch.push(line_change(edit rng, plain, line, most, regions))
       }
@@ -166,13 +163,12 @@ test "holds on another item only cost a batch that leaves them alone a lookup fo
 
 test "a batch that involves holds is no slower if there are many more elsewhere" {
   var few = with_dresses_held(10), many = with_dresses_held(2000)
-  coats_at = List.filled_by(5, n => Line { branch: Branch(n), item: coat })
   batches: List<List<Change>> = [
     [:hold(1, 1), :hold(2, 2), :hold(3, 3), :hold(4, 4), :hold(5, 5), :hold(6, 6)],
     [:release(1), :release(1000)],
     [:collect(2)],
-    [:correct_stock(coats_at[3], Stock { ..spare, on_hand: 1 })],
-    [:withdraw_stock(coats_at[4])],
+    [:correct_stock(coats_at(3), Stock { ..spare, on_hand: 1 })],
+    [:withdraw_stock(coats_at(4))],
     [:correct_request(5, coat_asked_at(5)), :withdraw_request(6)],
   ]
 
