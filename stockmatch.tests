@@ -122,11 +122,17 @@ test "a bad change refuses the whole batch" {
   expect join.matches_of(1) == some([at(1, 20)].list()) and join.line_count() == 1
 }
 
-test "a refusal says which change was at fault" {
-  duplicate = Refused { index: 3, reason: :already_exists }
-  missing = Refused { index: 0, reason: :not_found }
-  expect "{duplicate}" == "change 3 adds a request, a stock line or a hold that already exists"
-  expect "{missing}" == "change 0 names a request, a stock line or a hold that doesn't exist"
+test "a refusal says which change was at fault, and why" {
+  (bad, text) = each(
+    (Change.add_request(1, wanted), "adds a request, a stock line or a hold that already exists"),
+    (Change.release(1), "names a request, a stock line or a hold that doesn't exist"),
+    (Change.hold(1, 30), "needs a garment that isn't available"),
+  )
+
+  var join = matched()
+  index = each(0..=3)
+  batch = List.filled(index, Change.correct_request(1, wanted)) + [bad]
+  expect refusal_of(edit join, batch) is some(refused) and "{refused}" == "change {index} {text}"
 }
 
 test "a refused batch leaves every row, count and match as it was" {

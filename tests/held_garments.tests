@@ -1,6 +1,8 @@
 // The owner's cases for what a batch may do with a garment that's held.
 import stockmatch { Change, Delta, Item, Join, Refused, Request, Stock }
-import ./helpers { at, coat, coats_at, held, larger_coat, on_hand, send, stock_of, wanted }
+import ./helpers {
+  at, coat, coats_at, counts, held, larger_coat, on_hand, refusal_of, send, stock_of, wanted,
+}
 
 const only_match = at(2, 20)
 const only_hold = held(1, 20)
@@ -19,6 +21,13 @@ fn opened() -> Join {
   ])
 
   expect delta == Delta { gained: [only_match] }
+  join
+}
+
+// The same, once branch 20 holds a second coat, for request 2. Request 3 waits in region 2.
+fn with_two_holds() -> Join {
+  var join = opened()
+  _ = join.apply([:add_request(3, Request { item: coat, region: 2, asked_at: none }), :hold(2, 20)])
   join
 }
 
@@ -71,6 +80,48 @@ test "a hold that's going to break keeps its garment until the batch ends" {
   }
 }
 
+test "a branch keeps a garment for each of its holds, and a hold never goes with one that's sent" {
+  var join = with_two_holds()
+  expect join.apply([send(1, from: 20, to: 30)]) == Delta {}
+  expect refusal_of(edit join, [send(1, from: 20, to: 30)])
+    == Refused { index: 0, reason: :not_available }
+  expect join.holders(coats_at(20)) == [1, 2] and join.holders(coats_at(30)).is_empty()
+  expect counts(join) == [3, 2, 0]
+}
+
+test "held garments can't be sent even if they'd come back within the batch" {
+  var join = with_two_holds()
+  expect refusal_of(edit join, [send(3, from: 20, to: 30), send(2, from: 30, to: 20)])
+    == Refused { index: 0, reason: :not_available }
+  expect refusal_of(edit join, [send(1, from: 20, to: 30), send(1, from: 20, to: 30)])
+    == Refused { index: 1, reason: :not_available }
+  expect join.holders(coats_at(20)) == [1, 2] and counts(join) == [4, 1, 0]
+}
+
+test "a garment that was sent can't be held, and one that was collected can't be sent" {
+  var join = with_two_holds()
+  _ = join.apply([:add_request(4, wanted)])
+  (first, second) = each(
+    (send(1, from: 20, to: 30), Change.hold(4, 20)),
+    (Change.collect(1), send(2, from: 20, to: 30)),
+  )
+
+  expect refusal_of(edit join, [first, second]) == Refused { index: 1, reason: :not_available }
+}
+
+test "held garments count toward the most that the receiver can have" {
+  var join = with_two_holds()
+  _ = join.apply([
+    :correct_stock(coats_at(20), stock_of(2_147_483_646)),
+    :correct_stock(coats_at(30), stock_of(3)),
+  ])
+
+  expect refusal_of(edit join, [send(2, from: 30, to: 20)])
+    == Refused { index: 0, reason: :not_available }
+  expect join.apply([send(1, from: 30, to: 20)]) == Delta {}
+  expect counts(join) == [2_147_483_647, 2, 0]
+}
+
 test "a request for another item than the held one can't be collected" {
   var join = opened()
   item = each(larger_coat, Item { ..coat, style: 200 })
@@ -80,7 +131,7 @@ test "a request for another item than the held one can't be collected" {
   expect join.hold_of(1) == only_hold
 }
 
-test "it can once it's corrected back" {
+test "a request can be collected once it's corrected back to the held item" {
   var join = opened()
   batch: List<Change> = [
     :correct_request(1, Request { ..wanted, item: larger_coat }),

@@ -32,6 +32,9 @@ pub fn on_hand(join: Join, branch: Int, item: Item = coat) -> i32? {
   join.stock(coats_at(branch, item))?.on_hand
 }
 
+// What branches 20, 30 and 40 have on hand.
+pub fn counts(join: Join) -> List<i32> { [20, 30, 40].filter_map(branch => on_hand(join, branch)) }
+
 // Returns why a batch is refused, or none if it's applied.
 pub fn refusal_of(edit join: Join, batch: [Change]) -> Refused? {
   _ = join.apply(batch) catch refused { return refused }

@@ -154,8 +154,3 @@ test "a line that goes, or runs out in any way, breaks all of its holds" {
     == Delta { gained: [at(1, 30), at(2, 30)], broken: [held(1, 20), held(2, 20)] }
   expect join.holders(coats_at(20)).is_empty()
 }
-
-test "a refusal says that a garment isn't available" {
-  refused = Refused { index: 2, reason: :not_available }
-  expect "{refused}" == "change 2 needs a garment that isn't available"
-}

@@ -1,6 +1,7 @@
-// The owner's cases for transfers, and some corners that they leave out.
+// The owner's cases for transfers, and some corners that they leave out. Those of lines with holds
+// are in held_garments.tests.
 import stockmatch { Change, Delta, Join, Reason, Refused, Request, Stock }
-import ./helpers { at, coat, coats_at, on_hand, refusal_of, send, stock_of, wanted }
+import ./helpers { at, coat, coats_at, counts, on_hand, refusal_of, send, stock_of, wanted }
 
 // The only match is request 1 at branch 20.
 fn opened() -> Join {
@@ -15,9 +16,6 @@ fn opened() -> Join {
 
   join
 }
-
-// What branches 20, 30 and 40 have on hand.
-fn counts(join: Join) -> List<i32> { [20, 30, 40].filter_map(branch => on_hand(join, branch)) }
 
 test "a transfer can give the receiver a garment to offer" {
   var join = opened()
@@ -80,14 +78,6 @@ test "the receiver can have 2,147,483,647 on hand, and no more" {
   expect counts(join) == [3, 2_147_483_647, 0]
 }
 
-test "a refusal's text mentions holds" {
-  var join = opened()
-  expect refusal_of(edit join, [:release(1)])?.text()
-    == "change 0 names a request, a stock line or a hold that doesn't exist"
-  expect refusal_of(edit join, [:add_request(1, wanted)])?.text()
-    == "change 0 adds a request, a stock line or a hold that already exists"
-}
-
 test "the largest transfer can go to the line that has the least" {
   var join = opened()
   batch: List<Change> = [
@@ -98,53 +88,4 @@ test "the largest transfer can go to the line that has the least" {
 
   expect join.apply(batch) == Delta { lost: [at(1, 20)] }
   expect counts(join) == [0, -1, 0]
-}
-
-// Branch 20 holds two of its three spare coats, first for request 1 and then for request 3.
-fn with_two_holds() -> Join {
-  var join = opened()
-  _ = join.apply([:add_request(3, wanted), :hold(1, 20), :hold(3, 20)])
-  join
-}
-
-test "a branch keeps a garment for each of its holds, and a hold never goes with one that's sent" {
-  var join = with_two_holds()
-  expect join.apply([send(1, from: 20, to: 30)]) == Delta {}
-  expect refusal_of(edit join, [send(1, from: 20, to: 30)])
-    == Refused { index: 0, reason: :not_available }
-  expect join.holders(coats_at(20)) == [1, 3] and join.holders(coats_at(30)).is_empty()
-  expect counts(join) == [3, 2, 0]
-}
-
-test "held garments can't be sent even if they'd come back within the batch" {
-  var join = with_two_holds()
-  expect refusal_of(edit join, [send(3, from: 20, to: 30), send(2, from: 30, to: 20)])
-    == Refused { index: 0, reason: :not_available }
-  expect refusal_of(edit join, [send(1, from: 20, to: 30), send(1, from: 20, to: 30)])
-    == Refused { index: 1, reason: :not_available }
-  expect join.holders(coats_at(20)) == [1, 3] and counts(join) == [4, 1, 0]
-}
-
-test "a garment that was sent can't be held, and one that was collected can't be sent" {
-  var join = with_two_holds()
-  _ = join.apply([:add_request(4, wanted)])
-  (first, second) = each(
-    (send(1, from: 20, to: 30), Change.hold(4, 20)),
-    (Change.collect(1), send(2, from: 20, to: 30)),
-  )
-
-  expect refusal_of(edit join, [first, second]) == Refused { index: 1, reason: :not_available }
-}
-
-test "held garments count toward the most that the receiver can have" {
-  var join = with_two_holds()
-  _ = join.apply([
-    :correct_stock(coats_at(20), stock_of(2_147_483_646)),
-    :correct_stock(coats_at(30), stock_of(3)),
-  ])
-
-  expect refusal_of(edit join, [send(2, from: 30, to: 20)])
-    == Refused { index: 0, reason: :not_available }
-  expect join.apply([send(1, from: 30, to: 20)]) == Delta {}
-  expect counts(join) == [2_147_483_647, 2, 0]
 }
