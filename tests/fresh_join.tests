@@ -1,124 +1,11 @@
-// Compares the package with a plain version, written from the spec, that joins everything afresh.
-import random { Rng }
+// Compares the package with the model, on random batches.
+import random
 import stockmatch {
-  Branch, Change, Hold, Item, Join, Line, Match, Reason, Region, Request, RequestId, Stock,
-  Transfer,
+  Branch, Change, Delta, Item, Join, Line, Match, Refused, Region, RequestId, Stock,
 }
 import ./helpers { refusal_of }
-
-// The holds are in the order in which they were placed.
-data Model {
-  requests: Map<RequestId, Request> = Map(),
-  lines: Map<Line, Stock> = Map(),
-  holds: List<Hold> = [],
-}
-
-fn line_of(hold: Hold) -> Line { Line { branch: hold.branch, item: hold.item } }
-
-fn Model.hold_of(self, id: RequestId) -> Hold? { @holds.first_where(hold => hold.request == id) }
-
-fn Model.holders(self, line: Line) -> List<RequestId> {
-  @holds.filter(hold => line_of(hold) == line).map(hold => hold.request)
-}
-
-fn Model.is_match(self, id: RequestId, request: Request, line: Line, stock: Stock) -> Bool {
-  is_wanted = line.item == request.item and stock.region == request.region
-  is_elsewhere = request.asked_at != line.branch
-  is_wanted
-    and is_elsewhere
-    and Int(stock.on_hand) - Int(stock.for_display) - @holders(line).size > 0
-    and @hold_of(id) is none
-}
-
-// Makes a change, or returns the reason why it isn't allowed.
-fn Model.attempt(edit self, change: Change) -> Reason? {
-  match change {
-    :add_request(id, request) => if @requests.put(id, request) is not none {
-      return :already_exists
-    }
-    :correct_request(id, request) => if @requests.put(id, request) is none { return :not_found }
-    :withdraw_request(id) => {
-      if @requests.swap_remove(id) is none { return :not_found }
-      @holds.retain(hold => hold.request != id)
-    }
-    :add_stock(line, stock) => if @lines.put(line, stock) is not none { return :already_exists }
-    :correct_stock(line, stock) => if @lines.put(line, stock) is none { return :not_found }
-    :withdraw_stock(line) => if @lines.swap_remove(line) is none { return :not_found }
-    :hold(id, branch) => {
-      request = @requests.get(id) else return :not_found
-      if @hold_of(id) is not none { return :already_exists }
-      line = Line { branch, item: request.item }
-      stock = @lines.get(line) else return :not_available
-      if not @is_match(id, request, line, stock) { return :not_available }
-      @holds.push(Hold { request: id, branch, item: request.item })
-    }
-    :release(id) => {
-      if @hold_of(id) is none { return :not_found }
-      @holds.retain(hold => hold.request != id)
-    }
-    :collect(id) => {
-      line = line_of(@hold_of(id) else return :not_found)
-      if not @lines.has(line) or @lines[line].on_hand < 1 { return :not_available }
-      if @requests[id].item != line.item { return :not_available }
-      @holds.retain(hold => hold.request != id)
-      _ = @requests.swap_remove(id)
-      @lines[line].on_hand -= 1
-    }
-    :transfer(Transfer { item, from, to, count }) => {
-      (sender, receiver) = (Line { branch: from, item }, Line { branch: to, item })
-      if not @lines.has(sender) or not @lines.has(receiver) { return :not_found }
-      if count == 0 or from == to { return none }
-      left = i128(@lines[sender].on_hand) - i128(count)
-      reached = i128(@lines[receiver].on_hand) + i128(count)
-      needed = i128(@lines[sender].for_display) + i128(@holders(sender).size)
-      if left < needed or reached > 2_147_483_647 { return :not_available }
-
-      @lines[sender].on_hand = i32(left)
-      @lines[receiver].on_hand = i32(reached)
-    }
-  }
-
-  none
-}
-
-// Returns false if the change isn't allowed.
-fn Model.apply(edit self, change: Change) -> Bool { @attempt(change) is none }
-
-// Ends a batch, and returns the holds that break.
-fn Model.break_holds(edit self) -> List<Hold> {
-  var broken = @holds.filter(hold => {
-    request = @requests[hold.request]
-    stock = @lines.get(line_of(hold)) else return true
-    request.item != hold.item or request.region != stock.region or request.asked_at == hold.branch
-  })
-
-  @holds.retain(hold => not broken.has(hold))
-  for at in reverse 0..@holds.size {
-    line = line_of(@holds[at])
-    above_display = Int(@lines[line].on_hand) - Int(@lines[line].for_display)
-    if @holders(line).size > above_display { broken.push(@holds.remove(at)) }
-  }
-
-  broken
-}
-
-fn Model.apply_all(edit self, batch: [Change]) {
-  for change in batch { expect @apply(change) }
-  _ = @break_holds()
-}
-
-fn Model.fresh_join(self) -> Set<Match> {
-  var matches = Set<Match>()
-  for id, request in @requests {
-    for line, stock in @lines {
-      if @is_match(id, request, line, stock) {
-        matches.add(Match { request: id, branch: line.branch, item: line.item })
-      }
-    }
-  }
-
-  matches
-}
+import ./model { Model, changes_between, line_of }
+import ./worlds { World, holding_world, sending_world, small_world, varied_world }
 
 // A join beside the model, and the matches of a caller who applies all that the join reports.
 type Trial { join: Join, model: Model = Model {}, reported: Set<Match> = Set() }
@@ -127,7 +14,7 @@ fn Trial.apply(edit self, batch: [Change]) {
   var next = copy @model
   for index, change in batch {
     if next.attempt(change) is some(reason) {
-      expect refusal_of(edit @join, batch) == stockmatch.Refused { index, reason }
+      expect refusal_of(edit @join, batch) == Refused { index, reason }
       return
     }
   }
@@ -162,116 +49,6 @@ fn Trial.check(self) {
   expect listed.size == @reported.size and Set.of(listed) == @reported
 }
 
-// How many values there are of each thing. With few, changes keep running into each other.
-data World {
-  requests: Int,
-  branches: Int,
-  regions: Int,
-  styles: Int,
-  sizes: Int,
-  counts: Int = 6,
-  // The gap between one branch's number and the next, and likewise for regions.
-  spacing: Int = 1,
-  // The chance that a row is in its branch's own region, and otherwise it's in any.
-  loyalty: F64 = 0.0,
-  // The chance of trying for a change to a hold.
-  holding: F64 = 0.0,
-  // The chance of trying for a transfer.
-  sending: F64 = 0.0,
-}
-
-fn World.item(self, edit rng: Rng) -> Item {
-  Item { style: u32(rng.below(@styles)), size: u32(rng.below(@sizes)) }
-}
-
-// Returns none if the change that it picked is allowed and shouldn't be, or the other way around.
-fn World.hold_change(self, edit rng: Rng, model: Model, is_allowed: Bool) -> Change? {
-  id = RequestId(rng.below(@requests))
-  branch = Branch(rng.below(@branches) * @spacing)
-  change: Change = match rng.below(8) {
-    0 => :release(id)
-    1 => :collect(id)
-    else => :hold(id, branch)
-  }
-
-  var next = copy model
-  if next.apply(change) == is_allowed { change } else { none }
-}
-
-fn World.transfer(self, edit rng: Rng) -> Transfer {
-  from = Branch(rng.below(@branches) * @spacing)
-  to = Branch(rng.below(@branches) * @spacing)
-  Transfer { item: @item(edit rng), from, to, count: rng.below(@counts) }
-}
-
-// Returns a change that the model allows, or one that it doesn't.
-fn World.change(self, edit rng: Rng, model: Model, is_allowed: Bool) -> Change {
-  if @sending > 0.0 and rng.chance(@sending) {
-    for _ in 0..4 {
-      change: Change = :transfer(@transfer(edit rng))
-      var next = copy model
-      if next.apply(change) == is_allowed { return change }
-    }
-  }
-
-  if @holding > 0.0 and rng.chance(@holding) {
-    for _ in 0..4 {
-      if @hold_change(edit rng, model, is_allowed) is some(change) { return change }
-    }
-  }
-
-  number = rng.below(@branches)
-  branch = Branch(number * @spacing)
-  region =
-    Region(@spacing * (if rng.chance(@loyalty) { number % @regions } else { rng.below(@regions) }))
-  item = @item(edit rng)
-  withdraws = rng.chance(0.3)
-  if rng.chance(0.5) {
-    id = RequestId(rng.below(@requests))
-    request = Request { item, region, asked_at: if rng.chance(0.7) { branch } else { none } }
-    if model.requests.has(id) != is_allowed { return :add_request(id, request) }
-    if withdraws { :withdraw_request(id) } else { :correct_request(id, request) }
-  } else {
-    line = Line { branch, item }
-    stock = Stock { region, on_hand: i32(rng.below(@counts) - 1), for_display: u32(rng.below(3)) }
-    if model.lines.has(line) != is_allowed { return :add_stock(line, stock) }
-    if withdraws { :withdraw_stock(line) } else { :correct_stock(line, stock) }
-  }
-}
-
-// About one batch in ten has a change that isn't allowed.
-fn World.batch(self, edit rng: Rng, model: Model, size: Int) -> List<Change> {
-  var batch = List<Change>(), next = copy model
-  for _ in 0..size {
-    change = @change(edit rng, next, not rng.chance(0.1 / F64(size)))
-    _ = next.apply(change)
-    batch.push(change)
-  }
-
-  batch
-}
-
-fn World.allowed_batch(self, edit rng: Rng, model: Model, size: Int) -> List<Change> {
-  var batch = List<Change>(), next = copy model
-  for _ in 0..size {
-    change = @change(edit rng, next, true)
-    expect next.apply(change)
-    batch.push(change)
-  }
-
-  batch
-}
-
-fn small_world(edit rng: Rng) -> World {
-  World {
-    requests: 1 + rng.below(12),
-    branches: 1 + rng.below(6),
-    regions: 1 + rng.below(2),
-    styles: 1 + rng.below(2),
-    sizes: 1 + rng.below(2),
-  }
-}
-
 test "the reported changes add up to a fresh join" (seed: u64) {
   var rng = random.new(seed), trial = Trial { join: Join.new(seed) }
   world = small_world(edit rng)
@@ -283,18 +60,6 @@ test "the reported changes add up to a fresh join" (seed: u64) {
   }
 }
 
-// A chain in which most branches keep to a region, with numbers and counts both small and large.
-fn varied_world(edit rng: Rng) -> World {
-  World {
-    ..small_world(edit rng),
-    requests: 1 + rng.below(40),
-    regions: 1 + rng.below(3),
-    counts: [4, 6, 100][rng.below(3)],
-    spacing: [1, 7, 100_000_000][rng.below(3)],
-    loyalty: [1.0, 0.9][rng.below(2)],
-  }
-}
-
 test "they do whatever the branches' numbers and the counts are" (seed: u64) {
   var rng = random.new(seed), trial = Trial { join: Join.new(seed) }
   world = varied_world(edit rng)
@@ -303,12 +68,6 @@ test "they do whatever the branches' numbers and the counts are" (seed: u64) {
     trial.apply(world.batch(edit rng, trial.model, size))
     trial.check()
   }
-}
-
-// A chain in which customers compete for a few garments, or else a varied one.
-fn holding_world(edit rng: Rng) -> World {
-  crowded = World { requests: 12, branches: 3, regions: 2, styles: 1, sizes: 1, loyalty: 0.9 }
-  World { ..(if rng.chance(0.5) { crowded } else { varied_world(edit rng) }), holding: 0.7 }
 }
 
 test "they do with holds, which end and break as the model says" (seed: u64) {
@@ -370,10 +129,6 @@ test "no garment is promised twice, and nobody loses a hold unawares" (seed: u64
       expect join.holders(line).size == count
     }
   }
-}
-
-fn sending_world(edit rng: Rng) -> World {
-  World { ..holding_world(edit rng), holding: [0.0, 0.7][rng.below(2)], sending: 0.4 }
 }
 
 test "they do with transfers, with holds or without" (seed: u64) {
@@ -459,14 +214,6 @@ test "any batch at all is applied or refused as the model says" (batches: List<L
   }
 }
 
-// Returns the changes that lead from one state to another.
-fn changes_between(from: Model, to: Model) -> List<Change> {
-  from.requests.map((id, _) => Change.withdraw_request(id))
-    + from.lines.map((line, _) => Change.withdraw_stock(line))
-    + to.requests.map((id, request) => Change.add_request(id, request))
-    + to.lines.map((line, stock) => Change.add_stock(line, stock))
-}
-
 test "a batch that ends where it began reports nothing" (seed: u64) {
   var rng = random.new(seed), trial = Trial { join: Join.new() }
   world = small_world(edit rng)
@@ -479,47 +226,8 @@ test "a batch that ends where it began reports nothing" (seed: u64) {
     batch.push(change)
   }
 
-  expect trial.join.apply(batch + changes_between(midway, trial.model)) == stockmatch.Delta {}
+  expect trial.join.apply(batch + changes_between(midway, trial.model)) == Delta {}
   trial.check()
-}
-
-test "the seed doesn't even affect the order of the results" (seed: u64) {
-  var rng = random.new(seed), model = Model {}, plain = Join.new(), seeded = Join.new(seed)
-  world = small_world(edit rng)
-  for _ in 0..10 {
-    var batch = List<Change>()
-    for _ in 0..10 {
-      change = world.change(edit rng, model, true)
-      expect model.apply(change)
-      batch.push(change)
-    }
-
-    expect plain.apply(batch) == seeded.apply(batch)
-  }
-}
-
-test "with holds too, neither the seed nor a refused batch affects any order" (seed: u64) {
-  var rng = random.new(seed), model = Model {}, plain = Join.new(), disturbed = Join.new(seed)
-  world = World { ..holding_world(edit rng), sending: each(0.0, 0.3) }
-  for _ in 0..15 {
-    doomed = world.allowed_batch(edit rng, model, rng.below(10)) + [:release(1000)]
-    expect disturbed.apply(doomed) fails stockmatch.Refused { .. }
-    batch = world.allowed_batch(edit rng, model, rng.below(20))
-    model.apply_all(batch)
-    expect plain.apply(batch) == disturbed.apply(batch)
-  }
-}
-
-test "a refused batch doesn't even affect the order of later results" (seed: u64) {
-  var rng = random.new(seed), model = Model {}, plain = Join.new(), disturbed = Join.new()
-  world = varied_world(edit rng)
-  for _ in 0..10 {
-    doomed = world.allowed_batch(edit rng, model, rng.below(10)) + [:withdraw_request(1000)]
-    expect disturbed.apply(doomed) fails stockmatch.Refused { .. }
-    batch = world.allowed_batch(edit rng, model, rng.below(10))
-    for change in batch { expect model.apply(change) }
-    expect plain.apply(batch) == disturbed.apply(batch)
-  }
 }
 
 test "they do past the 65,536th branch, after which no branch gets a seat" {
@@ -548,56 +256,4 @@ test "they do past the 65,536th branch, after which no branch gets a seat" {
   newcomers =
     Set.of(trial.model.lines.keys().map(line => line.branch).filter(branch => Int(branch) < 40))
   expect newcomers.size > 24 and trial.reported.size > 50
-}
-
-// Gives two joins the same batches, which put 4,000 entries in each of their hash tables. A table
-// first splits at 1,792.
-fn grow_alike(edit one: Join, edit other: Join, edit model: Model) {
-  // Each branch has a region, a style and a request of its own, and a line that fits no shelf.
-  var batch = List<Change>()
-  for n in 1..=4000 {
-    (branch, region) = (Branch(20_000 + 7 * n), Region(10 + n))
-    item = Item { style: u32(10 + n), size: 0 }
-    stock = Stock { region, on_hand: 1000, for_display: 1 }
-    batch.push(:add_stock(Line { branch, item }, stock))
-    batch.push(
-      :add_stock(Line { branch, item: Item { ..item, size: 1 } }, Stock { ..stock, region: 9 })
-    )
-    batch.push(:add_request(RequestId(1000 + n), Request { item, region, asked_at: none }))
-  }
-
-  for change in batch { expect model.apply(change) }
-  for part in batch.chunks(500) { expect one.apply(part) == other.apply(part) }
-}
-
-test "nor does the seed affect the order once every table has split" {
-  var rng = random.new(1), model = Model {}, plain = Join.new()
-  var seeded = Join.new(each(1, 0x9e37_79b9_7f4a_7c15))
-
-  // Keys have many matches here, on several pages and among the loose lines, so order shows.
-  world = World {
-    requests: 300,
-    branches: 150,
-    regions: 2,
-    styles: 1,
-    sizes: 2,
-    counts: 12,
-    spacing: 1_000_000,
-    loyalty: 0.8,
-  }
-
-  var reported = 0
-  for round in 0..40 {
-    if round == 10 { grow_alike(edit plain, edit seeded, edit model) }
-    batch = world.allowed_batch(edit rng, model, [1, 5, 200][round % 3])
-    for change in batch { expect model.apply(change) }
-    delta = plain.apply(batch)
-    expect seeded.apply(batch) == delta
-    reported += delta.gained.size + delta.lost.size
-  }
-
-  expect reported > 10_000
-  for id, _ in model.requests { expect plain.matches_of(id) == seeded.matches_of(id) }
-  expect plain.apply(changes_between(model, Model {}))
-    == seeded.apply(changes_between(model, Model {}))
 }
