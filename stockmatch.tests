@@ -76,7 +76,7 @@ test "a request and a line that change region together keep their match" {
   expect delta == Delta {}
 }
 
-test "they keep it through further moves and back, while the branches that stay put come and go" {
+test "a match stands through several moves and back, while branches that stay put come and go" {
   var join = matched()
   _ = join.apply([:add_stock(coats_at(30), stock_of(2)), :add_stock(coats_at(40), stock_of(2, 3))])
   moves: List<(Region, Delta)> = [

@@ -1,5 +1,5 @@
 // Compares the package with the model, on random batches.
-import random
+import random { Rng }
 import stockmatch {
   Branch, Change, Delta, Item, Join, Line, Match, Refused, Region, RequestId, Stock,
 }
@@ -49,38 +49,36 @@ fn Trial.check(self) {
   expect listed.size == @reported.size and Set.of(listed) == @reported
 }
 
+// Applies a random batch of one of the sizes in each round, and checks everything after it.
+fn Trial.run(edit self, world: World, edit rng: Rng, rounds: Int, sizes: [Int]) {
+  for _ in 0..rounds {
+    size = sizes[rng.below(sizes.size)]
+    @apply(world.batch(edit rng, @model, size))
+    @check()
+  }
+}
+
 test "the reported changes add up to a fresh join" (seed: u64) {
   var rng = random.new(seed), trial = Trial { join: Join.new(seed) }
   world = small_world(edit rng)
-  size_limit = each(3, 24)
-  for _ in 0..40 {
-    size = rng.below(size_limit)
-    trial.apply(world.batch(edit rng, trial.model, size))
-    trial.check()
-  }
+  trial.run(world, edit rng, rounds: 40, sizes: List.filled_by(each(3, 24), size => size))
 }
 
-test "they do whatever the branches' numbers and the counts are" (seed: u64) {
+test "the join agrees with the model whatever the branches' numbers and the counts are" (
+  seed: u64,
+) {
   var rng = random.new(seed), trial = Trial { join: Join.new(seed) }
   world = varied_world(edit rng)
-  for _ in 0..40 {
-    size = [1, 1, 2, 30][rng.below(4)]
-    trial.apply(world.batch(edit rng, trial.model, size))
-    trial.check()
-  }
+  trial.run(world, edit rng, rounds: 40, sizes: [1, 1, 2, 30])
 }
 
-test "they do with holds, which end and break as the model says" (seed: u64) {
+test "the join agrees with the model as holds are placed, ended and broken" (seed: u64) {
   var rng = random.new(seed), trial = Trial { join: Join.new(seed) }
   world = holding_world(edit rng)
-  for _ in 0..60 {
-    size = [1, 1, 3, 20][rng.below(4)]
-    trial.apply(world.batch(edit rng, trial.model, size))
-    trial.check()
-  }
+  trial.run(world, edit rng, rounds: 60, sizes: [1, 1, 3, 20])
 }
 
-test "they do when a line has dozens of holds" {
+test "the join agrees with the model when a line has dozens of holds" {
   var rng = random.new(1), trial = Trial { join: Join.new() }, longest = 0
   world = World {
     requests: 200,
@@ -93,9 +91,7 @@ test "they do when a line has dozens of holds" {
   }
 
   for _ in 0..100 {
-    size = [1, 5, 30][rng.below(3)]
-    trial.apply(world.batch(edit rng, trial.model, size))
-    trial.check()
+    trial.run(world, edit rng, rounds: 1, sizes: [1, 5, 30])
     for line, _ in trial.model.lines { longest = max(longest, trial.join.holders(line).size) }
   }
 
@@ -131,14 +127,10 @@ test "no garment is promised twice, and nobody loses a hold unawares" (seed: u64
   }
 }
 
-test "they do with transfers, with holds or without" (seed: u64) {
+test "the join agrees with the model on transfers, with holds or without" (seed: u64) {
   var rng = random.new(seed), trial = Trial { join: Join.new(seed) }
   world = sending_world(edit rng)
-  for _ in 0..60 {
-    size = [1, 1, 3, 20][rng.below(4)]
-    trial.apply(world.batch(edit rng, trial.model, size))
-    trial.check()
-  }
+  trial.run(world, edit rng, rounds: 60, sizes: [1, 1, 3, 20])
 }
 
 test "transfers make and lose no garment, and take none that's on display or held" (seed: u64) {
@@ -163,7 +155,7 @@ test "transfers make and lose no garment, and take none that's on display or hel
   expect made.all((_, count) => count == 0) and trial.join.line_count() == trial.model.lines.size
 }
 
-test "they do with thousands of branches, in one region or in many" {
+test "the join agrees with the model for thousands of branches, in one region or in many" {
   var rng = random.new(1), trial = Trial { join: Join.new() }
   regions = each(1, 40)
   world = World { requests: 20, branches: 4000, regions, styles: 1, sizes: 2, loyalty: 0.95 }
@@ -173,7 +165,7 @@ test "they do with thousands of branches, in one region or in many" {
   trial.check()
 }
 
-test "they do in a region with more branches than it has seats" {
+test "the join agrees with the model in a region with more branches than it has seats" {
   var rng = random.new(1), trial = Trial { join: Join.new() }
   world = World { requests: 6, branches: 40, regions: 2, styles: 1, sizes: 2, loyalty: 0.8 }
 
@@ -181,24 +173,16 @@ test "they do in a region with more branches than it has seats" {
   spare = Stock { region: 0, on_hand: 2, for_display: 1 }
   item = Item { style: 9, size: 9 }
   trial.apply(List.filled_by(3060, n => :add_stock(Line { branch: Branch(100 + n), item }, spare)))
-  for _ in 0..30 {
-    size = [1, 1, 5, 30][rng.below(4)]
-    trial.apply(world.batch(edit rng, trial.model, size))
-    trial.check()
-  }
+  trial.run(world, edit rng, rounds: 30, sizes: [1, 1, 5, 30])
 }
 
-test "they do when hundreds of customers want the same item" {
+test "the join agrees with the model when hundreds of customers want the same item" {
   var rng = random.new(1), trial = Trial { join: Join.new() }
   world = World { requests: each(170, 400), branches: 5, regions: 2, styles: 1, sizes: 1 }
-  for _ in 0..100 {
-    size = [1, 1, 30][rng.below(3)]
-    trial.apply(world.batch(edit rng, trial.model, size))
-    trial.check()
-  }
+  trial.run(world, edit rng, rounds: 100, sizes: [1, 1, 30])
 }
 
-test "they still do once the tables have grown" {
+test "the join agrees with the model once the tables have grown" {
   var rng = random.new(1), trial = Trial { join: Join.new() }
   world = World { requests: 3000, branches: 6, regions: 2, styles: 250, sizes: 4 }
   for size in [9000, 1, 3000, 100] { trial.apply(world.batch(edit rng, trial.model, size)) }
@@ -230,7 +214,7 @@ test "a batch that ends where it began reports nothing" (seed: u64) {
   trial.check()
 }
 
-test "they do past the 65,536th branch, after which no branch gets a seat" {
+test "the join agrees with the model past the 65,536th branch, when the seats have run out" {
   var rng = random.new(1), trial = Trial { join: Join.new() }
   world = World { requests: 8, branches: 40, regions: 2, styles: 1, sizes: 2, loyalty: 0.8 }
 
@@ -247,11 +231,7 @@ test "they do past the 65,536th branch, after which no branch gets a seat" {
 
   // A batch that takes the last seats and is then refused has to give them back.
   trial.apply(world.allowed_batch(edit rng, trial.model, 100) + [:withdraw_request(1000)])
-  for _ in 0..100 {
-    size = [1, 1, 5, 30][rng.below(4)]
-    trial.apply(world.batch(edit rng, trial.model, size))
-    trial.check()
-  }
+  trial.run(world, edit rng, rounds: 100, sizes: [1, 1, 5, 30])
 
   newcomers =
     Set.of(trial.model.lines.keys().map(line => line.branch).filter(branch => Int(branch) < 40))

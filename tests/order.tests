@@ -4,7 +4,7 @@ import stockmatch { Branch, Change, Item, Join, Line, Refused, Region, Request, 
 import ./model { Model, changes_between }
 import ./worlds { World, holding_world, small_world, varied_world }
 
-test "the seed doesn't even affect the order of the results" (seed: u64) {
+test "the seed doesn't affect the order of the results" (seed: u64) {
   var rng = random.new(seed), model = Model {}, plain = Join.new(), seeded = Join.new(seed)
   world = small_world(edit rng)
   for _ in 0..10 {
@@ -19,7 +19,7 @@ test "the seed doesn't even affect the order of the results" (seed: u64) {
   }
 }
 
-test "with holds too, neither the seed nor a refused batch affects any order" (seed: u64) {
+test "neither the seed nor a refused batch affects the order when there are holds" (seed: u64) {
   var rng = random.new(seed), model = Model {}, plain = Join.new(), disturbed = Join.new(seed)
   world = World { ..holding_world(edit rng), sending: each(0.0, 0.3) }
   for _ in 0..15 {
@@ -31,7 +31,7 @@ test "with holds too, neither the seed nor a refused batch affects any order" (s
   }
 }
 
-test "a refused batch doesn't even affect the order of later results" (seed: u64) {
+test "a refused batch doesn't affect the order of later results" (seed: u64) {
   var rng = random.new(seed), model = Model {}, plain = Join.new(), disturbed = Join.new()
   world = varied_world(edit rng)
   for _ in 0..10 {
@@ -63,7 +63,7 @@ fn grow_alike(edit one: Join, edit other: Join, edit model: Model) {
   for part in batch.chunks(500) { expect one.apply(part) == other.apply(part) }
 }
 
-test "nor does the seed affect the order once every table has split" {
+test "the seed doesn't affect the order once every table has split" {
   var rng = random.new(1), model = Model {}, plain = Join.new()
   var seeded = Join.new(each(1, 0x9e37_79b9_7f4a_7c15))
 

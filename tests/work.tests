@@ -64,7 +64,7 @@ test "correcting where requests were asked costs about the same once their branc
     < 2 * steps_for(edit plain, asked_elsewhere(edit same_rng, 1))
 }
 
-test "the matches that they keep cost nothing, even if some lines change too" {
+test "the matches that corrected requests keep cost nothing, even if some lines change too" {
   region = each(Region(1), 2)
   var rng = random.new(1), few = redrawn_chain(100, region), many = redrawn_chain(1000, region)
   for _ in 0..30 {
