@@ -53,9 +53,9 @@ fn suits(request: Request?, line: Line, stock: Stock?) -> Bool {
   claim result == is_suitable(request, line, stock)
 
   request is some(wanted)
-    and stock is some(held)
+    and stock is some(row)
     and wanted.item == line.item
-    and wanted.region == held.region
+    and wanted.region == row.region
     and wanted.asked_at != line.branch
 }
 
@@ -63,7 +63,7 @@ fn suits(request: Request?, line: Line, stock: Stock?) -> Bool {
 fn room(stock: Stock?) -> Int {
   claim result == above_display(stock)
 
-  if stock is some(held) { max(Int(held.on_hand) - Int(held.for_display), 0) } else { 0 }
+  if stock is some(row) { max(Int(row.on_hand) - Int(row.for_display), 0) } else { 0 }
 }
 
 // Returns the reason to refuse a change, if it came next.

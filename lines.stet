@@ -6,7 +6,8 @@
 //
 // A batch's changes are queued, `locate` finds their shelves, and `stage` writes their codes. The
 // `offered` bits stay as they were last reported, so `commit` nets the changes to each line by
-// comparing the two. A batch that's refused goes to `undo` instead.
+// comparing the two. A batch that's refused goes to `undo` instead. A line flips when its offer
+// starts or ends.
 
 part lines/probing, lines/queuing, lines/staging, lines/committing, proofs/lines
 
@@ -58,30 +59,30 @@ pub type Lines {
   writes: List<Write> = [],
   written: Size = 0,
   // Positions in `writes`, of those that may have started or ended an offer.
-  flips: List<Size> = [],
+  flip_positions: List<Size> = [],
   // The item and page of each shelf that the batch took a line from.
   maybe_empty: List<(Item, u32)> = [],
-  // What was held when the batch began, and its writes as they were queued.
-  pub readonly start: ProofOnly<Holding>,
+  // What was stored when the batch began, and its writes as they were queued.
+  pub readonly start: ProofOnly<StoredStock>,
   plan: ProofOnly<List<Write>> = proof_only([]),
   // What `stage` was told.
   pub readonly reports_flips: ProofOnly<Bool> = proof_only(false),
 }
 
 // The parts that last from one batch to the next.
-pub spec type Holding {
+pub spec type StoredStock {
   seating: Seating,
   palette: Palette,
   shelves: Grid<Shelf>,
   loose: Side<Loose>,
 }
 
-pub spec fn Lines.now(self) -> Holding {
-  Holding { seating: @seating, palette: @palette, shelves: @shelves, loose: @loose }
+pub spec fn Lines.now(self) -> StoredStock {
+  StoredStock { seating: @seating, palette: @palette, shelves: @shelves, loose: @loose }
 }
 
 // What the plain map of lines has, between batches.
-pub spec fn Holding.stock(self, line: Line) -> Stock? {
+pub spec fn StoredStock.stock(self, line: Line) -> Stock? {
   opaque
   seat = @seating.seat_of(line.branch)
   stock_in(seat, code_of(@shelves, line.item, seat), @loose.row(line), @palette)
@@ -89,15 +90,15 @@ pub spec fn Holding.stock(self, line: Line) -> Stock? {
 
 // Whether a branch has a key's item to spare, in that key's region.
 pub spec fn is_offer(stock: Stock?, key: RegionalItem) -> Bool {
-  stock is some(held) and held.region == key.region and held.on_hand > held.for_display
+  stock is some(row) and row.region == key.region and row.on_hand > row.for_display
 }
 
-pub spec fn Holding.offers(self, key: RegionalItem, branch: Branch) -> Bool {
+pub spec fn StoredStock.offers(self, key: RegionalItem, branch: Branch) -> Bool {
   is_offer(@stock(Line { branch, item: key.item }), key)
 }
 
 pub spec fn Lines.is_idle(self) -> Bool {
-  @now().is_consistent() and @writes.is_empty() and @written == 0 and @flips.is_empty()
+  @now().is_consistent() and @writes.is_empty() and @written == 0 and @flip_positions.is_empty()
 }
 
 pub fn Lines.new(seed: u64) -> Lines {
@@ -107,7 +108,7 @@ pub fn Lines.new(seed: u64) -> Lines {
   palette = Palette.new()
   shelves = Grid.new(seed, Shelf {})
   loose = Side<Loose>.new(seed)
-  start: ProofOnly<Holding> = proof_only(Holding { seating, palette, shelves, loose })
+  start: ProofOnly<StoredStock> = proof_only(StoredStock { seating, palette, shelves, loose })
   Lines { seating, palette, shelves, loose, start }
 }
 
@@ -133,10 +134,10 @@ pub inline fn Lines.write_now(edit self, line: Line, stock: Stock, is_addition: 
   spec key = RegionalItem { region: stock.region, item: line.item }
   proved require @is_idle()
   claim if result is none { identical(self, old self) } else { @is_idle() }
-  claim if result is some(flips) {
+  claim if result is some(has_flipped) {
     (was is none) == is_addition
       and (was is none or was?.region == stock.region)
-      and flips == (is_offer(was, key) != is_offer(stock, key))
+      and has_flipped == (is_offer(was, key) != is_offer(stock, key))
       and every other: Line {
         @now().stock(other)
           == if other == line { some(stock) } else { (old self).now().stock(other) }

@@ -43,13 +43,13 @@ inline fn Sides.write_line(edit self, line: Line, stock: Stock, is_addition: Boo
 
   // The requests are looked up before it's known that they're needed, so the two waits overlap.
   cell = @requests.cell_of(key)
-  flips = try @lines.write_now(line, stock, is_addition)
+  has_flipped = try @lines.write_now(line, stock, is_addition)
   if is_addition {
     @line_count += 1
     @stocked = proof_only(@stocked.with_key(line))
   }
 
-  if not flips { return Delta {} }
+  if not has_flipped { return Delta {} }
   askers = @requests.members_in(cell)
   var found = List<Match>()
   found.reserve_exact(askers.size)

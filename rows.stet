@@ -15,7 +15,7 @@ pub data Request { item: Item, region: Region, asked_at: Branch? }
 // Names a stock line. A branch has at most one for each item.
 pub data Line { branch: Branch, item: Item }
 
-// What a line holds. `on_hand` can be negative, as when a sale is recorded before its delivery.
+// What a line has. `on_hand` can be negative, as when a sale is recorded before its delivery.
 pub data Stock { region: Region, on_hand: i32, for_display: u32 }
 
 pub fn Stock.is_offered(self) -> Bool {

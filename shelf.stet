@@ -2,7 +2,7 @@
 import ./rows { Region, Stock }
 import ./seating { SeatNumber, seats_per_page }
 
-// What a shelf holds for a seat: one of these three, or else a pair of counts in the Palette.
+// What a shelf stores for a seat: one of these three, or else a pair of counts in the Palette.
 pub type Code = u8 where it < 16
 
 pub const no_line: Code = 0
@@ -96,7 +96,7 @@ const display_span = 8
 
 pub type CodeCount = u8 where loose_offered < it <= 16
 
-// A branch holds only a few of a garment in one size, so a few pairs of counts cover most lines.
+// A branch stocks only a few of a garment in one size, so a few pairs of counts cover most lines.
 // The first such pairs that are seen get the codes, and keep them.
 pub type Palette {
   // The code for each pair, or `no_line` if it has none.

@@ -12,7 +12,7 @@ const coat = Item { style: 4711, size: 12 }
 fn coats_at(branch: Branch) -> Line { Line { branch, item: coat } }
 
 // Every branch keeps one in the window.
-fn holding(on_hand: i32) -> Stock { Stock { region: north, on_hand, for_display: 1 } }
+fn stock_of(on_hand: i32) -> Stock { Stock { region: north, on_hand, for_display: 1 } }
 
 fn announce(edit join: Join, event: Str, batch: [Change]) {
   delta = join.apply(batch)
@@ -29,9 +29,9 @@ fn announce(edit join: Join, event: Str, batch: [Change]) {
 fn main() {
   var join = Join.new()
   announce(edit join, "The branches open.", [
-    :add_stock(coats_at(leeds), holding(0)),
-    :add_stock(coats_at(york), holding(2)),
-    :add_stock(coats_at(hull), holding(1)),
+    :add_stock(coats_at(leeds), stock_of(0)),
+    :add_stock(coats_at(york), stock_of(2)),
+    :add_stock(coats_at(hull), stock_of(1)),
   ])
 
   announce(edit join, "A customer asks in Leeds.", [
@@ -39,17 +39,17 @@ fn main() {
   ])
 
   announce(edit join, "York sells its spare coat, but the sale is voided.", [
-    :correct_stock(coats_at(york), holding(1)),
-    :correct_stock(coats_at(york), holding(2)),
+    :correct_stock(coats_at(york), stock_of(1)),
+    :correct_stock(coats_at(york), stock_of(2)),
   ])
 
   announce(edit join, "York sells it after all, and Hull gets a delivery.", [
-    :correct_stock(coats_at(york), holding(1)),
-    :correct_stock(coats_at(hull), holding(4)),
+    :correct_stock(coats_at(york), stock_of(1)),
+    :correct_stock(coats_at(hull), stock_of(4)),
   ])
 
   announce(edit join, "The customer collects a coat in Hull.", [
-    :correct_stock(coats_at(hull), holding(3)),
+    :correct_stock(coats_at(hull), stock_of(3)),
     :withdraw_request(1),
   ])
 }

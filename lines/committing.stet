@@ -42,11 +42,11 @@ inline fn Lines.commit_flips(edit self, edit notices: Notices, prefetch: fn(Regi
       == news((old self).shelf_shows(line.key, line.member), @shelf_shows(line.key, line.member))
   }
 
-  for done, at in @flips {
+  for done, at in @flip_positions {
     invariant has_same_shelves(@shelves, old @shelves)
     invariant every spot: Spot { code_at(@shelves, spot) == code_at(old @shelves, spot) }
     invariant every spot: Spot {
-      if is_noted(@flips[..done], @plan, spot) {
+      if is_noted(@flip_positions[..done], @plan, spot) {
         @is_current(spot)
       } else {
         is_marked(@shelves, spot) == is_marked(old @shelves, spot)
@@ -139,7 +139,7 @@ pub fn Lines.finish(edit self) {
     tidy(edit @shelves, item, page)
   }
 
-  if @writes.size > scratch.max_kept { @flips = [] } else { @flips.clear() }
+  if @writes.size > scratch.max_kept { @flip_positions = [] } else { @flip_positions.clear() }
   recycle(edit @writes)
   recycle(edit @maybe_empty)
   @written = 0

@@ -30,14 +30,14 @@ pub spec fn Lines.shelf_at(self, item: Item, page: u32) -> Int { @shelves.positi
 pub spec fn Lines.is_shelf(self, position: u32) -> Bool { @shelves.is_position(position) }
 
 // Where a probe lists a match: by page from the last, then by seat, and then the loose lines.
-pub spec fn Holding.rank(self, found: Match) -> Int {
+pub spec fn StoredStock.rank(self, found: Match) -> Int {
   opaque
   if @loose.place(Line { branch: found.branch, item: found.item }) is some(at) { return 64 + at }
   if @seating.seat_of(found.branch) is some(seat) { seat.number - 64 * seat.page } else { 0 }
 }
 
 // Whether some matches are in order of rank, and all below a limit.
-pub spec fn Holding.ranks(self, matches: [Match], limit: Int) -> Bool {
+pub spec fn StoredStock.ranks(self, matches: [Match], limit: Int) -> Bool {
   (every found in matches { @rank(found) < limit }) and every at in 0..matches.size {
     every earlier in 0..at { @rank(matches[earlier]) < @rank(matches[at]) }
   }

@@ -94,7 +94,7 @@ fn Lines.queue_unseated(edit self, index: Int, line: Line, stock: Stock?, is_add
   proved require stock is none or @seating.is_closed_to(line.branch)
   claim @has_queued(old self, index, line, stock, is_addition)
 
-  row = if stock is some(held) { some(Loose { stock: held, is_shelved: false }) } else { none }
+  row = if stock is some(given) { some(Loose { stock: given, is_shelved: false }) } else { none }
   @loose.queue(index, line, row, if is_addition { :absent } else { :present })
 }
 

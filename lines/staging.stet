@@ -74,10 +74,10 @@ fn Lines.write_codes(edit self, edit freed: List<Size>, reports_flips: Bool) -> 
   proved require @is_located() and freed.is_empty()
   claim result == first_refused(@start.shelves, @plan)
     and (result is none) == (@written == @plan.size)
-  claim @has_written(@written) and @notes_flips(@flips.size, reports_flips)
+  claim @has_written(@written) and @notes_flips(@flip_positions.size, reports_flips)
   claim notes_freed(freed, @start.shelves, @plan, @written)
 
-  if reports_flips { @flips.grow_to(@writes.size, 0) }
+  if reports_flips { @flip_positions.grow_to(@writes.size, 0) }
   var flipped: Size = 0, first_bad: Int? = none
   proof nothing_is_written(self, reports_flips)
   while @written < @writes.size {
@@ -103,7 +103,7 @@ fn Lines.write_codes(edit self, edit freed: List<Size>, reports_flips: Bool) -> 
     @write_next(edit flipped, reports_flips)
   }
 
-  @flips.truncate(flipped)
+  @flip_positions.truncate(flipped)
   first_bad
 }
 
@@ -123,9 +123,9 @@ inline fn Lines.write_next(edit self, edit flipped: Size, reports_flips: Bool) {
   @writes[@written].code = put_code(edit @shelves, write, write.code)
   if reports_flips {
     // Whether a line flips is hard to predict, so this has no branch.
-    @flips[flipped] = @written
+    @flip_positions[flipped] = @written
     flipped += Int(is_offered != was_offered)
-    prove is_offered == was_offered or is_noted(@flips[..flipped], @plan, write.spot())
+    prove is_offered == was_offered or is_noted(@flip_positions[..flipped], @plan, write.spot())
   } else {
     put_offer(edit @shelves, write, is_offered)
   }

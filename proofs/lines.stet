@@ -8,7 +8,7 @@ spec data Spot { item: Item, page: u32, seat: SeatNumber }
 spec fn Write.spot(self) -> Spot { Spot { item: @item, page: @page, seat: @seat } }
 
 spec fn spot_of(item: Item, seat: Seat?) -> Spot? {
-  if seat is some(held) { Spot { item, page: held.page, seat: held.number } } else { none }
+  if seat is some(given) { Spot { item, page: given.page, seat: given.number } } else { none }
 }
 
 spec fn code_at(shelves: Grid<Shelf>, spot: Spot) -> Code {
@@ -42,11 +42,11 @@ spec fn has_same_spots(shelves: Grid<Shelf>, was: Grid<Shelf>) -> Bool {
     and every spot: Spot { is_marked(shelves, spot) == is_marked(was, spot) }
 }
 
-// What a line holds, given its seat, its code and its loose row.
+// A line's stock, given its seat, its code and its loose row.
 spec fn stock_in(seat: Seat?, code: Code, row: Loose?, palette: Palette) -> Stock? {
-  if seat is some(held) and not is_loose(code) {
+  if seat is some(given) and not is_loose(code) {
     (on_hand, for_display) = try palette.meaning(code)
-    return Stock { region: held.region, on_hand, for_display }
+    return Stock { region: given.region, on_hand, for_display }
   }
 
   row?.stock
@@ -54,10 +54,10 @@ spec fn stock_in(seat: Seat?, code: Code, row: Loose?, palette: Palette) -> Stoc
 
 // Whether a line's code is in use, and has the row that it needs.
 spec fn fit(seat: Seat?, code: Code, row: Loose?, palette: Palette) -> Bool {
-  held = seat else return row?.is_shelved != true
+  given = seat else return row?.is_shelved != true
   if not is_loose(code) { return code < palette.used }
   row is some(loose)
-    and loose.is_shelved == (loose.stock.region == held.region)
+    and loose.is_shelved == (loose.stock.region == given.region)
     and (code == loose_offered)
       == (loose.is_shelved and loose.stock.on_hand > loose.stock.for_display)
 }
@@ -76,7 +76,7 @@ spec fn is_occupied(seating: Seating, spot: Spot) -> Bool {
   seating.occupant(spot.page, spot.seat) is not none
 }
 
-pub spec fn Holding.has_sound_lines(self) -> Bool {
+pub spec fn StoredStock.has_sound_lines(self) -> Bool {
   opaque
   every line: Line {
     seat = @seating.seat_of(line.branch)
@@ -85,7 +85,7 @@ pub spec fn Holding.has_sound_lines(self) -> Bool {
   }
 }
 
-pub spec fn Holding.has_sound_spots(self) -> Bool {
+pub spec fn StoredStock.has_sound_spots(self) -> Bool {
   opaque
   (every spot: Spot {
     is_marked(@shelves, spot) == @palette.offers(code_at(@shelves, spot))
@@ -96,7 +96,7 @@ pub spec fn Holding.has_sound_spots(self) -> Bool {
     }
 }
 
-pub spec fn Holding.is_sound(self) -> Bool {
+pub spec fn StoredStock.is_sound(self) -> Bool {
   @shelves.blank == Shelf {}
     and @has_sound_lines()
     and @has_sound_spots()
@@ -104,13 +104,13 @@ pub spec fn Holding.is_sound(self) -> Bool {
     and @palette.kept == @palette.used
 }
 
-pub spec fn Holding.is_consistent(self) -> Bool { @is_sound() and @loose.is_idle() }
+pub spec fn StoredStock.is_consistent(self) -> Bool { @is_sound() and @loose.is_idle() }
 
 // Whether a batch only has its lists left to clear.
 pub spec fn Lines.is_at_rest(self) -> Bool { @now().is_sound() and @loose.is_at_rest() }
 
 // Whether two have the same seats, codes, bits and rows, wherever in memory they keep them.
-pub spec fn Holding.is_like(self, other: Holding) -> Bool {
+pub spec fn StoredStock.is_like(self, other: StoredStock) -> Bool {
   @seating.keeps(other.seating)
     and other.seating.keeps(@seating)
     and has_same_spots(@shelves, other.shelves)
@@ -124,7 +124,7 @@ proof fn occupants_stay(seating: Seating, was: Seating) {
   claim every spot: Spot { not is_occupied(was, spot) or is_occupied(seating, spot) }
 }
 
-pub proof fn likeness(now: Holding, was: Holding) {
+pub proof fn likeness(now: StoredStock, was: StoredStock) {
   require now.is_like(was), was.is_sound()
   claim now.has_sound_lines() and now.has_sound_spots()
   claim every line: Line { now.stock(line) == was.stock(line) }
@@ -132,9 +132,9 @@ pub proof fn likeness(now: Holding, was: Holding) {
   occupants_stay(now.seating, was.seating)
 }
 
-proof fn line_was_written(now: Holding, was: Holding, line: Line, code: Code) {
+proof fn line_was_written(now: StoredStock, was: StoredStock, line: Line, code: Code) {
   require was.has_sound_lines(), was.has_sound_spots(), loose_offered < code < was.palette.used
-  require identical(now, Holding { ..was, shelves: now.shelves })
+  require identical(now, StoredStock { ..was, shelves: now.shelves })
 
   spec seat = was.seating.seat_of(line.branch)
 
@@ -238,7 +238,7 @@ spec fn Lines.has_written_nothing(self) -> Bool {
     and @has_sound_plan()
     and @loose.is_queuing()
     and @written == 0
-    and @flips.is_empty()
+    and @flip_positions.is_empty()
 }
 
 pub spec fn Lines.is_queuing(self) -> Bool {
@@ -356,14 +356,14 @@ spec fn Lines.is_current(self, spot: Spot) -> Bool {
 spec fn Lines.notes_flips(self, count: Int, reports_flips: Bool) -> Bool {
   opaque
 
-  claim if result { 0 <= count <= @flips.size }
+  claim if result { 0 <= count <= @flip_positions.size }
 
-  0 <= count <= @flips.size
-    and (every at in 0..count { @flips[at] < @plan.size })
+  0 <= count <= @flip_positions.size
+    and (every at in 0..count { @flip_positions[at] < @plan.size })
     and if reports_flips {
       every spot: Spot {
         is_marked(@shelves, spot) == is_marked(@start.shelves, spot)
-          and (@is_current(spot) or is_noted(@flips[..count], @plan, spot))
+          and (@is_current(spot) or is_noted(@flip_positions[..count], @plan, spot))
       }
     } else {
       count == 0 and every spot: Spot { @is_current(spot) }
@@ -443,7 +443,7 @@ spec fn Lines.has_sound_targets(self) -> Bool {
 pub spec fn Lines.is_staged(self) -> Bool {
   @has_only_grown()
     and @has_written(@plan.size)
-    and @notes_flips(@flips.size, @reports_flips)
+    and @notes_flips(@flip_positions.size, @reports_flips)
     and @has_sound_targets()
     and @loose.is_staged()
 }
@@ -483,41 +483,41 @@ pub spec fn Lines.has_sound_marks(self) -> Bool {
   }
 }
 
-// Whether probes find just the offers of some holding.
-pub spec fn Lines.shows_offers_of(self, holding: Holding) -> Bool {
+// Whether probes find just the offers of some stored stock.
+pub spec fn Lines.shows_offers_of(self, stored: StoredStock) -> Bool {
   @is_readable() and every key: RegionalItem {
-    every branch: Branch { @shows(key, branch) == holding.offers(key, branch) }
+    every branch: Branch { @shows(key, branch) == stored.offers(key, branch) }
   }
 }
 
 // The bits and the loose rows show each line that has stock to spare, and no other.
-proof fn offers_are_shown(lines: Lines, holding: Holding) {
-  require holding.is_sound(), lines.seating.keeps(holding.seating), lines.shelves.blank == Shelf {}
-  require lines.loose.lists_all(), lines.loose.stores_as(holding.loose)
+proof fn offers_are_shown(lines: Lines, stored: StoredStock) {
+  require stored.is_sound(), lines.seating.keeps(stored.seating), lines.shelves.blank == Shelf {}
+  require lines.loose.lists_all(), lines.loose.stores_as(stored.loose)
   require every spot: Spot {
-    is_marked(lines.shelves, spot) == is_marked(holding.shelves, spot)
+    is_marked(lines.shelves, spot) == is_marked(stored.shelves, spot)
   }
 
-  claim lines.shows_offers_of(holding)
+  claim lines.shows_offers_of(stored)
 
-  prove every line: Line { lines.loose.row(line) == holding.loose.row(line) }
+  prove every line: Line { lines.loose.row(line) == stored.loose.row(line) }
   prove every spot: Spot {
     if is_marked(lines.shelves, spot) {
-      holding.seating.occupant(spot.page, spot.seat) is some(branch)
+      stored.seating.occupant(spot.page, spot.seat) is some(branch)
         and lines.seating.occupant(spot.page, spot.seat) == branch
-        and holding.loose.listing(Line { branch, item: spot.item }) is none
+        and stored.loose.listing(Line { branch, item: spot.item }) is none
     }
   }
 
   prove every key: RegionalItem {
-    every branch: Branch { lines.shows(key, branch) == holding.offers(key, branch) }
+    every branch: Branch { lines.shows(key, branch) == stored.offers(key, branch) }
   } by {
     line = Line { branch, item: key.item }
-    seat = holding.seating.seat_of(branch)
-    code = code_of(holding.shelves, key.item, seat)
-    prove agree(seat, code, holding.loose.row(line), holding.palette)
+    seat = stored.seating.seat_of(branch)
+    code = code_of(stored.shelves, key.item, seat)
+    prove agree(seat, code, stored.loose.row(line), stored.palette)
     prove lines.shelf_shows(key, branch)
-      == (seat?.region == key.region and holding.palette.offers(code))
+      == (seat?.region == key.region and stored.palette.offers(code))
   }
 }
 

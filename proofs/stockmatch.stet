@@ -25,7 +25,7 @@ spec fn Sides.counts_after(self, changes: [Change], count: Int, stocked: SpecSet
   }
 }
 
-// Whether two hold the same things in the same order, wherever in memory they keep them.
+// Whether two store the same things in the same order, wherever in memory they keep them.
 spec fn Sides.is_like(self, other: Sides) -> Bool {
   @line_count == other.line_count
     and @requests.stores_as(other.requests)
@@ -232,15 +232,15 @@ proof fn one_more_change(sides: Sides, batch: [Change], at: Int) {
 }
 
 // Matches have only one order by rank.
-proof fn same_order(holding: Holding, one: [Match], other: [Match]) {
-  require holding.ranks(one, 1 << 33), holding.ranks(other, 1 << 33)
+proof fn same_order(stored: StoredStock, one: [Match], other: [Match]) {
+  require stored.ranks(one, 1 << 33), stored.ranks(other, 1 << 33)
   require every found: Match { one.count_of(found) == other.count_of(found) }
   claim one == other
 
   if one.last() is some(last) {
     prove other.has(last)
     prove one.has(other[other.size - 1])
-    same_order(holding, one[..one.size - 1], other[..other.size - 1])
+    same_order(stored, one[..one.size - 1], other[..other.size - 1])
   } else if other.last() is some(last) {}
 }
 

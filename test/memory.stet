@@ -1,5 +1,5 @@
 // Checks that the room of withdrawn rows is used again, so that a join which runs for years takes
-// memory for the rows that it holds, and not for all that it has seen.
+// memory for the rows that it has, and not for all that it has seen.
 //
 // Style after style is launched. Each draws a rush of rows, and all but some are then withdrawn.
 import runtime

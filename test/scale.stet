@@ -52,7 +52,7 @@ fn Trial.filler(self, n: Int) -> List<Change> {
   }
 }
 
-// Makes a few changes to the coat's key, which leave the join holding what it did.
+// Makes a few changes to the coat's key, which leave the join as it was.
 fn Trial.run(self, edit join: Join, round: Int) {
   match self {
     :other_keys | :many_display_only_lines => {

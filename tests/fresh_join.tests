@@ -87,7 +87,7 @@ test "the join agrees with the model when a line has dozens of holds" {
     styles: 1,
     sizes: 1,
     counts: 80,
-    holding: 0.7,
+    hold_chance: 0.7,
   }
 
   for _ in 0..100 {

@@ -21,7 +21,7 @@ test "the seed doesn't affect the order of the results" (seed: u64) {
 
 test "neither the seed nor a refused batch affects the order when there are holds" (seed: u64) {
   var rng = random.new(seed), model = Model {}, plain = Join.new(), disturbed = Join.new(seed)
-  world = World { ..holding_world(edit rng), sending: each(0.0, 0.3) }
+  world = World { ..holding_world(edit rng), transfer_chance: each(0.0, 0.3) }
   for _ in 0..15 {
     doomed = world.allowed_batch(edit rng, model, rng.below(10)) + [:release(1000)]
     expect disturbed.apply(doomed) fails Refused { .. }

@@ -16,9 +16,9 @@ pub data World {
   // The chance that a row is in its branch's own region, and otherwise it's in any.
   loyalty: F64 = 0.0,
   // The chance of trying for a change to a hold.
-  holding: F64 = 0.0,
+  hold_chance: F64 = 0.0,
   // The chance of trying for a transfer.
-  sending: F64 = 0.0,
+  transfer_chance: F64 = 0.0,
 }
 
 fn World.item(self, edit rng: Rng) -> Item {
@@ -47,7 +47,7 @@ pub fn World.transfer(self, edit rng: Rng) -> Transfer {
 
 // Returns a change that the model allows, or one that it doesn't.
 pub fn World.change(self, edit rng: Rng, model: Model, is_allowed: Bool) -> Change {
-  if @sending > 0.0 and rng.chance(@sending) {
+  if @transfer_chance > 0.0 and rng.chance(@transfer_chance) {
     for _ in 0..4 {
       change: Change = :transfer(@transfer(edit rng))
       var next = copy model
@@ -55,7 +55,7 @@ pub fn World.change(self, edit rng: Rng, model: Model, is_allowed: Bool) -> Chan
     }
   }
 
-  if @holding > 0.0 and rng.chance(@holding) {
+  if @hold_chance > 0.0 and rng.chance(@hold_chance) {
     for _ in 0..4 {
       if @hold_change(edit rng, model, is_allowed) is some(change) { return change }
     }
@@ -128,9 +128,9 @@ pub fn varied_world(edit rng: Rng) -> World {
 // A chain in which customers compete for a few garments, or else a varied one.
 pub fn holding_world(edit rng: Rng) -> World {
   crowded = World { requests: 12, branches: 3, regions: 2, styles: 1, sizes: 1, loyalty: 0.9 }
-  World { ..(if rng.chance(0.5) { crowded } else { varied_world(edit rng) }), holding: 0.7 }
+  World { ..(if rng.chance(0.5) { crowded } else { varied_world(edit rng) }), hold_chance: 0.7 }
 }
 
 pub fn sending_world(edit rng: Rng) -> World {
-  World { ..holding_world(edit rng), holding: [0.0, 0.7][rng.below(2)], sending: 0.4 }
+  World { ..holding_world(edit rng), hold_chance: [0.0, 0.7][rng.below(2)], transfer_chance: 0.4 }
 }
