@@ -120,11 +120,19 @@ fn Delta.add_between_regions(
   claim @adds_correction(old self, staged, lines, from, to)
 
   proof rest_shows_offers(lines)
-  var entered = List<Match>(), left = List<Match>()
+
+  // A branch that's offered in the new region, and whose offer in the old one has ended, has come
+  // with the request. That match isn't new, unless the request used to be asked at that branch.
+  var entered = List<Match>()
   lines.probe(to, edit entered)
-  entered.retain(found => flips.get(found.branch) != false or not from.member.accepts(found.branch))
+  entered.retain(
+    found => not (has_ended(flips, found.branch) and from.member.accepts(found.branch))
+  )
   @gained.extend(entered)
 
+  // The old region's offers were those that it has now, less the ones that started in this batch,
+  // and plus the ones that ended.
+  var left = List<Match>()
   lines.probe(from, edit left)
   left.retain(found => not flips.has(found.branch))
   @lost.extend(left)
@@ -138,6 +146,10 @@ fn Delta.add_between_regions(
       @lost.push(match_at(from, branch))
     }
   }
+}
+
+inline fn has_ended(flips: Flips, branch: Branch) -> Bool {
+  flips.get(branch) is some(is_gain) and not is_gain
 }
 
 fn is_match(lines: Lines, request: Listing<Asker>, branch: Branch) -> Bool {

@@ -75,8 +75,10 @@ fn Sides.write_request(edit self, id: RequestId, after: Request?, is_addition: B
   to_cell = after.map(request => @start_probes(request))
   move = Move { id, before: @requests.get(id), after }
   if (move.before is none) != is_addition or keeps_item(move) { return none }
-  if move.before is some(request) { _ = @requests.run_in(@start_probes(request)) }
-  if to_cell is some(cell) { _ = @requests.run_in(cell) }
+
+  // The runs that `move_now` will change can load while the lines are probed.
+  if move.before is some(request) { @requests.prefetch_run(@start_probes(request)) }
+  if to_cell is some(cell) { @requests.prefetch_run(cell) }
 
   proof lines.rest_shows_offers(@lines)
   var delta = Delta {}

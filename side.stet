@@ -221,6 +221,13 @@ pub inline fn Side.run_in(self, cell: u32) -> Run {
   run
 }
 
+// Starts loading a cell's members, for a caller that will look them up again later.
+pub inline fn Side.prefetch_run(self, cell: u32) {
+  proved require @is_cell(cell)
+
+  @runs.prefetch(@index.value(cell))
+}
+
 // Reads a cell and its run at once.
 pub inline fn Side.members_in(self, cell: u32) -> [R.Member] {
   proved require any key: RegionalItem { @is_cell_of(key, cell) }
@@ -387,7 +394,7 @@ pub fn Side.settle(edit self) {
 pub fn Side.prefetch_runs(self) {
   proved require @has_cells()
 
-  for cell in @cells { _ = @run_in(cell) }
+  for cell in @cells { @prefetch_run(cell) }
 }
 
 // Takes the moved rows out of the index, so that probes see only those that stay put.

@@ -16,7 +16,7 @@ part proofs/sides, proofs/stockmatch, proofs/ledger
 import ./flat_table { Table }
 import ./holds { Holds, Plan, is_there_once, others, plan_agrees }
 import ./limits { outgrown }
-import ./lines { StoredStock, Lines, earlier, is_offer, rest_shows_offers }
+import ./lines { Lines, StoredStock, earlier, is_offer, rank_limit, rest_shows_offers }
 import ./notices { Flips, Notices, add_askers, trim }
 import ./report { Report }
 import ./rows { Asker, Listing, RegionalItem, asks }

@@ -29,11 +29,22 @@ pub spec fn Lines.shelf_at(self, item: Item, page: u32) -> Int { @shelves.positi
 
 pub spec fn Lines.is_shelf(self, position: u32) -> Bool { @shelves.is_position(position) }
 
-// Where a probe lists a match: by page from the last, then by seat, and then the loose lines.
+// Ranks give the order in which a probe lists its matches: by page from the last, then by seat, and
+// then the loose lines. So a page has a rank for each seat, just below those of the page before.
+spec fn page_start(page: Int) -> Int { -seats_per_page * page }
+
+spec fn page_end(page: Int) -> Int { page_start(page) + seats_per_page }
+
+// The loose lines come after page 0, and their positions have 32 bits.
+const loose_start = seats_per_page
+const max_loose = 1 << 32
+pub const rank_limit = loose_start + max_loose
+
 pub spec fn StoredStock.rank(self, found: Match) -> Int {
   opaque
-  if @loose.place(Line { branch: found.branch, item: found.item }) is some(at) { return 64 + at }
-  if @seating.seat_of(found.branch) is some(seat) { seat.number - 64 * seat.page } else { 0 }
+  line = Line { branch: found.branch, item: found.item }
+  if @loose.place(line) is some(at) { return loose_start + at }
+  if @seating.seat_of(found.branch) is some(seat) { page_start(seat.page) + seat.number } else { 0 }
 }
 
 // Whether some matches are in order of rank, and all below a limit.
@@ -51,7 +62,7 @@ pub fn Lines.probe(self, request: Listing<Asker>, edit found: List<Match>) {
     found.count_of(one) == (old found).count_of(one) + Int(is_new)
   }
 
-  claim if (old found).is_empty() { @now().ranks(found, 1 << 33) }
+  claim if (old found).is_empty() { @now().ranks(found, rank_limit) }
 
   key = request.key
   var next = @seating.last_page(key.region)
@@ -64,7 +75,7 @@ pub fn Lines.probe(self, request: Listing<Asker>, edit found: List<Match>) {
       found.count_of(one) == (old found).count_of(one) + Int(is_new)
     }
 
-    invariant if (old found).is_empty() { @now().ranks(found, 64 - 64 * limit) }
+    invariant if (old found).is_empty() { @now().ranks(found, page_end(limit)) }
     decreases limit
 
     @probe_page(request, page, edit found)
@@ -83,7 +94,7 @@ inline fn Lines.probe_page(self, request: Listing<Asker>, page: u32, edit found:
     found.count_of(one) == (old found).count_of(one) + Int(is_new)
   }
 
-  claim if @now().ranks(old found, -64 * page) { @now().ranks(found, 64 - 64 * page) }
+  claim if @now().ranks(old found, page_start(page)) { @now().ranks(found, page_end(page)) }
 
   shelf = @find_shelf(request.key.item, page)
   if shelf == nowhere { return }
@@ -103,7 +114,7 @@ pub fn Lines.probe_loose(self, request: Listing<Asker>, edit found: List<Match>)
     found.count_of(one) == (old found).count_of(one) + Int(is_new)
   }
 
-  claim if @now().ranks(old found, 64) { @now().ranks(found, 1 << 33) }
+  claim if @now().ranks(old found, loose_start) { @now().ranks(found, rank_limit) }
 
   Listing { key, member: asker } = request
   branches = @loose.probe(key)
@@ -115,7 +126,8 @@ pub fn Lines.probe_loose(self, request: Listing<Asker>, edit found: List<Match>)
       found.count_of(one) == (old found).count_of(one) + Int(is_new)
     }
 
-    invariant done <= 1 << 32 and if @now().ranks(old found, 64) { @now().ranks(found, 64 + done) }
+    invariant done <= max_loose
+    invariant if @now().ranks(old found, loose_start) { @now().ranks(found, loose_start + done) }
 
     prove @loose.place(Line { branch, item: key.item }) == done and @loose_shows(key, branch)
     if asker.accepts(branch) {
@@ -179,7 +191,7 @@ pub inline fn Lines.prefetch_shelves(self, key: RegionalItem) {
 }
 
 pub inline fn Lines.prefetch_loose(self, key: RegionalItem) {
-  _ = @loose.run_in(@loose.cell_of(key))
+  @loose.prefetch_run(@loose.cell_of(key))
 }
 
 // Returns the position of a shelf, or `nowhere`.
@@ -228,7 +240,7 @@ pub inline fn Lines.add_matches(
     not has_seat(seats, seat) or @seating.occupant(page, seat) is not none
   }
 
-  spec is_ranked = @now().ranks(old found, -64 * page) and every seat: SeatNumber {
+  spec is_ranked = @now().ranks(old found, page_start(page)) and every seat: SeatNumber {
     not has_seat(seats, seat) or (@marks(item, page, seat) and @is_readable())
   }
 
@@ -237,7 +249,7 @@ pub inline fn Lines.add_matches(
     found.count_of(one) == (old found).count_of(one) + Int(is_new)
   }
 
-  claim if is_ranked { @now().ranks(found, 64 - 64 * page) }
+  claim if is_ranked { @now().ranks(found, page_end(page)) }
 
   branches = @seating.pages[page].branches[..]
   var left: Seats = seats
@@ -253,13 +265,13 @@ pub inline fn Lines.add_matches(
         == (old found).count_of(one) + Int(one.request == request and one.item == item and is_done)
     }
 
-    invariant if is_ranked { @now().ranks(found, passed - 64 * page) }
+    invariant if is_ranked { @now().ranks(found, page_start(page) + passed) }
 
     proof first_seat(left)
     seat: SeatNumber = u8(left.trailing_zeros())
     prove has_seat(left, seat) and @seating.occupant(page, seat) == branches[seat]
     prove if is_ranked {
-      @now().rank(Match { request, branch: branches[seat], item }) == seat - 64 * page
+      @now().rank(Match { request, branch: branches[seat], item }) == page_start(page) + seat
     }
 
     spec passed = seat + 1

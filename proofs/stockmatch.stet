@@ -54,7 +54,9 @@ spec fn Sides.will_match(self, found: Match) -> Bool {
     and is_offer(@lines.target(Line { branch: found.branch, item: found.item }), key)
 }
 
-spec fn Sides.is_in_order(self, matches: [Match]) -> Bool { @lines.now().ranks(matches, 1 << 33) }
+spec fn Sides.is_in_order(self, matches: [Match]) -> Bool {
+  @lines.now().ranks(matches, rank_limit)
+}
 
 spec fn finds(lines: Lines, request: Listing<Asker>?, found: Match) -> Bool {
   asks(request, found) is some(key) and lines.shows(key, found.branch)
@@ -233,7 +235,7 @@ proof fn one_more_change(sides: Sides, batch: [Change], at: Int) {
 
 // Matches have only one order by rank.
 proof fn same_order(stored: StoredStock, one: [Match], other: [Match]) {
-  require stored.ranks(one, 1 << 33), stored.ranks(other, 1 << 33)
+  require stored.ranks(one, rank_limit), stored.ranks(other, rank_limit)
   require every found: Match { one.count_of(found) == other.count_of(found) }
   claim one == other
 
