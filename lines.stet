@@ -31,11 +31,20 @@ pub Loose is Row {
   Id = Line
   Member = Branch
 
+  // Only an offered line is listed, so a probe never has to pass over the others.
   fn listing(self, line: Line) -> Listing<Branch>? {
-    if @is_shelved { none } else { @stock.listing(line) }
+    claim (result is not none) == (not @is_shelved and @stock.on_hand > @stock.for_display)
+    claim if result is some(listed) {
+      listed.member == line.branch
+        and listed.key.item == line.item
+        and listed.key.region == @stock.region
+    }
+
+    if @is_shelved or not @stock.is_offered() { return none }
+    Listing { key: RegionalItem { region: @stock.region, item: line.item }, member: line.branch }
   }
 
-  fn id_of(key: RegionalItem, branch: Branch) -> Line { Stock.id_of(key, branch) }
+  fn id_of(key: RegionalItem, branch: Branch) -> Line { Line { branch, item: key.item } }
 }
 
 // A change to a shelf. `index` is its position in the batch. Once it's written, `code` is the one

@@ -29,6 +29,11 @@ test "a line that goes loose and comes back flips only if its offer changes" {
   expect lines.loose.size() == 0 and lines.get(line) == stock_of(3)
 }
 
+test "a loose line's listing leads back to that line" (line: Line, stock: Stock) {
+  row = Loose { stock, is_shelved: false }
+  if row.listing(line) is some(offer) { expect Loose.id_of(offer.key, offer.member) == line }
+}
+
 test "a turnover of styles leaves no shelves behind" {
   var lines = Lines.new(0)
   for style in 0..u32(100) {

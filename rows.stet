@@ -77,24 +77,6 @@ pub Request is Row {
   fn id_of(_key: RegionalItem, asker: Asker) -> RequestId { asker.id }
 }
 
-pub Stock is Row {
-  Id = Line
-  Member = Branch
-
-  // Only an offered line is listed, so a probe never has to pass over the others.
-  fn listing(self, line: Line) -> Listing<Branch>? {
-    claim (result is not none) == (@on_hand > @for_display)
-    claim if result is some(listed) {
-      listed.member == line.branch and listed.key.item == line.item and listed.key.region == @region
-    }
-
-    if not @is_offered() { return none }
-    Listing { key: RegionalItem { region: @region, item: line.item }, member: line.branch }
-  }
-
-  fn id_of(key: RegionalItem, branch: Branch) -> Line { Line { branch, item: key.item } }
-}
-
 pub RequestId is Hashed {
   fn hash(self, seed: u64) -> Hash { hash_word(u64(self) ^ seed) }
 }

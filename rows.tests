@@ -13,9 +13,8 @@ test is_offered {
   i32.min_value(), 0               => false
 }
 
-test "a listing leads back to its row" (id: RequestId, request: Request, line: Line, stock: Stock) {
+test "a request's listing leads back to its id" (id: RequestId, request: Request) {
   expect request.listing(id) is some(asker) and Request.id_of(asker.key, asker.member) == id
-  if stock.listing(line) is some(offer) { expect Stock.id_of(offer.key, offer.member) == line }
 }
 
 // A table uses a hash's high bits to choose a segment, and its low bits to choose a slot.
