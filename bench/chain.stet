@@ -84,7 +84,7 @@ pub fn Chain.fresh_join(self) -> List<Match> {
 
 fn Chain.items(self) -> Int { @styles * size_count }
 
-fn item_at(index: Int) -> Item {
+pub fn item_at(index: Int) -> Item {
   Item { style: u32(index / size_count), size: u32(index % size_count) }
 }
 

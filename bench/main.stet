@@ -1,21 +1,17 @@
 // Times the join on a chain of 1,000 branches in 20 regions, with one request for every 20 stock
 // lines. Its argument is the number of lines, in thousands.
 import random { Rng }
-import stockmatch { Branch, Change, Item, Join, Line, Region, Request, RequestId, Stock }
+import stockmatch { Branch, Change, Join, Line, Region, Request, RequestId, Stock }
+import ./chain { item_at }
 
 const branch_count = 1000
 const region_count = 20
-const size_count = 8
 const changes_per_trial = 1_000_000
 
-// Every branch has a line for every item.
-type Chain { join: Join, item_count: Int, rng: Rng, oldest_request: Int = 0, next_request: Int = 0 }
+// The join that's being timed, in which every branch has a line for every item.
+type Bench { join: Join, item_count: Int, rng: Rng, oldest_request: Int = 0, next_request: Int = 0 }
 
-type Work = load | sales | restocking | requests
-
-fn item_at(index: Int) -> Item {
-  Item { style: u32(index / size_count), size: u32(index % size_count) }
-}
+type Trial = load | sales | restocking | requests
 
 fn line_at(index: Int) -> Line {
   Line { branch: Branch(index % branch_count), item: item_at(index / branch_count) }
@@ -25,11 +21,11 @@ fn stock_of(line: Line, on_hand: Int) -> Stock {
   Stock { region: Region(Int(line.branch) % region_count), on_hand: i32(on_hand), for_display: 1 }
 }
 
-fn Chain.line_count(self) -> Int { @item_count * branch_count }
+fn Bench.line_count(self) -> Int { @item_count * branch_count }
 
 // Returns the change at an index of a trial.
-fn Chain.change(edit self, work: Work, index: Int) -> Change {
-  match work {
+fn Bench.change(edit self, trial: Trial, index: Int) -> Change {
+  match trial {
     :load if index < @line_count() => :add_stock(line_at(index), stock_of(line_at(index), 9))
     :load => @new_request()
     // No line starts or stops being offered.
@@ -44,12 +40,12 @@ fn Chain.change(edit self, work: Work, index: Int) -> Change {
   }
 }
 
-fn Chain.recount(edit self, on_hand: Int) -> Change {
+fn Bench.recount(edit self, on_hand: Int) -> Change {
   line = line_at(@rng.below(@line_count()))
   :correct_stock(line, stock_of(line, on_hand))
 }
 
-fn Chain.new_request(edit self) -> Change {
+fn Bench.new_request(edit self) -> Change {
   branch = @rng.below(branch_count)
   request = Request {
     item: item_at(@rng.below(@item_count)),
@@ -62,10 +58,10 @@ fn Chain.new_request(edit self) -> Change {
 }
 
 // Only the calls of `apply` are timed, and not the making of their batches.
-fn Chain.time(edit self, work: Work, count: Int, batch_size: Int) {
+fn Bench.time(edit self, trial: Trial, count: Int, batch_size: Int) {
   var total = 0s, slowest = 0s, reported = 0
   for first in 0..count by 1000 {
-    changes = List.filled_by(min(1000, count - first), offset => @change(work, first + offset))
+    changes = List.filled_by(min(1000, count - first), offset => @change(trial, first + offset))
     start = Clock.monotonic()
     for batch in changes.chunks(batch_size) {
       delta = @join.apply(batch)
@@ -78,7 +74,7 @@ fn Chain.time(edit self, work: Work, count: Int, batch_size: Int) {
   }
 
   Console.print(
-    "{work.name.pad_end(10)} in batches of {"{batch_size}".pad_start(4)}: "
+    "{trial.name.pad_end(10)} in batches of {"{batch_size}".pad_start(4)}: "
       + "{total.micros() * 1000 / count} ns and {(F64(reported) / F64(count)).to_fixed(1)} matches "
       + "a change, at worst {slowest} for 1,000"
   )
@@ -91,10 +87,10 @@ fn main() -> u8 {
     return 2
   }
 
-  var chain = Chain { join: Join.new(), item_count, rng: random.new(1) }
-  chain.time(:load, chain.line_count() + chain.line_count() / 20, 1000)
-  for work in [Work.sales, :restocking, :requests] {
-    for batch_size in [1000, 1] { chain.time(work, changes_per_trial, batch_size) }
+  var bench = Bench { join: Join.new(), item_count, rng: random.new(1) }
+  bench.time(:load, bench.line_count() + bench.line_count() / 20, 1000)
+  for trial in [Trial.sales, :restocking, :requests] {
+    for batch_size in [1000, 1] { bench.time(trial, changes_per_trial, batch_size) }
   }
 
   0

@@ -17,7 +17,8 @@ fn digest(matches: [Match]) -> u64 {
 // The calls of `apply` and the reading of their results are timed, but not the making of batches.
 fn main() -> u8 {
   shape = Shape.from_name(Env.args().first() else "usual") else {
-    Log.line("usage: trading [{Shape.all.map(known => "{known.name}").join(" | ")}]")
+    Log.line("usage: trading [SHAPE], where SHAPE is one of:")
+    for known in Shape.all { Log.line("  {known.name}") }
     return 2
   }
 
