@@ -248,8 +248,6 @@ fn Draft.break_holds(
   @break_newest(edit holds, edit broken, proof_only(old holds))
   prove every id: RequestId {
     if holds.held(id) is some(line) { suited.held(id) == line }
-  } by {
-    if holds.held(id) is some(line) { prove holds.holders(line).has(id) }
   }
 
   prove every line: Line {

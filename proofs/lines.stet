@@ -515,6 +515,8 @@ proof fn offers_are_shown(lines: Lines, stored: StoredStock) {
     line = Line { branch, item: key.item }
     seat = stored.seating.seat_of(branch)
     code = code_of(stored.shelves, key.item, seat)
+
+    // A line's code agrees with its row, so its shelf offers it just when that code is offered.
     prove agree(seat, code, stored.loose.row(line), stored.palette)
     prove lines.shelf_shows(key, branch)
       == (seat?.region == key.region and stored.palette.offers(code))
