@@ -19,5 +19,10 @@
     proportion to what it reports.
 
 ## Other rules
-- A match doesn't name a region, so it stands if its request and its line change region in one batch.
+- A stock line carries its own region. To move a branch to another region, correct each of its lines.
+- A match or a hold stands if its request and its line go to another region in one batch.
 - Correcting a request's item loses its old matches and gains new ones, even at the same branch.
+- Stock on hand may be negative, and such a line isn't offered.
+- A request that names no branch can be matched with any branch in its region.
+- Adding a withdrawn request again doesn't bring its hold back, even in the same batch.
+- The texts for "already exists" and "not found" speak of "a request, a stock line or a hold".
