@@ -8,7 +8,7 @@
 
 part of stockmatch
 
-// These steps have to keep their order. Only the prefetching could go without changing a result.
+// These steps have to keep their order. Prefetching and trimming can't change a result.
 fn Sides.join_moves(edit self) -> Delta {
   proved require @is_staged()
   claim @requests.is_at_rest()

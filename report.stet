@@ -150,6 +150,7 @@ pub fn Report.new() -> Report {
   Report {}
 }
 
+// `has_loose_offers` says whether there may be any, before the batch or after it.
 pub inline fn Report.add(edit self, lines: Lines, request: Listing<Asker>, has_loose_offers: Bool) {
   proved require @has_noted(lines) and @will_probe_loose(has_loose_offers)
   proved require @request(request.member.id) is none
